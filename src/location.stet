@@ -1,0 +1,26 @@
+// An absolute path that the application's folder has, had or will have.
+
+// The path is held as bytes, since an old machine's names needn't be UTF-8. It has no empty, `.` or
+// `..` name, and no slash at its end.
+pub type Location { pub readonly bytes: List<u8> }
+
+pub table Problem | message: Str {
+  relative        | "must start with /"
+  climbs          | "must not have .. in it"
+  root            | "must not be / itself"
+}
+
+pub fn Location.new(path: [u8]) -> Location {
+  if not path.starts_with("/") { fail Problem.relative }
+
+  var bytes = List<u8>()
+  for name in path.split('/') {
+    if name == "..".bytes { fail Problem.climbs }
+    if name.is_empty() or name == ".".bytes { continue }
+    bytes.push('/')
+    bytes.extend(name)
+  }
+
+  if bytes.is_empty() { fail Problem.root }
+  Location { bytes }
+}
