@@ -1,0 +1,54 @@
+// The ways that a file stores characters: as bytes, or as wide units in either byte order.
+
+pub type UnitSize = Int where 1 <= it <= 4
+
+pub table Encoding | unit_size: UnitSize | is_big_endian: Bool | title: Str {
+  narrow           | 1                   | false               | "8-bit"
+  utf16le          | 2                   | false               | "UTF-16LE"
+  utf16be          | 2                   | true                | "UTF-16BE"
+  utf32le          | 4                   | false               | "UTF-32LE"
+  utf32be          | 4                   | true                | "UTF-32BE"
+}
+
+// Returns the unit at a byte offset, or none if it isn't all there.
+pub fn Encoding.unit_at(self, bytes: [u8], at: Int) -> u32? {
+  match self {
+    :narrow => u32(try bytes.get(at))
+    :utf16le => u32(try bytes.le16(at))
+    :utf16be => u32(try bytes.be16(at))
+    :utf32le => bytes.le32(at)
+    :utf32be => bytes.be32(at)
+  }
+}
+
+// Reads forward through bytes, a unit at a time.
+pub data Cursor { bytes: [u8], encoding: Encoding, at: Int }
+
+pub fn Cursor.peek(self) -> u32? { @encoding.unit_at(@bytes, @at) }
+
+pub fn Cursor.next(edit self) -> u32? {
+  unit = try @peek()
+  @at += @encoding.unit_size
+  unit
+}
+
+// Passes over this ASCII text if it comes next, and otherwise doesn't move.
+pub fn Cursor.accept(edit self, text: Str) -> Bool {
+  start = @at
+  for byte in text.bytes {
+    if @next() != u32(byte) {
+      @at = start
+      return false
+    }
+  }
+
+  true
+}
+
+pub fn is_high_surrogate(unit: u32) -> Bool { unit is 0xd800..=0xdbff }
+
+// Returns the character that UTF-16 writes as these two units.
+pub fn join_surrogates(high: u32, low: u32) -> Char? {
+  if not is_high_surrogate(high) or low is not 0xdc00..=0xdfff { return none }
+  Char.of(0x10000 + (high - 0xd800) * 0x400 + (low - 0xdc00))
+}

@@ -1,0 +1,151 @@
+// Reads one character of a path, whether it's written as itself or as an escape.
+import ./encoding { Cursor, is_high_surrogate, join_surrogates }
+
+// `units_per_byte` is the most that this kind of escape usually takes for a byte of a path.
+pub table Escape | units_per_byte: u8 | title: Str {
+  backslash      | 6                  | "backslash-escaped"
+  percent        | 3                  | "percent-encoded"
+  entity         | 6                  | "XML-escaped"
+}
+
+// No escape that's read here takes more units for a byte than `\U0000002f` does.
+pub const max_units_per_byte = 10
+
+// Narrow text and escapes such as %C3 give a byte at a time. The others give whole characters.
+pub type Symbol = byte(u8) | char(Char)
+
+// ASCII is always a byte, so that `==` works on it.
+fn symbol_of(char: Char) -> Symbol {
+  if Int(char) < 0x80 { :byte(u8(Int(char))) } else { :char(char) }
+}
+
+pub fn Symbol.add_to(self, edit bytes: List<u8>) {
+  match self {
+    :byte(byte) => bytes.push(byte)
+    :char(char) => bytes.extend("{char}")
+  }
+}
+
+// Returns how many bytes of the path this stands for at `at`, or none if something else is there.
+pub fn Symbol.size_in(self, path: [u8], at: Int) -> Size? {
+  match self {
+    :byte(byte) => if path.get(at) == byte { 1 } else { none }
+    :char(char) => if path.decode_char(at) is some((found, size)) and found == char {
+      size
+    } else {
+      none
+    }
+  }
+}
+
+// Reads what comes next as itself. After none, the cursor may have moved.
+pub fn read_literal(edit cursor: Cursor) -> Symbol? {
+  unit = try cursor.next()
+  if cursor.encoding is :narrow { return :byte(u8(unit)) }
+  if cursor.encoding.unit_size == 2 and is_high_surrogate(unit) {
+    return :char(try join_surrogates(unit, try cursor.next()))
+  }
+
+  symbol_of(try Char.of(unit))
+}
+
+// Reads the escape that comes next. If there's none, the cursor doesn't move.
+pub fn read_escape(edit cursor: Cursor) -> (Symbol, Escape)? {
+  escape = try escape_begun_by(try cursor.peek())
+  start = cursor.at
+  _ = cursor.next()
+  meaning = match escape {
+    :backslash => after_backslash(edit cursor)
+    :percent => read_byte(edit cursor, 16, 2)
+    :entity => after_ampersand(edit cursor)
+  }
+
+  if meaning is none { cursor.at = start }
+  (try meaning, escape)
+}
+
+fn escape_begun_by(unit: u32) -> Escape? {
+  match try u8.of(unit) {
+    '\\' => :backslash
+    '%' => :percent
+    '&' => :entity
+    else => none
+  }
+}
+
+// Covers C, JSON, Java's properties, shells, regular expressions and fstab.
+fn after_backslash(edit cursor: Cursor) -> Symbol? {
+  first = try u8.of(try cursor.peek())
+  if first.is_digit() { return read_byte(edit cursor, 8, 3) }
+
+  _ = cursor.next()
+  match first {
+    'x' => read_byte(edit cursor, 16, 2)
+    'u' => symbol_of(try read_utf16_escape(edit cursor))
+    'U' => symbol_of(try Char.of(try read_number(edit cursor, 16, 8, 8)))
+    'n' => :byte('\n')
+    'r' => :byte('\r')
+    't' => :byte('\t')
+    ' '..='~' if not first.is_letter() => :byte(first)
+    else => none
+  }
+}
+
+fn read_utf16_escape(edit cursor: Cursor) -> Char? {
+  unit = try read_number(edit cursor, 16, 4, 4)
+  if not is_high_surrogate(unit) { return Char.of(unit) }
+  if not cursor.accept(`\u`) { return none }
+  join_surrogates(unit, try read_number(edit cursor, 16, 4, 4))
+}
+
+table NamedEntity | text: Str | byte: u8 {
+  ampersand       | "amp;"    | '&'
+  apostrophe      | "apos;"   | '\''
+  quote           | "quot;"   | '"'
+  less            | "lt;"     | '<'
+  greater         | "gt;"     | '>'
+  slash           | "sol;"    | '/'
+}
+
+fn after_ampersand(edit cursor: Cursor) -> Symbol? {
+  if cursor.accept("#") {
+    code = if cursor.accept("x") or cursor.accept("X") {
+      try read_number(edit cursor, 16, 1, 6)
+    } else {
+      try read_number(edit cursor, 10, 1, 7)
+    }
+
+    return if cursor.accept(";") { symbol_of(try Char.of(code)) } else { none }
+  }
+
+  for entity in NamedEntity.all {
+    if cursor.accept(entity.text) { return :byte(entity.byte) }
+  }
+
+  none
+}
+
+type Radix = u32 where 2 <= it <= 16
+
+fn read_byte(edit cursor: Cursor, radix: Radix, digits: Int) -> Symbol? {
+  :byte(try u8.of(try read_number(edit cursor, radix, digits, digits)))
+}
+
+fn read_number(edit cursor: Cursor, radix: Radix, min_digits: Int, max_digits: Int) -> u32? {
+  require max_digits <= 8
+
+  var number: u32 = 0, digits = 0
+  while digits < max_digits {
+    digit = peek_digit(cursor, radix) else break
+    number = number * radix + digit
+    digits += 1
+    _ = cursor.next()
+  }
+
+  if digits >= min_digits { number } else { none }
+}
+
+fn peek_digit(cursor: Cursor, radix: Radix) -> u32? {
+  byte = try u8.of(try cursor.peek())
+  u32(try byte.to_digit(radix))
+}

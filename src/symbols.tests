@@ -1,0 +1,59 @@
+import ./encoding { Encoding }
+import ./samples { encode }
+
+// Returns what a whole text stands for, if it's one escape.
+fn meaning(text: Str, form: Encoding) -> (Symbol, Escape)? {
+  bytes = encode(text, form)
+  var cursor = Cursor { bytes, encoding: form, at: 0 }
+  found = read_escape(edit cursor)
+  expect cursor.at == if found is none { 0 } else { bytes.size }
+  found
+}
+
+test "each escape of a slash is read, in each encoding" {
+  form = each(Encoding.all)
+  for text in [`\/`, `\x2f`, `\x2F`, `\057`, `\u002f`, `\U0000002F`] {
+    expect meaning(text, form) == (:byte('/'), :backslash)
+  }
+
+  for text in ["%2f", "%2F"] { expect meaning(text, form) == (:byte('/'), :percent) }
+  for text in ["&#47;", "&#x2F;", "&#0000047;", "&sol;"] {
+    expect meaning(text, form) == (:byte('/'), :entity)
+  }
+}
+
+test "an escape beyond ASCII is a byte or a character" {
+  expect meaning("%C3", :narrow) == (:byte(0xc3), :percent)
+  expect meaning(`\303`, :narrow) == (:byte(0xc3), :backslash)
+  expect meaning(`\u00e9`, :narrow) == (:char('é'), :backslash)
+  expect meaning(`\ud83d\ude00`, :narrow) == (:char('😀'), :backslash)
+  expect meaning("&#233;", :narrow) == (:char('é'), :entity)
+}
+
+test "a broken escape isn't one" {
+  text = each(
+    "",
+    "/",
+    "%",
+    "%2",
+    "%zz",
+    `\`,
+    `\q`,
+    `\777`,
+    `\ud83d`,
+    `\ud83d\u0041`,
+    `\UFFFFFFFF`,
+    "&#47",
+    "&#;",
+    "&#x110000;",
+    "&amp",
+  )
+  expect meaning(text, each(Encoding.all)) is none
+}
+
+test "any text reads back as itself" (text: Text, form: Encoding) {
+  bytes = encode(text + "é😀", form)
+  var cursor = Cursor { bytes, encoding: form, at: 0 }, decoded = List<u8>()
+  while read_literal(edit cursor) is some(symbol) { symbol.add_to(edit decoded) }
+  expect decoded == (text + "é😀").bytes
+}
