@@ -1,0 +1,107 @@
+// Decides from the text on either side of a location whether it's that location, or only part of
+// some other path. The text has been unescaped and turned into UTF-8.
+
+// The cases go from the surest to the least sure.
+pub type Certainty =
+  | sure
+  | doubtful     // It may be the location or another path, so a person has to look.
+  | binary_only  // In text it's another path. In a binary file, what's beside it may be a length.
+  | other_path
+
+pub fn weaker(a: Certainty, b: Certainty) -> Certainty {
+  if Int(a) >= Int(b) { a } else { b }
+}
+
+// `delimiter` is the byte just before the location, as in sed's s@/opt/app@/srv/app@.
+pub fn judge_end(after: [u8], delimiter: u8?) -> Certainty {
+  // The folder itself and whatever is in it are always found.
+  claim if after.is_empty() or after[0] is '/' | 0 | '\n' | '\r' | '"' | '\'' | ':' {
+    result is :sure
+  }
+
+  // /opt/app2, /opt/app-old and /opt/app.bak are never blamed.
+  claim if goes_on_as_name(after) { result is :other_path }
+
+  next = after.first() else return :sure
+  match next {
+    '.' => if is_full_stop(after) { :doubtful } else { :other_path }
+    '@' => if delimiter == '@' { :sure } else { :other_path }
+    ' ' => if may_be_second_word(after[1..]) { :doubtful } else { :sure }
+    '$' | '%' | '*' | '#' | '(' | '[' | '{' => :doubtful
+    0x80..=0xff => match after.decode_char(0) {
+      some((char, _)) => if is_punctuation(char) { :doubtful } else { :other_path }
+      none => :binary_only
+    }
+    else => if is_name_byte(next) { :other_path } else { :sure }
+  }
+}
+
+pub spec fn goes_on_as_name(after: [u8]) -> Bool {
+  (after.size >= 1 and (is_alphanumeric(after[0]) or after[0] is '_' | '-' | '+' | '~'))
+    or (after.size >= 2 and after[0] == '.' and is_alphanumeric(after[1]))
+}
+
+spec fn is_alphanumeric(byte: u8) -> Bool { byte is 'a'..='z' | 'A'..='Z' | '0'..='9' }
+
+fn is_full_stop(after: [u8]) -> Bool {
+  next = after.get(after.skip(0, ".")) else return true
+  next != '/' and not is_name_byte(next)
+}
+
+// As in "app old", "app (2)" and "app - Copy".
+fn may_be_second_word(rest: [u8]) -> Bool {
+  next = rest.first() else return false
+  if next == '-' { rest.starts_with("- ") } else { next == '(' or is_name_byte(next) }
+}
+
+pub fn judge_start(before: [u8]) -> Certainty {
+  // A last backslash belongs to the location's own slash.
+  text = before.strip_suffix(`\`) else before
+  if text.strip_suffix("/") is some(rest) {
+    // file:///opt/app is the location, but http://opt/app and /mnt//opt/app may not be.
+    return if rest.last() is some(last) and (last == ':' or is_name_byte(last)) {
+      :doubtful
+    } else {
+      :sure
+    }
+  }
+
+  word_start = if text.find_last_where(byte => not is_name_byte(byte)) is some(at) {
+    at + 1
+  } else {
+    0
+  }
+
+  judge_word(text[..word_start], text[word_start..])
+}
+
+// `word` touches the location's first slash, and may be empty. `lead` comes before it.
+fn judge_word(lead: [u8], word: [u8]) -> Certainty {
+  // A variable, as in $DESTDIR/opt/app, may be empty.
+  if lead.last() is some('$' | '%' | '}' | ')' | '*') { return :doubtful }
+
+  name = word.utf8() else return :binary_only
+  if name.is_empty() or (name == "localhost" and lead.ends_with("file://")) { return :sure }
+  if name == ".." { return :doubtful }
+  if lead.ends_with("/") { return :other_path }
+  if is_option(name) or (name.char_list().last() is some(last) and is_punctuation(last)) {
+    :sure
+  } else {
+    :binary_only
+  }
+}
+
+// As in -L/opt/app, ${HOME:-/opt/app} and a patch's +/opt/app.
+fn is_option(word: [u8]) -> Bool {
+  word == "+".bytes or (word.strip_prefix("-") is some(rest) and rest.all(byte => byte.is_letter()))
+}
+
+fn is_name_byte(byte: u8) -> Bool {
+  byte.is_letter() or byte.is_digit() or byte is '.' | '_' | '-' | '+' | '~' | 0x80..=0xff
+}
+
+// Unicode's usual spaces, quotation marks and stops, and the byte-order mark.
+fn is_punctuation(char: Char) -> Bool {
+  Int(char) is 0xa0 | 0xab | 0xbb | 0x2018..=0x202f | 0x3000..=0x3002 | 0x300c..=0x300f | 0xfeff
+    | 0xff0c | 0xff1a
+}
