@@ -64,6 +64,23 @@ pub fn read_escape(edit cursor: Cursor) -> (Symbol, Escape)? {
   (try meaning, escape)
 }
 
+// Returns all that's left as UTF-8, with its escapes undone. A wide unit that isn't a character
+// becomes a byte that isn't UTF-8.
+pub fn unescape(start: Cursor) -> List<u8> {
+  var cursor = start, text = List<u8>()
+  while cursor.peek() is not none {
+    symbol = if read_escape(edit cursor) is some((meaning, _)) {
+      meaning
+    } else {
+      read_literal(edit cursor) else :byte(0xff)
+    }
+
+    symbol.add_to(edit text)
+  }
+
+  text
+}
+
 fn escape_begun_by(unit: u32) -> Escape? {
   match try u8.of(unit) {
     '\\' => :backslash

@@ -1,0 +1,161 @@
+// Decides whether an old location is written at one place in some bytes, and how it's spelled.
+import ./boundary { Certainty }
+import ./encoding { Cursor, Encoding }
+import ./location { Location }
+import ./symbols { Escape, read_escape, read_literal }
+
+// `neighbors` are real paths, such as "/opt/app old", whose names begin like a location's.
+pub data Targets { locations: List<Location>, neighbors: List<Location> = [] }
+
+pub type SlashUnits = Int where 1 <= it <= symbols.max_units_per_byte
+
+pub data Spelling {
+  encoding: Encoding = :narrow,
+  escape: Escape? = none,       // the longest kind, if there are several
+  slash_units: SlashUnits = 1,  // of the longest slash, such as 3 for %2F
+}
+
+// `offset` and `size` are in bytes, and cover the location but not the rest of its path.
+pub data Match {
+  offset: Size,
+  size: Size,
+  spelling: Spelling = Spelling {},
+  certainty: Certainty = :sure,
+}
+
+// A location begins with a slash or an escape, so in every encoding its first unit has one of these
+// bytes. That byte is its anchor.
+pub const anchors = ascii_set(`/\%&`)
+
+// Enough to see the slash before the longest name that Linux allows.
+const units_before = 257
+
+// Enough for a few characters, however they're escaped.
+const units_after = 4 * symbols.max_units_per_byte
+
+// How many bytes `match_at` may need before an anchor.
+pub const reach_before = 4 * (units_before + 1)
+
+// How many bytes `match_at` may need from an anchor on. Any slash may be doubled.
+pub fn Targets.reach_after(self) -> Size {
+  longest = (@locations + @neighbors).map(path => path.bytes.size).max() else 0
+  4 * (2 * longest * symbols.max_units_per_byte + units_after)
+}
+
+pub fn Targets.match_at(self, bytes: [u8], anchor: Size) -> Match? {
+  for (little, big) in [(Encoding.utf32le, Encoding.utf32be), (:utf16le, :utf16be)] {
+    // Among zeros, wide text also reads as the other byte order, from a few bytes away. The
+    // aligned reading goes first, and has the last word even if it finds a neighbor.
+    is_big_aligned = (anchor + 1) % big.unit_size == 0
+    for encoding in if is_big_aligned { [big, little] } else { [little, big] } {
+      start = if encoding.is_big_endian { anchor + 1 - encoding.unit_size } else { anchor }
+      cursor = Cursor { bytes, encoding, at: start }
+      if @locations.any(path => read_path(cursor, path.bytes) is not none) {
+        return @match_from(cursor)
+      }
+    }
+  }
+
+  @match_from(Cursor { bytes, encoding: :narrow, at: anchor })
+}
+
+fn Targets.match_from(self, start: Cursor) -> Match? {
+  found = try longest_match(start, @locations)
+  if longest_match(start, @neighbors) is some(neighbor) and neighbor.size > found.size {
+    return none
+  }
+
+  found
+}
+
+// One alias may begin with another, as /opt/app/current does with /opt/app.
+fn longest_match(start: Cursor, paths: [Location]) -> Match? {
+  var longest: Match? = none
+  for path in paths {
+    (end, spelling) = read_path(start, path.bytes) else continue
+    certainty = judge(start, end, spelling)
+    if certainty is not :other_path and end - start.at > (longest?.size else 0) {
+      longest = Match { offset: start.at, size: end - start.at, spelling, certainty }
+    }
+  }
+
+  longest
+}
+
+// Returns where the path ends, if it's written at `start`. The second try is for a path whose own
+// name looks like an escape, such as /opt/50%25.
+fn read_path(start: Cursor, path: [u8]) -> (Int, Spelling)? {
+  read_spelled(start, path, reads_escapes: true)
+    else read_spelled(start, path, reads_escapes: false)
+}
+
+fn read_spelled(start: Cursor, path: [u8], reads_escapes: Bool) -> (Int, Spelling)? {
+  var cursor = start, spelling = Spelling { encoding: start.encoding }
+  var matched = 0, may_repeat_slash = false
+  while matched < path.size {
+    from = cursor.at
+    symbol = if reads_escapes and read_escape(edit cursor) is some((meaning, escape)) {
+      if escape.units_per_byte > (spelling.escape?.units_per_byte else 0) {
+        spelling.escape = escape
+      }
+
+      meaning
+    } else {
+      try read_literal(edit cursor)
+    }
+
+    is_slash = symbol is :byte('/')
+    if is_slash {
+      units = (cursor.at - from) / start.encoding.unit_size
+
+      // Whoever writes \/ does so throughout. So in \/opt/app the backslash is something else,
+      // such as a length of 92, and mustn't be counted as room.
+      if units == 1 and spelling.slash_units == 2 { return none }
+      spelling.slash_units = max(spelling.slash_units, units)
+    }
+
+    // Scripts that join paths often leave /opt//app.
+    if is_slash and may_repeat_slash {
+      may_repeat_slash = false
+    } else {
+      may_repeat_slash = is_slash and matched > 0
+      matched += try symbol.size_in(path, matched)
+    }
+  }
+
+  (cursor.at, spelling)
+}
+
+fn judge(start: Cursor, end: Int, spelling: Spelling) -> Certainty {
+  rest = Cursor {
+    bytes: start.bytes[end..].first_items(units_after * start.encoding.unit_size),
+    encoding: start.encoding,
+    at: 0,
+  }
+
+  // A space is escaped to keep it in a name, unless everything is, as in a URL's query.
+  if spelling.slash_units <= 2 and is_at_escaped_space(rest) { return :other_path }
+
+  before = symbols.unescape(word_before(start))
+  boundary.weaker(
+    boundary.judge_start(before),
+    boundary.judge_end(symbols.unescape(rest), before.last()),
+  )
+}
+
+fn is_at_escaped_space(start: Cursor) -> Bool {
+  var cursor = start
+  read_escape(edit cursor) is some((:byte(' '), _))
+}
+
+// Returns the text that leads up to `start`, from just after a space or a control character.
+fn word_before(start: Cursor) -> Cursor {
+  var at = start.at
+  for _ in 0..units_before {
+    unit = start.encoding.unit_at(start.bytes, at - start.encoding.unit_size) else break
+    if unit <= 0x20 { break }
+    at -= start.encoding.unit_size
+  }
+
+  Cursor { bytes: start.bytes[..start.at], encoding: start.encoding, at }
+}

@@ -1,0 +1,109 @@
+import ./samples { encode }
+
+fn targets_of(locations: [Str], neighbors: [Str] = []) -> Targets {
+  Targets {
+    locations: locations.map(path => Location(path)),
+    neighbors: neighbors.map(path => Location(path)),
+  }
+}
+
+fn first_match(bytes: [u8], targets: Targets) -> Match? {
+  for anchor in 0..bytes.size {
+    if targets.match_at(bytes, anchor) is some(found) { return found }
+  }
+
+  none
+}
+
+test "each spelling is found in each encoding, with its exact place" {
+  encoding = each(Encoding.all)
+  spellings: List<(Str, Escape?, SlashUnits)> = [
+    ("/opt/é 😀&", none, 1),
+    ("/opt//é 😀&", none, 1),
+    (`/opt/é\ 😀\&`, :backslash, 1),
+    (`\/opt\/\u00E9 \ud83d\ude00&`, :backslash, 2),
+    (`\x2fopt\057\303\251\040\U0001f600&`, :backslash, 4),
+    ("/opt/%C3%a9%20😀&", :percent, 1),
+    ("%2Fopt%2f%C3%A9%20%F0%9F%98%80%26", :percent, 3),
+    ("&#47;opt&#x2F;&#233; 😀&amp;", :entity, 6),
+    (`\/opt\/é%20😀&`, :backslash, 2),
+  ]
+
+  for (text, escape, slash_units) in spellings {
+    expect first_match(encode("home={text}/bin\n", encoding), targets_of(["/opt/é 😀&"])) == Match {
+      offset: 5 * encoding.unit_size,
+      size: encode(text, encoding).size,
+      spelling: Spelling { encoding, escape, slash_units },
+    }
+  }
+}
+
+test "a neighbor isn't blamed in any spelling" {
+  encoding = each(Encoding.all)
+  for text in [
+    "/opt/app2",
+    "/opt/app.old/bin",
+    "/opt/appЖ",
+    "/opt/app一",
+    "/opt/ap",
+    "/OPT/APP",
+    `/opt/app\ old`,
+    `/opt/app\040old`,
+    "/opt/app%20old",
+    `/opt/app\.old`,
+    `\/opt\/app\u00e9`,
+    "%2Fopt%2Fapp%2Dold",
+    "/opt/app&#50;",
+    "/mnt/opt/app",
+    `\/mnt\/opt\/app`,
+    "%2Fmnt%2Fopt%2Fapp",
+  ] {
+    expect first_match(encode("\0{text}\0", encoding), targets_of(["/opt/app"])) is none
+  }
+}
+
+test "the tail of a path isn't blamed, even after the longest name" {
+  name = "n".repeat(255)
+  expect first_match(encode("/{name}/opt/app", each(Encoding.all)), targets_of(["/opt/app"]))
+    is none
+}
+
+test "an escaped delimiter is a boundary" {
+  text = each(
+    `a\n/opt/app\nb`,
+    `\"/opt/app\"`,
+    `x\:/opt/app\:y`,
+    "cd%20%2Fopt%2Fapp%20%26",
+    "&quot;/opt/app&quot;",
+  )
+  expect first_match(text, targets_of(["/opt/app"]))?.certainty == :sure
+}
+
+test "a neighbor that exists settles a doubt" {
+  text = encode("cd '/opt/app old/bin'", each(Encoding.all))
+  expect first_match(text, targets_of(["/opt/app"]))?.certainty == :doubtful
+  expect first_match(text, targets_of(["/opt/app"], ["/opt/app old"])) is none
+  expect first_match(text, targets_of(["/opt/app"], ["/opt/app o"]))?.certainty == :doubtful
+}
+
+test "the longest alias that ends at a boundary wins" {
+  targets = targets_of(["/opt/app", "/opt/app/current"])
+  expect first_match("/opt/app/current/bin", targets)?.size == 16
+  expect first_match("/opt/app/currently", targets)?.size == 8
+}
+
+test "a name that looks like an escape is found as itself" {
+  expect first_match("/opt/50%25/x", targets_of(["/opt/50%25"])) == Match { offset: 0, size: 10 }
+}
+
+test "a length of 92 before a path isn't an escape" {
+  expect first_match(`\/opt/app/lib`, targets_of(["/opt/app"])) == Match { offset: 1, size: 8 }
+}
+
+test "a wide string needn't be aligned" {
+  encoding = each(Encoding.all)
+  lead = List.filled(each(0..4), u8(1))
+  found = first_match(concat([lead, encode("/opt/app/x", encoding)]), targets_of(["/opt/app"]))
+  expect found?.spelling.encoding.unit_size == encoding.unit_size
+  if not encoding.is_big_endian { expect found?.offset == lead.size }
+}
