@@ -3,6 +3,7 @@
 // The path is held as bytes, since an old machine's names needn't be UTF-8. It has no empty, `.` or
 // `..` name, and no slash at its end.
 pub type Location { pub readonly bytes: List<u8> }
+  claim 2 * @bytes.count(byte => byte == '/') <= @bytes.size
 
 pub table Problem | message: Str {
   relative        | "must start with /"

@@ -1,0 +1,33 @@
+import ./encoding { Encoding }
+import ./samples { encode }
+
+test "a field holds a location as long as the old one, and not a character more" {
+  encoding = each(Encoding.all)
+  field = Match {
+    offset: 0,
+    size: encode("/opt/app", encoding).size,
+    spelling: Spelling { encoding },
+  }
+
+  expect longest_for(field) == 8
+  expect fits(field, Location(each("/a", "/srv/app")))
+  expect not fits(field, Location("/srv/app2"))
+}
+
+test "without escapes, the size needed is that of the encoded text" (
+  name: Text,
+  encoding: Encoding,
+) {
+  path = "/é😀" + name.replace("/", "-")
+  expect bytes_needed(Spelling { encoding }, Location(path)) == encode(path, encoding).size
+}
+
+test "escapes are paid for" {
+  url = Spelling { escape: :percent, slash_units: 3 }
+  expect bytes_needed(url, Location("/a b/é")) == "%2Fa%20b%2F%C3%A9".size
+
+  field = Match { offset: 0, size: "%2Fopt%2Fapp".size, spelling: url }
+  expect longest_for(field) == 6
+  expect fits(field, Location(each("/a/b/c", "/srv/app")))
+  expect not fits(field, Location("/a/b/cd"))
+}
