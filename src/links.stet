@@ -1,0 +1,67 @@
+// Decides whether a symbolic link survives the move. A target is one whole path, so it's compared
+// name by name, and there's never any doubt about where a name ends.
+import ./location { Location }
+import ./move { Move }
+
+// `size` is how many bytes at the start of the target have to be replaced.
+pub type Breakage =
+  | names_old_location(size: Size)
+  | leads_out(size: Size)  // It's relative, and reaches something that isn't moving.
+
+// `parent` is the link's own folder, relative to the surveyed one.
+pub fn breakage(target: [u8], parent: [u8], move: Move) -> Breakage? {
+  // Until a relative target climbs out of the folder, it moves with it.
+  var has_left = target.starts_with("/"), start = 0
+  var path = if has_left { List<u8>() } else { resolve(move.home, parent, "") }
+  var location_end: Size? = none
+  for name in target.split('/') {
+    step(edit path, name)
+    if path.size < move.home.bytes.size { has_left = true }
+    if has_left
+        and is_real_name(name)
+        and move.targets.locations.any(known => known.bytes == path) {
+      location_end = start + name.size
+    }
+
+    start += name.size + 1
+  }
+
+  if location_end is some(end) {
+    // ../app/lib still works if the folder keeps its name.
+    still_works = resolve(move.new, parent, target[..end]) == move.new.bytes
+    return if still_works { none } else { :names_old_location(end) }
+  }
+
+  if has_left and resolve(move.new, parent, target) != path {
+    :leads_out(target.size)
+  } else {
+    none
+  }
+}
+
+// Returns where a target leads if the surveyed folder is at `top`. It follows no other links.
+fn resolve(top: Location, parent: [u8], target: [u8]) -> List<u8> {
+  whole = if target.starts_with("/") {
+    copy target
+  } else {
+    concat([top.bytes, "/", parent, "/", target])
+  }
+
+  var path = List<u8>()
+  for name in whole.split('/') { step(edit path, name) }
+  path
+}
+
+// The root is the empty path.
+fn step(edit path: List<u8>, name: [u8]) {
+  if is_real_name(name) {
+    path.push('/')
+    path.extend(name)
+  } else if name == "..".bytes and path.find_last('/') is some(slash) {
+    path.truncate(slash)
+  }
+}
+
+fn is_real_name(name: [u8]) -> Bool {
+  not (name.is_empty() or name == ".".bytes or name == "..".bytes)
+}
