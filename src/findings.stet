@@ -1,0 +1,127 @@
+// What a survey found, how hard each thing is to change, and what that adds up to.
+import ./contents { Contents }
+import ./location { Location }
+import ./matching { Match }
+import ./room
+
+// In the order of the work list, with the hardest first.
+pub table Grade | is_field: Bool | is_work: Bool {
+  blocked       | true           | true
+  binary        | true           | true
+  text          | false          | true
+  outward_link  | false          | true
+  link          | false          | true
+  log           | false          | false
+}
+
+pub fn grade(contents: Contents, has_log_name: Bool, found: Match, new: Location) -> Grade {
+  // Whatever a binary file is named, nothing in it is called editable or harmless.
+  claim (result is :binary | :blocked) == (contents is :binary | :packed)
+
+  // Nobody is told to patch a field with more bytes than it has.
+  claim if result is :binary { room.bytes_needed(found.spelling, new) <= found.size }
+  claim if result is :blocked { room.bytes_needed(found.spelling, new) > found.size }
+
+  match contents {
+    :binary | :packed => if room.fits(found, new) { :binary } else { :blocked }
+    :script => :text
+    :text => if has_log_name { :log } else { :text }
+  }
+}
+
+// `excerpt` is the text around the match, and is empty for a log.
+pub data Finding { grade: Grade, found: Match, excerpt: List<u8> = [] }
+
+// A file or a link that has findings. Paths are relative to the surveyed folder.
+pub data Entry { path: List<u8>, findings: List<Finding> }
+
+// Something that wasn't searched, or not all of it.
+pub data Gap { path: List<u8>, reason: Text }
+
+pub data Survey {
+  entries: List<Entry> = [],
+  gaps: List<Gap> = [],
+  files: Int = 0,
+  links: Int = 0,
+  bytes: Int = 0,
+}
+
+pub type Verdict = free | needs_work | blocked | incomplete
+
+pub fn Survey.verdict(self) -> Verdict {
+  // The folder is never said to be movable if something wasn't searched or a field is too small.
+  claim (result is :free | :needs_work) == (@gaps.is_empty() and not @has(:blocked))
+  claim (result is :blocked) == @has(:blocked)
+  claim if result is :free {
+    every entry in @entries {
+      every finding in entry.findings { finding.grade is :log }
+    }
+  }
+
+  if @entries.any(entry => entry.findings.any(finding => finding.grade is :blocked)) {
+    return :blocked
+  }
+
+  if not @gaps.is_empty() { return :incomplete }
+  if @entries.any(entry => entry.findings.any(finding => finding.grade.is_work)) {
+    :needs_work
+  } else {
+    :free
+  }
+}
+
+spec fn Survey.has(self, wanted: Grade) -> Bool {
+  any entry in @entries {
+    any finding in entry.findings { finding.grade == wanted }
+  }
+}
+
+// The longest new location that all the binary fields could hold, and the first field that sets it.
+pub data Limit { length: Size, path: List<u8>, field: Match }
+
+// Returns none if there are no binary fields.
+pub fn Survey.limit(self) -> Limit? {
+  claim every entry in @entries {
+    every finding in entry.findings { is_within(result, finding) }
+  }
+
+  claim if result is some(limit) {
+    limit.length == room.longest_for(limit.field) and @has_field(limit.field)
+  }
+
+  var tightest: Limit? = none
+  for entry in @entries {
+    for finding in entry.findings {
+      if not finding.grade.is_field { continue }
+      length = room.longest_for(finding.found)
+      if tightest is some(limit) and limit.length <= length { continue }
+      tightest = Limit { length, path: entry.path, field: finding.found }
+    }
+  }
+
+  tightest
+}
+
+spec fn is_within(limit: Limit?, finding: Finding) -> Bool {
+  finding.grade is not :binary | :blocked
+    or (limit is some(known) and known.length <= room.longest_for(finding.found))
+}
+
+spec fn Survey.has_field(self, field: Match) -> Bool {
+  any entry in @entries {
+    any finding in entry.findings {
+      finding.grade is :binary | :blocked and finding.found == field
+    }
+  }
+}
+
+pub proof fn the_limit_can_be_trusted(survey: Survey, new: Location) {
+  require room.is_ordinary_path(new)
+  claim if survey.limit() is some(limit) and new.bytes.size <= limit.length {
+    every entry in survey.entries {
+      every finding in entry.findings {
+        if finding.grade is :binary | :blocked { room.fits(finding.found, new) }
+      }
+    }
+  }
+}
