@@ -1,0 +1,111 @@
+// Walks the folder, and searches each file and link in it. It follows no link, and opens no pipe,
+// socket or device.
+import file_details
+import file_trees { WalkAction, WalkEntry }
+import io
+import ./contents { Contents, Sniffer }
+import ./excerpts
+import ./findings { Entry, Finding, Gap, Survey }
+import ./links
+import ./logs
+import ./matching { Match, Targets }
+import ./move { Move }
+import ./search { Search }
+
+pub fn survey(folder: io.Folder, move: Move) -> Survey {
+  device = file_details.metadata_of(folder).device
+  var result = Survey {}
+  file_trees.walk_in(folder, entry => {
+    visit(edit result, entry, device, move) catch e {
+      add_gap(edit result, entry, "{e.reason}")
+      :skip
+    }
+  })
+
+  result
+}
+
+fn visit(edit result: Survey, entry: WalkEntry, device: Int, move: Move) -> WalkAction {
+  match entry.event {
+    :found(:file) => add_file(edit result, entry, move)
+    :found(:link) => add_link(edit result, entry, move)
+    :found(:folder) => {
+      // What's mounted won't move with the folder, and may be as endless as /proc.
+      metadata = file_trees.metadata_of(entry) else fail file_trees.error_at(entry, :missing)
+      if metadata.device == device { return :enter }
+      add_gap(edit result, entry, "another file system is mounted here")
+    }
+    :found(:pipe | :socket | :char_device | :block_device) | :leaving(..) => {}
+    :found(:unknown) => add_gap(edit result, entry, "its kind is unknown")
+    :failed(reason) => fail file_trees.error_at(entry, reason)
+  }
+
+  :skip
+}
+
+fn add_gap(edit result: Survey, entry: WalkEntry, reason: Str) {
+  result.gaps.push(Gap { path: entry.relative_path, reason })
+}
+
+fn add_link(edit result: Survey, entry: WalkEntry, move: Move) {
+  target = file_trees.link_target_of(entry)
+  result.links += 1
+
+  parent = entry.relative_path[..entry.relative_path.size - entry.name.size]
+  breakage = links.breakage(target, parent, move) else return
+  (grade, size) = match breakage {
+    :names_old_location(end) => (findings.Grade.link, end)
+    :leads_out(end) => (findings.Grade.outward_link, end)
+  }
+
+  finding = Finding { grade, found: Match { offset: 0, size }, excerpt: target }
+  result.entries.push(Entry { path: entry.relative_path, findings: [finding] })
+}
+
+fn add_file(edit result: Survey, entry: WalkEntry, move: Move) {
+  file = file_trees.open_entry(entry) else fail file_trees.error_at(entry, :missing)
+  has_log_name = logs.has_log_name(entry.relative_path)
+
+  // If the file changes meanwhile, what was found is kept, and it's listed as a gap too.
+  file.fail_if_changed(() => {
+    (contents, matches) = search_file(file, move.targets)
+    var listed = List<Finding>()
+    for found in matches {
+      grade = findings.grade(contents, has_log_name, found, move.new)
+      if found.certainty is :binary_only and not grade.is_field { continue }
+      listed.push(Finding {
+        grade,
+        found,
+        excerpt: if grade.is_work { read_excerpt(file, found) } else { [] },
+      })
+    }
+
+    if not listed.is_empty() {
+      result.entries.push(Entry { path: entry.relative_path, findings: listed })
+    }
+
+    if contents is :packed and not has_log_name {
+      add_gap(edit result, entry, "it's compressed, so unpack it and survey that")
+    }
+
+    result.files += 1
+    result.bytes += file.size()
+  })
+}
+
+fn search_file(file: io.File, targets: Targets) -> (Contents, List<Match>) {
+  var sniffer = Sniffer(), search = Search(targets)
+  file.read_with(piece => {
+    sniffer.add(piece)
+    search.add(piece)
+  })
+
+  (sniffer.finish(), search.finish())
+}
+
+fn read_excerpt(file: io.File, found: Match) -> List<u8> {
+  (start, end) = excerpts.span(found)
+  known_end = max(file.size(), found.offset + found.size)
+  bytes = file.read_exact(start, min(end, known_end) - start) else fail file.error(:changed)
+  excerpts.excerpt(bytes, found)
+}

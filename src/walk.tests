@@ -1,0 +1,78 @@
+import system { FakeDisk }
+import ./encoding { Encoding }
+import ./location { Location }
+import ./samples { encode }
+
+with Fs, Disk, FileInfo, FileControl = FakeDisk.new()
+
+fn survey_app() -> Survey {
+  home = Location("/opt/app")
+  move = Move { home, new: Location("/srv/app"), targets: Targets { locations: [home] } }
+  survey(io.Folder.open_to_read("app"), move)
+}
+
+fn work_list() -> List<Text> {
+  survey_app().entries.flat_map(entry => entry.findings.map(finding => {
+    "{finding.grade} {entry.path.utf8_lossy()} {finding.found.offset} {finding.excerpt.utf8_lossy()}"
+  }))
+}
+
+fn gap_paths() -> List<Text> { survey_app().gaps.map(gap => gap.path.utf8_lossy()) }
+
+test "files and links are searched and graded" {
+  Fs.write_file("app/bin/server", "\0\0/opt/app/lib\0\0\0\0")
+  Fs.write_file("app/data/000003.log", "\u{1}/opt/app\0")
+  Fs.write_file("app/etc/app.conf", "# x\n  home=/opt/app\nother=/opt/app2\n")
+  Fs.write_file("app/logs/app.log", "started /opt/app\n")
+  file_details.make_symlink("/opt/app/bin", "app/current")
+  file_details.make_symlink("../../java", "app/etc/java")
+  file_details.make_symlink(".", "app/loop")
+  expect work_list() == [
+    "binary bin/server 2 /opt/app/lib",
+    "link current 0 /opt/app/bin",
+    "binary data/000003.log 1 /opt/app",
+    "text etc/app.conf 11 home=/opt/app",
+    "outward_link etc/java 0 ../../java",
+    "log logs/app.log 8 ",
+  ]
+  expect gap_paths().is_empty()
+}
+
+test "wide text is editable, and is shown as ordinary text" {
+  encoding = each(Encoding.all)
+  Fs.write_file("app/a.ini", encode("a\r\ndir=/opt/app/é\r\n", encoding))
+  expect work_list() == ["text a.ini {7 * encoding.unit_size} dir=/opt/app/é"]
+}
+
+test "a letter before the path is a relative path in text, but may be a length in a binary file" {
+  Fs.write_file("app/binary", "\0A/opt/app/lib")
+  Fs.write_file("app/text", " A/opt/app/lib")
+  expect work_list() == ["binary binary 2 A/opt/app/lib"]
+}
+
+test "what can't be read is a gap, and the survey goes on" {
+  for name in ["a", "b/inner", "c"] { Fs.write_file("app/{name}", "/opt/app") }
+  file_details.chmod("app/a", 0)
+  file_details.chmod("app/b", 0)
+  expect gap_paths() == ["a", "b"]
+  expect work_list() == ["text c 0 /opt/app"]
+}
+
+test "a mount and an archive are gaps, but a compressed log isn't" {
+  for name in ["a.jar", "a.log.zip"] { Fs.write_file("app/{name}", "PK\u{3}\u{4}") }
+  Fs.write_file("app/mounted/x", "/opt/app")
+  Fs.mount("app/mounted")
+  expect gap_paths() == ["a.jar", "mounted"]
+  expect work_list().is_empty()
+}
+
+test "whichever call fails, each finding is either made or covered by a gap" {
+  for name in ["a", "b/inner"] { Fs.write_file("app/{name}", "/opt/app") }
+  file_details.make_symlink("/opt/app", "app/c")
+  Fs.failing_calls = [each(0..40)]
+  result = survey_app() catch io.Error(_) { return }
+  for name in ["a", "b/inner", "c"] {
+    expect result.entries.any(entry => entry.path == name.bytes)
+      or result.gaps.any(gap => name.bytes.starts_with(gap.path))
+  }
+}
