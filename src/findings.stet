@@ -46,6 +46,10 @@ pub data Survey {
   bytes: Int = 0,
 }
 
+pub fn Survey.count(self, wanted: Grade) -> Int {
+  @entries.sum(entry => entry.findings.count(finding => finding.grade == wanted))
+}
+
 pub type Verdict = free | needs_work | blocked | incomplete
 
 pub fn Survey.verdict(self) -> Verdict {

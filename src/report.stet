@@ -1,0 +1,106 @@
+// Writes the work list for a person to read.
+import ./findings { Entry, Finding, Grade, Survey }
+import ./move { Move }
+import ./room
+
+pub fn write<E>(survey: Survey, move: Move, add: fn([u8]) fails E) {
+  for location in move.targets.locations { add("Old location: {printable(location.bytes)}\n") }
+  add("New location: {printable(move.new.bytes)} ({move.new.bytes.size} bytes)\n")
+  files = survey.files.with_noun("file", "files")
+  add(
+    "Searched {files} ({survey.bytes.with_commas()} bytes) and {survey.links.with_noun("link", "links")}.\n"
+  )
+
+  for grade in Grade.all {
+    count = survey.count(grade)
+    if count == 0 { continue }
+    add("\n{heading(grade)} ({count})\n")
+    for entry in survey.entries { write_entry(entry, grade, move, add) }
+  }
+
+  if not survey.gaps.is_empty() { add("\nNOT SEARCHED ({survey.gaps.size})\n") }
+  for gap in survey.gaps { add("  {printable(gap.path)}: {gap.reason}\n") }
+
+  add("\nLongest new location: {limit_text(survey)}\nVerdict: {verdict_text(survey)}\n")
+}
+
+table heading(grade: Grade) -> Str {
+  :blocked      => "BLOCKED: binary fields too small for the new location"
+  :binary       => "HARD: binary fields to patch without changing their size"
+  :text         => "EASY: text to edit"
+  :outward_link => "EASY: relative links that lead out of the folder, and would break"
+  :link         => "EASY: links to point at the new location"
+  :log          => "HARMLESS: mentions in logs"
+}
+
+fn write_entry<E>(entry: Entry, grade: Grade, move: Move, add: fn([u8]) fails E) {
+  if not entry.findings.any(finding => finding.grade == grade) { return }
+  add("  {printable(entry.path)}\n")
+  if grade is :log { return add("    {log_summary(entry.findings)}\n") }
+  for finding in entry.findings {
+    if finding.grade == grade { add("    {finding_line(finding, move)}\n") }
+  }
+}
+
+fn finding_line(finding: Finding, move: Move) -> Text {
+  found = finding.found
+  var notes: List<Text> = ["byte {found.offset}"]
+  if found.spelling.encoding is not :narrow { notes.push(found.spelling.encoding.title) }
+  if found.spelling.escape is some(escape) { notes.push(escape.title) }
+  if finding.grade.is_field {
+    notes.push("room {found.size}, needs {room.bytes_needed(found.spelling, move.new)}")
+  }
+
+  if found.certainty is not :sure { notes.push("doubtful") }
+  "{notes.join(", ")}: {printable(finding.excerpt)}"
+}
+
+const offsets_shown_for_log = 5
+
+fn log_summary(mentions: [Finding]) -> Text {
+  shown = mentions.first_items(offsets_shown_for_log).map(finding => "{finding.found.offset}")
+  more = mentions.size - shown.size
+  "byte {shown.join(", ")}" + if more > 0 { " and {more.with_commas()} more" } else { "" }
+}
+
+fn limit_text(survey: Survey) -> Text {
+  limit = survey.limit() else return "no binary field was found to limit it."
+  var text = "{limit.length} bytes, set by {printable(limit.path)} at byte {limit.field.offset}."
+  if limit.field.spelling.slash_units > 1 {
+    text.add(
+      "\n  That field escapes its slashes, so a longer location with few of them may fit too."
+    )
+  }
+
+  text
+}
+
+fn verdict_text(survey: Survey) -> Text {
+  changes = Grade.all
+    .sum(grade => if grade.is_work { survey.count(grade) } else { 0 })
+    .with_noun("change", "changes")
+  match survey.verdict() {
+    :free => "it can move as it is."
+    :needs_work => "it can move after {changes}."
+    :blocked => "it can't move there. The new location is too long for {survey.count(:blocked).with_noun("binary field", "binary fields")}."
+    :incomplete => "unknown, since not everything was searched. The rest needs {changes}."
+  }
+}
+
+// Names and contents are other people's, so they mustn't be able to add a line or drive a terminal.
+pub fn printable(bytes: [u8]) -> Text {
+  var text = "", at = 0
+  while at < bytes.size {
+    if bytes.decode_char(at) is some((char, size)) and not char.is_unsafe_to_print() {
+      text.push_char(char)
+      at += size
+    } else {
+      text.add("\\x{Int(bytes[at]).hex(2)}")
+      at += 1
+    }
+  }
+
+  text
+}
+
+expect printable(concat(["é\n\u{1b}[2J", [0xe9]])) == `é\x0a\x1b[2J\xe9`
