@@ -2,6 +2,7 @@
 import cli
 import io
 import system
+import ./addresses
 import ./findings { Verdict }
 import ./location { Location }
 import ./matching { Targets }
@@ -42,6 +43,12 @@ fn plan_move(options: Options) -> Move {
   new = read_location("--to", options.to)
   home = read_location("the folder", io.real_path(options.folder.path()))
   var locations: List<Location> = [home]
+  working_folder = Env.get("PWD").map(value => "{value}")
+  if addresses.as_typed(options.folder.path(), options.folder.text(), working_folder)
+      is some(typed) {
+    locations.push_unique(typed)
+  }
+
   for alias in options.aliases { locations.push_unique(read_location("--alias", alias)) }
 
   // What already names the new location needs no change.
@@ -52,7 +59,8 @@ fn plan_move(options: Options) -> Move {
     }
   }
 
-  Move { home, new, targets: Targets { locations } }
+  neighbors = locations.flat_map(known => addresses.neighbors_of(known))
+  Move { home, new, targets: Targets { locations, neighbors } }
 }
 
 fn run(options: Options) -> Verdict {

@@ -35,6 +35,14 @@ expect_exit 1 "$PROGRAM" app --to /srv/app
 expect_text out "byte 0: $app/gone"
 expect_text out 'odd\x0a\xe9'
 
+# A link by which the folder was reached is an alias, unless PWD is stale.
+ln -s app shortcut
+expect_exit 1 "$PROGRAM" shortcut --to /srv/app
+expect_text out "Old location: $app"
+expect_text out "Old location: $PWD/shortcut"
+expect_exit 1 env PWD=/stale "$PROGRAM" shortcut --to /srv/app
+[ "$(grep -c 'Old location' out)" = 1 ]
+
 # The zeros after a string aren't room.
 { printf '\0%s/lib' "$app"; head -c 4096 /dev/zero; } > app/field
 expect_exit 1 "$PROGRAM" app --to "${app%p}x"

@@ -1,0 +1,51 @@
+// Asks the machine what else the folder is called, and which of its neighbors look like it.
+import io
+import system
+import ./location { Location }
+
+// Returns the absolute path by which the user reached the folder, with its links left unresolved.
+// Returns none if that can't be told, as when the shell's PWD is stale.
+pub fn as_typed(folder: Path, typed: Str, working_folder: Str?) -> Location? {
+  path = if typed.starts_with("/") { "{typed}" } else { "{try working_folder}/{typed}" }
+  known = Location(system.raw_name_bytes(path)) catch _ { return none }
+  is_same = io.is_same_file(folder, path_of(known.bytes)) catch e {
+    warn(e)
+    return none
+  }
+
+  if is_same { known } else { none }
+}
+
+// Returns the paths beside a location whose names go on from its own, such as "/opt/app old".
+pub fn neighbors_of(known: Location) -> List<Location> {
+  slash = known.bytes.find_last('/') else panic("a location is absolute")
+  names = io.list_names(path_of(known.bytes[..slash + 1])) catch e {
+    warn(e)
+    return []
+  }
+
+  var neighbors = List<Location>()
+  for name in names {
+    bytes = system.raw_name_bytes(name)
+    ending = bytes.strip_prefix(known.bytes[slash + 1..]) else continue
+
+    // A stray "app\r" or "app:", left by a broken script, mustn't hide the real findings.
+    if ending.any(byte => byte.is_letter() or byte.is_digit() or byte >= 0x80) {
+      neighbors.push(Location(concat([known.bytes, ending])) catch _ {
+        panic("a longer name is a name")
+      })
+    }
+  }
+
+  neighbors
+}
+
+// An alias may be from another machine, so it's no surprise if it's missing.
+fn warn(failure: io.Error) {
+  if failure.reason is not :missing | :not_folder {
+    Log.line("can-move: warning: couldn't look at {failure}")
+  }
+}
+
+// Every location comes from the command line, and none from the surveyed files.
+fn path_of(bytes: [u8]) -> Path { system.any_path(system.decode_file_name(bytes)) }
