@@ -1,9 +1,10 @@
-// can-move FOLDER --to NEW [--alias OLD]...
+// can-move FOLDER --to NEW [--alias OLD]... [--json]
 import cli
 import io
 import system
 import ./addresses
 import ./findings { Verdict }
+import ./json_report
 import ./location { Location }
 import ./matching { Targets }
 import ./move { Move }
@@ -18,6 +19,7 @@ data Options {
   folder: cli.File,     // the application's folder
   to: Text,             // the proposed new location
   aliases: List<Text>,  // another path that the folder is or was known by
+  json: Bool,           // print JSON Lines, with every finding
 }
 
 Options is cli.Cli {
@@ -67,7 +69,12 @@ fn run(options: Options) -> Verdict {
   folder = io.Folder.open_to_read(options.folder.path())
   move = plan_move(options)
   survey = walk.survey(folder, move)
-  io.with_stdout(add => report.write(survey, move, add))
+  io.with_stdout(add => if options.json {
+    json_report.write(survey, move, add)
+  } else {
+    report.write(survey, move, add)
+  })
+
   survey.verdict()
 }
 

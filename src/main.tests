@@ -1,5 +1,6 @@
 // These tests run the real main on a simulated machine.
 import server/scenarios { CommandResult, run_command, start_command, write_file }
+import ./samples { encode }
 
 fn with_app(scene: fn()) {
   scenarios.run(main, autostart: false, files: [("/opt/app/README", "/opt/app2\n")], scene)
@@ -42,6 +43,26 @@ test "the work list has the hardest changes first" with scenarios {
 
         """,
     }
+  })
+}
+
+test "--json has a line for each finding and gap, and a summary" with scenarios {
+  with_app(() => {
+    write_file("/opt/app/a.dll", encode("\0%2Fopt%2Fapp\0", :utf16le))
+    write_file("/opt/app/a.jar", "PK\u{3}\u{4}")
+    write_file("/opt/app/a.log", "/opt/app is up\n")
+    result = run_command("/opt/app --to /srv --json")
+    expect result.exit_code == 4
+    expect result.stdout.lines() == [
+      `{"type":"finding","path":"a.dll","offset":2,"size":24,"grade":"binary","encoding":"utf16le",`
+        + `"escape":"percent","needs":12,"doubtful":false,"excerpt":"%2Fopt%2Fapp"}`,
+      `{"type":"finding","path":"a.log","offset":0,"size":8,"grade":"log","encoding":"narrow",`
+        + `"doubtful":true}`,
+      `{"type":"not_searched","path":"a.jar",`
+        + `"reason":"it's compressed, so unpack it and survey that"}`,
+      `{"type":"summary","verdict":"incomplete","longest_new_location":6,`
+        + `"old_locations":["/opt/app"],"new_location":"/srv","files":4,"links":0,"bytes":57}`,
+    ]
   })
 }
 

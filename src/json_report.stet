@@ -1,0 +1,88 @@
+// Writes the survey as JSON Lines: an object for each finding and each gap, and then a summary.
+import codec
+import json { Json }
+import ./findings { Entry, Finding, Survey }
+import ./move { Move }
+import ./room
+
+type Line = finding(FindingLine) | not_searched(GapLine) | summary(SummaryLine)
+
+Line is Json { tag = :member("type") }
+
+data FindingLine {
+  path: Text,
+  path_hex: Text?,
+  offset: Int,
+  size: Int,
+  grade: Text,
+  encoding: Text,
+  escape: Text?,
+  needs: Int?,
+  doubtful: Bool,
+  excerpt: Text?,
+}
+
+data GapLine { path: Text, path_hex: Text?, reason: Text }
+
+data SummaryLine {
+  verdict: Text,
+  longest_new_location: Int?,
+  old_locations: List<Text>,
+  new_location: Text,
+  files: Int,
+  links: Int,
+  bytes: Int,
+}
+
+pub fn write<E>(survey: Survey, move: Move, add: fn([u8]) fails E) {
+  for entry in survey.entries {
+    for finding in entry.findings { add(encode(:finding(finding_line(entry, finding, move)))) }
+  }
+
+  for gap in survey.gaps {
+    line = GapLine {
+      path: gap.path.utf8_lossy(),
+      path_hex: exact_name(gap.path),
+      reason: gap.reason,
+    }
+
+    add(encode(:not_searched(line)))
+  }
+
+  add(encode(:summary(summary_line(survey, move))))
+}
+
+fn encode(line: Line) -> Text { json.encode(line) + "\n" }
+
+// JSON can't hold a name that isn't UTF-8, so such a name is given in hex as well.
+fn exact_name(path: [u8]) -> Text? {
+  if path.utf8() is none { codec.hex(path) } else { none }
+}
+
+fn finding_line(entry: Entry, finding: Finding, move: Move) -> FindingLine {
+  found = finding.found
+  FindingLine {
+    path: entry.path.utf8_lossy(),
+    path_hex: exact_name(entry.path),
+    offset: found.offset,
+    size: found.size,
+    grade: finding.grade.name,
+    encoding: found.spelling.encoding.name,
+    escape: found.spelling.escape?.name,
+    needs: if finding.grade.is_field { room.bytes_needed(found.spelling, move.new) } else { none },
+    doubtful: found.certainty is not :sure,
+    excerpt: if finding.excerpt.is_empty() { none } else { finding.excerpt.utf8_lossy() },
+  }
+}
+
+fn summary_line(survey: Survey, move: Move) -> SummaryLine {
+  SummaryLine {
+    verdict: survey.verdict().name,
+    longest_new_location: survey.limit()?.length,
+    old_locations: move.targets.locations.map(known => known.bytes.utf8_lossy()),
+    new_location: move.new.bytes.utf8_lossy(),
+    files: survey.files,
+    links: survey.links,
+    bytes: survey.bytes,
+  }
+}
