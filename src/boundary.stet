@@ -1,15 +1,26 @@
 // Decides from the text on either side of a location whether it's that location, or only part of
 // some other path. The text has been unescaped and turned into UTF-8.
 
-// The cases go from the surest to the least sure.
-pub type Certainty =
-  | sure
-  | doubtful     // It may be the location or another path, so a person has to look.
-  | binary_only  // In text it's another path. In a binary file, what's beside it may be a length.
-  | other_path
+// In a binary file, what looks like more of a name may be a length or the next field. So two of
+// these depend on the kind of file, which isn't known until its end, and in text mean another path.
+pub table Certainty  | is_doubtful: Bool | counts_in_text: Bool {
+  sure               | false             | true
+  doubtful           | true              | true
+  sure_if_binary     | false             | false
+  doubtful_if_binary | true              | false
+  other_path         | false             | false
+}
 
-pub fn weaker(a: Certainty, b: Certainty) -> Certainty {
-  if Int(a) >= Int(b) { a } else { b }
+pub fn combine(start: Certainty, end: Certainty) -> Certainty {
+  claim (result is :other_path) == (start is :other_path or end is :other_path)
+
+  if start is :other_path or end is :other_path { return :other_path }
+  match (start.is_doubtful or end.is_doubtful, start.counts_in_text and end.counts_in_text) {
+    (false, true) => :sure
+    (true, true) => :doubtful
+    (false, false) => :sure_if_binary
+    (true, false) => :doubtful_if_binary
+  }
 }
 
 // `delimiter` is the byte just before the location, as in sed's s@/opt/app@/srv/app@.
@@ -30,7 +41,7 @@ pub fn judge_end(after: [u8], delimiter: u8?) -> Certainty {
     '$' | '%' | '*' | '#' | '(' | '[' | '{' => :doubtful
     0x80..=0xff => match after.decode_char(0) {
       some((char, _)) => if is_punctuation(char) { :doubtful } else { :other_path }
-      none => :binary_only
+      none => :doubtful_if_binary
     }
     else => if is_name_byte(next) { :other_path } else { :sure }
   }
@@ -75,19 +86,26 @@ pub fn judge_start(before: [u8]) -> Certainty {
   judge_word(text[..word_start], text[word_start..])
 }
 
+// Returns the run of names and slashes at the end of the text.
+pub fn last_path(text: [u8]) -> [u8] {
+  delimiter = text.find_last_where(byte => byte != '/' and not is_name_byte(byte)) else return text
+  text[delimiter + 1..]
+}
+
 // `word` touches the location's first slash, and may be empty. `lead` comes before it.
 fn judge_word(lead: [u8], word: [u8]) -> Certainty {
   // A variable, as in $DESTDIR/opt/app, may be empty.
   if lead.last() is some('$' | '%' | '}' | ')' | '*') { return :doubtful }
 
-  name = word.utf8() else return :binary_only
+  name = word.utf8()
+    else return if lead.ends_with("/") { :doubtful_if_binary } else { :sure_if_binary }
   if name.is_empty() or (name == "localhost" and lead.ends_with("file://")) { return :sure }
   if name == ".." { return :doubtful }
   if lead.ends_with("/") { return :other_path }
   if is_option(name) or (name.char_list().last() is some(last) and is_punctuation(last)) {
     :sure
   } else {
-    :binary_only
+    :doubtful_if_binary
   }
 }
 

@@ -32,8 +32,9 @@ test "an end that could be read both ways is doubtful" {
 test "an @ ends a path that an @ began" { expect judge_end("@/srv@", '@') == :sure }
 
 test "a byte that isn't UTF-8 is a letter in text, and anything in a binary file" {
-  expect judge_end([0xe9, '/'], none) == :binary_only
-  expect judge_start(['/', 0xe9]) == :binary_only
+  expect judge_end([0xe9, '/'], none) == :doubtful_if_binary
+  expect judge_start([0, 0xfa, 'U']) == :sure_if_binary
+  expect judge_start(['/', 0xe9]) == :doubtful_if_binary
 }
 
 test "a path starts after a delimiter, an option or a URL's scheme" {
@@ -60,7 +61,7 @@ test "a path starts after a delimiter, an option or a URL's scheme" {
 
 test "the tail of a longer path isn't the location" {
   expect judge_start(each("/mnt/backup", "x=/mnt/-L", `/mnt\`, "http://example.com")) == :other_path
-  expect judge_start(each("cd backup", " .", " ~")) == :binary_only
+  expect judge_start(each("cd backup", " .", " ~")) == :doubtful_if_binary
 }
 
 test "a start that could be read both ways is doubtful" {

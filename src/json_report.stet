@@ -70,7 +70,7 @@ fn finding_line(entry: Entry, finding: Finding, move: Move) -> FindingLine {
     encoding: found.spelling.encoding.name,
     escape: found.spelling.escape?.name,
     needs: if finding.grade.is_field { room.bytes_needed(found.spelling, move.new) } else { none },
-    doubtful: found.certainty is not :sure,
+    doubtful: found.certainty.is_doubtful,
     excerpt: if finding.excerpt.is_empty() { none } else { finding.excerpt.utf8_lossy() },
   }
 }

@@ -73,7 +73,7 @@ fn longest_match(start: Cursor, paths: [Location]) -> Match? {
   var longest: Match? = none
   for path in paths {
     (end, spelling) = read_path(start, path.bytes) else continue
-    certainty = judge(start, end, spelling)
+    certainty = judge(path.bytes, start, end, spelling)
     if certainty is not :other_path and end - start.at > (longest?.size else 0) {
       longest = Match { offset: start.at, size: end - start.at, spelling, certainty }
     }
@@ -126,7 +126,7 @@ fn read_spelled(start: Cursor, path: [u8], reads_escapes: Bool) -> (Int, Spellin
   (cursor.at, spelling)
 }
 
-fn judge(start: Cursor, end: Int, spelling: Spelling) -> Certainty {
+fn judge(path: [u8], start: Cursor, end: Int, spelling: Spelling) -> Certainty {
   rest = Cursor {
     bytes: start.bytes[end..].first_items(units_after * start.encoding.unit_size),
     encoding: start.encoding,
@@ -137,10 +137,14 @@ fn judge(start: Cursor, end: Int, spelling: Spelling) -> Certainty {
   if spelling.slash_units <= 2 and is_at_escaped_space(rest) { return :other_path }
 
   before = symbols.unescape(word_before(start))
-  boundary.weaker(
-    boundary.judge_start(before),
-    boundary.judge_end(symbols.unescape(rest), before.last()),
-  )
+  var at_start = boundary.judge_start(before)
+
+  // Python's .pyc files and databases store one path right after another, with no zero between.
+  if at_start is :other_path and boundary.last_path(before).contains(path) {
+    at_start = :doubtful_if_binary
+  }
+
+  boundary.combine(at_start, boundary.judge_end(symbols.unescape(rest), before.last()))
 }
 
 fn is_at_escaped_space(start: Cursor) -> Bool {

@@ -100,6 +100,12 @@ test "a length of 92 before a path isn't an escape" {
   expect first_match(`\/opt/app/lib`, targets_of(["/opt/app"])) == Match { offset: 1, size: 8 }
 }
 
+test "a path that's packed against another counts in a binary file" {
+  pyc = "\0/opt/app/includezF/opt/app/lib"
+  expect targets_of(["/opt/app"]).match_at(pyc, 19)?.certainty == :doubtful_if_binary
+  expect targets_of(["/opt/app"]).match_at("\0/opt/app/lib:/mnt/opt/app", 18) is none
+}
+
 test "a wide string needn't be aligned" {
   encoding = each(Encoding.all)
   lead = List.filled(each(0..4), u8(1))

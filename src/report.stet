@@ -51,7 +51,7 @@ fn finding_line(finding: Finding, move: Move) -> Text {
     notes.push("room {found.size}, needs {room.bytes_needed(found.spelling, move.new)}")
   }
 
-  if found.certainty is not :sure { notes.push("doubtful") }
+  if found.certainty.is_doubtful { notes.push("doubtful") }
   "{notes.join(", ")}: {printable(finding.excerpt)}"
 }
 

@@ -72,7 +72,7 @@ fn add_file(edit result: Survey, entry: WalkEntry, move: Move) {
     var listed = List<Finding>()
     for found in matches {
       grade = findings.grade(contents, has_log_name, found, move.new)
-      if found.certainty is :binary_only and not grade.is_field { continue }
+      if not (grade.is_field or found.certainty.counts_in_text) { continue }
       listed.push(Finding {
         grade,
         found,
