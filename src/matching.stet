@@ -43,20 +43,32 @@ pub fn Targets.reach_after(self) -> Size {
 }
 
 pub fn Targets.match_at(self, bytes: [u8], anchor: Size) -> Match? {
+  // A wide unit has a zero beside its anchor.
+  may_be_wide = bytes.get(anchor + 1) == 0 or bytes.get(anchor - 1) == 0
+  if may_be_wide and @wide_start(bytes, anchor) is some(start) { return @match_from(start) }
+  if not @may_start_narrow(bytes, anchor) { return none }
+  @match_from(Cursor { bytes, encoding: :narrow, at: anchor })
+}
+
+// Rules out most slashes by the byte that follows them. This is only for speed.
+fn Targets.may_start_narrow(self, bytes: [u8], anchor: Size) -> Bool {
+  next = bytes.get(anchor + 1) else return false
+  bytes[anchor] != '/' or anchors.has(next) or @locations.any(path => path.bytes[1] == next)
+}
+
+// Among zeros, wide text also reads as the other byte order, from a few bytes away. The aligned
+// reading goes first, and has the last word even if it turns out to be a neighbor.
+fn Targets.wide_start(self, bytes: [u8], anchor: Size) -> Cursor? {
   for (little, big) in [(Encoding.utf32le, Encoding.utf32be), (:utf16le, :utf16be)] {
-    // Among zeros, wide text also reads as the other byte order, from a few bytes away. The
-    // aligned reading goes first, and has the last word even if it finds a neighbor.
     is_big_aligned = (anchor + 1) % big.unit_size == 0
     for encoding in if is_big_aligned { [big, little] } else { [little, big] } {
-      start = if encoding.is_big_endian { anchor + 1 - encoding.unit_size } else { anchor }
-      cursor = Cursor { bytes, encoding, at: start }
-      if @locations.any(path => read_path(cursor, path.bytes) is not none) {
-        return @match_from(cursor)
-      }
+      at = if encoding.is_big_endian { anchor + 1 - encoding.unit_size } else { anchor }
+      start = Cursor { bytes, encoding, at }
+      if @locations.any(path => read_path(start, path.bytes) is not none) { return start }
     }
   }
 
-  @match_from(Cursor { bytes, encoding: :narrow, at: anchor })
+  none
 }
 
 fn Targets.match_from(self, start: Cursor) -> Match? {
