@@ -1,0 +1,70 @@
+#!/usr/bin/env python3
+"""Checks the built program's offsets across its real read buffers, and beyond 4 GiB."""
+import json
+import os
+import subprocess
+import time
+
+OLD = "/opt/légacy"
+ENCODINGS = {
+    "narrow": "utf-8",
+    "utf16le": "utf-16-le",
+    "utf16be": "utf-16-be",
+    "utf32le": "utf-32-le",
+    "utf32be": "utf-32-be",
+}
+
+
+def start_survey(folder):
+    command = [os.environ["PROGRAM"], folder, "--alias", OLD, "--to", "/srv", "--json"]
+    with open("out", "w") as out:
+        return subprocess.Popen(command, stdout=out)
+
+
+def lines_of_type(wanted):
+    with open("out", "rb") as out:
+        return [line for line in map(json.loads, out) if line["type"] == wanted]
+
+
+def check_offsets():
+    """A megabyte boundary falls at each byte of a match in turn, and then of a neighbor."""
+    os.mkdir("cuts")
+    planted = []
+    for name, codec in ENCODINGS.items():
+        with open(f"cuts/{name}", "wb") as file:
+            boundary = 0
+            for ending in ["/x", ".x"]:
+                path = (OLD + ending).encode(codec)
+                for cut in range(len(path) + 1):
+                    boundary += 1 << 20
+                    # Among zeros, big-endian text is only unambiguous when it's aligned.
+                    if name.endswith("be") and cut % len("/".encode(codec)) != 0:
+                        continue
+                    file.seek(boundary - cut - 1)
+                    file.write((b"\0" if name.endswith("be") else b"\1") + path)
+                    if ending == "/x":
+                        planted.append((name, boundary - cut, len(OLD.encode(codec))))
+
+    assert start_survey("cuts").wait() == 1
+    found = [(line["encoding"], line["offset"], line["size"]) for line in lines_of_type("finding")]
+    assert found == sorted(planted), set(found) ^ set(planted)
+
+
+def check_huge_growing_file():
+    os.mkdir("huge")
+    offset = (4 << 30) + 5
+    with open(b"huge/\xe9", "wb", buffering=0) as file:
+        file.seek(offset)
+        file.write(OLD.encode())
+        survey = start_survey("huge")
+        while survey.poll() is None:
+            file.write(b"\0")
+            time.sleep(0.01)
+
+    assert survey.returncode == 4
+    assert [line["offset"] for line in lines_of_type("finding")] == [offset]
+    assert [line["path_hex"] for line in lines_of_type("not_searched")] == ["e9"]
+
+
+check_offsets()
+check_huge_growing_file()
