@@ -81,6 +81,18 @@ test "each verdict has its exit code" with scenarios {
   })
 }
 
+test "a limit that may be too strict says so" with scenarios {
+  with_app(() => {
+    write_file("/opt/app/file", "\0%2Fopt%2Fapp old\0")
+    expect run_command("/opt/app --to /srv/new").stdout.lines().last_items(4) == [
+      "Longest new location: 6 bytes, set by file at byte 1.",
+      "  That finding is doubtful, so check it first.",
+      "  That field escapes its slashes, so a longer location with few of them may fit too.",
+      "Verdict: it can move after 1 change.",
+    ]
+  })
+}
+
 test "after a move, only the old location is looked for" with scenarios {
   with_app(() => {
     write_file("/opt/app/conf", "/opt/app\n/old/app\n")

@@ -66,6 +66,10 @@ fn log_summary(mentions: [Finding]) -> Text {
 fn limit_text(survey: Survey) -> Text {
   limit = survey.limit() else return "no binary field was found to limit it."
   var text = "{limit.length} bytes, set by {printable(limit.path)} at byte {limit.field.offset}."
+  if limit.field.certainty.is_doubtful {
+    text.add("\n  That finding is doubtful, so check it first.")
+  }
+
   if limit.field.spelling.slash_units > 1 {
     text.add(
       "\n  That field escapes its slashes, so a longer location with few of them may fit too."
