@@ -25,7 +25,7 @@ pub fn combine(start: Certainty, end: Certainty) -> Certainty {
 
 // `delimiter` is the byte just before the location, as in sed's s@/opt/app@/srv/app@.
 pub fn judge_end(after: [u8], delimiter: u8?) -> Certainty {
-  // The folder itself and whatever is in it are always found.
+  // These always end the folder's name.
   claim if after.is_empty() or after[0] is '/' | 0 | '\n' | '\r' | '"' | '\'' | ':' {
     result is :sure
   }
@@ -66,8 +66,10 @@ fn may_be_second_word(rest: [u8]) -> Bool {
 }
 
 pub fn judge_start(before: [u8]) -> Certainty {
-  // A last backslash belongs to the location's own slash.
-  text = before.strip_suffix(`\`) else before
+  // Backslashes at the end belong to the location's own slash.
+  var text = before
+  while text.strip_suffix(`\`) is some(shorter) { text = shorter }
+
   if text.strip_suffix("/") is some(rest) {
     // file:///opt/app is the location, but http://opt/app and /mnt//opt/app may not be.
     return if rest.last() is some(last) and (last == ':' or is_name_byte(last)) {

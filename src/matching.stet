@@ -103,7 +103,7 @@ fn read_path(start: Cursor, path: [u8]) -> (Int, Spelling)? {
 
 fn read_spelled(start: Cursor, path: [u8], reads_escapes: Bool) -> (Int, Spelling)? {
   var cursor = start, spelling = Spelling { encoding: start.encoding }
-  var matched = 0, may_repeat_slash = false
+  var matched = 0, may_repeat_slash = false, has_backslashed_slash = false
   while matched < path.size {
     from = cursor.at
     symbol = if reads_escapes and read_escape(edit cursor) is some((meaning, escape)) {
@@ -122,7 +122,8 @@ fn read_spelled(start: Cursor, path: [u8], reads_escapes: Bool) -> (Int, Spellin
 
       // Whoever writes \/ does so throughout. So in \/opt/app the backslash is something else,
       // such as a length of 92, and mustn't be counted as room.
-      if units == 1 and spelling.slash_units == 2 { return none }
+      if units == 1 and has_backslashed_slash { return none }
+      has_backslashed_slash = units > 1 and cursor.bytes[from..cursor.at].has('/')
       spelling.slash_units = max(spelling.slash_units, units)
     }
 

@@ -23,6 +23,8 @@ test "each spelling is found in each encoding, with its exact place" {
     (`/opt/é\ 😀\&`, :backslash, 1),
     (`\/opt\/\u00E9 \ud83d\ude00&`, :backslash, 2),
     (`\x2fopt\057\303\251\040\U0001f600&`, :backslash, 4),
+    (`\\\/opt\\\/é 😀&`, :backslash, 4),
+    ("%252Fopt%252Fé 😀&", :percent, 5),
     ("/opt/%C3%a9%20😀&", :percent, 1),
     ("%2Fopt%2f%C3%A9%20%F0%9F%98%80%26", :percent, 3),
     ("&#47;opt&#x2F;&#233; 😀&amp;", :entity, 6),
@@ -56,6 +58,8 @@ test "a neighbor isn't blamed in any spelling" {
     "/opt/app&#50;",
     "/mnt/opt/app",
     `\/mnt\/opt\/app`,
+    `\\\/mnt\\\/opt\\\/app`,
+    `\\/mnt\\/opt\\/app`,
     "%2Fmnt%2Fopt%2Fapp",
   ] {
     expect first_match(encode("\0{text}\0", encoding), targets_of(["/opt/app"])) is none
@@ -98,6 +102,7 @@ test "a name that looks like an escape is found as itself" {
 
 test "a length of 92 before a path isn't an escape" {
   expect first_match(`\/opt/app/lib`, targets_of(["/opt/app"])) == Match { offset: 1, size: 8 }
+  expect first_match(`\\/opt/app`, targets_of(["/opt/app"])) == Match { offset: 2, size: 8 }
 }
 
 test "a path that's packed against another counts in a binary file" {

@@ -22,7 +22,8 @@ fn units_needed(spelling: Spelling, path: [u8]) -> Int {
   slashes = path.count(byte => byte == '/')
   unusual = path.count(byte => not is_ordinary(byte))
   if spelling.escape is some(escape) {
-    return path.size + slashes * (spelling.slash_units - 1) + unusual * (escape.units_per_byte - 1)
+    unusual_units = max(Int(escape.units_per_byte), spelling.slash_units)
+    return path.size + slashes * (spelling.slash_units - 1) + unusual * (unusual_units - 1)
   }
 
   if unusual == 0 or spelling.encoding is :narrow { return path.size }

@@ -25,6 +25,7 @@ test "without escapes, the size needed is that of the encoded text" (
 test "escapes are paid for" {
   url = Spelling { escape: :percent, slash_units: 3 }
   expect bytes_needed(url, Location("/a b/é")) == "%2Fa%20b%2F%C3%A9".size
+  expect bytes_needed(Spelling { ..url, slash_units: 5 }, Location("/a b")) == "%252Fa%2520b".size
 
   field = Match { offset: 0, size: "%2Fopt%2Fapp".size, spelling: url }
   expect longest_for(field) == 6

@@ -56,7 +56,7 @@ pub fn read_escape(edit cursor: Cursor) -> (Symbol, Escape)? {
   _ = cursor.next()
   meaning = match escape {
     :backslash => after_backslash(edit cursor)
-    :percent => read_byte(edit cursor, 16, 2)
+    :percent => after_percent(edit cursor)
     :entity => after_ampersand(edit cursor)
   }
 
@@ -90,8 +90,17 @@ fn escape_begun_by(unit: u32) -> Escape? {
   }
 }
 
+// A URL inside another has its slashes escaped twice.
+fn after_percent(edit cursor: Cursor) -> Symbol? {
+  if cursor.accept("252F") or cursor.accept("252f") { return :byte('/') }
+  read_byte(edit cursor, 16, 2)
+}
+
 // Covers C, JSON, Java's properties, shells, regular expressions and fstab.
 fn after_backslash(edit cursor: Cursor) -> Symbol? {
+  // JSON inside another string has its slashes escaped twice.
+  if cursor.accept(`\\/`) or cursor.accept(`\/`) { return :byte('/') }
+
   first = try u8.of(try cursor.peek())
   if first.is_digit() { return read_byte(edit cursor, 8, 3) }
 

@@ -12,11 +12,11 @@ fn meaning(text: Str, form: Encoding) -> (Symbol, Escape)? {
 
 test "each escape of a slash is read, in each encoding" {
   form = each(Encoding.all)
-  for text in [`\/`, `\x2f`, `\x2F`, `\057`, `\u002f`, `\U0000002F`] {
+  for text in [`\/`, `\\/`, `\\\/`, `\x2f`, `\x2F`, `\057`, `\u002f`, `\U0000002F`] {
     expect meaning(text, form) == (:byte('/'), :backslash)
   }
 
-  for text in ["%2f", "%2F"] { expect meaning(text, form) == (:byte('/'), :percent) }
+  for text in ["%2f", "%2F", "%252F"] { expect meaning(text, form) == (:byte('/'), :percent) }
   for text in ["&#47;", "&#x2F;", "&#0000047;", "&sol;"] {
     expect meaning(text, form) == (:byte('/'), :entity)
   }
