@@ -146,9 +146,6 @@ fn judge(path: [u8], start: Cursor, end: Int, spelling: Spelling) -> Certainty {
     at: 0,
   }
 
-  // A space is escaped to keep it in a name, unless everything is, as in a URL's query.
-  if spelling.slash_units <= 2 and is_at_escaped_space(rest) { return :other_path }
-
   before = symbols.unescape(word_before(start))
   var at_start = boundary.judge_start(before)
 
@@ -157,7 +154,14 @@ fn judge(path: [u8], start: Cursor, end: Int, spelling: Spelling) -> Certainty {
     at_start = :doubtful_if_binary
   }
 
-  boundary.combine(at_start, boundary.judge_end(symbols.unescape(rest), before.last()))
+  var at_end = boundary.judge_end(symbols.unescape(rest), before.last())
+
+  // A space is usually escaped to keep it in a name, unless everything is, as in a URL's query.
+  if spelling.slash_units <= 2 and is_at_escaped_space(rest) {
+    at_end = if at_end.is_doubtful { :other_path } else { :doubtful }
+  }
+
+  boundary.combine(at_start, at_end)
 }
 
 fn is_at_escaped_space(start: Cursor) -> Bool {

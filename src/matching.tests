@@ -83,6 +83,10 @@ test "an escaped delimiter is a boundary" {
   expect first_match(text, targets_of(["/opt/app"]))?.certainty == :sure
 }
 
+test "an escaped space before an option may only separate arguments" {
+  expect first_match(`-L/opt/app\ -lapp`, targets_of(["/opt/app"]))?.certainty == :doubtful
+}
+
 test "a neighbor that exists settles a doubt" {
   text = encode("cd '/opt/app old/bin'", each(Encoding.all))
   expect first_match(text, targets_of(["/opt/app"]))?.certainty == :doubtful
