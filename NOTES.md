@@ -13,7 +13,28 @@
 1. A similarly named neighbor is never blamed: a match ends at a path boundary.
 2. Every finding gives an exact byte offset, and none is lost or repeated, however the reads fall.
 3. Room in a binary field is never assumed beyond the existing string.
-4. A new location that's within the reported limit fits every binary field.
+4. A new location that's within the reported limit fits every binary field, unless it has
+   characters that a field has to escape. The proposed one is always measured with its escapes.
 5. A binary field is never called editable or harmless.
-6. I'm never told that the folder can move when part of it wasn't searched.
+6. I'm never told that the folder can move when part of it, other than a compressed log, wasn't
+   searched.
 7. The survey changes nothing.
+
+## Other rules
+- `--to` and each alias are absolute, have no `..`, and aren't `/`. They needn't exist. Case matters.
+- A known location that equals the new one isn't looked for, so a survey can check a finished move.
+- Where one alias begins with another, the longer match is the finding.
+- The tail of a longer path, as in `/mnt/opt/app`, isn't a finding. In a binary file, a stray letter
+  before a location may be a length, so that's a doubtful finding. A letter after one never is.
+- Doubtful findings count toward the limit and the verdict.
+- To learn the real neighbors, the folder above each old location is listed. If that's refused,
+  there's a warning, and the survey goes on without them.
+- Wide text among zeros can read as either byte order. Then the aligned reading is reported.
+- A file is binary if it has a NUL or an unusual control character anywhere, or is a PDF or a static
+  library. Wide text has to begin with a byte-order mark or two Latin characters.
+- A log is text, doesn't begin with `#!`, and has a log's name, such as `x.log`, `x.log.1` or
+  `nohup.out`. Being in `logs/` isn't enough.
+- Links are never followed, and `..` in a target is resolved by its text. A relative link is listed
+  if it leaves the folder and would lead somewhere else after the move.
+- Pipes, sockets and devices are passed over. A file with several hard links is listed by each name.
+- The work list shows five offsets for each log, and `--json` has them all.
