@@ -120,6 +120,70 @@ test "a stray name that ends in a delimiter hides nothing" with scenarios {
   })
 }
 
+// Surveys a folder that has just this file. Returns the exit code, and the findings' JSON lines.
+fn survey_file(name: Str, contents: Str) -> (Int, List<Text>) {
+  write_file("/data/app/{name}", contents)
+  result = run_command("/data/app --alias /opt/app --to /srv/ledger --json")
+  lines = result.stdout.lines().filter(line => line.starts_with(`{"type":"finding"`))
+  (result.exit_code, lines.map(line => "{line}"))
+}
+
+test "a shell variable's default or alternative value is text to edit" with scenarios {
+  (lead, line, rest, offset) = each(
+    ("#!/bin/sh\n", `APP_HOME=${APP_HOME-/opt/app}`, `exec "$APP_HOME/bin/server"` + "\n", 30),
+    ("", `cd "${1-/opt/app/data}"`, "", 8),
+    ("", `LIB=${USE_OWN_LIB+/opt/app/lib}`, "", 18),
+    ("", `cc ${LDFLAGS:--L/opt/app/lib} x.c`, "", 16),
+  )
+  with_app(() => {
+    (exit_code, found) = survey_file("start.sh", "{lead}{line}\n{rest}")
+    expect exit_code == 1
+    expect found == [
+      `{"type":"finding","path":"start.sh","offset":`
+        + "{offset}"
+        + `,"size":8,"grade":"text","encoding":"narrow","doubtful":false,"excerpt":"`
+        + line.replace(`"`, `\"`)
+        + `"}`,
+    ]
+  })
+}
+
+test "a shell variable's default is harmless in a log, and a field in a binary file"
+    with scenarios {
+  (name, contents, exit_code, finding) = each(
+    (
+      "logs/run.log",
+      `ran ${APP_HOME-/opt/app}/bin/server` + "\n",
+      0,
+      `{"type":"finding","path":"logs/run.log","offset":15,"size":8,"grade":"log",`
+        + `"encoding":"narrow","doubtful":false}`,
+    ),
+    (
+      "launcher",
+      "\0" + `exec ${APP_HOME-/opt/app}/bin/server` + "\0",
+      3,
+      `{"type":"finding","path":"launcher","offset":17,"size":8,"grade":"blocked",`
+        + `"encoding":"narrow","needs":11,"doubtful":false,`
+        + `"excerpt":"exec ${APP_HOME-/opt/app}/bin/server"}`,
+    ),
+  )
+  with_app(() => { expect survey_file(name, contents) == (exit_code, [finding]) })
+}
+
+test "a neighbor or a tail isn't blamed in a shell variable, nor after another - or +"
+    with scenarios {
+  line = each(
+    `A=${A-/opt/app2}`,
+    `B=${B-/opt/app.old/bin}`,
+    `C=${C-/mnt/opt/app}`,
+    `D=${D-backup/opt/app}`,
+    `E=${E:-backup/opt/app}`,
+    "cp x old-/opt/app/x",
+    "cp x /mnt/c++/opt/app/x",
+  )
+  with_app(() => { expect survey_file("env.sh", "{line}\n") == (0, []) })
+}
+
 test "a survey that can't run says why" with scenarios {
   with_app(() => {
     for (arguments, message) in [
