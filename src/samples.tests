@@ -14,3 +14,20 @@ pub fn encode(text: Str, form: Encoding) -> List<u8> {
 
   bytes
 }
+
+pub type Style = plain | quoted | hex | octal | unicode | percent | entity
+
+// Escapes ASCII text. `quoted` escapes only punctuation, and the others escape every character.
+pub fn spell(text: Str, style: Style) -> Text {
+  text.bytes
+    .map(byte => match style {
+      :plain => "{Char(byte)}"
+      :quoted => if byte.is_letter() or byte.is_digit() { "{Char(byte)}" } else { "\\{Char(byte)}" }
+      :hex => "\\x{byte.hex(2)}"
+      :octal => "\\{Int(byte).to_radix(8, 3)}"
+      :unicode => "\\U{byte.hex(8)}"
+      :percent => "%{byte.hex(2)}"
+      :entity => "&#{byte};"
+    })
+    .join("")
+}

@@ -1,6 +1,6 @@
 import ./encoding { Encoding }
 import ./location { Location }
-import ./samples { encode }
+import ./samples { Style, encode, spell }
 
 type PieceSize = Int where 1 <= it <= 5000
 
@@ -26,6 +26,8 @@ table Line      | lead: Str     | location: Str   | rest: Str {
   escaped_name  | "/opt/app"    | ""              | `\U0000002e\U00000062`
   real_neighbor | "/opt/app"    | ""              | " old/bin"
   tail          | "/mnt/backup" | ""              | "/opt/app"
+  default_value | `A=${A-`      | "/opt/app"      | "}"
+  default_tail  | `A=${A-/mnt`  | ""              | "/opt/app}"
 }
 
 test "what was planted is found, and nothing else" (
@@ -77,4 +79,102 @@ test "a file may be empty, or begin and end with a location" {
   expect search("", 1).is_empty()
   expect search("/opt/app:/opt/app", 3)
     == [Match { offset: 0, size: 8 }, Match { offset: 9, size: 8 }]
+}
+
+// Returns the matches in `text` when it follows `lead`, with their offsets from the text's start.
+fn search_after(lead: Str, text: Str, encoding: Encoding, piece_size: Int) -> List<Match> {
+  lead_size = encode(lead, encoding).size
+  search(encode(lead + text, encoding), piece_size)
+    .map(found => Match { ..found, offset: found.offset - lead_size })
+}
+
+type NameChar = u8 where it is 'a'..='z' | 'A'..='Z' | '0'..='9' | '_'
+type Index = Size where it < 1000
+
+const operators: List<Text> = ["-", "+", "=", "?", ":-", ":+", ":=", ":?"]
+
+// What may come just before a `${`.
+const outsides: List<Text> = ["", "A=", "/mnt/", "$", `${`, `${B`, `${B:`, `${B:-`, `${B}`, "é"]
+
+// What may come between the start of a word and a location.
+const word_parts: List<Text> = [
+  "/",
+  "-",
+  "+",
+  "L",
+  "backup",
+  "..",
+  ".",
+  "~",
+  ":",
+  " ",
+  "}",
+  "$B",
+  `${B}`,
+  "file://",
+  "localhost",
+  `\`,
+  `"`,
+  "é",
+  "‘",
+  "中",
+  "/opt/app",
+]
+
+const paths: List<Text> = ["/opt/app", "/opt/app/x", "/opt/app2", `\/opt\/app`, "%2Fopt%2Fapp"]
+
+fn pick(choices: [Text], index: Index) -> Text { choices[index % choices.size] }
+
+test "a shell variable's word has the matches that it would have at the start of a line" (
+  outside: Index,
+  name: (NameChar, List<NameChar>),
+  parts: (Index?, Index?, Index?),
+  path: Index,
+  style: Style,
+  encoding: Encoding,
+  piece_size: PieceSize,
+) {
+  letters = ([name.0] + name.1).map(byte => "{Char(byte)}").join("")
+  lead = [parts.0, parts.1, parts.2].filter_map(part => pick(word_parts, try part)).join("")
+  word = "{lead}{pick(paths, path)}}\n"
+  for operator in operators {
+    opening = pick(outsides, outside) + spell("$\{{letters}{operator}", style)
+    expect search_after(opening, word, encoding, piece_size)
+      == search_after("\n", word, encoding, piece_size)
+  }
+}
+
+test "neither a shell variable's name nor its word has a limit on its length" {
+  (style, encoding) = (each(Style.plain, :unicode), each(Encoding.all))
+  long_name = spell("$\{{"N".repeat(1500)}-", style)
+  expect search_after(long_name, "/opt/app}", encoding, 7)
+    == [Match { offset: 0, size: 8 * encoding.unit_size, spelling: matching.Spelling { encoding } }]
+
+  for length in 250..260 {
+    word = "{"n".repeat(length)}/opt/app}"
+    expect search_after(spell(`${A:-`, style), word, encoding, 7).map(found => found.certainty)
+      == [:doubtful_if_binary]
+  }
+}
+
+test "without all of a shell variable's opening, - and + are part of a name" {
+  encoding = each(Encoding.all)
+  for lead in [
+    "A-",
+    "A+",
+    `{A-`,
+    `$ {A-`,
+    `${A B-`,
+    `${A.B-`,
+    `${é-`,
+    `${A:B-`,
+    `${A-B-`,
+    `${A-c++`,
+    `${A}/c++`,
+    "$\{A\nB-",
+    "{"N".repeat(1500)}-",
+  ] {
+    expect not search_after(lead, "/opt/app", encoding, 7)
+      .any(found => found.certainty.counts_in_text)
+  }
 }
