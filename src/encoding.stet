@@ -45,6 +45,23 @@ pub fn Cursor.accept(edit self, text: Str) -> Bool {
   true
 }
 
+// Returns the first wide reading that `is_wanted` accepts, of a unit whose only nonzero byte is at
+// `anchor`. Among zeros, wide text also reads as the other byte order, from a few bytes away, so
+// the aligned reading goes first.
+pub fn wide_start(bytes: [u8], anchor: Size, is_wanted: fn(Cursor) -> Bool) -> Cursor? {
+  if bytes.get(anchor + 1) != 0 and bytes.get(anchor - 1) != 0 { return none }
+  for (little, big) in [(Encoding.utf32le, Encoding.utf32be), (:utf16le, :utf16be)] {
+    is_big_aligned = (anchor + 1) % big.unit_size == 0
+    for encoding in if is_big_aligned { [big, little] } else { [little, big] } {
+      at = if encoding.is_big_endian { anchor + 1 - encoding.unit_size } else { anchor }
+      start = Cursor { bytes, encoding, at }
+      if is_wanted(start) { return start }
+    }
+  }
+
+  none
+}
+
 pub fn is_high_surrogate(unit: u32) -> Bool { unit is 0xd800..=0xdbff }
 
 // Returns the character that UTF-16 writes as these two units.

@@ -1,6 +1,6 @@
 // Decides whether an old location is written at one place in some bytes, and how it's spelled.
 import ./boundary { Certainty }
-import ./encoding { Cursor, Encoding }
+import ./encoding { Cursor, Encoding, wide_start }
 import ./location { Location }
 import ./symbols { Escape, read_escape, read_literal }
 
@@ -43,9 +43,11 @@ pub fn Targets.reach_after(self) -> Size {
 }
 
 pub fn Targets.match_at(self, bytes: [u8], anchor: Size) -> Match? {
-  // A wide unit has a zero beside its anchor.
-  may_be_wide = bytes.get(anchor + 1) == 0 or bytes.get(anchor - 1) == 0
-  if may_be_wide and @wide_start(bytes, anchor) is some(start) { return @match_from(start) }
+  // A wide reading has the last word, even if it turns out to be a neighbor.
+  if wide_start(bytes, anchor, start => @has_location_at(start)) is some(wide) {
+    return @match_from(wide)
+  }
+
   if not @may_start_narrow(bytes, anchor) { return none }
   @match_from(Cursor { bytes, encoding: :narrow, at: anchor })
 }
@@ -56,19 +58,8 @@ fn Targets.may_start_narrow(self, bytes: [u8], anchor: Size) -> Bool {
   bytes[anchor] != '/' or anchors.has(next) or @locations.any(path => path.bytes[1] == next)
 }
 
-// Among zeros, wide text also reads as the other byte order, from a few bytes away. The aligned
-// reading goes first, and has the last word even if it turns out to be a neighbor.
-fn Targets.wide_start(self, bytes: [u8], anchor: Size) -> Cursor? {
-  for (little, big) in [(Encoding.utf32le, Encoding.utf32be), (:utf16le, :utf16be)] {
-    is_big_aligned = (anchor + 1) % big.unit_size == 0
-    for encoding in if is_big_aligned { [big, little] } else { [little, big] } {
-      at = if encoding.is_big_endian { anchor + 1 - encoding.unit_size } else { anchor }
-      start = Cursor { bytes, encoding, at }
-      if @locations.any(path => read_path(start, path.bytes) is not none) { return start }
-    }
-  }
-
-  none
+fn Targets.has_location_at(self, start: Cursor) -> Bool {
+  @locations.any(path => read_path(start, path.bytes) is not none)
 }
 
 fn Targets.match_from(self, start: Cursor) -> Match? {

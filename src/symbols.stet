@@ -64,18 +64,17 @@ pub fn read_escape(edit cursor: Cursor) -> (Symbol, Escape)? {
   (try meaning, escape)
 }
 
+// Reads what comes next, whether or not it's escaped. After none, the cursor may have moved.
+pub fn read_symbol(edit cursor: Cursor) -> Symbol? {
+  if read_escape(edit cursor) is some((meaning, _)) { meaning } else { read_literal(edit cursor) }
+}
+
 // Returns all that's left as UTF-8, with its escapes undone. A wide unit that isn't a character
 // becomes a byte that isn't UTF-8.
 pub fn unescape(start: Cursor) -> List<u8> {
   var cursor = start, text = List<u8>()
   while cursor.peek() is not none {
-    symbol = if read_escape(edit cursor) is some((meaning, _)) {
-      meaning
-    } else {
-      read_literal(edit cursor) else :byte(0xff)
-    }
-
-    symbol.add_to(edit text)
+    (read_symbol(edit cursor) else :byte(0xff)).add_to(edit text)
   }
 
   text
