@@ -111,7 +111,7 @@ fn judge_word(lead: [u8], word: [u8]) -> Certainty {
   }
 }
 
-// As in -L/opt/app, ${HOME:-/opt/app} and a patch's +/opt/app.
+// As in -L/opt/app, and a patch's +/opt/app or -/opt/app.
 fn is_option(word: [u8]) -> Bool {
   word == "+".bytes or (word.strip_prefix("-") is some(rest) and rest.all(byte => byte.is_letter()))
 }

@@ -3,6 +3,7 @@ import ./boundary { Certainty }
 import ./encoding { Cursor, Encoding, wide_start }
 import ./location { Location }
 import ./symbols { Escape, read_escape, read_literal }
+import ./variables { Word }
 
 // `neighbors` are real paths, such as "/opt/app old", whose names begin like a location's.
 pub data Targets { locations: List<Location>, neighbors: List<Location> = [] }
@@ -42,14 +43,15 @@ pub fn Targets.reach_after(self) -> Size {
   4 * (2 * longest * symbols.max_units_per_byte + units_after)
 }
 
-pub fn Targets.match_at(self, bytes: [u8], anchor: Size) -> Match? {
+// `word` is the last shell variable's word that began before the anchor.
+pub fn Targets.match_at(self, bytes: [u8], anchor: Size, word: Word? = none) -> Match? {
   // A wide reading has the last word, even if it turns out to be a neighbor.
   if wide_start(bytes, anchor, start => @has_location_at(start)) is some(wide) {
-    return @match_from(wide)
+    return @match_from(wide, word)
   }
 
   if not @may_start_narrow(bytes, anchor) { return none }
-  @match_from(Cursor { bytes, encoding: :narrow, at: anchor })
+  @match_from(Cursor { bytes, encoding: :narrow, at: anchor }, word)
 }
 
 // Rules out most slashes by the byte that follows them. This is only for speed.
@@ -62,9 +64,9 @@ fn Targets.has_location_at(self, start: Cursor) -> Bool {
   @locations.any(path => read_path(start, path.bytes) is not none)
 }
 
-fn Targets.match_from(self, start: Cursor) -> Match? {
-  found = try longest_match(start, @locations)
-  if longest_match(start, @neighbors) is some(neighbor) and neighbor.size > found.size {
+fn Targets.match_from(self, start: Cursor, word: Word?) -> Match? {
+  found = try longest_match(start, word, @locations)
+  if longest_match(start, word, @neighbors) is some(neighbor) and neighbor.size > found.size {
     return none
   }
 
@@ -72,11 +74,11 @@ fn Targets.match_from(self, start: Cursor) -> Match? {
 }
 
 // One alias may begin with another, as /opt/app/current does with /opt/app.
-fn longest_match(start: Cursor, paths: [Location]) -> Match? {
+fn longest_match(start: Cursor, word: Word?, paths: [Location]) -> Match? {
   var longest: Match? = none
   for path in paths {
     (end, spelling) = read_path(start, path.bytes) else continue
-    certainty = judge(path.bytes, start, end, spelling)
+    certainty = judge(path.bytes, start, word, end, spelling)
     if certainty is not :other_path and end - start.at > (longest?.size else 0) {
       longest = Match { offset: start.at, size: end - start.at, spelling, certainty }
     }
@@ -130,14 +132,14 @@ fn read_spelled(start: Cursor, path: [u8], reads_escapes: Bool) -> (Int, Spellin
   (cursor.at, spelling)
 }
 
-fn judge(path: [u8], start: Cursor, end: Int, spelling: Spelling) -> Certainty {
+fn judge(path: [u8], start: Cursor, word: Word?, end: Int, spelling: Spelling) -> Certainty {
   rest = Cursor {
     bytes: start.bytes[end..].first_items(units_after * start.encoding.unit_size),
     encoding: start.encoding,
     at: 0,
   }
 
-  before = symbols.unescape(word_before(start))
+  before = symbols.unescape(word_before(start, word))
   var at_start = boundary.judge_start(before)
 
   // Python's .pyc files and databases store one path right after another, with no zero between.
@@ -160,10 +162,12 @@ fn is_at_escaped_space(start: Cursor) -> Bool {
   read_escape(edit cursor) is some((:byte(' '), _))
 }
 
-// Returns the text that leads up to `start`, from just after a space or a control character.
-fn word_before(start: Cursor) -> Cursor {
+// Returns the text that leads up to `start`, from just after a space, a control character or a
+// shell variable's opening.
+fn word_before(start: Cursor, word: Word?) -> Cursor {
   var at = start.at
   for _ in 0..units_before {
+    if word is some(last) and last.unit_size == start.encoding.unit_size and at <= last.at { break }
     unit = start.encoding.unit_at(start.bytes, at - start.encoding.unit_size) else break
     if unit <= 0x20 { break }
     at -= start.encoding.unit_size

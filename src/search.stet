@@ -1,13 +1,18 @@
 // Searches a file that arrives in pieces. It holds only a window of the file, and finds the same
 // matches wherever the pieces are cut.
 import ./matching { Match, Targets }
+import ./variables { Opening, Word }
+
+const anchors = ascii_set_where(byte => matching.anchors.has(byte) or variables.anchors.has(byte))
 
 pub type Search {
   targets: read Targets,
   reach_after: Size,
   window: List<u8> = [],
-  window_offset: Size = 0,  // in the file
-  next: Size = 0,           // the first byte of the window that hasn't been searched
+  window_offset: Size = 0,   // in the file
+  next: Size = 0,            // the first byte of the window that hasn't been searched
+  opening: Opening? = none,  // the shell variable whose name `next` is in
+  word: Word? = none,        // the last that an opening began, which may be before the window
   matches: List<Match> = [],
 }
 
@@ -24,6 +29,7 @@ pub fn Search.add(edit self, piece: [u8]) {
   @window.remove_range(0, dropped)
   @window_offset += dropped
   @next -= dropped
+  if edit @word is some(word) { word.at -= dropped }
 }
 
 // Returns the matches in order, with their offsets in the whole file.
@@ -34,12 +40,32 @@ pub fn Search.finish(take self) -> List<Match> {
 
 fn Search.search_to(edit self, end: Int) {
   while @next < end {
-    anchor = @next + @window[@next..end].find_in_or_end(matching.anchors)
-    if anchor < end and @targets.match_at(@window, anchor) is some(found) {
-      @matches.push(Match { ..found, offset: @window_offset + found.offset })
-      @next = found.offset + found.size
+    if edit @opening is some(opening) {
+      match opening.step(@window, @next) {
+        :in_name(next) => @next = next
+        :begins(word) => {
+          @word = word
+          @opening = none
+        }
+        :no_word => @opening = none
+      }
     } else {
-      @next = min(anchor + 1, end)
+      @next += @window[@next..end].find_in_or_end(anchors)
+      if @next < end { @read_anchor(@next) }
     }
+  }
+}
+
+fn Search.read_anchor(edit self, anchor: Size) {
+  byte = @window[anchor]
+  if matching.anchors.has(byte) and @targets.match_at(@window, anchor, @word) is some(found) {
+    @matches.push(Match { ..found, offset: @window_offset + found.offset })
+    @next = found.offset + found.size
+  } else if variables.anchors.has(byte)
+      and variables.opening_at(@window, anchor) is some((opening, name_start)) {
+    @opening = opening
+    @next = name_start
+  } else {
+    @next = anchor + 1
   }
 }

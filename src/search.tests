@@ -178,3 +178,26 @@ test "without all of a shell variable's opening, - and + are part of a name" {
       .any(found => found.certainty.counts_in_text)
   }
 }
+
+test "a `$` and its brace may each be spelled in any way" {
+  dollar = each("$", `\$`, `\x24`, `\044`, `\u0024`, `\U00000024`, "%24", "&#36;", "&#x24;")
+  for brace in [`{`, `\{`, `\u007b`, "%7B", "&#123;"] {
+    for encoding in Encoding.all {
+      expect search_after("{dollar}{brace}A-", "/opt/app}", encoding, 7)
+          .map(found => found.certainty)
+        == [:sure]
+    }
+  }
+}
+
+test "wide letters whose bytes look like a shell variable's opening begin no word" {
+  letters = "\u{7b24}\u{2d41}"
+  expect encode(letters, :utf16le) == `${A-`.bytes
+  expect search_after("/mnt/{letters}", "/opt/app", :utf16le, 7).is_empty()
+}
+
+test "a shell variable in a wide string needn't be aligned" {
+  encoding = each(Encoding.all)
+  bytes = concat([List.filled(each(0..4), u8(1)), encode(`${A-/opt/app/x}`, encoding)])
+  expect search(bytes, 7).map(found => found.certainty) == [:sure]
+}

@@ -1,0 +1,62 @@
+// Reads the opening of a shell variable's default or alternative value, such as ${NAME:- or ${1+.
+// A new word begins after it. A name may be of any length, so it's read forward and in pieces.
+import ./encoding { Cursor, Encoding, wide_start }
+import ./symbols { Symbol, read_symbol }
+
+// The bytes that may begin a `$`, as itself or as an escape.
+pub const anchors = ascii_set(`$\%&`)
+
+// Where a word begins, as a byte offset. Only the unit's size is kept of its encoding, because wide
+// text may be read in either byte order.
+pub data Word { at: Int, unit_size: encoding.UnitSize }
+
+// A `${` whose name is still being read.
+pub type Opening { pub readonly encoding: Encoding, has_name: Bool = false }
+
+// Returns the opening that begins at an anchor, and where its name starts.
+pub fn opening_at(bytes: [u8], anchor: Size) -> (Opening, Int)? {
+  if not may_open(bytes, anchor) { return none }
+  cursor = wide_start(bytes, anchor, start => name_start(start) is not none)
+    else Cursor { bytes, encoding: :narrow, at: anchor }
+  (Opening { encoding: cursor.encoding }, try name_start(cursor))
+}
+
+// The second characters of `${` as it may be spelled: `${`, `$\{`, `$%7B`, `$&#123;`, `\$`, `\x24`,
+// `\044`, `\u0024`, `\U00000024`, `%24` and `&#36;`.
+const second_characters = ascii_set(`{\%&$x0uU2#`)
+
+// Rules out most anchors by the character that follows them. This is only for speed.
+fn may_open(bytes: [u8], anchor: Size) -> Bool {
+  for unit_size in [1, 2, 4] {
+    next = bytes.get(anchor + unit_size) else break
+    if next != 0 { return second_characters.has(next) }
+  }
+
+  false
+}
+
+fn name_start(start: Cursor) -> Int? {
+  var cursor = start
+  if read_symbol(edit cursor) is not some(:byte('$')) { return none }
+  if read_symbol(edit cursor) is not some(:byte('{')) { return none }
+  cursor.at
+}
+
+pub type Step = in_name(next: Int) | begins(Word) | no_word
+
+// Reads the name's next character, or else what follows the name.
+pub fn Opening.step(edit self, bytes: [u8], at: Size) -> Step {
+  var cursor = Cursor { bytes, encoding: @encoding, at }
+  var symbol = read_symbol(edit cursor)
+  if symbol is some(:byte('a'..='z' | 'A'..='Z' | '0'..='9' | '_')) {
+    @has_name = true
+    return :in_name(cursor.at)
+  }
+
+  if symbol is some(:byte(':')) { symbol = read_symbol(edit cursor) }
+  if @has_name and symbol is some(:byte('-' | '+' | '=' | '?')) {
+    :begins(Word { at: cursor.at, unit_size: @encoding.unit_size })
+  } else {
+    :no_word
+  }
+}
