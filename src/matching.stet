@@ -54,10 +54,11 @@ pub fn Targets.match_at(self, bytes: [u8], anchor: Size, word: Word? = none) -> 
   @match_from(Cursor { bytes, encoding: :narrow, at: anchor }, word)
 }
 
-// Rules out most slashes by the byte that follows them. This is only for speed.
+// Rules out most anchors by the byte that follows them. This is only for speed.
 fn Targets.may_start_narrow(self, bytes: [u8], anchor: Size) -> Bool {
   next = bytes.get(anchor + 1) else return false
-  bytes[anchor] != '/' or anchors.has(next) or @locations.any(path => path.bytes[1] == next)
+  if bytes[anchor] != '/' { return next is ' '..='~' }  // Every escape is printable ASCII.
+  anchors.has(next) or @locations.any(path => path.bytes[1] == next)
 }
 
 fn Targets.has_location_at(self, start: Cursor) -> Bool {
