@@ -50,6 +50,24 @@ def check_offsets():
     assert found == sorted(planted), set(found) ^ set(planted)
 
 
+def check_long_variable():
+    """A shell variable's name spans many reads."""
+    os.mkdir("variables")
+    planted = []
+    for name, codec in ENCODINGS.items():
+        opening = ("${" + "N" * (3 << 20) + "-").encode(codec)
+        with open(f"variables/{name}", "wb") as file:
+            file.write(opening + (OLD + "}\n").encode(codec))
+        planted.append((name, len(opening), "text", False))
+
+    assert start_survey("variables").wait() == 1
+    found = [
+        (line["encoding"], line["offset"], line["grade"], line["doubtful"])
+        for line in lines_of_type("finding")
+    ]
+    assert found == sorted(planted), found
+
+
 def check_huge_growing_file():
     os.mkdir("huge")
     offset = (4 << 30) + 5
@@ -67,4 +85,5 @@ def check_huge_growing_file():
 
 
 check_offsets()
+check_long_variable()
 check_huge_growing_file()
