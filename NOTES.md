@@ -8,6 +8,9 @@
   they're one field and not two, so each gets only the bytes of its own old location.
 - **How old is an "old log"?** Here its age doesn't count, since a copy loses the times, and
   yesterday's log is as harmless as last year's.
+- **Should `${!name-…}`, `${@:-…}` and `${list[0]:-…}` begin a word too?** Here they don't, since
+  the rule asks for a plain name. So `${!name-/opt/app}` is no finding in text, and
+  `${@:-backup/opt/app}` is one.
 
 ## Rules that must always hold
 1. A similarly named neighbor is never blamed: a match ends at a path boundary.
@@ -19,6 +22,9 @@
 6. I'm never told that the folder can move when part of it, other than a compressed log, wasn't
    searched.
 7. The survey changes nothing.
+8. A location that's a shell variable's default or alternative value is listed, at its exact byte
+   offset.
+9. A neighbor, or the tail of a longer path, isn't blamed in such a value any more than elsewhere.
 
 ## Other rules
 - `--to` and each alias are absolute, have no `..`, and aren't `/`. They needn't exist. Case matters.
@@ -26,6 +32,10 @@
 - Where one alias begins with another, the longer match is the finding.
 - The tail of a longer path, as in `/mnt/opt/app`, isn't a finding. In a binary file, a stray letter
   before a location may be a length, so that's a doubtful finding. A letter after one never is.
+- After `${`, a name of one or more ASCII letters, digits and underscores, an optional colon, and
+  one of `-+=?`, a new word begins. A location in it starts a path just as if the word began a line,
+  in every kind of file, encoding and spelling. The name may be of any length.
+- Elsewhere `-` and `+` are part of a name, so `old-/opt/app` is no finding in text.
 - Doubtful findings count toward the limit and the verdict.
 - To learn the real neighbors, the folder above each old location is listed. If that's refused,
   there's a warning, and the survey goes on without them.

@@ -35,7 +35,8 @@ Verdict: it can't move there. The new location is too long for 1 binary field.
 
 It looks for the folder's real path, the path that you reached it by, and each `--alias`. They may
 be in bytes, UTF-16 or UTF-32 of either byte order, with any mix of backslash escapes (`\/`, `\x2f`,
-`\057`, `\u002f`), percent-encoding and XML entities.
+`\057`, `\u002f`), percent-encoding and XML entities. A shell variable's default or alternative
+value counts, as in `${APP_HOME-/opt/ledger}` and `${LDFLAGS:--L/opt/ledger/lib}`.
 
 ## Reading the list
 - **Offsets** count bytes from 0, in the file or in the link's target.
@@ -72,8 +73,9 @@ Proved:
 - The program makes no file call that writes.
 
 Only tested: finding the matches, with their offsets and sizes (across any cuts between reads, and
-beyond 4 GiB), decoding the text around them, where a path starts, links, telling text from binary
-files and logs, noticing what wasn't searched, and the printed report.
+beyond 4 GiB), decoding the text around them, where a path starts (in a shell variable's value
+too), links, telling text from binary files and logs, noticing what wasn't searched, and the printed
+report.
 
 It can't see a path that's encrypted, assembled at run time, or compressed inside a file of another
 kind, nor one that's kept outside the folder, as in a crontab.
