@@ -21,6 +21,11 @@ pub fn Encoding.unit_at(self, bytes: [u8], at: Int) -> u32? {
   }
 }
 
+// Where an ASCII character's own byte is in its unit.
+pub fn Encoding.ascii_offset(self) -> Int {
+  if @is_big_endian { @unit_size - 1 } else { 0 }
+}
+
 // Reads forward through bytes, a unit at a time.
 pub data Cursor { bytes: [u8], encoding: Encoding, at: Int }
 
@@ -53,8 +58,7 @@ pub fn wide_start(bytes: [u8], anchor: Size, is_wanted: fn(Cursor) -> Bool) -> C
   for (little, big) in [(Encoding.utf32le, Encoding.utf32be), (:utf16le, :utf16be)] {
     is_big_aligned = (anchor + 1) % big.unit_size == 0
     for encoding in if is_big_aligned { [big, little] } else { [little, big] } {
-      at = if encoding.is_big_endian { anchor + 1 - encoding.unit_size } else { anchor }
-      start = Cursor { bytes, encoding, at }
+      start = Cursor { bytes, encoding, at: anchor - encoding.ascii_offset() }
       if is_wanted(start) { return start }
     }
   }

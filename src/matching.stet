@@ -45,7 +45,7 @@ pub fn Targets.reach_after(self) -> Size {
 
 // `word` is the last shell variable's word that began before the anchor.
 pub fn Targets.match_at(self, bytes: [u8], anchor: Size, word: Word? = none) -> Match? {
-  // A wide reading has the last word, even if it turns out to be a neighbor.
+  // A wide reading is final, even if it turns out to be a neighbor.
   if wide_start(bytes, anchor, start => @has_location_at(start)) is some(wide) {
     return @match_from(wide, word)
   }
@@ -168,7 +168,7 @@ fn is_at_escaped_space(start: Cursor) -> Bool {
 fn word_before(start: Cursor, word: Word?) -> Cursor {
   var at = start.at
   for _ in 0..units_before {
-    if word is some(last) and last.unit_size == start.encoding.unit_size and at <= last.at { break }
+    if word is some(last) and last.begins_at(Cursor { ..start, at }) { break }
     unit = start.encoding.unit_at(start.bytes, at - start.encoding.unit_size) else break
     if unit <= 0x20 { break }
     at -= start.encoding.unit_size

@@ -1,3 +1,4 @@
+import ./boundary
 import ./encoding { Encoding }
 import ./location { Location }
 import ./samples { Style, encode, spell }
@@ -6,7 +7,7 @@ type PieceSize = Int where 1 <= it <= 5000
 
 fn search(bytes: [u8], piece_size: Int) -> List<Match> {
   targets = Targets {
-    locations: [Location("/opt/app"), Location("/u01/é")],
+    locations: [Location("/opt/app"), Location("/u01/é"), Location("/u01/中")],
     neighbors: [Location("/opt/app old")],
   }
 
@@ -200,4 +201,13 @@ test "a shell variable in a wide string needn't be aligned" {
   encoding = each(Encoding.all)
   bytes = concat([List.filled(each(0..4), u8(1)), encode(`${A-/opt/app/x}`, encoding)])
   expect search(bytes, 7).map(found => found.certainty) == [:sure]
+}
+
+// The ASCII opening reads in either byte order here, and the location in only one.
+test "an unaligned word begins at the same character in either byte order" {
+  (encoding, zeros) = (each(Encoding.all), List.filled(each(0..4), u8(0)))
+  for (lead, certainty) in [("-L", boundary.Certainty.sure), ("backup", :doubtful_if_binary)] {
+    bytes = concat([zeros, encode("$\{A:-{lead}/u01/中}", encoding)])
+    expect search(bytes, 7).map(found => found.certainty) == [certainty]
+  }
 }

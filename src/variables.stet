@@ -6,9 +6,13 @@ import ./symbols { Symbol, read_symbol }
 // The bytes that may begin a `$`, as itself or as an escape.
 pub const anchors = ascii_set(`$\%&`)
 
-// Where a word begins, as a byte offset. Only the unit's size is kept of its encoding, because wide
-// text may be read in either byte order.
+// Where a word begins. `at` is its first unit's low byte, which is the same byte when wide text
+// is read in the other byte order.
 pub data Word { at: Int, unit_size: encoding.UnitSize }
+
+pub fn Word.begins_at(self, cursor: Cursor) -> Bool {
+  cursor.encoding.unit_size == @unit_size and cursor.at + cursor.encoding.ascii_offset() == @at
+}
 
 // A `${` whose name is still being read.
 pub type Opening { pub readonly encoding: Encoding, has_name: Bool = false }
@@ -55,7 +59,7 @@ pub fn Opening.step(edit self, bytes: [u8], at: Size) -> Step {
 
   if symbol is some(:byte(':')) { symbol = read_symbol(edit cursor) }
   if @has_name and symbol is some(:byte('-' | '+' | '=' | '?')) {
-    :begins(Word { at: cursor.at, unit_size: @encoding.unit_size })
+    :begins(Word { at: cursor.at + @encoding.ascii_offset(), unit_size: @encoding.unit_size })
   } else {
     :no_word
   }
