@@ -1,3 +1,4 @@
+import codec
 import ./samples { encode }
 
 fn sniff(bytes: [u8]) -> Contents {
@@ -20,12 +21,36 @@ test "one control character makes a file binary, however late it comes" {
   expect sniff(encode(text, each(Encoding.all))) == :binary
 }
 
+test "of the control characters, only those of old text leave a file text" {
+  (encoding, byte) = (each(Encoding.all), u8(each(0..0x20)))
+  is_usual = "\u{7}\u{8}\t\n\u{b}\u{c}\r\u{1a}\u{1b}".bytes.has(byte)
+  expect sniff(encode("ab{Char(byte)}cd", encoding)) == if is_usual { :text } else { :binary }
+}
+
 test "wide text that ends in part of a unit is binary" {
   expect sniff(concat([encode("home=/opt/app", :utf16le), "x"])) == :binary
 }
 
-test "a PDF is binary even if it's all text" { expect sniff("%PDF-1.1\n") == :binary }
+test "a PDF or a static library is binary even if it's all text" {
+  expect sniff(each("%PDF-1.1\n", "!<arch>\n")) == :binary
+}
 
 test "a compressed file is recognized" {
   expect sniff(each(concat(["PK\u{3}\u{4}\0\0\0\0\0\0"]), concat([[0x1f, 0x8b]]))) == :packed
+}
+
+// A wrong signature would let a compressed file pass as searched.
+test "each compressor's own first bytes are recognized" {
+  head = each(
+    "1f8b0800000000000003",  // gzip
+    "1f9d902f",              // compress
+    "425a6839314159265359",  // bzip2
+    "fd377a585a000004e6d6",  // xz
+    "28b52ffd0458490000",    // zstd
+    "04224d186440a709",      // lz4
+    "377abcaf271c0004",      // 7-Zip
+    "526172211a070100",      // RAR
+    "edabeedb03000000",      // RPM
+  )
+  expect sniff(codec.from_hex(head) else panic("it's hex")) == :packed
 }

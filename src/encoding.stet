@@ -12,6 +12,8 @@ pub table Encoding | unit_size: UnitSize | is_big_endian: Bool | title: Str {
 
 // Returns the unit at a byte offset, or none if it isn't all there.
 pub fn Encoding.unit_at(self, bytes: [u8], at: Int) -> u32? {
+  claim result == @unit_in(bytes, at)
+
   match self {
     :narrow => u32(try bytes.get(at))
     :utf16le => u32(try bytes.le16(at))
@@ -20,6 +22,20 @@ pub fn Encoding.unit_at(self, bytes: [u8], at: Int) -> u32? {
     :utf32be => bytes.be32(at)
   }
 }
+
+// The same, as arithmetic on the bytes.
+pub spec fn Encoding.unit_in(self, bytes: [u8], at: Int) -> Int? {
+  if at < 0 or at + @unit_size > bytes.size { return none }
+  match self {
+    :narrow => Int(bytes[at])
+    :utf16le => pair(bytes[at + 1], bytes[at])
+    :utf16be => pair(bytes[at], bytes[at + 1])
+    :utf32le => 0x1_0000 * pair(bytes[at + 3], bytes[at + 2]) + pair(bytes[at + 1], bytes[at])
+    :utf32be => 0x1_0000 * pair(bytes[at], bytes[at + 1]) + pair(bytes[at + 2], bytes[at + 3])
+  }
+}
+
+spec fn pair(high: Int, low: Int) -> Int { 0x100 * high + low }
 
 // Where an ASCII character's own byte is in its unit.
 pub fn Encoding.ascii_offset(self) -> Int {
