@@ -19,8 +19,8 @@ pub fn grade(contents: Contents, has_log_name: Bool, found: Match, new: Location
   claim (result is :binary | :blocked) == (contents is :binary | :packed)
 
   // Nobody is told to patch a field with more bytes than it has.
-  claim if result is :binary { room.bytes_needed(found.spelling, new) <= found.size }
-  claim if result is :blocked { room.bytes_needed(found.spelling, new) > found.size }
+  claim if result is :binary { room.written_size(new.bytes, found.spelling) <= found.size }
+  claim if result is :blocked { room.written_size(new.bytes, found.spelling) > found.size }
 
   match contents {
     :binary | :packed => if room.fits(found, new) { :binary } else { :blocked }

@@ -32,3 +32,18 @@ test "escapes are paid for" {
   expect fits(field, Location(each("/a/b/c", "/srv/app")))
   expect not fits(field, Location("/a/b/cd"))
 }
+
+test "a character that has to be escaped is paid for in each kind of escape and encoding" {
+  encoding = each(Encoding.all)
+  (escape, slash_units, written) = each(
+    (Escape.backslash, 2, `\/a\u0001\/b`),
+    (Escape.percent, 1, "/a%01/b"),
+    (Escape.entity, 5, "&#47;a&#001;&#47;b"),
+  )
+  expect bytes_needed(Spelling { encoding, escape, slash_units }, Location("/a\u{1}/b"))
+    == encode(written, encoding).size
+}
+
+test "a name that isn't UTF-8 takes a unit for each byte" {
+  expect bytes_needed(Spelling { encoding: :utf16le }, Location(['/', 0xe9, 0xe9])) == 6
+}
