@@ -18,6 +18,9 @@ pub fn grade(contents: Contents, has_log_name: Bool, found: Match, new: Location
   // Whatever a binary file is named, nothing in it is called editable or harmless.
   claim (result is :binary | :blocked) == (contents is :binary | :packed)
 
+  // Only text with a log's name is called harmless, and never a script.
+  claim (result is :log) == (contents is :text and has_log_name)
+
   // Nobody is told to patch a field with more bytes than it has.
   claim if result is :binary { room.written_size(new.bytes, found.spelling) <= found.size }
   claim if result is :blocked { room.written_size(new.bytes, found.spelling) > found.size }
@@ -31,6 +34,34 @@ pub fn grade(contents: Contents, has_log_name: Bool, found: Match, new: Location
 
 // `excerpt` is the text around the match, and is empty for a log.
 pub data Finding { grade: Grade, found: Match, excerpt: List<u8> = [] }
+
+// Returns the findings among a file's matches, with no excerpts yet.
+pub fn grade_all(
+  contents: Contents,
+  has_log_name: Bool,
+  matches: [Match],
+  new: Location,
+) -> List<Finding> {
+  // No match that counts is dropped or repeated, and none that doesn't count is blamed.
+  claim result.map(finding => finding.found) == matches.filter(found => counts_in(contents, found))
+  claim every finding in result {
+    finding.grade == grade(contents, has_log_name, finding.found, new)
+  }
+
+  var listed = List<Finding>()
+  for found in matches {
+    kind = grade(contents, has_log_name, found, new)
+    if kind.is_field or found.certainty.counts_in_text {
+      listed.push(Finding { grade: kind, found })
+    }
+  }
+
+  listed
+}
+
+pub spec fn counts_in(contents: Contents, found: Match) -> Bool {
+  contents is :binary | :packed or found.certainty is :sure | :doubtful
+}
 
 // A file or a link that has findings. Paths are relative to the surveyed folder.
 pub data Entry { path: List<u8>, findings: List<Finding> }

@@ -69,15 +69,9 @@ fn add_file(edit result: Survey, entry: WalkEntry, move: Move) {
   // If the file changes meanwhile, what was found is kept, and it's listed as a gap too.
   file.fail_if_changed(() => {
     (contents, matches) = search_file(file, move.targets)
-    var listed = List<Finding>()
-    for found in matches {
-      grade = findings.grade(contents, has_log_name, found, move.new)
-      if not (grade.is_field or found.certainty.counts_in_text) { continue }
-      listed.push(Finding {
-        grade,
-        found,
-        excerpt: if grade.is_work { read_excerpt(file, found) } else { [] },
-      })
+    var listed = findings.grade_all(contents, has_log_name, matches, move.new)
+    for edit finding in listed {
+      if finding.grade.is_work { finding.excerpt = read_excerpt(file, finding.found) }
     }
 
     if not listed.is_empty() {
