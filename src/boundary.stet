@@ -13,6 +13,8 @@ pub table Certainty  | is_doubtful: Bool | counts_in_text: Bool {
 
 pub fn combine(start: Certainty, end: Certainty) -> Certainty {
   claim (result is :other_path) == (start is :other_path or end is :other_path)
+  claim (result is :sure) == (start is :sure and end is :sure)
+  claim (result is :sure | :doubtful) == (start is :sure | :doubtful and end is :sure | :doubtful)
 
   if start is :other_path or end is :other_path { return :other_path }
   match (start.is_doubtful or end.is_doubtful, start.counts_in_text and end.counts_in_text) {
@@ -25,12 +27,9 @@ pub fn combine(start: Certainty, end: Certainty) -> Certainty {
 
 // `delimiter` is the byte just before the location, as in sed's s@/opt/app@/srv/app@.
 pub fn judge_end(after: [u8], delimiter: u8?) -> Certainty {
-  // These always end the folder's name.
-  claim if after.is_empty() or after[0] is '/' | 0 | '\n' | '\r' | '"' | '\'' | ':' {
-    result is :sure
-  }
+  claim if is_clear_end(after) { result is :sure }
 
-  // /opt/app2, /opt/app-old and /opt/app.bak are never blamed.
+  // /opt/app2, /opt/app-old, /opt/app.bak and /opt/appé are never blamed.
   claim if goes_on_as_name(after) { result is :other_path }
 
   next = after.first() else return :sure
@@ -47,9 +46,20 @@ pub fn judge_end(after: [u8], delimiter: u8?) -> Certainty {
   }
 }
 
+// These always end the folder's name.
+pub spec fn is_clear_end(after: [u8]) -> Bool {
+  after.is_empty() or after[0] is '/' | 0 | '\n' | '\r' | '"' | '\'' | ':'
+}
+
 pub spec fn goes_on_as_name(after: [u8]) -> Bool {
   (after.size >= 1 and (is_alphanumeric(after[0]) or after[0] is '_' | '-' | '+' | '~'))
     or (after.size >= 2 and after[0] == '.' and is_alphanumeric(after[1]))
+    or begins_with_foreign_letter(after)
+}
+
+// In UTF-8, from U+00C0 to U+1FFF or from U+4000 to U+EFFF. That has most alphabets, and Chinese.
+spec fn begins_with_foreign_letter(text: [u8]) -> Bool {
+  text.size >= 1 and text[0] is 0xc3..=0xe1 | 0xe4..=0xee and utf8_whole(text, 0)
 }
 
 spec fn is_alphanumeric(byte: u8) -> Bool { byte is 'a'..='z' | 'A'..='Z' | '0'..='9' }
@@ -66,6 +76,15 @@ fn may_be_second_word(rest: [u8]) -> Bool {
 }
 
 pub fn judge_start(before: [u8]) -> Certainty {
+  claim if is_clear_start(before) { result is :sure }
+
+  // /mnt/opt/app is never blamed, and backup/opt/app isn't in text.
+  claim every from in 0..before.size {
+    if ends_in_folder(before, from) { result is :other_path }
+  }
+
+  claim if is_relative_name(before) { result is :doubtful_if_binary }
+
   // Backslashes at the end belong to the location's own slash.
   var text = before
   while text.strip_suffix(`\`) is some(shorter) { text = shorter }
@@ -86,6 +105,28 @@ pub fn judge_start(before: [u8]) -> Certainty {
   }
 
   judge_word(text[..word_start], text[word_start..])
+}
+
+// These always come before the start of a path.
+pub spec fn is_clear_start(before: [u8]) -> Bool {
+  before.is_empty() or before[before.size - 1] is ' ' | '=' | ':' | '"' | '\'' | '\t' | '\n' | 0
+}
+
+// Whether the text from `from` on is a slash and then a name, other than a file URL's own host.
+pub spec fn ends_in_folder(before: [u8], from: Int) -> Bool {
+  0 <= from < before.size - 1
+    and before[from] == '/'
+    and (every i in from + 1..before.size { is_name_ascii(before[i]) })
+    and is_alphanumeric(before[before.size - 1])
+    and not before.ends_with("file://localhost")
+}
+
+pub spec fn is_relative_name(before: [u8]) -> Bool {
+  before.size > 0 and is_alphanumeric(before[0]) and every byte in before { is_name_ascii(byte) }
+}
+
+spec fn is_name_ascii(byte: u8) -> Bool {
+  is_alphanumeric(byte) or byte is '.' | '_' | '-' | '+' | '~'
 }
 
 // Returns the run of names and slashes at the end of the text.
