@@ -15,6 +15,7 @@
 ## Rules that must always hold
 1. A similarly named neighbor is never blamed: a match ends at a path boundary.
 2. Every finding gives an exact byte offset, and none is lost or repeated, however the reads fall.
+   No two findings share a byte.
 3. Room in a binary field is never assumed beyond the existing string.
 4. A new location that's within the reported limit fits every binary field, unless it has
    characters that a field has to escape. The proposed one is always measured with its escapes.
@@ -39,7 +40,8 @@
 - Doubtful findings count toward the limit and the verdict.
 - To learn the real neighbors, the folder above each old location is listed. If that's refused,
   there's a warning, and the survey goes on without them.
-- Wide text among zeros can read as either byte order. Then the aligned reading is reported.
+- Wide text among zeros can read as either byte order. Then the aligned reading is reported, unless
+  it would share a byte with the finding before it.
 - A file is binary if it has a NUL or an unusual control character anywhere, or is a PDF or a static
   library. Wide text has to begin with a byte-order mark or two Latin characters.
 - A log is text, doesn't begin with `#!`, and has a log's name, such as `x.log`, `x.log.1` or

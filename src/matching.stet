@@ -43,10 +43,18 @@ pub fn Targets.reach_after(self) -> Size {
   4 * (2 * longest * symbols.max_units_per_byte + units_after)
 }
 
-// `word` is the last shell variable's word that began before the anchor.
-pub fn Targets.match_at(self, bytes: [u8], anchor: Size, word: Word? = none) -> Match? {
+// `word` is the last shell variable's word that began before the anchor. The bytes before `taken`
+// are an earlier match's, so its last zeros can't begin a big-endian one too.
+pub fn Targets.match_at(
+  self,
+  bytes: [u8],
+  anchor: Size,
+  word: Word? = none,
+  taken: Int = 0,
+) -> Match? {
   // A wide reading is final, even if it turns out to be a neighbor.
-  if wide_start(bytes, anchor, start => @has_location_at(start)) is some(wide) {
+  if wide_start(bytes, anchor, start => start.at >= taken and @has_location_at(start))
+      is some(wide) {
     return @match_from(wide, word)
   }
 

@@ -11,6 +11,7 @@ pub type Search {
   window: List<u8> = [],
   window_offset: Size = 0,   // in the file
   next: Size = 0,            // the first byte of the window that hasn't been searched
+  taken: Int = 0,            // where the last match ended, which may be before the window
   opening: Opening? = none,  // the shell variable whose name `next` is in
   word: Word? = none,        // the last that an opening began, which may be before the window
   matches: List<Match> = [],
@@ -29,6 +30,7 @@ pub fn Search.add(edit self, piece: [u8]) {
   @window.remove_range(0, dropped)
   @window_offset += dropped
   @next -= dropped
+  @taken -= dropped
   if edit @word is some(word) { word.at -= dropped }
 }
 
@@ -58,9 +60,11 @@ fn Search.search_to(edit self, end: Int) {
 
 fn Search.read_anchor(edit self, anchor: Size) {
   byte = @window[anchor]
-  if matching.anchors.has(byte) and @targets.match_at(@window, anchor, @word) is some(found) {
+  if matching.anchors.has(byte)
+      and @targets.match_at(@window, anchor, @word, @taken) is some(found) {
     @matches.push(Match { ..found, offset: @window_offset + found.offset })
     @next = found.offset + found.size
+    @taken = @next
   } else if variables.anchors.has(byte)
       and variables.opening_at(@window, anchor) is some((opening, name_start)) {
     @opening = opening

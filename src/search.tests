@@ -7,7 +7,7 @@ type PieceSize = Int where 1 <= it <= 5000
 
 fn search(bytes: [u8], piece_size: Int) -> List<Match> {
   targets = Targets {
-    locations: [Location("/opt/app"), Location("/u01/é"), Location("/u01/中")],
+    locations: [Location("/opt/app"), Location("/u01/é"), Location("/u01/中"), Location("/srv")],
     neighbors: [Location("/opt/app old")],
   }
 
@@ -80,6 +80,15 @@ test "a file may be empty, or begin and end with a location" {
   expect search("", 1).is_empty()
   expect search("/opt/app:/opt/app", 3)
     == [Match { offset: 0, size: 8 }, Match { offset: 9, size: 8 }]
+}
+
+// The first one's last zeros also read as the start of a big-endian slash.
+test "a wide location that touches another shares no byte with it, and isn't lost" {
+  (encoding, path) = (each(Encoding.utf16le, :utf32le), each("/srv", "/opt/app"))
+  (lead, spelled) = (List.filled(each(0..4), u8(1)), encode(path, encoding))
+  found = search(concat([lead, spelled, spelled, [0, 0, 0, 0]]), each(1, 100))
+  expect found.map(one => (Int(one.offset), Int(one.size)))
+    == [(lead.size, spelled.size), (lead.size + spelled.size, spelled.size)]
 }
 
 // Returns the matches in `text` when it follows `lead`, with their offsets from the text's start.
