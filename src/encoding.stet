@@ -45,6 +45,15 @@ pub fn Encoding.ascii_offset(self) -> Int {
 // Reads forward through bytes, a unit at a time.
 pub data Cursor { bytes: [u8], encoding: Encoding, at: Int }
 
+// Whether this is `start` after reading between `least` and `most` units.
+pub spec fn Cursor.has_moved(self, start: Cursor, least: Int, most: Int) -> Bool {
+  unit = @encoding.unit_size
+  @bytes == start.bytes
+    and @encoding == start.encoding
+    and start.at + least * unit <= @at <= start.at + most * unit
+    and (@at == start.at or (start.at >= 0 and @at <= @bytes.size))
+}
+
 pub fn Cursor.peek(self) -> u32? { @encoding.unit_at(@bytes, @at) }
 
 pub fn Cursor.next(edit self) -> u32? {
@@ -55,6 +64,8 @@ pub fn Cursor.next(edit self) -> u32? {
 
 // Passes over this ASCII text if it comes next, and otherwise doesn't move.
 pub fn Cursor.accept(edit self, text: Str) -> Bool {
+  claim if result { @has_moved(old self, text.size, text.size) } else { self == old self }
+
   start = @at
   for byte in text.bytes {
     if @next() != u32(byte) {

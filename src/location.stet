@@ -4,6 +4,7 @@
 // `..` name, and no slash at its end.
 pub type Location { pub readonly bytes: List<u8> }
   claim 2 * @bytes.count(byte => byte == '/') <= @bytes.size
+  claim @bytes.size >= 2 and @bytes[0] == '/'
 
 pub table Problem | message: Str {
   relative        | "must start with /"

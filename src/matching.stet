@@ -52,6 +52,11 @@ pub fn Targets.match_at(
   word: Word? = none,
   taken: Int = 0,
 ) -> Match? {
+  require anchor < bytes.size, taken <= anchor
+  claim if result is some(found) {
+    taken <= found.offset <= anchor < found.offset + found.size <= bytes.size
+  }
+
   // A wide reading is final, even if it turns out to be a neighbor.
   if wide_start(bytes, anchor, start => start.at >= taken and @has_location_at(start))
       is some(wide) {
@@ -84,6 +89,11 @@ fn Targets.match_from(self, start: Cursor, word: Word?) -> Match? {
 
 // One alias may begin with another, as /opt/app/current does with /opt/app.
 fn longest_match(start: Cursor, word: Word?, paths: [Location]) -> Match? {
+  claim if result is some(found) {
+    found.offset == start.at
+      and start.encoding.unit_size <= found.size <= start.bytes.size - start.at
+  }
+
   var longest: Match? = none
   for path in paths {
     (end, spelling) = read_path(start, path.bytes) else continue
@@ -104,6 +114,15 @@ fn read_path(start: Cursor, path: [u8]) -> (Int, Spelling)? {
 }
 
 fn read_spelled(start: Cursor, path: [u8], reads_escapes: Bool) -> (Int, Spelling)? {
+  claim if result is some((end, spelling)) {
+    spelling.encoding == start.encoding
+      and Cursor { ..start, at: end }.has_moved(
+        start,
+        min(path.size, 1),
+        2 * symbols.max_units_per_byte * path.size,
+      )
+  }
+
   var cursor = start, spelling = Spelling { encoding: start.encoding }
   var matched = 0, may_repeat_slash = false, has_backslashed_slash = false
   while matched < path.size {

@@ -15,14 +15,33 @@ pub type Search {
   opening: Opening? = none,  // the shell variable whose name `next` is in
   word: Word? = none,        // the last that an opening began, which may be before the window
   matches: List<Match> = [],
+  pub readonly file: ProofOnly<List<u8>> = proof_only([]),  // all the pieces so far
+}
+  claim @window_offset <= @file.size and @window == @file[@window_offset..]
+  claim @reach_after > 0
+  claim @taken <= @next <= @window.size
+  claim are_in_order(@matches, @window_offset + @taken)
+
+// No match is empty or shares a byte with another, and none goes beyond `end`.
+pub spec fn are_in_order(matches: [Match], end: Int) -> Bool {
+  every i, found in matches {
+    found.size > 0
+      and found.offset + found.size <= end
+      and every later in i + 1..matches.size { found.offset + found.size <= matches[later].offset }
+  }
 }
 
 pub fn Search.new(targets: Targets) -> Search {
+  claim result.file.is_empty()
+
   Search { targets, reach_after: targets.reach_after() }
 }
 
 pub fn Search.add(edit self, piece: [u8]) {
+  claim @file == old @file + piece
+
   @window.extend(piece)
+  @file = proof_only(@file + piece)
   @search_to(@window.size - @reach_after)
 
   // Dropping a multiple of 4 keeps wide units aligned in the window as they are in the file.
@@ -36,11 +55,16 @@ pub fn Search.add(edit self, piece: [u8]) {
 
 // Returns the matches in order, with their offsets in the whole file.
 pub fn Search.finish(take self) -> List<Match> {
+  claim are_in_order(result, @file.size)
+
   @search_to(@window.size)
   @matches
 }
 
 fn Search.search_to(edit self, end: Int) {
+  require end <= @window.size
+  claim @file == old @file
+
   while @next < end {
     if edit @opening is some(opening) {
       match opening.step(@window, @next) {
@@ -59,6 +83,9 @@ fn Search.search_to(edit self, end: Int) {
 }
 
 fn Search.read_anchor(edit self, anchor: Size) {
+  require anchor == @next, anchor < @window.size
+  claim @file == old @file
+
   byte = @window[anchor]
   if matching.anchors.has(byte)
       and @targets.match_at(@window, anchor, @word, @taken) is some(found) {

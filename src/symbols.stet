@@ -40,6 +40,9 @@ pub fn Symbol.size_in(self, path: [u8], at: Int) -> Size? {
 
 // Reads what comes next as itself. After none, the cursor may have moved.
 pub fn read_literal(edit cursor: Cursor) -> Symbol? {
+  claim cursor.has_moved(old cursor, if (old cursor).peek() is none { 0 } else { 1 }, 2)
+  claim result is none or (old cursor).peek() is not none
+
   unit = try cursor.next()
   if cursor.encoding is :narrow { return :byte(u8(unit)) }
   if cursor.encoding.unit_size == 2 and is_high_surrogate(unit) {
@@ -51,6 +54,12 @@ pub fn read_literal(edit cursor: Cursor) -> Symbol? {
 
 // Reads the escape that comes next. If there's none, the cursor doesn't move.
 pub fn read_escape(edit cursor: Cursor) -> (Symbol, Escape)? {
+  claim if result is some((meaning, _)) {
+    cursor.has_moved(old cursor, 2, most_units(meaning))
+  } else {
+    cursor == old cursor
+  }
+
   escape = try escape_begun_by(try cursor.peek())
   start = cursor.at
   _ = cursor.next()
@@ -64,8 +73,16 @@ pub fn read_escape(edit cursor: Cursor) -> (Symbol, Escape)? {
   (try meaning, escape)
 }
 
+// Only a pair such as `\ud83d\ude00` takes more than a byte's share.
+pub spec fn most_units(symbol: Symbol?) -> Int {
+  if symbol is some(:byte(_)) { max_units_per_byte } else { 12 }
+}
+
 // Reads what comes next, whether or not it's escaped. After none, the cursor may have moved.
 pub fn read_symbol(edit cursor: Cursor) -> Symbol? {
+  claim cursor.has_moved(old cursor, if (old cursor).peek() is none { 0 } else { 1 }, 12)
+  claim result is none or (old cursor).peek() is not none
+
   if read_escape(edit cursor) is some((meaning, _)) { meaning } else { read_literal(edit cursor) }
 }
 
@@ -91,12 +108,16 @@ fn escape_begun_by(unit: u32) -> Escape? {
 
 // A URL inside another has its slashes escaped twice.
 fn after_percent(edit cursor: Cursor) -> Symbol? {
+  claim cursor.has_moved(old cursor, if result is none { 0 } else { 1 }, most_units(result) - 1)
+
   if cursor.accept("252F") or cursor.accept("252f") { return :byte('/') }
   read_byte(edit cursor, 16, 2)
 }
 
 // Covers C, JSON, Java's properties, shells, regular expressions and fstab.
 fn after_backslash(edit cursor: Cursor) -> Symbol? {
+  claim cursor.has_moved(old cursor, if result is none { 0 } else { 1 }, most_units(result) - 1)
+
   // JSON inside another string has its slashes escaped twice.
   if cursor.accept(`\\/`) or cursor.accept(`\/`) { return :byte('/') }
 
@@ -133,6 +154,8 @@ table NamedEntity | text: Str | byte: u8 {
 }
 
 fn after_ampersand(edit cursor: Cursor) -> Symbol? {
+  claim cursor.has_moved(old cursor, if result is none { 0 } else { 1 }, most_units(result) - 1)
+
   if cursor.accept("#") {
     code = if cursor.accept("x") or cursor.accept("X") {
       try read_number(edit cursor, 16, 1, 6)
@@ -157,7 +180,8 @@ fn read_byte(edit cursor: Cursor, radix: Radix, digits: Int) -> Symbol? {
 }
 
 fn read_number(edit cursor: Cursor, radix: Radix, min_digits: Int, max_digits: Int) -> u32? {
-  require max_digits <= 8
+  require 0 <= min_digits <= max_digits <= 8
+  claim cursor.has_moved(old cursor, if result is none { 0 } else { min_digits }, max_digits)
 
   var number: u32 = 0, digits = 0
   while digits < max_digits {

@@ -19,6 +19,9 @@ pub type Opening { pub readonly encoding: Encoding, has_name: Bool = false }
 
 // Returns the opening that begins at an anchor, and where its name starts.
 pub fn opening_at(bytes: [u8], anchor: Size) -> (Opening, Int)? {
+  require anchor < bytes.size
+  claim if result is some((_, name_start)) { anchor < name_start <= bytes.size }
+
   if not may_open(bytes, anchor) { return none }
   cursor = wide_start(bytes, anchor, start => name_start(start) is not none)
     else Cursor { bytes, encoding: :narrow, at: anchor }
@@ -50,6 +53,8 @@ pub type Step = in_name(next: Int) | begins(Word) | no_word
 
 // Reads the name's next character, or else what follows the name.
 pub fn Opening.step(edit self, bytes: [u8], at: Size) -> Step {
+  claim if result is :in_name(next) { at < next <= bytes.size }
+
   var cursor = Cursor { bytes, encoding: @encoding, at }
   var symbol = read_symbol(edit cursor)
   if symbol is some(:byte('a'..='z' | 'A'..='Z' | '0'..='9' | '_')) {
