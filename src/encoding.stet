@@ -54,6 +54,11 @@ pub spec fn Cursor.has_moved(self, start: Cursor, least: Int, most: Int) -> Bool
     and (@at == start.at or (start.at >= 0 and @at <= @bytes.size))
 }
 
+// The unit that's this many ahead.
+pub spec fn Cursor.unit(self, ahead: Int) -> Int? {
+  @encoding.unit_in(@bytes, @at + ahead * @encoding.unit_size)
+}
+
 pub fn Cursor.peek(self) -> u32? { @encoding.unit_at(@bytes, @at) }
 
 pub fn Cursor.next(edit self) -> u32? {
@@ -64,6 +69,7 @@ pub fn Cursor.next(edit self) -> u32? {
 
 // Passes over this ASCII text if it comes next, and otherwise doesn't move.
 pub fn Cursor.accept(edit self, text: Str) -> Bool {
+  claim if result and text.size > 0 { (old self).unit(0) == Int(text[0]) }
   claim if result { @has_moved(old self, text.size, text.size) } else { self == old self }
 
   start = @at
@@ -77,11 +83,15 @@ pub fn Cursor.accept(edit self, text: Str) -> Bool {
   true
 }
 
+// An ASCII character in wide text has a zero beside it. This is only for speed.
+pub fn may_be_wide(bytes: [u8], anchor: Size) -> Bool {
+  bytes.get(anchor + 1) == 0 or bytes.get(anchor - 1) == 0
+}
+
 // Returns the first wide reading that `is_wanted` accepts, of a unit whose only nonzero byte is at
 // `anchor`. Among zeros, wide text also reads as the other byte order, from a few bytes away, so
 // the aligned reading goes first.
 pub fn wide_start(bytes: [u8], anchor: Size, is_wanted: fn(Cursor) -> Bool) -> Cursor? {
-  if bytes.get(anchor + 1) != 0 and bytes.get(anchor - 1) != 0 { return none }
   for (little, big) in [(Encoding.utf32le, Encoding.utf32be), (:utf16le, :utf16be)] {
     is_big_aligned = (anchor + 1) % big.unit_size == 0
     for encoding in if is_big_aligned { [big, little] } else { [little, big] } {

@@ -1,6 +1,6 @@
 // Decides whether an old location is written at one place in some bytes, and how it's spelled.
 import ./boundary { Certainty }
-import ./encoding { Cursor, Encoding, wide_start }
+import ./encoding { Cursor, Encoding, may_be_wide, wide_start }
 import ./location { Location }
 import ./symbols { Escape, read_escape, read_literal }
 import ./variables { Word }
@@ -53,13 +53,14 @@ pub fn Targets.match_at(
   taken: Int = 0,
 ) -> Match? {
   require anchor < bytes.size, taken <= anchor
+  claim result == @plain_match_at(bytes, anchor, word, taken)
+  claim result is none or anchors.has(bytes[anchor])
   claim if result is some(found) {
     taken <= found.offset <= anchor < found.offset + found.size <= bytes.size
   }
 
   // A wide reading is final, even if it turns out to be a neighbor.
-  if wide_start(bytes, anchor, start => start.at >= taken and @has_location_at(start))
-      is some(wide) {
+  if may_be_wide(bytes, anchor) and @wide_location(bytes, anchor, taken) is some(wide) {
     return @match_from(wide, word)
   }
 
@@ -67,18 +68,58 @@ pub fn Targets.match_at(
   @match_from(Cursor { bytes, encoding: :narrow, at: anchor }, word)
 }
 
+// The same, without the filters that are only for speed.
+pub spec fn Targets.plain_match_at(
+  self,
+  bytes: [u8],
+  anchor: Size,
+  word: Word?,
+  taken: Int,
+) -> Match? {
+  wide = @wide_location(bytes, anchor, taken)
+  @match_from(wide else Cursor { bytes, encoding: :narrow, at: anchor }, word)
+}
+
+fn Targets.wide_location(self, bytes: [u8], anchor: Size, taken: Int) -> Cursor? {
+  claim if result is some(start) {
+    start.bytes == bytes
+      and taken <= start.at
+      and start.at + start.encoding.ascii_offset() == anchor
+  }
+
+  claim result is none or (may_be_wide(bytes, anchor) and is_anchor(bytes, anchor))
+
+  wide_start(bytes, anchor, start => start.at >= taken and @has_location_at(start))
+}
+
+spec fn is_anchor(bytes: [u8], at: Int) -> Bool {
+  bytes.get(at) is some(byte) and anchors.has(byte)
+}
+
 // Rules out most anchors by the byte that follows them. This is only for speed.
 fn Targets.may_start_narrow(self, bytes: [u8], anchor: Size) -> Bool {
+  claim result or not @has_location_at(Cursor { bytes, encoding: :narrow, at: anchor })
+
   next = bytes.get(anchor + 1) else return false
   if bytes[anchor] != '/' { return next is ' '..='~' }  // Every escape is printable ASCII.
   anchors.has(next) or @locations.any(path => path.bytes[1] == next)
 }
 
 fn Targets.has_location_at(self, start: Cursor) -> Bool {
+  claim if result {
+    any path in @locations { begins_path(start, path.bytes) }
+  }
+
   @locations.any(path => read_path(start, path.bytes) is not none)
 }
 
 fn Targets.match_from(self, start: Cursor, word: Word?) -> Match? {
+  claim result is none or @has_location_at(start)
+  claim if result is some(found) {
+    found.offset == start.at
+      and start.encoding.unit_size <= found.size <= start.bytes.size - start.at
+  }
+
   found = try longest_match(start, word, @locations)
   if longest_match(start, word, @neighbors) is some(neighbor) and neighbor.size > found.size {
     return none
@@ -89,6 +130,7 @@ fn Targets.match_from(self, start: Cursor, word: Word?) -> Match? {
 
 // One alias may begin with another, as /opt/app/current does with /opt/app.
 fn longest_match(start: Cursor, word: Word?, paths: [Location]) -> Match? {
+  claim result is none or any path in paths { read_path(start, path.bytes) is not none }
   claim if result is some(found) {
     found.offset == start.at
       and start.encoding.unit_size <= found.size <= start.bytes.size - start.at
@@ -114,6 +156,7 @@ fn read_path(start: Cursor, path: [u8]) -> (Int, Spelling)? {
 }
 
 fn read_spelled(start: Cursor, path: [u8], reads_escapes: Bool) -> (Int, Spelling)? {
+  claim if result is not none and path.size >= 2 and path[0] == '/' { begins_path(start, path) }
   claim if result is some((end, spelling)) {
     spelling.encoding == start.encoding
       and Cursor { ..start, at: end }.has_moved(
@@ -126,6 +169,21 @@ fn read_spelled(start: Cursor, path: [u8], reads_escapes: Bool) -> (Int, Spellin
   var cursor = start, spelling = Spelling { encoding: start.encoding }
   var matched = 0, may_repeat_slash = false, has_backslashed_slash = false
   while matched < path.size {
+    invariant 0 <= matched <= path.size and spelling.encoding == start.encoding
+    invariant cursor.has_moved(
+      start,
+      min(matched, 1),
+      20 * matched - if may_repeat_slash { 10 } else { 0 },
+    )
+    invariant if path.size >= 2 and path[0] == '/' and matched > 0 {
+      begins_path(start, path)
+        or (matched == 1
+          and not may_repeat_slash
+          and start.unit(0) == 0x2f
+          and cursor.at == start.at + 1
+          and start.encoding is :narrow)
+    }
+
     from = cursor.at
     symbol = if reads_escapes and read_escape(edit cursor) is some((meaning, escape)) {
       if escape.units_per_byte > (spelling.escape?.units_per_byte else 0) {
@@ -158,6 +216,16 @@ fn read_spelled(start: Cursor, path: [u8], reads_escapes: Bool) -> (Int, Spellin
   }
 
   (cursor.at, spelling)
+}
+
+// The first two units of a path, however it's spelled.
+spec fn begins_path(start: Cursor, path: [u8]) -> Bool {
+  if start.unit(0) == 0x2f {
+    start.encoding is not :narrow
+      or (start.unit(1) is some(second) and (second is 0x5c | 0x25 | 0x26 or path.get(1) == second))
+  } else {
+    start.unit(0) is some(0x5c | 0x25 | 0x26) and start.unit(1) is some(0x20..=0x7e)
+  }
 }
 
 fn judge(path: [u8], start: Cursor, word: Word?, end: Int, spelling: Spelling) -> Certainty {

@@ -55,6 +55,11 @@ pub fn read_literal(edit cursor: Cursor) -> Symbol? {
 // Reads the escape that comes next. If there's none, the cursor doesn't move.
 pub fn read_escape(edit cursor: Cursor) -> (Symbol, Escape)? {
   claim if result is some((meaning, _)) {
+    (old cursor).unit(0) is some(0x5c | 0x25 | 0x26)
+      and may_come_second((old cursor).unit(1), meaning)
+  }
+
+  claim if result is some((meaning, _)) {
     cursor.has_moved(old cursor, 2, most_units(meaning))
   } else {
     cursor == old cursor
@@ -71,6 +76,14 @@ pub fn read_escape(edit cursor: Cursor) -> (Symbol, Escape)? {
 
   if meaning is none { cursor.at = start }
   (try meaning, escape)
+}
+
+// What the filters for speed rely on: an escape goes on in printable ASCII, and in few ways for
+// `$`.
+pub spec fn may_come_second(unit: Int?, meaning: Symbol) -> Bool {
+  unit is some(second)
+    and 0x20 <= second <= 0x7e
+    and (meaning != :byte('$') or u8(second) is '$' | 'x' | '0' | 'u' | 'U' | '2' | '#')
 }
 
 // Only a pair such as `\ud83d\ude00` takes more than a byte's share.
@@ -108,6 +121,7 @@ fn escape_begun_by(unit: u32) -> Escape? {
 
 // A URL inside another has its slashes escaped twice.
 fn after_percent(edit cursor: Cursor) -> Symbol? {
+  claim if result is some(meaning) { may_come_second((old cursor).unit(0), meaning) }
   claim cursor.has_moved(old cursor, if result is none { 0 } else { 1 }, most_units(result) - 1)
 
   if cursor.accept("252F") or cursor.accept("252f") { return :byte('/') }
@@ -116,6 +130,7 @@ fn after_percent(edit cursor: Cursor) -> Symbol? {
 
 // Covers C, JSON, Java's properties, shells, regular expressions and fstab.
 fn after_backslash(edit cursor: Cursor) -> Symbol? {
+  claim if result is some(meaning) { may_come_second((old cursor).unit(0), meaning) }
   claim cursor.has_moved(old cursor, if result is none { 0 } else { 1 }, most_units(result) - 1)
 
   // JSON inside another string has its slashes escaped twice.
@@ -154,6 +169,7 @@ table NamedEntity | text: Str | byte: u8 {
 }
 
 fn after_ampersand(edit cursor: Cursor) -> Symbol? {
+  claim if result is some(meaning) { may_come_second((old cursor).unit(0), meaning) }
   claim cursor.has_moved(old cursor, if result is none { 0 } else { 1 }, most_units(result) - 1)
 
   if cursor.accept("#") {

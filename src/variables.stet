@@ -1,6 +1,6 @@
 // Reads the opening of a shell variable's default or alternative value, such as ${NAME:- or ${1+.
 // A new word begins after it. A name may be of any length, so it's read forward and in pieces.
-import ./encoding { Cursor, Encoding, wide_start }
+import ./encoding { Cursor, Encoding, may_be_wide, wide_start }
 import ./symbols { Symbol, read_symbol }
 
 // The bytes that may begin a `$`, as itself or as an escape.
@@ -20,13 +20,23 @@ pub type Opening { pub readonly encoding: Encoding, has_name: Bool = false }
 // Returns the opening that begins at an anchor, and where its name starts.
 pub fn opening_at(bytes: [u8], anchor: Size) -> (Opening, Int)? {
   require anchor < bytes.size
+  claim result == plain_opening_at(bytes, anchor)
+  claim result is none or anchors.has(bytes[anchor])
   claim if result is some((_, name_start)) { anchor < name_start <= bytes.size }
 
   if not may_open(bytes, anchor) { return none }
-  cursor = wide_start(bytes, anchor, start => name_start(start) is not none)
-    else Cursor { bytes, encoding: :narrow, at: anchor }
+  wide = if may_be_wide(bytes, anchor) { wide_start(bytes, anchor, opens) } else { none }
+  cursor = wide else Cursor { bytes, encoding: :narrow, at: anchor }
   (Opening { encoding: cursor.encoding }, try name_start(cursor))
 }
+
+// The same, without the filters that are only for speed.
+pub spec fn plain_opening_at(bytes: [u8], anchor: Size) -> (Opening, Int)? {
+  cursor = wide_start(bytes, anchor, opens) else Cursor { bytes, encoding: :narrow, at: anchor }
+  (Opening { encoding: cursor.encoding }, try name_start(cursor))
+}
+
+fn opens(start: Cursor) -> Bool { name_start(start) is not none }
 
 // The second characters of `${` as it may be spelled: `${`, `$\{`, `$%7B`, `$&#123;`, `\$`, `\x24`,
 // `\044`, `\u0024`, `\U00000024`, `%24` and `&#36;`.
@@ -34,6 +44,10 @@ const second_characters = ascii_set(`{\%&$x0uU2#`)
 
 // Rules out most anchors by the character that follows them. This is only for speed.
 fn may_open(bytes: [u8], anchor: Size) -> Bool {
+  claim every encoding in Encoding.all {
+    result or not opens(Cursor { bytes, encoding, at: anchor - encoding.ascii_offset() })
+  }
+
   for unit_size in [1, 2, 4] {
     next = bytes.get(anchor + unit_size) else break
     if next != 0 { return second_characters.has(next) }
@@ -43,6 +57,16 @@ fn may_open(bytes: [u8], anchor: Size) -> Bool {
 }
 
 fn name_start(start: Cursor) -> Int? {
+  claim if result is some(end) {
+    Cursor { ..start, at: end }.has_moved(start, 2, 24)
+      and start.unit(0) is some(first)
+      and first < 0x80
+      and anchors.has(u8(first))
+      and start.unit(1) is some(second)
+      and second < 0x80
+      and second_characters.has(u8(second))
+  }
+
   var cursor = start
   if read_symbol(edit cursor) is not some(:byte('$')) { return none }
   if read_symbol(edit cursor) is not some(:byte('{')) { return none }
