@@ -27,6 +27,8 @@ pub fn combine(start: Certainty, end: Certainty) -> Certainty {
 
 // `delimiter` is the byte just before the location, as in sed's s@/opt/app@/srv/app@.
 pub fn judge_end(after: [u8], delimiter: u8?) -> Certainty {
+  claim never panics
+  claim terminates
   claim if is_clear_end(after) { result is :sure }
 
   // /opt/app2, /opt/app-old, /opt/app.bak and /opt/appé are never blamed.
@@ -76,6 +78,8 @@ fn may_be_second_word(rest: [u8]) -> Bool {
 }
 
 pub fn judge_start(before: [u8]) -> Certainty {
+  claim never panics
+  claim terminates
   claim if is_clear_start(before) { result is :sure }
 
   // /mnt/opt/app is never blamed, and backup/opt/app isn't in text.
@@ -131,6 +135,9 @@ spec fn is_name_ascii(byte: u8) -> Bool {
 
 // Returns the run of names and slashes at the end of the text.
 pub fn last_path(text: [u8]) -> [u8] {
+  claim never panics
+  claim terminates
+
   delimiter = text.find_last_where(byte => byte != '/' and not is_name_byte(byte)) else return text
   text[delimiter + 1..]
 }

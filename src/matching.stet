@@ -53,6 +53,8 @@ pub fn Targets.match_at(
   taken: Int = 0,
 ) -> Match? {
   require anchor < bytes.size, taken <= anchor
+  claim never panics
+  claim terminates
   claim result == @plain_match_at(bytes, anchor, word, taken)
   claim result is none or anchors.has(bytes[anchor])
   claim if result is some(found) {
@@ -130,6 +132,8 @@ fn Targets.match_from(self, start: Cursor, word: Word?) -> Match? {
 
 // One alias may begin with another, as /opt/app/current does with /opt/app.
 fn longest_match(start: Cursor, word: Word?, paths: [Location]) -> Match? {
+  claim never panics
+  claim terminates
   claim result is none or any path in paths { read_path(start, path.bytes) is not none }
   claim if result is some(found) {
     found.offset == start.at
@@ -156,6 +160,8 @@ fn read_path(start: Cursor, path: [u8]) -> (Int, Spelling)? {
 }
 
 fn read_spelled(start: Cursor, path: [u8], reads_escapes: Bool) -> (Int, Spelling)? {
+  claim never panics
+  claim terminates
   claim if result is not none and path.size >= 2 and path[0] == '/' { begins_path(start, path) }
   claim if result is some((end, spelling)) {
     spelling.encoding == start.encoding
@@ -229,6 +235,10 @@ spec fn begins_path(start: Cursor, path: [u8]) -> Bool {
 }
 
 fn judge(path: [u8], start: Cursor, word: Word?, end: Int, spelling: Spelling) -> Certainty {
+  require 0 <= start.at <= end <= start.bytes.size
+  claim never panics
+  claim terminates
+
   rest = Cursor {
     bytes: start.bytes[end..].first_items(units_after * start.encoding.unit_size),
     encoding: start.encoding,
@@ -261,6 +271,13 @@ fn is_at_escaped_space(start: Cursor) -> Bool {
 // Returns the text that leads up to `start`, from just after a space, a control character or a
 // shell variable's opening.
 fn word_before(start: Cursor, word: Word?) -> Cursor {
+  require 0 <= start.at <= start.bytes.size
+  claim result.encoding == start.encoding
+    and result.bytes == start.bytes[..start.at]
+    and max(0, start.at - 4 * units_before) <= result.at <= start.at
+  claim never panics
+  claim terminates
+
   var at = start.at
   for _ in 0..units_before {
     if word is some(last) and last.begins_at(Cursor { ..start, at }) { break }

@@ -38,6 +38,7 @@ pub fn Search.new(targets: Targets) -> Search {
 }
 
 pub fn Search.add(edit self, piece: [u8]) {
+  claim terminates
   claim @file == old @file + piece
 
   @window.extend(piece)
@@ -55,6 +56,7 @@ pub fn Search.add(edit self, piece: [u8]) {
 
 // Returns the matches in order, with their offsets in the whole file.
 pub fn Search.finish(take self) -> List<Match> {
+  claim terminates
   claim are_in_order(result, @file.size)
 
   @search_to(@window.size)
@@ -66,6 +68,8 @@ fn Search.search_to(edit self, end: Int) {
   claim @file == old @file
 
   while @next < end {
+    decreases (@window.size - @next, if @opening is none { 0 } else { 1 })
+
     if edit @opening is some(opening) {
       match opening.step(@window, @next) {
         :in_name(next) => @next = next

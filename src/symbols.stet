@@ -40,6 +40,8 @@ pub fn Symbol.size_in(self, path: [u8], at: Int) -> Size? {
 
 // Reads what comes next as itself. After none, the cursor may have moved.
 pub fn read_literal(edit cursor: Cursor) -> Symbol? {
+  claim never panics
+  claim terminates
   claim cursor.has_moved(old cursor, if (old cursor).peek() is none { 0 } else { 1 }, 2)
   claim result is none or (old cursor).peek() is not none
 
@@ -54,6 +56,8 @@ pub fn read_literal(edit cursor: Cursor) -> Symbol? {
 
 // Reads the escape that comes next. If there's none, the cursor doesn't move.
 pub fn read_escape(edit cursor: Cursor) -> (Symbol, Escape)? {
+  claim never panics
+  claim terminates
   claim if result is some((meaning, _)) {
     (old cursor).unit(0) is some(0x5c | 0x25 | 0x26)
       and may_come_second((old cursor).unit(1), meaning)
@@ -93,6 +97,8 @@ pub spec fn most_units(symbol: Symbol?) -> Int {
 
 // Reads what comes next, whether or not it's escaped. After none, the cursor may have moved.
 pub fn read_symbol(edit cursor: Cursor) -> Symbol? {
+  claim never panics
+  claim terminates
   claim cursor.has_moved(old cursor, if (old cursor).peek() is none { 0 } else { 1 }, 12)
   claim result is none or (old cursor).peek() is not none
 
@@ -102,6 +108,10 @@ pub fn read_symbol(edit cursor: Cursor) -> Symbol? {
 // Returns all that's left as UTF-8, with its escapes undone. A wide unit that isn't a character
 // becomes a byte that isn't UTF-8.
 pub fn unescape(start: Cursor) -> List<u8> {
+  require 0 <= start.at and start.bytes.size - start.at <= 1 << 16
+  claim never panics
+  claim terminates
+
   var cursor = start, text = List<u8>()
   while cursor.peek() is not none {
     (read_symbol(edit cursor) else :byte(0xff)).add_to(edit text)

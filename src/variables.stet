@@ -20,6 +20,8 @@ pub type Opening { pub readonly encoding: Encoding, has_name: Bool = false }
 // Returns the opening that begins at an anchor, and where its name starts.
 pub fn opening_at(bytes: [u8], anchor: Size) -> (Opening, Int)? {
   require anchor < bytes.size
+  claim never panics
+  claim terminates
   claim result == plain_opening_at(bytes, anchor)
   claim result is none or anchors.has(bytes[anchor])
   claim if result is some((_, name_start)) { anchor < name_start <= bytes.size }
@@ -77,6 +79,8 @@ pub type Step = in_name(next: Int) | begins(Word) | no_word
 
 // Reads the name's next character, or else what follows the name.
 pub fn Opening.step(edit self, bytes: [u8], at: Size) -> Step {
+  claim never panics
+  claim terminates
   claim if result is :in_name(next) { at < next <= bytes.size }
 
   var cursor = Cursor { bytes, encoding: @encoding, at }
