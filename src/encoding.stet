@@ -59,6 +59,23 @@ pub spec fn Cursor.unit(self, ahead: Int) -> Int? {
   @encoding.unit_in(@bytes, @at + ahead * @encoding.unit_size)
 }
 
+// Whether this is the same place as `whole`, in a window that has the next `reach` bytes of the
+// file, or all that are left.
+pub spec fn Cursor.is_window_on(self, whole: Cursor, reach: Int) -> Bool {
+  offset = whole.at - @at
+  @encoding == whole.encoding
+    and 0 <= offset <= whole.bytes.size - @bytes.size
+    and @bytes == whole.bytes[offset..offset + @bytes.size]
+    and (@at >= 0 or offset == 0)
+    and (@at + reach <= @bytes.size or offset + @bytes.size == whole.bytes.size)
+}
+
+pub spec fn Cursor.after(self, units: Int) -> Cursor {
+  require -1 << 60 <= @at <= 1 << 60, 0 <= units <= 100
+
+  Cursor { ..self, at: @at + units * @encoding.unit_size }
+}
+
 pub fn Cursor.peek(self) -> u32? { @encoding.unit_at(@bytes, @at) }
 
 pub fn Cursor.next(edit self) -> u32? {
@@ -69,7 +86,7 @@ pub fn Cursor.next(edit self) -> u32? {
 
 // Passes over this ASCII text if it comes next, and otherwise doesn't move.
 pub fn Cursor.accept(edit self, text: Str) -> Bool {
-  claim if result and text.size > 0 { (old self).unit(0) == Int(text[0]) }
+  claim result == (old self).is_at(text)
   claim if result { @has_moved(old self, text.size, text.size) } else { self == old self }
 
   start = @at
@@ -81,6 +98,10 @@ pub fn Cursor.accept(edit self, text: Str) -> Bool {
   }
 
   true
+}
+
+pub spec fn Cursor.is_at(self, text: [u8]) -> Bool {
+  every i, byte in text { @unit(i) == Int(byte) }
 }
 
 // An ASCII character in wide text has a zero beside it. This is only for speed.

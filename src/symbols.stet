@@ -1,6 +1,8 @@
 // Reads one character of a path, whether it's written as itself or as an escape.
 import ./encoding { Cursor, is_high_surrogate, join_surrogates }
 
+part proofs/symbols
+
 // `units_per_byte` is the most that this kind of escape usually takes for a byte of a path.
 pub table Escape | units_per_byte: u8 | title: Str {
   backslash      | 6                  | "backslash-escaped"
@@ -183,13 +185,27 @@ fn after_ampersand(edit cursor: Cursor) -> Symbol? {
   claim cursor.has_moved(old cursor, if result is none { 0 } else { 1 }, most_units(result) - 1)
 
   if cursor.accept("#") {
-    code = if cursor.accept("x") or cursor.accept("X") {
-      try read_number(edit cursor, 16, 1, 6)
-    } else {
-      try read_number(edit cursor, 10, 1, 7)
-    }
+    read_numbered_entity(edit cursor)
+  } else {
+    read_named_entity(edit cursor)
+  }
+}
 
-    return if cursor.accept(";") { symbol_of(try Char.of(code)) } else { none }
+fn read_numbered_entity(edit cursor: Cursor) -> Symbol? {
+  code = if cursor.accept("x") or cursor.accept("X") {
+    try read_number(edit cursor, 16, 1, 6)
+  } else {
+    try read_number(edit cursor, 10, 1, 7)
+  }
+
+  if cursor.accept(";") { symbol_of(try Char.of(code)) } else { none }
+}
+
+fn read_named_entity(edit cursor: Cursor) -> Symbol? {
+  claim match NamedEntity.all.first_where(entity => (old cursor).is_at(entity.text)) {
+    some(entity) => result == :byte(entity.byte)
+      and cursor.has_moved(old cursor, entity.text.size, entity.text.size)
+    none => result is none and cursor == old cursor
   }
 
   for entity in NamedEntity.all {
@@ -207,14 +223,30 @@ fn read_byte(edit cursor: Cursor, radix: Radix, digits: Int) -> Symbol? {
 
 fn read_number(edit cursor: Cursor, radix: Radix, min_digits: Int, max_digits: Int) -> u32? {
   require 0 <= min_digits <= max_digits <= 8
+  spec found = digits_at(old cursor, radix, max_digits)
+  claim cursor.at == old cursor.at + found.size * cursor.encoding.unit_size
+  claim if result is some(value) {
+    found.size >= min_digits and value == value_of(found, radix)
+  } else {
+    found.size < min_digits
+  }
+
   claim cursor.has_moved(old cursor, if result is none { 0 } else { min_digits }, max_digits)
 
   var number: u32 = 0, digits = 0
   while digits < max_digits {
+    invariant cursor.has_moved(old cursor, digits, digits)
+    invariant digits_at(old cursor, radix, digits).size == digits
+    invariant number == value_of(digits_at(old cursor, radix, digits), radix)
+
     digit = peek_digit(cursor, radix) else break
     number = number * radix + digit
     digits += 1
     _ = cursor.next()
+  }
+
+  prove every limit in digits..max_digits + 1 {
+    digits_at(old cursor, radix, limit) == digits_at(old cursor, radix, digits)
   }
 
   if digits >= min_digits { number } else { none }
