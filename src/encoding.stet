@@ -131,3 +131,25 @@ pub fn join_surrogates(high: u32, low: u32) -> Char? {
   if not is_high_surrogate(high) or low is not 0xdc00..=0xdfff { return none }
   Char.of(0x10000 + (high - 0xd800) * 0x400 + (low - 0xdc00))
 }
+
+// An anchor in a window, which holds the file's bytes from `offset` on.
+pub data View { file: [u8], window: [u8], offset: Size, anchor: Size }
+
+// Whether the window has this many bytes on each side of the anchor, or all that the file has.
+pub spec fn View.has(self, before: Int, after: Int) -> Bool {
+  end = @offset + @window.size
+  end <= @file.size
+    and @window == @file[@offset..end]
+    and @offset % 4 == 0
+    and @anchor < @window.size
+    and (@anchor >= before or @offset == 0)
+    and (@anchor + after <= @window.size or end == @file.size)
+}
+
+pub spec fn View.near(self, encoding: Encoding) -> Cursor {
+  Cursor { bytes: @window, encoding, at: @anchor - encoding.ascii_offset() }
+}
+
+pub spec fn View.far(self, encoding: Encoding) -> Cursor {
+  Cursor { bytes: @file, encoding, at: @offset + @anchor - encoding.ascii_offset() }
+}

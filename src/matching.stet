@@ -1,9 +1,11 @@
 // Decides whether an old location is written at one place in some bytes, and how it's spelled.
 import ./boundary { Certainty }
-import ./encoding { Cursor, Encoding, may_be_wide, wide_start }
+import ./encoding { Cursor, Encoding, View, may_be_wide, wide_start }
 import ./location { Location }
 import ./symbols { Escape, read_escape, read_literal }
 import ./variables { Word }
+
+part proofs/matching
 
 // `neighbors` are real paths, such as "/opt/app old", whose names begin like a location's.
 pub data Targets { locations: List<Location>, neighbors: List<Location> = [] }
@@ -39,6 +41,8 @@ pub const reach_before = 4 * (units_before + 1)
 
 // How many bytes `match_at` may need from an anchor on. Any slash may be doubled.
 pub fn Targets.reach_after(self) -> Size {
+  claim @are_within(result)
+
   longest = (@locations + @neighbors).map(path => path.bytes.size).max() else 0
   4 * (2 * longest * symbols.max_units_per_byte + units_after)
 }
@@ -132,6 +136,7 @@ fn Targets.match_from(self, start: Cursor, word: Word?) -> Match? {
 
 // One alias may begin with another, as /opt/app/current does with /opt/app.
 fn longest_match(start: Cursor, word: Word?, paths: [Location]) -> Match? {
+  claim result == longest_of(start, word, paths)
   claim never panics
   claim terminates
   claim result is none or any path in paths { read_path(start, path.bytes) is not none }
@@ -141,15 +146,24 @@ fn longest_match(start: Cursor, word: Word?, paths: [Location]) -> Match? {
   }
 
   var longest: Match? = none
-  for path in paths {
-    (end, spelling) = read_path(start, path.bytes) else continue
-    certainty = judge(path.bytes, start, word, end, spelling)
-    if certainty is not :other_path and end - start.at > (longest?.size else 0) {
-      longest = Match { offset: start.at, size: end - start.at, spelling, certainty }
-    }
+  for done, path in paths {
+    invariant longest == longest_of(start, word, paths[..done])
+
+    found = match_of(start, word, path) else continue
+    if found.size > (longest?.size else 0) { longest = found }
   }
 
   longest
+}
+
+fn match_of(start: Cursor, word: Word?, path: Location) -> Match? {
+  claim never panics
+  claim terminates
+
+  (end, spelling) = try read_path(start, path.bytes)
+  certainty = judge(path.bytes, start, word, end, spelling)
+  if certainty is :other_path { return none }
+  Match { offset: start.at, size: end - start.at, spelling, certainty }
 }
 
 // Returns where the path ends, if it's written at `start`. The second try is for a path whose own
@@ -172,56 +186,91 @@ fn read_spelled(start: Cursor, path: [u8], reads_escapes: Bool) -> (Int, Spellin
       )
   }
 
-  var cursor = start, spelling = Spelling { encoding: start.encoding }
-  var matched = 0, may_repeat_slash = false, has_backslashed_slash = false
-  while matched < path.size {
-    invariant 0 <= matched <= path.size and spelling.encoding == start.encoding
-    invariant cursor.has_moved(
+  claim result == read_rest(Reading.new(start), path, reads_escapes)
+
+  var reading = Reading(start)
+  while reading.matched < path.size {
+    invariant 0 <= reading.matched <= path.size and reading.spelling.encoding == start.encoding
+    invariant reading.cursor.has_moved(
       start,
-      min(matched, 1),
-      20 * matched - if may_repeat_slash { 10 } else { 0 },
+      min(reading.matched, 1),
+      2 * symbols.max_units_per_byte * path.size
+        - symbols.max_units_per_byte * reading.steps_left(path),
     )
-    invariant if path.size >= 2 and path[0] == '/' and matched > 0 {
+    invariant if path.size >= 2 and path[0] == '/' and reading.matched > 0 {
       begins_path(start, path)
-        or (matched == 1
-          and not may_repeat_slash
+        or (reading.matched == 1
+          and not reading.may_repeat_slash
           and start.unit(0) == 0x2f
-          and cursor.at == start.at + 1
+          and reading.cursor.at == start.at + 1
           and start.encoding is :narrow)
     }
 
-    from = cursor.at
-    symbol = if reads_escapes and read_escape(edit cursor) is some((meaning, escape)) {
-      if escape.units_per_byte > (spelling.escape?.units_per_byte else 0) {
-        spelling.escape = escape
-      }
+    invariant read_rest(reading, path, reads_escapes)
+      == read_rest(Reading.new(start), path, reads_escapes)
 
-      meaning
-    } else {
-      try read_literal(edit cursor)
-    }
-
-    is_slash = symbol is :byte('/')
-    if is_slash {
-      units = (cursor.at - from) / start.encoding.unit_size
-
-      // Whoever writes \/ does so throughout. So in \/opt/app the backslash is something else,
-      // such as a length of 92, and mustn't be counted as room.
-      if units == 1 and has_backslashed_slash { return none }
-      has_backslashed_slash = units > 1 and cursor.bytes[from..cursor.at].has('/')
-      spelling.slash_units = max(spelling.slash_units, units)
-    }
-
-    // Scripts that join paths often leave /opt//app.
-    if is_slash and may_repeat_slash {
-      may_repeat_slash = false
-    } else {
-      may_repeat_slash = is_slash and matched > 0
-      matched += try symbol.size_in(path, matched)
-    }
+    if not reading.advance(path, reads_escapes) { return none }
   }
 
-  (cursor.at, spelling)
+  (reading.cursor.at, reading.spelling)
+}
+
+// How far a path has been read.
+type Reading {
+  cursor: Cursor,
+  spelling: Spelling,
+  matched: Size = 0,  // bytes of the path
+  may_repeat_slash: Bool = false,
+  has_backslashed_slash: Bool = false,
+}
+
+fn Reading.new(start: Cursor) -> Reading {
+  Reading { cursor: start, spelling: Spelling { encoding: start.encoding } }
+}
+
+// Reads one more symbol. Returns false if the path doesn't go on with it.
+inline fn Reading.advance(edit self, path: [u8], reads_escapes: Bool) -> Bool {
+  require @matched < path.size
+  claim never panics
+  claim terminates
+  claim if result {
+    steps = (old self).steps_left(path) - @steps_left(path)
+    steps > 0
+      and old @matched <= @matched <= path.size
+      and @cursor.has_moved(old @cursor, 1, symbols.max_units_per_byte * steps)
+  }
+
+  from = @cursor.at
+  symbol = if reads_escapes and read_escape(edit @cursor) is some((meaning, escape)) {
+    if escape.units_per_byte > (@spelling.escape?.units_per_byte else 0) {
+      @spelling.escape = escape
+    }
+
+    meaning
+  } else {
+    read_literal(edit @cursor) else return false
+  }
+
+  is_slash = symbol is :byte('/')
+  if is_slash {
+    units = (@cursor.at - from) / @cursor.encoding.unit_size
+
+    // Whoever writes \/ does so throughout. So in \/opt/app the backslash is something else,
+    // such as a length of 92, and mustn't be counted as room.
+    if units == 1 and @has_backslashed_slash { return false }
+    @has_backslashed_slash = units > 1 and @cursor.bytes[from..@cursor.at].has('/')
+    @spelling.slash_units = max(@spelling.slash_units, units)
+  }
+
+  // Scripts that join paths often leave /opt//app.
+  if is_slash and @may_repeat_slash {
+    @may_repeat_slash = false
+  } else {
+    @may_repeat_slash = is_slash and @matched > 0
+    @matched += symbol.size_in(path, @matched) else return false
+  }
+
+  true
 }
 
 // The first two units of a path, however it's spelled.
@@ -239,12 +288,7 @@ fn judge(path: [u8], start: Cursor, word: Word?, end: Int, spelling: Spelling) -
   claim never panics
   claim terminates
 
-  rest = Cursor {
-    bytes: start.bytes[end..].first_items(units_after * start.encoding.unit_size),
-    encoding: start.encoding,
-    at: 0,
-  }
-
+  rest = text_after(start, end)
   before = symbols.unescape(word_before(start, word))
   var at_start = boundary.judge_start(before)
 
@@ -263,6 +307,13 @@ fn judge(path: [u8], start: Cursor, word: Word?, end: Int, spelling: Spelling) -
   boundary.combine(at_start, at_end)
 }
 
+fn text_after(start: Cursor, end: Int) -> Cursor {
+  require 0 <= end <= start.bytes.size
+
+  bytes = start.bytes[end..].first_items(units_after * start.encoding.unit_size)
+  Cursor { bytes, encoding: start.encoding, at: 0 }
+}
+
 fn is_at_escaped_space(start: Cursor) -> Bool {
   var cursor = start
   read_escape(edit cursor) is some((:byte(' '), _))
@@ -272,19 +323,26 @@ fn is_at_escaped_space(start: Cursor) -> Bool {
 // shell variable's opening.
 fn word_before(start: Cursor, word: Word?) -> Cursor {
   require 0 <= start.at <= start.bytes.size
-  claim result.encoding == start.encoding
-    and result.bytes == start.bytes[..start.at]
-    and max(0, start.at - 4 * units_before) <= result.at <= start.at
+  claim result == Cursor {
+    bytes: start.bytes[start.at - word_size(start, word, units_before)..start.at],
+    encoding: start.encoding,
+    at: 0,
+  }
+
   claim never panics
   claim terminates
 
   var at = start.at
-  for _ in 0..units_before {
+  for units in 0..units_before {
+    invariant 0 <= at <= start.at
+    invariant word_size(start, word, units_before)
+      == start.at - at + word_size(Cursor { ..start, at }, word, units_before - units)
+
     if word is some(last) and last.begins_at(Cursor { ..start, at }) { break }
     unit = start.encoding.unit_at(start.bytes, at - start.encoding.unit_size) else break
     if unit <= 0x20 { break }
     at -= start.encoding.unit_size
   }
 
-  Cursor { bytes: start.bytes[..start.at], encoding: start.encoding, at }
+  Cursor { bytes: start.bytes[at..start.at], encoding: start.encoding, at: 0 }
 }

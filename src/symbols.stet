@@ -111,11 +111,14 @@ pub fn read_symbol(edit cursor: Cursor) -> Symbol? {
 // becomes a byte that isn't UTF-8.
 pub fn unescape(start: Cursor) -> List<u8> {
   require 0 <= start.at and start.bytes.size - start.at <= 1 << 16
+  claim result.size <= 1 << 18
   claim never panics
   claim terminates
 
   var cursor = start, text = List<u8>()
   while cursor.peek() is not none {
+    invariant text.size <= 4 * (cursor.at - start.at) and cursor.at - start.at <= 1 << 16
+
     (read_symbol(edit cursor) else :byte(0xff)).add_to(edit text)
   }
 

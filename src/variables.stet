@@ -11,6 +11,9 @@ pub const anchors = ascii_set(`$\%&`)
 pub data Word { at: Int, unit_size: encoding.UnitSize }
 
 pub fn Word.begins_at(self, cursor: Cursor) -> Bool {
+  require cursor.at <= cursor.bytes.size
+  claim never panics
+
   cursor.encoding.unit_size == @unit_size and cursor.at + cursor.encoding.ascii_offset() == @at
 }
 

@@ -1,0 +1,283 @@
+// Shows that `reach_before` and `reach_after` are enough: a match is the same in a window that has
+// that much around its anchor as it is in the whole file.
+part of matching
+
+spec fn reach_of(path: [u8]) -> Int { 80 * path.size + 160 }
+
+// Whether this many bytes from an anchor on are enough for each path.
+pub spec fn Targets.are_within(self, reach: Int) -> Bool {
+  reach >= reach_of([])
+    and (every path in @locations { reach_of(path.bytes) <= reach })
+    and (every path in @neighbors { reach_of(path.bytes) <= reach })
+}
+
+// How many bytes `word_before` goes back.
+spec fn word_size(start: Cursor, word: Word?, limit: Int) -> Int {
+  require 0 <= start.at <= start.bytes.size
+  decreases limit
+  claim 0 <= result <= min(start.at, 4 * max(limit, 0))
+
+  unit_size = start.encoding.unit_size
+  if limit <= 0 or (word is some(last) and last.begins_at(start)) { return 0 }
+  if start.unit(-1) is not some(0x21..=0xffff_ffff) { return 0 }
+  unit_size + word_size(Cursor { ..start, at: start.at - unit_size }, word, limit - 1)
+}
+
+pub spec fn is_same_word(word: Word?, in_file: Word?, offset: Int) -> Bool {
+  match (word, in_file) {
+    (some(near), some(far)) => near.unit_size == far.unit_size and near.at + offset == far.at
+    (none, none) => true
+    else => false
+  }
+}
+
+proof fn words_are_local(window: Cursor, whole: Cursor, word: Word?, in_file: Word?, limit: Int) {
+  require window.is_window_on(whole, 0), 0 <= window.at <= window.bytes.size
+  require is_same_word(word, in_file, whole.at - window.at)
+  require window.at >= 4 * limit or window.at == whole.at
+  decreases limit
+  claim word_size(window, word, limit) == word_size(whole, in_file, limit)
+
+  if limit > 0 and window.unit(-1) is not none {
+    unit_size = window.encoding.unit_size
+    words_are_local(
+      Cursor { ..window, at: window.at - unit_size },
+      Cursor { ..whole, at: whole.at - unit_size },
+      word,
+      in_file,
+      limit - 1,
+    )
+  }
+}
+
+spec fn is_same_reading(near: (Int, Spelling)?, far: (Int, Spelling)?, offset: Int) -> Bool {
+  match (near, far) {
+    (some(a), some(b)) => a.0 + offset == b.0 and a.1 == b.1
+    (none, none) => true
+    else => false
+  }
+}
+
+// Each byte of the path takes a symbol, and may take another for a doubled slash.
+spec fn Reading.steps_left(self, path: [u8]) -> Int {
+  2 * (path.size - @matched) + if @may_repeat_slash { 1 } else { 0 }
+}
+
+spec fn Reading.next(self, path: [u8], reads_escapes: Bool) -> Reading? {
+  require @matched < path.size
+
+  var reading = self
+  goes_on = reading.advance(path, reads_escapes)
+  if goes_on { reading } else { none }
+}
+
+spec fn read_rest(reading: Reading, path: [u8], reads_escapes: Bool) -> (Int, Spelling)? {
+  decreases reading.steps_left(path)
+
+  if reading.matched >= path.size { return (reading.cursor.at, reading.spelling) }
+  read_rest(try reading.next(path, reads_escapes), path, reads_escapes)
+}
+
+spec fn Reading.is_window_on(self, whole: Reading, path: [u8]) -> Bool {
+  @cursor.is_window_on(whole.cursor, 40 * @steps_left(path))
+    and self == Reading { ..whole, cursor: @cursor }
+}
+
+proof fn next_is_local(window: Reading, whole: Reading, path: [u8], reads_escapes: Bool) {
+  require window.is_window_on(whole, path), window.matched < path.size
+  claim match (window.next(path, reads_escapes), whole.next(path, reads_escapes)) {
+    (some(near), some(far)) => near.is_window_on(far, path)
+      and far.cursor.at - near.cursor.at == whole.cursor.at - window.cursor.at
+    (none, none) => true
+    else => false
+  }
+
+  symbols.symbols_are_local(window.cursor, whole.cursor)
+}
+
+proof fn readings_are_local(window: Reading, whole: Reading, path: [u8], reads_escapes: Bool) {
+  require window.is_window_on(whole, path)
+  decreases window.steps_left(path)
+  claim is_same_reading(
+    read_rest(window, path, reads_escapes),
+    read_rest(whole, path, reads_escapes),
+    whole.cursor.at - window.cursor.at,
+  )
+
+  if window.matched < path.size {
+    next_is_local(window, whole, path, reads_escapes)
+    if window.next(path, reads_escapes) is some(near)
+        and whole.next(path, reads_escapes) is some(far) {
+      readings_are_local(near, far, path, reads_escapes)
+    }
+  }
+}
+
+proof fn paths_are_local(window: Cursor, whole: Cursor, path: [u8]) {
+  require window.is_window_on(whole, reach_of(path))
+  claim is_same_reading(read_path(window, path), read_path(whole, path), whole.at - window.at)
+
+  readings_are_local(Reading.new(window), Reading.new(whole), path, true)
+  readings_are_local(Reading.new(window), Reading.new(whole), path, false)
+}
+
+pub spec fn is_same_match(found: Match?, in_file: Match?, offset: Int) -> Bool {
+  match (found, in_file) {
+    (some(near), some(far)) => near.offset + offset == far.offset
+      and near == Match { ..far, offset: near.offset }
+    (none, none) => true
+    else => false
+  }
+}
+
+spec fn sees_word(window: Cursor, whole: Cursor, word: Word?, in_file: Word?) -> Bool {
+  is_same_word(word, in_file, whole.at - window.at)
+    and (window.at >= 4 * units_before or window.at == whole.at)
+}
+
+proof fn path_matches_are_local(
+  window: Cursor,
+  whole: Cursor,
+  word: Word?,
+  in_file: Word?,
+  path: Location,
+) {
+  require window.is_window_on(whole, reach_of(path.bytes)), sees_word(window, whole, word, in_file)
+  claim is_same_match(
+    match_of(window, word, path),
+    match_of(whole, in_file, path),
+    whole.at - window.at,
+  )
+
+  paths_are_local(window, whole, path.bytes)
+  if read_path(window, path.bytes) is some((end, spelling)) {
+    judgments_are_local(window, whole, word, in_file, path.bytes, end, spelling)
+  }
+}
+
+proof fn judgments_are_local(
+  window: Cursor,
+  whole: Cursor,
+  word: Word?,
+  in_file: Word?,
+  path: [u8],
+  end: Int,
+  spelling: Spelling,
+) {
+  require 0 <= window.at <= end <= window.bytes.size
+  require window.is_window_on(whole, end - window.at + 4 * units_after),
+    sees_word(window, whole, word, in_file)
+  claim judge(path, window, word, end, spelling)
+    == judge(path, whole, in_file, end + whole.at - window.at, spelling)
+
+  words_are_local(window, whole, word, in_file, units_before)
+  prove word_before(window, word) == word_before(whole, in_file)
+  prove text_after(window, end) == text_after(whole, end + whole.at - window.at)
+}
+
+spec fn longest_of(start: Cursor, word: Word?, paths: [Location]) -> Match? {
+  last = paths.last() else return none
+  longest = longest_of(start, word, paths[..paths.size - 1])
+  if match_of(start, word, last) is some(found) and found.size > (longest?.size else 0) {
+    found
+  } else {
+    longest
+  }
+}
+
+proof fn longest_is_local(
+  window: Cursor,
+  whole: Cursor,
+  word: Word?,
+  in_file: Word?,
+  paths: [Location],
+  reach: Int,
+) {
+  require window.is_window_on(whole, reach), sees_word(window, whole, word, in_file)
+  require every path in paths { reach_of(path.bytes) <= reach }
+  claim is_same_match(
+    longest_of(window, word, paths),
+    longest_of(whole, in_file, paths),
+    whole.at - window.at,
+  )
+
+  if paths.last() is some(last) {
+    unfold longest_of(window, word, paths)
+    unfold longest_of(whole, in_file, paths)
+    longest_is_local(window, whole, word, in_file, paths[..paths.size - 1], reach)
+    path_matches_are_local(window, whole, word, in_file, last)
+  }
+}
+
+proof fn locations_are_local(targets: Targets, window: Cursor, whole: Cursor, reach: Int) {
+  require targets.are_within(reach)
+  require window.is_window_on(whole, reach)
+  claim targets.has_location_at(window) == targets.has_location_at(whole)
+
+  prove every path in targets.locations {
+    (read_path(window, path.bytes) is none) == (read_path(whole, path.bytes) is none)
+  } by {
+    paths_are_local(window, whole, path.bytes)
+  }
+}
+
+proof fn readings_match_alike(
+  targets: Targets,
+  window: Cursor,
+  whole: Cursor,
+  word: Word?,
+  in_file: Word?,
+  reach: Int,
+) {
+  require targets.are_within(reach)
+  require window.is_window_on(whole, reach), sees_word(window, whole, word, in_file)
+  claim is_same_match(
+    targets.match_from(window, word),
+    targets.match_from(whole, in_file),
+    whole.at - window.at,
+  )
+
+  longest_is_local(window, whole, word, in_file, targets.locations, reach)
+  longest_is_local(window, whole, word, in_file, targets.neighbors, reach)
+}
+
+pub proof fn matches_are_local(
+  targets: Targets,
+  view: View,
+  reach: Int,
+  word: Word?,
+  in_file: Word?,
+  taken: Int,
+  taken_in_file: Int,
+) {
+  require targets.are_within(reach), view.has(reach_before, reach)
+  require is_same_word(word, in_file, view.offset), taken + view.offset == taken_in_file
+  claim is_same_match(
+    targets.plain_match_at(view.window, view.anchor, word, taken),
+    targets.plain_match_at(view.file, view.anchor + view.offset, in_file, taken_in_file),
+    view.offset,
+  )
+
+  wide_locations_are_local(targets, view, reach, taken, taken_in_file)
+  encoding = targets.wide_location(view.window, view.anchor, taken)?.encoding else :narrow
+  readings_match_alike(targets, view.near(encoding), view.far(encoding), word, in_file, reach)
+}
+
+proof fn wide_locations_are_local(
+  targets: Targets,
+  view: View,
+  reach: Int,
+  taken: Int,
+  taken_in_file: Int,
+) {
+  require targets.are_within(reach),
+    view.has(reach_before, reach),
+    taken + view.offset == taken_in_file
+  claim targets.wide_location(view.window, view.anchor, taken)?.encoding
+    == targets.wide_location(view.file, view.anchor + view.offset, taken_in_file)?.encoding
+
+  locations_are_local(targets, view.near(:utf16le), view.far(:utf16le), reach)
+  locations_are_local(targets, view.near(:utf16be), view.far(:utf16be), reach)
+  locations_are_local(targets, view.near(:utf32le), view.far(:utf32le), reach)
+  locations_are_local(targets, view.near(:utf32be), view.far(:utf32be), reach)
+}
