@@ -82,6 +82,9 @@ pub spec fn Targets.plain_match_at(
   word: Word?,
   taken: Int,
 ) -> Match? {
+  claim result is none or is_anchor(bytes, anchor)
+  claim if result is some(found) { anchor < found.offset + found.size <= bytes.size }
+
   wide = @wide_location(bytes, anchor, taken)
   @match_from(wide else Cursor { bytes, encoding: :narrow, at: anchor }, word)
 }

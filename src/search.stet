@@ -1,7 +1,10 @@
 // Searches a file that arrives in pieces. It holds only a window of the file, and finds the same
 // matches wherever the pieces are cut.
+import ./encoding { View }
 import ./matching { Match, Targets }
 import ./variables { Opening, Word }
+
+part proofs/search
 
 const anchors = ascii_set_where(byte => matching.anchors.has(byte) or variables.anchors.has(byte))
 
@@ -18,9 +21,40 @@ pub type Search {
   pub readonly file: ProofOnly<List<u8>> = proof_only([]),  // all the pieces so far
 }
   claim @window_offset <= @file.size and @window == @file[@window_offset..]
-  claim @reach_after > 0
-  claim @taken <= @next <= @window.size
+  claim @targets.are_within(@reach_after) and @window_offset % 4 == 0
+  claim @window_offset == 0 or @next >= matching.reach_before
+  claim -@window_offset <= @taken <= @next <= @window.size
+  claim if @word is some(word) { -@window_offset <= word.at <= @window.size + 3 }
   claim are_in_order(@matches, @window_offset + @taken)
+
+// What a search finds in a file that it holds whole, if it tries every byte, with no filters.
+pub spec fn matches_in(targets: Targets, file: [u8]) -> [Match] {
+  matches_from(targets, file, Place { next: 0, taken: 0, opening: none, word: none })
+}
+
+spec data Place { next: Int, taken: Int, opening: Opening?, word: Word? }
+
+spec fn matches_from(targets: Targets, file: [u8], place: Place) -> [Match] {
+  decreases (file.size - place.next, if place.opening is none { 0 } else { 1 })
+
+  if not 0 <= place.taken <= place.next < file.size { return [] }
+  if place.opening is some(opening) {
+    return matches_from(targets, file, match opening.stepped(file, place.next) {
+      (after, :in_name(next)) => Place { ..place, next, opening: after }
+      (_, :begins(word)) => Place { ..place, opening: none, word }
+      (_, :no_word) => Place { ..place, opening: none }
+    })
+  }
+
+  if targets.plain_match_at(file, place.next, place.word, place.taken) is some(found) {
+    end = found.offset + found.size
+    [found] + matches_from(targets, file, Place { ..place, next: end, taken: end })
+  } else if variables.plain_opening_at(file, place.next) is some((opening, next)) {
+    matches_from(targets, file, Place { ..place, next, opening })
+  } else {
+    matches_from(targets, file, Place { ..place, next: place.next + 1 })
+  }
+}
 
 // No match is empty or shares a byte with another, and none goes beyond `end`.
 pub spec fn are_in_order(matches: [Match], end: Int) -> Bool {
@@ -32,12 +66,18 @@ pub spec fn are_in_order(matches: [Match], end: Int) -> Bool {
 }
 
 pub fn Search.new(targets: Targets) -> Search {
+  claim every whole: List<u8> { result.outcome(whole) == matches_in(targets, whole) }
   claim result.file.is_empty()
 
   Search { targets, reach_after: targets.reach_after() }
 }
 
 pub fn Search.add(edit self, piece: [u8]) {
+  // However the file goes on, the search will end as it would have.
+  claim every whole: List<u8> {
+    if @file.is_prefix_of(whole) { @outcome(whole) == (old self).outcome(whole) }
+  }
+
   claim terminates
   claim @file == old @file + piece
 
@@ -56,6 +96,7 @@ pub fn Search.add(edit self, piece: [u8]) {
 
 // Returns the matches in order, with their offsets in the whole file.
 pub fn Search.finish(take self) -> List<Match> {
+  claim if @file.size <= Size.max_items() { result == @outcome(@file) }
   claim terminates
   claim are_in_order(result, @file.size)
 
@@ -65,31 +106,81 @@ pub fn Search.finish(take self) -> List<Match> {
 
 fn Search.search_to(edit self, end: Int) {
   require end <= @window.size
+  claim every whole: List<u8> {
+    if (old self).sees(whole, end) { @outcome(whole) == (old self).outcome(whole) }
+  }
+
   claim @file == old @file
 
   while @next < end {
     decreases (@window.size - @next, if @opening is none { 0 } else { 1 })
+    invariant every whole: List<u8> {
+      if (old self).sees(whole, end) { @outcome(whole) == (old self).outcome(whole) }
+    }
 
-    if edit @opening is some(opening) {
-      match opening.step(@window, @next) {
-        :in_name(next) => @next = next
-        :begins(word) => {
-          @word = word
-          @opening = none
-        }
-        :no_word => @opening = none
-      }
+    if @opening is not none {
+      @read_name()
     } else {
-      @next += @window[@next..end].find_in_or_end(anchors)
+      @skip_to_anchor(end)
       if @next < end { @read_anchor(@next) }
     }
   }
 }
 
+inline fn Search.read_name(edit self) {
+  require @opening is not none, @next < @window.size
+  claim every whole: List<u8> {
+    if (old self).sees(whole, old @next + 1) { @outcome(whole) == (old self).outcome(whole) }
+  }
+
+  claim @file == old @file and @window == old @window and @reach_after == old @reach_after
+  claim @next > old @next or (@next == old @next and @opening is none)
+
+  spec before = self
+  edit opening = @opening else return
+  match opening.step(@window, @next) {
+    :in_name(next) => @next = next
+    :begins(word) => {
+      @word = word
+      @opening = none
+    }
+    :no_word => @opening = none
+  }
+
+  prove every whole: List<u8> {
+    if before.sees(whole, before.next + 1) { @outcome(whole) == before.outcome(whole) }
+  } by {
+    if before.opening is some(was) { variables.steps_are_local(was, before.view(whole)) }
+  }
+}
+
+inline fn Search.skip_to_anchor(edit self, end: Int) {
+  require @opening is none, @next < end <= @window.size
+  claim every whole: List<u8> {
+    if @file.is_prefix_of(whole) { @outcome(whole) == (old self).outcome(whole) }
+  }
+
+  claim self == Search { ..old self, next: @next } and old @next <= @next <= end
+
+  spec before = self
+  @next += @window[@next..end].find_in_or_end(anchors)
+  prove every whole: List<u8> {
+    if @file.is_prefix_of(whole) { @outcome(whole) == before.outcome(whole) }
+  } by {
+    only_anchors_matter(@targets, whole, before.place(), @window_offset + @next)
+  }
+}
+
 fn Search.read_anchor(edit self, anchor: Size) {
-  require anchor == @next, anchor < @window.size
+  require @opening is none, anchor == @next, anchor < @window.size
+  claim every whole: List<u8> {
+    if (old self).sees(whole, anchor + 1) { @outcome(whole) == (old self).outcome(whole) }
+  }
+
+  claim @next > anchor and @window == old @window and @reach_after == old @reach_after
   claim @file == old @file
 
+  spec before = self
   byte = @window[anchor]
   if matching.anchors.has(byte)
       and @targets.match_at(@window, anchor, @word, @taken) is some(found) {
@@ -102,5 +193,21 @@ fn Search.read_anchor(edit self, anchor: Size) {
     @next = name_start
   } else {
     @next = anchor + 1
+  }
+
+  prove every whole: List<u8> {
+    if before.sees(whole, anchor + 1) { @outcome(whole) == before.outcome(whole) }
+  } by {
+    place = before.place()
+    matching.matches_are_local(
+      @targets,
+      before.view(whole),
+      @reach_after,
+      before.word,
+      place.word,
+      before.taken,
+      place.taken,
+    )
+    variables.openings_are_local(before.view(whole))
   }
 }

@@ -1,7 +1,9 @@
 // Reads the opening of a shell variable's default or alternative value, such as ${NAME:- or ${1+.
 // A new word begins after it. A name may be of any length, so it's read forward and in pieces.
-import ./encoding { Cursor, Encoding, may_be_wide, wide_start }
+import ./encoding { Cursor, Encoding, View, may_be_wide, wide_start }
 import ./symbols { Symbol, read_symbol }
+
+part proofs/variables
 
 // The bytes that may begin a `$`, as itself or as an escape.
 pub const anchors = ascii_set(`$\%&`)
@@ -30,15 +32,30 @@ pub fn opening_at(bytes: [u8], anchor: Size) -> (Opening, Int)? {
   claim if result is some((_, name_start)) { anchor < name_start <= bytes.size }
 
   if not may_open(bytes, anchor) { return none }
-  wide = if may_be_wide(bytes, anchor) { wide_start(bytes, anchor, opens) } else { none }
+  wide = if may_be_wide(bytes, anchor) { wide_opening(bytes, anchor) } else { none }
   cursor = wide else Cursor { bytes, encoding: :narrow, at: anchor }
   (Opening { encoding: cursor.encoding }, try name_start(cursor))
 }
 
 // The same, without the filters that are only for speed.
 pub spec fn plain_opening_at(bytes: [u8], anchor: Size) -> (Opening, Int)? {
-  cursor = wide_start(bytes, anchor, opens) else Cursor { bytes, encoding: :narrow, at: anchor }
+  claim result is none or anchors.has(bytes[anchor])
+  claim if result is some((_, name_start)) { anchor < name_start <= bytes.size }
+
+  cursor = wide_opening(bytes, anchor) else Cursor { bytes, encoding: :narrow, at: anchor }
   (Opening { encoding: cursor.encoding }, try name_start(cursor))
+}
+
+fn wide_opening(bytes: [u8], anchor: Size) -> Cursor? {
+  claim result?.encoding == wide_choice(bytes, anchor)
+  claim if result is some(start) {
+    start.bytes == bytes
+      and start.at + start.encoding.ascii_offset() == anchor
+      and opens(start)
+      and start.encoding is not :narrow
+  }
+
+  wide_start(bytes, anchor, start => opens(start))
 }
 
 fn opens(start: Cursor) -> Bool { name_start(start) is not none }
@@ -82,6 +99,7 @@ pub type Step = in_name(next: Int) | begins(Word) | no_word
 
 // Reads the name's next character, or else what follows the name.
 pub fn Opening.step(edit self, bytes: [u8], at: Size) -> Step {
+  claim if result is :begins(word) { at < word.at <= bytes.size + 3 }
   claim never panics
   claim terminates
   claim if result is :in_name(next) { at < next <= bytes.size }

@@ -68,7 +68,7 @@ fn add_file(edit result: Survey, entry: WalkEntry, move: Move) {
 
   // If the file changes meanwhile, what was found is kept, and it's listed as a gap too.
   file.fail_if_changed(() => {
-    (contents, matches) = search_file(file, move.targets)
+    Searched { contents, matches, .. } = search_file(file, move.targets)
     var listed = findings.grade_all(contents, has_log_name, matches, move.new)
     for edit finding in listed {
       if finding.grade.is_work { finding.excerpt = read_excerpt(file, finding.found) }
@@ -87,14 +87,38 @@ fn add_file(edit result: Survey, entry: WalkEntry, move: Move) {
   })
 }
 
-fn search_file(file: io.File, targets: Targets) -> (Contents, List<Match>) {
-  var sniffer = Sniffer(), search = Search(targets)
+// `bytes` are all that the reads gave, joined.
+type Searched { contents: Contents, matches: List<Match>, bytes: ProofOnly<List<u8>> }
+
+fn search_file(file: io.File, targets: Targets) -> Searched {
+  // However the reads fall, the answers are those for the whole file.
+  claim if succeeds and result.bytes.size <= Size.max_items() {
+    result.matches == search.matches_in(targets, result.bytes)
+  }
+
+  claim if succeeds { search.are_in_order(result.matches, result.bytes.size) }
+  claim if succeeds {
+    (result.contents is :binary | :packed) == contents.is_binary(result.bytes)
+  }
+
+  var sniffer = Sniffer(), searcher = Search(targets)
+  var bytes: ProofOnly<List<u8>> = proof_only([])
   file.read_with(piece => {
+    invariant sniffer.file == bytes and searcher.file == bytes
+    invariant every whole: List<u8> {
+      if bytes.is_prefix_of(whole) { searcher.outcome(whole) == search.matches_in(targets, whole) }
+    }
+
+    bytes = joined(bytes, piece)
     sniffer.add(piece)
-    search.add(piece)
+    searcher.add(piece)
   })
 
-  (sniffer.finish(), search.finish())
+  Searched { contents: sniffer.finish(), matches: searcher.finish(), bytes }
+}
+
+fn joined(bytes: ProofOnly<List<u8>>, piece: [u8]) -> ProofOnly<List<u8>> {
+  proof_only(bytes + piece)
 }
 
 fn read_excerpt(file: io.File, found: Match) -> List<u8> {

@@ -1,0 +1,37 @@
+// Shows that a search of a window keeps in step with the plain search of the whole file.
+part of search
+
+// What's been found, and what the plain search finds from here on if the file turns out to be this.
+pub spec fn Search.outcome(self, whole: [u8]) -> [Match] {
+  @matches + matches_from(@targets, whole, @place())
+}
+
+// The search's state, with offsets in the whole file.
+spec fn Search.place(self) -> Place {
+  Place {
+    next: @window_offset + @next,
+    taken: @window_offset + @taken,
+    opening: @opening,
+    word: if @word is some(word) { Word { ..word, at: @window_offset + word.at } } else { none },
+  }
+}
+
+spec fn Search.view(self, whole: [u8]) -> View {
+  View { file: whole, window: @window, offset: @window_offset, anchor: @next }
+}
+
+// Whether the window has enough of this file for each anchor before `end`.
+spec fn Search.sees(self, whole: [u8], end: Int) -> Bool {
+  @file.is_prefix_of(whole) and (end + @reach_after <= @window.size or whole.size == @file.size)
+}
+
+proof fn only_anchors_matter(targets: Targets, file: [u8], place: Place, next: Int) {
+  require place.opening is none, 0 <= place.taken <= place.next <= next <= file.size
+  require every at in place.next..next { not anchors.has(file[at]) }
+  decreases next - place.next
+  claim matches_from(targets, file, place) == matches_from(targets, file, Place { ..place, next })
+
+  if place.next < next {
+    only_anchors_matter(targets, file, Place { ..place, next: place.next + 1 }, next)
+  }
+}
