@@ -82,11 +82,57 @@ pub spec fn Targets.plain_match_at(
   word: Word?,
   taken: Int,
 ) -> Match? {
+  claim if result is some(found) { is_well_judged(bytes, word, found) }
   claim result is none or is_anchor(bytes, anchor)
   claim if result is some(found) { anchor < found.offset + found.size <= bytes.size }
 
   wide = @wide_location(bytes, anchor, taken)
   @match_from(wide else Cursor { bytes, encoding: :narrow, at: anchor }, word)
+}
+
+// No neighbor is blamed: the name doesn't go on, either in the units or once escapes are undone.
+pub spec fn ends_at_boundary(bytes: [u8], found: Match) -> Bool {
+  at = found.offset + found.size
+  at <= bytes.size
+    and found.certainty is not :other_path
+    and is_boundary(Cursor { bytes, encoding: found.spelling.encoding, at })
+}
+
+spec fn is_boundary(end: Cursor) -> Bool {
+  require 0 <= end.at <= end.bytes.size
+
+  not is_alphanumeric(end.unit(0))
+    and end.unit(0) is not some(0x5f | 0x2d | 0x2b | 0x7e)  // _-+~
+    and not (end.unit(0) == Int('.') and is_alphanumeric(end.unit(1)))
+    and not boundary.goes_on_as_name(symbols.unescape(text_after(end, end.at)))
+}
+
+spec fn is_alphanumeric(unit: Int?) -> Bool {
+  unit is some(0x30..=0x39 | 0x41..=0x5a | 0x61..=0x7a)
+}
+
+// The tail of a longer path, such as /mnt/opt/app or backup/opt/app, never counts in text.
+spec fn is_tail(start: Cursor, word: Word?) -> Bool {
+  require 0 <= start.at <= start.bytes.size
+
+  before = symbols.unescape(word_before(start, word))
+  boundary.is_relative_name(before)
+    or any from in 0..before.size { boundary.ends_in_folder(before, from) }
+}
+
+spec fn is_between_delimiters(start: Cursor, word: Word?, end: Int) -> Bool {
+  require 0 <= start.at <= end <= start.bytes.size
+
+  boundary.is_clear_start(symbols.unescape(word_before(start, word)))
+    and boundary.is_clear_end(symbols.unescape(text_after(start, end)))
+}
+
+spec fn is_well_judged(bytes: [u8], word: Word?, found: Match) -> Bool {
+  start = Cursor { bytes, encoding: found.spelling.encoding, at: found.offset }
+  ends_at_boundary(bytes, found)
+    and (not is_tail(start, word) or found.certainty is :doubtful_if_binary)
+    and (not is_between_delimiters(start, word, found.offset + found.size)
+      or found.certainty is :sure)
 }
 
 fn Targets.wide_location(self, bytes: [u8], anchor: Size, taken: Int) -> Cursor? {
@@ -123,6 +169,7 @@ fn Targets.has_location_at(self, start: Cursor) -> Bool {
 }
 
 fn Targets.match_from(self, start: Cursor, word: Word?) -> Match? {
+  claim if result is some(found) { is_well_judged(start.bytes, word, found) }
   claim result is none or @has_location_at(start)
   claim if result is some(found) {
     found.offset == start.at
@@ -139,6 +186,7 @@ fn Targets.match_from(self, start: Cursor, word: Word?) -> Match? {
 
 // One alias may begin with another, as /opt/app/current does with /opt/app.
 fn longest_match(start: Cursor, word: Word?, paths: [Location]) -> Match? {
+  claim result is none or any path in paths { result == match_of(start, word, path) }
   claim result == longest_of(start, word, paths)
   claim never panics
   claim terminates
@@ -160,6 +208,7 @@ fn longest_match(start: Cursor, word: Word?, paths: [Location]) -> Match? {
 }
 
 fn match_of(start: Cursor, word: Word?, path: Location) -> Match? {
+  claim if result is some(found) { is_well_judged(start.bytes, word, found) }
   claim never panics
   claim terminates
 
@@ -288,6 +337,9 @@ spec fn begins_path(start: Cursor, path: [u8]) -> Bool {
 
 fn judge(path: [u8], start: Cursor, word: Word?, end: Int, spelling: Spelling) -> Certainty {
   require 0 <= start.at <= end <= start.bytes.size
+  claim result is :other_path or is_boundary(Cursor { ..start, at: end })
+  claim if is_tail(start, word) { result is :other_path | :doubtful_if_binary }
+  claim if is_between_delimiters(start, word, end) { result is :sure }
   claim never panics
   claim terminates
 

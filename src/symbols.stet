@@ -112,17 +112,37 @@ pub fn read_symbol(edit cursor: Cursor) -> Symbol? {
 pub fn unescape(start: Cursor) -> List<u8> {
   require 0 <= start.at and start.bytes.size - start.at <= 1 << 16
   claim result.size <= 1 << 18
+  claim if symbol_at(start).0 is some(:byte(first)) { result.first() == first }
+  claim result.is_empty() == (start.unit(0) is none)
+  claim if is_plain(start.unit(0)) {
+    start.unit(0) == Int(result[0])
+      and (not is_plain(start.unit(1)) or (result.size >= 2 and start.unit(1) == Int(result[1])))
+  }
+
   claim never panics
   claim terminates
 
   var cursor = start, text = List<u8>()
   while cursor.peek() is not none {
     invariant text.size <= 4 * (cursor.at - start.at) and cursor.at - start.at <= 1 << 16
+    invariant text.is_empty() == (cursor.at == start.at)
+      and (text.is_empty() or start.unit(0) is not none)
+    invariant if symbol_at(start).0 is some(:byte(first)) { text.is_empty() or text[0] == first }
+    invariant if is_plain(start.unit(0)) and not text.is_empty() {
+      start.unit(0) == Int(text[0])
+        and (text.size > 1 or cursor.at == start.at + start.encoding.unit_size)
+        and (text.size == 1 or not is_plain(start.unit(1)) or start.unit(1) == Int(text[1]))
+    }
 
     (read_symbol(edit cursor) else :byte(0xff)).add_to(edit text)
   }
 
   text
+}
+
+// An ASCII character that can't begin an escape.
+pub spec fn is_plain(unit: Int?) -> Bool {
+  unit is some(code) and 0 <= code < 0x80 and u8(code) is not '\\' | '%' | '&'
 }
 
 fn escape_begun_by(unit: u32) -> Escape? {
