@@ -82,6 +82,7 @@ pub spec fn Targets.plain_match_at(
   word: Word?,
   taken: Int,
 ) -> Match? {
+  claim if result is some(found) { @is_exact(bytes, found) }
   claim if result is some(found) { is_well_judged(bytes, word, found) }
   claim result is none or is_anchor(bytes, anchor)
   claim if result is some(found) { anchor < found.offset + found.size <= bytes.size }
@@ -135,6 +136,38 @@ spec fn is_well_judged(bytes: [u8], word: Word?, found: Match) -> Bool {
       or found.certainty is :sure)
 }
 
+// A match with no escapes covers an old location and no more, so no other byte is counted as room.
+// In wide text, that's claimed of locations that are ASCII.
+pub spec fn Targets.is_exact(self, bytes: [u8], found: Match) -> Bool {
+  opaque
+  start = Cursor { bytes, encoding: found.spelling.encoding, at: found.offset }
+  any path in @locations {
+    covers(start, found.offset + found.size, found.spelling, path.bytes)
+  }
+}
+
+spec fn covers(start: Cursor, end: Int, spelling: Spelling, path: [u8]) -> Bool {
+  opaque
+  spelling.escape is not none
+    or (start.encoding is not :narrow and not is_ascii(path))
+    or spells(start, end, path)
+}
+
+spec fn is_ascii(path: [u8]) -> Bool {
+  every byte in path { byte < 0x80 }
+}
+
+// Whether the units up to `end` are the path's, apart from doubled slashes.
+spec fn spells(start: Cursor, end: Int, path: [u8]) -> Bool {
+  decreases end - start.at
+
+  if end <= start.at { return end == start.at and path.is_empty() }
+  last = path.last() else return false
+  at = end - start.encoding.unit_size
+  start.encoding.unit_in(start.bytes, at) == Int(last)
+    and (spells(start, at, path[..path.size - 1]) or (last == '/' and spells(start, at, path)))
+}
+
 fn Targets.wide_location(self, bytes: [u8], anchor: Size, taken: Int) -> Cursor? {
   claim if result is some(start) {
     start.bytes == bytes
@@ -169,6 +202,7 @@ fn Targets.has_location_at(self, start: Cursor) -> Bool {
 }
 
 fn Targets.match_from(self, start: Cursor, word: Word?) -> Match? {
+  claim if result is some(found) { @is_exact(start.bytes, found) }
   claim if result is some(found) { is_well_judged(start.bytes, word, found) }
   claim result is none or @has_location_at(start)
   claim if result is some(found) {
@@ -208,6 +242,11 @@ fn longest_match(start: Cursor, word: Word?, paths: [Location]) -> Match? {
 }
 
 fn match_of(start: Cursor, word: Word?, path: Location) -> Match? {
+  claim if result is some(found) {
+    found.spelling.encoding == start.encoding
+      and covers(start, start.at + found.size, found.spelling, path.bytes)
+  }
+
   claim if result is some(found) { is_well_judged(start.bytes, word, found) }
   claim never panics
   claim terminates
@@ -226,6 +265,7 @@ fn read_path(start: Cursor, path: [u8]) -> (Int, Spelling)? {
 }
 
 fn read_spelled(start: Cursor, path: [u8], reads_escapes: Bool) -> (Int, Spelling)? {
+  claim if result is some((end, spelling)) { covers(start, end, spelling, path) }
   claim never panics
   claim terminates
   claim if result is not none and path.size >= 2 and path[0] == '/' { begins_path(start, path) }
@@ -258,6 +298,11 @@ fn read_spelled(start: Cursor, path: [u8], reads_escapes: Bool) -> (Int, Spellin
           and start.encoding is :narrow)
     }
 
+    invariant not reading.may_repeat_slash
+      or (reading.matched > 0 and path[reading.matched - 1] == '/')
+    invariant reading.spelling.escape is not none
+      or (start.encoding is not :narrow and not is_ascii(path))
+      or spells(start, reading.cursor.at, path[..reading.matched])
     invariant read_rest(reading, path, reads_escapes)
       == read_rest(Reading.new(start), path, reads_escapes)
 

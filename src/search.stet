@@ -29,7 +29,9 @@ pub type Search {
 
 // What a search finds in a file that it holds whole, if it tries every byte, with no filters.
 pub spec fn matches_in(targets: Targets, file: [u8]) -> [Match] {
-  claim every found in result { matching.ends_at_boundary(file, found) }
+  claim every found in result {
+    matching.ends_at_boundary(file, found) and targets.is_exact(file, found)
+  }
 
   matches_from(targets, file, Place { next: 0, taken: 0, opening: none, word: none })
 }
@@ -38,7 +40,9 @@ spec data Place { next: Int, taken: Int, opening: Opening?, word: Word? }
 
 spec fn matches_from(targets: Targets, file: [u8], place: Place) -> [Match] {
   decreases (file.size - place.next, if place.opening is none { 0 } else { 1 })
-  claim every found in result { matching.ends_at_boundary(file, found) }
+  claim every found in result {
+    matching.ends_at_boundary(file, found) and targets.is_exact(file, found)
+  }
 
   if not 0 <= place.taken <= place.next < file.size { return [] }
   if place.opening is some(opening) {
