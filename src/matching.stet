@@ -5,7 +5,7 @@ import ./location { Location }
 import ./symbols { Escape, read_escape, read_literal }
 import ./variables { Word }
 
-part proofs/matching
+part match_rules, proofs/matching
 
 // `neighbors` are real paths, such as "/opt/app old", whose names begin like a location's.
 pub data Targets { locations: List<Location>, neighbors: List<Location> = [] }
@@ -91,83 +91,6 @@ pub spec fn Targets.plain_match_at(
   @match_from(wide else Cursor { bytes, encoding: :narrow, at: anchor }, word)
 }
 
-// No neighbor is blamed: the name doesn't go on, either in the units or once escapes are undone.
-pub spec fn ends_at_boundary(bytes: [u8], found: Match) -> Bool {
-  at = found.offset + found.size
-  at <= bytes.size
-    and found.certainty is not :other_path
-    and is_boundary(Cursor { bytes, encoding: found.spelling.encoding, at })
-}
-
-spec fn is_boundary(end: Cursor) -> Bool {
-  require 0 <= end.at <= end.bytes.size
-
-  not is_alphanumeric(end.unit(0))
-    and end.unit(0) is not some(0x5f | 0x2d | 0x2b | 0x7e)  // _-+~
-    and not (end.unit(0) == Int('.') and is_alphanumeric(end.unit(1)))
-    and not boundary.goes_on_as_name(symbols.unescape(text_after(end, end.at)))
-}
-
-spec fn is_alphanumeric(unit: Int?) -> Bool {
-  unit is some(0x30..=0x39 | 0x41..=0x5a | 0x61..=0x7a)
-}
-
-// The tail of a longer path, such as /mnt/opt/app or backup/opt/app, never counts in text.
-spec fn is_tail(start: Cursor, word: Word?) -> Bool {
-  require 0 <= start.at <= start.bytes.size
-
-  before = symbols.unescape(word_before(start, word))
-  boundary.is_relative_name(before)
-    or any from in 0..before.size { boundary.ends_in_folder(before, from) }
-}
-
-spec fn is_between_delimiters(start: Cursor, word: Word?, end: Int) -> Bool {
-  require 0 <= start.at <= end <= start.bytes.size
-
-  boundary.is_clear_start(symbols.unescape(word_before(start, word)))
-    and boundary.is_clear_end(symbols.unescape(text_after(start, end)))
-}
-
-spec fn is_well_judged(bytes: [u8], word: Word?, found: Match) -> Bool {
-  start = Cursor { bytes, encoding: found.spelling.encoding, at: found.offset }
-  ends_at_boundary(bytes, found)
-    and (not is_tail(start, word) or found.certainty is :doubtful_if_binary)
-    and (not is_between_delimiters(start, word, found.offset + found.size)
-      or found.certainty is :sure)
-}
-
-// A match with no escapes covers an old location and no more, so no other byte is counted as room.
-// In wide text, that's claimed of locations that are ASCII.
-pub spec fn Targets.is_exact(self, bytes: [u8], found: Match) -> Bool {
-  opaque
-  start = Cursor { bytes, encoding: found.spelling.encoding, at: found.offset }
-  any path in @locations {
-    covers(start, found.offset + found.size, found.spelling, path.bytes)
-  }
-}
-
-spec fn covers(start: Cursor, end: Int, spelling: Spelling, path: [u8]) -> Bool {
-  opaque
-  spelling.escape is not none
-    or (start.encoding is not :narrow and not is_ascii(path))
-    or spells(start, end, path)
-}
-
-spec fn is_ascii(path: [u8]) -> Bool {
-  every byte in path { byte < 0x80 }
-}
-
-// Whether the units up to `end` are the path's, apart from doubled slashes.
-spec fn spells(start: Cursor, end: Int, path: [u8]) -> Bool {
-  decreases end - start.at
-
-  if end <= start.at { return end == start.at and path.is_empty() }
-  last = path.last() else return false
-  at = end - start.encoding.unit_size
-  start.encoding.unit_in(start.bytes, at) == Int(last)
-    and (spells(start, at, path[..path.size - 1]) or (last == '/' and spells(start, at, path)))
-}
-
 fn Targets.wide_location(self, bytes: [u8], anchor: Size, taken: Int) -> Cursor? {
   claim if result is some(start) {
     start.bytes == bytes
@@ -178,10 +101,6 @@ fn Targets.wide_location(self, bytes: [u8], anchor: Size, taken: Int) -> Cursor?
   claim result is none or (may_be_wide(bytes, anchor) and is_anchor(bytes, anchor))
 
   wide_start(bytes, anchor, start => start.at >= taken and @has_location_at(start))
-}
-
-spec fn is_anchor(bytes: [u8], at: Int) -> Bool {
-  bytes.get(at) is some(byte) and anchors.has(byte)
 }
 
 // Rules out most anchors by the byte that follows them. This is only for speed.
@@ -368,16 +287,6 @@ inline fn Reading.advance(edit self, path: [u8], reads_escapes: Bool) -> Bool {
   }
 
   true
-}
-
-// The first two units of a path, however it's spelled.
-spec fn begins_path(start: Cursor, path: [u8]) -> Bool {
-  if start.unit(0) == 0x2f {
-    start.encoding is not :narrow
-      or (start.unit(1) is some(second) and (second is 0x5c | 0x25 | 0x26 or path.get(1) == second))
-  } else {
-    start.unit(0) is some(0x5c | 0x25 | 0x26) and start.unit(1) is some(0x20..=0x7e)
-  }
 }
 
 fn judge(path: [u8], start: Cursor, word: Word?, end: Int, spelling: Spelling) -> Certainty {

@@ -11,6 +11,20 @@ pub spec fn Targets.are_within(self, reach: Int) -> Bool {
     and (every path in @neighbors { reach_of(path.bytes) <= reach })
 }
 
+spec fn is_anchor(bytes: [u8], at: Int) -> Bool {
+  bytes.get(at) is some(byte) and anchors.has(byte)
+}
+
+// The first two units of a path, however it's spelled.
+spec fn begins_path(start: Cursor, path: [u8]) -> Bool {
+  if start.unit(0) == 0x2f {
+    start.encoding is not :narrow
+      or (start.unit(1) is some(second) and (second is 0x5c | 0x25 | 0x26 or path.get(1) == second))
+  } else {
+    start.unit(0) is some(0x5c | 0x25 | 0x26) and start.unit(1) is some(0x20..=0x7e)
+  }
+}
+
 // How many bytes `word_before` goes back.
 spec fn word_size(start: Cursor, word: Word?, limit: Int) -> Int {
   require 0 <= start.at <= start.bytes.size
