@@ -154,10 +154,17 @@ fn longest_match(start: Cursor, word: Word?, paths: [Location]) -> Match? {
     invariant longest == longest_of(start, word, paths[..done])
 
     found = match_of(start, word, path) else continue
-    if found.size > (longest?.size else 0) { longest = found }
+    if found.outranks(longest) { longest = found }
   }
 
   longest
+}
+
+// A match that text would drop mustn't hide one that it would list, as /opt/app/bin would hide
+// /opt/app in Latin-1's /opt/app/binär.
+fn Match.outranks(self, other: Match?) -> Bool {
+  rival = other else return true
+  (@certainty.counts_in_text, @size) > (rival.certainty.counts_in_text, rival.size)
 }
 
 fn match_of(start: Cursor, word: Word?, path: Location) -> Match? {

@@ -122,3 +122,10 @@ test "a wide string needn't be aligned" {
   expect found?.spelling.encoding.unit_size == encoding.unit_size
   if not encoding.is_big_endian { expect found?.offset == lead.size }
 }
+
+// In Latin-1, /opt/app/binär.
+test "a longer alias that wouldn't count in text doesn't hide a shorter one that does" {
+  text = concat(["/opt/app/bin", [0xe4], "r"])
+  paths: List<Str> = each(["/opt/app", "/opt/app/bin"], ["/opt/app/bin", "/opt/app"])
+  expect first_match(text, targets_of(paths)) == Match { offset: 0, size: 8 }
+}

@@ -192,7 +192,7 @@ proof fn judgments_are_local(
 spec fn longest_of(start: Cursor, word: Word?, paths: [Location]) -> Match? {
   last = paths.last() else return none
   longest = longest_of(start, word, paths[..paths.size - 1])
-  if match_of(start, word, last) is some(found) and found.size > (longest?.size else 0) {
+  if match_of(start, word, last) is some(found) and found.outranks(longest) {
     found
   } else {
     longest
