@@ -32,6 +32,8 @@
 - A known location that equals the new one isn't looked for, so a survey can check a finished move.
 - Where one alias begins with another, the longer match is the finding. If a byte that isn't UTF-8
   follows it, it may be only part of a name, so the shorter one is.
+- A real neighbor of one alias is still a finding if it's inside another, as `/opt/app/v10` is when
+  both `/opt/app` and `/opt/app/v1` are aliases.
 - The tail of a longer path, as in `/mnt/opt/app`, isn't a finding. In a binary file, a stray letter
   before a location may be a length, so that's a doubtful finding. A letter after one never is.
 - After `${`, a name of one or more ASCII letters, digits and underscores, an optional colon, and

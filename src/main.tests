@@ -112,6 +112,16 @@ test "a neighbor on this machine isn't blamed, whatever its name has in it" with
   })
 }
 
+test "an alias's neighbor is still listed if it's inside another old location" with scenarios {
+  with_app(() => {
+    inner = each("/opt/app/v10", "/opt/app/v1 old")
+    write_file("{inner}/conf", "home={inner}/bin\n")
+    result = run_command("/opt/app -a /opt/app/v1 --to /srv --json")
+    expect result.exit_code == 1
+    expect result.stdout.contains(`"offset":5,"size":8,"grade":"text"`)
+  })
+}
+
 test "a stray name that ends in a delimiter hides nothing" with scenarios {
   with_app(() => {
     write_file("/opt/app\r", "")

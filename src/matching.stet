@@ -120,44 +120,51 @@ fn Targets.has_location_at(self, start: Cursor) -> Bool {
   @locations.any(path => read_path(start, path.bytes) is not none)
 }
 
+// One alias may begin with another, as /opt/app/current does with /opt/app.
 fn Targets.match_from(self, start: Cursor, word: Word?) -> Match? {
-  claim if result is some(found) { @is_exact(start.bytes, found) }
-  claim if result is some(found) { is_well_judged(start.bytes, word, found) }
+  claim result == @best_of(start, word, @locations)
+  claim if result is some(found) {
+    @is_exact(start.bytes, found) and is_well_judged(start.bytes, word, found)
+  }
+
   claim result is none or @has_location_at(start)
   claim if result is some(found) {
     found.offset == start.at
       and start.encoding.unit_size <= found.size <= start.bytes.size - start.at
   }
 
-  found = try longest_match(start, word, @locations)
-  if longest_match(start, word, @neighbors) is some(neighbor) and neighbor.size > found.size {
-    return none
-  }
-
-  found
-}
-
-// One alias may begin with another, as /opt/app/current does with /opt/app.
-fn longest_match(start: Cursor, word: Word?, paths: [Location]) -> Match? {
-  claim result is none or any path in paths { result == match_of(start, word, path) }
-  claim result == longest_of(start, word, paths)
   claim never panics
   claim terminates
-  claim result is none or any path in paths { read_path(start, path.bytes) is not none }
-  claim if result is some(found) {
-    found.offset == start.at
-      and start.encoding.unit_size <= found.size <= start.bytes.size - start.at
+
+  var best: Match? = none
+  for done, path in @locations {
+    invariant best == @best_of(start, word, @locations[..done])
+    invariant best is none or any earlier in @locations { best == match_of(start, word, earlier) }
+
+    found = @own_match(start, word, path) else continue
+    if found.outranks(best) { best = found }
   }
 
-  var longest: Match? = none
-  for done, path in paths {
-    invariant longest == longest_of(start, word, paths[..done])
+  best
+}
 
-    found = match_of(start, word, path) else continue
-    if found.outranks(longest) { longest = found }
-  }
+// Returns none if a real neighbor is written here. One that's inside the location, as /opt/app/v10
+// is when /opt/app/v1 is an alias too, is only the neighbor of that alias.
+fn Targets.own_match(self, start: Cursor, word: Word?, path: Location) -> Match? {
+  claim result is none or result == match_of(start, word, path)
+  claim never panics
+  claim terminates
 
-  longest
+  found = try match_of(start, word, path)
+  is_neighbor = @neighbors.any(
+    neighbor => neighbor.bytes.get(path.bytes.size) != '/'
+      and size_of(start, word, neighbor) > found.size
+  )
+  if is_neighbor { none } else { found }
+}
+
+fn size_of(start: Cursor, word: Word?, path: Location) -> Size {
+  match_of(start, word, path)?.size else 0
 }
 
 // A match that text would drop mustn't hide one that it would list, as /opt/app/bin would hide

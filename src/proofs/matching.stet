@@ -189,17 +189,39 @@ proof fn judgments_are_local(
   prove text_after(window, end) == text_after(whole, end + whole.at - window.at)
 }
 
-spec fn longest_of(start: Cursor, word: Word?, paths: [Location]) -> Match? {
-  last = paths.last() else return none
-  longest = longest_of(start, word, paths[..paths.size - 1])
-  if match_of(start, word, last) is some(found) and found.outranks(longest) {
-    found
-  } else {
-    longest
+proof fn own_matches_are_local(
+  targets: Targets,
+  window: Cursor,
+  whole: Cursor,
+  word: Word?,
+  in_file: Word?,
+  path: Location,
+  reach: Int,
+) {
+  require targets.are_within(reach), reach_of(path.bytes) <= reach
+  require window.is_window_on(whole, reach), sees_word(window, whole, word, in_file)
+  claim is_same_match(
+    targets.own_match(window, word, path),
+    targets.own_match(whole, in_file, path),
+    whole.at - window.at,
+  )
+
+  path_matches_are_local(window, whole, word, in_file, path)
+  prove every neighbor in targets.neighbors {
+    size_of(window, word, neighbor) == size_of(whole, in_file, neighbor)
+  } by {
+    path_matches_are_local(window, whole, word, in_file, neighbor)
   }
 }
 
-proof fn longest_is_local(
+spec fn Targets.best_of(self, start: Cursor, word: Word?, paths: [Location]) -> Match? {
+  last = paths.last() else return none
+  best = @best_of(start, word, paths[..paths.size - 1])
+  if @own_match(start, word, last) is some(found) and found.outranks(best) { found } else { best }
+}
+
+proof fn best_is_local(
+  targets: Targets,
   window: Cursor,
   whole: Cursor,
   word: Word?,
@@ -207,19 +229,17 @@ proof fn longest_is_local(
   paths: [Location],
   reach: Int,
 ) {
+  require targets.are_within(reach), every path in paths { reach_of(path.bytes) <= reach }
   require window.is_window_on(whole, reach), sees_word(window, whole, word, in_file)
-  require every path in paths { reach_of(path.bytes) <= reach }
   claim is_same_match(
-    longest_of(window, word, paths),
-    longest_of(whole, in_file, paths),
+    targets.best_of(window, word, paths),
+    targets.best_of(whole, in_file, paths),
     whole.at - window.at,
   )
 
   if paths.last() is some(last) {
-    unfold longest_of(window, word, paths)
-    unfold longest_of(whole, in_file, paths)
-    longest_is_local(window, whole, word, in_file, paths[..paths.size - 1], reach)
-    path_matches_are_local(window, whole, word, in_file, last)
+    best_is_local(targets, window, whole, word, in_file, paths[..paths.size - 1], reach)
+    own_matches_are_local(targets, window, whole, word, in_file, last, reach)
   }
 }
 
@@ -233,26 +253,6 @@ proof fn locations_are_local(targets: Targets, window: Cursor, whole: Cursor, re
   } by {
     paths_are_local(window, whole, path.bytes)
   }
-}
-
-proof fn readings_match_alike(
-  targets: Targets,
-  window: Cursor,
-  whole: Cursor,
-  word: Word?,
-  in_file: Word?,
-  reach: Int,
-) {
-  require targets.are_within(reach)
-  require window.is_window_on(whole, reach), sees_word(window, whole, word, in_file)
-  claim is_same_match(
-    targets.match_from(window, word),
-    targets.match_from(whole, in_file),
-    whole.at - window.at,
-  )
-
-  longest_is_local(window, whole, word, in_file, targets.locations, reach)
-  longest_is_local(window, whole, word, in_file, targets.neighbors, reach)
 }
 
 pub proof fn matches_are_local(
@@ -274,7 +274,15 @@ pub proof fn matches_are_local(
 
   wide_locations_are_local(targets, view, reach, taken, taken_in_file)
   encoding = targets.wide_location(view.window, view.anchor, taken)?.encoding else :narrow
-  readings_match_alike(targets, view.near(encoding), view.far(encoding), word, in_file, reach)
+  best_is_local(
+    targets,
+    view.near(encoding),
+    view.far(encoding),
+    word,
+    in_file,
+    targets.locations,
+    reach,
+  )
 }
 
 proof fn wide_locations_are_local(
