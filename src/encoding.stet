@@ -76,6 +76,14 @@ pub spec fn Cursor.after(self, units: Int) -> Cursor {
   Cursor { ..self, at: @at + units * @encoding.unit_size }
 }
 
+// Whether no slash, quote, colon or equals sign has been passed since `start`, other than
+// `allowed`.
+pub spec fn Cursor.has_passed_only(self, start: Cursor, allowed: u8) -> Bool {
+  every at in start.at..@at {
+    @bytes.get(at) is not some('/' | '"' | '\'' | ':' | '=') or @bytes.get(at) == allowed
+  }
+}
+
 pub fn Cursor.peek(self) -> u32? { @encoding.unit_at(@bytes, @at) }
 
 pub fn Cursor.next(edit self) -> u32? {
@@ -86,6 +94,7 @@ pub fn Cursor.next(edit self) -> u32? {
 
 // Passes over this ASCII text if it comes next, and otherwise doesn't move.
 pub fn Cursor.accept(edit self, text: Str) -> Bool {
+  claim every at in old @at..@at { @bytes[at] == 0 or text.bytes.has(@bytes[at]) }
   claim result == (old self).is_at(text)
   claim if result { @has_moved(old self, text.size, text.size) } else { self == old self }
 

@@ -5,6 +5,12 @@
 pub type Location { pub readonly bytes: List<u8> }
   claim 2 * @bytes.count(byte => byte == '/') <= @bytes.size
   claim @bytes.size >= 2 and @bytes[0] == '/'
+  claim has_no_empty_name(@bytes)
+
+pub spec fn has_no_empty_name(path: [u8]) -> Bool {
+  opaque
+  every at, byte in path { byte != '/' or (at + 1 < path.size and path[at + 1] != '/') }
+}
 
 pub table Problem | message: Str {
   relative        | "must start with /"
@@ -17,6 +23,8 @@ pub fn Location.new(path: [u8]) -> Location {
 
   var bytes = List<u8>()
   for name in path.split('/') {
+    invariant has_no_empty_name(bytes)
+
     if name == "..".bytes { fail Problem.climbs }
     if name.is_empty() or name == ".".bytes { continue }
     bytes.push('/')

@@ -77,3 +77,17 @@ spec fn spells(start: Cursor, end: Int, path: [u8]) -> Bool {
   start.encoding.unit_in(start.bytes, at) == Int(last)
     and (spells(start, at, path[..path.size - 1]) or (last == '/' and spells(start, at, path)))
 }
+
+// Whether an old location is written at `at` in 8-bit text with no escapes, between delimiters, as
+// in `home="/opt/app/bin"` or a C string, and isn't the start of a real neighbor's path.
+pub spec fn Targets.is_plainly_at(self, bytes: [u8], at: Size, path: Location) -> Bool {
+  start = Cursor { bytes, encoding: :narrow, at }
+  @locations.has(path)
+    and appears_at(bytes, path.bytes, at)
+    and boundary.is_clear_start(bytes[..at])
+    and boundary.is_clear_end(bytes[at + path.bytes.size..])
+    and (every byte in path.bytes { byte is not 0 | '\\' | '%' | '&' })
+    and (every neighbor in @neighbors { read_path(start, neighbor.bytes) is none })
+    // Otherwise, after a zero, the same bytes could be another location in wide text.
+    and (every known in @locations { known.bytes[1] < 0x80 })
+}

@@ -5,7 +5,7 @@ import ./location { Location }
 import ./symbols { Escape, read_escape, read_literal }
 import ./variables { Word }
 
-part match_rules, proofs/matching
+part match_rules, proofs/matching, proofs/plain_locations
 
 // `neighbors` are real paths, such as "/opt/app old", whose names begin like a location's.
 pub data Targets { locations: List<Location>, neighbors: List<Location> = [] }
@@ -85,7 +85,9 @@ pub spec fn Targets.plain_match_at(
   claim if result is some(found) { @is_exact(bytes, found) }
   claim if result is some(found) { is_well_judged(bytes, word, found) }
   claim result is none or is_anchor(bytes, anchor)
-  claim if result is some(found) { anchor < found.offset + found.size <= bytes.size }
+  claim if result is some(found) {
+    found.offset <= anchor < found.offset + found.size <= bytes.size
+  }
 
   wide = @wide_location(bytes, anchor, taken)
   @match_from(wide else Cursor { bytes, encoding: :narrow, at: anchor }, word)
@@ -227,8 +229,7 @@ fn read_spelled(start: Cursor, path: [u8], reads_escapes: Bool) -> (Int, Spellin
         or (reading.matched == 1
           and not reading.may_repeat_slash
           and start.unit(0) == 0x2f
-          and reading.cursor.at == start.at + 1
-          and start.encoding is :narrow)
+          and reading.cursor.at == start.at + start.encoding.unit_size)
     }
 
     invariant not reading.may_repeat_slash

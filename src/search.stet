@@ -1,6 +1,7 @@
 // Searches a file that arrives in pieces. It holds only a window of the file, and finds the same
 // matches wherever the pieces are cut.
 import ./encoding { View }
+import ./location { Location }
 import ./matching { Match, Targets }
 import ./variables { Opening, Word }
 
@@ -36,6 +37,22 @@ pub spec fn matches_in(targets: Targets, file: [u8]) -> [Match] {
   matches_from(targets, file, Place { next: 0, taken: 0, opening: none, word: none })
 }
 
+// A location that's written plainly is never missed. It begins a match that counts in any kind of
+// file, unless it's part of an earlier match.
+pub proof fn a_plain_location_is_found(targets: Targets, file: [u8], at: Size, path: Location) {
+  require targets.is_plainly_at(file, at, path)
+  claim any found in matches_in(targets, file) { accounts_for(found, at, path) }
+
+  it_is_reached(targets, file, Place { next: 0, taken: 0, opening: none, word: none }, at, path)
+}
+
+spec fn accounts_for(found: Match, at: Int, path: Location) -> Bool {
+  found.offset < at < found.offset + found.size
+    or (found.offset == at
+      and found.size >= path.bytes.size
+      and found.certainty is :sure | :doubtful)
+}
+
 spec data Place { next: Int, taken: Int, opening: Opening?, word: Word? }
 
 spec fn matches_from(targets: Targets, file: [u8], place: Place) -> [Match] {
@@ -46,11 +63,7 @@ spec fn matches_from(targets: Targets, file: [u8], place: Place) -> [Match] {
 
   if not 0 <= place.taken <= place.next < file.size { return [] }
   if place.opening is some(opening) {
-    return matches_from(targets, file, match opening.stepped(file, place.next) {
-      (after, :in_name(next)) => Place { ..place, next, opening: after }
-      (_, :begins(word)) => Place { ..place, opening: none, word }
-      (_, :no_word) => Place { ..place, opening: none }
-    })
+    return matches_from(targets, file, place.after_step(opening, file))
   }
 
   if targets.plain_match_at(file, place.next, place.word, place.taken) is some(found) {
@@ -60,6 +73,16 @@ spec fn matches_from(targets: Targets, file: [u8], place: Place) -> [Match] {
     matches_from(targets, file, Place { ..place, next, opening })
   } else {
     matches_from(targets, file, Place { ..place, next: place.next + 1 })
+  }
+}
+
+spec fn Place.after_step(self, opening: Opening, file: [u8]) -> Place {
+  require 0 <= @next < file.size
+
+  match opening.stepped(file, @next) {
+    (after, :in_name(next)) => Place { ..self, next, opening: after }
+    (_, :begins(word)) => Place { ..self, opening: none, word }
+    (_, :no_word) => Place { ..self, opening: none }
   }
 }
 

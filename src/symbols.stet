@@ -58,6 +58,7 @@ pub fn read_literal(edit cursor: Cursor) -> Symbol? {
 
 // Reads the escape that comes next. If there's none, the cursor doesn't move.
 pub fn read_escape(edit cursor: Cursor) -> (Symbol, Escape)? {
+  claim if result is some((meaning, _)) { hides_no_delimiter(old cursor, cursor, meaning) }
   claim never panics
   claim terminates
   claim if result is some((meaning, _)) {
@@ -92,6 +93,12 @@ pub spec fn may_come_second(unit: Int?, meaning: Symbol) -> Bool {
     and (meaning != :byte('$') or u8(second) is '$' | 'x' | '0' | 'u' | 'U' | '2' | '#')
 }
 
+// Whether a slash, a quote, a colon or an equals sign that was passed is what the symbol stands
+// for.
+pub spec fn hides_no_delimiter(start: Cursor, end: Cursor, symbol: Symbol) -> Bool {
+  end.has_passed_only(start, if symbol is :byte(byte) { byte } else { 0 })
+}
+
 // Only a pair such as `\ud83d\ude00` takes more than a byte's share.
 pub spec fn most_units(symbol: Symbol?) -> Int {
   if symbol is some(:byte(_)) { max_units_per_byte } else { 12 }
@@ -99,6 +106,11 @@ pub spec fn most_units(symbol: Symbol?) -> Int {
 
 // Reads what comes next, whether or not it's escaped. After none, the cursor may have moved.
 pub fn read_symbol(edit cursor: Cursor) -> Symbol? {
+  claim if result is some(:byte(byte)) { cursor.has_passed_only(old cursor, byte) }
+  claim if result is some(:char(_)) and cursor.encoding is :narrow {
+    cursor.has_passed_only(old cursor, 0)
+  }
+
   claim never panics
   claim terminates
   claim cursor.has_moved(old cursor, if (old cursor).peek() is none { 0 } else { 1 }, 12)
@@ -113,6 +125,12 @@ pub fn unescape(start: Cursor) -> List<u8> {
   require 0 <= start.at and start.bytes.size - start.at <= 1 << 16
   claim result.size <= 1 << 18
   claim if symbol_at(start).0 is some(:byte(first)) { result.first() == first }
+  claim if start.encoding is :narrow
+      and start.at < start.bytes.size
+      and start.bytes[start.bytes.size - 1] is '"' | '\'' | ':' | '=' {
+    result.last() == start.bytes.last()
+  }
+
   claim result.is_empty() == (start.unit(0) is none)
   claim if is_plain(start.unit(0)) {
     start.unit(0) == Int(result[0])
@@ -128,6 +146,12 @@ pub fn unescape(start: Cursor) -> List<u8> {
     invariant text.is_empty() == (cursor.at == start.at)
       and (text.is_empty() or start.unit(0) is not none)
     invariant if symbol_at(start).0 is some(:byte(first)) { text.is_empty() or text[0] == first }
+    invariant if start.encoding is :narrow
+        and start.at < cursor.at
+        and start.bytes.get(cursor.at - 1) is some('"' | '\'' | ':' | '=') {
+      text.last() == start.bytes.get(cursor.at - 1)
+    }
+
     invariant if is_plain(start.unit(0)) and not text.is_empty() {
       start.unit(0) == Int(text[0])
         and (text.size > 1 or cursor.at == start.at + start.encoding.unit_size)
@@ -156,6 +180,7 @@ fn escape_begun_by(unit: u32) -> Escape? {
 
 // A URL inside another has its slashes escaped twice.
 fn after_percent(edit cursor: Cursor) -> Symbol? {
+  claim if result is some(meaning) { hides_no_delimiter(old cursor, cursor, meaning) }
   claim if result is some(meaning) { may_come_second((old cursor).unit(0), meaning) }
   claim cursor.has_moved(old cursor, if result is none { 0 } else { 1 }, most_units(result) - 1)
 
@@ -165,6 +190,7 @@ fn after_percent(edit cursor: Cursor) -> Symbol? {
 
 // Covers C, JSON, Java's properties, shells, regular expressions and fstab.
 fn after_backslash(edit cursor: Cursor) -> Symbol? {
+  claim if result is some(meaning) { hides_no_delimiter(old cursor, cursor, meaning) }
   claim if result is some(meaning) { may_come_second((old cursor).unit(0), meaning) }
   claim cursor.has_moved(old cursor, if result is none { 0 } else { 1 }, most_units(result) - 1)
 
@@ -188,6 +214,8 @@ fn after_backslash(edit cursor: Cursor) -> Symbol? {
 }
 
 fn read_utf16_escape(edit cursor: Cursor) -> Char? {
+  claim result is none or cursor.has_passed_only(old cursor, 0)
+
   unit = try read_number(edit cursor, 16, 4, 4)
   if not is_high_surrogate(unit) { return Char.of(unit) }
   if not cursor.accept(`\u`) { return none }
@@ -204,6 +232,7 @@ table NamedEntity | text: Str | byte: u8 {
 }
 
 fn after_ampersand(edit cursor: Cursor) -> Symbol? {
+  claim if result is some(meaning) { hides_no_delimiter(old cursor, cursor, meaning) }
   claim if result is some(meaning) { may_come_second((old cursor).unit(0), meaning) }
   claim cursor.has_moved(old cursor, if result is none { 0 } else { 1 }, most_units(result) - 1)
 
@@ -215,6 +244,8 @@ fn after_ampersand(edit cursor: Cursor) -> Symbol? {
 }
 
 fn read_numbered_entity(edit cursor: Cursor) -> Symbol? {
+  claim if result is some(meaning) { hides_no_delimiter(old cursor, cursor, meaning) }
+
   code = if cursor.accept("x") or cursor.accept("X") {
     try read_number(edit cursor, 16, 1, 6)
   } else {
@@ -225,6 +256,7 @@ fn read_numbered_entity(edit cursor: Cursor) -> Symbol? {
 }
 
 fn read_named_entity(edit cursor: Cursor) -> Symbol? {
+  claim if result is some(meaning) { hides_no_delimiter(old cursor, cursor, meaning) }
   claim match NamedEntity.all.first_where(entity => (old cursor).is_at(entity.text)) {
     some(entity) => result == :byte(entity.byte)
       and cursor.has_moved(old cursor, entity.text.size, entity.text.size)
@@ -246,6 +278,7 @@ fn read_byte(edit cursor: Cursor, radix: Radix, digits: Int) -> Symbol? {
 
 fn read_number(edit cursor: Cursor, radix: Radix, min_digits: Int, max_digits: Int) -> u32? {
   require 0 <= min_digits <= max_digits <= 8
+  claim cursor.has_passed_only(old cursor, 0)
   spec found = digits_at(old cursor, radix, max_digits)
   claim cursor.at == old cursor.at + found.size * cursor.encoding.unit_size
   claim if result is some(value) {
@@ -259,6 +292,7 @@ fn read_number(edit cursor: Cursor, radix: Radix, min_digits: Int, max_digits: I
   var number: u32 = 0, digits = 0
   while digits < max_digits {
     invariant cursor.has_moved(old cursor, digits, digits)
+    invariant cursor.has_passed_only(old cursor, 0)
     invariant digits_at(old cursor, radix, digits).size == digits
     invariant number == value_of(digits_at(old cursor, radix, digits), radix)
 

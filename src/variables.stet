@@ -39,6 +39,10 @@ pub fn opening_at(bytes: [u8], anchor: Size) -> (Opening, Int)? {
 
 // The same, without the filters that are only for speed.
 pub spec fn plain_opening_at(bytes: [u8], anchor: Size) -> (Opening, Int)? {
+  claim if result is some((_, name_start)) {
+    every at in anchor..name_start { bytes[at] != '/' }
+  }
+
   claim result is none or anchors.has(bytes[anchor])
   claim if result is some((_, name_start)) { anchor < name_start <= bytes.size }
 
@@ -80,6 +84,10 @@ fn may_open(bytes: [u8], anchor: Size) -> Bool {
 
 fn name_start(start: Cursor) -> Int? {
   claim if result is some(end) {
+    every at in start.at..end { start.bytes.get(at) != '/' }
+  }
+
+  claim if result is some(end) {
     Cursor { ..start, at: end }.has_moved(start, 2, 24)
       and start.unit(0) is some(first)
       and first < 0x80
@@ -99,6 +107,10 @@ pub type Step = in_name(next: Int) | begins(Word) | no_word
 
 // Reads the name's next character, or else what follows the name.
 pub fn Opening.step(edit self, bytes: [u8], at: Size) -> Step {
+  claim if result is :in_name(next) {
+    every i in at..next { bytes.get(i) != '/' }
+  }
+
   claim if result is :begins(word) { at < word.at <= bytes.size + 3 }
   claim never panics
   claim terminates

@@ -18,7 +18,7 @@ spec fn is_anchor(bytes: [u8], at: Int) -> Bool {
 // The first two units of a path, however it's spelled.
 spec fn begins_path(start: Cursor, path: [u8]) -> Bool {
   if start.unit(0) == 0x2f {
-    start.encoding is not :narrow
+    (start.encoding is not :narrow and path.get(1) is not some(0..=0x7f))
       or (start.unit(1) is some(second) and (second is 0x5c | 0x25 | 0x26 or path.get(1) == second))
   } else {
     start.unit(0) is some(0x5c | 0x25 | 0x26) and start.unit(1) is some(0x20..=0x7e)

@@ -3,6 +3,10 @@ part of variables
 
 // A claim can't make a call that edits its opening, so this returns the edited one.
 pub spec fn Opening.stepped(self, bytes: [u8], at: Size) -> (Opening, Step) {
+  claim if result.1 is :in_name(next) {
+    every i in at..next { bytes.get(i) != '/' }
+  }
+
   claim if result.1 is :in_name(next) { at < next <= bytes.size }
 
   var opening = self
