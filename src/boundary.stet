@@ -27,12 +27,12 @@ pub fn combine(start: Certainty, end: Certainty) -> Certainty {
 
 // `delimiter` is the byte just before the location, as in sed's s@/opt/app@/srv/app@.
 pub fn judge_end(after: [u8], delimiter: u8?) -> Certainty {
-  claim never panics
-  claim terminates
   claim if is_clear_end(after) { result is :sure }
 
   // /opt/app2, /opt/app-old, /opt/app.bak and /opt/appé are never blamed.
   claim if goes_on_as_name(after) { result is :other_path }
+  claim never panics
+  claim terminates
 
   next = after.first() else return :sure
   match next {
@@ -78,8 +78,6 @@ fn may_be_second_word(rest: [u8]) -> Bool {
 }
 
 pub fn judge_start(before: [u8]) -> Certainty {
-  claim never panics
-  claim terminates
   claim if is_clear_start(before) { result is :sure }
 
   // /mnt/opt/app is never blamed, and backup/opt/app isn't in text.
@@ -88,6 +86,8 @@ pub fn judge_start(before: [u8]) -> Certainty {
   }
 
   claim if is_relative_name(before) { result is :doubtful_if_binary }
+  claim never panics
+  claim terminates
 
   // Backslashes at the end belong to the location's own slash.
   var text = before

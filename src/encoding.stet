@@ -1,5 +1,7 @@
 // The ways that a file stores characters: as bytes, or as wide units in either byte order.
 
+part proofs/encoding
+
 pub type UnitSize = Int where 1 <= it <= 4
 
 pub table Encoding | unit_size: UnitSize | is_big_endian: Bool | title: Str {
@@ -45,45 +47,6 @@ pub fn Encoding.ascii_offset(self) -> Int {
 // Reads forward through bytes, a unit at a time.
 pub data Cursor { bytes: [u8], encoding: Encoding, at: Int }
 
-// Whether this is `start` after reading between `least` and `most` units.
-pub spec fn Cursor.has_moved(self, start: Cursor, least: Int, most: Int) -> Bool {
-  unit = @encoding.unit_size
-  @bytes == start.bytes
-    and @encoding == start.encoding
-    and start.at + least * unit <= @at <= start.at + most * unit
-    and (@at == start.at or (start.at >= 0 and @at <= @bytes.size))
-}
-
-// The unit that's this many ahead.
-pub spec fn Cursor.unit(self, ahead: Int) -> Int? {
-  @encoding.unit_in(@bytes, @at + ahead * @encoding.unit_size)
-}
-
-// Whether this is the same place as `whole`, in a window that has the next `reach` bytes of the
-// file, or all that are left.
-pub spec fn Cursor.is_window_on(self, whole: Cursor, reach: Int) -> Bool {
-  offset = whole.at - @at
-  @encoding == whole.encoding
-    and 0 <= offset <= whole.bytes.size - @bytes.size
-    and @bytes == whole.bytes[offset..offset + @bytes.size]
-    and (@at >= 0 or offset == 0)
-    and (@at + reach <= @bytes.size or offset + @bytes.size == whole.bytes.size)
-}
-
-pub spec fn Cursor.after(self, units: Int) -> Cursor {
-  require -1 << 60 <= @at <= 1 << 60, 0 <= units <= 100
-
-  Cursor { ..self, at: @at + units * @encoding.unit_size }
-}
-
-// Whether no slash, quote, colon or equals sign has been passed since `start`, other than
-// `allowed`.
-pub spec fn Cursor.has_passed_only(self, start: Cursor, allowed: u8) -> Bool {
-  every at in start.at..@at {
-    @bytes.get(at) is not some('/' | '"' | '\'' | ':' | '=') or @bytes.get(at) == allowed
-  }
-}
-
 pub fn Cursor.peek(self) -> u32? { @encoding.unit_at(@bytes, @at) }
 
 pub fn Cursor.next(edit self) -> u32? {
@@ -107,10 +70,6 @@ pub fn Cursor.accept(edit self, text: Str) -> Bool {
   }
 
   true
-}
-
-pub spec fn Cursor.is_at(self, text: [u8]) -> Bool {
-  every i, byte in text { @unit(i) == Int(byte) }
 }
 
 // An ASCII character in wide text has a zero beside it. This is only for speed.
@@ -139,26 +98,4 @@ pub fn is_high_surrogate(unit: u32) -> Bool { unit is 0xd800..=0xdbff }
 pub fn join_surrogates(high: u32, low: u32) -> Char? {
   if not is_high_surrogate(high) or low is not 0xdc00..=0xdfff { return none }
   Char.of(0x10000 + (high - 0xd800) * 0x400 + (low - 0xdc00))
-}
-
-// An anchor in a window, which holds the file's bytes from `offset` on.
-pub data View { file: [u8], window: [u8], offset: Size, anchor: Size }
-
-// Whether the window has this many bytes on each side of the anchor, or all that the file has.
-pub spec fn View.has(self, before: Int, after: Int) -> Bool {
-  end = @offset + @window.size
-  end <= @file.size
-    and @window == @file[@offset..end]
-    and @offset % 4 == 0
-    and @anchor < @window.size
-    and (@anchor >= before or @offset == 0)
-    and (@anchor + after <= @window.size or end == @file.size)
-}
-
-pub spec fn View.near(self, encoding: Encoding) -> Cursor {
-  Cursor { bytes: @window, encoding, at: @anchor - encoding.ascii_offset() }
-}
-
-pub spec fn View.far(self, encoding: Encoding) -> Cursor {
-  Cursor { bytes: @file, encoding, at: @offset + @anchor - encoding.ascii_offset() }
 }

@@ -57,13 +57,14 @@ pub fn Targets.match_at(
   taken: Int = 0,
 ) -> Match? {
   require anchor < bytes.size, taken <= anchor
-  claim never panics
-  claim terminates
   claim result == @plain_match_at(bytes, anchor, word, taken)
   claim result is none or anchors.has(bytes[anchor])
   claim if result is some(found) {
     taken <= found.offset <= anchor < found.offset + found.size <= bytes.size
   }
+
+  claim never panics
+  claim terminates
 
   // A wide reading is final, even if it turns out to be a neighbor.
   if may_be_wide(bytes, anchor) and @wide_location(bytes, anchor, taken) is some(wide) {
@@ -201,8 +202,6 @@ fn read_path(start: Cursor, path: [u8]) -> (Int, Spelling)? {
 
 fn read_spelled(start: Cursor, path: [u8], reads_escapes: Bool) -> (Int, Spelling)? {
   claim if result is some((end, spelling)) { covers(start, end, spelling, path) }
-  claim never panics
-  claim terminates
   claim if result is not none and path.size >= 2 and path[0] == '/' { begins_path(start, path) }
   claim if result is some((end, spelling)) {
     spelling.encoding == start.encoding
@@ -214,6 +213,8 @@ fn read_spelled(start: Cursor, path: [u8], reads_escapes: Bool) -> (Int, Spellin
   }
 
   claim result == read_rest(Reading.new(start), path, reads_escapes)
+  claim never panics
+  claim terminates
 
   var reading = Reading(start)
   while reading.matched < path.size {
@@ -262,14 +263,15 @@ fn Reading.new(start: Cursor) -> Reading {
 // Reads one more symbol. Returns false if the path doesn't go on with it.
 inline fn Reading.advance(edit self, path: [u8], reads_escapes: Bool) -> Bool {
   require @matched < path.size
-  claim never panics
-  claim terminates
   claim if result {
     steps = (old self).steps_left(path) - @steps_left(path)
     steps > 0
       and old @matched <= @matched <= path.size
       and @cursor.has_moved(old @cursor, 1, symbols.max_units_per_byte * steps)
   }
+
+  claim never panics
+  claim terminates
 
   from = @cursor.at
   symbol = if reads_escapes and read_escape(edit @cursor) is some((meaning, escape)) {

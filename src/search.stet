@@ -5,7 +5,7 @@ import ./location { Location }
 import ./matching { Match, Targets }
 import ./variables { Opening, Word }
 
-part proofs/search
+part plain_search, proofs/search
 
 const anchors = ascii_set_where(byte => matching.anchors.has(byte) or variables.anchors.has(byte))
 
@@ -28,73 +28,6 @@ pub type Search {
   claim if @word is some(word) { -@window_offset <= word.at <= @window.size + 3 }
   claim are_in_order(@matches, @window_offset + @taken)
 
-// What a search finds in a file that it holds whole, if it tries every byte, with no filters.
-pub spec fn matches_in(targets: Targets, file: [u8]) -> [Match] {
-  claim every found in result {
-    matching.ends_at_boundary(file, found) and targets.is_exact(file, found)
-  }
-
-  matches_from(targets, file, Place { next: 0, taken: 0, opening: none, word: none })
-}
-
-// A location that's written plainly is never missed. It begins a match that counts in any kind of
-// file, unless it's part of an earlier match.
-pub proof fn a_plain_location_is_found(targets: Targets, file: [u8], at: Size, path: Location) {
-  require targets.is_plainly_at(file, at, path)
-  claim any found in matches_in(targets, file) { accounts_for(found, at, path) }
-
-  it_is_reached(targets, file, Place { next: 0, taken: 0, opening: none, word: none }, at, path)
-}
-
-spec fn accounts_for(found: Match, at: Int, path: Location) -> Bool {
-  found.offset < at < found.offset + found.size
-    or (found.offset == at
-      and found.size >= path.bytes.size
-      and found.certainty is :sure | :doubtful)
-}
-
-spec data Place { next: Int, taken: Int, opening: Opening?, word: Word? }
-
-spec fn matches_from(targets: Targets, file: [u8], place: Place) -> [Match] {
-  decreases (file.size - place.next, if place.opening is none { 0 } else { 1 })
-  claim every found in result {
-    matching.ends_at_boundary(file, found) and targets.is_exact(file, found)
-  }
-
-  if not 0 <= place.taken <= place.next < file.size { return [] }
-  if place.opening is some(opening) {
-    return matches_from(targets, file, place.after_step(opening, file))
-  }
-
-  if targets.plain_match_at(file, place.next, place.word, place.taken) is some(found) {
-    end = found.offset + found.size
-    [found] + matches_from(targets, file, Place { ..place, next: end, taken: end })
-  } else if variables.plain_opening_at(file, place.next) is some((opening, next)) {
-    matches_from(targets, file, Place { ..place, next, opening })
-  } else {
-    matches_from(targets, file, Place { ..place, next: place.next + 1 })
-  }
-}
-
-spec fn Place.after_step(self, opening: Opening, file: [u8]) -> Place {
-  require 0 <= @next < file.size
-
-  match opening.stepped(file, @next) {
-    (after, :in_name(next)) => Place { ..self, next, opening: after }
-    (_, :begins(word)) => Place { ..self, opening: none, word }
-    (_, :no_word) => Place { ..self, opening: none }
-  }
-}
-
-// No match is empty or shares a byte with another, and none goes beyond `end`.
-pub spec fn are_in_order(matches: [Match], end: Int) -> Bool {
-  every i, found in matches {
-    found.size > 0
-      and found.offset + found.size <= end
-      and every later in i + 1..matches.size { found.offset + found.size <= matches[later].offset }
-  }
-}
-
 pub fn Search.new(targets: Targets) -> Search {
   claim every whole: List<u8> { result.outcome(whole) == matches_in(targets, whole) }
   claim result.file.is_empty()
@@ -108,8 +41,8 @@ pub fn Search.add(edit self, piece: [u8]) {
     if @file.is_prefix_of(whole) { @outcome(whole) == (old self).outcome(whole) }
   }
 
-  claim terminates
   claim @file == old @file + piece
+  claim terminates
 
   @window.extend(piece)
   @file = proof_only(@file + piece)
@@ -127,8 +60,8 @@ pub fn Search.add(edit self, piece: [u8]) {
 // Returns the matches in order, with their offsets in the whole file.
 pub fn Search.finish(take self) -> List<Match> {
   claim if @file.size <= Size.max_items() { result == @outcome(@file) }
-  claim terminates
   claim are_in_order(result, @file.size)
+  claim terminates
 
   @search_to(@window.size)
   @matches
@@ -167,7 +100,7 @@ inline fn Search.read_name(edit self) {
   claim @next > old @next or (@next == old @next and @opening is none)
 
   spec before = self
-  edit opening = @opening else return
+  edit opening = @opening else never
   match opening.step(@window, @next) {
     :in_name(next) => @next = next
     :begins(word) => {

@@ -42,10 +42,10 @@ pub fn Symbol.size_in(self, path: [u8], at: Int) -> Size? {
 
 // Reads what comes next as itself. After none, the cursor may have moved.
 pub fn read_literal(edit cursor: Cursor) -> Symbol? {
-  claim never panics
-  claim terminates
   claim cursor.has_moved(old cursor, if (old cursor).peek() is none { 0 } else { 1 }, 2)
   claim result is none or (old cursor).peek() is not none
+  claim never panics
+  claim terminates
 
   unit = try cursor.next()
   if cursor.encoding is :narrow { return :byte(u8(unit)) }
@@ -59,8 +59,6 @@ pub fn read_literal(edit cursor: Cursor) -> Symbol? {
 // Reads the escape that comes next. If there's none, the cursor doesn't move.
 pub fn read_escape(edit cursor: Cursor) -> (Symbol, Escape)? {
   claim if result is some((meaning, _)) { hides_no_delimiter(old cursor, cursor, meaning) }
-  claim never panics
-  claim terminates
   claim if result is some((meaning, _)) {
     (old cursor).unit(0) is some(0x5c | 0x25 | 0x26)
       and may_come_second((old cursor).unit(1), meaning)
@@ -71,6 +69,9 @@ pub fn read_escape(edit cursor: Cursor) -> (Symbol, Escape)? {
   } else {
     cursor == old cursor
   }
+
+  claim never panics
+  claim terminates
 
   escape = try escape_begun_by(try cursor.peek())
   start = cursor.at
@@ -85,25 +86,6 @@ pub fn read_escape(edit cursor: Cursor) -> (Symbol, Escape)? {
   (try meaning, escape)
 }
 
-// What the filters for speed rely on: an escape goes on in printable ASCII, and in few ways for
-// `$`.
-pub spec fn may_come_second(unit: Int?, meaning: Symbol) -> Bool {
-  unit is some(second)
-    and 0x20 <= second <= 0x7e
-    and (meaning != :byte('$') or u8(second) is '$' | 'x' | '0' | 'u' | 'U' | '2' | '#')
-}
-
-// Whether a slash, a quote, a colon or an equals sign that was passed is what the symbol stands
-// for.
-pub spec fn hides_no_delimiter(start: Cursor, end: Cursor, symbol: Symbol) -> Bool {
-  end.has_passed_only(start, if symbol is :byte(byte) { byte } else { 0 })
-}
-
-// Only a pair such as `\ud83d\ude00` takes more than a byte's share.
-pub spec fn most_units(symbol: Symbol?) -> Int {
-  if symbol is some(:byte(_)) { max_units_per_byte } else { 12 }
-}
-
 // Reads what comes next, whether or not it's escaped. After none, the cursor may have moved.
 pub fn read_symbol(edit cursor: Cursor) -> Symbol? {
   claim if result is some(:byte(byte)) { cursor.has_passed_only(old cursor, byte) }
@@ -111,10 +93,10 @@ pub fn read_symbol(edit cursor: Cursor) -> Symbol? {
     cursor.has_passed_only(old cursor, 0)
   }
 
-  claim never panics
-  claim terminates
   claim cursor.has_moved(old cursor, if (old cursor).peek() is none { 0 } else { 1 }, 12)
   claim result is none or (old cursor).peek() is not none
+  claim never panics
+  claim terminates
 
   if read_escape(edit cursor) is some((meaning, _)) { meaning } else { read_literal(edit cursor) }
 }
@@ -162,11 +144,6 @@ pub fn unescape(start: Cursor) -> List<u8> {
   }
 
   text
-}
-
-// An ASCII character that can't begin an escape.
-pub spec fn is_plain(unit: Int?) -> Bool {
-  unit is some(code) and 0 <= code < 0x80 and u8(code) is not '\\' | '%' | '&'
 }
 
 fn escape_begun_by(unit: u32) -> Escape? {

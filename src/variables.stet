@@ -25,11 +25,11 @@ pub type Opening { pub readonly encoding: Encoding, has_name: Bool = false }
 // Returns the opening that begins at an anchor, and where its name starts.
 pub fn opening_at(bytes: [u8], anchor: Size) -> (Opening, Int)? {
   require anchor < bytes.size
-  claim never panics
-  claim terminates
   claim result == plain_opening_at(bytes, anchor)
   claim result is none or anchors.has(bytes[anchor])
   claim if result is some((_, name_start)) { anchor < name_start <= bytes.size }
+  claim never panics
+  claim terminates
 
   if not may_open(bytes, anchor) { return none }
   wide = if may_be_wide(bytes, anchor) { wide_opening(bytes, anchor) } else { none }
@@ -112,9 +112,9 @@ pub fn Opening.step(edit self, bytes: [u8], at: Size) -> Step {
   }
 
   claim if result is :begins(word) { at < word.at <= bytes.size + 3 }
+  claim if result is :in_name(next) { at < next <= bytes.size }
   claim never panics
   claim terminates
-  claim if result is :in_name(next) { at < next <= bytes.size }
 
   var cursor = Cursor { bytes, encoding: @encoding, at }
   var symbol = read_symbol(edit cursor)

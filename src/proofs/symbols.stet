@@ -1,5 +1,30 @@
-// Shows that a symbol reads the same in a window as in the whole file.
+// Terms for the claims on symbols, and the proof that one reads the same in a window as in the
+// whole file.
 part of symbols
+
+// What the filters for speed rely on: an escape goes on in printable ASCII, and in few ways for
+// `$`.
+pub spec fn may_come_second(unit: Int?, meaning: Symbol) -> Bool {
+  unit is some(second)
+    and 0x20 <= second <= 0x7e
+    and (meaning != :byte('$') or u8(second) is '$' | 'x' | '0' | 'u' | 'U' | '2' | '#')
+}
+
+// Whether a slash, a quote, a colon or an equals sign that was passed is what the symbol stands
+// for.
+pub spec fn hides_no_delimiter(start: Cursor, end: Cursor, symbol: Symbol) -> Bool {
+  end.has_passed_only(start, if symbol is :byte(byte) { byte } else { 0 })
+}
+
+// Only a pair such as `\ud83d\ude00` takes more than a byte's share.
+pub spec fn most_units(symbol: Symbol?) -> Int {
+  if symbol is some(:byte(_)) { max_units_per_byte } else { 12 }
+}
+
+// An ASCII character that can't begin an escape.
+pub spec fn is_plain(unit: Int?) -> Bool {
+  unit is some(code) and 0 <= code < 0x80 and u8(code) is not '\\' | '%' | '&'
+}
 
 // A claim can't make a call that edits a cursor, so these return how far it moved.
 pub spec fn literal_at(start: Cursor) -> (Symbol?, Int) {
