@@ -62,7 +62,21 @@ fn add_link(edit result: Survey, entry: WalkEntry, move: Move) {
   result.entries.push(Entry { path: entry.relative_path, findings: [finding] })
 }
 
-fn add_file(edit result: Survey, entry: WalkEntry, move: Move) {
+fn add_file(edit so_far: Survey, entry: WalkEntry, move: Move) {
+  // Each match that counts reaches the work list, and nothing else does.
+  claim if succeeds {
+    any search_file(_, targets) returned searched {
+      targets == move.targets and is_listed(old so_far, so_far, searched)
+    }
+  }
+
+  // A compressed file isn't passed off as searched, unless it's a log.
+  claim if succeeds and not logs.has_log_name(entry.relative_path) {
+    every search_file(_, _) returned searched {
+      searched.contents is not :packed or not so_far.gaps.is_empty()
+    }
+  }
+
   file = file_trees.open_entry(entry) else fail file_trees.error_at(entry, :missing)
   has_log_name = logs.has_log_name(entry.relative_path)
 
@@ -75,16 +89,27 @@ fn add_file(edit result: Survey, entry: WalkEntry, move: Move) {
     }
 
     if not listed.is_empty() {
-      result.entries.push(Entry { path: entry.relative_path, findings: listed })
+      so_far.entries.push(Entry { path: entry.relative_path, findings: listed })
     }
 
     if contents is :packed and not has_log_name {
-      add_gap(edit result, entry, "it's compressed, so unpack it and survey that")
+      add_gap(edit so_far, entry, "it's compressed, so unpack it and survey that")
     }
 
-    result.files += 1
-    result.bytes += file.size()
+    so_far.files += 1
+    so_far.bytes += file.size()
   })
+}
+
+spec fn is_listed(before: Survey, after: Survey, searched: Searched) -> Bool {
+  counted = searched.matches.filter(found => findings.counts_in(searched.contents, found))
+  if counted.is_empty() { return after.entries == before.entries }
+  after.entries.last() is some(entry)
+    and after.entries == before.entries + [entry]
+    and entry.findings.map(finding => finding.found) == counted
+    and every finding in entry.findings {
+      (finding.grade is :binary | :blocked) == (searched.contents is :binary | :packed)
+    }
 }
 
 // `bytes` are all that the reads gave, joined.
@@ -99,6 +124,10 @@ fn search_file(file: io.File, targets: Targets) -> Searched {
   claim if succeeds { search.are_in_order(result.matches, result.bytes.size) }
   claim if succeeds {
     (result.contents is :binary | :packed) == contents.is_binary(result.bytes)
+  }
+
+  claim if succeeds {
+    (result.contents is :packed) == contents.is_packed(result.bytes)
   }
 
   var sniffer = Sniffer(), searcher = Search(targets)
