@@ -177,7 +177,7 @@ fn Match.outranks(self, other: Match?) -> Bool {
   (@certainty.counts_in_text, @size) > (rival.certainty.counts_in_text, rival.size)
 }
 
-fn match_of(start: Cursor, word: Word?, path: Location) -> Match? {
+inline fn match_of(start: Cursor, word: Word?, path: Location) -> Match? {
   claim if result is some(found) {
     found.spelling.encoding == start.encoding
       and covers(start, start.at + found.size, found.spelling, path.bytes)

@@ -134,7 +134,7 @@ inline fn Search.skip_to_anchor(edit self, end: Int) {
   }
 }
 
-fn Search.read_anchor(edit self, anchor: Size) {
+inline fn Search.read_anchor(edit self, anchor: Size) {
   require @opening is none, anchor == @next, anchor < @window.size
   claim every whole: List<u8> {
     if (old self).sees(whole, anchor + 1) { @outcome(whole) == (old self).outcome(whole) }

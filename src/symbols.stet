@@ -41,7 +41,7 @@ pub fn Symbol.size_in(self, path: [u8], at: Int) -> Size? {
 }
 
 // Reads what comes next as itself. After none, the cursor may have moved.
-pub fn read_literal(edit cursor: Cursor) -> Symbol? {
+pub inline fn read_literal(edit cursor: Cursor) -> Symbol? {
   claim cursor.has_moved(old cursor, if (old cursor).peek() is none { 0 } else { 1 }, 2)
   claim result is none or (old cursor).peek() is not none
   claim never panics
