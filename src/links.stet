@@ -13,23 +13,26 @@ pub fn breakage(target: [u8], parent: [u8], move: Move) -> Breakage? {
   // Until a relative target climbs out of the folder, it moves with it.
   var has_left = target.starts_with("/"), start = 0
   var path = if has_left { List<u8>() } else { resolve(move.home, parent, "") }
-  var location_end: Size? = none
+  var location_end: Size? = none, location_size = 0, has_left_again = false
   for name in target.split('/') {
     step(edit path, name)
     if path.size < move.home.bytes.size { has_left = true }
+    if path.size < location_size { has_left_again = true }
     if has_left
         and is_real_name(name)
         and move.targets.locations.any(known => known.bytes == path) {
       location_end = start + name.size
+      (location_size, has_left_again) = (path.size, false)
     }
 
     start += name.size + 1
   }
 
   if location_end is some(end) {
-    // ../app/lib still works if the folder keeps its name.
+    // ../app/lib still works if the folder keeps its name, but ../app/../java may not.
     still_works = resolve(move.new, parent, target[..end]) == move.new.bytes
-    return if still_works { none } else { :names_old_location(end) }
+    if not still_works { return :names_old_location(end) }
+    if not has_left_again { return none }
   }
 
   if has_left and resolve(move.new, parent, target) != path {

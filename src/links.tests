@@ -37,3 +37,44 @@ test "a relative link to the outside breaks, unless the folder keeps its parent"
   expect judge("../../java/bin", "/srv/app") == :leads_out(14)
   expect judge("../../java/bin", "/opt/new") is none
 }
+
+test "a relative link that comes back in and leaves again breaks too" {
+  expect judge("../../app/../java", "/srv/app") == :leads_out(17)
+  expect judge("../../app/../app/lib", "/srv/app") is none
+}
+
+// Follows a target's names from a folder. It shares no code with `resolve`.
+fn follow(folder: [Str], names: [Str]) -> List<Text> {
+  var path = folder.map(name => "{name}")
+  for name in names {
+    if name == ".." { _ = path.pop() } else if name != "." { path.push(name) }
+  }
+
+  path
+}
+
+const link_names: List<Text> = ["..", ".", "app", "opt", "srv", "lib"]
+
+// Returns every list of this many names.
+fn name_lists(size: Int) -> List<List<Text>> {
+  if size == 0 { return [[]] }
+  name_lists(size - 1).flat_map(start => link_names.map(name => start + [name]))
+}
+
+test "a link that isn't listed leads to the same thing after the move" {
+  (new, is_absolute) = (each("/srv/app", "/opt/new", "/app", "/srv/x/app"), each(false, true))
+  new_names = new[1..].split('/').list()
+  for names in name_lists(each(1..=5)) {
+    parts = names.map(name => name[..])
+    before = follow(if is_absolute { [] } else { ["opt", "app", "bin"] }, parts)
+    after = follow(if is_absolute { [] } else { new_names + ["bin"] }, parts)
+    wanted = if before.starts_with(["opt", "app"]) {
+      follow(new_names, []) + before[2..]
+    } else {
+      before
+    }
+
+    target = "{if is_absolute { "/" } else { "" }}{names.join("/")}"
+    if after != wanted { expect (target, judge(target, new)) != (target, none) }
+  }
+}
