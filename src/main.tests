@@ -1,4 +1,5 @@
 // These tests run the real main on a simulated machine.
+import file_details
 import server/scenarios { CommandResult, run_command, start_command, write_file }
 import ./samples { encode }
 
@@ -43,6 +44,41 @@ test "the work list has the hardest changes first" with scenarios {
 
         """,
     }
+  })
+}
+
+test "links and wide text have their places in the work list" with scenarios {
+  with_app(() => {
+    write_file("/opt/app/a.ini", encode("dir=/opt/app\n", :utf16be))
+    write_file("/opt/app/a.log", "/opt/app\n")
+    scenarios.main_host().edit_disk((edit disk) => {
+      with Fs, Disk, FileInfo, FileControl = edit disk {
+        file_details.make_symlink("/opt/app/bin", "/opt/app/current")
+        file_details.make_symlink("../java", "/opt/app/java")
+      }
+    })
+
+    expect run_command("/opt/app --to /srv/new").stdout.lines()[3..] == [
+      "",
+      "EASY: text to edit (1)",
+      "  a.ini",
+      "    byte 8, UTF-16BE: dir=/opt/app",
+      "",
+      "EASY: relative links that lead out of the folder, and would break (1)",
+      "  java",
+      "    byte 0: ../java",
+      "",
+      "EASY: links to point at the new location (1)",
+      "  current",
+      "    byte 0: /opt/app/bin",
+      "",
+      "HARMLESS: mentions in logs (1)",
+      "  a.log",
+      "    byte 0",
+      "",
+      "Longest new location: no binary field was found to limit it.",
+      "Verdict: it can move after 3 changes.",
+    ]
   })
 }
 

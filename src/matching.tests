@@ -1,4 +1,4 @@
-import ./samples { encode }
+import ./samples { Style, encode, spell }
 
 fn targets_of(locations: [Str], neighbors: [Str] = []) -> Targets {
   Targets {
@@ -128,4 +128,19 @@ test "a longer alias that wouldn't count in text doesn't hide a shorter one that
   text = concat(["/opt/app/bin", [0xe4], "r"])
   paths: List<Str> = each(["/opt/app", "/opt/app/bin"], ["/opt/app/bin", "/opt/app"])
   expect first_match(text, targets_of(paths)) == Match { offset: 0, size: 8 }
+}
+
+// The proof that a match covers just its location leaves out escapes.
+test "a location in any mix of escapes has its exact size, and its longest slash" (
+  styles: [Style; 9],
+  encoding: Encoding,
+) {
+  parts = List.filled_by(9, at => spell("/opt/a_b9"[at..at + 1], styles[at]))
+  found = first_match(encode("\n{parts.join("")}\n", encoding), targets_of(["/opt/a_b9"]))
+
+  // In \/opt/a_b9, the backslash isn't an escape.
+  stray = if parts[0] == `\/` and parts[4] == "/" { 1 } else { 0 }
+  expect found?.offset == (1 + stray) * encoding.unit_size
+  expect found?.size == (parts.join("").size - stray) * encoding.unit_size
+  expect found?.spelling.slash_units == max(parts[0].size - stray, parts[4].size)
 }

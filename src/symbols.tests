@@ -1,5 +1,5 @@
 import ./encoding { Encoding }
-import ./samples { encode }
+import ./samples { Style, encode, spell }
 
 // Returns what a whole text stands for, if it's one escape.
 fn meaning(text: Str, form: Encoding) -> (Symbol, Escape)? {
@@ -56,4 +56,26 @@ test "any text reads back as itself" (text: Text, form: Encoding) {
   var cursor = Cursor { bytes, encoding: form, at: 0 }, decoded = List<u8>()
   while read_literal(edit cursor) is some(symbol) { symbol.add_to(edit decoded) }
   expect decoded == (text + "é😀").bytes
+}
+
+test "each ASCII character reads back from each style of escape" {
+  (style, form) = (each(Style.hex, :octal, :unicode, :percent, :entity), each(Encoding.all))
+  for byte in u8(0)..0x80 {
+    expect meaning(spell("{Char(byte)}", style), form)?.0 == :byte(byte)
+  }
+}
+
+test "each named escape stands for its own character" {
+  (text, byte) = each(
+    (`\n`, '\n'),
+    (`\r`, '\r'),
+    (`\t`, '\t'),
+    (`\\`, '\\'),
+    ("&amp;", '&'),
+    ("&apos;", '\''),
+    ("&quot;", '"'),
+    ("&lt;", '<'),
+    ("&gt;", '>'),
+  )
+  expect meaning(text, :narrow)?.0 == :byte(u8(Int(byte)))
 }
