@@ -139,7 +139,9 @@ test "after a move, only the old location is looked for" with scenarios {
 
 test "a neighbor on this machine isn't blamed, whatever its name has in it" with scenarios {
   with_app(() => {
-    for neighbor in ["/opt/app old", "/opt/app (2)", "/opt/app,v", "/opt/app:1", "/u01/app#2"] {
+    for neighbor in [
+      "/opt/app old", "/opt/app (2)", "/opt/app,v", "/opt/app:1", "/opt/app 旧", "/u01/app#2",
+    ] {
       write_file("/opt/app/conf", "dir='{neighbor}/bin'\n")
       expect run_command("/opt/app -a /u01/app --to /srv").exit_code == 1
       write_file("{neighbor}/file", "")

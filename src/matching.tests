@@ -144,3 +144,13 @@ test "a location in any mix of escapes has its exact size, and its longest slash
   expect found?.size == (parts.join("").size - stray) * encoding.unit_size
   expect found?.spelling.slash_units == max(parts[0].size - stray, parts[4].size)
 }
+
+test "an escaped space is part of a name, unless the slashes are escaped as in a URL" {
+  expect first_match(`\/opt\/app\ old`, targets_of(["/opt/app"])) is none
+  expect first_match("%2Fopt%2Fapp%20old", targets_of(["/opt/app"]))?.certainty == :doubtful
+}
+
+test "a neighbor that's an alias too is found" {
+  targets = targets_of(["/opt/app", "/opt/app old"], ["/opt/app old"])
+  expect first_match("/opt/app old/bin", targets) == Match { offset: 0, size: 12 }
+}

@@ -189,6 +189,11 @@ test "without all of a shell variable's opening, - and + are part of a name" {
   }
 }
 
+test "an opening needs a name" {
+  expect search_after(`${--L`, "/opt/app}", each(Encoding.all), 7).map(found => found.certainty)
+    == [:doubtful_if_binary]
+}
+
 test "a `$` and its brace may each be spelled in any way" {
   dollar = each("$", `\$`, `\x24`, `\044`, `\u0024`, `\U00000024`, "%24", "&#36;", "&#x24;")
   for brace in [`{`, `\{`, `\u007b`, "%7B", "&#123;"] {

@@ -14,42 +14,54 @@ import ./search { Search }
 
 pub fn survey(folder: io.Folder, move: Move) -> Survey {
   device = file_details.metadata_of(folder).device
-  var result = Survey {}
+  var so_far = Survey {}
   file_trees.walk_in(folder, entry => {
-    visit(edit result, entry, device, move) catch e {
-      add_gap(edit result, entry, "{e.reason}")
+    visit(edit so_far, entry, device, move) catch e {
+      add_gap(edit so_far, entry, "{e.reason}")
       :skip
     }
   })
 
-  result
+  so_far
 }
 
-fn visit(edit result: Survey, entry: WalkEntry, device: Int, move: Move) -> WalkAction {
+fn visit(edit so_far: Survey, entry: WalkEntry, device: Int, move: Move) -> WalkAction {
+  // Nothing that could hold a location is passed over in silence.
+  claim if succeeds {
+    is_gap = so_far.gaps.size > old so_far.gaps.size
+    match entry.event {
+      :found(:file) => add_file returned _
+      :found(:link) => add_link returned _
+      :found(:folder) => result is :enter or is_gap
+      :found(:pipe | :socket | :char_device | :block_device) | :leaving(..) => true
+      :found(:unknown) | :failed(_) => is_gap
+    }
+  }
+
   match entry.event {
-    :found(:file) => add_file(edit result, entry, move)
-    :found(:link) => add_link(edit result, entry, move)
+    :found(:file) => add_file(edit so_far, entry, move)
+    :found(:link) => add_link(edit so_far, entry, move)
     :found(:folder) => {
       // What's mounted won't move with the folder, and may be as endless as /proc.
       metadata = file_trees.metadata_of(entry) else fail file_trees.error_at(entry, :missing)
       if metadata.device == device { return :enter }
-      add_gap(edit result, entry, "another file system is mounted here")
+      add_gap(edit so_far, entry, "another file system is mounted here")
     }
     :found(:pipe | :socket | :char_device | :block_device) | :leaving(..) => {}
-    :found(:unknown) => add_gap(edit result, entry, "its kind is unknown")
+    :found(:unknown) => add_gap(edit so_far, entry, "its kind is unknown")
     :failed(reason) => fail file_trees.error_at(entry, reason)
   }
 
   :skip
 }
 
-fn add_gap(edit result: Survey, entry: WalkEntry, reason: Str) {
-  result.gaps.push(Gap { path: entry.relative_path, reason })
+fn add_gap(edit so_far: Survey, entry: WalkEntry, reason: Str) {
+  so_far.gaps.push(Gap { path: entry.relative_path, reason })
 }
 
-fn add_link(edit result: Survey, entry: WalkEntry, move: Move) {
+fn add_link(edit so_far: Survey, entry: WalkEntry, move: Move) {
   target = file_trees.link_target_of(entry)
-  result.links += 1
+  so_far.links += 1
 
   parent = entry.relative_path[..entry.relative_path.size - entry.name.size]
   breakage = links.breakage(target, parent, move) else return
@@ -59,7 +71,7 @@ fn add_link(edit result: Survey, entry: WalkEntry, move: Move) {
   }
 
   finding = Finding { grade, found: Match { offset: 0, size }, excerpt: target }
-  result.entries.push(Entry { path: entry.relative_path, findings: [finding] })
+  so_far.entries.push(Entry { path: entry.relative_path, findings: [finding] })
 }
 
 fn add_file(edit so_far: Survey, entry: WalkEntry, move: Move) {
