@@ -60,22 +60,48 @@ and `encoding`), everything `not_searched`, and a `summary`. test/real_move.py u
 small C program.
 
 ## What's proved, and what's tested
-Proved:
-- The check of a match's end refuses a name that goes on with an ASCII letter or digit, one of
-  `_-+~`, or a dot and then a letter or digit. It accepts a slash, a quote, a colon, a zero, or the
-  end of the line or file.
-- A plain 8-bit field takes a new location exactly if that's no longer than the match.
-- A new location within the limit fits every binary field that was found, if it has only ASCII
-  letters, digits and `/._-`. One byte more might not fit.
-- A match in a file that was judged binary is never graded as editable or harmless.
-- The verdict is never that the folder can move if a field is too small, or anything is listed as
-  not searched.
+Proved, of the bytes that the reads of a file gave (up to 256 TiB):
+- **The reads don't matter.** However they're cut, the matches and their offsets are those of a
+  plain search that holds the whole file and has none of the filters for speed
+  (src/plain_search.stet). That search reads paths and escapes with the program's own code.
+- **Offsets.** The matches are in order, share no byte and lie within the file. One with no escapes
+  covers an old location and nothing else, apart from doubled slashes. In wide text, that's proved
+  only for ASCII locations.
+- **Neighbors.** No match is followed by an ASCII letter or digit, one of `_-+~`, or a dot and then a
+  letter or digit, in any encoding. The same holds once the text after it is unescaped, and then
+  for the letters of most other alphabets too.
+- **Tails.** A match whose word, once unescaped, is an ASCII name or ends in `/name` is never listed
+  in text, and is doubtful in a binary file. The name has to end in a letter or digit (or, if it's
+  the whole word, to begin with one), and `file://localhost` isn't a tail.
+- **Misses.** A location in 8-bit text with no escapes is never missed if it follows a space, tab,
+  newline, zero, quote, `=`, `:` or the file's start, and ends at a slash, quote, `:`, zero or the
+  end of a line or the file. It's listed, unless it's part of an earlier match. That leaves out a
+  place where a real neighbor's path is written, a location with `\`, `%` or `&` in it, and a survey
+  in which any old location has a character beyond ASCII right after its first slash.
+- **Binary files.** A file is judged binary if it has a zero or an unusual control character
+  anywhere, in the encoding that its first bytes show. Each match in it is listed, and never as
+  editable or harmless. In text, just the matches that count there are listed.
+- **Room.** A field is called patchable exactly if the new location, written in the field's
+  encoding and kind of escape, is no longer than the match. With escapes, each byte that might
+  need one is counted as `\u00e9`, `%E9` or `&#233;`, or as the field's longest slash if that's more.
+- **The limit.** A new location within it fits every binary field that was found, if it has only
+  ASCII letters, digits and `/._-`.
+- **The verdict** is never that the folder can move if a field is too small, or anything is listed
+  as not searched. Of the entries that the walk is given, each file and link is searched, each
+  folder is entered, or else there's a failure or a gap. A file with a known compressor's signature
+  leaves a gap, unless it has a log's name.
+- The search of a file's bytes ends, and reading a path or a variable never panics.
 - The program makes no file call that writes.
 
-Only tested: finding the matches, with their offsets and sizes (across any cuts between reads, and
-beyond 4 GiB), decoding the text around them, where a path starts (in a shell variable's value
-too), links, telling text from binary files and logs, noticing what wasn't searched, and the printed
-report.
+Only tested:
+- What each escape means, the size of a match that has escapes, and which kind of escape and how
+  long a slash it's said to have.
+- That a location is found if it's wide, escaped or between other delimiters, which of two aliases
+  wins, and when a real neighbor overrules one.
+- Where the word before a match begins, in a shell variable's value too.
+- That the reads give the whole file, and that a failure or a change becomes a gap.
+- Links, the names of logs, the compressors' signatures, finding aliases and neighbors on the
+  machine, excerpts, and the printed report.
 
 It can't see a path that's encrypted, assembled at run time, or compressed inside a file of another
 kind, nor one that's kept outside the folder, as in a crontab.
