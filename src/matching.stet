@@ -218,6 +218,8 @@ fn read_spelled(start: Cursor, path: [u8], reads_escapes: Bool) -> (Int, Spellin
 
   var reading = Reading(start)
   while reading.matched < path.size {
+    // Without this, the proofs that call this function don't know that it returns.
+    decreases reading.steps_left(path)
     invariant 0 <= reading.matched <= path.size and reading.spelling.encoding == start.encoding
     invariant reading.cursor.has_moved(
       start,
