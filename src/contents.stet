@@ -136,7 +136,6 @@ fn has_binary_unit(bytes: [u8], encoding: Encoding) -> Bool {
   if encoding is :narrow { return bytes.find_in(binary_bytes) is not none }
   for at in 0..bytes.size by encoding.unit_size {
     invariant at % encoding.unit_size == 0
-    invariant every earlier in 0..at { not is_control_at(bytes, earlier, encoding) }
 
     unit = encoding.unit_at(bytes, at) else break
     if unit == 0xffff or unit > 0x10ffff or (unit < 0x20 and binary_bytes.has(u8(unit))) {

@@ -141,6 +141,7 @@ fn Targets.match_from(self, start: Cursor, word: Word?) -> Match? {
 
   var best: Match? = none
   for done, path in @locations {
+    // The lemmas about windows go by `best_of` in place of this loop.
     invariant best == @best_of(start, word, @locations[..done])
     invariant best is none or any earlier in @locations { best == match_of(start, word, earlier) }
 
@@ -240,6 +241,8 @@ fn read_spelled(start: Cursor, path: [u8], reads_escapes: Bool) -> (Int, Spellin
     invariant reading.spelling.escape is not none
       or (start.encoding is not :narrow and not is_ascii(path))
       or spells(start, reading.cursor.at, path[..reading.matched])
+
+    // The lemmas about windows go by `read_rest` in place of this loop.
     invariant read_rest(reading, path, reads_escapes)
       == read_rest(Reading.new(start), path, reads_escapes)
 

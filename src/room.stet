@@ -122,10 +122,6 @@ proof fn characters_add_up(path: [u8]) {
   claim utf16_of_utf8(path).size == utf8_chars(path).size + path.count(byte => byte >= 0xf0)
   claim if path.all(byte => byte < 0x80) { utf8_chars(path).size == path.size }
 
-  utf8_chars_size(path)
   unfold utf16_of_utf8(path)
-  if not path.is_empty() {
-    utf8_rest(path)
-    characters_add_up(path[utf8_width(path[0])..])
-  }
+  if not path.is_empty() { characters_add_up(path[utf8_width(path[0])..]) }
 }

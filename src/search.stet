@@ -77,6 +77,8 @@ fn Search.search_to(edit self, end: Int) {
 
   while @next < end {
     decreases (@window.size - @next, if @opening is none { 0 } else { 1 })
+
+    // Each step is one that the plain search takes too, so the outcome stays the same.
     invariant every whole: List<u8> {
       if (old self).sees(whole, end) { @outcome(whole) == (old self).outcome(whole) }
     }

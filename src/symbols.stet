@@ -128,11 +128,6 @@ pub fn unescape(start: Cursor) -> List<u8> {
     invariant text.is_empty() == (cursor.at == start.at)
       and (text.is_empty() or start.unit(0) is not none)
     invariant if symbol_at(start).0 is some(:byte(first)) { text.is_empty() or text[0] == first }
-    invariant if start.encoding is :narrow
-        and start.at < cursor.at
-        and start.bytes.get(cursor.at - 1) is some('"' | '\'' | ':' | '=') {
-      text.last() == start.bytes.get(cursor.at - 1)
-    }
 
     invariant if is_plain(start.unit(0)) and not text.is_empty() {
       start.unit(0) == Int(text[0])

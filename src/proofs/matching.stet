@@ -132,6 +132,8 @@ proof fn paths_are_local(window: Cursor, whole: Cursor, path: [u8]) {
   claim is_same_reading(read_path(window, path), read_path(whole, path), whole.at - window.at)
 
   readings_are_local(Reading.new(window), Reading.new(whole), path, true)
+
+  // `read_path` tries again without escapes.
   readings_are_local(Reading.new(window), Reading.new(whole), path, false)
 }
 
@@ -186,7 +188,6 @@ proof fn judgments_are_local(
 
   words_are_local(window, whole, word, in_file, units_before)
   prove word_before(window, word) == word_before(whole, in_file)
-  prove text_after(window, end) == text_after(whole, end + whole.at - window.at)
 }
 
 proof fn own_matches_are_local(

@@ -16,7 +16,6 @@ pub proof fn a_plain_location_is_matched(
     and found.certainty is :sure | :doubtful
 
   start = Cursor { bytes, encoding: :narrow, at }
-  unfold location.has_no_empty_name(path.bytes)
   it_isnt_wide(targets, bytes, at, taken)
   it_is_read(Reading.new(start), path.bytes)
   it_is_between_delimiters(start, word, at + path.bytes.size)
@@ -50,7 +49,6 @@ proof fn it_is_read(reading: Reading, path: [u8]) {
     and spelling == Spelling {}
 
   if matched < path.size {
-    prove cursor.unit(0) == Int(path[matched])
     prove reading.next(path, true) is some(next)
       and next.matched == matched + 1
       and next.cursor.at == cursor.at + 1

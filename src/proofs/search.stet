@@ -42,20 +42,14 @@ proof fn it_is_reached(targets: Targets, file: [u8], place: Place, at: Size, pat
   decreases (file.size - place.next, if place.opening is none { 0 } else { 1 })
   claim any found in matches_from(targets, file, place) { accounts_for(found, at, path) }
 
-  prove file[at] == '/'
-
-  unfold matches_from(targets, file, place)
   if place.opening is some(opening) {
     it_is_reached(targets, file, place.after_step(opening, file), at, path)
   } else if place.next == at {
     matching.a_plain_location_is_matched(targets, file, at, path, place.word, place.taken)
-    prove accounts_for(matches_from(targets, file, place)[0], at, path)
   } else if targets.plain_match_at(file, place.next, place.word, place.taken) is some(found) {
     end = found.offset + found.size
     if end <= at {
       it_is_reached(targets, file, Place { ..place, next: end, taken: end }, at, path)
-    } else {
-      prove accounts_for(matches_from(targets, file, place)[0], at, path)
     }
   } else if variables.plain_opening_at(file, place.next) is some((opening, next)) {
     it_is_reached(targets, file, Place { ..place, next, opening }, at, path)

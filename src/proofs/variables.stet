@@ -69,9 +69,6 @@ proof fn wide_openings_are_local(view: View) {
   require view.has(3, reach)
   claim wide_choice(view.window, view.anchor) == wide_choice(view.file, view.offset + view.anchor)
 
-  prove (view.offset + view.anchor + 1) % 4 == (view.anchor + 1) % 4
-  prove (view.offset + view.anchor + 1) % 2 == (view.anchor + 1) % 2
-
   opens_is_local(view.near(:utf16le), view.far(:utf16le))
   opens_is_local(view.near(:utf16be), view.far(:utf16be))
   opens_is_local(view.near(:utf32le), view.far(:utf32le))
