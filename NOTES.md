@@ -12,8 +12,8 @@
   the rule asks for a plain name. So `${!name-/opt/app}` is no finding in text, and
   `${@:-backup/opt/app}` is one.
 - **Is the backslash in `\/u01/lib` an escape?** For a location of one name, no second slash shows
-  whether it's that or a length of 92, and sed's `s/\/u01/…/` looks the same. Here it's an escape, so
-  the finding starts at the backslash, and each slash of the new location needs two bytes.
+  whether it's that or a length of 92, and sed's `s/\/u01/…/` looks the same. Here it's an escape,
+  so the finding starts at the backslash, and each slash of the new location needs two bytes.
 
 ## Rules that must always hold
 1. A similarly named neighbor is never blamed: a match ends at a path boundary.

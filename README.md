@@ -67,8 +67,8 @@ Proved, of the bytes that the reads of a file gave (up to 256 TiB):
 - **Offsets.** The matches are in order, share no byte and lie within the file. One with no escapes
   covers an old location and nothing else, apart from doubled slashes. In wide text, that's proved
   only for ASCII locations.
-- **Neighbors.** No match is followed by an ASCII letter or digit, one of `_-+~`, or a dot and then a
-  letter or digit, in any encoding. The same holds once the text after it is unescaped, and then
+- **Neighbors.** No match is followed by an ASCII letter or digit, one of `_-+~`, or a dot and then
+  a letter or digit, in any encoding. The same holds once the text after it is unescaped, and then
   for the letters of most other alphabets too.
 - **Tails.** A match whose word, once unescaped, is an ASCII name or ends in `/name` is never listed
   in text, and is doubtful in a binary file. The name has to end in a letter or digit (or, if it's
@@ -83,7 +83,8 @@ Proved, of the bytes that the reads of a file gave (up to 256 TiB):
   editable or harmless. In text, just the matches that count there are listed.
 - **Room.** A field is called patchable exactly if the new location, written in the field's
   encoding and kind of escape, is no longer than the match. With escapes, each byte that might
-  need one is counted as `\u00e9`, `%E9` or `&#233;`, or as the field's longest slash if that's more.
+  need one is counted as `\u00e9`, `%E9` or `&#233;`, or as the field's longest slash if that's
+  more.
 - **The limit.** A new location within it fits every binary field that was found, if it has only
   ASCII letters, digits and `/._-`.
 - **The verdict** is never that the folder can move if a field is too small, or anything is listed
