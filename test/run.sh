@@ -43,6 +43,11 @@ expect_text out "Old location: $PWD/shortcut"
 expect_exit 1 env PWD=/stale "$PROGRAM" shortcut --to /srv/app
 [ "$(grep -c 'Old location' out)" = 1 ]
 
+# That holds from inside the folder too.
+mkdir app/bin
+expect_exit 1 sh -c 'cd shortcut/bin && exec "$PROGRAM" .. --to /srv/app'
+expect_text out "Old location: $PWD/shortcut"
+
 # The zeros after a string aren't room.
 { printf '\0%s/lib' "$app"; head -c 4096 /dev/zero; } > app/field
 expect_exit 1 "$PROGRAM" app --to "${app%p}x"
