@@ -7,7 +7,7 @@ import ./location { Location }
 // Returns none if that can't be told, as when the shell's PWD is stale.
 pub fn as_typed(folder: Path, typed: Str, working_folder: Str?) -> Location? {
   path = if typed.starts_with("/") { "{typed}" } else { "{try working_folder}/{typed}" }
-  known = Location(system.raw_name_bytes(path)) catch _ { return none }
+  known = Location(location.flatten(system.raw_name_bytes(path))) catch _ { return none }
   is_same = io.is_same_file(folder, path_of(known.bytes)) catch e {
     warn(e)
     return none

@@ -1,6 +1,6 @@
 // Decides whether a symbolic link survives the move. A target is one whole path, so it's compared
 // name by name, and there's never any doubt about where a name ends.
-import ./location { Location }
+import ./location { Location, flatten, is_real_name, step }
 import ./move { Move }
 
 // `size` is how many bytes at the start of the target have to be replaced.
@@ -50,21 +50,5 @@ fn resolve(top: Location, parent: [u8], target: [u8]) -> List<u8> {
     concat([top.bytes, "/", parent, "/", target])
   }
 
-  var path = List<u8>()
-  for name in whole.split('/') { step(edit path, name) }
-  path
-}
-
-// The root is the empty path.
-fn step(edit path: List<u8>, name: [u8]) {
-  if is_real_name(name) {
-    path.push('/')
-    path.extend(name)
-  } else if name == "..".bytes and path.find_last('/') is some(slash) {
-    path.truncate(slash)
-  }
-}
-
-fn is_real_name(name: [u8]) -> Bool {
-  not (name.is_empty() or name == ".".bytes or name == "..".bytes)
+  flatten(whole)
 }

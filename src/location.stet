@@ -34,3 +34,24 @@ pub fn Location.new(path: [u8]) -> Location {
   if bytes.is_empty() { fail Problem.root }
   Location { bytes }
 }
+
+// Resolves an absolute path's `.` and `..` by their text, and follows no links.
+pub fn flatten(path: [u8]) -> List<u8> {
+  var flat = List<u8>()
+  for name in path.split('/') { step(edit flat, name) }
+  flat
+}
+
+// Goes on from a flat path by one name. The root is the empty path.
+pub fn step(edit path: List<u8>, name: [u8]) {
+  if is_real_name(name) {
+    path.push('/')
+    path.extend(name)
+  } else if name == "..".bytes and path.find_last('/') is some(slash) {
+    path.truncate(slash)
+  }
+}
+
+pub fn is_real_name(name: [u8]) -> Bool {
+  not (name.is_empty() or name == ".".bytes or name == "..".bytes)
+}
