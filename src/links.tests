@@ -43,6 +43,13 @@ test "a relative link that comes back in and leaves again breaks too" {
   expect judge("../../app/../app/lib", "/srv/app") is none
 }
 
+// After the move there's no /srv/java to go through.
+test "a relative link breaks if it passes through a folder that stays behind" {
+  expect judge("../../java/../app/lib", "/srv/app") == :leads_out(21)
+  expect judge("../../java/../../usr", "/srv/app") == :leads_out(20)
+  expect judge("../../java/../../usr", "/opt/new") is none
+}
+
 // Follows a target's names from a folder. It shares no code with `resolve`.
 fn follow(folder: [Str], names: [Str]) -> List<Text> {
   var path = folder.map(name => "{name}")
