@@ -68,6 +68,26 @@ fn name_lists(size: Int) -> List<List<Text>> {
   name_lists(size - 1).flat_map(start => link_names.map(name => start + [name]))
 }
 
+// The folder is at /opt/app, so this is where a path's file is once the folder is at `new`.
+fn after_move(path: [Text], new: [Str]) -> List<Text> {
+  if path.starts_with(["opt", "app"]) { follow(new, []) + path[2..] } else { copy path }
+}
+
+test "a link that isn't listed passes only through folders that are there after the move" {
+  new = each("/srv/app", "/opt/new", "/app", "/srv/x/app", "/srv/opt/app")
+  new_names = new[1..].split('/').list()
+  for names in name_lists(each(1..=5)) {
+    (target, parts) = (names.join("/"), names.map(name => name[..]))
+    if judge(target, new) is not none { continue }
+    for end in 1..=parts.size {
+      before = follow(["opt", "app", "bin"], parts[..end])
+      after = follow(new_names + ["bin"], parts[..end])
+      is_there = after == after_move(before, new_names) or follow(new_names, []).starts_with(after)
+      expect (target, is_there) == (target, true)
+    }
+  }
+}
+
 test "a link that isn't listed leads to the same thing after the move" {
   (new, is_absolute) = (each("/srv/app", "/opt/new", "/app", "/srv/x/app"), each(false, true))
   new_names = new[1..].split('/').list()
@@ -75,12 +95,7 @@ test "a link that isn't listed leads to the same thing after the move" {
     parts = names.map(name => name[..])
     before = follow(if is_absolute { [] } else { ["opt", "app", "bin"] }, parts)
     after = follow(if is_absolute { [] } else { new_names + ["bin"] }, parts)
-    wanted = if before.starts_with(["opt", "app"]) {
-      follow(new_names, []) + before[2..]
-    } else {
-      before
-    }
-
+    wanted = after_move(before, new_names)
     target = "{if is_absolute { "/" } else { "" }}{names.join("/")}"
     if after != wanted { expect (target, judge(target, new)) != (target, none) }
   }
