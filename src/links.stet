@@ -28,18 +28,44 @@ pub fn breakage(target: [u8], parent: [u8], move: Move) -> Breakage? {
     start += name.size + 1
   }
 
+  if not has_left { return none }
+
+  var ends_elsewhere = resolve(move.new, parent, target) != path
   if location_end is some(end) {
     // ../app/lib still works if the folder keeps its name, but ../app/../java may not.
     still_works = resolve(move.new, parent, target[..end]) == move.new.bytes
     if not still_works { return :names_old_location(end) }
-    if not has_left_again { return none }
+    if not has_left_again { ends_elsewhere = false }
   }
 
-  if has_left and resolve(move.new, parent, target) != path {
-    :leads_out(target.size)
-  } else {
-    none
+  if ends_elsewhere or loses_a_step(target, parent, move) { :leads_out(target.size) } else { none }
+}
+
+// Linux looks up each name in turn, so ../java/../app needs a java beside the new location too.
+fn loses_a_step(target: [u8], parent: [u8], move: Move) -> Bool {
+  if target.starts_with("/") { return false }
+
+  var before = resolve(move.home, parent, ""), after = resolve(move.new, parent, "")
+  for name in target.split('/') {
+    step(edit before, name)
+    step(edit after, name)
+    is_same = if below(move.home.bytes, before) is some(rest) {
+      below(move.new.bytes, after) == rest
+    } else {
+      after == before
+    }
+
+    is_above_new = below(after, move.new.bytes) is not none
+    if not (is_same or is_above_new) { return true }
   }
+
+  false
+}
+
+// Returns the rest of the path, or none if it's neither `top` nor inside it.
+fn below(top: [u8], path: [u8]) -> [u8]? {
+  rest = try path.strip_prefix(top)
+  if rest.is_empty() or rest[0] == '/' { rest } else { none }
 }
 
 // Returns where a target leads if the surveyed folder is at `top`. It follows no other links.
