@@ -1,3 +1,4 @@
+import codec
 import system { FakeDisk }
 import ./encoding { Encoding }
 import ./location { Location }
@@ -64,6 +65,15 @@ test "a mount and an archive are gaps, but a compressed log isn't" {
   Fs.mount("app/mounted")
   expect gap_paths() == ["a.jar", "mounted"]
   expect work_list().is_empty()
+}
+
+test "an lzma file is a gap too, unless it's a log" {
+  packed = "5d00008000ffffffffffffffff00341bc9f2e8989a928700c4169ef0f421ddbfffff66040000"
+  for name in ["a.conf.lzma", "a.log.lzma"] {
+    Fs.write_file("app/{name}", codec.from_hex(packed) else panic("it's hex"))
+  }
+
+  expect gap_paths() == ["a.conf.lzma"]
 }
 
 test "whichever call fails, each finding is either made or covered by a gap" {
