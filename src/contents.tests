@@ -42,15 +42,29 @@ test "a compressed file is recognized" {
 // A wrong signature would let a compressed file pass as searched.
 test "each compressor's own first bytes are recognized" {
   head = each(
-    "1f8b0800000000000003",  // gzip
-    "1f9d902f",              // compress
-    "425a6839314159265359",  // bzip2
-    "fd377a585a000004e6d6",  // xz
-    "28b52ffd0458490000",    // zstd
-    "04224d186440a709",      // lz4
-    "377abcaf271c0004",      // 7-Zip
-    "526172211a070100",      // RAR
-    "edabeedb03000000",      // RPM
+    "1f8b0800000000000003",                        // gzip
+    "1f9d902f",                                    // compress
+    "425a6839314159265359",                        // bzip2
+    "fd377a585a000004e6d6",                        // xz
+    "28b52ffd0458490000",                          // zstd
+    "04224d186440a709",                            // lz4
+    "377abcaf271c0004",                            // 7-Zip
+    "526172211a070100",                            // RAR
+    "edabeedb03000000",                            // RPM
+    "5d00008000ffffffffff",                        // lzma
+    "5d00000004ffffffffff",                        // lzma -9
+    "4c5a4950010c0034",                            // lzip
+    "894c5a4f000d0a1a0a",                          // lzop
+    "02214c1804000000",                            // lz4 -l
+    "502a4d1804000000",                            // pzstd
+    "1f1e0000",                                    // pack
+    "7801cbc8",                                    // zlib at level 1, as in git's objects
+    "789ccbc8",                                    // zlib
+    "78dacbc8",                                    // zlib at level 9
+    "5041434b00000002",                            // git's packs
+    "4d53434600000000",                            // cabinet
+    "4a4d0100504b0304",                            // jmod
+    "213c617263683e0a64656269616e2d62696e617279",  // deb
   )
   expect sniff(codec.from_hex(head) else panic("it's hex")) == :packed
 }

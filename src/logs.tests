@@ -16,3 +16,9 @@ test "a file that's only near a log, or named like one, isn't one" {
     expect not has_log_name(path)
   }
 }
+
+test "a log is still one under each compressor's extension" {
+  extension = each("gz", "Z", "bz2", "xz", "zst", "zip", "lz4", "lzma", "lz", "lzo")
+  expect has_log_name("app.log.1.{extension}")
+  expect not has_log_name("app.conf.{extension}")
+}
