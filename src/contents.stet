@@ -27,7 +27,7 @@ pub type Sniffer {
   }
 
 // Enough for each signature below.
-const head_size = 8
+const head_size = 16
 
 pub fn Sniffer.new() -> Sniffer {
   claim result.file.is_empty()
@@ -157,4 +157,25 @@ const packed_signatures: List<List<u8>> = [
   ['7', 'z', 0xbc, 0xaf],         // 7-Zip
   ['R', 'a', 'r', '!', 0x1a],     // RAR
   [0xed, 0xab, 0xee, 0xdb],       // RPM
+  copy "!<arch>\ndebian-".bytes,  // deb
+  ['J', 'M', 1, 0, 'P', 'K'],     // jmod
+  ['M', 'S', 'C', 'F', 0],        // cabinet
+  ['P', 'A', 'C', 'K', 0, 0, 0],  // git's packs
+  ['L', 'Z', 'I', 'P', 1],        // lzip
+  [0x89, 'L', 'Z', 'O'],          // lzop
+  [0x02, 0x21, 0x4c, 0x18],       // lz4's old format
+  [0x50, 0x2a, 0x4d, 0x18],       // pzstd
+  [0x1f, 0x1e],                   // pack
+  [0x78, 0x01],                   // zlib, at its fastest
+  [0x78, 0x9c],                   // zlib, by default
+  [0x78, 0xda],                   // zlib, at its best
+  // lzma has no signature, so these are its settings at each level.
+  [0x5d, 0, 0, 0x04, 0],
+  [0x5d, 0, 0, 0x10, 0],
+  [0x5d, 0, 0, 0x20, 0],
+  [0x5d, 0, 0, 0x40, 0],
+  [0x5d, 0, 0, 0x80, 0],
+  [0x5d, 0, 0, 0x00, 1],
+  [0x5d, 0, 0, 0x00, 2],
+  [0x5d, 0, 0, 0x00, 4],
 ]

@@ -68,3 +68,15 @@ test "each compressor's own first bytes are recognized" {
   )
   expect sniff(codec.from_hex(head) else panic("it's hex")) == :packed
 }
+
+// In UTF-32, a `]` begins with the same three bytes as lzma.
+test "text isn't taken for a compressed file, whichever two characters it begins with" {
+  encoding = each(Encoding.all)
+  for first in u8(0x20)..0x7f {
+    for second in u8(0x20)..0x7f {
+      var sniffer = Sniffer()
+      sniffer.add(encode("{Char(first)}{Char(second)} text\n", encoding))
+      expect sniffer.finish() is :text | :script
+    }
+  }
+}

@@ -19,7 +19,7 @@ pub fn has_log_name(path: [u8]) -> Bool {
 }
 
 fn without_compression(name: [u8]) -> [u8] {
-  for extension in [".gz", ".bz2", ".xz", ".zst", ".zip", ".z"] {
+  for extension in [".gz", ".bz2", ".xz", ".zst", ".zip", ".z", ".lz4", ".lzma", ".lz", ".lzo"] {
     if name.strip_suffix(extension) is some(rest) { return rest }
   }
 
