@@ -45,6 +45,11 @@ test "wide text is editable, and is shown as ordinary text" {
   expect work_list() == ["text a.ini {7 * encoding.unit_size} dir=/opt/app/é"]
 }
 
+test "a C string after two small numbers is a binary field, though they could begin wide text" {
+  Fs.write_file("app/record", concat([[65, 0, 13, 0], "/opt/app/bin2\0"]))
+  expect work_list() == ["binary record 4 /opt/app/bin2"]
+}
+
 test "a letter before the path is a relative path in text, but may be a length in a binary file" {
   Fs.write_file("app/binary", "\0A/opt/app/lib")
   Fs.write_file("app/text", " A/opt/app/lib")
