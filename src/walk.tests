@@ -50,6 +50,16 @@ test "a C string after two small numbers is a binary field, though they could be
   expect work_list() == ["binary record 4 /opt/app/bin2"]
 }
 
+test "a file with strings of two widths is binary throughout, whatever its name" {
+  (outer, inner) = (each(Encoding.all), each(Encoding.all))
+  if outer.unit_size == inner.unit_size { return }
+
+  lead = encode(each("\u{feff}a =", "dir=") + "/opt/app/ab\n", outer)
+  Fs.write_file(each("app/a", "app/a.log"), concat([lead, encode("dir=/opt/app/ab\n", inner)]))
+  expect survey_app().entries.flat_map(entry => entry.findings.map(finding => finding.grade))
+    == [:binary, :binary]
+}
+
 test "a letter before the path is a relative path in text, but may be a length in a binary file" {
   Fs.write_file("app/binary", "\0A/opt/app/lib")
   Fs.write_file("app/text", " A/opt/app/lib")
