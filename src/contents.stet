@@ -2,10 +2,19 @@
 import ./encoding { Encoding }
 
 pub type Contents =
-  | text
+  | text(Encoding)
   | script
   | binary
   | packed  // Compressed, so a search of its bytes doesn't see what it holds.
+
+// Returns none unless it's text.
+pub fn Contents.encoding(self) -> Encoding? {
+  match self {
+    :text(encoding) => encoding
+    :script => :narrow
+    :binary | :packed => none
+  }
+}
 
 // Is given a whole file in pieces, since a script may have a binary payload far from its start.
 pub type Sniffer {
@@ -52,6 +61,7 @@ pub fn Sniffer.finish(take self) -> Contents {
   claim (result is :binary | :packed) == is_binary(@file)
   claim (result is :packed) == is_packed(@file)
   claim if not is_binary(@file) { (result is :script) == @file.starts_with("#!") }
+  claim if not is_binary(@file) { result.encoding() == encoding_of(@file) }
 
   has_binary = check_whole_units(edit @unchecked, guess_encoding(@head)) or @has_binary_unit
   if packed_signatures.any(signature => @head.starts_with(signature)) { return :packed }
@@ -59,12 +69,12 @@ pub fn Sniffer.finish(take self) -> Contents {
   // A PDF or a static library may be all text, but it records the offsets of its parts.
   has_offsets = @head.starts_with("%PDF-") or @head.starts_with("!<arch>")
   if has_binary or has_offsets or not @unchecked.is_empty() { return :binary }
-  if @head.starts_with("#!") { :script } else { :text }
+  if @head.starts_with("#!") { :script } else { :text(guess_encoding(@head)) }
 }
 
 // What makes a whole file binary, with no thought of pieces.
 pub spec fn is_binary(file: [u8]) -> Bool {
-  encoding = guess_encoding(head_of(file))
+  encoding = encoding_of(file)
   has_control(file, encoding)
     or file.size % encoding.unit_size != 0
     or file.starts_with("%PDF-")
@@ -75,6 +85,8 @@ pub spec fn is_binary(file: [u8]) -> Bool {
 pub spec fn is_packed(file: [u8]) -> Bool {
   any signature in packed_signatures { file.starts_with(signature) }
 }
+
+pub spec fn encoding_of(file: [u8]) -> Encoding { guess_encoding(head_of(file)) }
 
 spec fn head_of(file: [u8]) -> [u8] { file[..min(file.size, head_size)] }
 

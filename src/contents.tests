@@ -9,10 +9,11 @@ fn sniff(bytes: [u8]) -> Contents {
 
 test "text is text in each encoding" {
   text = each("", "home=/opt/é\r\n", "\u{feff}中文\t\u{1b}[0m😀\n")
-  expect sniff(encode(text, each(Encoding.all))) == :text
+  encoding = each(Encoding.all)
+  expect sniff(encode(text, encoding)) == :text(if text.is_empty() { :narrow } else { encoding })
 }
 
-test "Latin-1 is text" { expect sniff(['c', 'a', 'f', 0xe9, '\n']) == :text }
+test "Latin-1 is text" { expect sniff(['c', 'a', 'f', 0xe9, '\n']) == :text(:narrow) }
 
 test "a script is told from other text" { expect sniff("#!/bin/sh\n") == :script }
 
@@ -24,7 +25,8 @@ test "one control character makes a file binary, however late it comes" {
 test "of the control characters, only those of old text leave a file text" {
   (encoding, byte) = (each(Encoding.all), u8(each(0..0x20)))
   is_usual = "\u{7}\u{8}\t\n\u{b}\u{c}\r\u{1a}\u{1b}".bytes.has(byte)
-  expect sniff(encode("ab{Char(byte)}cd", encoding)) == if is_usual { :text } else { :binary }
+  expect sniff(encode("ab{Char(byte)}cd", encoding))
+    == if is_usual { :text(encoding) } else { :binary }
 }
 
 test "wide text that ends in part of a unit is binary" {
@@ -76,7 +78,7 @@ test "text isn't taken for a compressed file, whichever two characters it begins
     for second in u8(0x20)..0x7f {
       var sniffer = Sniffer()
       sniffer.add(encode("{Char(first)}{Char(second)} text\n", encoding))
-      expect sniffer.finish() is :text | :script
+      expect sniffer.finish().encoding() == encoding
     }
   }
 }

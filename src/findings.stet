@@ -19,7 +19,7 @@ pub fn grade(contents: Contents, has_log_name: Bool, found: Match, new: Location
   claim (result is :binary | :blocked) == (contents is :binary | :packed)
 
   // Only text with a log's name is called harmless, and never a script.
-  claim (result is :log) == (contents is :text and has_log_name)
+  claim (result is :log) == (contents is :text(_) and has_log_name)
 
   // Nobody is told to patch a field with more bytes than it has.
   claim if result is :binary { room.written_size(new.bytes, found.spelling) <= found.size }
@@ -28,7 +28,7 @@ pub fn grade(contents: Contents, has_log_name: Bool, found: Match, new: Location
   match contents {
     :binary | :packed => if room.fits(found, new) { :binary } else { :blocked }
     :script => :text
-    :text => if has_log_name { :log } else { :text }
+    :text(_) => if has_log_name { :log } else { :text }
   }
 }
 

@@ -11,8 +11,8 @@ test "only text is excused by a log's name" {
   found = Match { offset: 0, size: 8 }
   short = Location("/srv/app")
   long = Location("/srv/apps")
-  expect grade(:text, true, found, long) == :log
-  expect grade(:text, false, found, long) == :text
+  expect grade(:text(:narrow), true, found, long) == :log
+  expect grade(:text(:narrow), false, found, long) == :text
   expect grade(:script, true, found, long) == :text
   expect grade(:binary, true, found, short) == :binary
   expect grade(:binary, true, found, long) == :blocked

@@ -135,7 +135,9 @@ fn search_file(file: io.File, targets: Targets) -> Searched {
 
   claim if succeeds { search.are_in_order(result.matches, result.bytes.size) }
   claim if succeeds {
-    (result.contents is :binary | :packed) == contents.is_binary(result.bytes)
+    width = contents.encoding_of(result.bytes).unit_size
+    is_mixed = any found in result.matches { found.spelling.encoding.unit_size != width }
+    (result.contents is :binary | :packed) == (contents.is_binary(result.bytes) or is_mixed)
   }
 
   claim if succeeds {
@@ -155,7 +157,11 @@ fn search_file(file: io.File, targets: Targets) -> Searched {
     searcher.add(piece)
   })
 
-  Searched { contents: sniffer.finish(), matches: searcher.finish(), bytes }
+  // A record that begins with two small numbers looks like wide text, but its strings don't.
+  (sniffed, matches) = (sniffer.finish(), searcher.finish())
+  has_other_width = sniffed.encoding() is some(own)
+    and matches.any(found => found.spelling.encoding.unit_size != own.unit_size)
+  Searched { contents: if has_other_width { :binary } else { sniffed }, matches, bytes }
 }
 
 fn joined(bytes: ProofOnly<List<u8>>, piece: [u8]) -> ProofOnly<List<u8>> {
