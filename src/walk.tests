@@ -45,6 +45,12 @@ test "wide text is editable, and is shown as ordinary text" {
   expect work_list() == ["text a.ini {7 * encoding.unit_size} dir=/opt/app/é"]
 }
 
+// From a byte earlier, and in the other order, the same bytes read as /opt/app and then 」.
+test "wide text isn't read in the other byte order, to blame a neighbor" {
+  Fs.write_file("app/a.ini", encode("dir=/opt/apば\r\n", :utf16le))
+  expect work_list() == []
+}
+
 test "a C string after two small numbers is a binary field, though they could begin wide text" {
   Fs.write_file("app/record", concat([[65, 0, 13, 0], "/opt/app/bin2\0"]))
   expect work_list() == ["binary record 4 /opt/app/bin2"]
