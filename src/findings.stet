@@ -48,6 +48,11 @@ pub fn grade_all(
     finding.grade == grade(contents, has_log_name, finding.found, new)
   }
 
+  // Text is only blamed for what it says in its own encoding.
+  claim if contents.encoding() is some(own) {
+    every finding in result { finding.found.spelling.encoding == own }
+  }
+
   var listed = List<Finding>()
   for found in matches {
     kind = grade(contents, has_log_name, found, new)
