@@ -56,7 +56,8 @@ pub fn grade_all(
   var listed = List<Finding>()
   for found in matches {
     kind = grade(contents, has_log_name, found, new)
-    if kind.is_field or found.certainty.counts_in_text {
+    is_in_own_encoding = contents.encoding() == found.spelling.encoding
+    if kind.is_field or (found.certainty.counts_in_text and is_in_own_encoding) {
       listed.push(Finding { grade: kind, found })
     }
   }
@@ -65,7 +66,8 @@ pub fn grade_all(
 }
 
 pub spec fn counts_in(contents: Contents, found: Match) -> Bool {
-  contents is :binary | :packed or found.certainty is :sure | :doubtful
+  contents is :binary | :packed
+    or (found.certainty is :sure | :doubtful and contents.encoding() == found.spelling.encoding)
 }
 
 // A file or a link that has findings. Paths are relative to the surveyed folder.
