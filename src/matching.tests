@@ -83,6 +83,14 @@ test "an escaped delimiter is a boundary" {
   expect first_match(text, targets_of(["/opt/app"]))?.certainty == :sure
 }
 
+test "a short escape is read as one, in a location and on either side of it" {
+  targets = targets_of(["/opt/app"])
+  expect first_match(`"a\0/opt/app/lib"`, targets) == Match { offset: 4, size: 8 }
+  expect first_match(`\57opt\57app`, targets)?.size == 12
+  expect first_match(`/opt/app\62`, targets) is none
+  expect first_match(`m{\Q/opt/app\E}`, targets)?.certainty == :doubtful
+}
+
 test "an escaped space before an option may only separate arguments" {
   expect first_match(`-L/opt/app\ -lapp`, targets_of(["/opt/app"]))?.certainty == :doubtful
 }
