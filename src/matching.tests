@@ -91,6 +91,15 @@ test "a short escape is read as one, in a location and on either side of it" {
   expect first_match(`m{\Q/opt/app\E}`, targets)?.certainty == :doubtful
 }
 
+test "no escape of one letter hides the location after it, even if it's escaped again" {
+  backslashes = each(`\`, `\\`)
+  for letter in u8(0)..0x80 {
+    if not letter.is_letter() { continue }
+    text = "a{backslashes}{Char(letter)}/opt/app"
+    expect first_match(text, targets_of(["/opt/app"]))?.certainty is some(:sure | :doubtful)
+  }
+}
+
 test "an escaped space before an option may only separate arguments" {
   expect first_match(`-L/opt/app\ -lapp`, targets_of(["/opt/app"]))?.certainty == :doubtful
 }

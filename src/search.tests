@@ -195,7 +195,7 @@ test "an opening needs a name" {
 }
 
 test "a `$` and its brace may each be spelled in any way" {
-  dollar = each("$", `\$`, `\x24`, `\044`, `\u0024`, `\U00000024`, "%24", "&#36;", "&#x24;")
+  dollar = each("$", `\$`, `\x24`, `\044`, `\44`, `\u0024`, `\U00000024`, "%24", "&#36;", "&#x24;")
   for brace in [`{`, `\{`, `\u007b`, "%7B", "&#123;"] {
     for encoding in Encoding.all {
       expect search_after("{dollar}{brace}A-", "/opt/app}", encoding, 7)

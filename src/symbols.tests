@@ -65,6 +65,13 @@ test "each ASCII character reads back from each style of escape" {
   }
 }
 
+test "each byte reads back from octal, with or without zeros in front" {
+  (digits, form) = (each(1..=3), each(Encoding.all))
+  for byte in 0..=0xff {
+    expect meaning("\\{byte.to_radix(8, digits)}", form)?.0 == :byte(u8(byte))
+  }
+}
+
 test "each named escape stands for its own character" {
   (text, byte) = each(
     (`\n`, '\n'),
