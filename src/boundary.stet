@@ -147,6 +147,9 @@ fn judge_word(lead: [u8], word: [u8]) -> Certainty {
   // A variable, as in $DESTDIR/opt/app, may be empty.
   if lead.last() is some('$' | '%' | '}' | ')' | '*') { return :doubtful }
 
+  // A letter after a backslash may be an escape that isn't read here, such as a pattern's \b or \Q.
+  if lead.last() == '\\' and word is [letter] and letter.is_letter() { return :doubtful }
+
   name = word.utf8()
     else return if lead.ends_with("/") { :doubtful_if_binary } else { :sure_if_binary }
   if name.is_empty() or (name == "localhost" and lead.ends_with("file://")) { return :sure }

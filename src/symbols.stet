@@ -157,7 +157,7 @@ fn after_percent(edit cursor: Cursor) -> Symbol? {
   claim cursor.has_moved(old cursor, if result is none { 0 } else { 1 }, most_units(result) - 1)
 
   if cursor.accept("252F") or cursor.accept("252f") { return :byte('/') }
-  read_byte(edit cursor, 16, 2)
+  read_byte(edit cursor, 16, 2, 2)
 }
 
 // Covers C, JSON, Java's properties, shells, regular expressions and fstab.
@@ -170,11 +170,11 @@ fn after_backslash(edit cursor: Cursor) -> Symbol? {
   if cursor.accept(`\\/`) or cursor.accept(`\/`) { return :byte('/') }
 
   first = try u8.of(try cursor.peek())
-  if first.is_digit() { return read_byte(edit cursor, 8, 3) }
+  if first.is_digit() { return read_byte(edit cursor, 8, 1, 3) }
 
   _ = cursor.next()
   match first {
-    'x' => read_byte(edit cursor, 16, 2)
+    'x' => read_byte(edit cursor, 16, 2, 2)
     'u' => symbol_of(try read_utf16_escape(edit cursor))
     'U' => symbol_of(try Char.of(try read_number(edit cursor, 16, 8, 8)))
     'n' => :byte('\n')
@@ -244,8 +244,8 @@ fn read_named_entity(edit cursor: Cursor) -> Symbol? {
 
 type Radix = u32 where 2 <= it <= 16
 
-fn read_byte(edit cursor: Cursor, radix: Radix, digits: Int) -> Symbol? {
-  :byte(try u8.of(try read_number(edit cursor, radix, digits, digits)))
+fn read_byte(edit cursor: Cursor, radix: Radix, min_digits: Int, max_digits: Int) -> Symbol? {
+  :byte(try u8.of(try read_number(edit cursor, radix, min_digits, max_digits)))
 }
 
 fn read_number(edit cursor: Cursor, radix: Radix, min_digits: Int, max_digits: Int) -> u32? {

@@ -65,8 +65,8 @@ fn wide_opening(bytes: [u8], anchor: Size) -> Cursor? {
 fn opens(start: Cursor) -> Bool { name_start(start) is not none }
 
 // The second characters of `${` as it may be spelled: `${`, `$\{`, `$%7B`, `$&#123;`, `\$`, `\x24`,
-// `\044`, `\u0024`, `\U00000024`, `%24` and `&#36;`.
-const second_characters = ascii_set(`{\%&$x0uU2#`)
+// `\044`, `\44`, `\u0024`, `\U00000024`, `%24` and `&#36;`.
+const second_characters = ascii_set(`{\%&$x04uU2#`)
 
 // Rules out most anchors by the character that follows them. This is only for speed.
 fn may_open(bytes: [u8], anchor: Size) -> Bool {

@@ -7,7 +7,7 @@ part of symbols
 pub spec fn may_come_second(unit: Int?, meaning: Symbol) -> Bool {
   unit is some(second)
     and 0x20 <= second <= 0x7e
-    and (meaning != :byte('$') or u8(second) is '$' | 'x' | '0' | 'u' | 'U' | '2' | '#')
+    and (meaning != :byte('$') or u8(second) is '$' | 'x' | '0' | '4' | 'u' | 'U' | '2' | '#')
 }
 
 // Whether a slash, a quote, a colon or an equals sign that was passed is what the symbol stands
