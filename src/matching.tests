@@ -121,6 +121,15 @@ test "a name that looks like an escape is found as itself" {
   expect first_match("/opt/50%25/x", targets_of(["/opt/50%25"])) == Match { offset: 0, size: 10 }
 }
 
+test "an unusual name is found in a form's field, in JSON and in a URL" {
+  (path, text) = each(
+    ("/opt/my app", "%2Fopt%2Fmy+app"),
+    ("/opt/a%20b", `\/opt\/a%20b`),
+    ("/ci/fix%2F1", "/ci/fix%252F1"),
+  )
+  expect first_match(text, targets_of([path]))?.size == text.size
+}
+
 test "a length of 92 before a path isn't an escape" {
   expect first_match(`\/opt/app/lib`, targets_of(["/opt/app"])) == Match { offset: 1, size: 8 }
   expect first_match(`\\/opt/app`, targets_of(["/opt/app"])) == Match { offset: 2, size: 8 }
