@@ -130,6 +130,29 @@ test "an unusual name is found in a form's field, in JSON and in a URL" {
   expect first_match(text, targets_of([path]))?.size == text.size
 }
 
+const name_parts: List<Text> = ["a", " ", "+", "é", "%", "%20", "%25", "%2F", "&", "&amp;", `\n`]
+
+test "a location is found as the usual encoders write it, whatever its name has in it" {
+  path = "/opt/{name_parts[each(0..name_parts.size)]}{name_parts[each(0..name_parts.size)]}/x"
+  url = path.replace("%", "%25").replace("+", "%2B").replace("&", "%26").replace(`\`, "%5C")
+  json = path.replace(`\`, `\\`)
+  for text in [
+    url.replace(" ", "%20"),
+    url.replace("/", "%2F").replace(" ", "%20"),
+    url.replace("/", "%2F").replace(" ", "+"),
+    json.replace("/", `\/`),
+    json.replace("é", `\u00e9`),
+    path.replace("&", "&amp;").replace("/", "&#47;"),
+  ] {
+    expect (text, first_match(text, targets_of([path]))?.size) == (text, some(text.size))
+  }
+}
+
+test "a + is a space only where the slashes are percent-encoded" {
+  text = each("/opt/my+app", `\/opt\/my+app`, `\x2fopt\x2fmy+app`, "/%6Fpt/my+app")
+  expect first_match(text, targets_of(["/opt/my app"])) is none
+}
+
 test "a length of 92 before a path isn't an escape" {
   expect first_match(`\/opt/app/lib`, targets_of(["/opt/app"])) == Match { offset: 1, size: 8 }
   expect first_match(`\\/opt/app`, targets_of(["/opt/app"])) == Match { offset: 2, size: 8 }
