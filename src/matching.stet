@@ -2,7 +2,7 @@
 import ./boundary { Certainty }
 import ./encoding { Cursor, Encoding, View, may_be_wide, wide_start }
 import ./location { Location }
-import ./symbols { Escape, read_escape, read_literal }
+import ./symbols { Escape, Symbol, read_escape, read_literal }
 import ./variables { Word }
 
 part match_rules, proofs/matching, proofs/plain_locations
@@ -194,14 +194,26 @@ inline fn match_of(start: Cursor, word: Word?, path: Location) -> Match? {
   Match { offset: start.at, size: end - start.at, spelling, certainty }
 }
 
-// Returns where the path ends, if it's written at `start`. The second try is for a path whose own
-// name looks like an escape, such as /opt/50%25.
+// The escapes that are undone in one try at reading a path.
+type Escapes = all_kinds | no_kind | only(Escape)
+
+fn Escapes.has(self, escape: Escape) -> Bool { self is :all_kinds or self == :only(escape) }
+
+const escape_starts = ascii_set(`\%&`)
+
+// Returns where the path ends, if it's written at `start`.
 fn read_path(start: Cursor, path: [u8]) -> (Int, Spelling)? {
-  read_spelled(start, path, reads_escapes: true)
-    else read_spelled(start, path, reads_escapes: false)
+  found = read_spelled(start, path, :all_kinds)
+  if found is not none or path.find_in(escape_starts) is none { return found }
+
+  // A name that looks like an escape, such as /opt/50%25, is left as it is by the other kinds.
+  read_spelled(start, path, :no_kind)
+    else read_spelled(start, path, :only(:backslash))
+    else read_spelled(start, path, :only(:percent))
+    else read_spelled(start, path, :only(:entity))
 }
 
-fn read_spelled(start: Cursor, path: [u8], reads_escapes: Bool) -> (Int, Spelling)? {
+fn read_spelled(start: Cursor, path: [u8], escapes: Escapes) -> (Int, Spelling)? {
   claim if result is some((end, spelling)) { covers(start, end, spelling, path) }
   claim if result is not none and path.size >= 2 and path[0] == '/' { begins_path(start, path) }
   claim if result is some((end, spelling)) {
@@ -213,7 +225,7 @@ fn read_spelled(start: Cursor, path: [u8], reads_escapes: Bool) -> (Int, Spellin
       )
   }
 
-  claim result == read_rest(Reading.new(start), path, reads_escapes)
+  claim result == read_rest(Reading.new(start), path, escapes)
   claim never panics
   claim terminates
 
@@ -228,10 +240,12 @@ fn read_spelled(start: Cursor, path: [u8], reads_escapes: Bool) -> (Int, Spellin
       2 * symbols.max_units_per_byte * path.size
         - symbols.max_units_per_byte * reading.steps_left(path),
     )
+    invariant reading.matched > 0 or reading.spelling.escape is none
     invariant if path.size >= 2 and path[0] == '/' and reading.matched > 0 {
       begins_path(start, path)
         or (reading.matched == 1
           and not reading.may_repeat_slash
+          and reading.spelling.escape is none
           and start.unit(0) == 0x2f
           and reading.cursor.at == start.at + start.encoding.unit_size)
     }
@@ -243,10 +257,9 @@ fn read_spelled(start: Cursor, path: [u8], reads_escapes: Bool) -> (Int, Spellin
       or spells(start, reading.cursor.at, path[..reading.matched])
 
     // The lemmas about windows go by `read_rest` in place of this loop.
-    invariant read_rest(reading, path, reads_escapes)
-      == read_rest(Reading.new(start), path, reads_escapes)
+    invariant read_rest(reading, path, escapes) == read_rest(Reading.new(start), path, escapes)
 
-    if not reading.advance(path, reads_escapes) { return none }
+    if not reading.advance(path, escapes) { return none }
   }
 
   (reading.cursor.at, reading.spelling)
@@ -266,7 +279,7 @@ fn Reading.new(start: Cursor) -> Reading {
 }
 
 // Reads one more symbol. Returns false if the path doesn't go on with it.
-inline fn Reading.advance(edit self, path: [u8], reads_escapes: Bool) -> Bool {
+inline fn Reading.advance(edit self, path: [u8], escapes: Escapes) -> Bool {
   require @matched < path.size
   claim if result {
     steps = (old self).steps_left(path) - @steps_left(path)
@@ -279,16 +292,7 @@ inline fn Reading.advance(edit self, path: [u8], reads_escapes: Bool) -> Bool {
   claim terminates
 
   from = @cursor.at
-  symbol = if reads_escapes and read_escape(edit @cursor) is some((meaning, escape)) {
-    if escape.units_per_byte > (@spelling.escape?.units_per_byte else 0) {
-      @spelling.escape = escape
-    }
-
-    meaning
-  } else {
-    read_literal(edit @cursor) else return false
-  }
-
+  symbol = @read_symbol(path[@matched], escapes) else return false
   is_slash = symbol is :byte('/')
   if is_slash {
     units = (@cursor.at - from) / @cursor.encoding.unit_size
@@ -309,6 +313,33 @@ inline fn Reading.advance(edit self, path: [u8], reads_escapes: Bool) -> Bool {
   }
 
   true
+}
+
+// `wanted` is the path's next byte, which settles what may be read in two ways.
+inline fn Reading.read_symbol(edit self, wanted: u8, escapes: Escapes) -> Symbol? {
+  from = @cursor.at
+
+  // %252F is a slash that's escaped twice, unless the name has %2F in it.
+  escaped: (Symbol, Escape)? = if wanted == '%' and @cursor.accept("%25") {
+    (:byte('%'), :percent)
+  } else {
+    read_escape(edit @cursor)
+  }
+
+  if escaped is some((meaning, escape)) and escapes.has(escape) {
+    if escape.units_per_byte > (@spelling.escape?.units_per_byte else 0) {
+      @spelling.escape = escape
+    }
+
+    return meaning
+  }
+
+  @cursor.at = from
+  symbol = try read_literal(edit @cursor)
+
+  // A form's field has its slashes escaped, and a + for each space.
+  is_in_form = @spelling.escape is some(:percent) and @spelling.slash_units > 1
+  if wanted == ' ' and symbol is :byte('+') and is_in_form { :byte(' ') } else { symbol }
 }
 
 fn judge(path: [u8], start: Cursor, word: Word?, end: Int, spelling: Spelling) -> Certainty {

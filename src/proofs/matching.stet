@@ -77,19 +77,19 @@ spec fn Reading.steps_left(self, path: [u8]) -> Int {
   2 * (path.size - @matched) + if @may_repeat_slash { 1 } else { 0 }
 }
 
-spec fn Reading.next(self, path: [u8], reads_escapes: Bool) -> Reading? {
+spec fn Reading.next(self, path: [u8], escapes: Escapes) -> Reading? {
   require @matched < path.size
 
   var reading = self
-  goes_on = reading.advance(path, reads_escapes)
+  goes_on = reading.advance(path, escapes)
   if goes_on { reading } else { none }
 }
 
-spec fn read_rest(reading: Reading, path: [u8], reads_escapes: Bool) -> (Int, Spelling)? {
+spec fn read_rest(reading: Reading, path: [u8], escapes: Escapes) -> (Int, Spelling)? {
   decreases reading.steps_left(path)
 
   if reading.matched >= path.size { return (reading.cursor.at, reading.spelling) }
-  read_rest(try reading.next(path, reads_escapes), path, reads_escapes)
+  read_rest(try reading.next(path, escapes), path, escapes)
 }
 
 spec fn Reading.is_window_on(self, whole: Reading, path: [u8]) -> Bool {
@@ -97,9 +97,9 @@ spec fn Reading.is_window_on(self, whole: Reading, path: [u8]) -> Bool {
     and self == Reading { ..whole, cursor: @cursor }
 }
 
-proof fn next_is_local(window: Reading, whole: Reading, path: [u8], reads_escapes: Bool) {
+proof fn next_is_local(window: Reading, whole: Reading, path: [u8], escapes: Escapes) {
   require window.is_window_on(whole, path), window.matched < path.size
-  claim match (window.next(path, reads_escapes), whole.next(path, reads_escapes)) {
+  claim match (window.next(path, escapes), whole.next(path, escapes)) {
     (some(near), some(far)) => near.is_window_on(far, path)
       and far.cursor.at - near.cursor.at == whole.cursor.at - window.cursor.at
     (none, none) => true
@@ -109,20 +109,19 @@ proof fn next_is_local(window: Reading, whole: Reading, path: [u8], reads_escape
   symbols.symbols_are_local(window.cursor, whole.cursor)
 }
 
-proof fn readings_are_local(window: Reading, whole: Reading, path: [u8], reads_escapes: Bool) {
+proof fn readings_are_local(window: Reading, whole: Reading, path: [u8], escapes: Escapes) {
   require window.is_window_on(whole, path)
   decreases window.steps_left(path)
   claim is_same_reading(
-    read_rest(window, path, reads_escapes),
-    read_rest(whole, path, reads_escapes),
+    read_rest(window, path, escapes),
+    read_rest(whole, path, escapes),
     whole.cursor.at - window.cursor.at,
   )
 
   if window.matched < path.size {
-    next_is_local(window, whole, path, reads_escapes)
-    if window.next(path, reads_escapes) is some(near)
-        and whole.next(path, reads_escapes) is some(far) {
-      readings_are_local(near, far, path, reads_escapes)
+    next_is_local(window, whole, path, escapes)
+    if window.next(path, escapes) is some(near) and whole.next(path, escapes) is some(far) {
+      readings_are_local(near, far, path, escapes)
     }
   }
 }
@@ -131,10 +130,13 @@ proof fn paths_are_local(window: Cursor, whole: Cursor, path: [u8]) {
   require window.is_window_on(whole, reach_of(path))
   claim is_same_reading(read_path(window, path), read_path(whole, path), whole.at - window.at)
 
-  readings_are_local(Reading.new(window), Reading.new(whole), path, true)
+  readings_are_local(Reading.new(window), Reading.new(whole), path, :all_kinds)
 
-  // `read_path` tries again without escapes.
-  readings_are_local(Reading.new(window), Reading.new(whole), path, false)
+  // `read_path` may try again with fewer escapes.
+  readings_are_local(Reading.new(window), Reading.new(whole), path, :no_kind)
+  readings_are_local(Reading.new(window), Reading.new(whole), path, :only(:backslash))
+  readings_are_local(Reading.new(window), Reading.new(whole), path, :only(:percent))
+  readings_are_local(Reading.new(window), Reading.new(whole), path, :only(:entity))
 }
 
 pub spec fn is_same_match(found: Match?, in_file: Match?, offset: Int) -> Bool {

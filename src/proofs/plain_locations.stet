@@ -44,15 +44,15 @@ proof fn it_is_read(reading: Reading, path: [u8]) {
 
   decreases path.size - matched
 
-  claim read_rest(reading, path, true) is some((end, spelling))
+  claim read_rest(reading, path, :all_kinds) is some((end, spelling))
     and end == cursor.at - matched + path.size
     and spelling == Spelling {}
 
   if matched < path.size {
-    prove reading.next(path, true) is some(next)
+    prove reading.next(path, :all_kinds) is some(next)
       and next.matched == matched + 1
       and next.cursor.at == cursor.at + 1
-    if reading.next(path, true) is some(next) { it_is_read(next, path) }
+    if reading.next(path, :all_kinds) is some(next) { it_is_read(next, path) }
   }
 }
 
