@@ -84,6 +84,25 @@ def check_huge_growing_file():
     assert [line["path_hex"] for line in lines_of_type("not_searched")] == ["e9"]
 
 
+def check_many_neighbors():
+    """Ten thousand files are searched about as fast with as many neighbors as with none."""
+    def cpu_seconds():
+        before = os.times().children_user
+        assert start_survey("jobs/app").wait() == 0
+        return os.times().children_user - before
+
+    os.makedirs("jobs/app")
+    for number in range(10_000):
+        with open(f"jobs/app/{number}.log", "w") as log:
+            log.write(os.path.realpath("jobs/app"))
+    alone = cpu_seconds()
+    for number in range(10_000):
+        os.mkdir(f"jobs/app-{number}")
+    crowded = cpu_seconds()
+    assert crowded < 5 * alone + 1, (alone, crowded)
+
+
 check_offsets()
+check_many_neighbors()
 check_long_variable()
 check_huge_growing_file()
