@@ -1,5 +1,6 @@
 import file_details
 import system { FakeDisk }
+import ./matching { Targets }
 
 with Fs, Disk, FileInfo, FileControl = FakeDisk.new()
 
@@ -16,4 +17,18 @@ test "the typed name is the one that a shell's cd would give, if that's the same
   wanted: Location? = if names == ["opt", "app"] { Location("/opt/app") } else { none }
   expect as_typed("/data/app", steps.join("/"), "/opt/app/bin") == wanted
   expect as_typed("/data/app", "/opt/app/bin/{steps.join("/")}", none) == wanted
+}
+
+test "a real neighbor is kept exactly if it would otherwise be blamed" {
+  byte = u8(each(1..0x80))
+  if byte == '/' { return }
+
+  neighbor = "/opt/app{Char(byte)}{each("old", "é")}"
+  Fs.write_file(neighbor, "")
+  app = Location("/opt/app")
+  is_blamed = ["=", "@"].any(lead => {
+    Targets { locations: [app] }.match_at("{lead}{neighbor}", 1) is not none
+  })
+
+  expect neighbors_of(app) == if is_blamed { [Location(neighbor)] } else { List<Location>() }
 }
