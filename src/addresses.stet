@@ -1,6 +1,7 @@
 // Asks the machine what else the folder is called, and which of its neighbors look like it.
 import io
 import system
+import ./boundary
 import ./location { Location }
 
 // Returns the absolute path by which the user reached the folder, with its links left unresolved.
@@ -16,7 +17,7 @@ pub fn as_typed(folder: Path, typed: Str, working_folder: Str?) -> Location? {
   if is_same { known } else { none }
 }
 
-// Returns the paths beside a location whose names go on from its own, such as "/opt/app old".
+// Returns the paths beside a location that could be mistaken for it, such as "/opt/app old".
 pub fn neighbors_of(known: Location) -> List<Location> {
   slash = known.bytes.find_last('/') else panic("a location is absolute")
   names = io.list_names(path_of(known.bytes[..slash + 1])) catch e {
@@ -28,6 +29,9 @@ pub fn neighbors_of(known: Location) -> List<Location> {
   for name in names {
     bytes = system.raw_name_bytes(name)
     ending = bytes.strip_prefix(known.bytes[slash + 1..]) else continue
+
+    // Each neighbor slows the search, and one such as app-2 isn't blamed, even after an @.
+    if boundary.judge_end(ending, '@') is :other_path { continue }
 
     // A stray "app\r" or "app:", left by a broken script, mustn't hide the real findings.
     if ending.any(byte => byte.is_letter() or byte.is_digit() or byte >= 0x80) {
