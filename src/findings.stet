@@ -94,8 +94,8 @@ pub fn Survey.verdict(self) -> Verdict {
   // The folder is never said to be movable if something wasn't searched or a field is too small.
   claim (result is :free | :needs_work) == (@gaps.is_empty() and not @has(:blocked))
   claim (result is :blocked) == @has(:blocked)
-  claim if result is :free {
-    every entry in @entries {
+  claim if result is :free | :needs_work {
+    (result is :free) == every entry in @entries {
       every finding in entry.findings { finding.grade is :log }
     }
   }

@@ -7,6 +7,7 @@ import ./contents { Contents, Sniffer }
 import ./excerpts
 import ./findings { Entry, Finding, Gap, Survey }
 import ./links
+import ./location { Location }
 import ./logs
 import ./matching { Match, Targets }
 import ./move { Move }
@@ -37,6 +38,10 @@ fn visit(edit so_far: Survey, entry: WalkEntry, device: Int, move: Move) -> Walk
       :found(:unknown) | :failed(_) => is_gap
     }
   }
+
+  // Nothing that's been listed is lost, even if this entry fails.
+  claim (old so_far.entries).is_prefix_of(so_far.entries)
+  claim (old so_far.gaps).is_prefix_of(so_far.gaps)
 
   match entry.event {
     :found(:file) => add_file(edit so_far, entry, move)
@@ -75,17 +80,19 @@ fn add_link(edit so_far: Survey, entry: WalkEntry, move: Move) {
 }
 
 fn add_file(edit so_far: Survey, entry: WalkEntry, move: Move) {
-  // Each match that counts reaches the work list, and nothing else does.
+  // Each match that counts reaches the work list, and nothing else does. It's under this file's
+  // name, and is graded for the proposed location.
   claim if succeeds {
     any search_file(_, targets) returned searched {
-      targets == move.targets and is_listed(old so_far, so_far, searched)
+      targets == move.targets
+        and is_listed(old so_far, so_far, entry.relative_path, searched, move.new)
     }
   }
 
   // A compressed file isn't passed off as searched, unless it's a log.
   claim if succeeds and not logs.has_log_name(entry.relative_path) {
     every search_file(_, _) returned searched {
-      searched.contents is not :packed or not so_far.gaps.is_empty()
+      searched.contents is not :packed or so_far.gaps.last()?.path == entry.relative_path
     }
   }
 
@@ -113,14 +120,23 @@ fn add_file(edit so_far: Survey, entry: WalkEntry, move: Move) {
   })
 }
 
-spec fn is_listed(before: Survey, after: Survey, searched: Searched) -> Bool {
+spec fn is_listed(
+  before: Survey,
+  after: Survey,
+  path: [u8],
+  searched: Searched,
+  new: Location,
+) -> Bool {
   counted = searched.matches.filter(found => findings.counts_in(searched.contents, found))
   if counted.is_empty() { return after.entries == before.entries }
   after.entries.last() is some(entry)
     and after.entries == before.entries + [entry]
+    and entry.path == path
     and entry.findings.map(finding => finding.found) == counted
     and every finding in entry.findings {
       (finding.grade is :binary | :blocked) == (searched.contents is :binary | :packed)
+        and finding.grade
+          == findings.grade(searched.contents, logs.has_log_name(path), finding.found, new)
     }
 }
 
