@@ -46,6 +46,7 @@ test "a relative link that comes back in and leaves again breaks too" {
 // After the move there's no /srv/java to go through.
 test "a relative link breaks if it passes through a folder that stays behind" {
   expect judge("../../java/../app/lib", "/srv/app") == :leads_out(21)
+  expect judge("../../app2/../app/lib", "/srv/app") == :leads_out(21)
   expect judge("../../java/../../usr", "/srv/app") == :leads_out(20)
   expect judge("../../java/../../usr", "/opt/new") is none
 }

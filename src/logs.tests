@@ -12,6 +12,7 @@ test "a file that's only near a log, or named like one, isn't one" {
   for path in [
     "", "catalog", "log4j.properties", "app.log.conf", "bin/a.out", "bin/rotate_log",
     "logs/rotate.conf", "logs/clean.sh", "logs/paths.txt", "log/run", "blogs/a.out", "logs/2009",
+    "login/messages",
   ] {
     expect not has_log_name(path)
   }

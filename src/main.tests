@@ -160,6 +160,28 @@ test "an alias's neighbor is still listed if it's inside another old location" w
   })
 }
 
+test "every alias is looked for" with scenarios {
+  with_app(() => {
+    write_file("/opt/app/conf", "/u01\n/u02\n/u03\n")
+    expect run_command("/opt/app -a /u01 -a /u02 -a /u03 --to /srv").stdout
+      .ends_with("3 changes.\n")
+  })
+}
+
+test "neighbors that can't be listed bring a warning, and the survey goes on" with scenarios {
+  with_app(() => {
+    write_file("/u01/app old/file", "")
+    write_file("/opt/app/conf", "/u01/app old\n")
+    scenarios.main_host().edit_disk((edit disk) => {
+      with Fs, Disk, FileInfo, FileControl = edit disk { file_details.chmod("/u01", 0) }
+    })
+
+    result = run_command("/opt/app -a /u01/app --to /srv")
+    expect result.exit_code == 1
+    expect result.stderr.starts_with(`can-move: warning: couldn't look at "/u01`)
+  })
+}
+
 test "a stray name that ends in a delimiter hides nothing" with scenarios {
   with_app(() => {
     write_file("/opt/app\r", "")
