@@ -35,8 +35,9 @@ Verdict: it can't move there. The new location is too long for 1 binary field.
 
 It looks for the folder's real path, the path that you reached it by, and each `--alias`. They may
 be in bytes, UTF-16 or UTF-32 of either byte order, with any mix of backslash escapes (`\/`, `\x2f`,
-`\057`, `\u002f`), percent-encoding and XML entities. A shell variable's default or alternative
-value counts, as in `${APP_HOME-/opt/ledger}` and `${LDFLAGS:--L/opt/ledger/lib}`.
+`\057`, `\u002f`), percent-encoding (with a form's `+` for a space) and XML entities. A shell
+variable's default or alternative value counts, as in `${APP_HOME-/opt/ledger}` and
+`${LDFLAGS:--L/opt/ledger/lib}`.
 
 ## Reading the list
 - **Offsets** count bytes from 0, in the file or in the link's target.
@@ -54,6 +55,7 @@ value counts, as in `${APP_HOME-/opt/ledger}` and `${LDFLAGS:--L/opt/ledger/lib}
 | 2 | The survey couldn't run, or its output couldn't be written |
 | 3 | `blocked`: the new location is too long for a binary field |
 | 4 | `incomplete`: nothing found blocks the move, but something wasn't searched |
+| 141 | The reader of its output went away, as `head` does |
 
 `--json` prints an object on each line: every `finding` (with its `path`, `offset`, `size`, `grade`
 and `encoding`), everything `not_searched`, and a `summary`. test/real_move.py uses that to move a
@@ -69,7 +71,8 @@ Proved, of the bytes that the reads of a file gave (up to 256 TiB):
   only for ASCII locations.
 - **Neighbors.** No match is followed by an ASCII letter or digit, one of `_-+~`, or a dot and then
   a letter or digit, in any encoding. The same holds once the text after it is unescaped, and then
-  for the letters of most other alphabets too.
+  for the letters of most other alphabets too. That's in the encoding that the match is reported in,
+  which for unaligned wide text in a binary file may be the wrong byte order.
 - **Tails.** A match whose word, once unescaped, is an ASCII name or ends in `/name` is never listed
   in text, and is doubtful in a binary file. The name has to end in a letter or digit (or, if it's
   the whole word, to begin with one), and `file://localhost` isn't a tail.
@@ -79,8 +82,9 @@ Proved, of the bytes that the reads of a file gave (up to 256 TiB):
   place where a real neighbor's path is written, a location with `\`, `%` or `&` in it, and a survey
   in which any old location has a character beyond ASCII right after its first slash.
 - **Binary files.** A file is judged binary if it has a zero or an unusual control character
-  anywhere, in the encoding that its first bytes show. Each match in it is listed, and never as
-  editable or harmless. In text, just the matches that count there are listed.
+  anywhere, in the encoding that its first bytes show, or a match of another width. Each match in it
+  is listed, and never as editable or harmless. In text, just the matches that count there are
+  listed, and each is in the text's own encoding.
 - **Room.** A field is called patchable exactly if the new location, written in the field's
   encoding and kind of escape, is no longer than the match. With escapes, each byte that might
   need one is counted as `\u00e9`, `%E9` or `&#233;`, or as the field's longest slash if that's
@@ -90,7 +94,7 @@ Proved, of the bytes that the reads of a file gave (up to 256 TiB):
 - **The verdict** is never that the folder can move if a field is too small, or anything is listed
   as not searched. Of the entries that the walk is given, each file and link is searched, each
   folder is entered, or else there's a failure or a gap. A file with a known compressor's signature
-  leaves a gap, unless it has a log's name.
+  leaves a gap, unless it has a log's name. No entry undoes an earlier one's findings or gaps.
 - The search of a file's bytes ends, and reading a path or a variable never panics.
 - The program makes no file call that writes.
 
@@ -101,11 +105,13 @@ Only tested:
   wins, and when a real neighbor overrules one.
 - Where the word before a match begins, in a shell variable's value too.
 - That the reads give the whole file, and that a failure or a change becomes a gap.
-- Links, the names of logs, the compressors' signatures, finding aliases and neighbors on the
-  machine, excerpts, and the printed report.
+- Links, the names of logs, the compressors' signatures, reading the command line's paths, finding
+  aliases and neighbors on the machine, excerpts, the printed report and the exit code.
 
 It can't see a path that's encrypted, assembled at run time, or compressed inside a file of another
-kind, nor one that's kept outside the folder, as in a crontab.
+kind, nor one that's kept outside the folder, as in a crontab. **It also misses a location in a
+binary file if the next field begins with a letter or digit and no zero comes between,** as happens
+in .pyc files and Rust programs. NOTES.md has that and the other open questions.
 
 It searched 2.2 GB of cached files (113,000 of them) in under 5 seconds and 30 MB. Memory grows with
 the number of findings, at 100 to 200 bytes each, and not with the size of a file.
