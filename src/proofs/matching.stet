@@ -130,9 +130,8 @@ proof fn paths_are_local(window: Cursor, whole: Cursor, path: [u8]) {
   require window.is_window_on(whole, reach_of(path))
   claim is_same_reading(read_path(window, path), read_path(whole, path), whole.at - window.at)
 
+  // Each of `read_path`'s tries reads the same in both.
   readings_are_local(Reading.new(window), Reading.new(whole), path, :all_kinds)
-
-  // `read_path` may try again with fewer escapes.
   readings_are_local(Reading.new(window), Reading.new(whole), path, :no_kind)
   readings_are_local(Reading.new(window), Reading.new(whole), path, :only(:backslash))
   readings_are_local(Reading.new(window), Reading.new(whole), path, :only(:percent))

@@ -19,7 +19,6 @@ pub proof fn a_plain_location_is_matched(
   it_isnt_wide(targets, bytes, at, taken)
   it_is_read(Reading.new(start), path.bytes)
   it_is_between_delimiters(start, word, at + path.bytes.size)
-  prove match_of(start, word, path) == Match { offset: at, size: path.bytes.size }
   prove targets.own_match(start, word, path) == Match { offset: at, size: path.bytes.size }
   nothing_outranks_the_best(targets, start, word, targets.locations, path)
 }
