@@ -160,6 +160,10 @@ fn search_file(file: io.File, targets: Targets) -> Searched {
     (result.contents is :packed) == contents.is_packed(result.bytes)
   }
 
+  claim if succeeds and result.contents.encoding() is some(own) {
+    own == contents.encoding_of(result.bytes)
+  }
+
   var sniffer = Sniffer(), searcher = Search(targets)
   var bytes: ProofOnly<List<u8>> = proof_only([])
   file.read_with(piece => {
