@@ -254,6 +254,16 @@ test "a neighbor or a tail isn't blamed in a shell variable, nor after another -
   with_app(() => { expect survey_file("env.sh", "{line}\n") == (0, []) })
 }
 
+test "a .jar behind a launch script isn't passed off as searched" with scenarios {
+  with_app(() => {
+    jar = "#!/bin/sh\nexec java -jar \"$0\"\nPK\u{3}\u{4}\u{14}\0"
+    expect survey_file("service.jar", jar) == (4, [])
+    expect run_command("/data/app --to /srv/ledger").stdout.contains(
+      "NOT SEARCHED (1)\n  service.jar: it's a script with a payload, so unpack that and survey it\n"
+    )
+  })
+}
+
 test "a survey that can't run says why" with scenarios {
   with_app(() => {
     for (arguments, message) in [
