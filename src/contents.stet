@@ -86,6 +86,8 @@ pub spec fn is_packed(file: [u8]) -> Bool {
   any signature in packed_signatures { file.starts_with(signature) }
 }
 
+pub spec fn has_payload(file: [u8]) -> Bool { file.starts_with("#!") and file.has(0) }
+
 pub spec fn encoding_of(file: [u8]) -> Encoding { guess_encoding(head_of(file)) }
 
 spec fn head_of(file: [u8]) -> [u8] { file[..min(file.size, head_size)] }

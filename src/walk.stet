@@ -96,6 +96,13 @@ fn add_file(edit so_far: Survey, entry: WalkEntry, move: Move) {
     }
   }
 
+  // Nor is a script with a payload, whatever its name.
+  claim if succeeds {
+    every search_file(_, _) returned searched {
+      not contents.has_payload(searched.bytes) or so_far.gaps.last()?.path == entry.relative_path
+    }
+  }
+
   file = file_trees.open_entry(entry) else fail file_trees.error_at(entry, :missing)
   has_log_name = logs.has_log_name(entry.relative_path)
 
