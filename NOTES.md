@@ -9,9 +9,6 @@
   aligned one wins. If that's wrong, the offset is off by up to 3 bytes and the next character is
   misread, so `/opt/appЖ` can be blamed and `/opt/app/中` missed. The alternatives are to list a
   doubtful finding if either order gives one, or to let the user name the order.
-- **Is a file with compressed parts searched?** Here a .jar behind a launch script, a
-  self-extracting installer or a PDF counts as searched, so the verdict can be `free`. Listing them
-  as not searched would make more surveys `incomplete`.
 - **Which other spellings count?** Here only a slash may be escaped twice. So `/opt/my\\ app` and
   `%252Fopt%252Fmy%2520app` are missed, and `/opt/app\\.old` is blamed. `&eacute;`, `\x{2f}`,
   `/opt/./app` and `/opt///app` aren't read, nor in text is a location after a color code or a
@@ -46,7 +43,7 @@
    characters that a field has to escape. The proposed one is always measured with its escapes.
 5. A binary field is never called editable or harmless.
 6. I'm never told that the folder can move when part of it, other than a compressed log, wasn't
-   searched. Files with compressed parts are an open question, above.
+   searched. That includes a script's payload.
 7. The survey changes nothing, though reading a file may update its access time.
 8. A location that's a shell variable's default or alternative value is listed, at its exact byte
    offset.
@@ -76,6 +73,8 @@
   library. Wide text has to begin with a byte-order mark or two Latin characters, and is binary if
   a location in it has another width. Text is searched only in its own byte order.
 - A compressed file is known by its first bytes. git's objects, a .deb and a .jmod count.
+- A file that begins with `#!` and has a zero byte anywhere has a payload, and is listed as not
+  searched even if it has a log's name. What shows in its bytes is listed as in any binary file.
 - A log is text, doesn't begin with `#!`, and has a log's name, such as `x.log`, `x.log.1` or
   `nohup.out`. Being in `logs/` isn't enough.
 - Links are never followed, and `..` in a target is resolved by its text. A relative link is listed

@@ -46,7 +46,8 @@ variable's default or alternative value counts, as in `${APP_HOME-/opt/ledger}` 
 - **Doubtful** marks a place that may be some other path, such as `/opt/app old` or
   `$ROOT/opt/app`. Look before you change it.
 - **Not searched** lists what couldn't be read, changed while it was read, is compressed (as a .jar
-  is), or is another mounted file system. Stop the application first, and survey those separately.
+  is), is a script with a payload (as a self-extracting installer is), or is another mounted file
+  system. Stop the application first, and survey those separately.
 
 | Exit code | Verdict |
 |-|-|
@@ -94,7 +95,8 @@ Proved, of the bytes that the reads of a file gave (up to 256 TiB):
 - **The verdict** is never that the folder can move if a field is too small, or anything is listed
   as not searched. Of the entries that the walk is given, each file and link is searched, each
   folder is entered, or else there's a failure or a gap. A file with a known compressor's signature
-  leaves a gap, unless it has a log's name. No entry undoes an earlier one's findings or gaps.
+  leaves a gap, unless it has a log's name. One that begins with `#!` and has a zero byte always
+  does. No entry undoes an earlier one's findings or gaps.
 - The search of a file's bytes ends, and reading a path or a variable never panics.
 - The program makes no file call that writes.
 

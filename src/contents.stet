@@ -5,14 +5,17 @@ pub type Contents =
   | text(Encoding)
   | script
   | binary
-  | packed  // Compressed, so a search of its bytes doesn't see what it holds.
+  | packed(Packing)  // Compressed, so a search of its bytes doesn't see what it holds.
+
+// A payload is what follows a script, as a .jar does its launcher.
+pub type Packing = whole_file | payload
 
 // Returns none unless it's text.
 pub fn Contents.encoding(self) -> Encoding? {
   match self {
     :text(encoding) => encoding
     :script => :narrow
-    :binary | :packed => none
+    :binary | :packed(_) => none
   }
 }
 
@@ -21,9 +24,11 @@ pub type Sniffer {
   head: List<u8> = [],
   unchecked: List<u8> = [],
   has_binary_unit: Bool = false,
+  has_zero: Bool = false,
   pub readonly file: ProofOnly<List<u8>> = proof_only([]),  // all the pieces so far
 }
   claim @head == head_of(@file)
+  claim @has_zero == @file.has(0)
   // Each whole unit has been checked, once the head has shown how wide a unit is.
   claim if @has_binary_unit {
     @head.size == head_size and has_control(@file, guess_encoding(@head))
@@ -48,6 +53,7 @@ pub fn Sniffer.add(edit self, piece: [u8]) {
   claim @file == old @file + piece
 
   @file = proof_only(@file + piece)
+  @has_zero = @has_zero or piece.find(0) is not none
   if @has_binary_unit { return }
   @head.extend(piece.first_items(head_size - @head.size))
   @unchecked.extend(piece)
@@ -58,13 +64,18 @@ pub fn Sniffer.add(edit self, piece: [u8]) {
 
 pub fn Sniffer.finish(take self) -> Contents {
   // The judgment is that of the whole file, wherever a binary byte and the cuts fall.
-  claim (result is :binary | :packed) == is_binary(@file)
-  claim (result is :packed) == is_packed(@file)
+  claim (result is :binary | :packed(_)) == is_binary(@file)
+  claim (result is :packed(:whole_file)) == is_packed(@file)
+  claim (result is :packed(:payload)) == has_payload(@file)
   claim if not is_binary(@file) { (result is :script) == @file.starts_with("#!") }
   claim if not is_binary(@file) { result.encoding() == encoding_of(@file) }
 
   has_binary = check_whole_units(edit @unchecked, guess_encoding(@head)) or @has_binary_unit
-  if packed_signatures.any(signature => @head.starts_with(signature)) { return :packed }
+  if packed_signatures.any(signature => @head.starts_with(signature)) {
+    return :packed(:whole_file)
+  }
+
+  if @has_zero and @head.starts_with("#!") { return :packed(:payload) }
 
   // A PDF or a static library may be all text, but it records the offsets of its parts.
   has_offsets = @head.starts_with("%PDF-") or @head.starts_with("!<arch>")

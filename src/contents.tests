@@ -18,8 +18,16 @@ test "Latin-1 is text" { expect sniff(['c', 'a', 'f', 0xe9, '\n']) == :text(:nar
 test "a script is told from other text" { expect sniff("#!/bin/sh\n") == :script }
 
 test "one control character makes a file binary, however late it comes" {
-  text = "#!/bin/sh\n" + "echo\n".repeat(each(0, 2000)) + each("\0", "\u{1}")
-  expect sniff(encode(text, each(Encoding.all))) == :binary
+  (control, encoding) = (each("\0", "\u{1}"), each(Encoding.all))
+  text = "#!/bin/sh\n" + "echo\n".repeat(each(0, 2000)) + control
+  expect sniff(encode(text, encoding))
+    == if control == "\0" and encoding is :narrow { :packed(:payload) } else { :binary }
+}
+
+test "a script has a payload if a zero comes anywhere, even long after another control character" {
+  rest = each("", "\u{1}") + "echo\n".repeat(each(0, 2000)) + "\0" + each("", "echo\n".repeat(9))
+  expect sniff("#!{rest}") == :packed(:payload)
+  expect sniff(each("# !", " #!") + rest) == :binary
 }
 
 test "of the control characters, only those of old text leave a file text" {
@@ -38,7 +46,8 @@ test "a PDF or a static library is binary even if it's all text" {
 }
 
 test "a compressed file is recognized" {
-  expect sniff(each(concat(["PK\u{3}\u{4}\0\0\0\0\0\0"]), concat([[0x1f, 0x8b]]))) == :packed
+  expect sniff(each(concat(["PK\u{3}\u{4}\0\0\0\0\0\0"]), concat([[0x1f, 0x8b]])))
+    == :packed(:whole_file)
 }
 
 // A wrong signature would let a compressed file pass as searched.
@@ -68,7 +77,7 @@ test "each compressor's own first bytes are recognized" {
     "4a4d0100504b0304",                            // jmod
     "213c617263683e0a64656269616e2d62696e617279",  // deb
   )
-  expect sniff(codec.from_hex(head) else panic("it's hex")) == :packed
+  expect sniff(codec.from_hex(head) else panic("it's hex")) == :packed(:whole_file)
 }
 
 // In UTF-32, a `]` begins with the same three bytes as lzma.

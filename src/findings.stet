@@ -16,7 +16,7 @@ pub table Grade | is_field: Bool | is_work: Bool {
 
 pub fn grade(contents: Contents, has_log_name: Bool, found: Match, new: Location) -> Grade {
   // Whatever a binary file is named, nothing in it is called editable or harmless.
-  claim (result is :binary | :blocked) == (contents is :binary | :packed)
+  claim (result is :binary | :blocked) == (contents is :binary | :packed(_))
 
   // Only text with a log's name is called harmless, and never a script.
   claim (result is :log) == (contents is :text(_) and has_log_name)
@@ -26,7 +26,7 @@ pub fn grade(contents: Contents, has_log_name: Bool, found: Match, new: Location
   claim if result is :blocked { room.written_size(new.bytes, found.spelling) > found.size }
 
   match contents {
-    :binary | :packed => if room.fits(found, new) { :binary } else { :blocked }
+    :binary | :packed(_) => if room.fits(found, new) { :binary } else { :blocked }
     :script => :text
     :text(_) => if has_log_name { :log } else { :text }
   }
@@ -66,7 +66,7 @@ pub fn grade_all(
 }
 
 pub spec fn counts_in(contents: Contents, found: Match) -> Bool {
-  contents is :binary | :packed
+  contents is :binary | :packed(_)
     or (found.certainty is :sure | :doubtful and contents.encoding() == found.spelling.encoding)
 }
 

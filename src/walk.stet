@@ -92,7 +92,7 @@ fn add_file(edit so_far: Survey, entry: WalkEntry, move: Move) {
   // A compressed file isn't passed off as searched, unless it's a log.
   claim if succeeds and not logs.has_log_name(entry.relative_path) {
     every search_file(_, _) returned searched {
-      searched.contents is not :packed or so_far.gaps.last()?.path == entry.relative_path
+      searched.contents is not :packed(_) or so_far.gaps.last()?.path == entry.relative_path
     }
   }
 
@@ -118,7 +118,9 @@ fn add_file(edit so_far: Survey, entry: WalkEntry, move: Move) {
       so_far.entries.push(Entry { path: entry.relative_path, findings: listed })
     }
 
-    if contents is :packed and not has_log_name {
+    if contents is :packed(:payload) {
+      add_gap(edit so_far, entry, "it's a script with a payload, so unpack that and survey it")
+    } else if contents is :packed(:whole_file) and not has_log_name {
       add_gap(edit so_far, entry, "it's compressed, so unpack it and survey that")
     }
 
@@ -141,7 +143,7 @@ spec fn is_listed(
     and entry.path == path
     and entry.findings.map(finding => finding.found) == counted
     and every finding in entry.findings {
-      (finding.grade is :binary | :blocked) == (searched.contents is :binary | :packed)
+      (finding.grade is :binary | :blocked) == (searched.contents is :binary | :packed(_))
         and finding.grade
           == findings.grade(searched.contents, logs.has_log_name(path), finding.found, new)
     }
@@ -160,11 +162,12 @@ fn search_file(file: io.File, targets: Targets) -> Searched {
   claim if succeeds {
     width = contents.encoding_of(result.bytes).unit_size
     is_mixed = any found in result.matches { found.spelling.encoding.unit_size != width }
-    (result.contents is :binary | :packed) == (contents.is_binary(result.bytes) or is_mixed)
+    (result.contents is :binary | :packed(_)) == (contents.is_binary(result.bytes) or is_mixed)
   }
 
   claim if succeeds {
-    (result.contents is :packed) == contents.is_packed(result.bytes)
+    (result.contents is :packed(:whole_file)) == contents.is_packed(result.bytes)
+      and (result.contents is :packed(:payload)) == contents.has_payload(result.bytes)
   }
 
   claim if succeeds and result.contents.encoding() is some(own) {

@@ -97,6 +97,14 @@ test "an lzma file is a gap too, unless it's a log" {
   expect gap_paths() == ["a.conf.lzma"]
 }
 
+test "a script with a payload is a gap whatever its name, and what shows in it is listed" {
+  name = each("setup.run", "a.log", "a.log.gz")
+  Fs.write_file("app/{name}", "#!/bin/sh\ncd /opt/app\n\0")
+  Fs.write_file("app/z.pdf", "%PDF-1.1\n\0PK\u{3}\u{4}")
+  expect gap_paths() == [name]
+  expect work_list() == ["binary {name} 13 cd /opt/app"]
+}
+
 test "whichever call fails, each finding is either made or covered by a gap" {
   for name in ["a", "b/inner"] { Fs.write_file("app/{name}", "/opt/app") }
   file_details.make_symlink("/opt/app", "app/c")
