@@ -191,9 +191,9 @@ test "a stray name that ends in a delimiter hides nothing" with scenarios {
 }
 
 // Surveys a folder that has just this file. Returns the exit code, and the findings' JSON lines.
-fn survey_file(name: Str, contents: Str) -> (Int, List<Text>) {
+fn survey_file(name: Str, contents: Str, alias: Str = "/opt/app") -> (Int, List<Text>) {
   write_file("/data/app/{name}", contents)
-  result = run_command("/data/app --alias /opt/app --to /srv/ledger --json")
+  result = run_command("/data/app --alias '{alias}' --to /srv/ledger --json")
   lines = result.stdout.lines().filter(line => line.starts_with(`{"type":"finding"`))
   (result.exit_code, lines.map(line => "{line}"))
 }
@@ -262,6 +262,21 @@ test "a .jar behind a launch script isn't passed off as searched" with scenarios
       "NOT SEARCHED (1)\n  service.jar: it's a script with a payload, so unpack that and survey it\n"
     )
   })
+}
+
+test "a location in a pattern inside a quoted string is text to edit" with scenarios {
+  (alias, line, size) =
+    each(("/opt/app-1.2", `"^/opt/app-1\\.2/"`, 14), ("/opt/my app", `["/opt/my\\ app/run"]`, 13))
+  with_app(() => {
+    (exit_code, found) = survey_file("rules.json", "{line}\n", alias)
+    expect exit_code == 1
+    expect found is [one] and one.contains("\"offset\":2,\"size\":{size},\"grade\":\"text\"")
+  })
+}
+
+test "a neighbor in a pattern inside a quoted string isn't blamed" with scenarios {
+  rules = `["^/opt/app\\.old/", "^/opt/app\\-old/"]` + "\n"
+  with_app(() => { expect survey_file("rules.json", rules) == (0, []) })
 }
 
 test "a survey that can't run says why" with scenarios {
