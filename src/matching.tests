@@ -130,7 +130,20 @@ test "an unusual name is found in a form's field, in JSON and in a URL" {
   expect first_match(text, targets_of([path]))?.size == text.size
 }
 
-const name_parts: List<Text> = ["a", " ", "+", "é", "%", "%20", "%25", "%2F", "&", "&amp;", `\n`]
+const name_parts: List<Text> = [
+  "a",
+  " ",
+  "+",
+  "é",
+  "%",
+  "%20",
+  "%25",
+  "%2F",
+  "&",
+  "&amp;",
+  `\n`,
+  `\.`,
+]
 
 test "a location is found as the usual encoders write it, whatever its name has in it" {
   path = "/opt/{name_parts[each(0..name_parts.size)]}{name_parts[each(0..name_parts.size)]}/x"
@@ -146,6 +159,33 @@ test "a location is found as the usual encoders write it, whatever its name has 
   ] {
     expect (text, first_match(text, targets_of([path]))?.size) == (text, some(text.size))
   }
+}
+
+table Piece     | written: Str | meant: Str {
+  letter        | "b"          | "b"
+  dot           | "."          | "."
+  space         | " "          | " "
+  escaped_dot   | `\.`         | "."
+  escaped_dash  | `\-`         | "-"
+  escaped_plus  | `\+`         | "+"
+  escaped_space | `\ `         | " "
+}
+
+test "a pattern has the same match inside a quoted string as outside one" (
+  name: (Piece, Piece),
+  after: (Piece?, Piece?, Piece?),
+  encoding: Encoding,
+) {
+  targets = targets_of(["/opt/{name.0.meant}a{name.1.meant}"])
+  location = "/opt/{name.0.written}a{name.1.written}"
+  rest = [after.0, after.1, after.2].filter_map(piece => piece?.written).join("")
+  bare = first_match(encode("^{location}{rest}\n", encoding), targets)
+  quoted = first_match(encode("^{location}{rest}\n".replace(`\`, `\\`), encoding), targets)
+  expect rest != "" or bare?.certainty == :sure
+  expect quoted == bare.map(found => Match {
+    ..found,
+    size: encode(location.replace(`\`, `\\`), encoding).size,
+  })
 }
 
 test "a + is a space only where the slashes are percent-encoded" {
