@@ -9,8 +9,7 @@
   aligned one wins. If that's wrong, the offset is off by up to 3 bytes and the next character is
   misread, so `/opt/appЖ` can be blamed and `/opt/app/中` missed. The alternatives are to list a
   doubtful finding if either order gives one, or to let the user name the order.
-- **Which other spellings count?** Here only a slash may be escaped twice. So `/opt/my\\ app` and
-  `%252Fopt%252Fmy%2520app` are missed, and `/opt/app\\.old` is blamed. `&eacute;`, `\x{2f}`,
+- **Which other spellings count?** Here `%252Fopt%252Fmy%2520app` is missed. `&eacute;`, `\x{2f}`,
   `/opt/./app` and `/opt///app` aren't read, nor in text is a location after a color code or a
   full-width bracket. An alias in another character set has to be given in that one too.
 - **May a compressed or damaged log block a move?** Here it does if a location shows in its bytes,
@@ -62,6 +61,8 @@
   one of `-+=?`, a new word begins. A location in it starts a path just as if the word began a line,
   in every kind of file, encoding and spelling. The name may be of any length.
 - Elsewhere `-` and `+` are part of a name, so `old-/opt/app` is no finding in text.
+- In a location and after it, two backslashes before a dot, hyphen, plus or space mean what one
+  does, unless the location's name has a backslash there. Before a location they're a backslash.
 - A location after a backslash and one letter, as in `\Q/opt/app`, is doubtful unless the escape is
   `\n`, `\r` or `\t`.
 - Doubtful findings count toward the limit and the verdict.

@@ -35,9 +35,9 @@ Verdict: it can't move there. The new location is too long for 1 binary field.
 
 It looks for the folder's real path, the path that you reached it by, and each `--alias`. They may
 be in bytes, UTF-16 or UTF-32 of either byte order, with any mix of backslash escapes (`\/`, `\x2f`,
-`\057`, `\u002f`), percent-encoding (with a form's `+` for a space) and XML entities. A shell
-variable's default or alternative value counts, as in `${APP_HOME-/opt/ledger}` and
-`${LDFLAGS:--L/opt/ledger/lib}`.
+`\057`, `\u002f`, and a quoted pattern's `\\.`), percent-encoding (with a form's `+` for a space) and
+XML entities. A shell variable's default or alternative value counts, as in
+`${APP_HOME-/opt/ledger}` and `${LDFLAGS:--L/opt/ledger/lib}`.
 
 ## Reading the list
 - **Offsets** count bytes from 0, in the file or in the link's target.

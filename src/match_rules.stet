@@ -15,7 +15,7 @@ spec fn is_boundary(end: Cursor) -> Bool {
   not is_alphanumeric(end.unit(0))
     and end.unit(0) is not some(0x5f | 0x2d | 0x2b | 0x7e)  // _-+~
     and not (end.unit(0) == Int('.') and is_alphanumeric(end.unit(1)))
-    and not boundary.goes_on_as_name(symbols.unescape(text_after(end, end.at)))
+    and not boundary.goes_on_as_name(symbols.unescape(text_after(end, end.at), reads_doubled: true))
 }
 
 spec fn is_alphanumeric(unit: Int?) -> Bool {
@@ -35,7 +35,7 @@ spec fn is_between_delimiters(start: Cursor, word: Word?, end: Int) -> Bool {
   require 0 <= start.at <= end <= start.bytes.size
 
   boundary.is_clear_start(symbols.unescape(word_before(start, word)))
-    and boundary.is_clear_end(symbols.unescape(text_after(start, end)))
+    and boundary.is_clear_end(symbols.unescape(text_after(start, end), reads_doubled: true))
 }
 
 spec fn is_well_judged(bytes: [u8], word: Word?, found: Match) -> Bool {

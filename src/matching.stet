@@ -2,7 +2,7 @@
 import ./boundary { Certainty }
 import ./encoding { Cursor, Encoding, View, may_be_wide, wide_start }
 import ./location { Location }
-import ./symbols { Escape, Symbol, read_escape, read_literal }
+import ./symbols { Escape, Symbol, read_doubled, read_escape, read_literal }
 import ./variables { Word }
 
 part match_rules, proofs/matching, proofs/plain_locations
@@ -319,9 +319,12 @@ inline fn Reading.advance(edit self, path: [u8], escapes: Escapes) -> Bool {
 inline fn Reading.read_symbol(edit self, wanted: u8, escapes: Escapes) -> Symbol? {
   from = @cursor.at
 
-  // %252F is a slash that's escaped twice, unless the name has %2F in it.
+  // %252F is a slash that's escaped twice, unless the name has %2F in it. Likewise \\. is a dot,
+  // unless the name has a backslash there.
   escaped: (Symbol, Escape)? = if wanted == '%' and @cursor.accept("%25") {
     (:byte('%'), :percent)
+  } else if wanted != '\\' and read_doubled(edit @cursor) is some(meaning) {
+    (meaning, :backslash)
   } else {
     read_escape(edit @cursor)
   }
@@ -359,7 +362,7 @@ fn judge(path: [u8], start: Cursor, word: Word?, end: Int, spelling: Spelling) -
     at_start = :doubtful_if_binary
   }
 
-  var at_end = boundary.judge_end(symbols.unescape(rest), before.last())
+  var at_end = boundary.judge_end(symbols.unescape(rest, reads_doubled: true), before.last())
 
   // A space is usually escaped to keep it in a name, unless everything is, as in a URL's query.
   if spelling.slash_units <= 2 and is_at_escaped_space(rest) {
@@ -378,7 +381,7 @@ fn text_after(start: Cursor, end: Int) -> Cursor {
 
 fn is_at_escaped_space(start: Cursor) -> Bool {
   var cursor = start
-  read_escape(edit cursor) is some((:byte(' '), _))
+  (read_doubled(edit cursor) else read_escape(edit cursor)?.0) is some(:byte(' '))
 }
 
 // Returns the text that leads up to `start`, from just after a space, a control character or a

@@ -188,6 +188,13 @@ test "a pattern has the same match inside a quoted string as outside one" (
   })
 }
 
+test "two backslashes are one only before those four, and not before a location" {
+  targets = targets_of(["/opt/app"])
+  expect first_match(each(`/opt/app\\_old`, `/opt/app\\\\.old`, `/opt/app%5C.old`), targets)
+    == Match { offset: 0, size: 8 }
+  expect first_match(`a\\-L/opt/app`, targets) == Match { offset: 5, size: 8 }
+}
+
 test "a + is a space only where the slashes are percent-encoded" {
   text = each("/opt/my+app", `\/opt\/my+app`, `\x2fopt\x2fmy+app`, "/%6Fpt/my+app")
   expect first_match(text, targets_of(["/opt/my app"])) is none

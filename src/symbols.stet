@@ -101,12 +101,25 @@ pub fn read_symbol(edit cursor: Cursor) -> Symbol? {
   if read_escape(edit cursor) is some((meaning, _)) { meaning } else { read_literal(edit cursor) }
 }
 
+// A quoted string doubles the backslashes of a pattern or a command in it, as in "app\\.old". If no
+// such escape comes next, the cursor doesn't move.
+pub fn read_doubled(edit cursor: Cursor) -> Symbol? {
+  start = cursor.at
+  if not cursor.accept(`\\`) { return none }
+  if cursor.next() is some(unit) and u8.of(unit) is some(byte) and byte is '.' | '-' | '+' | ' ' {
+    return :byte(byte)
+  }
+
+  cursor.at = start
+  none
+}
+
 // Returns all that's left as UTF-8, with its escapes undone. A wide unit that isn't a character
 // becomes a byte that isn't UTF-8.
-pub fn unescape(start: Cursor) -> List<u8> {
+pub fn unescape(start: Cursor, reads_doubled: Bool = false) -> List<u8> {
   require 0 <= start.at and start.bytes.size - start.at <= 1 << 16
   claim result.size <= 1 << 18
-  claim if symbol_at(start).0 is some(:byte(first)) { result.first() == first }
+  claim if first_symbol(start, reads_doubled) is some(:byte(first)) { result.first() == first }
   claim if start.encoding is :narrow
       and start.at < start.bytes.size
       and start.bytes[start.bytes.size - 1] is '"' | '\'' | ':' | '=' {
@@ -127,7 +140,9 @@ pub fn unescape(start: Cursor) -> List<u8> {
     invariant text.size <= 4 * (cursor.at - start.at) and cursor.at - start.at <= 1 << 16
     invariant text.is_empty() == (cursor.at == start.at)
       and (text.is_empty() or start.unit(0) is not none)
-    invariant if symbol_at(start).0 is some(:byte(first)) { text.is_empty() or text[0] == first }
+    invariant if first_symbol(start, reads_doubled) is some(:byte(first)) {
+      text.is_empty() or text[0] == first
+    }
 
     invariant if is_plain(start.unit(0)) and not text.is_empty() {
       start.unit(0) == Int(text[0])
@@ -135,7 +150,8 @@ pub fn unescape(start: Cursor) -> List<u8> {
         and (text.size == 1 or not is_plain(start.unit(1)) or start.unit(1) == Int(text[1]))
     }
 
-    (read_symbol(edit cursor) else :byte(0xff)).add_to(edit text)
+    doubled = if reads_doubled { read_doubled(edit cursor) } else { none }
+    (doubled else read_symbol(edit cursor) else :byte(0xff)).add_to(edit text)
   }
 
   text

@@ -45,11 +45,22 @@ pub spec fn symbol_at(start: Cursor) -> (Symbol?, Int) {
   (symbol, cursor.at - start.at)
 }
 
+pub spec fn doubled_at(start: Cursor) -> (Symbol?, Int) {
+  var cursor = start
+  symbol = read_doubled(edit cursor)
+  (symbol, cursor.at - start.at)
+}
+
+pub spec fn first_symbol(start: Cursor, reads_doubled: Bool) -> Symbol? {
+  if reads_doubled { doubled_at(start).0 else symbol_at(start).0 } else { symbol_at(start).0 }
+}
+
 pub proof fn symbols_are_local(window: Cursor, whole: Cursor) {
   require window.is_window_on(whole, 48)
   claim literal_at(window) == literal_at(whole)
   claim escape_at(window) == escape_at(whole)
   claim symbol_at(window) == symbol_at(whole)
+  claim doubled_at(window) == doubled_at(whole)
 
   units_are_local(window, whole)
   if window.peek() is not none {
