@@ -204,6 +204,7 @@ test "a shell variable's default or alternative value is text to edit" with scen
     ("", `cd "${1-/opt/app/data}"`, "", 8),
     ("", `LIB=${USE_OWN_LIB+/opt/app/lib}`, "", 18),
     ("", `cc ${LDFLAGS:--L/opt/app/lib} x.c`, "", 16),
+    ("", `${!name-/opt/app}`, "", 8),
   )
   with_app(() => {
     (exit_code, found) = survey_file("start.sh", "{lead}{line}\n{rest}")
@@ -248,6 +249,8 @@ test "a neighbor or a tail isn't blamed in a shell variable, nor after another -
     `C=${C-/mnt/opt/app}`,
     `D=${D-backup/opt/app}`,
     `E=${E:-backup/opt/app}`,
+    `A=${@:-backup/opt/app}`,
+    `B=${list[0]:-backup/opt/app}`,
     "cp x old-/opt/app/x",
     "cp x /mnt/c++/opt/app/x",
   )
