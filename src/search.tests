@@ -103,6 +103,8 @@ type Index = Size where it < 1000
 
 const operators: List<Text> = ["-", "+", "=", "?", ":-", ":+", ":=", ":?"]
 
+const parameters: List<Text> = ["name", "!name", "@", "*", "name[@]", "name[*]", "name[name]"]
+
 // What may come just before a `${`.
 const outsides: List<Text> = ["", "A=", "/mnt/", "$", `${`, `${B`, `${B:`, `${B:-`, `${B}`, "é"]
 
@@ -138,6 +140,7 @@ fn pick(choices: [Text], index: Index) -> Text { choices[index % choices.size] }
 test "a shell variable's word has the matches that it would have at the start of a line" (
   outside: Index,
   name: (NameChar, List<NameChar>),
+  form: Index,
   parts: (Index?, Index?, Index?),
   path: Index,
   style: Style,
@@ -145,12 +148,39 @@ test "a shell variable's word has the matches that it would have at the start of
   piece_size: PieceSize,
 ) {
   letters = ([name.0] + name.1).map(byte => "{Char(byte)}").join("")
+  parameter = pick(parameters, form).replace("name", letters)
   lead = [parts.0, parts.1, parts.2].filter_map(part => pick(word_parts, try part)).join("")
   word = "{lead}{pick(paths, path)}}\n"
   for operator in operators {
-    opening = pick(outsides, outside) + spell("$\{{letters}{operator}", style)
+    opening = pick(outsides, outside) + spell("$\{{parameter}{operator}", style)
     expect search_after(opening, word, encoding, piece_size)
       == search_after("\n", word, encoding, piece_size)
+  }
+}
+
+fn is_name(text: [u8]) -> Bool {
+  not text.is_empty() and text.all(byte => byte.is_letter() or byte.is_digit() or byte == '_')
+}
+
+// What may come between `${` and an operator.
+fn is_parameter(text: Str) -> Bool {
+  if text.cut('[') is (name, some(rest)) {
+    index = rest.strip_suffix("]") else return false
+    return is_name(name) and (index is "@" | "*" or is_name(index))
+  }
+
+  text is "@" | "*" or is_name(text.trim_prefix("!"))
+}
+
+// Unless a word begins after the first hyphen, --L is no option.
+test "of all short texts after a `$\{`, just the shell's parameters begin a word" {
+  var texts: List<Text> = [""]
+  for _ in 0..5 {
+    texts = texts.flat_map(text => "a0!@*[]".bytes.map(byte => "{text}{Char(byte)}"))
+    for text in texts {
+      found = search_after("$\{{text}--L", "/opt/app}", :narrow, 7)
+      expect (text, found.any(one => one.certainty is :sure)) == (text, is_parameter(text))
+    }
   }
 }
 
