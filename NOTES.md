@@ -26,9 +26,6 @@
   they're one field and not two, so each gets only the bytes of its own old location.
 - **How old is an "old log"?** Here its age doesn't count, since a copy loses the times, and
   yesterday's log is as harmless as last year's.
-- **Should `${!name-…}`, `${@:-…}` and `${list[0]:-…}` begin a word too?** Here they don't, since
-  the rule asks for a plain name. So `${!name-/opt/app}` is no finding in text, and
-  `${@:-backup/opt/app}` is one.
 - **Is the backslash in `\/u01/lib` an escape?** For a location of one name, no second slash shows
   whether it's that or a length of 92, and sed's `s/\/u01/…/` looks the same. Here it's an escape,
   so the finding starts at the backslash, and each slash of the new location needs two bytes.
@@ -57,9 +54,10 @@
   both `/opt/app` and `/opt/app/v1` are aliases.
 - The tail of a longer path, as in `/mnt/opt/app`, isn't a finding. In a binary file, a stray letter
   before a location may be a length, so that's a doubtful finding. A letter after one never is.
-- After `${`, a name of one or more ASCII letters, digits and underscores, an optional colon, and
-  one of `-+=?`, a new word begins. A location in it starts a path just as if the word began a line,
-  in every kind of file, encoding and spelling. The name may be of any length.
+- After `${name`, `${!name`, `${@`, `${*` or `${name[index]`, an optional colon, and one of `-+=?`,
+  a new word begins. A location in it starts a path just as if the word began a line, in every kind
+  of file, encoding and spelling. A name is one or more ASCII letters, digits and underscores, of
+  any length, and an index is a name, `@` or `*`. No other form counts, such as `${a[$i]`.
 - Elsewhere `-` and `+` are part of a name, so `old-/opt/app` is no finding in text.
 - In a location and after it, two backslashes before a dot, hyphen, plus or space mean what one
   does, unless the location's name has a backslash there. Before a location they're a backslash.

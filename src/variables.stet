@@ -1,5 +1,6 @@
 // Reads the opening of a shell variable's default or alternative value, such as ${NAME:- or ${1+.
-// A new word begins after it. A name may be of any length, so it's read forward and in pieces.
+// The name may also be !NAME, @, * or NAME[INDEX], and a new word begins after the operator. A name
+// may be of any length, so it's read forward and in pieces.
 import ./encoding { Cursor, Encoding, View, may_be_wide, wide_start }
 import ./symbols { Symbol, read_symbol }
 
@@ -19,8 +20,35 @@ pub fn Word.begins_at(self, cursor: Cursor) -> Bool {
   cursor.encoding.unit_size == @unit_size and cursor.at + cursor.encoding.ascii_offset() == @at
 }
 
+// How much of a parameter has been read. An operator may follow one that's whole.
+table Progress  | is_whole: Bool {
+  nothing       | false
+  name          | true   // name
+  bang          | false  // !
+  indirect_name | true   // !name
+  bracket       | false  // name[
+  index         | false  // name[0
+  every_index   | false  // name[@
+  closed        | true   // name[0], @ or *
+}
+
+// Returns none if the parameter can't go on with this byte.
+fn Progress.after(self, byte: u8) -> Progress? {
+  is_in_name = byte is 'a'..='z' | 'A'..='Z' | '0'..='9' | '_'
+  match (self, byte) {
+    (:nothing | :name, _) if is_in_name => :name
+    (:bang | :indirect_name, _) if is_in_name => :indirect_name
+    (:bracket | :index, _) if is_in_name => :index
+    (:nothing, '!') => :bang
+    (:name, '[') => :bracket
+    (:bracket, '@' | '*') => :every_index
+    (:nothing, '@' | '*') | (:index | :every_index, ']') => :closed
+    else => none
+  }
+}
+
 // A `${` whose name is still being read.
-pub type Opening { pub readonly encoding: Encoding, has_name: Bool = false }
+pub type Opening { pub readonly encoding: Encoding, progress: Progress = :nothing }
 
 // Returns the opening that begins at an anchor, and where its name starts.
 pub fn opening_at(bytes: [u8], anchor: Size) -> (Opening, Int)? {
@@ -118,13 +146,13 @@ pub fn Opening.step(edit self, bytes: [u8], at: Size) -> Step {
 
   var cursor = Cursor { bytes, encoding: @encoding, at }
   var symbol = read_symbol(edit cursor)
-  if symbol is some(:byte('a'..='z' | 'A'..='Z' | '0'..='9' | '_')) {
-    @has_name = true
+  if symbol is some(:byte(byte)) and @progress.after(byte) is some(further) {
+    @progress = further
     return :in_name(cursor.at)
   }
 
   if symbol is some(:byte(':')) { symbol = read_symbol(edit cursor) }
-  if @has_name and symbol is some(:byte('-' | '+' | '=' | '?')) {
+  if @progress.is_whole and symbol is some(:byte('-' | '+' | '=' | '?')) {
     :begins(Word { at: cursor.at + @encoding.ascii_offset(), unit_size: @encoding.unit_size })
   } else {
     :no_word
