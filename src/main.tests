@@ -282,6 +282,23 @@ test "a neighbor in a pattern inside a quoted string isn't blamed" with scenario
   with_app(() => { expect survey_file("rules.json", rules) == (0, []) })
 }
 
+test "a location that's packed between other strings is unclear" with scenarios {
+  with_app(() => {
+    write_file("/data/app/server", "\0net/url/opt/appscavenge\0")
+    result = run_command("/data/app --alias /opt/app --to /srv/ledger")
+    expect result.exit_code == 4
+    expect result.stdout.lines()[4..] == [
+      "",
+      "UNCLEAR: may be this folder or another path (1)",
+      "  server",
+      "    byte 8: net/url/opt/appscavenge",
+      "",
+      "Longest new location: no binary field was found to limit it.",
+      "Verdict: unknown, since there is 1 place to check. The rest needs 0 changes.",
+    ]
+  })
+}
+
 test "a survey that can't run says why" with scenarios {
   with_app(() => {
     for (arguments, message) in [
