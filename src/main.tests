@@ -1,5 +1,6 @@
 // These tests run the real main on a simulated machine.
 import file_details
+import json
 import server/scenarios { CommandResult, run_command, start_command, write_file }
 import ./samples { encode }
 
@@ -296,6 +297,76 @@ test "a location that's packed between other strings is unclear" with scenarios 
       "Longest new location: no binary field was found to limit it.",
       "Verdict: unknown, since there is 1 place to check. The rest needs 0 changes.",
     ]
+  })
+}
+
+// Returns the offset and the size in each line of this type.
+fn spans_of(kind: Str, report: Str) -> List<(Int, Int)> {
+  var spans = List<(Int, Int)>()
+  for line in report.lines() {
+    fields = json.parse(line)
+    if fields.at("type").text() == kind {
+      spans.push((fields.at("offset").int(), fields.at("size").int()))
+    }
+  }
+
+  spans
+}
+
+// These overlap in every way. Each real neighbor is paired with the alias that it's beside.
+const overlapping_aliases: List<Text> = ["/opt/app", "/opt/app/v1", "/app/opt", "/v1"]
+
+const real_neighbors: List<(Text, Text)> = [
+  ("/opt/app", "/opt/app2"),
+  ("/opt/app", "/opt/app old"),
+  ("/opt/app/v1", "/opt/app/v12"),
+]
+
+table Fragment | written: Str {
+  home         | "/opt/app"
+  version      | "/opt/app/v1"
+  opt          | "/opt"
+  v1           | "/v1"
+  digit        | "2"
+  letter       | "x"
+  word         | " old"
+  zero         | "\0"
+}
+
+// The ticket's rule, as a plain byte search. Of the fragments, only two go on with a name.
+fn unclear_by_byte_search(file: Str, found: [(Int, Int)]) -> List<(Int, Int)> {
+  var listed = List<(Int, Int)>()
+  for at in 0..file.size {
+    for alias in overlapping_aliases.sorted_by(path => -path.size) {
+      is_taken = (found + listed).any(((from, size)) => from < at + alias.size and at < from + size)
+      is_neighbor = real_neighbors.any(
+        ((beside, path)) => beside == alias
+          and file[at..].strip_prefix(path) is some(rest)
+          and rest.get(0) is not some('2' | 'x')
+      )
+      if file[at..].starts_with(alias) and not is_taken and not is_neighbor {
+        listed.push((at, alias.size))
+      }
+    }
+  }
+
+  listed
+}
+
+test "all that a byte search finds in a binary file is a finding, unclear or a real neighbor" (
+  fragments: List<Fragment>,
+  is_binary: Bool,
+) with scenarios {
+  text = fragments.map(fragment => fragment.written).join("")
+  file = if is_binary { "\0\0{text}" } else { text.replace("\0", "\n") }
+  with_app(() => {
+    for (_, path) in real_neighbors { write_file("{path}/file", "") }
+    write_file("/data/app/file", file)
+    result = run_command("/data/app --to /s --json -a {overlapping_aliases.join(" -a ")}")
+    unclear = spans_of("unclear", result.stdout)
+    found = spans_of("finding", result.stdout)
+    expect unclear == if is_binary { unclear_by_byte_search(file, found) } else { [] }
+    expect result.exit_code == if not unclear.is_empty() { 4 } else { min(found.size, 1) }
   })
 }
 
