@@ -17,7 +17,7 @@ pub fn as_typed(folder: Path, typed: Str, working_folder: Str?) -> Location? {
   if is_same { known } else { none }
 }
 
-// Returns the paths beside a location that could be mistaken for it, such as "/opt/app old".
+// Returns the paths beside a location whose names begin with its name, such as /opt/app2.
 pub fn neighbors_of(known: Location) -> List<Location> {
   slash = known.bytes.find_last('/') else panic("a location is absolute")
   names = io.list_names(path_of(known.bytes[..slash + 1])) catch e {
@@ -30,18 +30,24 @@ pub fn neighbors_of(known: Location) -> List<Location> {
     bytes = system.raw_name_bytes(name)
     ending = bytes.strip_prefix(known.bytes[slash + 1..]) else continue
 
-    // Each neighbor slows the search, and one such as app-2 isn't blamed, even after an @.
-    if boundary.judge_end(ending, '@') is :other_path { continue }
-
-    // A stray "app\r" or "app:", left by a broken script, mustn't hide the real findings.
-    if ending.any(byte => byte.is_letter() or byte.is_digit() or byte >= 0x80) {
-      neighbors.push(Location(concat([known.bytes, ending])) catch _ {
-        panic("a longer name is a name")
-      })
-    }
+    if ending.is_empty() { continue }
+    neighbors.push(Location(concat([known.bytes, ending])) catch _ {
+      panic("a longer name is a name")
+    })
   }
 
   neighbors
+}
+
+// Whether a neighbor, such as "/opt/app old", would be a finding if the search didn't know of it.
+pub fn could_be_blamed(neighbor: Location, known: Location) -> Bool {
+  ending = neighbor.bytes[known.bytes.size..]
+
+  // Each neighbor that it knows of slows the search, and app-2 isn't blamed, even after an @.
+  if boundary.judge_end(ending, '@') is :other_path { return false }
+
+  // A stray "app\r" or "app:", left by a broken script, mustn't hide the real findings.
+  ending.any(byte => byte.is_letter() or byte.is_digit() or byte >= 0x80)
 }
 
 // An alias may be from another machine, so it's no surprise if it's missing.

@@ -19,7 +19,7 @@ test "the typed name is the one that a shell's cd would give, if that's the same
   expect as_typed("/data/app", "/opt/app/bin/{steps.join("/")}", none) == wanted
 }
 
-test "a real neighbor is kept exactly if it would otherwise be blamed" {
+test "the search is told of a real neighbor exactly if it would otherwise be blamed" {
   byte = u8(each(1..0x80))
   if byte == '/' { return }
 
@@ -30,5 +30,11 @@ test "a real neighbor is kept exactly if it would otherwise be blamed" {
     Targets { locations: [app] }.match_at("{lead}{neighbor}", 1) is not none
   })
 
-  expect neighbors_of(app) == if is_blamed { [Location(neighbor)] } else { List<Location>() }
+  expect neighbors_of(app) == [Location(neighbor)]
+  expect could_be_blamed(Location(neighbor), app) == is_blamed
+}
+
+test "a location isn't its own neighbor, and nor is another name beside it" {
+  for name in ["app", "ap", "my-app"] { Fs.write_file("/opt/{name}", "") }
+  expect neighbors_of(Location("/opt/app")).is_empty()
 }

@@ -8,6 +8,7 @@ import ./json_report
 import ./location { Location }
 import ./matching { Targets }
 import ./move { Move }
+import ./neighbors { Neighbors }
 import ./report
 import ./walk
 
@@ -61,8 +62,14 @@ fn plan_move(options: Options) -> Move {
     }
   }
 
-  neighbors = locations.flat_map(known => addresses.neighbors_of(known))
-  Move { home, new, targets: Targets { locations, neighbors } }
+  var all = List<Location>(), blamable = List<Location>()
+  for known in locations {
+    beside = addresses.neighbors_of(known)
+    blamable.extend(beside.filter(neighbor => addresses.could_be_blamed(neighbor, known)))
+    all.extend(beside)
+  }
+
+  Move { home, new, targets: Targets { locations, neighbors: blamable }, neighbors: Neighbors(all) }
 }
 
 fn run(options: Options) -> Verdict {

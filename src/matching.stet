@@ -34,7 +34,7 @@ pub const anchors = ascii_set(`/\%&`)
 const units_before = 257
 
 // Enough for a few characters, however they're escaped.
-const units_after = 4 * symbols.max_units_per_byte
+pub const units_after = 4 * symbols.max_units_per_byte
 
 // How many bytes `match_at` may need before an anchor.
 pub const reach_before = 4 * (units_before + 1)
@@ -353,7 +353,6 @@ fn judge(path: [u8], start: Cursor, word: Word?, end: Int, spelling: Spelling) -
   claim never panics
   claim terminates
 
-  rest = text_after(start, end)
   before = symbols.unescape(word_before(start, word))
   var at_start = boundary.judge_start(before)
 
@@ -362,14 +361,25 @@ fn judge(path: [u8], start: Cursor, word: Word?, end: Int, spelling: Spelling) -
     at_start = :doubtful_if_binary
   }
 
-  var at_end = boundary.judge_end(symbols.unescape(rest, reads_doubled: true), before.last())
+  boundary.combine(at_start, judge_end(start, end, before.last(), spelling.slash_units))
+}
+
+// Whether a path with plain slashes may end here. `delimiter` is the byte before it.
+pub fn ends_path(end: Cursor, delimiter: u8?) -> Bool {
+  require 0 <= end.at <= end.bytes.size
+
+  judge_end(end, end.at, delimiter, 1) is not :other_path
+}
+
+fn judge_end(start: Cursor, end: Int, delimiter: u8?, slash_units: SlashUnits) -> Certainty {
+  require 0 <= end <= start.bytes.size
+
+  rest = text_after(start, end)
+  certainty = boundary.judge_end(symbols.unescape(rest, reads_doubled: true), delimiter)
 
   // A space is usually escaped to keep it in a name, unless everything is, as in a URL's query.
-  if spelling.slash_units <= 2 and is_at_escaped_space(rest) {
-    at_end = if at_end.is_doubtful { :other_path } else { :doubtful }
-  }
-
-  boundary.combine(at_start, at_end)
+  if slash_units > 2 or not is_at_escaped_space(rest) { return certainty }
+  if certainty.is_doubtful { :other_path } else { :doubtful }
 }
 
 fn text_after(start: Cursor, end: Int) -> Cursor {
