@@ -23,7 +23,7 @@ pub fn Contents.encoding(self) -> Encoding? {
 pub type Sniffer {
   head: List<u8> = [],
   unchecked: List<u8> = [],
-  has_binary_unit: Bool = false,
+  pub readonly has_binary_unit: Bool = false,
   has_zero: Bool = false,
   pub readonly file: ProofOnly<List<u8>> = proof_only([]),  // all the pieces so far
 }

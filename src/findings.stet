@@ -2,6 +2,7 @@
 import ./contents { Contents }
 import ./location { Location }
 import ./matching { Match }
+import ./places { Place }
 import ./room
 
 // In the order of the work list, with the hardest first.
@@ -73,11 +74,17 @@ pub spec fn counts_in(contents: Contents, found: Match) -> Bool {
 // A file or a link that has findings. Paths are relative to the surveyed folder.
 pub data Entry { path: List<u8>, findings: List<Finding> }
 
+// A place in a binary file that may be an old location or another path. It isn't a finding.
+pub data Unclear { place: Place, excerpt: List<u8> }
+
+pub data UnclearFile { path: List<u8>, places: List<Unclear> }
+
 // Something that wasn't searched, or not all of it.
 pub data Gap { path: List<u8>, reason: Text }
 
 pub data Survey {
   entries: List<Entry> = [],
+  unclear: List<UnclearFile> = [],
   gaps: List<Gap> = [],
   files: Int = 0,
   links: Int = 0,
@@ -88,11 +95,15 @@ pub fn Survey.count(self, wanted: Grade) -> Int {
   @entries.sum(entry => entry.findings.count(finding => finding.grade == wanted))
 }
 
+pub fn Survey.count_unclear(self) -> Int { @unclear.sum(file => file.places.size) }
+
 pub type Verdict = free | needs_work | blocked | incomplete
 
 pub fn Survey.verdict(self) -> Verdict {
-  // The folder is never said to be movable if something wasn't searched or a field is too small.
-  claim (result is :free | :needs_work) == (@gaps.is_empty() and not @has(:blocked))
+  // The folder is never said to be movable if something is unclear or wasn't searched, or a field
+  // is too small.
+  claim (result is :free | :needs_work)
+    == (@unclear.is_empty() and @gaps.is_empty() and not @has(:blocked))
   claim (result is :blocked) == @has(:blocked)
   claim if result is :free | :needs_work {
     (result is :free) == every entry in @entries {
@@ -104,7 +115,7 @@ pub fn Survey.verdict(self) -> Verdict {
     return :blocked
   }
 
-  if not @gaps.is_empty() { return :incomplete }
+  if not @unclear.is_empty() or not @gaps.is_empty() { return :incomplete }
   if @entries.any(entry => entry.findings.any(finding => finding.grade.is_work)) {
     :needs_work
   } else {

@@ -1,11 +1,16 @@
-// Writes the survey as JSON Lines: an object for each finding and each gap, and then a summary.
+// Writes the survey as JSON Lines: an object for each finding, unclear place and gap, then a
+// summary.
 import codec
 import json { Json }
-import ./findings { Entry, Finding, Survey }
+import ./findings { Entry, Finding, Survey, Unclear }
 import ./move { Move }
 import ./room
 
-type Line = finding(FindingLine) | not_searched(GapLine) | summary(SummaryLine)
+type Line =
+  | finding(FindingLine)
+  | unclear(UnclearLine)
+  | not_searched(GapLine)
+  | summary(SummaryLine)
 
 Line is Json { tag = :member("type") }
 
@@ -22,6 +27,8 @@ data FindingLine {
   excerpt: Text?,
 }
 
+data UnclearLine { path: Text, path_hex: Text?, offset: Int, size: Int, excerpt: Text }
+
 data GapLine { path: Text, path_hex: Text?, reason: Text }
 
 data SummaryLine {
@@ -37,6 +44,10 @@ data SummaryLine {
 pub fn write<E>(survey: Survey, move: Move, add: fn([u8]) fails E) {
   for entry in survey.entries {
     for finding in entry.findings { add(encode(:finding(finding_line(entry, finding, move)))) }
+  }
+
+  for file in survey.unclear {
+    for unclear in file.places { add(encode(:unclear(unclear_line(file.path, unclear)))) }
   }
 
   for gap in survey.gaps {
@@ -72,6 +83,16 @@ fn finding_line(entry: Entry, finding: Finding, move: Move) -> FindingLine {
     needs: if finding.grade.is_field { room.bytes_needed(found.spelling, move.new) } else { none },
     doubtful: found.certainty.is_doubtful,
     excerpt: if finding.excerpt.is_empty() { none } else { finding.excerpt.utf8_lossy() },
+  }
+}
+
+fn unclear_line(path: [u8], unclear: Unclear) -> UnclearLine {
+  UnclearLine {
+    path: path.utf8_lossy(),
+    path_hex: exact_name(path),
+    offset: unclear.place.offset,
+    size: unclear.place.size,
+    excerpt: unclear.excerpt.utf8_lossy(),
   }
 }
 

@@ -15,7 +15,7 @@ import ./walk
 // Lists where an application has memorized its own location, and how hard each place is to change.
 //
 // Exit codes: 0 nothing to change, 1 changes needed, 2 the survey couldn't run, 3 the new location
-// is too long for a binary field, 4 something wasn't searched.
+// is too long for a binary field, 4 something is unclear or wasn't searched.
 data Options {
   folder: cli.File,     // the application's folder
   to: Text,             // the proposed new location

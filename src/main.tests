@@ -300,6 +300,91 @@ test "a location that's packed between other strings is unclear" with scenarios 
   })
 }
 
+test "an unclear place is no change and sets no limit" with scenarios {
+  with_app(() => {
+    write_file("/data/app/site.db", "\0/data/ledger\0home/opt/appadmin\0")
+    result = run_command("/data/app -a /opt/app -a /data/ledger --to /srv/ledger --json")
+    expect result.exit_code == 4
+    expect result.stdout.lines() is [field, unclear, summary]
+      and field.contains(`"offset":1,"size":12,"grade":"binary"`)
+      and unclear
+        == `{"type":"unclear","path":"site.db","offset":18,"size":8,"excerpt":"home/opt/appadmin"}`
+      and summary.contains(`"verdict":"incomplete","longest_new_location":12,`)
+  })
+}
+
+test "a blocked move still has its unclear places listed" with scenarios {
+  with_app(() => {
+    write_file("/data/app/server", "\0/opt/app/lib\0/etc/hosts/opt/app/etc\0")
+    result = run_command("/data/app --alias /opt/app --to /srv/ledger")
+    expect result.exit_code == 3
+    expect result.stdout.lines()[5..] == [
+      "BLOCKED: binary fields too small for the new location (1)",
+      "  server",
+      "    byte 1, room 8, needs 11: /opt/app/lib",
+      "",
+      "UNCLEAR: may be this folder or another path (1)",
+      "  server",
+      "    byte 24: /etc/hosts/opt/app/etc",
+      "",
+      "Longest new location: 8 bytes, set by server at byte 1.",
+      "Verdict: it can't move there. The new location is too long for 1 binary field. "
+        + "Also, there is 1 place to check.",
+    ]
+  })
+}
+
+test "unclear places come by file, just before what wasn't searched" with scenarios {
+  with_app(() => {
+    write_file("/opt/app/a", "\0/opt/appDeadlock\0home/opt/appadmin")
+    write_file("/opt/app/a.log", "/opt/app\n")
+    write_file("/opt/app/b.jar", "PK\u{3}\u{4}/opt/apple")
+    write_file("/opt/app/conf", "/opt/app\n")
+    expect run_command("/opt/app --to /srv").stdout.lines()[10..] == [
+      "    byte 0",
+      "",
+      "UNCLEAR: may be this folder or another path (3)",
+      "  a",
+      "    byte 1: /opt/appDeadlock",
+      "    byte 22: home/opt/appadmin",
+      "  b.jar",
+      "    byte 4: /opt/apple",
+      "",
+      "NOT SEARCHED (1)",
+      "  b.jar: it's compressed, so unpack it and survey that",
+      "",
+      "Longest new location: no binary field was found to limit it.",
+      "Verdict: unknown, since not everything was searched and there are 3 places to check. "
+        + "The rest needs 1 change.",
+    ]
+  })
+}
+
+test "text has no unclear places" with scenarios {
+  notes = "home/opt/appadmin /etc/hosts/opt/app/etc\n"
+  with_app(() => { expect survey_file("notes.txt", notes) == (0, []) })
+}
+
+test "only a real neighbor's whole path leaves a place unlisted" with scenarios {
+  (path, is_unclear) = each(("app2/lib", false), ("app2nd", true), ("app3/lib", true))
+  with_app(() => {
+    write_file("/opt/app2/file", "")
+    write_file("/opt/app/file", "\0/opt/{path}\0")
+    result = run_command("/opt/app --to /srv --json")
+    expect result.exit_code == if is_unclear { 4 } else { 0 }
+    expect spans_of("unclear", result.stdout) == if is_unclear { [(1, 8)] } else { [] }
+  })
+}
+
+test "a neighbor that's an alias too is unclear like any other" with scenarios {
+  with_app(() => {
+    write_file("/opt/app2/file", "")
+    write_file("/opt/app/file", "\0/mnt/opt/app2\0")
+    result = run_command("/opt/app -a /opt/app2 --to /srv --json")
+    expect spans_of("unclear", result.stdout) == [(5, 9)]
+  })
+}
+
 // Returns the offset and the size in each line of this type.
 fn spans_of(kind: Str, report: Str) -> List<(Int, Int)> {
   var spans = List<(Int, Int)>()

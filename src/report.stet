@@ -18,6 +18,7 @@ pub fn write<E>(survey: Survey, move: Move, add: fn([u8]) fails E) {
     for entry in survey.entries { write_entry(entry, grade, move, add) }
   }
 
+  write_unclear(survey, add)
   if not survey.gaps.is_empty() { add("\nNOT SEARCHED ({survey.gaps.size})\n") }
   for gap in survey.gaps { add("  {printable(gap.path)}: {gap.reason}\n") }
 
@@ -55,6 +56,17 @@ fn finding_line(finding: Finding, move: Move) -> Text {
   "{notes.join(", ")}: {printable(finding.excerpt)}"
 }
 
+fn write_unclear<E>(survey: Survey, add: fn([u8]) fails E) {
+  if survey.unclear.is_empty() { return }
+  add("\nUNCLEAR: may be this folder or another path ({survey.count_unclear()})\n")
+  for file in survey.unclear {
+    add("  {printable(file.path)}\n")
+    for unclear in file.places {
+      add("    byte {unclear.place.offset}: {printable(unclear.excerpt)}\n")
+    }
+  }
+}
+
 const offsets_shown_for_log = 5
 
 fn log_summary(mentions: [Finding]) -> Text {
@@ -83,11 +95,22 @@ fn verdict_text(survey: Survey) -> Text {
   changes = Grade.all
     .sum(grade => if grade.is_work { survey.count(grade) } else { 0 })
     .with_noun("change", "changes")
+  unclear = survey.count_unclear()
+  to_check = "there {if unclear == 1 { "is" } else { "are" }} {unclear.with_noun("place", "places")} to check"
   match survey.verdict() {
     :free => "it can move as it is."
     :needs_work => "it can move after {changes}."
-    :blocked => "it can't move there. The new location is too long for {survey.count(:blocked).with_noun("binary field", "binary fields")}."
-    :incomplete => "unknown, since not everything was searched. The rest needs {changes}."
+    :blocked => {
+      fields = survey.count(:blocked).with_noun("binary field", "binary fields")
+      also = if unclear > 0 { " Also, {to_check}." } else { "" }
+      "it can't move there. The new location is too long for {fields}.{also}"
+    }
+    :incomplete => {
+      var reasons = List<Text>()
+      if not survey.gaps.is_empty() { reasons.push("not everything was searched") }
+      if unclear > 0 { reasons.push(to_check) }
+      "unknown, since {reasons.join(" and ")}. The rest needs {changes}."
+    }
   }
 }
 

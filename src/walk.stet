@@ -5,12 +5,13 @@ import file_trees { WalkAction, WalkEntry }
 import io
 import ./contents { Contents, Sniffer }
 import ./excerpts
-import ./findings { Entry, Finding, Gap, Survey }
+import ./findings { Entry, Finding, Gap, Survey, Unclear, UnclearFile }
 import ./links
 import ./location { Location }
 import ./logs
-import ./matching { Match, Targets }
+import ./matching { Match }
 import ./move { Move }
+import ./places { Place, Scan }
 import ./search { Search }
 
 pub fn survey(folder: io.Folder, move: Move) -> Survey {
@@ -41,6 +42,7 @@ fn visit(edit so_far: Survey, entry: WalkEntry, device: Int, move: Move) -> Walk
 
   // Nothing that's been listed is lost, even if this entry fails.
   claim (old so_far.entries).is_prefix_of(so_far.entries)
+  claim (old so_far.unclear).is_prefix_of(so_far.unclear)
   claim (old so_far.gaps).is_prefix_of(so_far.gaps)
 
   match entry.event {
@@ -83,22 +85,21 @@ fn add_file(edit so_far: Survey, entry: WalkEntry, move: Move) {
   // Each match that counts reaches the work list, and nothing else does. It's under this file's
   // name, and is graded for the proposed location.
   claim if succeeds {
-    any search_file(_, targets) returned searched {
-      targets == move.targets
-        and is_listed(old so_far, so_far, entry.relative_path, searched, move.new)
+    any search_file(_, given, _) returned searched {
+      given == move and is_listed(old so_far, so_far, entry.relative_path, searched, move.new)
     }
   }
 
   // A compressed file isn't passed off as searched, unless it's a log.
   claim if succeeds and not logs.has_log_name(entry.relative_path) {
-    every search_file(_, _) returned searched {
+    every search_file(_, _, _) returned searched {
       searched.contents is not :packed(_) or so_far.gaps.last()?.path == entry.relative_path
     }
   }
 
   // Nor is a script with a payload, whatever its name.
   claim if succeeds {
-    every search_file(_, _) returned searched {
+    every search_file(_, _, _) returned searched {
       not contents.has_payload(searched.bytes) or so_far.gaps.last()?.path == entry.relative_path
     }
   }
@@ -108,7 +109,7 @@ fn add_file(edit so_far: Survey, entry: WalkEntry, move: Move) {
 
   // If the file changes meanwhile, what was found is kept, and it's listed as a gap too.
   file.fail_if_changed(() => {
-    Searched { contents, matches, .. } = search_file(file, move.targets)
+    Searched { contents, matches, unclear, .. } = search_file(file, move)
     var listed = findings.grade_all(contents, has_log_name, matches, move.new)
     for edit finding in listed {
       if finding.grade.is_work { finding.excerpt = read_excerpt(file, finding.found) }
@@ -116,6 +117,15 @@ fn add_file(edit so_far: Survey, entry: WalkEntry, move: Move) {
 
     if not listed.is_empty() {
       so_far.entries.push(Entry { path: entry.relative_path, findings: listed })
+    }
+
+    if not unclear.is_empty() {
+      shown = unclear.map(place => Unclear {
+        place,
+        excerpt: read_excerpt(file, Match { offset: place.offset, size: place.size }),
+      })
+
+      so_far.unclear.push(UnclearFile { path: entry.relative_path, places: shown })
     }
 
     if contents is :packed(:payload) {
@@ -150,12 +160,19 @@ spec fn is_listed(
 }
 
 // `bytes` are all that the reads gave, joined.
-type Searched { contents: Contents, matches: List<Match>, bytes: ProofOnly<List<u8>> }
+type Searched {
+  contents: Contents,
+  matches: List<Match>,
+  unclear: List<Place>,
+  bytes: ProofOnly<List<u8>>,
+}
 
-fn search_file(file: io.File, targets: Targets) -> Searched {
+// Text has no unclear places, and shouldn't spend time or memory on them. So a file is scanned for
+// them if its first piece is binary, and is read again if it only turns out to be later.
+fn search_file(file: io.File, move: Move, is_known_binary: Bool = false) -> Searched {
   // However the reads fall, the answers are those for the whole file.
   claim if succeeds and result.bytes.size <= Size.max_items() {
-    result.matches == search.matches_in(targets, result.bytes)
+    result.matches == search.matches_in(move.targets, result.bytes)
   }
 
   claim if succeeds { search.are_in_order(result.matches, result.bytes.size) }
@@ -174,24 +191,36 @@ fn search_file(file: io.File, targets: Targets) -> Searched {
     own == contents.encoding_of(result.bytes)
   }
 
-  var sniffer = Sniffer(), searcher = Search(targets)
+  var sniffer = Sniffer(), searcher = Search(move.targets)
+  var scan = Scan(move.targets.locations, move.neighbors), is_scanning = true
   var bytes: ProofOnly<List<u8>> = proof_only([])
   file.read_with(piece => {
     invariant sniffer.file == bytes and searcher.file == bytes
     invariant every whole: List<u8> {
-      if bytes.is_prefix_of(whole) { searcher.outcome(whole) == search.matches_in(targets, whole) }
+      if bytes.is_prefix_of(whole) {
+        searcher.outcome(whole) == search.matches_in(move.targets, whole)
+      }
     }
 
     bytes = joined(bytes, piece)
     sniffer.add(piece)
     searcher.add(piece)
+    is_scanning = is_scanning and (is_known_binary or sniffer.has_binary_unit)
+    if is_scanning { scan.add(piece) }
   })
 
   // A record that begins with two small numbers looks like wide text, but its strings don't.
   (sniffed, matches) = (sniffer.finish(), searcher.finish())
   has_other_width = sniffed.encoding() is some(own)
     and matches.any(found => found.spelling.encoding.unit_size != own.unit_size)
-  Searched { contents: if has_other_width { :binary } else { sniffed }, matches, bytes }
+  judged: Contents = if has_other_width { :binary } else { sniffed }
+  if judged is :text(_) | :script {
+    return Searched { contents: judged, matches, unclear: [], bytes }
+  }
+
+  if not is_scanning { return search_file(file, move, is_known_binary: true) }
+  unclear = places.unclear_among(scan.finish(), matches)
+  Searched { contents: judged, matches, unclear, bytes }
 }
 
 fn joined(bytes: ProofOnly<List<u8>>, piece: [u8]) -> ProofOnly<List<u8>> {

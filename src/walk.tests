@@ -2,6 +2,7 @@ import codec
 import system { FakeDisk }
 import ./encoding { Encoding }
 import ./location { Location }
+import ./matching { Targets }
 import ./samples { encode }
 
 with Fs, Disk, FileInfo, FileControl = FakeDisk.new()
@@ -103,6 +104,24 @@ test "a script with a payload is a gap whatever its name, and what shows in it i
   Fs.write_file("app/z.pdf", "%PDF-1.1\n\0PK\u{3}\u{4}")
   expect gap_paths() == [name]
   expect work_list() == ["binary {name} 13 cd /opt/app"]
+}
+
+fn unclear_list() -> List<Text> {
+  survey_app().unclear.flat_map(file => file.places.map(unclear => {
+    "{file.path.utf8_lossy()} {unclear.place.offset} {unclear.excerpt.utf8_lossy()}"
+  }))
+}
+
+test "a packed string is unclear in any binary file, however late that shows, and never in text" {
+  text = "\n/opt/appDeadlock\n" + "filler\n".repeat(each(0, 200_000))
+  Fs.write_file("app/a.log", "{text}\0")
+  Fs.write_file("app/b.pdf", "%PDF-{text}")
+  Fs.write_file("app/c.run", "#!{text}\0")
+  Fs.write_file("app/d.sh", "#!{text}")
+  Fs.write_file("app/e.txt", text)
+  expect unclear_list()
+    == ["a.log 1 /opt/appDeadlock", "b.pdf 6 /opt/appDeadlock", "c.run 3 /opt/appDeadlock"]
+  expect work_list().is_empty()
 }
 
 test "whichever call fails, each finding is either made or covered by a gap" {
