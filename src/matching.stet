@@ -323,7 +323,7 @@ inline fn Reading.read_symbol(edit self, wanted: u8, escapes: Escapes) -> Symbol
   // unless the name has a backslash there.
   escaped: (Symbol, Escape)? = if wanted == '%' and @cursor.accept("%25") {
     (:byte('%'), :percent)
-  } else if wanted != '\\' and read_doubled(edit @cursor) is some(meaning) {
+  } else if symbols.doubled_before.has(wanted) and read_doubled(edit @cursor) is some(meaning) {
     (meaning, :backslash)
   } else {
     read_escape(edit @cursor)

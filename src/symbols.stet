@@ -87,7 +87,7 @@ pub fn read_escape(edit cursor: Cursor) -> (Symbol, Escape)? {
 }
 
 // Reads what comes next, whether or not it's escaped. After none, the cursor may have moved.
-pub fn read_symbol(edit cursor: Cursor) -> Symbol? {
+pub inline fn read_symbol(edit cursor: Cursor) -> Symbol? {
   claim if result is some(:byte(byte)) { cursor.has_passed_only(old cursor, byte) }
   claim if result is some(:char(_)) and cursor.encoding is :narrow {
     cursor.has_passed_only(old cursor, 0)
@@ -101,12 +101,14 @@ pub fn read_symbol(edit cursor: Cursor) -> Symbol? {
   if read_escape(edit cursor) is some((meaning, _)) { meaning } else { read_literal(edit cursor) }
 }
 
-// A quoted string doubles the backslashes of a pattern or a command in it, as in "app\\.old". If no
-// such escape comes next, the cursor doesn't move.
+// A quoted string doubles the backslash before these in a pattern or a command, as in "app\\.old".
+pub const doubled_before = ascii_set(".-+ ")
+
+// Reads such an escape. If none comes next, the cursor doesn't move.
 pub fn read_doubled(edit cursor: Cursor) -> Symbol? {
   start = cursor.at
   if not cursor.accept(`\\`) { return none }
-  if cursor.next() is some(unit) and u8.of(unit) is some(byte) and byte is '.' | '-' | '+' | ' ' {
+  if cursor.next() is some(unit) and u8.of(unit) is some(byte) and doubled_before.has(byte) {
     return :byte(byte)
   }
 
@@ -150,8 +152,11 @@ pub fn unescape(start: Cursor, reads_doubled: Bool = false) -> List<u8> {
         and (text.size == 1 or not is_plain(start.unit(1)) or start.unit(1) == Int(text[1]))
     }
 
-    doubled = if reads_doubled { read_doubled(edit cursor) } else { none }
-    (doubled else read_symbol(edit cursor) else :byte(0xff)).add_to(edit text)
+    if reads_doubled and cursor.peek() == u32('\\') and read_doubled(edit cursor) is some(doubled) {
+      doubled.add_to(edit text)
+    } else {
+      (read_symbol(edit cursor) else :byte(0xff)).add_to(edit text)
+    }
   }
 
   text
