@@ -9,7 +9,7 @@ pub spec fn ends_at_boundary(bytes: [u8], found: Match) -> Bool {
     and is_boundary(Cursor { bytes, encoding: found.spelling.encoding, at })
 }
 
-spec fn is_boundary(end: Cursor) -> Bool {
+pub spec fn is_boundary(end: Cursor) -> Bool {
   require 0 <= end.at <= end.bytes.size
 
   not is_alphanumeric(end.unit(0))

@@ -367,6 +367,9 @@ fn judge(path: [u8], start: Cursor, word: Word?, end: Int, spelling: Spelling) -
 // Whether a path with plain slashes may end here. `delimiter` is the byte before it.
 pub fn ends_path(end: Cursor, delimiter: u8?) -> Bool {
   require 0 <= end.at <= end.bytes.size
+  claim if result { is_boundary(end) }
+  claim never panics
+  claim terminates
 
   judge_end(end, end.at, delimiter, 1) is not :other_path
 }

@@ -5,30 +5,48 @@ import ./location { Location }
 import ./matching
 import ./symbols { read_doubled, read_literal, read_symbol }
 
-pub type Neighbors { paths: Set<List<u8>>, longest: Size }
-
-pub fn Neighbors.new(paths: [Location]) -> Neighbors {
-  Neighbors {
-    paths: Set.of(paths.map(path => path.bytes)),
-    longest: paths.map(path => path.bytes.size).max() else 0,
-  }
+pub type Neighbors {
+  paths: Set<List<u8>>,
+  longest: Size,
+  pub readonly reach: Size,  // how many bytes `has_one` may need after a location
 }
 
-// How many bytes `has_one` may need after a location.
-pub fn Neighbors.reach(self) -> Size {
-  @longest * symbols.max_units_per_byte + matching.units_after
+pub fn Neighbors.new(paths: [Location]) -> Neighbors {
+  longest = paths.map(path => path.bytes.size).max() else 0
+  Neighbors {
+    paths: Set.of(paths.map(path => path.bytes)),
+    longest,
+    reach: longest * symbols.max_units_per_byte + matching.units_after,
+  }
 }
 
 // Whether `after` goes on from a location to the end of one of its neighbors' names. `delimiter` is
 // the byte before the location.
 pub fn Neighbors.has_one(self, delimiter: u8?, path: [u8], after: [u8]) -> Bool {
+  claim if result {
+    any size in 1..after.size + 1 { @is_written(path, after, size) }
+  }
+
+  claim never panics
+  claim terminates
+
   // A name may look like an escape, so it's tried as it's written too.
   [false, true].any(is_escaped => @reads_one(delimiter, path, after, is_escaped))
 }
 
 fn Neighbors.reads_one(self, delimiter: u8?, path: [u8], after: [u8], is_escaped: Bool) -> Bool {
+  claim if result {
+    any size in 1..after.size + 1 { @is_written(path, after, size) }
+  }
+
+  claim never panics
+  claim terminates
+
   var cursor = Cursor { bytes: after, encoding: :narrow, at: 0 }, name = copy path
   while name.size < @longest {
+    invariant cursor.bytes == after and cursor.encoding is :narrow and 0 <= cursor.at <= after.size
+    invariant name == path + after[..cursor.at] or may_have_escape(after, cursor.at)
+
     next = if is_escaped {
       read_doubled(edit cursor) else read_symbol(edit cursor)
     } else {
@@ -42,4 +60,16 @@ fn Neighbors.reads_one(self, delimiter: u8?, path: [u8], after: [u8], is_escaped
   }
 
   false
+}
+
+// Whether a path ends after `size` more bytes, and is a neighbor's. What escapes mean is left out.
+spec fn Neighbors.is_written(self, path: [u8], after: [u8], size: Int) -> Bool {
+  0 < size <= after.size
+    and matching.is_boundary(Cursor { bytes: after, encoding: :narrow, at: size })
+    and ((any neighbor in @paths { neighbor == path + after[..size] })
+      or may_have_escape(after, size))
+}
+
+spec fn may_have_escape(bytes: [u8], end: Int) -> Bool {
+  any at in 0..end { bytes.get(at) is some('\\' | '%' | '&') }
 }

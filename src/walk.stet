@@ -85,21 +85,28 @@ fn add_file(edit so_far: Survey, entry: WalkEntry, move: Move) {
   // Each match that counts reaches the work list, and nothing else does. It's under this file's
   // name, and is graded for the proposed location.
   claim if succeeds {
-    any search_file(_, given, _) returned searched {
+    any search_file(_, given) returned searched {
       given == move and is_listed(old so_far, so_far, entry.relative_path, searched, move.new)
+    }
+  }
+
+  // Each unclear place is listed too, under this file's name.
+  claim if succeeds {
+    every search_file(_, _) returned searched {
+      has_unclear(old so_far.unclear, so_far.unclear, entry.relative_path, searched.unclear)
     }
   }
 
   // A compressed file isn't passed off as searched, unless it's a log.
   claim if succeeds and not logs.has_log_name(entry.relative_path) {
-    every search_file(_, _, _) returned searched {
+    every search_file(_, _) returned searched {
       searched.contents is not :packed(_) or so_far.gaps.last()?.path == entry.relative_path
     }
   }
 
   // Nor is a script with a payload, whatever its name.
   claim if succeeds {
-    every search_file(_, _, _) returned searched {
+    every search_file(_, _) returned searched {
       not contents.has_payload(searched.bytes) or so_far.gaps.last()?.path == entry.relative_path
     }
   }
@@ -119,15 +126,7 @@ fn add_file(edit so_far: Survey, entry: WalkEntry, move: Move) {
       so_far.entries.push(Entry { path: entry.relative_path, findings: listed })
     }
 
-    if not unclear.is_empty() {
-      shown = unclear.map(place => Unclear {
-        place,
-        excerpt: read_excerpt(file, Match { offset: place.offset, size: place.size }),
-      })
-
-      so_far.unclear.push(UnclearFile { path: entry.relative_path, places: shown })
-    }
-
+    add_unclear(edit so_far.unclear, entry.relative_path, file, unclear)
     if contents is :packed(:payload) {
       add_gap(edit so_far, entry, "it's a script with a payload, so unpack that and survey it")
     } else if contents is :packed(:whole_file) and not has_log_name {
@@ -159,6 +158,33 @@ spec fn is_listed(
     }
 }
 
+fn add_unclear(edit listed: List<UnclearFile>, path: [u8], file: io.File, unclear: [Place]) {
+  claim if succeeds { has_unclear(old listed, listed, path, unclear) }
+  claim (old listed).is_prefix_of(listed)
+
+  if unclear.is_empty() { return }
+  var shown = List<Unclear>()
+  for place in unclear {
+    excerpt = read_excerpt(file, Match { offset: place.offset, size: place.size })
+    shown.push(Unclear { place, excerpt })
+  }
+
+  listed.push(UnclearFile { path, places: shown })
+}
+
+spec fn has_unclear(
+  before: [UnclearFile],
+  after: [UnclearFile],
+  path: [u8],
+  unclear: [Place],
+) -> Bool {
+  if unclear.is_empty() { return after == before }
+  after.last() is some(file)
+    and after == before + [file]
+    and file.path == path
+    and file.places.map(shown => shown.place) == unclear
+}
+
 // `bytes` are all that the reads gave, joined.
 type Searched {
   contents: Contents,
@@ -169,7 +195,7 @@ type Searched {
 
 // Text has no unclear places, and shouldn't spend time or memory on them. So a file is scanned for
 // them if its first piece is binary, and is read again if it only turns out to be later.
-fn search_file(file: io.File, move: Move, is_known_binary: Bool = false) -> Searched {
+fn search_file(file: io.File, move: Move) -> Searched {
   // However the reads fall, the answers are those for the whole file.
   claim if succeeds and result.bytes.size <= Size.max_items() {
     result.matches == search.matches_in(move.targets, result.bytes)
@@ -191,36 +217,59 @@ fn search_file(file: io.File, move: Move, is_known_binary: Bool = false) -> Sear
     own == contents.encoding_of(result.bytes)
   }
 
-  var sniffer = Sniffer(), searcher = Search(move.targets)
-  var scan = Scan(move.targets.locations, move.neighbors), is_scanning = true
-  var bytes: ProofOnly<List<u8>> = proof_only([])
-  file.read_with(piece => {
-    invariant sniffer.file == bytes and searcher.file == bytes
-    invariant every whole: List<u8> {
-      if bytes.is_prefix_of(whole) {
-        searcher.outcome(whole) == search.matches_in(move.targets, whole)
-      }
-    }
-
-    bytes = joined(bytes, piece)
-    sniffer.add(piece)
-    searcher.add(piece)
-    is_scanning = is_scanning and (is_known_binary or sniffer.has_binary_unit)
-    if is_scanning { scan.add(piece) }
-  })
-
-  // A record that begins with two small numbers looks like wide text, but its strings don't.
-  (sniffed, matches) = (sniffer.finish(), searcher.finish())
-  has_other_width = sniffed.encoding() is some(own)
-    and matches.any(found => found.spelling.encoding.unit_size != own.unit_size)
-  judged: Contents = if has_other_width { :binary } else { sniffed }
-  if judged is :text(_) | :script {
-    return Searched { contents: judged, matches, unclear: [], bytes }
+  // Text has no unclear places, and a binary file has just those that the rule gives.
+  claim if succeeds and result.contents is :text(_) | :script { result.unclear.is_empty() }
+  claim if succeeds
+      and result.contents is :binary | :packed(_)
+      and result.bytes.size <= Size.max_items() {
+    places.are_unclear(
+      result.unclear, move.targets.locations, move.neighbors, result.bytes, result.matches,
+    )
   }
 
-  if not is_scanning { return search_file(file, move, is_known_binary: true) }
-  unclear = places.unclear_among(scan.finish(), matches)
-  Searched { contents: judged, matches, unclear, bytes }
+  var is_known_binary = false
+  loop {
+    var sniffer = Sniffer(), searcher = Search(move.targets)
+    var scan = Scan(move.targets.locations, move.neighbors), is_scanning = true
+    var bytes: ProofOnly<List<u8>> = proof_only([])
+    file.read_with(piece => {
+      invariant sniffer.file == bytes and searcher.file == bytes
+      invariant every whole: List<u8> {
+        if bytes.is_prefix_of(whole) {
+          searcher.outcome(whole) == search.matches_in(move.targets, whole)
+        }
+      }
+
+      invariant scan.locations == move.targets.locations
+        and identical(scan.neighbors, move.neighbors)
+      invariant not is_scanning or scan.file == bytes
+      invariant every whole: List<u8> {
+        if is_scanning and bytes.is_prefix_of(whole) { scan.is_right_so_far(whole) }
+      }
+
+      bytes = joined(bytes, piece)
+      sniffer.add(piece)
+      searcher.add(piece)
+      is_scanning = is_scanning and (is_known_binary or sniffer.has_binary_unit)
+      if is_scanning { scan.add(piece) }
+    })
+
+    // A record that begins with two small numbers looks like wide text, but its strings don't.
+    (sniffed, matches) = (sniffer.finish(), searcher.finish())
+    has_other_width = sniffed.encoding() is some(own)
+      and matches.any(found => found.spelling.encoding.unit_size != own.unit_size)
+    judged: Contents = if has_other_width { :binary } else { sniffed }
+    if judged is :text(_) | :script {
+      return Searched { contents: judged, matches, unclear: [], bytes }
+    }
+
+    if is_scanning {
+      unclear = places.unclear_among(scan.finish(), matches)
+      return Searched { contents: judged, matches, unclear, bytes }
+    }
+
+    is_known_binary = true
+  }
 }
 
 fn joined(bytes: ProofOnly<List<u8>>, piece: [u8]) -> ProofOnly<List<u8>> {
