@@ -29,7 +29,7 @@ def lines_of_type(wanted):
 def check_offsets():
     """A megabyte boundary falls at each byte of a match in turn, and then of a neighbor."""
     os.mkdir("cuts")
-    planted = []
+    planted, unclear = [], []
     for name, codec in ENCODINGS.items():
         with open(f"cuts/{name}", "wb") as file:
             boundary = 0
@@ -44,10 +44,34 @@ def check_offsets():
                     file.write((b"\0" if name.endswith("be") else b"\1") + path)
                     if ending == "/x":
                         planted.append((name, boundary - cut, len(OLD.encode(codec))))
+                    elif name == "narrow":
+                        unclear.append(boundary - cut)
 
-    assert start_survey("cuts").wait() == 1
+    assert start_survey("cuts").wait() == 4
+    assert [line["offset"] for line in lines_of_type("unclear")] == unclear
     found = [(line["encoding"], line["offset"], line["size"]) for line in lines_of_type("finding")]
     assert found == sorted(planted), set(found) ^ set(planted)
+
+
+def check_unclear_offsets():
+    """A megabyte boundary falls at each byte of a packed string, and of a real neighbor's path."""
+    os.makedirs("packed/app")
+    os.mkdir("packed/app2")
+    home = os.path.realpath("packed/app").encode()
+    planted = []
+    with open("packed/app/file", "wb") as file:
+        boundary = 0
+        for ending in [b"2nd", b"2/lib"]:
+            for cut in range(len(home + ending) + 1):
+                boundary += 1 << 20
+                file.seek(boundary - cut)
+                file.write(home + ending)
+                if ending == b"2nd":
+                    planted.append((boundary - cut, len(home)))
+
+    assert start_survey("packed/app").wait() == 4
+    found = [(line["offset"], line["size"]) for line in lines_of_type("unclear")]
+    assert found == planted, set(found) ^ set(planted)
 
 
 def check_long_variable():
@@ -85,24 +109,29 @@ def check_huge_growing_file():
 
 
 def check_many_neighbors():
-    """Ten thousand files are searched about as fast with as many neighbors as with none."""
-    def cpu_seconds():
+    """Ten thousand logs and binary files are searched about as fast with as many neighbors."""
+    def cpu_seconds(unclear):
         before = os.times().children_user
-        assert start_survey("jobs/app").wait() == 0
+        assert start_survey("jobs/app").wait() == 4
+        assert len(lines_of_type("unclear")) == unclear
         return os.times().children_user - before
 
     os.makedirs("jobs/app")
+    home = os.path.realpath("jobs/app")
     for number in range(10_000):
         with open(f"jobs/app/{number}.log", "w") as log:
-            log.write(os.path.realpath("jobs/app"))
-    alone = cpu_seconds()
+            log.write(home)
+        with open(f"jobs/app/{number}.db", "w") as database:
+            database.write(f"\0{home}-{number}\0{home}-{number}th\0")
+    alone = cpu_seconds(unclear=20_000)
     for number in range(10_000):
         os.mkdir(f"jobs/app-{number}")
-    crowded = cpu_seconds()
+    crowded = cpu_seconds(unclear=10_000)
     assert crowded < 5 * alone + 1, (alone, crowded)
 
 
 check_offsets()
+check_unclear_offsets()
 check_many_neighbors()
 check_long_variable()
 check_huge_growing_file()

@@ -13,6 +13,7 @@ if not shutil.which("cc"):
 
 old, new = Path.cwd() / "legacy", Path.cwd() / "new"
 (old / "lib").mkdir(parents=True)
+Path(f"{old}2").mkdir()  # If this neighbor didn't exist, its path in main.c would be unclear.
 Path("lib.c").write_text(f'const char *config(void) {{ return "{old}/etc"; }}')
 Path("main.c").write_text(f"""
     #include <stdio.h>
