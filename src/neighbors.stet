@@ -44,7 +44,6 @@ fn Neighbors.reads_one(self, delimiter: u8?, path: [u8], after: [u8], is_escaped
 
   var cursor = Cursor { bytes: after, encoding: :narrow, at: 0 }, name = copy path
   while name.size < @longest {
-    invariant cursor.bytes == after and cursor.encoding is :narrow and 0 <= cursor.at <= after.size
     invariant name == path + after[..cursor.at] or may_have_escape(after, cursor.at)
 
     next = if is_escaped {

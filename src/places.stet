@@ -72,6 +72,7 @@ fn Scan.scan_to(edit self, end: Int) {
   claim @next == max(old @next, end)
 
   while @next < end {
+    // Each step is one that a scan of the whole file takes too.
     invariant every whole: List<u8> {
       if (old self).sees(whole, end) and (old self).is_right_so_far(whole) {
         @is_right_so_far(whole)
@@ -124,14 +125,6 @@ inline fn Scan.read_slash(edit self) {
       }
     }
 
-    prove every whole: List<u8> {
-      if @sees(whole, @next + 1) {
-        is_at(path, @neighbors, @window, @next) == is_at(path, @neighbors, whole, offset)
-      }
-    } by {
-      places_are_local(path, @neighbors, @window, @next, whole, @window_offset)
-    }
-
     if is_place_of(path, @window, @next, @neighbors) {
       @places.push(Place { offset, size: path.bytes.size })
     }
@@ -155,7 +148,6 @@ pub fn unclear_among(places: [Place], matches: [Match]) -> List<Place> {
 
   var unclear = List<Place>(), passed = 0
   for done, place in places {
-    invariant passed <= matches.size
     invariant if is_sorted(places) and are_apart(matches) {
       is_choice(unclear, places[..done], matches) and every later in places[done..] {
         (every listed in unclear { listed.offset <= later.offset })

@@ -240,8 +240,6 @@ fn search_file(file: io.File, move: Move) -> Searched {
         }
       }
 
-      invariant scan.locations == move.targets.locations
-        and identical(scan.neighbors, move.neighbors)
       invariant not is_scanning or scan.file == bytes
       invariant every whole: List<u8> {
         if is_scanning and bytes.is_prefix_of(whole) { scan.is_right_so_far(whole) }

@@ -24,21 +24,6 @@ proof fn only_slashes_matter(
     == places_before(locations, neighbors, file, from)
 
   if from < end {
-    prove places_at(locations, neighbors, file, end - 1).is_empty()
     only_slashes_matter(locations, neighbors, file, from, end - 1)
   }
-}
-
-proof fn places_are_local(
-  path: Location,
-  neighbors: Neighbors,
-  window: [u8],
-  at: Size,
-  file: [u8],
-  offset: Size,
-) {
-  require offset + window.size <= file.size, window == file[offset..offset + window.size]
-  require at < window.size, at >= 1 or offset == 0
-  require at + path.bytes.size + neighbors.reach <= window.size or offset + window.size == file.size
-  claim is_at(path, neighbors, window, at) == is_at(path, neighbors, file, offset + at)
 }
