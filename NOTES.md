@@ -1,37 +1,15 @@
 # Notes
 
 ## Open questions
-- **May a binary string end without a delimiter?** A .pyc file or a pickle stores a length, and puts
-  the next tag right after the string, as in `/opt/appN`. Rust packs its strings together too, as
-  in `/usr/lib/opt/app`. Here those are a neighbor and a tail, so they're missed, and the verdict
-  can be `free`. Listing them as doubtful would sometimes blame a neighbor, which the spec forbids.
-- **Which byte order does unaligned wide text in a binary file have?** Both may fit, and here the
-  aligned one wins. If that's wrong, the offset is off by up to 3 bytes and the next character is
-  misread, so `/opt/appЖ` can be blamed and `/opt/app/中` missed. The alternatives are to list a
-  doubtful finding if either order gives one, or to let the user name the order.
-- **Which other spellings count?** Here `%252Fopt%252Fmy%2520app` is missed. `&eacute;`, `\x{2f}`,
-  `/opt/./app` and `/opt///app` aren't read, nor in text is a location after a color code or a
-  full-width bracket. An alias in another character set has to be given in that one too.
-- **May a compressed or damaged log block a move?** Here it does if a location shows in its bytes,
-  as in an `x.log.zip` that's stored or an `x.log` with a NUL, since a database's `.log` is binary
-  too. And any text with a log's name is harmless, even `rotate_access_log` if it has no `#!`.
-- **Should a link's target be resolved through other links, or searched as text?** Here it's
-  neither. So `a/../java` isn't listed if `a` is a link to `.`, and nor is `file:///opt/app`.
-- **How far should a survey check a finished move?** Here it doesn't notice a relative link that the
-  move broke. If the new location is inside an old one, paths that were mended are listed again.
-- **What ends a path?** Linux allows any byte but `/` and NUL in a name, so `/opt/app old` may be a
-  neighbor, or the folder and then a word. If such a neighbor exists on this machine, it isn't
-  reported. Otherwise the finding is listed and marked as doubtful, since a miss breaks the move.
-- **May two paths in one binary string share their room?** Here they don't. Nothing shows that
-  they're one field and not two, so each gets only the bytes of its own old location.
-- **How old is an "old log"?** Here its age doesn't count, since a copy loses the times, and
-  yesterday's log is as harmless as last year's.
-- **Is the backslash in `\/u01/lib` an escape?** For a location of one name, no second slash shows
-  whether it's that or a length of 92, and sed's `s/\/u01/…/` looks the same. Here it's an escape,
-  so the finding starts at the backslash, and each slash of the new location needs two bytes.
+- **Does a real neighbor excuse a place further along its path?** Here its path has to begin at the
+  place. So with the aliases `/data/opt/app` and `/opt/app`, a binary file's `/data/opt/app2` is
+  unclear at `/opt/app`, unless `/opt/app2` exists. That errs toward a place too many to check.
+- **Should two backslashes mean one before a location too?** Here they don't, since the rule names
+  only a location and what follows it. So the tail in `"/mnt/my\\-old/opt/app"` is blamed.
 
 ## Rules that must always hold
-1. A similarly named neighbor is never blamed: a match ends at a path boundary.
+1. A similarly named neighbor is never a finding, not even a doubtful one: a match ends at a path
+   boundary.
 2. Every finding gives an exact byte offset, and none is lost or repeated, however the reads fall.
    No two findings share a byte.
 3. Room in a binary field is never assumed beyond the existing string.
@@ -39,19 +17,33 @@
    characters that a field has to escape. The proposed one is always measured with its escapes.
 5. A binary field is never called editable or harmless.
 6. I'm never told that the folder can move when part of it, other than a compressed log, wasn't
-   searched. That includes a script's payload.
+   searched, or while a place is unclear. A script's payload counts as not searched.
 7. The survey changes nothing, though reading a file may update its access time.
 8. A location that's a shell variable's default or alternative value is listed, at its exact byte
    offset.
 9. A neighbor, or the tail of a longer path, isn't blamed in such a value any more than elsewhere.
+10. Wherever a plain byte search finds an old location in a binary file, a finding or an unclear
+    place overlaps it, unless a real neighbor's path is written there. An unclear place's offset is
+    exact, however the reads fall.
+11. An unclear place never blocks a move or changes the longest new location.
 
 ## Other rules
-- `--to` and each alias are absolute, have no `..`, and aren't `/`. They needn't exist. Case matters.
+- `--to` and each alias are absolute, have no `..`, and aren't `/`. They needn't exist. Case
+  matters.
 - A known location that equals the new one isn't looked for, so a survey can check a finished move.
+  If the new location is inside an old one, paths that were mended are listed again.
 - Where one alias begins with another, the longer match is the finding. If a byte that isn't UTF-8
   follows it, it may be only part of a name, so the shorter one is, in a binary file too.
 - A real neighbor of one alias is still a finding if it's inside another, as `/opt/app/v10` is when
   both `/opt/app` and `/opt/app/v1` are aliases.
+- `/opt/app old` may be a neighbor, or the folder and then a word. If such a neighbor exists on this
+  machine, it isn't reported. Otherwise it's a doubtful finding.
+- Of unclear places that overlap, the earliest is listed, and of those the longest. One that
+  overlaps only a place that wasn't listed is listed itself.
+- A real neighbor leaves a place unlisted whatever comes before its path, and even if the rest of
+  its name is escaped. Its path has to end as a finding's may, which includes a doubtful end. It
+  excuses only the location that it's beside, so it's still unclear if it's an alias or inside one.
+- A blocked verdict gives the number of unclear places too.
 - The tail of a longer path, as in `/mnt/opt/app`, isn't a finding. In a binary file, a stray letter
   before a location may be a length, so that's a doubtful finding. A letter after one never is.
 - After `${name`, `${!name`, `${@`, `${*` or `${name[index]`, an optional colon, and one of `-+=?`,
@@ -61,13 +53,19 @@
 - Elsewhere `-` and `+` are part of a name, so `old-/opt/app` is no finding in text.
 - In a location and after it, two backslashes before a dot, hyphen, plus or space mean what one
   does, unless the location's name has a backslash there. Before a location they're a backslash.
+- Apart from those, only a slash may be escaped twice. An alias in another character set has to be
+  given in that one too.
+- In `\/u01/lib`, where the location has one name, the backslash is an escape. So the finding starts
+  at it, and each slash of the new location needs two bytes.
+- Two paths in one binary string don't share their room. Each gets only its own location's bytes.
 - A location after a backslash and one letter, as in `\Q/opt/app`, is doubtful unless the escape is
   `\n`, `\r` or `\t`.
 - Doubtful findings count toward the limit and the verdict.
 - To learn the real neighbors, the folder above each old location is listed. If that's refused,
   there's a warning, and the survey goes on without them.
 - Wide text among zeros can read as either byte order. Then the aligned reading is reported, unless
-  it would share a byte with the finding before it.
+  it would share a byte with the finding before it. If that's the wrong one, the offset is off by up
+  to 3 bytes and the next character is misread, so `/opt/appЖ` can be blamed.
 - A file is binary if it has a NUL or an unusual control character anywhere, or is a PDF or a static
   library. Wide text has to begin with a byte-order mark or two Latin characters, and is binary if
   a location in it has another width. Text is searched only in its own byte order.
@@ -75,7 +73,9 @@
 - A file that begins with `#!` and has a zero byte anywhere has a payload, and is listed as not
   searched even if it has a log's name. What shows in its bytes is listed as in any binary file.
 - A log is text, doesn't begin with `#!`, and has a log's name, such as `x.log`, `x.log.1` or
-  `nohup.out`. Being in `logs/` isn't enough.
+  `nohup.out`. Being in `logs/` isn't enough, and its age doesn't count.
+- A compressed or damaged log is binary, so a location that shows in its bytes can block a move, as
+  in an `x.log.zip` that's stored or an `x.log` with a NUL.
 - Links are never followed, and `..` in a target is resolved by its text. A relative link is listed
   if it leaves the folder and would lead somewhere else after the move, or pass through a folder
   that stays behind, as `../java/../app` does.

@@ -35,9 +35,9 @@ Verdict: it can't move there. The new location is too long for 1 binary field.
 
 It looks for the folder's real path, the path that you reached it by, and each `--alias`. They may
 be in bytes, UTF-16 or UTF-32 of either byte order, with any mix of backslash escapes (`\/`, `\x2f`,
-`\057`, `\u002f`, and a quoted pattern's `\\.`), percent-encoding (with a form's `+` for a space) and
-XML entities. A shell variable's default or alternative value counts, as in
-`${APP_HOME-/opt/ledger}` and `${LDFLAGS:--L/opt/ledger/lib}`.
+`\057`, `\u002f`, and a quoted pattern's `\\.`), percent-encoding (with a form's `+` for a space)
+and XML entities. A shell variable's default or alternative value counts, as in
+`${APP_HOME-/opt/ledger}`, `${dirs[0]:-/opt/ledger}` and `${LDFLAGS:--L/opt/ledger/lib}`.
 
 ## Reading the list
 - **Offsets** count bytes from 0, in the file or in the link's target.
@@ -45,6 +45,11 @@ XML entities. A shell variable's default or alternative value counts, as in
   after it are never counted. A patched file may also need a length or a checksum mended.
 - **Doubtful** marks a place that may be some other path, such as `/opt/app old` or
   `$ROOT/opt/app`. Look before you change it.
+- **Unclear** lists each place in a binary file that has an old location's exact bytes and isn't a
+  finding, such as `net/url/opt/appscavenge`. Programs and databases pack their strings together, so
+  it may be this folder or another path, and you have to check. It has no grade or room, isn't
+  counted as a change, sets no limit and never blocks. The path of a neighbor that exists on this
+  machine, such as `/opt/app2/lib`, isn't listed.
 - **Not searched** lists what couldn't be read, changed while it was read, is compressed (as a .jar
   is), is a script with a payload (as a self-extracting installer is), or is another mounted file
   system. Stop the application first, and survey those separately.
@@ -55,12 +60,33 @@ XML entities. A shell variable's default or alternative value counts, as in
 | 1 | `needs_work`: it can move after the listed changes |
 | 2 | The survey couldn't run, or its output couldn't be written |
 | 3 | `blocked`: the new location is too long for a binary field |
-| 4 | `incomplete`: nothing found blocks the move, but something wasn't searched |
+| 4 | `incomplete`: nothing found blocks the move, but something is unclear or wasn't searched |
 | 141 | The reader of its output went away, as `head` does |
 
 `--json` prints an object on each line: every `finding` (with its `path`, `offset`, `size`, `grade`
-and `encoding`), everything `not_searched`, and a `summary`. test/real_move.py uses that to move a
-small C program.
+and `encoding`), every `unclear` place (with its `path`, `offset`, `size` and `excerpt`), everything
+`not_searched`, and a `summary`. test/real_move.py uses that to move a small C program.
+
+## What it can miss
+Any of these can hide work, even when the verdict is `free`:
+- **Packed strings that are wide or escaped.** Only a location's exact 8-bit bytes can be unclear.
+  A wide or escaped one is still missed if other strings touch it, with no zero between.
+- **Compressed parts.** A PDF, a tar or any other file that only has compressed parts counts as
+  searched, unless it's a script with a payload. A compressed log isn't unpacked or listed.
+- **Byte order.** Unaligned wide text in a binary file may be read in the wrong byte order, which
+  can miss a location such as `/opt/app/中`.
+- **Other spellings.** `/opt/./app`, `/opt///app`, `&eacute;`, `\x{2f}`, most double escapes (as in
+  `%252Fopt%252Fmy%2520app`) and other character sets aren't read. In text, nor is a location right
+  after a color code or a full-width bracket.
+- **Doubtful ends.** If a neighbor such as `/opt/app old` exists, those words are taken for it, even
+  where they mean the folder and then a word. So is a packed string that spells a real neighbor.
+- **Logs.** Any text with a log's name is harmless, even a script named `rotate_access_log` if it
+  has no `#!`.
+- **Links.** A target isn't resolved through other links or searched as text. So `a/../java` isn't
+  listed if `a` is a link to `.`, and nor is `file:///opt/app`.
+- **A finished move.** A survey after the move doesn't notice a relative link that the move broke.
+- **Paths that aren't there to see:** encrypted, assembled at run time, or kept outside the folder,
+  as in a crontab.
 
 ## What's proved, and what's tested
 Proved, of the bytes that the reads of a file gave (up to 256 TiB):
@@ -82,6 +108,12 @@ Proved, of the bytes that the reads of a file gave (up to 256 TiB):
   end of a line or the file. It's listed, unless it's part of an earlier match. That leaves out a
   place where a real neighbor's path is written, a location with `\`, `%` or `&` in it, and a survey
   in which any old location has a character beyond ASCII right after its first slash.
+- **Unclear places.** Wherever a plain byte search finds an old location in a binary file, a finding
+  or an unclear place overlaps it, unless it's taken for a real neighbor. Each unclear place has a
+  location's exact bytes at its offset, and shares none with a finding or another such place. Of
+  those that overlap, it's the earliest and then the longest (src/place_rules.stet). Text has none.
+  A place is only taken for a neighbor if a path ends after it, and that path is a known neighbor's
+  or has a `\`, `%` or `&` in the rest of its name.
 - **Binary files.** A file is judged binary if it has a zero or an unusual control character
   anywhere, in the encoding that its first bytes show, or a match of another width. Each match in it
   is listed, and never as editable or harmless. In text, just the matches that count there are
@@ -93,11 +125,12 @@ Proved, of the bytes that the reads of a file gave (up to 256 TiB):
 - **The limit.** A new location within it fits every binary field that was found, if it has only
   ASCII letters, digits and `/._-`.
 - **The verdict** is never that the folder can move if a field is too small, or anything is listed
-  as not searched. Of the entries that the walk is given, each file and link is searched, each
-  folder is entered, or else there's a failure or a gap. A file with a known compressor's signature
-  leaves a gap, unless it has a log's name. One that begins with `#!` and has a zero byte always
-  does. No entry undoes an earlier one's findings or gaps.
-- The search of a file's bytes ends, and reading a path or a variable never panics.
+  as unclear or not searched. Only a field blocks a move or sets the limit. Of the entries that the
+  walk is given, each file and link is searched, each folder is entered, or else there's a failure
+  or a gap. A file with a known compressor's signature leaves a gap, unless it has a log's name. One
+  that begins with `#!` and has a zero byte always does. No entry undoes an earlier one's findings,
+  unclear places or gaps.
+- The search for matches in a file's bytes ends, and reading a path or a variable never panics.
 - The program makes no file call that writes.
 
 Only tested:
@@ -105,15 +138,12 @@ Only tested:
   long a slash it's said to have.
 - That a location is found if it's wide, escaped or between other delimiters, which of two aliases
   wins, and when a real neighbor overrules one.
+- That a real neighbor's path is never unclear, and which neighbor an escaped name stands for.
 - Where the word before a match begins, in a shell variable's value too.
 - That the reads give the whole file, and that a failure or a change becomes a gap.
 - Links, the names of logs, the compressors' signatures, reading the command line's paths, finding
   aliases and neighbors on the machine, excerpts, the printed report and the exit code.
 
-It can't see a path that's encrypted, assembled at run time, or compressed inside a file of another
-kind, nor one that's kept outside the folder, as in a crontab. **It also misses a location in a
-binary file if the next field begins with a letter or digit and no zero comes between,** as happens
-in .pyc files and Rust programs. NOTES.md has that and the other open questions.
-
-It searched 2.2 GB of cached files (113,000 of them) in under 5 seconds and 30 MB. Memory grows with
-the number of findings, at 100 to 200 bytes each, and not with the size of a file.
+It searched 2.2 GB of cached files (113,000 of them) in about 5 seconds and 30 MB. Memory grows with
+the number of findings and unclear places, at 100 to 200 bytes each, and not with the size of a
+file. A binary file is read twice if it begins like text.
