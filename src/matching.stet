@@ -371,6 +371,8 @@ pub fn ends_path(end: Cursor, delimiter: u8?) -> Bool {
   claim never panics
   claim terminates
 
+  // This is only for speed. Among numbered neighbors, app123 is asked about as app1 and app12 too.
+  if end.peek() is some(0x30..=0x39 | 0x41..=0x5a | 0x61..=0x7a) { return false }
   judge_end(end, end.at, delimiter, 1) is not :other_path
 }
 
