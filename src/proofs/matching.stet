@@ -97,6 +97,23 @@ spec fn Reading.is_window_on(self, whole: Reading, path: [u8]) -> Bool {
     and self == Reading { ..whole, cursor: @cursor }
 }
 
+spec fn Reading.after_symbol(self, wanted: u8, escapes: Escapes) -> (Symbol?, Reading) {
+  var reading = self
+  symbol = reading.read_symbol(wanted, escapes)
+  (symbol, reading)
+}
+
+proof fn symbol_is_local(window: Reading, whole: Reading, wanted: u8, escapes: Escapes) {
+  require window.cursor.is_window_on(whole.cursor, 48),
+    window == Reading { ..whole, cursor: window.cursor }
+
+  spec (near, far) = (window.after_symbol(wanted, escapes), whole.after_symbol(wanted, escapes))
+  claim near.0 == far.0 and near.1.spelling == far.1.spelling
+  claim far.1.cursor.at - near.1.cursor.at == whole.cursor.at - window.cursor.at
+
+  symbols.symbols_are_local(window.cursor, whole.cursor)
+}
+
 proof fn next_is_local(window: Reading, whole: Reading, path: [u8], escapes: Escapes) {
   require window.is_window_on(whole, path), window.matched < path.size
   claim match (window.next(path, escapes), whole.next(path, escapes)) {
@@ -106,7 +123,7 @@ proof fn next_is_local(window: Reading, whole: Reading, path: [u8], escapes: Esc
     else => false
   }
 
-  symbols.symbols_are_local(window.cursor, whole.cursor)
+  symbol_is_local(window, whole, path[window.matched], escapes)
 }
 
 proof fn readings_are_local(window: Reading, whole: Reading, path: [u8], escapes: Escapes) {
