@@ -144,6 +144,6 @@ Only tested:
 - Links, the names of logs, the compressors' signatures, reading the command line's paths, finding
   aliases and neighbors on the machine, excerpts, the printed report and the exit code.
 
-It searched 2.2 GB of cached files (113,000 of them) in about 5 seconds and 30 MB. Memory grows with
+It searched 4.1 GB of cached files (59,000 of them) in about 9 seconds and 15 MB. Memory grows with
 the number of findings and unclear places, at 100 to 200 bytes each, and not with the size of a
 file. A binary file is read twice if it begins like text.
