@@ -1,11 +1,11 @@
 # Notes
 
 ## Open questions
-- **Does a real neighbor excuse a place further along its path?** Here its path has to begin at the
-  place. So with the aliases `/data/opt/app` and `/opt/app`, a binary file's `/data/opt/app2` is
-  unclear at `/opt/app`, unless `/opt/app2` exists. That errs toward a place too many to check.
-- **Should two backslashes mean one before a location too?** Here they don't, since the rule names
-  only a location and what follows it. So the tail in `"/mnt/my\\-old/opt/app"` is blamed.
+- **Is a program with a zip after it a zip?** Here it isn't, since only a script or a .jmod's four
+  bytes may come first. So a self-extracting .exe counts as searched, with or without `--open-zips`.
+- **Should a member's findings have a limit?** Here they don't, since a plain file's don't. So a
+  small zip that unpacks to hundreds of millions of locations can use up the memory, as that file
+  would. Rules 12 and 14 can't both hold for it.
 
 ## Rules that must always hold
 1. A similarly named neighbor is never a finding, not even a doubtful one: a match ends at a path
@@ -17,7 +17,8 @@
    characters that a field has to escape. The proposed one is always measured with its escapes.
 5. A binary field is never called editable or harmless.
 6. I'm never told that the folder can move when part of it, other than a compressed log, wasn't
-   searched, or while a place is unclear. A script's payload counts as not searched.
+   searched, or while a place is unclear. A script's payload counts as not searched, unless it's
+   a zip that was opened.
 7. The survey changes nothing, though reading a file may update its access time.
 8. A location that's a shell variable's default or alternative value is listed, at its exact byte
    offset.
@@ -26,6 +27,12 @@
     place overlaps it, unless a real neighbor's path is written there. An unclear place's offset is
     exact, however the reads fall.
 11. An unclear place never blocks a move or changes the longest new location.
+12. A zip's member gets just the findings and unclear places that it would get as a plain file, at
+    the same offsets. In an opened zip, rule 10 holds for each member and for the zip's own bytes.
+13. I'm never told that the folder can move while a member is unsearched, a compressed log aside,
+    however the zip is damaged.
+14. Nothing is written, not even a temporary file, and no zip can crash or hang the survey.
+15. Memory doesn't grow with the size of a zip on disk, or of a member that isn't a zip.
 
 ## Other rules
 - `--to` and each alias are absolute, have no `..`, and aren't `/`. They needn't exist. Case
@@ -43,6 +50,8 @@
 - A real neighbor leaves a place unlisted whatever comes before its path, and even if the rest of
   its name is escaped. Its path has to end as a finding's may, which includes a doubtful end. It
   excuses only the location that it's beside, so it's still unclear if it's an alias or inside one.
+- A real neighbor's path has to begin at the place. So with the aliases `/data/opt/app` and
+  `/opt/app`, a binary file's `/data/opt/app2` is unclear at `/opt/app`, unless `/opt/app2` exists.
 - A blocked verdict gives the number of unclear places too.
 - The tail of a longer path, as in `/mnt/opt/app`, isn't a finding. In a binary file, a stray letter
   before a location may be a length, so that's a doubtful finding. A letter after one never is.
@@ -52,7 +61,8 @@
   any length, and an index is a name, `@` or `*`. No other form counts, such as `${a[$i]`.
 - Elsewhere `-` and `+` are part of a name, so `old-/opt/app` is no finding in text.
 - In a location and after it, two backslashes before a dot, hyphen, plus or space mean what one
-  does, unless the location's name has a backslash there. Before a location they're a backslash.
+  does, unless the location's name has a backslash there. Before a location they're a backslash,
+  so the tail in `"/mnt/my\\-old/opt/app"` is blamed.
 - Apart from those, only a slash may be escaped twice. An alias in another character set has to be
   given in that one too.
 - In `\/u01/lib`, where the location has one name, the backslash is an escape. So the finding starts
@@ -71,7 +81,8 @@
   a location in it has another width. Text is searched only in its own byte order.
 - A compressed file is known by its first bytes. git's objects, a .deb and a .jmod count.
 - A file that begins with `#!` and has a zero byte anywhere has a payload, and is listed as not
-  searched even if it has a log's name. What shows in its bytes is listed as in any binary file.
+  searched even if it has a log's name, unless it's opened as a zip. What shows in its bytes is
+  listed as in any binary file.
 - A log is text, doesn't begin with `#!`, and has a log's name, such as `x.log`, `x.log.1` or
   `nohup.out`. Being in `logs/` isn't enough, and its age doesn't count.
 - A compressed or damaged log is binary, so a location that shows in its bytes can block a move, as
@@ -81,3 +92,26 @@
   that stays behind, as `../java/../app` does.
 - Pipes, sockets and devices are passed over. A file with several hard links is listed by each name.
 - The work list shows five offsets for each log, and `--json` has them all.
+
+With `--open-zips`:
+- A zip is known by its bytes. Before its first member may come nothing, a .jmod's four bytes, or a
+  `#!` script with no zero byte. Its offsets may count from the file's start or from the zip's.
+- A zip with a log's name isn't opened. A member's own name says if it's a log, whatever zip it's in.
+- A zip isn't opened if its list of members can't be read, two members share bytes, or it has data
+  that the list doesn't account for, even after its comment. A member with no header counts too.
+- Such a zip is listed as not searched even if its first bytes don't look compressed, as when its
+  first signature is damaged, or it begins with an empty zip or a split zip's mark (rule 13).
+- Where a member's header and the list disagree on its name, method, size or checksum, the list is
+  believed. Members are taken in the order of their data.
+- A member is not searched if it's encrypted, is neither stored nor deflated, unpacks to the wrong
+  size or checksum, or has data left over. Nothing from its unpacked bytes is listed.
+- A folder entry has a name that ends in `/`, and unpacks to nothing. One that holds data is a member.
+- A zip's own bytes are all but the data of the members that were unpacked. They're searched as a
+  binary file's are. A location that's only partly in them isn't listed.
+- A zip inside four others, or of over 512 MiB inside another, is not searched, and what shows in its
+  bytes is listed as in any binary file.
+- One file on disk is unpacked to 4 GiB at most, counting every depth and stored members too. A
+  member whose stated size would pass that is not searched, though a later one that fits is. A
+  damaged member uses up only what it gave.
+- A zip is signed if it has a member directly in `META-INF/` whose name ends in `.SF`, in capitals.
+  Each member inside it is marked, at any depth, but its own bytes aren't.
