@@ -1,6 +1,7 @@
 import codec
 import random
 import cursor/low_bits { Writer }
+import ./zip_samples { put_word }
 
 // Returns none if the data is cut short. It keeps no more of the output than it has to.
 fn inflate(packed: [u8], piece_size: Int = 4096, step: Size = 4096) -> List<u8>? {
@@ -86,10 +87,6 @@ test "bytes after the end are left unused" {
   extra = each(0, 1, 9)
   inflater.add(from_zlib().0 + List.filled(extra, u8(0)))
   expect inflater.unpack(edit output, 4096) == :finished and inflater.unused() == extra
-}
-
-fn put_word(edit bits: Writer, word: Int, size: Int) {
-  for bit in reverse 0..size { bits.put((word >> bit) & 1, 1) }
 }
 
 // These are RFC 1951's own tables.
