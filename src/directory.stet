@@ -4,7 +4,7 @@ import io
 import ./source { Source }
 import ./unpacker { Packing }
 
-pub type Unreadable {}
+pub data Unreadable {}
 
 // Every offset here counts from the file's start.
 pub data Directory {
