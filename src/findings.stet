@@ -2,6 +2,7 @@
 import ./contents { Contents }
 import ./location { Location }
 import ./matching { Match }
+import ./names { Name }
 import ./places { Place }
 import ./room
 
@@ -71,16 +72,16 @@ pub spec fn counts_in(contents: Contents, found: Match) -> Bool {
     or (found.certainty is :sure | :doubtful and contents.encoding() == found.spelling.encoding)
 }
 
-// A file or a link that has findings. Paths are relative to the surveyed folder.
-pub data Entry { path: List<u8>, findings: List<Finding> }
+// A file, a link or a member that has findings.
+pub data Entry { name: Name, findings: List<Finding> }
 
 // A place in a binary file that may be an old location or another path. It isn't a finding.
 pub data Unclear { place: Place, excerpt: List<u8> }
 
-pub data UnclearFile { path: List<u8>, places: List<Unclear> }
+pub data UnclearFile { name: Name, places: List<Unclear> }
 
 // Something that wasn't searched, or not all of it.
-pub data Gap { path: List<u8>, reason: Text }
+pub data Gap { name: Name, reason: Text }
 
 pub data Survey {
   entries: List<Entry> = [],
@@ -130,7 +131,7 @@ spec fn Survey.has(self, wanted: Grade) -> Bool {
 }
 
 // The longest new location that all the binary fields could hold, and the first field that sets it.
-pub data Limit { length: Size, path: List<u8>, field: Match }
+pub data Limit { length: Size, name: Name, field: Match }
 
 // Returns none if there are no binary fields.
 pub fn Survey.limit(self) -> Limit? {
@@ -148,7 +149,7 @@ pub fn Survey.limit(self) -> Limit? {
       if not finding.grade.is_field { continue }
       length = room.longest_for(finding.found)
       if tightest is some(limit) and limit.length <= length { continue }
-      tightest = Limit { length, path: entry.path, field: finding.found }
+      tightest = Limit { length, name: entry.name, field: finding.found }
     }
   }
 

@@ -1,7 +1,7 @@
 fn survey_of(findings: [(Grade, Size)]) -> Survey {
   Survey {
     entries: findings.map(((kind, size)) => Entry {
-      path: "{kind}{size}".into_bytes(),
+      name: Name { path: "{kind}{size}".into_bytes() },
       findings: [Finding { grade: kind, found: Match { offset: 0, size } }],
     }),
   }
@@ -21,7 +21,7 @@ test "only text is excused by a log's name" {
 test "the tightest binary field sets the limit, and text has no say" {
   limit = survey_of([(:text, 2), (:binary, 12), (:blocked, 5), (:log, 3), (:binary, 9)]).limit()
   expect limit?.length == 5
-  expect limit?.path == "blocked5".bytes
+  expect limit?.name.path == "blocked5".bytes
   expect survey_of([(:text, 2), (:link, 4)]).limit() is none
 }
 
@@ -31,7 +31,7 @@ test "the verdict goes by the worst thing found" {
   expect survey_of([(:log, 8), (each(Grade.binary, :text, :link, :outward_link), 8)]).verdict()
     == :needs_work
 
-  gaps: List<Gap> = [Gap { path: ['a'], reason: "permission denied" }]
+  gaps: List<Gap> = [Gap { name: Name { path: ['a'] }, reason: "permission denied" }]
   expect Survey { ..survey_of([(:text, 8)]), gaps }.verdict() == :incomplete
   expect Survey { ..survey_of([(:blocked, 8)]), gaps }.verdict() == :blocked
 }

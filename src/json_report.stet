@@ -4,6 +4,7 @@ import codec
 import json { Json }
 import ./findings { Entry, Finding, Survey, Unclear }
 import ./move { Move }
+import ./names { Name }
 import ./room
 
 type Line =
@@ -47,13 +48,13 @@ pub fn write<E>(survey: Survey, move: Move, add: fn([u8]) fails E) {
   }
 
   for file in survey.unclear {
-    for unclear in file.places { add(encode(:unclear(unclear_line(file.path, unclear)))) }
+    for unclear in file.places { add(encode(:unclear(unclear_line(file.name, unclear)))) }
   }
 
   for gap in survey.gaps {
     line = GapLine {
-      path: gap.path.utf8_lossy(),
-      path_hex: exact_name(gap.path),
+      path: gap.name.joined().utf8_lossy(),
+      path_hex: exact_name(gap.name),
       reason: gap.reason,
     }
 
@@ -66,15 +67,16 @@ pub fn write<E>(survey: Survey, move: Move, add: fn([u8]) fails E) {
 fn encode(line: Line) -> Text { json.encode(line) + "\n" }
 
 // JSON can't hold a name that isn't UTF-8, so such a name is given in hex as well.
-fn exact_name(path: [u8]) -> Text? {
+fn exact_name(name: Name) -> Text? {
+  path = name.joined()
   if path.utf8() is none { codec.hex(path) } else { none }
 }
 
 fn finding_line(entry: Entry, finding: Finding, move: Move) -> FindingLine {
   found = finding.found
   FindingLine {
-    path: entry.path.utf8_lossy(),
-    path_hex: exact_name(entry.path),
+    path: entry.name.joined().utf8_lossy(),
+    path_hex: exact_name(entry.name),
     offset: found.offset,
     size: found.size,
     grade: finding.grade.name,
@@ -86,10 +88,10 @@ fn finding_line(entry: Entry, finding: Finding, move: Move) -> FindingLine {
   }
 }
 
-fn unclear_line(path: [u8], unclear: Unclear) -> UnclearLine {
+fn unclear_line(name: Name, unclear: Unclear) -> UnclearLine {
   UnclearLine {
-    path: path.utf8_lossy(),
-    path_hex: exact_name(path),
+    path: name.joined().utf8_lossy(),
+    path_hex: exact_name(name),
     offset: unclear.place.offset,
     size: unclear.place.size,
     excerpt: unclear.excerpt.utf8_lossy(),

@@ -20,7 +20,7 @@ pub fn write<E>(survey: Survey, move: Move, add: fn([u8]) fails E) {
 
   write_unclear(survey, add)
   if not survey.gaps.is_empty() { add("\nNOT SEARCHED ({survey.gaps.size})\n") }
-  for gap in survey.gaps { add("  {printable(gap.path)}: {gap.reason}\n") }
+  for gap in survey.gaps { add("  {printable(gap.name.joined())}: {gap.reason}\n") }
 
   add("\nLongest new location: {limit_text(survey)}\nVerdict: {verdict_text(survey)}\n")
 }
@@ -36,7 +36,7 @@ table heading(grade: Grade) -> Str {
 
 fn write_entry<E>(entry: Entry, grade: Grade, move: Move, add: fn([u8]) fails E) {
   if not entry.findings.any(finding => finding.grade == grade) { return }
-  add("  {printable(entry.path)}\n")
+  add("  {printable(entry.name.joined())}\n")
   if grade is :log { return add("    {log_summary(entry.findings)}\n") }
   for finding in entry.findings {
     if finding.grade == grade { add("    {finding_line(finding, move)}\n") }
@@ -60,7 +60,7 @@ fn write_unclear<E>(survey: Survey, add: fn([u8]) fails E) {
   if survey.unclear.is_empty() { return }
   add("\nUNCLEAR: may be this folder or another path ({survey.count_unclear()})\n")
   for file in survey.unclear {
-    add("  {printable(file.path)}\n")
+    add("  {printable(file.name.joined())}\n")
     for unclear in file.places {
       add("    byte {unclear.place.offset}: {printable(unclear.excerpt)}\n")
     }
@@ -77,7 +77,8 @@ fn log_summary(mentions: [Finding]) -> Text {
 
 fn limit_text(survey: Survey) -> Text {
   limit = survey.limit() else return "no binary field was found to limit it."
-  var text = "{limit.length} bytes, set by {printable(limit.path)} at byte {limit.field.offset}."
+  var text =
+    "{limit.length} bytes, set by {printable(limit.name.joined())} at byte {limit.field.offset}."
   if limit.field.certainty.is_doubtful {
     text.add("\n  That finding is doubtful, so check it first.")
   }

@@ -11,6 +11,7 @@ import ./location { Location }
 import ./logs
 import ./matching { Match }
 import ./move { Move }
+import ./names { Name }
 import ./places { Place, Scan }
 import ./search { Search }
 
@@ -62,8 +63,10 @@ fn visit(edit so_far: Survey, entry: WalkEntry, device: Int, move: Move) -> Walk
   :skip
 }
 
+fn name_of(entry: WalkEntry) -> Name { Name { path: entry.relative_path } }
+
 fn add_gap(edit so_far: Survey, entry: WalkEntry, reason: Str) {
-  so_far.gaps.push(Gap { path: entry.relative_path, reason })
+  so_far.gaps.push(Gap { name: name_of(entry), reason })
 }
 
 fn add_link(edit so_far: Survey, entry: WalkEntry, move: Move) {
@@ -78,7 +81,7 @@ fn add_link(edit so_far: Survey, entry: WalkEntry, move: Move) {
   }
 
   finding = Finding { grade, found: Match { offset: 0, size }, excerpt: target }
-  so_far.entries.push(Entry { path: entry.relative_path, findings: [finding] })
+  so_far.entries.push(Entry { name: name_of(entry), findings: [finding] })
 }
 
 fn add_file(edit so_far: Survey, entry: WalkEntry, move: Move) {
@@ -86,28 +89,28 @@ fn add_file(edit so_far: Survey, entry: WalkEntry, move: Move) {
   // name, and is graded for the proposed location.
   claim if succeeds {
     any search_file(_, given) returned searched {
-      given == move and is_listed(old so_far, so_far, entry.relative_path, searched, move.new)
+      given == move and is_listed(old so_far, so_far, name_of(entry), searched, move.new)
     }
   }
 
   // Each unclear place is listed too, under this file's name.
   claim if succeeds {
     every search_file(_, _) returned searched {
-      has_unclear(old so_far.unclear, so_far.unclear, entry.relative_path, searched.unclear)
+      has_unclear(old so_far.unclear, so_far.unclear, name_of(entry), searched.unclear)
     }
   }
 
   // A compressed file isn't passed off as searched, unless it's a log.
   claim if succeeds and not logs.has_log_name(entry.relative_path) {
     every search_file(_, _) returned searched {
-      searched.contents is not :packed(_) or so_far.gaps.last()?.path == entry.relative_path
+      searched.contents is not :packed(_) or so_far.gaps.last()?.name == name_of(entry)
     }
   }
 
   // Nor is a script with a payload, whatever its name.
   claim if succeeds {
     every search_file(_, _) returned searched {
-      not contents.has_payload(searched.bytes) or so_far.gaps.last()?.path == entry.relative_path
+      not contents.has_payload(searched.bytes) or so_far.gaps.last()?.name == name_of(entry)
     }
   }
 
@@ -123,10 +126,10 @@ fn add_file(edit so_far: Survey, entry: WalkEntry, move: Move) {
     }
 
     if not listed.is_empty() {
-      so_far.entries.push(Entry { path: entry.relative_path, findings: listed })
+      so_far.entries.push(Entry { name: name_of(entry), findings: listed })
     }
 
-    add_unclear(edit so_far.unclear, entry.relative_path, file, unclear)
+    add_unclear(edit so_far.unclear, name_of(entry), file, unclear)
     if contents is :packed(:payload) {
       add_gap(edit so_far, entry, "it's a script with a payload, so unpack that and survey it")
     } else if contents is :packed(:whole_file) and not has_log_name {
@@ -141,7 +144,7 @@ fn add_file(edit so_far: Survey, entry: WalkEntry, move: Move) {
 spec fn is_listed(
   before: Survey,
   after: Survey,
-  path: [u8],
+  name: Name,
   searched: Searched,
   new: Location,
 ) -> Bool {
@@ -149,17 +152,17 @@ spec fn is_listed(
   if counted.is_empty() { return after.entries == before.entries }
   after.entries.last() is some(entry)
     and after.entries == before.entries + [entry]
-    and entry.path == path
+    and entry.name == name
     and entry.findings.map(finding => finding.found) == counted
     and every finding in entry.findings {
       (finding.grade is :binary | :blocked) == (searched.contents is :binary | :packed(_))
         and finding.grade
-          == findings.grade(searched.contents, logs.has_log_name(path), finding.found, new)
+          == findings.grade(searched.contents, logs.has_log_name(name.own()), finding.found, new)
     }
 }
 
-fn add_unclear(edit listed: List<UnclearFile>, path: [u8], file: io.File, unclear: [Place]) {
-  claim if succeeds { has_unclear(old listed, listed, path, unclear) }
+fn add_unclear(edit listed: List<UnclearFile>, name: Name, file: io.File, unclear: [Place]) {
+  claim if succeeds { has_unclear(old listed, listed, name, unclear) }
   claim (old listed).is_prefix_of(listed)
 
   if unclear.is_empty() { return }
@@ -169,19 +172,19 @@ fn add_unclear(edit listed: List<UnclearFile>, path: [u8], file: io.File, unclea
     shown.push(Unclear { place, excerpt })
   }
 
-  listed.push(UnclearFile { path, places: shown })
+  listed.push(UnclearFile { name, places: shown })
 }
 
 spec fn has_unclear(
   before: [UnclearFile],
   after: [UnclearFile],
-  path: [u8],
+  name: Name,
   unclear: [Place],
 ) -> Bool {
   if unclear.is_empty() { return after == before }
   after.last() is some(file)
     and after == before + [file]
-    and file.path == path
+    and file.name == name
     and file.places.map(shown => shown.place) == unclear
 }
 

@@ -15,11 +15,11 @@ fn survey_app() -> Survey {
 
 fn work_list() -> List<Text> {
   survey_app().entries.flat_map(entry => entry.findings.map(finding => {
-    "{finding.grade} {entry.path.utf8_lossy()} {finding.found.offset} {finding.excerpt.utf8_lossy()}"
+    "{finding.grade} {entry.name.path.utf8_lossy()} {finding.found.offset} {finding.excerpt.utf8_lossy()}"
   }))
 }
 
-fn gap_paths() -> List<Text> { survey_app().gaps.map(gap => gap.path.utf8_lossy()) }
+fn gap_paths() -> List<Text> { survey_app().gaps.map(gap => gap.name.path.utf8_lossy()) }
 
 test "files and links are searched and graded" {
   Fs.write_file("app/bin/server", "\0\0/opt/app/lib\0\0\0\0")
@@ -108,7 +108,7 @@ test "a script with a payload is a gap whatever its name, and what shows in it i
 
 fn unclear_list() -> List<Text> {
   survey_app().unclear.flat_map(file => file.places.map(unclear => {
-    "{file.path.utf8_lossy()} {unclear.place.offset} {unclear.excerpt.utf8_lossy()}"
+    "{file.name.path.utf8_lossy()} {unclear.place.offset} {unclear.excerpt.utf8_lossy()}"
   }))
 }
 
@@ -130,7 +130,7 @@ test "whichever call fails, each finding is either made or covered by a gap" {
   Fs.failing_calls = [each(0..40)]
   result = survey_app() catch io.Error(_) { return }
   for name in ["a", "b/inner", "c"] {
-    expect result.entries.any(entry => entry.path == name.bytes)
-      or result.gaps.any(gap => name.bytes.starts_with(gap.path))
+    expect result.entries.any(entry => entry.name.path == name.bytes)
+      or result.gaps.any(gap => name.bytes.starts_with(gap.name.path))
   }
 }
