@@ -90,6 +90,9 @@ pub data Survey {
   files: Int = 0,
   links: Int = 0,
   bytes: Int = 0,
+  opens_zips: Bool = false,
+  zips: Int = 0,     // that were opened, at every depth
+  members: Int = 0,  // of those, searched or not
 }
 
 pub fn Survey.count(self, wanted: Grade) -> Int {

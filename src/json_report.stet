@@ -18,6 +18,7 @@ Line is Json { tag = :member("type") }
 data FindingLine {
   path: Text,
   path_hex: Text?,
+  inside: List<Text>?,
   offset: Int,
   size: Int,
   grade: Text,
@@ -28,9 +29,16 @@ data FindingLine {
   excerpt: Text?,
 }
 
-data UnclearLine { path: Text, path_hex: Text?, offset: Int, size: Int, excerpt: Text }
+data UnclearLine {
+  path: Text,
+  path_hex: Text?,
+  inside: List<Text>?,
+  offset: Int,
+  size: Int,
+  excerpt: Text,
+}
 
-data GapLine { path: Text, path_hex: Text?, reason: Text }
+data GapLine { path: Text, path_hex: Text?, inside: List<Text>?, reason: Text }
 
 data SummaryLine {
   verdict: Text,
@@ -40,6 +48,8 @@ data SummaryLine {
   files: Int,
   links: Int,
   bytes: Int,
+  zips: Int?,
+  members: Int?,
 }
 
 pub fn write<E>(survey: Survey, move: Move, add: fn([u8]) fails E) {
@@ -55,6 +65,7 @@ pub fn write<E>(survey: Survey, move: Move, add: fn([u8]) fails E) {
     line = GapLine {
       path: gap.name.joined().utf8_lossy(),
       path_hex: exact_name(gap.name),
+      inside: inside(gap.name),
       reason: gap.reason,
     }
 
@@ -72,11 +83,16 @@ fn exact_name(name: Name) -> Text? {
   if path.utf8() is none { codec.hex(path) } else { none }
 }
 
+fn inside(name: Name) -> List<Text>? {
+  if name.is_member() { name.parts().map(part => part.utf8_lossy()) } else { none }
+}
+
 fn finding_line(entry: Entry, finding: Finding, move: Move) -> FindingLine {
   found = finding.found
   FindingLine {
     path: entry.name.joined().utf8_lossy(),
     path_hex: exact_name(entry.name),
+    inside: inside(entry.name),
     offset: found.offset,
     size: found.size,
     grade: finding.grade.name,
@@ -92,6 +108,7 @@ fn unclear_line(name: Name, unclear: Unclear) -> UnclearLine {
   UnclearLine {
     path: name.joined().utf8_lossy(),
     path_hex: exact_name(name),
+    inside: inside(name),
     offset: unclear.place.offset,
     size: unclear.place.size,
     excerpt: unclear.excerpt.utf8_lossy(),
@@ -107,5 +124,7 @@ fn summary_line(survey: Survey, move: Move) -> SummaryLine {
     files: survey.files,
     links: survey.links,
     bytes: survey.bytes,
+    zips: if survey.opens_zips { survey.zips } else { none },
+    members: if survey.opens_zips { survey.members } else { none },
   }
 }

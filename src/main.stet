@@ -1,4 +1,4 @@
-// can-move FOLDER --to NEW [--alias OLD]... [--json]
+// can-move FOLDER --to NEW [--alias OLD]... [--open-zips] [--json]
 import cli
 import io
 import system
@@ -20,6 +20,7 @@ data Options {
   folder: cli.File,     // the application's folder
   to: Text,             // the proposed new location
   aliases: List<Text>,  // another path that the folder is or was known by
+  open_zips: Bool,      // search inside .jar, .war and other zip files
   json: Bool,           // print JSON Lines, with every finding
 }
 
@@ -75,7 +76,7 @@ fn plan_move(options: Options) -> Move {
 fn run(options: Options) -> Verdict {
   folder = io.Folder.open_to_read(options.folder.path())
   move = plan_move(options)
-  survey = walk.survey(folder, move)
+  survey = walk.survey(folder, move, options.open_zips)
   io.with_stdout(add => if options.json {
     json_report.write(survey, move, add)
   } else {

@@ -10,6 +10,8 @@ pub fn Name.member(self, take inner: List<u8>) -> Name {
   Name { path: @path, members: @members + [Frozen.of(inner)] }
 }
 
+pub fn Name.is_member(self) -> Bool { not @members.is_empty() }
+
 // What it would be called as a plain file.
 pub fn Name.own(self) -> [u8] {
   if @members.is_empty() { @path } else { @members[@members.size - 1].value }

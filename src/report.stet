@@ -11,6 +11,10 @@ pub fn write<E>(survey: Survey, move: Move, add: fn([u8]) fails E) {
     "Searched {files} ({survey.bytes.with_commas()} bytes) and {survey.links.with_noun("link", "links")}.\n"
   )
 
+  if survey.opens_zips {
+    add("Opened {survey.zips.with_noun("zip")} with {survey.members.with_noun("member")}.\n")
+  }
+
   for grade in Grade.all {
     count = survey.count(grade)
     if count == 0 { continue }

@@ -12,10 +12,11 @@ import ./matching { Match }
 import ./move { Move }
 import ./names { Name }
 import ./source { Source }
+import ./zips
 
-pub fn survey(folder: io.Folder, move: Move) -> Survey {
+pub fn survey(folder: io.Folder, move: Move, opens_zips: Bool = false) -> Survey {
   device = file_details.metadata_of(folder).device
-  var so_far = Survey {}
+  var so_far = Survey { opens_zips }
   file_trees.walk_in(folder, entry => {
     visit(edit so_far, entry, device, move) catch e {
       add_gap(edit so_far, entry, "{e.reason}")
@@ -117,7 +118,12 @@ fn add_file(edit so_far: Survey, entry: WalkEntry, move: Move) {
   // If the file changes meanwhile, what was found is kept, and it's listed as a gap too.
   file.fail_if_changed(() => {
     var source = Source.plain(:file(file))
-    listing.add_plain(edit so_far, name_of(entry), edit source, move)
+    if so_far.opens_zips {
+      zips.add(edit so_far, name_of(entry), edit source, move)
+    } else {
+      listing.add_plain(edit so_far, name_of(entry), edit source, move)
+    }
+
     so_far.files += 1
     so_far.bytes += file.size()
   })

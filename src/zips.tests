@@ -1,0 +1,167 @@
+import io
+import system { FakeDisk }
+import ./encoding { Encoding }
+import ./location { Location }
+import ./matching { Targets }
+import ./samples { encode }
+import ./walk
+import ./zip_samples { Form, Item, deflated, each_form, launcher, stored, zip_of }
+
+with Fs, Disk, FileInfo, FileControl = FakeDisk.new()
+
+fn sample_move() -> Move {
+  home = Location("/opt/app")
+  Move { home, new: Location("/srv/ledger"), targets: Targets { locations: [home] } }
+}
+
+fn survey_of(name: Str, bytes: [u8], opens_zips: Bool = true) -> Survey {
+  io.remove_tree("app")
+  Fs.write_file("app/{name}", bytes)
+  walk.survey(io.Folder.open_to_read("app"), sample_move(), opens_zips)
+}
+
+fn shown(name: Name) -> Text { name.joined().utf8_lossy() }
+
+fn lines_of(survey: Survey) -> List<Text> {
+  survey.entries.flat_map(
+    entry => entry.findings.map(
+      finding => "{finding.grade} {shown(entry.name)} {finding.found.offset}"
+    )
+  )
+    + survey.unclear.flat_map(
+      file => file.places.map(unclear => "unclear {shown(file.name)} {unclear.place.offset}")
+    )
+    + survey.gaps.map(gap => "{shown(gap.name)}: {gap.reason}")
+}
+
+const setting = "home=/opt/app\n"
+
+test "members are searched in every form of zip, whatever it's called" {
+  items = [
+    deflated("etc/", ""),
+    deflated("etc/a", setting),
+    stored("etc/a", "\0/opt/app\0/opt/apple"),
+  ]
+  survey = survey_of("z", zip_of(items, each_form()))
+  expect lines_of(survey) == ["text z!/etc/a 5", "blocked z!/etc/a 1", "unclear z!/etc/a 10"]
+  expect (survey.files, survey.zips, survey.members) == (1, 1, 2)
+}
+
+table Fragment | written: Str {
+  home         | "/opt/app"
+  escaped      | `\/opt\/app`
+  letter       | "x"
+  word         | " old"
+  newline      | "\n"
+  zero         | "\0"
+  script       | "#!"
+  compressed   | "BZh"
+}
+
+fn expect_same_as_plain(name: Str, bytes: [u8]) {
+  plain = survey_of(name, bytes, opens_zips: false)
+  for item in [stored(name, bytes), deflated(name, bytes)] {
+    zipped = survey_of("logs/a.jar", zip_of([item]))
+    expect zipped.entries.map(entry => entry.findings) == plain.entries.map(entry => entry.findings)
+    expect zipped.unclear.map(file => file.places) == plain.unclear.map(file => file.places)
+    expect zipped.gaps.map(gap => gap.reason) == plain.gaps.map(gap => gap.reason)
+  }
+}
+
+test "a member gets just what it would as a plain file" (
+  fragments: List<Fragment>,
+  encoding: Encoding,
+) {
+  text = fragments.map(fragment => fragment.written).join("")
+  for name in ["a", "a.log", "a.out", "logs/a.out"] {
+    expect_same_as_plain(name, encode(text, encoding))
+  }
+}
+
+test "so does one that's too large to hold, even if it's only binary at its end" {
+  line = "/opt/apple /opt/app" + "\n".repeat(65_517)
+  expect_same_as_plain("a", "\n".repeat(65_521) + line.repeat(20) + each("", "\0"))
+}
+
+test "a member that can't be unpacked is a gap, and its data is the zip's own" {
+  sound = stored("a.log", setting)
+  (item, reason) = each(
+    (Item { ..sound, flags: 1 }, "it's encrypted"),
+    (Item { ..sound, method: 12 }, "it's compressed by a method other than deflate"),
+    (Item { ..sound, method: 8 }, "its compressed data is damaged"),
+    (Item { ..sound, size: 13 }, "it unpacks to the wrong size"),
+    (Item { ..sound, checksum: 0 }, "its checksum is wrong"),
+  )
+  survey = survey_of("z", zip_of([item, deflated("b", setting)]))
+  expect lines_of(survey) == ["text z!/b 5", "blocked z 40", "z!/a.log: {reason}"]
+  expect survey.members == 2
+}
+
+test "a launch script, a name and a comment are searched as binary" {
+  form = Form { prefix: "#!/opt/app/sh\n", comment: "/opt/apple" }
+  expect lines_of(survey_of("z", zip_of([stored("/opt/app/a", "")], form)))
+    == ["blocked z 2", "blocked z 44", "blocked z 100", "unclear z 132"]
+}
+
+test "a folder entry is passed over unless it holds data" {
+  folder = stored("a/", "")
+  for item in [
+    folder,
+    Item { ..folder, flags: 1, packed: [1; 12] },
+    Item { ..folder, method: 12 },
+  ] {
+    survey = survey_of("z", zip_of([item]))
+    expect lines_of(survey) == [] and survey.members == 0
+  }
+
+  full = deflated("a/", setting)
+  expect lines_of(survey_of("z", zip_of([full, Item { ..full, size: 0 }])))
+    == ["text z!/a/ 5", "z!/a/: it unpacks to the wrong size"]
+}
+
+test "what isn't opened is answered as it is without the option" {
+  jar = zip_of([stored("a", setting)])
+  (name, bytes) = each(
+    ("a.log.zip", jar),
+    ("a.log", concat([launcher, jar])),
+    ("z", jar + jar),
+    ("z", jar + [0]),
+    ("z", copy jar[..jar.size - 1]),
+    ("z", concat([launcher, "\0", jar])),
+    ("z", concat(["MZ\0\0", jar])),
+    ("z", concat([[0x1f, 0x8b], jar])),
+  )
+  expect survey_of(name, bytes) == Survey { ..survey_of(name, bytes, false), opens_zips: true }
+}
+
+test "a zip whose first bytes don't look compressed is still a gap if it can't be opened" {
+  jar = zip_of([deflated("a", setting)])
+  bytes = each(concat(["X", jar[1..]]), zip_of([]) + jar, concat(["PK\u{7}\u{8}", jar]))
+  expect lines_of(survey_of("z", bytes)) == ["z: it's a zip that can't be opened"]
+}
+
+// Damage to the prefix is left out, since what follows any other prefix isn't a zip.
+test "whichever byte is damaged, a member's field is found or something is a gap" {
+  set_time_limit(120s)
+  form =
+    each(Form {}, Form { prefix: launcher, sizes: :after, is_zip64: true, is_list_reversed: true })
+  bytes = zip_of([deflated("a.", "\0/opt/app\0"), deflated("b.", "\0/opt/app\0")], form)
+  for at in form.prefix.size..bytes.size {
+    for value in [0, 0xff, bytes[at] ^ 1, bytes[at] ^ 8] {
+      var damaged = copy bytes
+      damaged[at] = value
+      survey = survey_of("z", damaged)
+      expect survey.count(:blocked) == 2 or not survey.gaps.is_empty()
+    }
+  }
+}
+
+test "whichever call fails, a member is either searched or covered by a gap" {
+  Fs.write_file("app/z", zip_of([deflated("a", setting), stored("b", setting)]))
+  Fs.failing_calls = [each(0..60)]
+  survey = walk.survey(io.Folder.open_to_read("app"), sample_move(), true) catch io.Error(_) {
+    return
+  }
+
+  expect survey.count(:text) == 2 or not survey.gaps.is_empty()
+}
