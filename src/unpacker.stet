@@ -16,6 +16,7 @@ pub table Problem | reason: Str {
   damaged         | "its compressed data is damaged"
   wrong_size      | "it unpacks to the wrong size"
   wrong_checksum  | "its checksum is wrong"
+  over_limit      | "one file is unpacked to 4 GiB at most"
 }
 
 // The window is cut from the first size to the second, which is enough to go back for an excerpt or

@@ -119,7 +119,8 @@ fn add_file(edit so_far: Survey, entry: WalkEntry, move: Move) {
   file.fail_if_changed(() => {
     var source = Source.plain(:file(file))
     if so_far.opens_zips {
-      zips.add(edit so_far, name_of(entry), edit source, move)
+      var allowance = zips.Allowance {}
+      zips.add(edit so_far, name_of(entry), edit source, edit allowance, move)
     } else {
       listing.add_plain(edit so_far, name_of(entry), edit source, move)
     }

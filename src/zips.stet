@@ -1,5 +1,5 @@
 // Opens a zip, and lists each member as a plain file would be.
-import ./directory { Directory, Entry, Unreadable }
+import ./directory { Directory, Unreadable }
 import ./findings { Gap, Survey }
 import ./listing
 import ./logs
@@ -10,34 +10,79 @@ import ./source { Source, Store, changed }
 import ./unpacker { Data, Problem, Unpacker }
 import ./zip
 
-// Lists any file, and opens it if it's a zip.
-pub fn add(edit so_far: Survey, name: Name, edit source: Source, move: Move) {
+const max_depth_of_zips = 4
+
+// What one file on disk may use. A zip inside another is held in memory.
+pub data Allowance { left_to_unpack: Size = 4 << 30, max_inner_zip: Size = 512 << 20 }
+
+// Lists any file or member, and opens it if it's a zip.
+pub fn add(
+  edit so_far: Survey,
+  name: Name,
+  edit source: Source,
+  edit allowance: Allowance,
+  move: Move,
+) {
   shape: zip.Shape = if logs.has_log_name(name.own()) { :other } else { zip.shape_of(edit source) }
   match shape {
     :other => listing.add_plain(edit so_far, name, edit source, move)
     :damaged => add_unopened(edit so_far, name, edit source, move)
-    :zip(list) => if source is :plain(store) and zip.is_sound(store, list) {
-      add_opened(edit so_far, name, store, list, move)
-    } else {
-      add_unopened(edit so_far, name, edit source, move)
+    :zip(list) => {
+      if limit_passed(name, source.size(), allowance) is some(reason) {
+        return add_unopened(edit so_far, name, edit source, move, reason)
+      }
+
+      held: List<u8> = if source is :plain(_) { [] } else { source.read(0, source.size()) }
+      store: Store = if source is :plain(outer) { outer } else { :memory(held) }
+      if zip.is_sound(store, list) {
+        add_opened(edit so_far, name, store, list, edit allowance, move)
+      } else {
+        add_unopened(edit so_far, name, edit source, move)
+      }
     }
   }
 }
 
+fn limit_passed(name: Name, size: Size, allowance: Allowance) -> Str? {
+  if name.members.size >= max_depth_of_zips {
+    "it's a zip inside four others"
+  } else if name.is_member() and size > allowance.max_inner_zip {
+    "it's a zip of over 512 MiB inside another"
+  } else {
+    none
+  }
+}
+
 // Its first bytes may not look compressed, but it mustn't pass as searched.
-fn add_unopened(edit so_far: Survey, name: Name, edit source: Source, move: Move) {
+fn add_unopened(
+  edit so_far: Survey,
+  name: Name,
+  edit source: Source,
+  move: Move,
+  limit: Str? = none,
+) {
   searched = listing.search_file(edit source, move)
   listing.add_searched(edit so_far, name, edit source, searched, move)
-  reason = listing.gap_reason(searched.contents, name) else "it's a zip that can't be opened"
+  reason =
+    limit else listing.gap_reason(searched.contents, name) else "it's a zip that can't be opened"
   so_far.gaps.push(Gap { name, reason })
 }
 
-fn add_opened(edit so_far: Survey, name: Name, store: Store, list: Directory, move: Move) {
+fn add_opened(
+  edit so_far: Survey,
+  name: Name,
+  store: Store,
+  list: Directory,
+  edit allowance: Allowance,
+  move: Move,
+) {
   so_far.zips += 1
   var own = OwnBytes(store, move)
   zip.each_member(store, list, (entry, data) => {
     inner = name.member(store.read(entry.name_start, entry.name_size))
-    if add_member(edit so_far, inner, store, data, move) { own.leave_out(data.start, data.end()) }
+    if add_member(edit so_far, inner, store, data, edit allowance, move) {
+      own.leave_out(data.start, data.end())
+    }
   }) catch Unreadable(_) {
     fail changed()
   }
@@ -47,9 +92,16 @@ fn add_opened(edit so_far: Survey, name: Name, store: Store, list: Directory, mo
 }
 
 // Returns whether its data was unpacked.
-fn add_member(edit so_far: Survey, name: Name, store: Store, data: Data, move: Move) -> Bool {
+fn add_member(
+  edit so_far: Survey,
+  name: Name,
+  store: Store,
+  data: Data,
+  edit allowance: Allowance,
+  move: Move,
+) -> Bool {
   var member = Unpacker(store, data)
-  problem = problem_of(edit member)
+  problem = allowance.unpack(edit member)
   if is_folder(name, data, problem) { return problem is none }
 
   so_far.members += 1
@@ -59,13 +111,17 @@ fn add_member(edit so_far: Survey, name: Name, store: Store, data: Data, move: M
   }
 
   var source = Source.member(member)
-  listing.add_plain(edit so_far, name, edit source, move)
+  add(edit so_far, name, edit source, edit allowance, move)
   true
 }
 
-fn problem_of(edit member: Unpacker) -> Problem? {
-  member.check() catch Problem(problem) { return problem }
-  none
+// A damaged member uses up only what it gave, so that a false size doesn't crowd out the others.
+fn Allowance.unpack(edit self, edit member: Unpacker) -> Problem? {
+  if member.size() > @left_to_unpack { return :over_limit }
+  var problem: Problem? = none
+  member.check() catch Problem(found) { problem = found }
+  @left_to_unpack -= min(member.position(), member.size())
+  problem
 }
 
 // An entry that's named like a folder but holds data is a member, or damage could hide one.

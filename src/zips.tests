@@ -165,3 +165,63 @@ test "whichever call fails, a member is either searched or covered by a gap" {
 
   expect survey.count(:text) == 2 or not survey.gaps.is_empty()
 }
+
+test "a member that's a zip is opened too, unless it has a log's name" {
+  inner = zip_of([deflated("a", setting)], Form { ..each_form(), comment: "/opt/apple" })
+  survey = survey_of("z", zip_of([stored("b", inner), deflated("c", inner)]))
+  at = inner.size - 10
+  expect lines_of(survey)
+    == ["text z!/b!/a 5", "text z!/c!/a 5", "unclear z!/b {at}", "unclear z!/c {at}"]
+  expect (survey.zips, survey.members) == (3, 4)
+  expect_same_as_plain("b.log.zip", inner)
+}
+
+test "a damaged zip inside another is answered as a plain file is" {
+  jar = zip_of([stored("a", setting)])
+  var overlapping = zip_of([stored("a", setting), stored("a", setting)])
+  overlapping[overlapping.size - 27] = 0
+  expect_same_as_plain("b", each(jar + jar, overlapping))
+}
+
+test "a zip inside four others is searched only by its bytes" {
+  var bytes = zip_of([stored("a", setting)], Form { prefix: each("", "#!") })
+  at = try bytes.find_bytes("/opt/app")
+  for _ in 0..3 { bytes = zip_of([deflated("z", bytes)]) }
+  expect lines_of(survey_of("z", bytes)) == ["text z!/z!/z!/z!/a 5"]
+  expect lines_of(survey_of("z", zip_of([deflated("z", bytes)])))
+    == ["blocked z!/z!/z!/z!/z {at}", "z!/z!/z!/z!/z: it's a zip inside four others"]
+}
+
+fn lines_within(take allowance: Allowance, items: [Item]) -> List<Text> {
+  bytes = zip_of(items)
+  var survey = Survey {}, whole = Source.plain(:memory(bytes))
+  add(edit survey, Name { path: "z".bytes }, edit whole, edit allowance, sample_move())
+  lines_of(survey)
+}
+
+test "only a zip inside another can be too large" {
+  inner = zip_of([stored("a", setting)])
+  items = [deflated("b", inner), deflated("c", setting + " ".repeat(999))]
+  expect lines_within(Allowance { max_inner_zip: inner.size }, items)
+    == ["text z!/b!/a 5", "text z!/c 5"]
+  expect lines_within(Allowance { max_inner_zip: inner.size - 1 }, items)
+    == ["blocked z!/b 36", "text z!/c 5", "z!/b: it's a zip of over 512 MiB inside another"]
+}
+
+test "what's unpacked counts at every depth, and a later member that fits is searched" {
+  inner = zip_of([deflated("a", setting)])
+  items = [stored("b", inner), deflated("c", "/opt/app")]
+  too_much = "one file is unpacked to 4 GiB at most"
+  (extra, lines) = each(
+    (22, ["text z!/b!/a 5", "text z!/c 0"]),
+    (21, ["text z!/b!/a 5", "z!/c: {too_much}"]),
+    (13, ["text z!/c 0", "z!/b!/a: {too_much}"]),
+  )
+  expect lines_within(Allowance { left_to_unpack: inner.size + extra }, items) == lines
+}
+
+test "a member with a false size doesn't crowd out the others" {
+  items = [Item { ..deflated("a", "x"), size: 100 }, deflated("b", setting)]
+  expect lines_within(Allowance { left_to_unpack: 100 }, items)
+    == ["text z!/b 5", "z!/a: it unpacks to the wrong size"]
+}
