@@ -13,6 +13,7 @@ pub data Directory {
   shift: Size,  // what the zip's own offsets leave out, such as a script that was put before it
   first_header: Size,  // of any member, or else `start`
   is_in_order: Bool = true,  // of the members' headers
+  is_signed: Bool = false,
 }
 
 // What the list says of one member. A name may be long, so it's left in the zip.
@@ -41,16 +42,21 @@ pub fn find(edit source: Source) -> Directory {
   }
 
   var found = bounds, count: u64 = 0, last_header = 0
-  each_entry(edit source, bounds, (entry, _) => {
+  each_entry(edit source, bounds, (entry, name) => {
     count += 1
     found.first_header = min(found.first_header, entry.header)
     if entry.header < last_header { found.is_in_order = false }
     last_header = entry.header
+    if is_signature(name) { found.is_signed = true }
   })
 
   // Before zip64, Java let a large count wrap.
   if end.count != count and end.count != count % 0x1_0000 { fail Unreadable {} }
   found
+}
+
+fn is_signature(name: [u8]) -> Bool {
+  name.strip_prefix("META-INF/") is some(rest) and not rest.has('/') and rest.ends_with(".SF")
 }
 
 // The record that follows the list.

@@ -19,6 +19,7 @@ data FindingLine {
   path: Text,
   path_hex: Text?,
   inside: List<Text>?,
+  signed: Bool?,
   offset: Int,
   size: Int,
   grade: Text,
@@ -33,12 +34,13 @@ data UnclearLine {
   path: Text,
   path_hex: Text?,
   inside: List<Text>?,
+  signed: Bool?,
   offset: Int,
   size: Int,
   excerpt: Text,
 }
 
-data GapLine { path: Text, path_hex: Text?, inside: List<Text>?, reason: Text }
+data GapLine { path: Text, path_hex: Text?, inside: List<Text>?, signed: Bool?, reason: Text }
 
 data SummaryLine {
   verdict: Text,
@@ -66,6 +68,7 @@ pub fn write<E>(survey: Survey, move: Move, add: fn([u8]) fails E) {
       path: gap.name.joined().utf8_lossy(),
       path_hex: exact_name(gap.name),
       inside: inside(gap.name),
+      signed: signed(gap.name),
       reason: gap.reason,
     }
 
@@ -87,12 +90,17 @@ fn inside(name: Name) -> List<Text>? {
   if name.is_member() { name.parts().map(part => part.utf8_lossy()) } else { none }
 }
 
+fn signed(name: Name) -> Bool? {
+  if name.is_member() { name.is_signed } else { none }
+}
+
 fn finding_line(entry: Entry, finding: Finding, move: Move) -> FindingLine {
   found = finding.found
   FindingLine {
     path: entry.name.joined().utf8_lossy(),
     path_hex: exact_name(entry.name),
     inside: inside(entry.name),
+    signed: signed(entry.name),
     offset: found.offset,
     size: found.size,
     grade: finding.grade.name,
@@ -109,6 +117,7 @@ fn unclear_line(name: Name, unclear: Unclear) -> UnclearLine {
     path: name.joined().utf8_lossy(),
     path_hex: exact_name(name),
     inside: inside(name),
+    signed: signed(name),
     offset: unclear.place.offset,
     size: unclear.place.size,
     excerpt: unclear.excerpt.utf8_lossy(),

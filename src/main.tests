@@ -3,6 +3,7 @@ import file_details
 import json
 import server/scenarios { CommandResult, run_command, start_command, write_file }
 import ./samples { encode }
+import ./zip_samples { Form, Item, deflated, stored, zip_of }
 
 fn with_app(scene: fn()) {
   scenarios.run(main, autostart: false, files: [("/opt/app/README", "/opt/app2\n")], scene)
@@ -478,5 +479,82 @@ test "a reader that goes away ends the tool with 141" with scenarios {
     process = start_command("/opt/app --to /srv")
     process.close_output()
     expect process.wait_for_exit(1m) == 141
+  })
+}
+
+fn write_signed_war() {
+  core = zip_of([
+    deflated("M.class", "\0/opt/app\0/opt/apple"),
+    deflated("site.xml", "/opt/app"),
+    deflated("run.log", "/opt/app"),
+    Item { ..stored("key\n", "secret"), flags: 1 },
+    stored("META-INF/SHOP.SF", ""),
+  ])
+  war = zip_of([deflated("core.jar", core), deflated("web.xml", "/opt/app")], Form {
+    comment: "/opt/apple",
+  })
+
+  write_file("/opt/app/shop.war", war)
+}
+
+test "a member is named in every section, and marked among the findings if it's signed"
+    with scenarios {
+  with_app(() => {
+    write_signed_war()
+    expect run_command("/opt/app --to /srv/ledger --open-zips").stdout.lines()[2..] == [
+      "Searched 2 files (774 bytes) and 0 links.",
+      "Opened 2 zips with 7 members.",
+      "",
+      "BLOCKED: binary fields too small for the new location (1)",
+      "  shop.war!/core.jar!/M.class (signed, so sign it again)",
+      "    byte 1, room 8, needs 11: /opt/app",
+      "",
+      "EASY: text to edit (2)",
+      "  shop.war!/core.jar!/site.xml (signed, so sign it again)",
+      "    byte 0: /opt/app",
+      "  shop.war!/web.xml",
+      "    byte 0: /opt/app",
+      "",
+      "HARMLESS: mentions in logs (1)",
+      "  shop.war!/core.jar!/run.log",
+      "    byte 0",
+      "",
+      "UNCLEAR: may be this folder or another path (2)",
+      "  shop.war!/core.jar!/M.class",
+      "    byte 10: /opt/apple",
+      "  shop.war",
+      "    byte 754: /opt/apple",
+      "",
+      "NOT SEARCHED (1)",
+      `  shop.war!/core.jar!/key\x0a: it's encrypted`,
+      "",
+      "Longest new location: 8 bytes, set by shop.war!/core.jar!/M.class at byte 1.",
+      "Verdict: it can't move there. The new location is too long for 1 binary field. "
+        + "Also, there are 2 places to check.",
+    ]
+  })
+}
+
+test "--json says what a member is inside, and whether that's signed" with scenarios {
+  with_app(() => {
+    write_signed_war()
+    lines = run_command("/opt/app --to /srv/ledger --open-zips --json").stdout
+      .lines()
+      .map(line => "{line}")
+    expect lines[..7].map(line => "{line.cut_text(`,"offset"`).0}") == [
+      `{"type":"finding","path":"shop.war!/core.jar!/M.class",`
+        + `"inside":["shop.war","core.jar","M.class"],"signed":true`,
+      `{"type":"finding","path":"shop.war!/core.jar!/site.xml",`
+        + `"inside":["shop.war","core.jar","site.xml"],"signed":true`,
+      `{"type":"finding","path":"shop.war!/core.jar!/run.log",`
+        + `"inside":["shop.war","core.jar","run.log"],"signed":true`,
+      `{"type":"finding","path":"shop.war!/web.xml","inside":["shop.war","web.xml"],"signed":false`,
+      `{"type":"unclear","path":"shop.war!/core.jar!/M.class",`
+        + `"inside":["shop.war","core.jar","M.class"],"signed":true`,
+      `{"type":"unclear","path":"shop.war"`,
+      `{"type":"not_searched","path":"shop.war!/core.jar!/key\n",`
+        + `"inside":["shop.war","core.jar","key\n"],"signed":true,"reason":"it's encrypted"}`,
+    ]
+    expect lines[7].ends_with(`"files":2,"links":0,"bytes":774,"zips":2,"members":7}`)
   })
 }

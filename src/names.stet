@@ -4,10 +4,11 @@ pub data Name {
   path: List<u8>,  // on disk, relative to the surveyed folder
   // From the outermost in. They're shared, since a zip with a long name may have many members.
   members: List<Frozen<List<u8>>> = [],
+  is_signed: Bool = false,  // whether any zip that it's in is
 }
 
-pub fn Name.member(self, take inner: List<u8>) -> Name {
-  Name { path: @path, members: @members + [Frozen.of(inner)] }
+pub fn Name.member(self, take inner: List<u8>, is_signed: Bool = false) -> Name {
+  Name { path: @path, members: @members + [Frozen.of(inner)], is_signed: @is_signed or is_signed }
 }
 
 pub fn Name.is_member(self) -> Bool { not @members.is_empty() }

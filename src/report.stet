@@ -40,7 +40,8 @@ table heading(grade: Grade) -> Str {
 
 fn write_entry<E>(entry: Entry, grade: Grade, move: Move, add: fn([u8]) fails E) {
   if not entry.findings.any(finding => finding.grade == grade) { return }
-  add("  {printable(entry.name.joined())}\n")
+  mark = if entry.name.is_signed and grade is not :log { " (signed, so sign it again)" } else { "" }
+  add("  {printable(entry.name.joined())}{mark}\n")
   if grade is :log { return add("    {log_summary(entry.findings)}\n") }
   for finding in entry.findings {
     if finding.grade == grade { add("    {finding_line(finding, move)}\n") }

@@ -79,7 +79,7 @@ fn add_opened(
   so_far.zips += 1
   var own = OwnBytes(store, move)
   zip.each_member(store, list, (entry, data) => {
-    inner = name.member(store.read(entry.name_start, entry.name_size))
+    inner = name.member(store.read(entry.name_start, entry.name_size), list.is_signed)
     if add_member(edit so_far, inner, store, data, edit allowance, move) {
       own.leave_out(data.start, data.end())
     }

@@ -225,3 +225,24 @@ test "a member with a false size doesn't crowd out the others" {
   expect lines_within(Allowance { left_to_unpack: 100 }, items)
     == ["text z!/b 5", "z!/a: it unpacks to the wrong size"]
 }
+
+test "a zip is signed by an .SF file directly in META-INF" {
+  (name, is_signed) = each(
+    ("META-INF/SHOP.SF", true),
+    ("META-INF/old/SHOP.SF", false),
+    ("lib/META-INF/SHOP.SF", false),
+    ("META-INF/SHOP.SF/", false),
+    ("META-INF/SHOP.RSA", false),
+    ("SHOP.SF", false),
+  )
+  survey = survey_of("z", zip_of([deflated("a", setting), stored(name, "")]))
+  expect survey.entries.map(entry => entry.name.is_signed) == [is_signed]
+}
+
+test "a signature marks what's inside its zip at any depth, and nothing else" {
+  (signature, text) = (stored("META-INF/A.SF", ""), deflated("a", setting))
+  signed = zip_of([signature, stored("c", zip_of([text]))], Form { comment: "/opt/app" })
+  survey = survey_of("z", zip_of([stored("b", signed), text]))
+  expect survey.entries.map(entry => (shown(entry.name), entry.name.is_signed))
+    == [("z!/b!/c!/a", true), ("z!/b", false), ("z!/a", false)]
+}
