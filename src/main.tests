@@ -2,6 +2,7 @@
 import file_details
 import json
 import server/scenarios { CommandResult, run_command, start_command, write_file }
+import ./real_zips
 import ./samples { encode }
 import ./zip_samples { Form, Item, deflated, stored, zip_of }
 
@@ -556,5 +557,134 @@ test "--json says what a member is inside, and whether that's signed" with scena
         + `"inside":["shop.war","core.jar","key\n"],"signed":true,"reason":"it's encrypted"}`,
     ]
     expect lines[7].ends_with(`"files":2,"links":0,"bytes":774,"zips":2,"members":7}`)
+  })
+}
+
+// Returns the exit code, and the lines between the "Searched" line and the verdict.
+fn survey_zip(name: Str, bytes: [u8], options: Str = "--open-zips") -> (Int, List<Text>) {
+  write_file("/data/app/{name}", bytes)
+  result = run_command("/data/app --alias /opt/app --to /srv/ledger {options}")
+  lines = result.stdout.lines()[4..].filter(line => line != "" and not line.starts_with("Verdict"))
+  (result.exit_code, lines.map(line => "{line}"))
+}
+
+const no_limit = "Longest new location: no binary field was found to limit it."
+
+test "a jar's settings are text to edit, and are listed once" with scenarios {
+  with_app(() => {
+    expect survey_zip("core.jar", each(real_zips.deflated_jar(), real_zips.stored_jar()))
+      == (
+        1,
+        [
+          "Opened 1 zip with 1 member.",
+          "EASY: text to edit (1)",
+          "  core.jar!/site.properties",
+          "    byte 5: home=/opt/app",
+          no_limit,
+        ],
+      )
+    expect spans_of(
+      "finding",
+      run_command("/data/app -a /opt/app --to /s --open-zips --json").stdout,
+    ) == [(5, 8)]
+  })
+}
+
+test "a jar isn't opened without the option" with scenarios {
+  with_app(() => {
+    expect survey_zip("core.jar", real_zips.deflated_jar(), options: "")
+      == (
+        4,
+        ["NOT SEARCHED (1)", "  core.jar: it's compressed, so unpack it and survey that", no_limit],
+      )
+  })
+}
+
+test "a field in a jar in a war blocks the move" with scenarios {
+  with_app(() => {
+    expect survey_zip("shop.war", real_zips.war())
+      == (
+        3,
+        [
+          "Opened 2 zips with 2 members.",
+          "BLOCKED: binary fields too small for the new location (1)",
+          "  shop.war!/lib/core.jar!/M.class",
+          "    byte 2, room 8, needs 11: /opt/app/conf",
+          "Longest new location: 8 bytes, set by shop.war!/lib/core.jar!/M.class at byte 2.",
+        ],
+      )
+    expect run_command("/data/app -a /opt/app --to /srv/ledger --open-zips --json").stdout
+      .contains(`"inside":["shop.war","lib/core.jar","M.class"]`)
+  })
+}
+
+test "a jar behind a launch script can be free to move" with scenarios {
+  with_app(() => {
+    expect survey_zip("service.jar", real_zips.launched_jar())
+      == (
+        0,
+        [
+          "Opened 1 zip with 2 members.",
+          "HARMLESS: mentions in logs (1)",
+          "  service.jar!/run.log",
+          "    byte 4",
+          no_limit,
+        ],
+      )
+  })
+}
+
+test "a wrong checksum leaves just its own member unsearched" with scenarios {
+  with_app(() => {
+    expect survey_zip("core.jar", real_zips.jar_with_wrong_checksum())
+      == (
+        4,
+        [
+          "Opened 1 zip with 2 members.",
+          "EASY: text to edit (1)",
+          "  core.jar!/b.txt",
+          "    byte 5: home=/opt/app",
+          "NOT SEARCHED (1)",
+          "  core.jar!/a.txt: its checksum is wrong",
+          no_limit,
+        ],
+      )
+  })
+}
+
+test "a location in a jar's comment is a binary field" with scenarios {
+  with_app(() => {
+    expect survey_zip("core.jar", real_zips.jar_with_comment())
+      == (
+        3,
+        [
+          "Opened 1 zip with 1 member.",
+          "BLOCKED: binary fields too small for the new location (1)",
+          "  core.jar",
+          "    byte 191, room 8, needs 11: built in /opt/app",
+          "Longest new location: 8 bytes, set by core.jar at byte 191.",
+        ],
+      )
+  })
+}
+
+test "the fifth zip down isn't searched" with scenarios {
+  with_app(() => {
+    expect survey_zip("1.zip", real_zips.five_deep())
+      == (
+        4,
+        [
+          "Opened 4 zips with 4 members.",
+          "NOT SEARCHED (1)",
+          "  1.zip!/2.zip!/3.zip!/4.zip!/5.zip: it's a zip inside four others",
+          no_limit,
+        ],
+      )
+  })
+}
+
+test "the option is answered even if there's no zip" with scenarios {
+  with_app(() => {
+    expect survey_zip("a", "PK") == (0, ["Opened 0 zips with 0 members.", no_limit])
   })
 }
