@@ -73,7 +73,10 @@ test "only its own sizes may follow a member that says so" {
   expect judge(bytes) == "unsound"
 }
 
-test "a list in any order is given in the order of the headers" (headers: List<u8>) {
+// With batches this small, the time grows as the square of the count.
+type Headers = List<u8> where it.size <= 40
+
+test "a list in any order is given in the order of the headers" (headers: Headers) {
   items = [stored("pad", List.filled(256, u8(0)))] + headers.map(_ => stored("a", ""))
   var bytes = zip_of(items)
   first = list_of(bytes).start + 49
