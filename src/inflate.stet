@@ -105,7 +105,7 @@ type Codes { literals: Code, distances: Code }
 const end_of_block = 256
 
 const fixed_codes = Codes {
-  literals: Code.of(List.filled_by(288, symbol => fixed_length(symbol))),
+  literals: Code.of(List.filled_by(max_symbols, symbol => fixed_length(symbol))),
   distances: Code.of(List.filled(32, CodeLength(5))),
 }
 
@@ -125,7 +125,7 @@ fn read_codes(edit bits: Reader) -> Codes {
   var third = List.filled(length_order.size, CodeLength(0))
   for symbol in length_order[..4 + bits.unsigned(4)] { third[symbol] = bits.unsigned(3) }
 
-  code = checked_code(third)
+  code = Code.of(third)
   var lengths = List<CodeLength>()
   while lengths.size < count {
     (symbol, size) = code.find(bits.peek())
@@ -144,8 +144,8 @@ fn read_codes(edit bits: Reader) -> Codes {
 
   if lengths.size > count { fail Damaged {} }
   Codes {
-    literals: checked_code(lengths[..literal_count]),
-    distances: checked_code(lengths[literal_count..]),
+    literals: Code.of(lengths[..literal_count]),
+    distances: Code.of(lengths[literal_count..]),
   }
 }
 
@@ -180,6 +180,8 @@ fn Codes.decode(self, edit bits: Reader, edit output: List<u8>, goal: Size) -> B
 
 // The copy may be longer than its distance, and then it repeats its own first bytes.
 fn repeat(edit output: List<u8>, distance: Int, length: Int) {
+  require distance > 0, length > 0
+
   if distance > output.size { fail Damaged {} }
   from = output.size - distance
   var to = output.size
@@ -213,63 +215,55 @@ fn ranges(start: Int, count: Size, group_size: Int) -> List<Range> {
 
 const max_code_length = 15
 const quick_bits = 10
+const max_symbols = 288
 const no_symbol = 0xfff
 
+type Symbol = Int where 0 <= it < max_symbols
 type CodeLength = Int where 0 <= it <= max_code_length
 
 // A Huffman code. Its words count upward, by length and then by symbol.
 type Code {
-  counts: [u16; max_code_length + 1],  // of the words of each length
-  symbols: List<u16>,  // in the order of their words
-  quick: List<u16>,  // by the next bits: 16 * symbol + length, or 0 if it's longer
-}
+  quick: List<u16>,  // by the next bits: 16 * symbol + length, or 0 if the word is longer
+  long_words: List<Word>,
+} where quick.size == 1 << quick_bits
 
-// A code may leave words unused, but can't have more of them than there are.
-fn checked_code(lengths: [CodeLength]) -> Code {
-  share = lengths.sum(length => if length == 0 { 0 } else { 1 << (max_code_length - length) })
-  if share > 1 << max_code_length { fail Damaged {} }
-  Code.of(lengths)
-}
+// `end` is the next word, padded to 16 bits with zeros.
+type Word { symbol: u16, length: CodeLength, end: Int }
 
-// A length of 0 leaves its symbol out.
+// A length of 0 leaves its symbol out. A code may leave words unused, but can't run out of them.
 fn Code.of(lengths: [CodeLength]) -> Code {
-  var counts = [u16(0); max_code_length + 1], symbols = List<u16>()
+  require lengths.size <= max_symbols
+
+  var words = List<(Symbol, CodeLength)>()
   for symbol, length in lengths {
-    if length == 0 { continue }
-    counts[length] += 1
-    symbols.push(u16(symbol))
+    if length > 0 { words.push((symbol, length)) }
   }
 
-  symbols.sort_by_int(symbol => lengths[symbol])
-  var quick = List.filled(1 << quick_bits, u16(0)), word = 0  // It's padded to 16 bits with zeros.
-  for symbol in symbols {
-    length = lengths[symbol]
-    if length > quick_bits { break }
-    first = Int(u16(word).reverse_bits())
-    for rest in 0..1 << (quick_bits - length) {
-      quick[first + (rest << length)] = 16 * symbol + u16(length)
+  words.sort_by_int(((_, length)) => length)
+  var quick = List.filled(1 << quick_bits, u16(0)), long_words = List<Word>(), end = 0
+  for (symbol, length) in words {
+    word = u16.of(end) else fail Damaged {}
+    end = Int(word) + (1 << (16 - length))
+    if length > quick_bits {
+      long_words.push(Word { symbol: u16(symbol), length, end })
+      continue
     }
 
-    word += 1 << (16 - length)
+    for at in Int(word.reverse_bits())..quick.size by 1 << length {
+      quick[at] = u16(16 * symbol + length)
+    }
   }
 
-  Code { counts, symbols, quick }
+  Code { quick, long_words }
 }
 
 // Returns the symbol whose word these bits begin with, or `no_symbol`, and how many bits show that.
 inline fn Code.find(self, bits: u64) -> (u16, CodeLength) {
   entry = @quick[Int(bits % (1 << quick_bits))]
-  if entry == 0 { @find_slowly(bits) } else { (entry / 16, Int(entry % 16)) }
-}
+  if entry != 0 { return (entry / 16, Int(entry % 16)) }
 
-fn Code.find_slowly(self, bits: u64) -> (u16, CodeLength) {
-  var rank = 0, shorter = 0  // The rank is the word's among those that aren't shorter.
-  for length in 1..=max_code_length {
-    rank = 2 * rank + Int((bits >> (length - 1)) & 1)
-    if rank < @counts[length] { return (@symbols[shorter + rank], length) }
-    rank -= @counts[length]
-    shorter += @counts[length]
-  }
-
-  (no_symbol, max_code_length)
+  padded = u16.wrap(bits).reverse_bits()
+  word = @long_words.get(@long_words.partition_point(long => long.end <= padded))
+    else return (no_symbol, max_code_length)
+  (word.symbol, word.length)
 }
