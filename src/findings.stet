@@ -95,6 +95,17 @@ pub data Survey {
   members: Int = 0,  // of those, searched or not
 }
 
+// Nothing that was listed before is lost.
+pub spec fn Survey.keeps(self, before: Survey) -> Bool {
+  before.entries.is_prefix_of(@entries)
+    and before.unclear.is_prefix_of(@unclear)
+    and before.gaps.is_prefix_of(@gaps)
+}
+
+pub spec fn Survey.has_new_gap(self, before: Survey, name: Name) -> Bool {
+  @gaps.size > before.gaps.size and @gaps.last()?.name == name
+}
+
 pub fn Survey.count(self, wanted: Grade) -> Int {
   @entries.sum(entry => entry.findings.count(finding => finding.grade == wanted))
 }

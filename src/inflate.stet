@@ -32,7 +32,12 @@ pub fn Inflater.unused(self) -> Int { @input.size - (@position + 7) / 8 }
 // Adds to `output` until it has `goal` bytes, or up to 257 more. It has to end with the last
 // `history_size` bytes that were given before.
 pub fn Inflater.unpack(edit self, edit output: List<u8>, goal: Size) -> Pause {
+  claim never panics
+  claim terminates
+
   while output.size < goal {
+    decreases (8 * @input.size - @position, if @block is :stored(_) { 1 } else { 0 })
+
     if @block is :finished { return :finished }
     if not @step(edit output, goal) { return :needs_input }
   }
@@ -42,6 +47,12 @@ pub fn Inflater.unpack(edit self, edit output: List<u8>, goal: Size) -> Pause {
 
 // Reads a block's header, or some of its contents. Returns false if the input is too short for any.
 fn Inflater.step(edit self, edit output: List<u8>, goal: Size) -> Bool {
+  claim @input == old @input
+  claim if succeeds and result {
+    @position > old @position
+      or (@position == old @position and old @block is :stored(_) and @block is not :stored(_))
+  }
+
   start = @position
   var bits = low_bits.reader(@input)
   {
@@ -152,6 +163,9 @@ fn read_codes(edit bits: Reader) -> Codes {
 // Stops at the goal, or before a byte or a copy that isn't all there. Returns whether the block has
 // ended.
 fn Codes.decode(self, edit bits: Reader, edit output: List<u8>, goal: Size) -> Bool {
+  claim bits.position >= old bits.position
+  claim if succeeds and result { bits.position > old bits.position }
+
   while output.size < goal {
     // A copy takes 48 bits at most, so one look has all of it.
     next = bits.peek()
@@ -228,7 +242,7 @@ type Code {
 } where quick.size == 1 << quick_bits
 
 // `end` is the next word, padded to 16 bits with zeros.
-type Word { symbol: u16, length: CodeLength, end: Int }
+type Word { symbol: u16, length: CodeLength, end: Int } where length > quick_bits
 
 // A length of 0 leaves its symbol out. A code may leave words unused, but can't run out of them.
 fn Code.of(lengths: [CodeLength]) -> Code {
@@ -260,7 +274,8 @@ fn Code.of(lengths: [CodeLength]) -> Code {
 // Returns the symbol whose word these bits begin with, or `no_symbol`, and how many bits show that.
 inline fn Code.find(self, bits: u64) -> (u16, CodeLength) {
   entry = @quick[Int(bits % (1 << quick_bits))]
-  if entry != 0 { return (entry / 16, Int(entry % 16)) }
+  length = Int(entry % 16)
+  if length > 0 { return (entry / 16, length) }
 
   padded = u16.wrap(bits).reverse_bits()
   word = @long_words.get(@long_words.partition_point(long => long.end <= padded))

@@ -12,9 +12,33 @@ import ./search { Search }
 import ./source { Source }
 
 pub fn add_plain(edit so_far: Survey, name: Name, edit source: Source, move: Move) {
+  claim if succeeds {
+    any search_file(_, given) returned searched {
+      given == move and is_plainly_listed(old so_far, so_far, name, searched, move.new)
+    }
+  }
+
+  claim so_far.keeps(old so_far)
+
   searched = search_file(edit source, move)
   add_searched(edit so_far, name, edit source, searched, move)
   if gap_reason(searched.contents, name) is some(reason) { so_far.gaps.push(Gap { name, reason }) }
+}
+
+pub spec fn is_plainly_listed(
+  before: Survey,
+  after: Survey,
+  name: Name,
+  searched: Searched,
+  new: Location,
+) -> Bool {
+  // A compressed file isn't passed off as searched, unless it's a log. Nor is a script with a
+  // payload, whatever its name.
+  is_hidden = (searched.contents is :packed(_) and not logs.has_log_name(name.own()))
+    or contents.has_payload(searched.bytes)
+  is_listed(before, after, name, searched, new)
+    and has_unclear(before.unclear, after.unclear, name, searched.unclear)
+    and (not is_hidden or after.has_new_gap(before, name))
 }
 
 // Returns none unless something that matters is hidden from a search of the bytes.
@@ -35,6 +59,15 @@ pub fn add_searched(
   searched: Searched,
   move: Move,
 ) {
+  // Each match that counts reaches the work list, and nothing else does. It's under this file's
+  // name, and is graded for the proposed location. Each unclear place is listed too.
+  claim if succeeds { is_listed(old so_far, so_far, name, searched, move.new) }
+  claim if succeeds {
+    has_unclear(old so_far.unclear, so_far.unclear, name, searched.unclear)
+  }
+
+  claim so_far.keeps(old so_far) and so_far.gaps == old so_far.gaps
+
   has_log_name = logs.has_log_name(name.own())
   var listed = findings.grade_all(searched.contents, has_log_name, searched.matches, move.new)
   for edit finding in listed {
@@ -45,7 +78,7 @@ pub fn add_searched(
   add_unclear(edit so_far.unclear, name, edit source, searched.unclear)
 }
 
-pub spec fn is_listed(
+spec fn is_listed(
   before: Survey,
   after: Survey,
   name: Name,
@@ -79,7 +112,7 @@ fn add_unclear(edit listed: List<UnclearFile>, name: Name, edit source: Source, 
   listed.push(UnclearFile { name, places: shown })
 }
 
-pub spec fn has_unclear(
+spec fn has_unclear(
   before: [UnclearFile],
   after: [UnclearFile],
   name: Name,
@@ -136,28 +169,9 @@ pub fn search_file(edit source: Source, move: Move) -> Searched {
 
   var is_known_binary = false
   loop {
-    var sniffer = Sniffer(), searcher = Search(move.targets)
-    var scan = Scan(move.targets.locations, move.neighbors), is_scanning = true
-    var bytes: ProofOnly<List<u8>> = proof_only([])
-    source.read_with(piece => {
-      invariant sniffer.file == bytes and searcher.file == bytes
-      invariant every whole: List<u8> {
-        if bytes.is_prefix_of(whole) {
-          searcher.outcome(whole) == search.matches_in(move.targets, whole)
-        }
-      }
-
-      invariant not is_scanning or scan.file == bytes
-      invariant every whole: List<u8> {
-        if is_scanning and bytes.is_prefix_of(whole) { scan.is_right_so_far(whole) }
-      }
-
-      bytes = joined(bytes, piece)
-      sniffer.add(piece)
-      searcher.add(piece)
-      is_scanning = is_scanning and (is_known_binary or sniffer.has_binary_unit)
-      if is_scanning { scan.add(piece) }
-    })
+    var pass = Pass(move, is_known_binary)
+    pass.read(edit source)
+    Pass { sniffer, searcher, scan, is_scanning, bytes, .. } = take pass
 
     // A record that begins with two small numbers looks like wide text, but its strings don't.
     (sniffed, matches) = (sniffer.finish(), searcher.finish())
@@ -177,8 +191,47 @@ pub fn search_file(edit source: Source, move: Move) -> Searched {
   }
 }
 
-fn joined(bytes: ProofOnly<List<u8>>, piece: [u8]) -> ProofOnly<List<u8>> {
-  proof_only(bytes + piece)
+// One reading of a file, from its start.
+type Pass {
+  move: read Move,
+  is_known_binary: Bool,
+  sniffer: Sniffer,
+  searcher: Search,
+  scan: Scan,
+  is_scanning: Bool = true,
+  bytes: ProofOnly<List<u8>> = proof_only([]),
+}
+  claim @sniffer.file == @bytes and @searcher.file == @bytes
+  claim every whole: List<u8> {
+    if @bytes.is_prefix_of(whole) {
+      @searcher.outcome(whole) == search.matches_in(@move.targets, whole)
+    }
+  }
+
+  claim @scan.locations == @move.targets.locations and identical(@scan.neighbors, @move.neighbors)
+  claim not @is_scanning or @scan.file == @bytes
+  claim every whole: List<u8> {
+    if @is_scanning and @bytes.is_prefix_of(whole) { @scan.is_right_so_far(whole) }
+  }
+
+fn Pass.new(move: Move, is_known_binary: Bool) -> Pass {
+  scan = Scan(move.targets.locations, move.neighbors)
+  Pass { move, is_known_binary, sniffer: Sniffer(), searcher: Search(move.targets), scan }
+}
+
+fn Pass.read(edit self, edit source: Source) {
+  from constants
+
+  if source is :plain(:file(file)) { return file.read_with(piece => @add(piece)) }
+  source.read_between(0, source.size(), piece => @add(piece))
+}
+
+fn Pass.add(edit self, piece: [u8]) {
+  @bytes = proof_only(@bytes + piece)
+  @sniffer.add(piece)
+  @searcher.add(piece)
+  @is_scanning = @is_scanning and (@is_known_binary or @sniffer.has_binary_unit)
+  if @is_scanning { @scan.add(piece) }
 }
 
 fn read_excerpt(edit source: Source, found: Match) -> List<u8> {

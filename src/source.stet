@@ -50,7 +50,3 @@ pub fn Source.read(edit self, at: Size, size: Size) -> List<u8> {
 pub fn Source.read_between<E>(edit self, start: Size, end: Size, add: fn([u8]) fails E | io.Error) {
   for at in start..end by piece_size { add(@read(at, min(end - at, piece_size))) }
 }
-
-pub fn Source.read_with<E>(edit self, add: fn([u8]) fails E | io.Error) {
-  if self is :plain(:file(file)) { file.read_with(add) } else { @read_between(0, @size(), add) }
-}

@@ -43,6 +43,9 @@ pub fn Unpacker.position(self) -> Size { @window_offset + @window.size }
 
 // Unpacks the rest, and fails unless the member is just as the zip says.
 pub fn Unpacker.check(edit self) {
+  claim if succeeds { @position() == @data.size and @checksum == @data.checksum }
+  claim @data == old @data
+
   while @advance() {}
   if @position() != @data.size { fail Problem.wrong_size }
   if @checksum != @data.checksum { fail Problem.wrong_checksum }

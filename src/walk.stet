@@ -3,11 +3,9 @@
 import file_details
 import file_trees { WalkAction, WalkEntry }
 import io
-import ./contents
 import ./findings { Entry, Finding, Gap, Survey }
 import ./links
-import ./listing { has_unclear, is_listed, search_file }
-import ./logs
+import ./listing { is_plainly_listed, search_file }
 import ./matching { Match }
 import ./move { Move }
 import ./names { Name }
@@ -84,34 +82,15 @@ fn add_link(edit so_far: Survey, entry: WalkEntry, move: Move) {
 }
 
 fn add_file(edit so_far: Survey, entry: WalkEntry, move: Move) {
-  // Each match that counts reaches the work list, and nothing else does. It's under this file's
-  // name, and is graded for the proposed location.
-  claim if succeeds {
+  // The file is listed under its own name, and is only opened as a zip if that was asked for.
+  claim if succeeds and not old so_far.opens_zips {
     any search_file(_, given) returned searched {
-      given == move and is_listed(old so_far, so_far, name_of(entry), searched, move.new)
+      given == move and is_plainly_listed(old so_far, so_far, name_of(entry), searched, move.new)
     }
   }
 
-  // Each unclear place is listed too, under this file's name.
-  claim if succeeds {
-    every search_file(_, _) returned searched {
-      has_unclear(old so_far.unclear, so_far.unclear, name_of(entry), searched.unclear)
-    }
-  }
-
-  // A compressed file isn't passed off as searched, unless it's a log.
-  claim if succeeds and not logs.has_log_name(entry.relative_path) {
-    every search_file(_, _) returned searched {
-      searched.contents is not :packed(_) or so_far.gaps.last()?.name == name_of(entry)
-    }
-  }
-
-  // Nor is a script with a payload, whatever its name.
-  claim if succeeds {
-    every search_file(_, _) returned searched {
-      not contents.has_payload(searched.bytes) or so_far.gaps.last()?.name == name_of(entry)
-    }
-  }
+  claim if succeeds and old so_far.opens_zips { zips.add returned _ }
+  claim so_far.keeps(old so_far)
 
   file = file_trees.open_entry(entry) else fail file_trees.error_at(entry, :missing)
 

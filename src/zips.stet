@@ -1,7 +1,7 @@
 // Opens a zip, and lists each member as a plain file would be.
 import ./directory { Directory, Unreadable }
 import ./findings { Gap, Survey }
-import ./listing
+import ./listing { is_plainly_listed, search_file }
 import ./logs
 import ./move { Move }
 import ./names { Name }
@@ -23,6 +23,18 @@ pub fn add(
   edit allowance: Allowance,
   move: Move,
 ) {
+  // Whatever isn't opened is a gap, unless it has a log's name or isn't taken for a zip at all.
+  claim if succeeds {
+    add_opened returned _
+      or so_far.has_new_gap(old so_far, name)
+      or ((logs.has_log_name(name.own()) or zip.shape_of returned :other)
+        and any search_file(_, given) returned searched {
+          given == move and is_plainly_listed(old so_far, so_far, name, searched, move.new)
+        })
+  }
+
+  claim so_far.keeps(old so_far)
+
   shape: zip.Shape = if logs.has_log_name(name.own()) { :other } else { zip.shape_of(edit source) }
   match shape {
     :other => listing.add_plain(edit so_far, name, edit source, move)
@@ -61,7 +73,10 @@ fn add_unopened(
   move: Move,
   limit: Str? = none,
 ) {
-  searched = listing.search_file(edit source, move)
+  claim if succeeds { so_far.has_new_gap(old so_far, name) }
+  claim so_far.keeps(old so_far)
+
+  searched = search_file(edit source, move)
   listing.add_searched(edit so_far, name, edit source, searched, move)
   reason =
     limit else listing.gap_reason(searched.contents, name) else "it's a zip that can't be opened"
@@ -76,7 +91,8 @@ fn add_opened(
   edit allowance: Allowance,
   move: Move,
 ) {
-  so_far.zips += 1
+  claim so_far.keeps(old so_far)
+
   var own = OwnBytes(store, move)
   zip.each_member(store, list, (entry, data) => {
     inner = name.member(store.read(entry.name_start, entry.name_size), list.is_signed)
@@ -89,6 +105,7 @@ fn add_opened(
 
   var whole = Source.plain(store)
   listing.add_searched(edit so_far, name, edit whole, own.finish(), move)
+  so_far.zips += 1
 }
 
 // Returns whether its data was unpacked.
@@ -100,6 +117,19 @@ fn add_member(
   edit allowance: Allowance,
   move: Move,
 ) -> Bool {
+  // A member is searched only if it passed its check, and is a gap if it isn't searched.
+  claim if succeeds {
+    (result and Unpacker.check returned _ and any add(name: given) returned _ { given == name })
+      or (not result and so_far.has_new_gap(old so_far, name))
+      or (name.own().ends_with("/") and data.size == 0)
+  }
+
+  claim if succeeds and not result {
+    so_far.entries == old so_far.entries and so_far.unclear == old so_far.unclear
+  }
+
+  claim so_far.keeps(old so_far)
+
   var member = Unpacker(store, data)
   problem = allowance.unpack(edit member)
   if is_folder(name, data, problem) { return problem is none }
@@ -117,6 +147,12 @@ fn add_member(
 
 // A damaged member uses up only what it gave, so that a false size doesn't crowd out the others.
 fn Allowance.unpack(edit self, edit member: Unpacker) -> Problem? {
+  claim if succeeds and result is none {
+    Unpacker.check returned _ and @left_to_unpack == old @left_to_unpack - old member.data.size
+  }
+
+  claim @left_to_unpack <= old @left_to_unpack
+
   if member.size() > @left_to_unpack { return :over_limit }
   var problem: Problem? = none
   member.check() catch Problem(found) { problem = found }
