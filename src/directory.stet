@@ -1,7 +1,9 @@
 // Finds and reads a zip's list of members, which is at its end.
+must only panic explicitly
+
 import cursor
 import io
-import ./source { Source }
+import ./source { Source, piece_size }
 import ./unpacker { Packing }
 
 pub data Unreadable {}
@@ -14,7 +16,7 @@ pub data Directory {
   first_header: Size,  // of any member, or else `start`
   is_in_order: Bool = true,  // of the members' headers
   is_signed: Bool = false,
-}
+} where shift <= start
 
 // What the list says of one member. A name may be long, so it's left in the zip.
 pub data Entry {
@@ -128,19 +130,23 @@ pub fn each_entry<E>(
   list: Directory,
   visit: fn(Entry, [u8]) fails E | Unreadable | io.Error,
 ) {
-  var unread = List<u8>(), offset = list.start
-  source.read_between(list.start, list.end, piece => {
-    unread.extend(piece)
+  var unread = List<u8>()
+  for at in list.start..list.end by piece_size {
+    invariant unread.size <= at
+
+    offset = at - unread.size
+    unread.extend(source.read(at, min(list.end - at, piece_size)))
     var used = 0
     while first_record(unread[used..]) is some(record) {
+      invariant used <= unread.size
+
       entry = read_entry(record, offset + used, list)
       visit(entry, record[entry_size..][..entry.name_size])
       used += record.size
     }
 
     unread.remove_range(0, used)
-    offset += used
-  })
+  }
 
   if not unread.is_empty() { fail Unreadable {} }
 }
@@ -153,6 +159,10 @@ fn first_record(bytes: [u8]) -> [u8]? {
 }
 
 fn read_entry(record: [u8], at: Size, list: Directory) -> Entry {
+  require record.size >= entry_size
+  require record.size >= entry_size + Int(record.load_le16(28)) + record.load_le16(30)
+  require at + record.size <= list.end
+
   if not record.starts_with("PK\u{1}\u{2}") { fail Unreadable {} }
   name_size = Int(record.load_le16(28))
   var wide = cursor.new(zip64_field(record[entry_size + name_size..][..record.load_le16(30)]))

@@ -1,4 +1,6 @@
 // Recognizes a zip by its bytes, and finds each member's data.
+must only panic explicitly
+
 import io
 import ./directory { Directory, Entry, Unreadable }
 import ./source { Source, Store, piece_size }
