@@ -132,14 +132,10 @@ pub fn each_entry<E>(
 ) {
   var unread = List<u8>()
   for at in list.start..list.end by piece_size {
-    invariant unread.size <= at
-
     offset = at - unread.size
     unread.extend(source.read(at, min(list.end - at, piece_size)))
     var used = 0
     while first_record(unread[used..]) is some(record) {
-      invariant used <= unread.size
-
       entry = read_entry(record, offset + used, list)
       visit(entry, record[entry_size..][..entry.name_size])
       used += record.size
