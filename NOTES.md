@@ -5,7 +5,8 @@
   bytes may come first. So a self-extracting .exe counts as searched, with or without `--open-zips`.
 - **Should a member's findings have a limit?** Here they don't, since a plain file's don't. So a
   small zip that unpacks to hundreds of millions of locations can use up the memory, as that file
-  would. Rules 12 and 14 can't both hold for it.
+  would. Rules 12 and 14 can't both hold for it. The same goes for tens of millions of members that
+  each have to be listed as not searched.
 
 ## Rules that must always hold
 1. A similarly named neighbor is never a finding, not even a doubtful one: a match ends at a path
@@ -32,7 +33,8 @@
 13. I'm never told that the folder can move while a member is unsearched, a compressed log aside,
     however the zip is damaged.
 14. Nothing is written, not even a temporary file, and no zip can crash or hang the survey.
-15. Memory doesn't grow with the size of a zip on disk, or of a member that isn't a zip.
+15. Memory doesn't grow with the size of a zip on disk, or of a member that isn't a zip, but only
+    with what's listed.
 
 ## Other rules
 - `--to` and each alias are absolute, have no `..`, and aren't `/`. They needn't exist. Case

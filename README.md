@@ -52,7 +52,7 @@ and XML entities. A shell variable's default or alternative value counts, as in
   machine, such as `/opt/app2/lib`, isn't listed.
 - **Not searched** lists what couldn't be read, changed while it was read, is compressed (as a .jar
   is), is a script with a payload (as a self-extracting installer is), or is another mounted file
-  system. Stop the application first, and survey those separately.
+  system. Stop the application first, and survey those separately, or add `--open-zips`.
 
 | Exit code | Verdict |
 |-|-|
@@ -67,12 +67,40 @@ and XML entities. A shell variable's default or alternative value counts, as in
 and `encoding`), every `unclear` place (with its `path`, `offset`, `size` and `excerpt`), everything
 `not_searched`, and a `summary`. test/real_move.py uses that to move a small C program.
 
+## Looking inside zips
+`--open-zips` opens each .jar, .war, .jmod or other zip, even behind a launch script, and the zips
+inside those. Nothing is written to disk. A member is searched and graded as a file of that name and
+those bytes would be, and its offsets count from 0 once it's unpacked.
+
+```
+Searched 1 file (764 bytes) and 0 links.
+Opened 2 zips with 7 members.
+
+EASY: text to edit (1)
+  shop.war!/lib/core.jar!/site.properties (signed, so sign it again)
+    byte 5: home=/opt/app
+```
+
+- **Signed** marks a member at any depth inside a zip that has a `META-INF/*.SF`. An edit breaks
+  that signature.
+- **The zip's own bytes** are its launch script, headers, names and comments, and the data of any
+  member that couldn't be unpacked. They're searched as a binary file's are, under the zip's name.
+- **A member is not searched** if it's encrypted, is neither stored nor deflated, is damaged, or
+  would take one file on disk past 4 GiB of unpacked bytes. The others still are.
+- **A zip is not searched** if it's inside four others, or is over 512 MiB and inside another. Nor
+  is it if its list of members can't be read, two of them share bytes, or it has data that the list
+  doesn't account for. A zip with a log's name isn't opened, and nor is gzip or tar.
+
+In `--json`, a member's `path` is the joined name. Its lines also have `inside`, the list of names
+from the file on disk to the member, and `signed`. The summary also has `zips` and `members`.
+
 ## What it can miss
 Any of these can hide work, even when the verdict is `free`:
 - **Packed strings that are wide or escaped.** Only a location's exact 8-bit bytes can be unclear.
   A wide or escaped one is still missed if other strings touch it, with no zero between.
 - **Compressed parts.** A PDF, a tar or any other file that only has compressed parts counts as
-  searched, unless it's a script with a payload. A compressed log isn't unpacked or listed.
+  searched, unless it's a script with a payload. So does a zip behind anything but a script or a
+  .jmod's four bytes, as in a self-extracting .exe. A compressed log isn't unpacked or listed.
 - **Byte order.** Unaligned wide text in a binary file may be read in the wrong byte order, which
   can miss a location such as `/opt/app/中`.
 - **Other spellings.** `/opt/./app`, `/opt///app`, `&eacute;`, `\x{2f}`, most double escapes (as in
@@ -89,7 +117,7 @@ Any of these can hide work, even when the verdict is `free`:
   as in a crontab.
 
 ## What's proved, and what's tested
-Proved, of the bytes that the reads of a file gave (up to 256 TiB):
+Proved, of the bytes that the reads of a file or an unpacked member gave (up to 256 TiB):
 - **The reads don't matter.** However they're cut, the matches and their offsets are those of a
   plain search that holds the whole file and has none of the filters for speed
   (src/plain_search.stet). That search reads paths and escapes with the program's own code.
@@ -128,8 +156,15 @@ Proved, of the bytes that the reads of a file gave (up to 256 TiB):
   as unclear or not searched. Only a field blocks a move or sets the limit. Of the entries that the
   walk is given, each file and link is searched, each folder is entered, or else there's a failure
   or a gap. A file with a known compressor's signature leaves a gap, unless it has a log's name. One
-  that begins with `#!` and has a zero byte always does. No entry undoes an earlier one's findings,
-  unclear places or gaps.
+  that begins with `#!` and has a zero byte always does. Those two don't hold of a zip that's
+  opened. No entry undoes an earlier one's findings, unclear places or gaps.
+- **Zips.** A file or a member that isn't taken for a zip is listed by the same rules as without the
+  option. One that is, damaged or not, is opened or leaves a gap. Of the members that an opened zip
+  gives, each is searched or leaves a gap, unless it's named like a folder and is said to be empty.
+  One is only searched once its size and checksum have been checked, and nothing from it is listed
+  if they're wrong. Recognizing a zip and finding its members are only tested.
+- Each call that undoes deflate ends, and never panics. No number in a zip's records can make their
+  parsing overflow or index out of range. That a read stays inside a zip in memory is only tested.
 - The search for matches in a file's bytes ends, and reading a path or a variable never panics.
 - The program makes no file call that writes.
 
@@ -141,9 +176,16 @@ Only tested:
 - That a real neighbor's path is never unclear, and which neighbor an escaped name stands for.
 - Where the word before a match begins, in a shell variable's value too.
 - That the reads give the whole file, and that a failure or a change becomes a gap.
+- That a member's bytes are unpacked rightly, and so that it gets what a plain file would.
+- That damage never hides a member, and that no zip crashes or hangs the survey as a whole.
+- The search of a zip's own bytes, the limits on depth and size, and which members are signed.
 - Links, the names of logs, the compressors' signatures, reading the command line's paths, finding
   aliases and neighbors on the machine, excerpts, the printed report and the exit code.
 
 It searched 4.1 GB of cached files (59,000 of them) in about 9 seconds and 15 MB. Memory grows with
 the number of findings and unclear places, at 100 to 200 bytes each, and not with the size of a
 file. A binary file is read twice if it begins like text.
+
+With `--open-zips`, it searched 470 MB of zips (258,000 members, 1.3 GB unpacked) in about 12 seconds
+and 11 MB. A zip inside another is held in memory while it's open, so three deep may take 1.5 GiB. A
+member of over 1 MiB isn't held, and is unpacked again for each reading.
