@@ -98,7 +98,7 @@
 With `--open-zips`:
 - A zip is known by its bytes. Before its first member may come nothing, a .jmod's four bytes, or a
   `#!` script with no zero byte. Its offsets may count from the file's start or from the zip's.
-- A zip with a log's name isn't opened. A member's own name says if it's a log, whatever zip it's in.
+- A zip with a log's name isn't opened. A member's own name says if it's a log, wherever it is.
 - A zip isn't opened if its list of members can't be read, two members share bytes, or it has data
   that the list doesn't account for, even after its comment. A member with no header counts too.
 - Such a zip is listed as not searched even if its first bytes don't look compressed, as when its
@@ -107,11 +107,12 @@ With `--open-zips`:
   believed. Members are taken in the order of their data.
 - A member is not searched if it's encrypted, is neither stored nor deflated, unpacks to the wrong
   size or checksum, or has data left over. Nothing from its unpacked bytes is listed.
-- A folder entry has a name that ends in `/`, and unpacks to nothing. One that holds data is a member.
+- A folder entry has a name that ends in `/`, and unpacks to nothing. If it holds data, it's a
+  member.
 - A zip's own bytes are all but the data of the members that were unpacked. They're searched as a
   binary file's are. A location that's only partly in them isn't listed.
-- A zip inside four others, or of over 512 MiB inside another, is not searched, and what shows in its
-  bytes is listed as in any binary file.
+- A zip inside four others, or of over 512 MiB inside another, is not searched, and what shows in
+  its bytes is listed as in any binary file.
 - One file on disk is unpacked to 4 GiB at most, counting every depth and stored members too. A
   member whose stated size would pass that is not searched, though a later one that fits is. A
   damaged member uses up only what it gave.

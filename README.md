@@ -161,8 +161,8 @@ Proved, of the bytes that the reads of a file or an unpacked member gave (up to 
 - **Zips.** A file or a member that isn't taken for a zip is listed by the same rules as without the
   option. One that is, damaged or not, is opened or leaves a gap. Of the members that an opened zip
   gives, each is searched or leaves a gap, unless it's named like a folder and is said to be empty.
-  One is only searched once its size and checksum have been checked, and nothing from it is listed
-  if they're wrong. Recognizing a zip and finding its members are only tested.
+  One is only searched if its size and checksum pass a check, and otherwise nothing from it is
+  listed. Recognizing a zip and finding its members are only tested.
 - Each call that undoes deflate ends, and never panics. No number in a zip's records can make their
   parsing overflow or index out of range. That a read stays inside a zip in memory is only tested.
 - The search for matches in a file's bytes ends, and reading a path or a variable never panics.
@@ -186,6 +186,6 @@ It searched 4.1 GB of cached files (59,000 of them) in about 9 seconds and 15 MB
 the number of findings and unclear places, at 100 to 200 bytes each, and not with the size of a
 file. A binary file is read twice if it begins like text.
 
-With `--open-zips`, it searched 470 MB of zips (258,000 members, 1.3 GB unpacked) in about 12 seconds
-and 11 MB. A zip inside another is held in memory while it's open, so three deep may take 1.5 GiB. A
-member of over 1 MiB isn't held, and is unpacked again for each reading.
+With `--open-zips`, it searched 470 MB of zips (258,000 members, 1.3 GB unpacked) in about 12
+seconds and 11 MB. A zip inside another is held in memory while it's open, so three deep may take
+1.5 GiB. A member of over 1 MiB isn't held, and is unpacked again for each reading.

@@ -65,7 +65,8 @@ def check_members_against_plain_files():
     assert {line["type"] for line in expected} == {"finding", "unclear"}
 
     os.mkdir("zipped")
-    for level, out, zip64 in [(None, Pipe, True), (0, io.BytesIO, True), (1, Pipe, False), (9, Pipe, True)]:
+    forms = [(None, Pipe, True), (0, io.BytesIO, True), (1, Pipe, False), (9, Pipe, True)]
+    for level, out, zip64 in forms:
         jar = zip_of(files, level, out, zip64)
         for data in [jar, zip_of({"inner": b"#!/bin/sh\n" + jar})]:
             Path("zipped/z").write_bytes(data)
@@ -86,7 +87,8 @@ def check_damage():
         data = bytearray(rng.choice(sound))
         for _ in range(rng.randint(1, 3)):
             at, size = rng.randrange(4, len(data)), rng.choice([1, 1, 2, 4, 8, 60])
-            data[at : at + size] = rng.choice([rng.randbytes(size), b"\xff" * size, bytes(size), b""])
+            damage = [rng.randbytes(size), b"\xff" * size, bytes(size), b""]
+            data[at : at + size] = rng.choice(damage)
         Path("damaged", str(number)).write_bytes(data)
 
     lines, _ = survey("damaged", "--open-zips")
@@ -121,13 +123,15 @@ def raw_zip(members, is_shuffled=False):
     """A count that's too large wraps, as old Java's did."""
     body, entries = bytearray(), []
     for name, method, checksum, packed, size in members:
-        shared = struct.pack("<HHHIIIIHH", 20, 0, method, 0, checksum, len(packed), size, len(name), 0)
+        fields = 20, 0, method, 0, checksum, len(packed), size, len(name), 0
+        shared = struct.pack("<HHHIIIIHH", *fields)
         entries.append(b"PK\1\2\0\0" + shared + bytes(10) + struct.pack("<I", len(body)) + name)
         body += b"PK\3\4" + shared + name + packed
     if is_shuffled:
         rng.shuffle(entries)
     listed, count = b"".join(entries), len(entries) & 0xFFFF
-    return body + listed + b"PK\5\6" + struct.pack("<IHHIIH", 0, count, count, len(listed), len(body), 0)
+    end = struct.pack("<IHHIIH", 0, count, count, len(listed), len(body), 0)
+    return body + listed + b"PK\5\6" + end
 
 
 def check_many_members():
