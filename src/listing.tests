@@ -1,0 +1,123 @@
+import ./encoding { Encoding }
+import ./matching { Targets }
+import ./samples { encode }
+import ./zip_samples { deflated, zip_of }
+import ./zips { Allowance }
+
+fn sample_move() -> Move {
+  home = Location("/opt/app")
+  targets = Targets {
+    locations: [home, Location("/opt/my é")],
+    neighbors: [Location("/opt/app old")],
+  }
+
+  Move { home, new: Location("/srv/ledger"), targets }
+}
+
+fn survey_of(path: Str, bytes: [u8]) -> Survey {
+  var survey = Survey {}, whole = Source.plain(:memory(bytes)), allowance = Allowance {}
+  zips.add(edit survey, Name { path: path.bytes }, edit whole, edit allowance, sample_move())
+  survey
+}
+
+fn findings_of(path: Str, bytes: [u8]) -> List<findings.Finding> {
+  survey_of(path, bytes).entries.flat_map(entry => entry.findings)
+}
+
+table Fragment | written: Str {
+  home         | "/opt/app"
+  accented     | "/opt/my é"
+  percent      | "%2Fopt%2Fmy%20%C3%A9"
+  backslashed  | `\/opt\/app`
+  folder       | "/mnt"
+  digit        | "2"
+  letter       | "é"
+  space        | " "
+  word         | "old"
+  variable     | `${HOME-`
+  script       | "#!"
+  cr           | "\r"
+  lf           | "\n"
+}
+
+table Wrap | written: Str {
+  crlf     | "\r\n "
+  lf       | "\n "
+  cr       | "\r "
+}
+
+// `offsets` has the place in `bytes` of each byte of the text.
+data Wrapped { bytes: List<u8> = [], offsets: List<Size> = [] }
+
+// Writes text as a manifest, with each wrap before the byte that it's paired with.
+fn wrapped(text: [u8], wraps: [(Size, Wrap)]) -> Wrapped {
+  var out = Wrapped {}
+  for at in 0..=text.size {
+    for (_, wrap) in wraps.filter(((place, _)) => place == at) {
+      // The text's own CR mustn't become part of the wrap.
+      if wrap is :lf and out.bytes.last() == '\r' { out.bytes.push('\r') }
+      out.bytes.extend(wrap.written)
+    }
+
+    byte = text.get(at) else break
+
+    // Nor may its own line break and space become one.
+    if byte == ' ' and out.bytes.last() is some('\r' | '\n') { out.bytes.extend("\r ") }
+    out.offsets.push(out.bytes.size)
+    out.bytes.push(byte)
+  }
+
+  out
+}
+
+fn expect_same_as_unwrapped(text: [u8], wraps: [(Size, Wrap)]) {
+  Wrapped { bytes, offsets } = wrapped(text, wraps)
+  var expected = findings_of("unwrapped.txt", text)
+  for edit finding in expected {
+    (first, last) = (finding.found.offset, finding.found.offset + finding.found.size - 1)
+    finding.found.offset = offsets[first]
+    finding.found.size = offsets[last] + 1 - offsets[first]
+  }
+
+  expect findings_of("MANIFEST.MF", bytes) == expected
+  expect findings_of("a.jar", zip_of([deflated("META-INF/Manifest.mf", bytes)])) == expected
+}
+
+test "wherever a manifest wraps, it gets its unwrapped findings at their stored offsets" (
+  fragments: List<Fragment>,
+  wraps: List<(u16, Wrap)>,
+) {
+  text = fragments.map(fragment => fragment.written).join("")
+  expect_same_as_unwrapped(text, wraps.map(((at, wrap)) => (Size(Int(at) % (text.size + 1)), wrap)))
+}
+
+test "so does one that wraps at every byte" (fragments: List<Fragment>, wrap: Wrap) {
+  text = fragments.map(fragment => fragment.written).join("")
+  expect_same_as_unwrapped(text, List.filled_by(text.size + 1, at => (Size(at), wrap)))
+}
+
+test "a manifest is known by its whole name, in any case and any folder" {
+  (path, is_manifest) = each(
+    ("MANIFEST.MF", true),
+    ("logs/old/manifest.Mf", true),
+    ("OLD-MANIFEST.MF", false),
+    ("MANIFEST.MF.bak", false),
+    ("MANIFEST.MF/a", false),
+    ("META-INF/SHOP.SF", false),
+  )
+  expect findings_of(path, "/op\n t/app").size == if is_manifest { 1 } else { 0 }
+}
+
+test "a binary or wide file with a manifest's name is read as any other is" {
+  text = "a /op\n t/app\n/opt/app\n 2\n/opt/apple\n"
+  bytes = each(
+    encode(text, each(Encoding.utf16le, :utf16be, :utf32le, :utf32be)),
+    encode("\u{feff}/opt/app\n 2", :utf16le),
+    concat([each("\0", "%PDF-", "BZh", "#!\0"), text]),
+    concat([text, "\n".repeat(each(0, 70_000)), "\u{1}"]),
+  )
+  (named, other) = (survey_of("MANIFEST.MF", bytes), survey_of("a", bytes))
+  expect named.entries.map(entry => entry.findings) == other.entries.map(entry => entry.findings)
+  expect named.unclear.map(file => file.places) == other.unclear.map(file => file.places)
+  expect named.gaps.map(gap => gap.reason) == other.gaps.map(gap => gap.reason)
+}
