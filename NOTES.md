@@ -35,6 +35,9 @@
 14. Nothing is written, not even a temporary file, and no zip can crash or hang the survey.
 15. Memory doesn't grow with the size of a zip on disk, or of a member that isn't a zip, but only
     with what's listed.
+16. Wherever its lines wrap, a manifest gets the findings that it would get unwrapped, each at its
+    exact offset in the stored bytes.
+17. Memory doesn't grow with a manifest's size, but only with what's listed.
 
 ## Other rules
 - `--to` and each alias are absolute, have no `..`, and aren't `/`. They needn't exist. Case
@@ -89,6 +92,9 @@
   `nohup.out`. Being in `logs/` isn't enough, and its age doesn't count.
 - A compressed or damaged log is binary, so a location that shows in its bytes can block a move, as
   in an `x.log.zip` that's stored or an `x.log` with a NUL.
+- The stored bytes decide whether a file is 8-bit text, and so whether it can be a manifest. One that
+  begins with `#!` can. Only a `/` ends a folder's name, in a zip too.
+- A manifest is joined once. A line break and a space that only meet once it's joined are real.
 - Links are never followed, and `..` in a target is resolved by its text. A relative link is listed
   if it leaves the folder and would lead somewhere else after the move, or pass through a folder
   that stays behind, as `../java/../app` does.

@@ -39,8 +39,13 @@ be in bytes, UTF-16 or UTF-32 of either byte order, with any mix of backslash es
 and XML entities. A shell variable's default or alternative value counts, as in
 `${APP_HOME-/opt/ledger}`, `${dirs[0]:-/opt/ledger}` and `${LDFLAGS:--L/opt/ledger/lib}`.
 
+Java wraps the lines of a jar's manifest. So in 8-bit text named `MANIFEST.MF`, in any case and any
+folder, a line break (CR LF, LF or CR) and the one space after it are read as nothing. Findings are
+judged on that joined text, and excerpts show it. That holds on disk and in a zip.
+
 ## Reading the list
-- **Offsets** count bytes from 0, in the file or in the link's target.
+- **Offsets** count bytes from 0, in the file or in the link's target. In a manifest they count the
+  bytes as stored, and a finding's size includes any wraps between its first byte and its last.
 - **Room** is the bytes of the old location itself. The rest of the string has to stay, and zeros
   after it are never counted. A patched file may also need a length or a checksum mended.
 - **Doubtful** marks a place that may be some other path, such as `/opt/app old` or
@@ -106,6 +111,8 @@ Any of these can hide work, even when the verdict is `free`:
 - **Other spellings.** `/opt/./app`, `/opt///app`, `&eacute;`, `\x{2f}`, most double escapes (as in
   `%252Fopt%252Fmy%2520app`) and other character sets aren't read. In text, nor is a location right
   after a color code or a full-width bracket.
+- **Other wrapped lines.** Only a manifest's are joined, and not those that end in a backslash in a
+  script or a .properties file.
 - **Doubtful ends.** If a neighbor such as `/opt/app old` exists, those words are taken for it, even
   where they mean the folder and then a word. So is a packed string that spells a real neighbor.
 - **Logs.** Any text with a log's name is harmless, even a script named `rotate_access_log` if it

@@ -62,6 +62,8 @@ pub fn Sniffer.add(edit self, piece: [u8]) {
   }
 }
 
+pub fn Sniffer.is_wide(self) -> Bool { guess_encoding(@head) is not :narrow }
+
 pub fn Sniffer.finish(take self) -> Contents {
   // The judgment is that of the whole file, wherever a binary byte and the cuts fall.
   claim (result is :binary | :packed(_)) == is_binary(@file)

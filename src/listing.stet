@@ -4,23 +4,26 @@ import ./excerpts
 import ./findings { Entry, Gap, Survey, Unclear, UnclearFile }
 import ./location { Location }
 import ./logs
+import ./manifests { ManifestSearch, has_manifest_name }
 import ./matching { Match }
 import ./move { Move }
 import ./names { Name }
 import ./places { Place, Scan }
 import ./search { Search }
-import ./source { Source }
+import ./source { Source, changed }
 
 pub fn add_plain(edit so_far: Survey, name: Name, edit source: Source, move: Move) {
   claim if succeeds {
-    any search_file(_, given) returned searched {
-      given == move and is_plainly_listed(old so_far, so_far, name, searched, move.new)
+    any search_file(named, _, given) returned searched {
+      named == name
+        and given == move
+        and is_plainly_listed(old so_far, so_far, name, searched, move.new)
     }
   }
 
   claim so_far.keeps(old so_far)
 
-  searched = search_file(edit source, move)
+  searched = search_file(name, edit source, move)
   add_searched(edit so_far, name, edit source, searched, move)
   if gap_reason(searched.contents, name) is some(reason) { so_far.gaps.push(Gap { name, reason }) }
 }
@@ -70,8 +73,13 @@ pub fn add_searched(
 
   has_log_name = logs.has_log_name(name.own())
   var listed = findings.grade_all(searched.contents, has_log_name, searched.matches, move.new)
-  for edit finding in listed {
-    if finding.grade.is_work { finding.excerpt = read_excerpt(edit source, finding.found) }
+  for at, edit finding in listed {
+    if not finding.grade.is_work { continue }
+    finding.excerpt = if searched.excerpts is some(cut) {
+      cut[at]
+    } else {
+      read_excerpt(edit source, finding.found)
+    }
   }
 
   if not listed.is_empty() { so_far.entries.push(Entry { name, findings: listed }) }
@@ -131,13 +139,24 @@ pub data Searched {
   matches: List<Match>,
   unclear: List<Place>,
   bytes: ProofOnly<List<u8>>,
+  excerpts: List<List<u8>>? = none,  // of a manifest's matches, which all count
+}
+
+spec fn is_manifest(name: Name, file: [u8]) -> Bool {
+  has_manifest_name(name.own())
+    and not contents.is_binary(file)
+    and contents.encoding_of(file) is :narrow
 }
 
 // Text has no unclear places, and shouldn't spend time or memory on them. So a file is scanned for
-// them if its first piece is binary, and is read again if it only turns out to be later.
-pub fn search_file(edit source: Source, move: Move) -> Searched {
+// them if its first piece is binary, and is read again if it only turns out to be later. Likewise
+// the stored bytes of a file with a manifest's name are only searched once it shows that it's
+// binary or wide. A manifest is read a second time, to join its lines.
+pub fn search_file(name: Name, edit source: Source, move: Move) -> Searched {
   // However the reads fall, the answers are those for the whole file.
-  claim if succeeds and result.bytes.size <= Size.max_items() {
+  claim if succeeds
+      and result.bytes.size <= Size.max_items()
+      and not is_manifest(name, result.bytes) {
     result.matches == search.matches_in(move.targets, result.bytes)
   }
 
@@ -167,18 +186,22 @@ pub fn search_file(edit source: Source, move: Move) -> Searched {
     )
   }
 
+  may_be_manifest = has_manifest_name(name.own())
   var is_known_binary = false
   loop {
-    var pass = Pass(move, is_known_binary)
+    var pass = Pass(move, may_be_manifest, is_known_binary)
     pass.read(edit source)
-    Pass { sniffer, searcher, scan, is_scanning, bytes, .. } = take pass
+    Pass { sniffer, searcher, scan, is_searching, is_scanning, bytes, .. } = take pass
+    (sniffed, matches) = (sniffer.finish(), searcher.finish())
+    if may_be_manifest and sniffed.encoding() is some(:narrow) {
+      return search_manifest(edit source, move)
+    }
 
     // A record that begins with two small numbers looks like wide text, but its strings don't.
-    (sniffed, matches) = (sniffer.finish(), searcher.finish())
     has_other_width = sniffed.encoding() is some(own)
       and matches.any(found => found.spelling.encoding.unit_size != own.unit_size)
     judged: Contents = if has_other_width { :binary } else { sniffed }
-    if judged is :text(_) | :script {
+    if is_searching and judged is :text(_) | :script {
       return Searched { contents: judged, matches, unclear: [], bytes }
     }
 
@@ -191,19 +214,41 @@ pub fn search_file(edit source: Source, move: Move) -> Searched {
   }
 }
 
+fn search_manifest(edit source: Source, move: Move) -> Searched {
+  var sniffer = Sniffer(), searcher = ManifestSearch(move.targets)
+  source.read_between(0, source.size(), piece => {
+    sniffer.add(piece)
+    searcher.add(piece)
+  })
+
+  bytes = sniffer.file
+  (sniffed, found) = (sniffer.finish(), searcher.finish())
+  if sniffed.encoding() is not some(:narrow) { fail changed() }
+  Searched {
+    contents: sniffed,
+    matches: found.matches,
+    unclear: [],
+    bytes,
+    excerpts: found.excerpts,
+  }
+}
+
 // One reading of a file, from its start.
 type Pass {
   move: read Move,
+  may_be_manifest: Bool,
   is_known_binary: Bool,
   sniffer: Sniffer,
   searcher: Search,
   scan: Scan,
+  is_searching: Bool = true,
   is_scanning: Bool = true,
   bytes: ProofOnly<List<u8>> = proof_only([]),
 }
-  claim @sniffer.file == @bytes and @searcher.file == @bytes
+  claim @sniffer.file == @bytes and (@is_searching or not @is_scanning)
+  claim not @is_searching or @searcher.file == @bytes
   claim every whole: List<u8> {
-    if @bytes.is_prefix_of(whole) {
+    if @is_searching and @bytes.is_prefix_of(whole) {
       @searcher.outcome(whole) == search.matches_in(@move.targets, whole)
     }
   }
@@ -214,9 +259,16 @@ type Pass {
     if @is_scanning and @bytes.is_prefix_of(whole) { @scan.is_right_so_far(whole) }
   }
 
-fn Pass.new(move: Move, is_known_binary: Bool) -> Pass {
+fn Pass.new(move: Move, may_be_manifest: Bool, is_known_binary: Bool) -> Pass {
   scan = Scan(move.targets.locations, move.neighbors)
-  Pass { move, is_known_binary, sniffer: Sniffer(), searcher: Search(move.targets), scan }
+  Pass {
+    move,
+    may_be_manifest,
+    is_known_binary,
+    sniffer: Sniffer(),
+    searcher: Search(move.targets),
+    scan,
+  }
 }
 
 fn Pass.read(edit self, edit source: Source) {
@@ -229,8 +281,9 @@ fn Pass.read(edit self, edit source: Source) {
 fn Pass.add(edit self, piece: [u8]) {
   @bytes = proof_only(@bytes + piece)
   @sniffer.add(piece)
-  @searcher.add(piece)
   @is_scanning = @is_scanning and (@is_known_binary or @sniffer.has_binary_unit)
+  @is_searching = @is_searching and (not @may_be_manifest or @is_scanning or @sniffer.is_wide())
+  if @is_searching { @searcher.add(piece) }
   if @is_scanning { @scan.add(piece) }
 }
 

@@ -1,6 +1,7 @@
 import ./encoding { Encoding }
 import ./location { Location }
 import ./matching { Targets }
+import ./names { Name }
 import ./samples { encode }
 
 fn sample_move() -> Move {
@@ -38,6 +39,7 @@ test "wide text is read as it is in the whole zip, wherever the data ends" {
   after = concat([[0; 8], encode("/opt/app", each(Encoding.all)), [0; 8]])
   move = sample_move()
   var whole = Source.plain(:memory(data + after))
-  expected = listing.search_file(edit whole, move).matches.map(found => found.offset)
+  searched = listing.search_file(Name { path: "z".bytes }, edit whole, move)
+  expected = searched.matches.map(found => found.offset)
   expect expected.size == 1 and around([], data, after) == (expected, [])
 }

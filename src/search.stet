@@ -13,11 +13,11 @@ pub type Search {
   targets: read Targets,
   reach_after: Size,
   window: List<u8> = [],
-  window_offset: Size = 0,   // in the file
-  next: Size = 0,            // the first byte of the window that hasn't been searched
-  taken: Int = 0,            // where the last match ended, which may be before the window
+  pub readonly window_offset: Size = 0,  // in the file
+  next: Size = 0,  // the first byte of the window that hasn't been searched
+  taken: Int = 0,  // where the last match ended, which may be before the window
   opening: Opening? = none,  // the shell variable whose name `next` is in
-  word: Word? = none,        // the last that an opening began, which may be before the window
+  word: Word? = none,  // the last that an opening began, which may be before the window
   matches: List<Match> = [],
   pub readonly file: ProofOnly<List<u8>> = proof_only([]),  // all the pieces so far
 }
@@ -56,6 +56,9 @@ pub fn Search.add(edit self, piece: [u8]) {
   @taken -= dropped
   if edit @word is some(word) { word.at -= dropped }
 }
+
+// Returns the matches so far, which `finish` then leaves out.
+pub fn Search.take_matches(edit self) -> List<Match> { replace(edit @matches, []) }
 
 // Returns the matches in order, with their offsets in the whole file.
 pub fn Search.finish(take self) -> List<Match> {

@@ -84,8 +84,10 @@ fn add_link(edit so_far: Survey, entry: WalkEntry, move: Move) {
 fn add_file(edit so_far: Survey, entry: WalkEntry, move: Move) {
   // The file is listed under its own name, and is only opened as a zip if that was asked for.
   claim if succeeds and not old so_far.opens_zips {
-    any search_file(_, given) returned searched {
-      given == move and is_plainly_listed(old so_far, so_far, name_of(entry), searched, move.new)
+    any search_file(name, _, given) returned searched {
+      name == name_of(entry)
+        and given == move
+        and is_plainly_listed(old so_far, so_far, name, searched, move.new)
     }
   }
 

@@ -127,9 +127,10 @@ test "a packed string is unclear in any binary file, however late that shows, an
 test "whichever call fails, each finding is either made or covered by a gap" {
   for name in ["a", "b/inner"] { Fs.write_file("app/{name}", "/opt/app") }
   file_details.make_symlink("/opt/app", "app/c")
-  Fs.failing_calls = [each(0..40)]
+  Fs.write_file("app/manifest.mf", "/opt/a\n pp")
+  Fs.failing_calls = [each(0..60)]
   result = survey_app() catch io.Error(_) { return }
-  for name in ["a", "b/inner", "c"] {
+  for name in ["a", "b/inner", "c", "manifest.mf"] {
     expect result.entries.any(entry => entry.name.path == name.bytes)
       or result.gaps.any(gap => name.bytes.starts_with(gap.name.path))
   }

@@ -28,8 +28,10 @@ pub fn add(
     add_opened returned _
       or so_far.has_new_gap(old so_far, name)
       or ((logs.has_log_name(name.own()) or zip.shape_of returned :other)
-        and any search_file(_, given) returned searched {
-          given == move and is_plainly_listed(old so_far, so_far, name, searched, move.new)
+        and any search_file(named, _, given) returned searched {
+          named == name
+            and given == move
+            and is_plainly_listed(old so_far, so_far, name, searched, move.new)
         })
   }
 
@@ -76,7 +78,7 @@ fn add_unopened(
   claim if succeeds { so_far.has_new_gap(old so_far, name) }
   claim so_far.keeps(old so_far)
 
-  searched = search_file(edit source, move)
+  searched = search_file(name, edit source, move)
   listing.add_searched(edit so_far, name, edit source, searched, move)
   reason =
     limit else listing.gap_reason(searched.contents, name) else "it's a zip that can't be opened"
