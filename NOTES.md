@@ -1,12 +1,9 @@
 # Notes
 
 ## Open questions
-- **Is a program with a zip after it a zip?** Here it isn't, since only a script or a .jmod's four
-  bytes may come first. So a self-extracting .exe counts as searched, with or without `--open-zips`.
-- **Should a member's findings have a limit?** Here they don't, since a plain file's don't. So a
-  small zip that unpacks to hundreds of millions of locations can use up the memory, as that file
-  would. Rules 12 and 14 can't both hold for it. The same goes for tens of millions of members that
-  each have to be listed as not searched.
+- **Should text that isn't a manifest take memory for what's never listed?** Here each tail such as
+  `x/opt/app` takes about 30 bytes until its file ends, in case that's binary. So a member with
+  millions of them breaks rule 15. Dropping them sooner would change how every text file is read.
 
 ## Rules that must always hold
 1. A similarly named neighbor is never a finding, not even a doubtful one: a match ends at a path
@@ -32,7 +29,8 @@
     the same offsets. In an opened zip, rule 10 holds for each member and for the zip's own bytes.
 13. I'm never told that the folder can move while a member is unsearched, a compressed log aside,
     however the zip is damaged.
-14. Nothing is written, not even a temporary file, and no zip can crash or hang the survey.
+14. Nothing is written, not even a temporary file, and no zip can crash or hang the survey. But
+    what's listed has no limit, so a zip can hold enough to use up the memory.
 15. Memory doesn't grow with the size of a zip on disk, or of a member that isn't a zip, but only
     with what's listed.
 16. Wherever its lines wrap, a manifest gets the findings that it would get unwrapped, each at its
@@ -104,6 +102,9 @@
 With `--open-zips`:
 - A zip is known by its bytes. Before its first member may come nothing, a .jmod's four bytes, or a
   `#!` script with no zero byte. Its offsets may count from the file's start or from the zip's.
+- A zip behind anything else, such as a program, isn't opened. If its list of members can be read,
+  even an empty one, the file or member is listed as not searched, unless it has a log's name. What
+  shows in its bytes is listed as in any binary file.
 - A zip with a log's name isn't opened. A member's own name says if it's a log, wherever it is.
 - A zip isn't opened if its list of members can't be read, two members share bytes, or it has data
   that the list doesn't account for, even after its comment. A member with no header counts too.
