@@ -94,7 +94,8 @@ EASY: text to edit (1)
   would take one file on disk past 4 GiB of unpacked bytes. The others still are.
 - **A zip is not searched** if it's inside four others, or is over 512 MiB and inside another. Nor
   is it if its list of members can't be read, two of them share bytes, or it has data that the list
-  doesn't account for. A zip with a log's name isn't opened, and nor is gzip or tar.
+  doesn't account for, or if it's behind a program or anything else but a launch script or a .jmod's
+  four bytes. A zip with a log's name isn't opened, and nor is gzip or tar.
 
 In `--json`, a member's `path` is the joined name. Its lines also have `inside`, the list of names
 from the file on disk to the member, and `signed`. The summary also has `zips` and `members`.
@@ -104,8 +105,9 @@ Any of these can hide work, even when the verdict is `free`:
 - **Packed strings that are wide or escaped.** Only a location's exact 8-bit bytes can be unclear.
   A wide or escaped one is still missed if other strings touch it, with no zero between.
 - **Compressed parts.** A PDF, a tar or any other file that only has compressed parts counts as
-  searched, unless it's a script with a payload. So does a zip behind anything but a script or a
-  .jmod's four bytes, as in a self-extracting .exe. A compressed log isn't unpacked or listed.
+  searched, unless it's a script with a payload. So does a zip behind a program, as in a
+  self-extracting .exe, without `--open-zips` or if its list of members can't be read, as when other
+  bytes follow it. A compressed log isn't unpacked or listed.
 - **Byte order.** Unaligned wide text in a binary file may be read in the wrong byte order, which
   can miss a location such as `/opt/app/中`.
 - **Other spellings.** `/opt/./app`, `/opt///app`, `&eacute;`, `\x{2f}`, most double escapes (as in
@@ -195,4 +197,5 @@ file. A binary file is read twice if it begins like text.
 
 With `--open-zips`, it searched 470 MB of zips (258,000 members, 1.3 GB unpacked) in about 12
 seconds and 11 MB. A zip inside another is held in memory while it's open, so three deep may take
-1.5 GiB. A member of over 1 MiB isn't held, and is unpacked again for each reading.
+1.5 GiB. A member of over 1 MiB isn't held, and is unpacked again for each reading. Findings have no
+limit, so a small zip can hold enough of them to use up the memory.

@@ -689,6 +689,23 @@ test "the option is answered even if there's no zip" with scenarios {
   })
 }
 
+test "a zip behind a program is not searched with the option, and passes without it"
+    with scenarios {
+  with_app(() => {
+    expect survey_zip("tool", real_zips.zip_behind_program())
+      == (
+        4,
+        [
+          "Opened 0 zips with 0 members.",
+          "NOT SEARCHED (1)",
+          "  tool: it's a zip that can't be opened",
+          no_limit,
+        ],
+      )
+    expect survey_zip("tool", real_zips.zip_behind_program(), options: "") == (0, [no_limit])
+  })
+}
+
 const wrapped_class_path = "Manifest-Version: 1.0\r\n"
   + "Class-Path: /usr/share/java/commons-io.jar /usr/share/java/guava.jar /op\r\n"
   + " t/app/lib/dep.jar\r\nX: 14\r\n"

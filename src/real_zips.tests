@@ -1,4 +1,4 @@
-// Zips that another program wrote, from the ticket that asked for --open-zips.
+// Zips that another program wrote, from the tickets on --open-zips.
 import codec
 
 fn decode(lines: Str) -> List<u8> {
@@ -81,5 +81,15 @@ pub fn five_deep() -> List<u8> {
     AABsAgAASwAgICAgICAgICAgICAgICAgICAgICAgICAgICAgICAgICAgICAgICAgICAgICAgICAgICAgICAgICAgICAgICAg
     ICAgICAgICAgICBQSwECFAAUAAAAAAAMACEoIj0aHAADAAAAAwAABQAAAAAAAAAAAAAAAAAAAAAAMi56aXBQSwUGAAAAAAEA
     AQAzAAAAIwMAAAAA
+    """)
+}
+
+pub fn zip_behind_program() -> List<u8> {
+  decode("""
+    f0VMRgIBAQAAAAAAAAAAAFBLAwQUAAAACAAAACEoSxZRSEkAAAARAAAADwB6AHNpdGUucHJvcGVydGllc3p6dgAAAAAAAAAA
+    AAAAAAAAAAAAAAAAAAAAAAAAAAAAAAAAAAAAAAAAAAAAAAAAAAAAAAAAAAAAAAAAAAAAAAAAAAAAAAAAAAAAAAAAAAAAAAAA
+    AAAAAAAAAAAAAAAAAAAAAAAAAAAAAAAAAAAAAAAAAAAAAAAAAAAAAigjPzcVIFt9AAFwIAAAAAAARGB/EAVQfkEJQAABBCAY
+    DgQAAAAAAiAwPwgsfQABcCAAAAAAAERgfxAFUGJBARdAACkbcQEGAFBLAQIUABQAAAAIAAAAIShLFlFISQAAABEAAAAPAAAA
+    AAAAAAAAAAAAABAAAABzaXRlLnByb3BlcnRpZXNQSwUGAAAAAAEAAQA9AAAAAAEAAAAA
     """)
 }

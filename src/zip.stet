@@ -6,7 +6,8 @@ import ./directory { Directory, Entry, Unreadable }
 import ./source { Source, Store, piece_size }
 import ./unpacker { Data }
 
-pub type Shape = zip(Directory) | damaged | other
+// A zip is unopenable if it's damaged, or is behind something that may not come first.
+pub type Shape = zip(Directory) | unopenable | other
 
 // A zip begins with a member, with its end if it's empty, or with a mark if it was split.
 const beginnings: List<Text> = [
@@ -17,13 +18,20 @@ const beginnings: List<Text> = [
 ]
 
 pub fn shape_of(edit source: Source) -> Shape {
+  // A file whose list of members can be read is never passed off as something else.
+  claim if succeeds and directory.find returned _ { result is not :other }
+
   list: Directory? = directory.find(edit source) catch Unreadable(_) { none }
   head = source.read(0, min(source.size(), 8))
-  if list is some(found) and may_come_first(edit source, head, found.first_header) {
-    return :zip(found)
+  if list is some(found) {
+    return if may_come_first(edit source, head, found.first_header) {
+      :zip(found)
+    } else {
+      :unopenable
+    }
   }
 
-  if beginnings.any(beginning => head.starts_with(beginning)) { :damaged } else { :other }
+  if beginnings.any(beginning => head.starts_with(beginning)) { :unopenable } else { :other }
 }
 
 // Whether the bytes before `end` may come before a zip's first member.

@@ -4,7 +4,7 @@ fn judge(bytes: [u8]) -> Str {
   var whole = Source.plain(:memory(bytes))
   match shape_of(edit whole) {
     :zip(list) => if is_sound(:memory(bytes), list) { "sound" } else { "unsound" }
-    :damaged => "damaged"
+    :unopenable => "unopenable"
     :other => "other"
   }
 }
@@ -39,13 +39,13 @@ test "nothing else may come before the first member" {
     "#!" + "\n".repeat(70_000) + "\0",
   )
   expect judge(zip_of([stored("a", "one")], Form { prefix, counts_prefix: each(false, true) }))
-    == "other"
+    == "unopenable"
 }
 
-test "two zips that are joined, or one after a split zip's mark, are damaged" {
+test "two zips that are joined, or one after a split zip's mark, are unopenable" {
   one = zip_of([stored("a", "one")])
   first = each(one, zip_of([]), concat(["PK\u{7}\u{8}"]), concat(["PK00"]))
-  expect judge(first + one) == "damaged"
+  expect judge(first + one) == "unopenable"
 }
 
 // Each member takes 34 bytes, and each entry 47.

@@ -40,7 +40,7 @@ pub fn add(
   shape: zip.Shape = if logs.has_log_name(name.own()) { :other } else { zip.shape_of(edit source) }
   match shape {
     :other => listing.add_plain(edit so_far, name, edit source, move)
-    :damaged => add_unopened(edit so_far, name, edit source, move)
+    :unopenable => add_unopened(edit so_far, name, edit source, move)
     :zip(list) => {
       if limit_passed(name, source.size(), allowance) is some(reason) {
         return add_unopened(edit so_far, name, edit source, move, reason)

@@ -128,7 +128,8 @@ test "what isn't opened is answered as it is without the option" {
     ("z", jar + [0]),
     ("z", copy jar[..jar.size - 1]),
     ("z", concat([launcher, "\0", jar])),
-    ("z", concat(["MZ\0\0", jar])),
+    ("a.log", concat(["MZ\0\0", jar])),
+    ("z", concat(["MZ\0\0", jar, "\0"])),
     ("z", concat([[0x1f, 0x8b], jar])),
   )
   expect survey_of(name, bytes) == Survey { ..survey_of(name, bytes, false), opens_zips: true }
@@ -140,13 +141,28 @@ test "a zip whose first bytes don't look compressed is still a gap if it can't b
   expect lines_of(survey_of("z", bytes)) == ["z: it's a zip that can't be opened"]
 }
 
-// Damage to the prefix is left out, since what follows any other prefix isn't a zip.
+test "a zip behind a program is a gap, and what shows in its bytes is listed as before" {
+  form = Form { ..each_form(), prefix: each("MZ\0\0/opt/app\0", "text /opt/app\n") }
+  bytes = zip_of([stored("a", "/opt/apple"), deflated("b", setting)], form)
+  survey = survey_of("z", bytes)
+  expect lines_of(survey)
+    == lines_of(survey_of("z", bytes, false)) + ["z: it's a zip that can't be opened"]
+  expect (survey.zips, survey.members) == (0, 0)
+  expect lines_of(survey_of("z", zip_of([deflated("a.exe", bytes)]))).last()
+    == "z!/a.exe: it's a zip that can't be opened"
+}
+
+test "whatever comes before a zip, its member is found or something is a gap" (prefix: List<u8>) {
+  survey = survey_of("z", prefix + zip_of([deflated("a", setting)]))
+  expect lines_of(survey).has("text z!/a 5") or not survey.gaps.is_empty()
+}
+
 test "whichever byte is damaged, a member's field is found or something is a gap" {
   set_time_limit(120s)
   form =
     each(Form {}, Form { prefix: launcher, sizes: :after, is_zip64: true, is_list_reversed: true })
   bytes = zip_of([deflated("a.", "\0/opt/app\0"), deflated("b.", "\0/opt/app\0")], form)
-  for at in form.prefix.size..bytes.size {
+  for at in 0..bytes.size {
     for value in [0, 0xff, bytes[at] ^ 1, bytes[at] ^ 8] {
       var damaged = copy bytes
       damaged[at] = value
