@@ -154,13 +154,19 @@ spec fn is_manifest(name: Name, file: [u8]) -> Bool {
 // binary or wide. A manifest is read a second time, to join its lines.
 pub fn search_file(name: Name, edit source: Source, move: Move) -> Searched {
   // However the reads fall, the answers are those for the whole file.
-  claim if succeeds
-      and result.bytes.size <= Size.max_items()
-      and not is_manifest(name, result.bytes) {
-    result.matches == search.matches_in(move.targets, result.bytes)
+  claim if succeeds and result.bytes.size <= Size.max_items() {
+    if is_manifest(name, result.bytes) {
+      manifests.are_matches_of(result.matches, move.targets, result.bytes)
+    } else {
+      result.matches == search.matches_in(move.targets, result.bytes)
+    }
   }
 
-  claim if succeeds { search.are_in_order(result.matches, result.bytes.size) }
+  claim if succeeds
+      and (result.bytes.size <= Size.max_items() or not is_manifest(name, result.bytes)) {
+    search.are_in_order(result.matches, result.bytes.size)
+  }
+
   claim if succeeds {
     width = contents.encoding_of(result.bytes).unit_size
     is_mixed = any found in result.matches { found.spelling.encoding.unit_size != width }
@@ -215,8 +221,23 @@ pub fn search_file(name: Name, edit source: Source, move: Move) -> Searched {
 }
 
 fn search_manifest(edit source: Source, move: Move) -> Searched {
+  claim if succeeds and result.bytes.size <= Size.max_items() {
+    manifests.are_matches_of(result.matches, move.targets, result.bytes)
+      and search.are_in_order(result.matches, result.bytes.size)
+  }
+
+  claim if succeeds {
+    result.contents.encoding() is some(:narrow)
+      and not contents.is_binary(result.bytes)
+      and contents.encoding_of(result.bytes) is :narrow
+      and result.unclear.is_empty()
+      and every found in result.matches { findings.counts_in(result.contents, found) }
+  }
+
   var sniffer = Sniffer(), searcher = ManifestSearch(move.targets)
   source.read_between(0, source.size(), piece => {
+    invariant searcher.joiner.file == sniffer.file
+
     sniffer.add(piece)
     searcher.add(piece)
   })
@@ -224,6 +245,10 @@ fn search_manifest(edit source: Source, move: Move) -> Searched {
   bytes = sniffer.file
   (sniffed, found) = (sniffer.finish(), searcher.finish())
   if sniffed.encoding() is not some(:narrow) { fail changed() }
+  proof if bytes.size <= Size.max_items() {
+    manifests.placed_matches_are_in_order(found.matches, move.targets, bytes)
+  }
+
   Searched {
     contents: sniffed,
     matches: found.matches,

@@ -1,6 +1,7 @@
 // Searches a jar's manifest, whose lines Java wraps at 72 bytes. The joined text is searched, and
 // each match is placed in the stored bytes.
 import ./excerpts
+import ./findings
 import ./matching { Match, Targets }
 import ./search { Search }
 import ./wraps { Joiner }
@@ -11,17 +12,76 @@ pub fn has_manifest_name(path: [u8]) -> Bool {
   (name else folder).equals_no_case_ascii("MANIFEST.MF")
 }
 
+// Whether these are the matches that the manifest would get unwrapped, each in its stored bytes.
+pub spec fn are_matches_of(matches: [Match], targets: Targets, file: [u8]) -> Bool {
+  are_placed(
+    matches,
+    search.matches_in(targets, wraps.joined(file)),
+    wraps.kept_before(file, file.size),
+  )
+}
+
+// `offsets` says where each byte of the joined text is stored.
+spec fn are_placed(matches: [Match], unwrapped: [Match], offsets: [Int]) -> Bool {
+  counted = unwrapped.filter(found => findings.counts_in(:text(:narrow), found))
+  matches.size == counted.size
+    and every i, found in matches { is_placed(found, counted[i], offsets) }
+}
+
+// It runs from the location's first byte to its last, and is spelled and judged the same.
+spec fn is_placed(found: Match, unwrapped: Match, offsets: [Int]) -> Bool {
+  offsets.get(unwrapped.offset) == found.offset
+    and offsets.get(unwrapped.offset + unwrapped.size - 1) == found.offset + found.size - 1
+    and found.spelling == unwrapped.spelling
+    and found.certainty == unwrapped.certainty
+}
+
+pub proof fn placed_matches_are_in_order(matches: [Match], targets: Targets, file: [u8]) {
+  require file.size <= Size.max_items(), are_matches_of(matches, targets, file)
+  claim search.are_in_order(matches, file.size)
+
+  text = wraps.joined(file)
+  search.matches_are_in_order(targets, text)
+  counted =
+    search.matches_in(targets, text).filter(found => findings.counts_in(:text(:narrow), found))
+  prove search.are_in_order(counted, text.size)
+}
+
 // Each match has an excerpt. That's cut as the text goes by, since any number of wraps may lie
 // between a match and the text around it.
-pub data Found { matches: List<Match> = [], excerpts: List<List<u8>> = [] }
+pub data Found {
+  matches: List<Match> = [],
+  excerpts: List<List<u8>> = [],
+  unwrapped: ProofOnly<List<Match>> = proof_only([]),  // all that the search gave
+}
 
-pub type ManifestSearch { joiner: Joiner, searcher: Search, found: Found = Found {} }
+pub type ManifestSearch {
+  targets: read Targets,
+  pub readonly joiner: Joiner,
+  searcher: Search,
+  found: Found = Found {},
+}
+  claim @searcher.file == @joiner.whole_text
+  claim every whole: List<u8> {
+    if @joiner.file.is_prefix_of(whole) { @joiner.is_right_so_far(whole) }
+  }
+  claim every text: List<u8> {
+    if @searcher.file.is_prefix_of(text) {
+      @found.unwrapped + @searcher.outcome(text) == search.matches_in(@targets, text)
+    }
+  }
+  claim are_placed(@found.matches, @found.unwrapped, @joiner.all_offsets)
 
 pub fn ManifestSearch.new(targets: Targets) -> ManifestSearch {
-  ManifestSearch { joiner: Joiner(), searcher: Search(targets) }
+  claim result.joiner.file.is_empty()
+
+  ManifestSearch { targets, joiner: Joiner(), searcher: Search(targets) }
 }
 
 pub fn ManifestSearch.add(edit self, piece: [u8]) {
+  claim @joiner.file == old @joiner.file + piece
+  claim terminates
+
   searched = @joiner.text.size
   @joiner.add(piece)
   @searcher.add(@joiner.text[searched..])
@@ -32,6 +92,13 @@ pub fn ManifestSearch.add(edit self, piece: [u8]) {
 }
 
 pub fn ManifestSearch.finish(take self) -> Found {
+  claim if @joiner.file.size <= Size.max_items() {
+    are_matches_of(result.matches, @targets, @joiner.file)
+  }
+
+  claim every found in result.matches { findings.counts_in(:text(:narrow), found) }
+  claim terminates
+
   searched = @joiner.text.size
   @joiner.finish()
   @searcher.add(@joiner.text[searched..])
@@ -42,7 +109,16 @@ pub fn ManifestSearch.finish(take self) -> Found {
 // `matches` are in the joined text. Those that text isn't blamed for are dropped at once, so that
 // they take no memory.
 fn Found.add(edit self, matches: [Match], joiner: Joiner) {
-  for found in matches {
+  proved require are_placed(@matches, @unwrapped, joiner.all_offsets)
+  claim @unwrapped == old @unwrapped + matches
+  claim are_placed(@matches, @unwrapped, joiner.all_offsets)
+  claim terminates
+
+  for done, found in matches {
+    invariant @unwrapped == old @unwrapped + matches[..done]
+    invariant are_placed(@matches, @unwrapped, joiner.all_offsets)
+
+    @unwrapped = proof_only(@unwrapped + [found])
     if not found.certainty.counts_in_text or found.spelling.encoding is not :narrow { continue }
     offsets = joiner.offsets[found.offset - joiner.start..]
     (first, last) = (offsets[0], offsets[found.size - 1])

@@ -58,7 +58,12 @@ pub fn Search.add(edit self, piece: [u8]) {
 }
 
 // Returns the matches so far, which `finish` then leaves out.
-pub fn Search.take_matches(edit self) -> List<Match> { replace(edit @matches, []) }
+pub fn Search.take_matches(edit self) -> List<Match> {
+  claim every whole: List<u8> { result + @outcome(whole) == (old self).outcome(whole) }
+  claim @file == old @file
+
+  replace(edit @matches, [])
+}
 
 // Returns the matches in order, with their offsets in the whole file.
 pub fn Search.finish(take self) -> List<Match> {

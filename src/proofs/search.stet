@@ -57,3 +57,29 @@ proof fn it_is_reached(targets: Targets, file: [u8], place: Place, at: Size, pat
     it_is_reached(targets, file, Place { ..place, next: place.next + 1 }, at, path)
   }
 }
+
+pub proof fn matches_are_in_order(targets: Targets, file: [u8]) {
+  require file.size <= Size.max_items()
+  claim are_in_order(matches_in(targets, file), file.size)
+
+  the_rest_are_in_order(targets, file, Place { next: 0, taken: 0, opening: none, word: none })
+}
+
+proof fn the_rest_are_in_order(targets: Targets, file: [u8], place: Place) {
+  require file.size <= Size.max_items()
+  decreases (file.size - place.next, if place.opening is none { 0 } else { 1 })
+  claim are_in_order(matches_from(targets, file, place), file.size)
+  claim every found in matches_from(targets, file, place) { found.offset >= place.taken }
+
+  if not 0 <= place.taken <= place.next < file.size { return }
+  if place.opening is some(opening) {
+    the_rest_are_in_order(targets, file, place.after_step(opening, file))
+  } else if targets.plain_match_at(file, place.next, place.word, place.taken) is some(found) {
+    end = found.offset + found.size
+    the_rest_are_in_order(targets, file, Place { ..place, next: end, taken: end })
+  } else if variables.plain_opening_at(file, place.next) is some((opening, next)) {
+    the_rest_are_in_order(targets, file, Place { ..place, next, opening })
+  } else {
+    the_rest_are_in_order(targets, file, Place { ..place, next: place.next + 1 })
+  }
+}
