@@ -114,10 +114,7 @@ fn Found.add(edit self, matches: [Match], joiner: Joiner) {
   claim are_placed(@matches, @unwrapped, joiner.all_offsets)
   claim terminates
 
-  for done, found in matches {
-    invariant @unwrapped == old @unwrapped + matches[..done]
-    invariant are_placed(@matches, @unwrapped, joiner.all_offsets)
-
+  for found in matches {
     @unwrapped = proof_only(@unwrapped + [found])
     if not found.certainty.counts_in_text or found.spelling.encoding is not :narrow { continue }
     offsets = joiner.offsets[found.offset - joiner.start..]

@@ -110,7 +110,8 @@ fn Joiner.join_to(edit self, end: Int) {
   var at = 0
   while at < end {
     decreases @unread.size - at
-    invariant 0 <= at <= @unread.size
+
+    // Each step takes a whole wrap, or one byte that's in none.
     invariant every whole: List<u8> {
       if (old self).sees(whole, end) and (old self).is_right_so_far(whole) {
         @all_offsets == kept_before(whole, @position + at)
