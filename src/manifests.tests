@@ -28,3 +28,13 @@ test "a line break at the very end is a real one" {
   expect found_in(["/opt/ap\n p{each("", "\r", "\n", "\r\n", "\r\n ")}".bytes])
     == [(0, 10, "/opt/app")]
 }
+
+test "neither text, nor wraps, nor a tail that isn't listed is held for long" {
+  piece = each("a: b\r\n", "\r\n ", "\n", "x/opt/app /mnt\n /opt/app ", "N").repeat(100)
+  targets = Targets { locations: [Location("/opt/app")] }
+  var searcher = ManifestSearch(targets)
+  searcher.add(each("", `${`))
+  for _ in 0..200 { searcher.add(piece) }
+  expect searcher.joiner.text.size <= targets.reach_after() + matching.reach_before + 3
+  expect searcher.found.matches.is_empty() and searcher.searcher.take_matches().is_empty()
+}
