@@ -90,8 +90,8 @@
   `nohup.out`. Being in `logs/` isn't enough, and its age doesn't count.
 - A compressed or damaged log is binary, so a location that shows in its bytes can block a move, as
   in an `x.log.zip` that's stored or an `x.log` with a NUL.
-- The stored bytes decide whether a file is 8-bit text, and so whether it can be a manifest. One that
-  begins with `#!` can. Only a `/` ends a folder's name, in a zip too.
+- The stored bytes decide whether a file is 8-bit text, and so whether it can be a manifest. One
+  that begins with `#!` can. Only a `/` ends a folder's name, in a zip too.
 - A manifest is joined once. A line break and a space that only meet once it's joined are real.
 - Links are never followed, and `..` in a target is resolved by its text. A relative link is listed
   if it leaves the folder and would lead somewhere else after the move, or pass through a folder

@@ -130,6 +130,10 @@ Proved, of the bytes that the reads of a file or an unpacked member gave (up to 
 - **The reads don't matter.** However they're cut, the matches and their offsets are those of a
   plain search that holds the whole file and has none of the filters for speed
   (src/plain_search.stet). That search reads paths and escapes with the program's own code.
+- **Manifests.** Wherever a manifest wraps, its matches are those that count in text when that plain
+  search is given the joined text, with the same spelling and doubt. Each runs from where its first
+  byte is stored to where its last is. For a manifest, what's said below of the text in or around a
+  match is true of the joined text. Recognizing a manifest's name is only tested.
 - **Offsets.** The matches are in order, share no byte and lie within the file. One with no escapes
   covers an old location and nothing else, apart from doubled slashes. In wide text, that's proved
   only for ASCII locations.
@@ -171,7 +175,8 @@ Proved, of the bytes that the reads of a file or an unpacked member gave (up to 
   option. One that is, damaged or not, is opened or leaves a gap. Of the members that an opened zip
   gives, each is searched or leaves a gap, unless it's named like a folder and is said to be empty.
   One is only searched if its size and checksum pass a check, and otherwise nothing from it is
-  listed. Recognizing a zip and finding its members are only tested.
+  listed. Anything whose list of members was read is taken for a zip, unless it has a log's name.
+  Reading that list, recognizing a damaged zip and finding the members are only tested.
 - Each call that undoes deflate ends, and never panics. No number in a zip's records can make their
   parsing overflow or index out of range. That a read stays inside a zip in memory is only tested.
 - The search for matches in a file's bytes ends, and reading a path or a variable never panics.
@@ -184,6 +189,7 @@ Only tested:
   wins, and when a real neighbor overrules one.
 - That a real neighbor's path is never unclear, and which neighbor an escaped name stands for.
 - Where the word before a match begins, in a shell variable's value too.
+- That only a window of a manifest is held in memory, and that it has all that a match needs.
 - That the reads give the whole file, and that a failure or a change becomes a gap.
 - That a member's bytes are unpacked rightly, and so that it gets what a plain file would.
 - That damage never hides a member, and that no zip crashes or hangs the survey as a whole.
@@ -193,7 +199,9 @@ Only tested:
 
 It searched 4.1 GB of cached files (59,000 of them) in about 9 seconds and 15 MB. Memory grows with
 the number of findings and unclear places, at 100 to 200 bytes each, and not with the size of a
-file. A binary file is read twice if it begins like text.
+file. But text that isn't a manifest also takes about 30 bytes for each tail such as `x/opt/app`,
+until its end. A binary file is read twice if it begins like text, and so is a manifest. A 4 GiB
+manifest in a jar took 19 seconds and 3 MB.
 
 With `--open-zips`, it searched 470 MB of zips (258,000 members, 1.3 GB unpacked) in about 12
 seconds and 11 MB. A zip inside another is held in memory while it's open, so three deep may take

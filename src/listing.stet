@@ -133,7 +133,7 @@ spec fn has_unclear(
     and file.places.map(shown => shown.place) == unclear
 }
 
-// `bytes` are all that the reads gave, joined.
+// `bytes` are all that the reads gave, as they're stored.
 pub data Searched {
   contents: Contents,
   matches: List<Match>,

@@ -8,11 +8,12 @@ import subprocess
 import zipfile
 from pathlib import Path
 
+OLD = "/opt/légacy"
 rng = random.Random(1)
 
 
 def findings(folder, *options):
-    command = [os.environ["PROGRAM"], folder, "-a", "/opt/légacy", "--to", "/s", "--json", *options]
+    command = [os.environ["PROGRAM"], folder, "-a", OLD, "--to", "/srv", "--json", *options]
     done = subprocess.run(command, stdout=subprocess.PIPE, timeout=120)
     assert done.returncode == 1, done.returncode
     *lines, _ = map(json.loads, done.stdout.splitlines())
@@ -36,7 +37,7 @@ def findings_in_manifest(folder, data):
 
 def check_long_class_path():
     """It's wrapped as Java does it, at 72 bytes, and spans many reads."""
-    folders = ["/opt/légacy", "/opt/légacy2", "/mnt/opt/légacy", "file:/opt/l%C3%A9gacy", "lib"]
+    folders = [OLD, f"{OLD}2", f"/mnt{OLD}", "file:/opt/l%C3%A9gacy", "lib"]
     jars = [f"{rng.choice(folders)}/{n}.jar" for n in range(100_000)]
     text = ("Class-Path: " + " ".join(jars)).encode()
     lines = [text[:72]] + [text[at : at + 71] for at in range(72, len(text), 71)]
@@ -57,7 +58,7 @@ def check_long_runs_of_wraps():
     run = b"\r\n " * (1 << 19)
     line = run.join([b"a: ", b"/opt/l\xc3", b"\xa9gacy", b"/lib\n"])
     expected = [
-        (n * len(line) + 3 + len(run), 12 + len(run), False, "a: /opt/légacy/lib") for n in range(30)
+        (n * len(line) + 3 + len(run), 12 + len(run), False, f"a: {OLD}/lib") for n in range(30)
     ]
     assert findings_in_manifest("runs", line * 30) == expected
 
