@@ -1,9 +1,8 @@
 # Notes
 
 ## Open questions
-- **Should text that isn't a manifest take memory for what's never listed?** Here each tail such as
-  `x/opt/app` takes about 30 bytes until its file ends, in case that's binary. So a member with
-  millions of them breaks rule 15. Dropping them sooner would change how every text file is read.
+- **Should `--harmless` excuse a binary file?** Here it doesn't, because of rule 5, just as a log's
+  name doesn't. So a `.bash_history` that a crash left with a NUL in it can still block a move.
 
 ## Rules that must always hold
 1. A similarly named neighbor is never a finding, not even a doubtful one: a match ends at a path
@@ -32,10 +31,14 @@
 14. Nothing is written, not even a temporary file, and no zip can crash or hang the survey. But
     what's listed has no limit, so a zip can hold enough to use up the memory.
 15. Memory doesn't grow with the size of a zip on disk, or of a member that isn't a zip, but only
-    with what's listed.
+    with what's listed. The exception is text that isn't a manifest, which may take memory for each
+    tail such as `x/opt/app` until its end.
 16. Wherever its lines wrap, a manifest gets the findings that it would get unwrapped, each at its
     exact offset in the stored bytes.
 17. Memory doesn't grow with a manifest's size, but only with what's listed.
+18. `--harmless` never adds, drops or moves a finding, or changes what's searched or listed as not
+    searched.
+19. Everything outside the paths given to `--harmless` is graded as it is without the option.
 
 ## Other rules
 - `--to` and each alias are absolute, have no `..`, and aren't `/`. They needn't exist. Case
@@ -125,3 +128,10 @@ With `--open-zips`:
   damaged member uses up only what it gave.
 - A zip is signed if it has a member directly in `META-INF/` whose name ends in `.SF`, in capitals.
   Each member inside it is marked, at any depth, but its own bytes aren't.
+
+With `--harmless`:
+- A member is covered if its zip's path on disk is, at any depth. Its own name has no say, and a
+  path can't name a member.
+- A path that can't be looked up, as when a folder above it can't be entered, is refused. One that's
+  there is accepted even if it can't be read, or is a pipe, a device or another file system.
+- A file with several hard links is harmless only under the names that are covered.
