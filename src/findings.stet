@@ -16,12 +16,13 @@ pub table Grade | is_field: Bool | is_work: Bool {
   log           | false          | false
 }
 
-pub fn grade(contents: Contents, has_log_name: Bool, found: Match, new: Location) -> Grade {
+// A file is old output if it has a log's name, or is under a path that was given as harmless.
+pub fn grade(contents: Contents, is_old_output: Bool, found: Match, new: Location) -> Grade {
   // Whatever a binary file is named, nothing in it is called editable or harmless.
   claim (result is :binary | :blocked) == (contents is :binary | :packed(_))
 
-  // Only text with a log's name is called harmless, and never a script.
-  claim (result is :log) == (contents is :text(_) and has_log_name)
+  // Only text that's old output is called harmless, and never a script.
+  claim (result is :log) == (contents is :text(_) and is_old_output)
 
   // Nobody is told to patch a field with more bytes than it has.
   claim if result is :binary { room.written_size(new.bytes, found.spelling) <= found.size }
@@ -30,7 +31,7 @@ pub fn grade(contents: Contents, has_log_name: Bool, found: Match, new: Location
   match contents {
     :binary | :packed(_) => if room.fits(found, new) { :binary } else { :blocked }
     :script => :text
-    :text(_) => if has_log_name { :log } else { :text }
+    :text(_) => if is_old_output { :log } else { :text }
   }
 }
 
@@ -40,14 +41,14 @@ pub data Finding { grade: Grade, found: Match, excerpt: List<u8> = [] }
 // Returns the findings among a file's matches, with no excerpts yet.
 pub fn grade_all(
   contents: Contents,
-  has_log_name: Bool,
+  is_old_output: Bool,
   matches: [Match],
   new: Location,
 ) -> List<Finding> {
   // No match that counts is dropped or repeated, and none that doesn't count is blamed.
   claim result.map(finding => finding.found) == matches.filter(found => counts_in(contents, found))
   claim every finding in result {
-    finding.grade == grade(contents, has_log_name, finding.found, new)
+    finding.grade == grade(contents, is_old_output, finding.found, new)
   }
 
   // Text is only blamed for what it says in its own encoding.
@@ -57,7 +58,7 @@ pub fn grade_all(
 
   var listed = List<Finding>()
   for found in matches {
-    kind = grade(contents, has_log_name, found, new)
+    kind = grade(contents, is_old_output, found, new)
     is_in_own_encoding = contents.encoding() == found.spelling.encoding
     if kind.is_field or (found.certainty.counts_in_text and is_in_own_encoding) {
       listed.push(Finding { grade: kind, found })

@@ -2,7 +2,6 @@
 import ./contents { Contents, Sniffer }
 import ./excerpts
 import ./findings { Entry, Gap, Survey, Unclear, UnclearFile }
-import ./location { Location }
 import ./logs
 import ./manifests { ManifestSearch, has_manifest_name }
 import ./matching { Match }
@@ -17,7 +16,7 @@ pub fn add_plain(edit so_far: Survey, name: Name, edit source: Source, move: Mov
     any search_file(named, _, given) returned searched {
       named == name
         and given == move
-        and is_plainly_listed(old so_far, so_far, name, searched, move.new)
+        and is_plainly_listed(old so_far, so_far, name, searched, move)
     }
   }
 
@@ -33,13 +32,13 @@ pub spec fn is_plainly_listed(
   after: Survey,
   name: Name,
   searched: Searched,
-  new: Location,
+  move: Move,
 ) -> Bool {
   // A compressed file isn't passed off as searched, unless it's a log. Nor is a script with a
   // payload, whatever its name.
   is_hidden = (searched.contents is :packed(_) and not logs.has_log_name(name.own()))
     or contents.has_payload(searched.bytes)
-  is_listed(before, after, name, searched, new)
+  is_listed(before, after, name, searched, move)
     and has_unclear(before.unclear, after.unclear, name, searched.unclear)
     and (not is_hidden or after.has_new_gap(before, name))
 }
@@ -64,15 +63,15 @@ pub fn add_searched(
 ) {
   // Each match that counts reaches the work list, and nothing else does. It's under this file's
   // name, and is graded for the proposed location. Each unclear place is listed too.
-  claim if succeeds { is_listed(old so_far, so_far, name, searched, move.new) }
+  claim if succeeds { is_listed(old so_far, so_far, name, searched, move) }
   claim if succeeds {
     has_unclear(old so_far.unclear, so_far.unclear, name, searched.unclear)
   }
 
   claim so_far.keeps(old so_far) and so_far.gaps == old so_far.gaps
 
-  has_log_name = logs.has_log_name(name.own())
-  var listed = findings.grade_all(searched.contents, has_log_name, searched.matches, move.new)
+  is_old_output = logs.has_log_name(name.own()) or move.harmless.covers(name.path)
+  var listed = findings.grade_all(searched.contents, is_old_output, searched.matches, move.new)
   for at, edit finding in listed {
     if not finding.grade.is_work { continue }
     finding.excerpt = if searched.excerpts is some(cut) {
@@ -91,10 +90,11 @@ spec fn is_listed(
   after: Survey,
   name: Name,
   searched: Searched,
-  new: Location,
+  move: Move,
 ) -> Bool {
   counted = searched.matches.filter(found => findings.counts_in(searched.contents, found))
   if counted.is_empty() { return after.entries == before.entries }
+  is_old_output = logs.has_log_name(name.own()) or move.harmless.covers(name.path)
   after.entries.last() is some(entry)
     and after.entries == before.entries + [entry]
     and entry.name == name
@@ -102,7 +102,7 @@ spec fn is_listed(
     and every finding in entry.findings {
       (finding.grade is :binary | :blocked) == (searched.contents is :binary | :packed(_))
         and finding.grade
-          == findings.grade(searched.contents, logs.has_log_name(name.own()), finding.found, new)
+          == findings.grade(searched.contents, is_old_output, finding.found, move.new)
     }
 }
 

@@ -1,4 +1,5 @@
 import ./encoding { Encoding }
+import ./location { Location }
 import ./matching { Targets }
 import ./samples { encode }
 import ./zip_samples { deflated, zip_of }

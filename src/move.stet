@@ -1,4 +1,5 @@
 // The move that's being considered.
+import ./harmless { Harmless }
 import ./location { Location }
 import ./matching { Targets }
 import ./neighbors { Neighbors }
@@ -8,4 +9,5 @@ pub data Move {
   new: Location,
   targets: Targets,
   neighbors: Neighbors = Neighbors([]),  // all of them, and not just those that could be blamed
+  harmless: Harmless = Harmless {},
 }

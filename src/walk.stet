@@ -87,7 +87,7 @@ fn add_file(edit so_far: Survey, entry: WalkEntry, move: Move) {
     any search_file(name, _, given) returned searched {
       name == name_of(entry)
         and given == move
-        and is_plainly_listed(old so_far, so_far, name, searched, move.new)
+        and is_plainly_listed(old so_far, so_far, name, searched, move)
     }
   }
 

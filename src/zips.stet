@@ -31,7 +31,7 @@ pub fn add(
         and any search_file(named, _, given) returned searched {
           named == name
             and given == move
-            and is_plainly_listed(old so_far, so_far, name, searched, move.new)
+            and is_plainly_listed(old so_far, so_far, name, searched, move)
         })
   }
 
