@@ -1,4 +1,5 @@
 // The files and folders that the user says hold only old output.
+import ./location { is_real_name }
 
 // Each path is relative to the surveyed folder, with one slash between its names and none at its
 // ends. They're in the order given.
@@ -12,4 +13,28 @@ pub fn Harmless.covers(self, file: [u8]) -> Bool {
   }
 
   @paths.has(file)
+}
+
+pub table Problem | message: Str {
+  empty           | "must not be empty"
+  absolute        | "must be relative to the surveyed folder"
+  climbs          | "must not have .. in it"
+  whole_folder    | "must not be the surveyed folder itself"
+}
+
+// Drops each `.` name, and each slash that's doubled or final.
+pub fn plain_form(path: [u8]) -> List<u8> {
+  if path.is_empty() { fail Problem.empty }
+  if path.starts_with("/") { fail Problem.absolute }
+
+  var plain = List<u8>()
+  for name in path.split('/') {
+    if name == "..".bytes { fail Problem.climbs }
+    if not is_real_name(name) { continue }
+    if not plain.is_empty() { plain.push('/') }
+    plain.extend(name)
+  }
+
+  if plain.is_empty() { fail Problem.whole_folder }
+  plain
 }

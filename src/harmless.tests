@@ -15,6 +15,11 @@ fn harmless_of(paths: [Text]) -> Harmless {
   Harmless { paths: Set.of(paths.map(path => copy path.bytes)) }
 }
 
+test "a path has one form, however it was typed" {
+  expect plain_form(each("var/a", "var/a/", "./var//a//", "var/./a/.")) == "var/a".bytes
+  expect plain_form(".../..a/.b") == ".../..a/.b".bytes
+}
+
 test "a path covers itself and what's under it, by whole names from the top" {
   harmless = harmless_of(["var/reports", ".bash_history"])
   for file in ["var/reports", "var/reports/a", "var/reports/2026/03.txt", ".bash_history"] {

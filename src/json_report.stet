@@ -47,6 +47,7 @@ data SummaryLine {
   longest_new_location: Int?,
   old_locations: List<Text>,
   new_location: Text,
+  harmless: List<Text>?,
   files: Int,
   links: Int,
   bytes: Int,
@@ -125,11 +126,13 @@ fn unclear_line(name: Name, unclear: Unclear) -> UnclearLine {
 }
 
 fn summary_line(survey: Survey, move: Move) -> SummaryLine {
+  harmless = move.harmless.paths.map(path => path.utf8_lossy())
   SummaryLine {
     verdict: survey.verdict().name,
     longest_new_location: survey.limit()?.length,
     old_locations: move.targets.locations.map(known => known.bytes.utf8_lossy()),
     new_location: move.new.bytes.utf8_lossy(),
+    harmless: if harmless.is_empty() { none } else { harmless },
     files: survey.files,
     links: survey.links,
     bytes: survey.bytes,

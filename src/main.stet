@@ -1,9 +1,10 @@
-// can-move FOLDER --to NEW [--alias OLD]... [--open-zips] [--json]
+// can-move FOLDER --to NEW [--alias OLD]... [--harmless PATH]... [--open-zips] [--json]
 import cli
 import io
 import system
 import ./addresses
 import ./findings { Verdict }
+import ./harmless { Harmless }
 import ./json_report
 import ./location { Location }
 import ./matching { Targets }
@@ -17,15 +18,16 @@ import ./walk
 // Exit codes: 0 nothing to change, 1 changes needed, 2 the survey couldn't run, 3 the new location
 // is too long for a binary field, 4 something is unclear or wasn't searched.
 data Options {
-  folder: cli.File,     // the application's folder
-  to: Text,             // the proposed new location
-  aliases: List<Text>,  // another path that the folder is or was known by
-  open_zips: Bool,      // search inside .jar, .war and other zip files
-  json: Bool,           // print JSON Lines, with every finding
+  folder: cli.File,      // the application's folder
+  to: Text,              // the proposed new location
+  aliases: List<Text>,   // another path that the folder is or was known by
+  harmless: List<Text>,  // a file or folder in FOLDER that holds only old output
+  open_zips: Bool,       // search inside .jar, .war and other zip files
+  json: Bool,            // print JSON Lines, with every finding
 }
 
 Options is cli.Cli {
-  folder as "FOLDER", to as "--to NEW", aliases as "-a --alias OLD"
+  folder as "FOLDER", to as "--to NEW", aliases as "-a --alias OLD", harmless as "--harmless PATH"
 }
 
 type BadArgument { message: Text }
@@ -43,7 +45,29 @@ fn read_location(role: Str, path: Str) -> Location {
   }
 }
 
-fn plan_move(options: Options) -> Move {
+// Returns the path's plain form.
+fn read_harmless(folder: io.Folder, path: Str) -> List<u8> {
+  plain = harmless.plain_form(system.raw_name_bytes(path)) catch problem {
+    fail bad_harmless(problem.message, path)
+  }
+
+  // The walk follows no link, so it would never come to such a path.
+  through_link = "must not be a link, or pass through one"
+  stat = folder.stat(system.decode_file_name(plain)) catch e {
+    if e.reason is :link { fail bad_harmless(through_link, path) }
+    fail bad_harmless("couldn't be looked up ({e.reason})", path)
+  }
+
+  found = stat else fail bad_harmless("must exist in the surveyed folder", path)
+  if found.kind is :link { fail bad_harmless(through_link, path) }
+  plain
+}
+
+fn bad_harmless(problem: Str, path: Str) -> BadArgument {
+  BadArgument { message: "--harmless {problem}: {path}" }
+}
+
+fn plan_move(folder: io.Folder, options: Options) -> Move {
   new = read_location("--to", options.to)
   home = read_location("the folder", io.real_path(options.folder.path()))
   var locations: List<Location> = [home]
@@ -63,6 +87,8 @@ fn plan_move(options: Options) -> Move {
     }
   }
 
+  paths = Set.of(options.harmless.map(path => read_harmless(folder, path)))
+
   var all = List<Location>(), blamable = List<Location>()
   for known in locations {
     beside = addresses.neighbors_of(known)
@@ -70,12 +96,18 @@ fn plan_move(options: Options) -> Move {
     all.extend(beside)
   }
 
-  Move { home, new, targets: Targets { locations, neighbors: blamable }, neighbors: Neighbors(all) }
+  Move {
+    home,
+    new,
+    targets: Targets { locations, neighbors: blamable },
+    neighbors: Neighbors(all),
+    harmless: Harmless { paths },
+  }
 }
 
 fn run(options: Options) -> Verdict {
   folder = io.Folder.open_to_read(options.folder.path())
-  move = plan_move(options)
+  move = plan_move(folder, options)
   survey = walk.survey(folder, move, options.open_zips)
   io.with_stdout(add => if options.json {
     json_report.write(survey, move, add)

@@ -6,6 +6,7 @@ import ./room
 pub fn write<E>(survey: Survey, move: Move, add: fn([u8]) fails E) {
   for location in move.targets.locations { add("Old location: {printable(location.bytes)}\n") }
   add("New location: {printable(move.new.bytes)} ({move.new.bytes.size} bytes)\n")
+  for path in move.harmless.paths { add("Taken as harmless: {printable(path)}\n") }
   files = survey.files.with_noun("file", "files")
   add(
     "Searched {files} ({survey.bytes.with_commas()} bytes) and {survey.links.with_noun("link", "links")}.\n"
