@@ -35,6 +35,15 @@ pub fn grade(contents: Contents, is_old_output: Bool, found: Match, new: Locatio
   }
 }
 
+// Calling a file old output can't excuse a script or a field, or make anything harder.
+pub proof fn only_text_is_excused(contents: Contents, found: Match, new: Location) {
+  claim if contents is :text(_) {
+    grade(contents, false, found, new) is :text and grade(contents, true, found, new) is :log
+  } else {
+    grade(contents, true, found, new) == grade(contents, false, found, new)
+  }
+}
+
 // `excerpt` is the text around the match, and is empty for a log.
 pub data Finding { grade: Grade, found: Match, excerpt: List<u8> = [] }
 

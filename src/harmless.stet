@@ -8,6 +8,11 @@ pub data Harmless { paths: Set<List<u8>> = Set() }
 // Whether a file on disk is one of the paths, or is under one. It looks names up, so it's as fast
 // with many paths as with one.
 pub fn Harmless.covers(self, file: [u8]) -> Bool {
+  // A path never covers a longer name, or the same names further down.
+  claim result == any path in @paths {
+    file == path or (file.starts_with(path) and file.get(path.size) == '/')
+  }
+
   for at, byte in file {
     if byte == '/' and @paths.has(file[..at]) { return true }
   }
