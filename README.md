@@ -72,6 +72,25 @@ judged on that joined text, and excerpts show it. That holds on disk and in a zi
 and `encoding`), every `unclear` place (with its `path`, `offset`, `size` and `excerpt`), everything
 `not_searched`, and a `summary`. test/real_move.py uses that to move a small C program.
 
+## Marking old output
+A mention is harmless in text with a log's name. `--harmless PATH` makes it so in the file PATH too,
+or at any depth under the folder PATH, and can be repeated.
+
+    tmp/can-move /data/ledger --to /srv/apps/ledger --harmless var/reports --harmless .bash_history
+
+Those mentions are listed with the logs, have the grade `log` and aren't counted as changes. With
+`--open-zips`, that covers the members of the zips there. Links, scripts that begin with `#!` and
+binary files are graded as they are without the option, and a compressed file there is still listed
+as not searched, unless it has a log's name.
+
+PATH is relative to the surveyed folder. It matches whole names, and case matters, so `var/reports`
+doesn't cover `var/reports2` or `etc/var/reports`. A `.` name, or a doubled or final slash, makes no
+difference, and paths may overlap. A PATH is refused, with exit code 2, if it's empty or absolute,
+has a `..` name, is the surveyed folder itself, doesn't exist there, or is or passes through a link.
+
+The report has a line such as `Taken as harmless: var/reports` for each distinct path, in the order
+given. In `--json`, the summary lists them as `harmless`.
+
 ## Looking inside zips
 `--open-zips` opens each .jar, .war, .jmod or other zip, even behind a launch script, and the zips
 inside those. Nothing is written to disk. A member is searched and graded as a file of that name and
@@ -118,7 +137,7 @@ Any of these can hide work, even when the verdict is `free`:
 - **Doubtful ends.** If a neighbor such as `/opt/app old` exists, those words are taken for it, even
   where they mean the folder and then a word. So is a packed string that spells a real neighbor.
 - **Logs.** Any text with a log's name is harmless, even a script named `rotate_access_log` if it
-  has no `#!`.
+  has no `#!`. So is any text under a `--harmless` path, even a settings file that's still in use.
 - **Links.** A target isn't resolved through other links or searched as text. So `a/../java` isn't
   listed if `a` is a link to `.`, and nor is `file:///opt/app`.
 - **A finished move.** A survey after the move doesn't notice a relative link that the move broke.
@@ -159,6 +178,9 @@ Proved, of the bytes that the reads of a file or an unpacked member gave (up to 
   anywhere, in the encoding that its first bytes show, or a match of another width. Each match in it
   is listed, and never as editable or harmless. In text, just the matches that count there are
   listed, and each is in the text's own encoding.
+- **Harmless paths.** A file's mentions are harmless exactly if it's text, isn't a script, and has a
+  log's name or a path on disk that is a given one, or begins with one and then a slash. The paths
+  have no other say in its grades, and none in which of its matches are listed, or where.
 - **Room.** A field is called patchable exactly if the new location, written in the field's
   encoding and kind of escape, is no longer than the match. With escapes, each byte that might
   need one is counted as `\u00e9`, `%E9` or `&#233;`, or as the field's longest slash if that's
@@ -194,6 +216,8 @@ Only tested:
 - That a member's bytes are unpacked rightly, and so that it gets what a plain file would.
 - That damage never hides a member, and that no zip crashes or hangs the survey as a whole.
 - The search of a zip's own bytes, the limits on depth and size, and which members are signed.
+- That `--harmless` leaves links, the counts and what's listed as not searched exactly as they were,
+  that a member goes by its zip's path, and which paths are refused.
 - Links, the names of logs, the compressors' signatures, reading the command line's paths, finding
   aliases and neighbors on the machine, excerpts, the printed report and the exit code.
 
