@@ -178,9 +178,9 @@ Proved, of the bytes that the reads of a file or an unpacked member gave (up to 
   anywhere, in the encoding that its first bytes show, or a match of another width. Each match in it
   is listed, and never as editable or harmless. In text, just the matches that count there are
   listed, and each is in the text's own encoding.
-- **Harmless paths.** A file's mentions are harmless exactly if it's text, isn't a script, and has a
-  log's name or a path on disk that is a given one, or begins with one and then a slash. The paths
-  have no other say in its grades, and none in which of its matches are listed, or where.
+- **Harmless paths.** A file's mentions are harmless exactly if it's text, doesn't begin with `#!`,
+  and either has a log's name or is at or under a given path, by whole names. The paths have no
+  other say in its grades, and none in which of its matches are listed, or where.
 - **Room.** A field is called patchable exactly if the new location, written in the field's
   encoding and kind of escape, is no longer than the match. With escapes, each byte that might
   need one is counted as `\u00e9`, `%E9` or `&#233;`, or as the field's longest slash if that's
@@ -217,7 +217,7 @@ Only tested:
 - That damage never hides a member, and that no zip crashes or hangs the survey as a whole.
 - The search of a zip's own bytes, the limits on depth and size, and which members are signed.
 - That `--harmless` leaves links, the counts and what's listed as not searched exactly as they were,
-  that a member goes by its zip's path, and which paths are refused.
+  that a member goes by its zip's path, and which paths are refused or have the same plain form.
 - Links, the names of logs, the compressors' signatures, reading the command line's paths, finding
   aliases and neighbors on the machine, excerpts, the printed report and the exit code.
 

@@ -182,6 +182,11 @@ pub fn search_file(name: Name, edit source: Source, move: Move) -> Searched {
     own == contents.encoding_of(result.bytes)
   }
 
+  // A script is never taken for other text, which could be called harmless.
+  claim if succeeds and result.contents is :text(_) | :script {
+    (result.contents is :script) == result.bytes.starts_with("#!")
+  }
+
   // Text has no unclear places, and a binary file has just those that the rule gives.
   claim if succeeds and result.contents is :text(_) | :script { result.unclear.is_empty() }
   claim if succeeds
@@ -230,6 +235,7 @@ fn search_manifest(edit source: Source, move: Move) -> Searched {
     result.contents.encoding() is some(:narrow)
       and not contents.is_binary(result.bytes)
       and contents.encoding_of(result.bytes) is :narrow
+      and (result.contents is :script) == result.bytes.starts_with("#!")
       and result.unclear.is_empty()
       and every found in result.matches { findings.counts_in(result.contents, found) }
   }
