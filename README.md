@@ -145,81 +145,89 @@ Any of these can hide work, even when the verdict is `free`:
   as in a crontab.
 
 ## What's proved, and what's tested
-Proved, of the bytes that the reads of a file or an unpacked member gave (up to 256 TiB):
-- **The reads don't matter.** However they're cut, the matches and their offsets are those of a
-  plain search that holds the whole file and has none of the filters for speed
-  (src/plain_search.stet). That search reads paths and escapes with the program's own code.
-- **Manifests.** Wherever a manifest wraps, its matches are those that count in text when that plain
-  search is given the joined text, with the same spelling and doubt. Each runs from where its first
-  byte is stored to where its last is. For a manifest, what's said below of the text in or around a
-  match is true of the joined text. Recognizing a manifest's name is only tested.
-- **Offsets.** The matches are in order, share no byte and lie within the file. One with no escapes
-  covers an old location and nothing else, apart from doubled slashes. In wide text, that's proved
-  only for ASCII locations.
-- **Neighbors.** No match is followed by an ASCII letter or digit, one of `_-+~`, or a dot and then
-  a letter or digit, in any encoding. The same holds once the text after it is unescaped, and then
-  for the letters of most other alphabets too. That's in the encoding that the match is reported in,
-  which for unaligned wide text in a binary file may be the wrong byte order.
-- **Tails.** A match whose word, once unescaped, is an ASCII name or ends in `/name` is never listed
-  in text, and is doubtful in a binary file. The name has to end in a letter or digit (or, if it's
-  the whole word, to begin with one), and `file://localhost` isn't a tail.
-- **Misses.** A location in 8-bit text with no escapes is never missed if it follows a space, tab,
-  newline, zero, quote, `=`, `:` or the file's start, and ends at a slash, quote, `:`, zero or the
-  end of a line or the file. It's listed, unless it's part of an earlier match. That leaves out a
-  place where a real neighbor's path is written, a location with `\`, `%` or `&` in it, and a survey
-  in which any old location has a character beyond ASCII right after its first slash.
-- **Unclear places.** Wherever a plain byte search finds an old location in a binary file, a finding
-  or an unclear place overlaps it, unless it's taken for a real neighbor. Each unclear place has a
-  location's exact bytes at its offset, and shares none with a finding or another such place. Of
-  those that overlap, it's the earliest and then the longest (src/place_rules.stet). Text has none.
-  A place is only taken for a neighbor if a path ends after it, and that path is a known neighbor's
-  or has a `\`, `%` or `&` in the rest of its name.
+The proofs are about the bytes that were read from a file or unpacked from a member, up to 256 TiB.
+They don't show that `free` means there's no work: see "What it can miss", and REVIEWS.md. Below, a
+*match* is a place where the search reads an old location. In a binary file each match is a finding.
+In text, those that look like part of another path or are in another encoding are dropped.
+
+Proved:
+- **The reads don't matter.** However a file is cut into reads, it gets the matches and offsets of a
+  plain search of the whole file (src/plain_search.stet). Both read paths and escapes with the same
+  code, so this doesn't check that code.
+- **Manifests.** Wherever a manifest wraps, it gets the findings of its joined text, each placed
+  from its first stored byte to its last. What's said below of text holds of that joined text.
+- **Offsets.** Matches are in order, share no byte and lie within the file. One with no escapes
+  covers just an old location, whose slashes may be doubled. In wide text, that's proved only for
+  ASCII locations.
+- **Neighbors.** Names such as `/opt/app2`, `/opt/app-old` and `/opt/app.bak` are never blamed. No
+  match is followed by an ASCII letter or digit, one of `_-+~`, a dot and then a letter or digit, or
+  a letter of most other alphabets, even an escaped one. That goes by the reported encoding, which
+  for unaligned wide text in a binary file may be the wrong byte order.
+- **Tails.** The end of a longer path, as in `/mnt/opt/app` or `backup/opt/app`, is never a finding
+  in text, and at most a doubtful one in a binary file. That's proved where the name before the
+  location is ASCII, begins and ends with a letter or digit, and follows a slash or begins a word.
+  So `x=backup/opt/app` isn't covered, and `file://localhost/opt/app` isn't a tail.
+- **Plain locations are found.** A location in 8-bit characters with no escapes is a finding, or is
+  inside an earlier match, if it has both of these:
+  - before it, a space, tab, newline, zero, quote, `=`, `:` or the file's start
+  - after it, a slash, quote, `:`, zero or the end of a line or the file (a space isn't covered)
+
+  That leaves out a place where a real neighbor's path is written, a location with `\`, `%` or `&`
+  in it, and a survey in which any old location's first name begins with a character beyond ASCII.
+- **Unclear places.** Wherever a binary file has an old location's exact bytes, a finding or an
+  unclear place overlaps them, unless a real neighbor's path is written there. But if a `\`, `%` or
+  `&` comes soon after, even in the next string, that's only tested. Each unclear place has a
+  location's exact bytes at its offset, and overlaps no finding and no other such place. Of two that
+  would overlap, the earlier and then the longer is listed. Text has none.
 - **Binary files.** A file is judged binary if it has a zero or an unusual control character
-  anywhere, in the encoding that its first bytes show, or a match of another width. Each match in it
-  is listed, and never as editable or harmless. In text, just the matches that count there are
-  listed, and each is in the text's own encoding.
+  anywhere, in the encoding that its first bytes show, or has a match of another width. Nothing in
+  it is called editable or harmless. A binary format that has none of those may be taken for text,
+  as a small MessagePack file can be.
 - **Harmless paths.** A file's mentions are harmless exactly if it's text, doesn't begin with `#!`,
-  and either has a log's name or is at or under a given path, by whole names. The paths have no
-  other say in its grades, and none in which of its matches are listed, or where.
-- **Room.** A field is called patchable exactly if the new location, written in the field's
-  encoding and kind of escape, is no longer than the match. With escapes, each byte that might
-  need one is counted as `\u00e9`, `%E9` or `&#233;`, or as the field's longest slash if that's
-  more.
+  and either has a log's name or is at or under a `--harmless` path, by whole names. Those paths
+  change no other grade in a file, and never add, drop or move one of its findings.
+- **Room.** A binary field is called patchable exactly if the new location, written in the field's
+  encoding and kind of escape, takes no more bytes than the old one does there. With escapes, each
+  byte that might need one is counted as `\u00e9`, `%E9` or `&#233;`, or as the field's longest
+  slash if that's more.
 - **The limit.** A new location within it fits every binary field that was found, if it has only
   ASCII letters, digits and `/._-`.
 - **The verdict** is never that the folder can move if a field is too small, or anything is listed
-  as unclear or not searched. Only a field blocks a move or sets the limit. Of the entries that the
-  walk is given, each file and link is searched, each folder is entered, or else there's a failure
-  or a gap. A file with a known compressor's signature leaves a gap, unless it has a log's name. One
-  that begins with `#!` and has a zero byte always does. Those two don't hold of a zip that's
-  opened. No entry undoes an earlier one's findings, unclear places or gaps.
-- **Zips.** A file or a member that isn't taken for a zip is listed by the same rules as without the
-  option. One that is, damaged or not, is opened or leaves a gap. Of the members that an opened zip
-  gives, each is searched or leaves a gap, unless it's named like a folder and is said to be empty.
-  One is only searched if its size and checksum pass a check, and otherwise nothing from it is
-  listed. Anything whose list of members was read is taken for a zip, unless it has a log's name.
-  Reading that list, recognizing a damaged zip and finding the members are only tested.
-- Each call that undoes deflate ends, and never panics. No number in a zip's records can make their
-  parsing overflow or index out of range. That a read stays inside a zip in memory is only tested.
-- The search for matches in a file's bytes ends, and reading a path or a variable never panics.
-- The program makes no file call that writes.
+  as unclear or not searched. Only a binary field blocks a move or sets the limit.
+- **Files aren't passed over.** Each file, link and folder that the survey is handed is looked at,
+  is listed as not searched, or gives an error. None undoes what was listed before it. A file with a
+  known compressor's signature is listed as not searched, unless it has a log's name, and so is
+  every `#!` file with a zero byte. A zip that's opened is the exception to both.
+- **Zips.** With `--open-zips`, a file that's recognized as a zip is opened or is listed as not
+  searched. It's always recognized if its list of members can be read, unless it has a log's name.
+  Any other file is searched as usual, opened or listed as not searched. A member is searched only
+  if its size and checksum pass a check. If they don't, nothing from it is listed, and it's listed
+  as not searched unless it's a folder entry that's said to be empty.
+- **Crashes and hangs, in part.** The search for matches in a file's bytes ends, and reading a path
+  or a shell variable never panics. Each call that undoes deflate ends, and never panics. No number
+  in a zip's records can make their parsing overflow or index out of range.
+- **It only reads.** The program makes no file call that writes.
 
 Only tested:
-- What each escape means, the size of a match that has escapes, and which kind of escape and how
-  long a slash it's said to have.
-- That a location is found if it's wide, escaped or between other delimiters, which of two aliases
-  wins, and when a real neighbor overrules one.
-- That a real neighbor's path is never unclear, and which neighbor an escaped name stands for.
+- That the survey comes to every file and reads all of it, and that an error or a change is listed
+  as not searched. A file that's replaced or a folder that's renamed meanwhile can go unnoticed.
+- That a location is found if it's wide, escaped or between other characters, and which of two
+  aliases wins.
+- What each escape means, and the size, kind of escape and longest slash of a match that has any.
 - Where the word before a match begins, in a shell variable's value too.
+- That a real neighbor such as `/opt/app old` isn't blamed, that a real neighbor's path is never
+  unclear, and which neighbor an escaped name stands for.
 - That only a window of a manifest is held in memory, and that it has all that a match needs.
-- That the reads give the whole file, and that a failure or a change becomes a gap.
-- That a member's bytes are unpacked rightly, and so that it gets what a plain file would.
-- That damage never hides a member, and that no zip crashes or hangs the survey as a whole.
+- That `--open-zips` leaves a file that isn't a zip graded as it was.
+- That a damaged zip is recognized, and that every member of an opened zip is found, unpacked
+  rightly and searched as a plain file would be, or else is listed as not searched.
+- That no zip crashes or hangs the survey as a whole, or makes it read outside a zip in memory.
 - The search of a zip's own bytes, the limits on depth and size, and which members are signed.
 - That `--harmless` leaves links, the counts and what's listed as not searched exactly as they were,
   that a member goes by its zip's path, and which paths are refused or have the same plain form.
-- Links, the names of logs, the compressors' signatures, reading the command line's paths, finding
-  aliases and neighbors on the machine, excerpts, the printed report and the exit code.
+- Links, the names of logs and manifests, the compressors' signatures, reading the command line's
+  paths, finding aliases and neighbors on the machine, excerpts, the printed report and the exit
+  code.
 
 It searched 4.1 GB of cached files (59,000 of them) in about 9 seconds and 15 MB. Memory grows with
 the number of findings and unclear places, at 100 to 200 bytes each, and not with the size of a
