@@ -943,3 +943,36 @@ test "a harmless path that the walk wouldn't come to is refused" with scenarios 
     }
   })
 }
+
+// Each pair is where a link is, and its target.
+fn make_links(links: [(Text, Text)], folders: [Text] = []) {
+  scenarios.main_host().edit_disk((edit disk) => {
+    with Fs, Disk, FileInfo, FileControl = edit disk {
+      for folder in folders { Fs.folders[folder] = true }
+      for (at, target) in links {
+        file_details.make_symlink(system.any_path(target), system.any_path(at))
+      }
+    }
+  })
+}
+
+test "a relative link is judged from where the new location really is" with scenarios {
+  (link, folder) = each(("/srv/big", "/mnt/disk"), ("/srv/big/app", "/mnt/disk/app"))
+  parent = if link == "/srv/big" { "/srv" } else { "/srv/big" }
+  with_app(() => {
+    make_links(
+      [("/srv/old/app/jre", "../../java"), (link, folder)],
+      ["/srv/old/app", parent, folder],
+    )
+    result = run_command("/srv/old/app --to /srv/big/app")
+    expect result.exit_code == 1
+    expect result.stdout.lines()[1..6] == [
+      "New location: /srv/big/app (12 bytes)",
+      "Searched 0 files (0 bytes) and 1 link.",
+      "",
+      "EASY: relative links that lead out of the folder, and would break (1)",
+      "  jre",
+    ]
+    expect run_command("/srv/old/app --to /srv/new/app").exit_code == 0
+  })
+}
