@@ -976,3 +976,51 @@ test "a relative link is judged from where the new location really is" with scen
     expect run_command("/srv/old/app --to /srv/new/app").exit_code == 0
   })
 }
+
+fn listed_paths(kind: Str, arguments: Str) -> Set<Text> {
+  lines = run_command("{arguments} --json").stdout.lines().map(line => json.parse(line))
+  of_kind = lines.filter(fields => fields.at("type").text() == kind)
+  Set.of(of_kind.map(fields => "{fields.at("path").text()}"))
+}
+
+// Returns relative targets that climb by up to three folders, and then go down by up to three.
+fn relative_targets() -> List<Text> {
+  var targets: List<Text> = [".", "..", "../..", "../../.."], last = copy targets
+  for _ in 0..3 {
+    last = last.flat_map(start => ["srv", "big", "app"].map(name => "{start}/{name}"))
+    targets.extend(last)
+  }
+
+  targets
+}
+
+test "however the way is spelled, a link is listed just if it is as written or for the real path"
+    with scenarios {
+  // The ways to /srv/big/app. Each has the links on it, the folder that exists, and the real path.
+  ways: List<(List<(Text, Text)>, Text, Text)> = [
+    ([("/srv/big", "/mnt/disk")], "/mnt/disk", "/mnt/disk/app"),
+    ([("/srv/big", "../mnt")], "/mnt/app", "/mnt/app"),
+    ([("/srv/big", "old/x")], "/srv/old/x", "/srv/old/x/app"),
+    ([("/srv/big", "/")], "/mnt", "/app"),
+    ([("/srv/big", "other"), ("/srv/other", "/mnt/disk")], "/mnt/disk", "/mnt/disk/app"),
+    ([("/srv/big", "/mnt"), ("/mnt/app", "/srv/disk/new")], "/srv/disk/new", "/srv/disk/new"),
+    // What can't be reached is taken as written.
+    ([("/srv/big", "/gone")], "/mnt", "/srv/big/app"),
+    ([("/srv/big", "big")], "/mnt", "/srv/big/app"),
+    ([("/srv/big", "/mnt"), ("/mnt/app", "/gone")], "/mnt", "/mnt/app"),
+  ]
+
+  (links, folder, real) = ways[each(0..ways.size)]
+  survey = "/srv/old/app --alias {each("/u01", "/srv/big/app")} --to"
+  with_app(() => {
+    var inside: List<(Text, Text)> = [("/srv/old/app/absolute", "/srv/big/app/lib")]
+    for at, target in relative_targets() { inside.push(("/srv/old/app/{at}", target)) }
+    make_links(inside, ["/srv/old/app", folder])
+    as_written = listed_paths("finding", "{survey} /srv/big/app")
+
+    make_links(links)
+    var for_real_path = listed_paths("finding", "{survey} {real}")
+    for_real_path.retain(path => path != "absolute")
+    expect listed_paths("finding", "{survey} /srv/big/app") == as_written.union(for_real_path)
+  })
+}
