@@ -39,6 +39,8 @@
 18. `--harmless` never adds, drops or moves a finding, or changes what's searched or listed as not
     searched.
 19. Everything outside the paths given to `--harmless` is graded as it is without the option.
+20. A relative link that's listed for the new location's real path is listed however I spell the way
+    there.
 
 ## Other rules
 - `--to` and each alias are absolute, have no `..`, and aren't `/`. They needn't exist. Case
@@ -96,9 +98,12 @@
 - The stored bytes decide whether a file is 8-bit text, and so whether it can be a manifest. One
   that begins with `#!` can. Only a `/` ends a folder's name, in a zip too.
 - A manifest is joined once. A line break and a space that only meet once it's joined are real.
-- Links are never followed, and `..` in a target is resolved by its text. A relative link is listed
-  if it leaves the folder and would lead somewhere else after the move, or pass through a folder
-  that stays behind, as `../java/../app` does.
+- A link in the folder is never followed, and `..` in its target is resolved by its text. A relative
+  one is listed if it leaves the folder and would lead somewhere else after the move, or pass
+  through a folder that stays behind, as `../java/../app` does.
+- A relative link that isn't listed is judged again, just as if `--to` were the new location's real
+  path. That follows the links in the longest leading part that can be reached, and takes the rest
+  as written. If a part can't be looked up, but not because it's missing, there's a warning.
 - Pipes, sockets and devices are passed over. A file with several hard links is listed by each name.
 - The work list shows five offsets for each log, and `--json` has them all.
 

@@ -43,6 +43,9 @@ Java wraps the lines of a jar's manifest. So in 8-bit text named `MANIFEST.MF`, 
 folder, a line break (CR LF, LF or CR) and the one space after it are read as nothing. Findings are
 judged on that joined text, and excerpts show it. That holds on disk and in a zip.
 
+A relative link is judged from the new location as you gave it, and from where that really is if a
+link is on the way. The new location is printed and measured as you gave it, and needn't exist.
+
 ## Reading the list
 - **Offsets** count bytes from 0, in the file or in the link's target. In a manifest they count the
   bytes as stored, and a finding's size includes any wraps between its first byte and its last.
@@ -139,7 +142,8 @@ Any of these can hide work, even when the verdict is `free`:
 - **Logs.** Any text with a log's name is harmless, even a script named `rotate_access_log` if it
   has no `#!`. So is any text under a `--harmless` path, even a settings file that's still in use.
 - **Links.** A target isn't resolved through other links or searched as text. So `a/../java` isn't
-  listed if `a` is a link to `.`, and nor is `file:///opt/app`.
+  listed if `a` is a link to `.`, and nor is `file:///opt/app`. A link on the way to the new
+  location isn't followed if it dangles, or hasn't been made yet.
 - **A finished move.** A survey after the move doesn't notice a relative link that the move broke.
 - **Paths that aren't there to see:** encrypted, assembled at run time, or kept outside the folder,
   as in a crontab.

@@ -1,4 +1,5 @@
-// Asks the machine what else the folder is called, and which of its neighbors look like it.
+// Asks the machine what else the folder is called, which of its neighbors look like it, and where
+// the new location really is.
 import io
 import system
 import ./boundary
@@ -15,6 +16,23 @@ pub fn as_typed(folder: Path, typed: Str, working_folder: Str?) -> Location? {
   }
 
   if is_same { known } else { none }
+}
+
+// Follows the links in the longest leading part that can be reached, and takes the rest as written.
+// Returns a flat path, since that may be the root.
+pub fn real_path_of(new: Location) -> List<u8> {
+  var real = copy new.bytes
+  for end in 1..=new.bytes.size {
+    if new.bytes.get(end) is not none | some('/') { continue }
+    reached = io.real_path(path_of(new.bytes[..end])) catch e {
+      warn(e)
+      break
+    }
+
+    real = location.flatten(concat([system.raw_name_bytes(reached), new.bytes[end..]]))
+  }
+
+  real
 }
 
 // Returns the paths beside a location whose names begin with its name, such as /opt/app2.
@@ -50,7 +68,8 @@ pub fn could_be_blamed(neighbor: Location, known: Location) -> Bool {
   ending.any(byte => byte.is_letter() or byte.is_digit() or byte >= 0x80)
 }
 
-// An alias may be from another machine, so it's no surprise if it's missing.
+// An alias may be from another machine and the new location needn't exist, so it's no surprise if
+// either is missing.
 fn warn(failure: io.Error) {
   if failure.reason is not :missing | :not_folder {
     Log.line("can-move: warning: couldn't look at {failure}")

@@ -38,3 +38,12 @@ test "a location isn't its own neighbor, and nor is another name beside it" {
   for name in ["app", "ap", "my-app"] { Fs.write_file("/opt/{name}", "") }
   expect neighbors_of(Location("/opt/app")).is_empty()
 }
+
+test "the new location's real path may be the root, and what can't be entered is taken as written" {
+  Fs.write_file("/mnt/closed/file", "")
+  file_details.make_symlink("/", "/mnt/top")
+  file_details.make_symlink("/", "/mnt/closed/top")
+  file_details.chmod("/mnt/closed", 0)
+  expect real_path_of(Location("/mnt/top")).is_empty()
+  expect real_path_of(Location("/mnt/top/mnt/closed/top/app")) == "/mnt/closed/top/app".bytes
+}

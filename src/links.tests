@@ -1,3 +1,4 @@
+import ./location { Location }
 import ./matching { Targets }
 
 // The link is in /opt/app/bin.

@@ -8,7 +8,7 @@ import ./harmless { Harmless }
 import ./json_report
 import ./location { Location }
 import ./matching { Targets }
-import ./move { Move }
+import ./move { Destination, Move }
 import ./neighbors { Neighbors }
 import ./report
 import ./walk
@@ -79,6 +79,13 @@ fn plan_move(folder: io.Folder, options: Options) -> Move {
 
   for alias in options.aliases { locations.push_unique(read_location("--alias", alias)) }
 
+  real = addresses.real_path_of(new)
+  real_new: Destination? = if real == new.bytes {
+    none
+  } else {
+    Destination { path: real, old_locations: locations.filter(known => known.bytes != real) }
+  }
+
   // What already names the new location needs no change.
   locations.retain(known => known != new)
   if locations.is_empty() {
@@ -99,6 +106,7 @@ fn plan_move(folder: io.Folder, options: Options) -> Move {
   Move {
     home,
     new,
+    real_new,
     targets: Targets { locations, neighbors: blamable },
     neighbors: Neighbors(all),
     harmless: Harmless { paths },

@@ -1015,7 +1015,7 @@ test "however the way is spelled, a link is listed just if it is as written or f
   with_app(() => {
     var inside: List<(Text, Text)> = [("/srv/old/app/absolute", "/srv/big/app/lib")]
     for at, target in relative_targets() { inside.push(("/srv/old/app/{at}", target)) }
-    make_links(inside, ["/srv/old/app", folder])
+    make_links(inside, ["/srv/old/app", "/mnt", folder])
     as_written = listed_paths("finding", "{survey} /srv/big/app")
 
     make_links(links)

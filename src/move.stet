@@ -4,9 +4,13 @@ import ./location { Location }
 import ./matching { Targets }
 import ./neighbors { Neighbors }
 
+// Where the folder would be, as a flat path, and the old locations that would then need a change.
+pub data Destination { path: List<u8>, old_locations: List<Location> }
+
 pub data Move {
-  home: Location,  // where the folder really is now
-  new: Location,
+  home: Location,                 // where the folder really is now
+  new: Location,                  // as it was given
+  real_new: Destination? = none,  // if a link on the way to it leads somewhere else
   targets: Targets,
   neighbors: Neighbors = Neighbors([]),  // all of them, and not just those that could be blamed
   harmless: Harmless = Harmless {},
