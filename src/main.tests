@@ -1024,3 +1024,43 @@ test "however the way is spelled, a link is listed just if it is as written or f
     expect listed_paths("finding", "{survey} /srv/big/app") == as_written.union(for_real_path)
   })
 }
+
+// Surveys a folder that has just these files. Returns the exit code, and what's listed in short.
+fn survey_files(files: [(Str, Str)]) -> (Int, List<Text>) {
+  for (name, contents) in files { write_file("/data/app/{name}", contents) }
+  result = run_command("/data/app --alias /opt/app --to /srv/ledger --json")
+  listed = result.stdout.lines().filter_map(line => in_short(json.parse(line)))
+  (result.exit_code, listed)
+}
+
+fn in_short(fields: json.Doc) -> Text? {
+  kind = fields.at("type").text()
+  if kind == "summary" { return none }
+  path = fields.at("path").text()
+  if kind != "finding" { return "{kind} {path}" }
+  doubt = if fields.at("doubtful").bool() { " doubtful" } else { "" }
+  "{fields.at("grade").text()} {path} {fields.at("offset").int()}+{fields.at("size").int()}{doubt}"
+}
+
+test "a location that ends at an @ is doubtful text to edit" with scenarios {
+  with_app(() => {
+    expect survey_files([
+      ("setup.sh", "sed -i 's@^HOME=.*@HOME=/opt/app@' conf\n"),
+      ("requirements.txt", "-e git+file:///opt/app@v1.2#egg=app\n"),
+    ]) == (1, ["text requirements.txt 14+8 doubtful", "text setup.sh 24+8 doubtful"])
+  })
+}
+
+test "a location that ends at an @ is a doubtful field, and isn't unclear" with scenarios {
+  with_app(() => {
+    expect survey_files([("tool", "\0/opt/app@v1\0")]) == (3, ["blocked tool 1+8 doubtful"])
+  })
+}
+
+test "a real neighbor with an @ isn't blamed, and hides nothing else" with scenarios {
+  with_app(() => {
+    write_file("/opt/app@tmp/a", "")
+    expect survey_files([("f", "x=/opt/app@tmp/a\ny=/opt/app@v1\n")])
+      == (1, ["text f 19+8 doubtful"])
+  })
+}
