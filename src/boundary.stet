@@ -31,6 +31,12 @@ pub fn judge_end(after: [u8], delimiter: u8?) -> Certainty {
 
   // /opt/app2, /opt/app-old, /opt/app.bak and /opt/appé are never blamed.
   claim if goes_on_as_name(after) { result is :other_path }
+
+  // No other ASCII character hides a location.
+  claim if after.size >= 1 and after[0] < 0x80 and not is_name_ascii(after[0]) {
+    result is :sure | :doubtful
+  }
+
   claim never panics
   claim terminates
 

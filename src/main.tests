@@ -1064,3 +1064,14 @@ test "a real neighbor with an @ isn't blamed, and hides nothing else" with scena
       == (1, ["text f 19+8 doubtful"])
   })
 }
+
+test "whatever follows its @, a real neighbor isn't blamed, and sed's s@…@…@ is still sure"
+    with scenarios {
+  neighbor = "/opt/app@{each("", "tmp", "2", "é", "_", "@", "/x", " (2)")}"
+  with_app(() => {
+    files: List<(Str, Str)> = [("a", "x={neighbor}/a\n"), ("b", "s@/opt/app@/y@\n")]
+    expect survey_files(files) == (1, ["text a 2+8 doubtful", "text b 2+8"])
+    write_file("{neighbor}/a", "")
+    expect survey_files(files) == (1, ["text b 2+8"])
+  })
+}

@@ -250,3 +250,23 @@ test "a neighbor that's an alias too is found" {
   targets = targets_of(["/opt/app", "/opt/app old"], ["/opt/app old"])
   expect first_match("/opt/app old/bin", targets) == Match { offset: 0, size: 12 }
 }
+
+test "a location before an @ is doubtful in every spelling, unless a real neighbor is written" (
+  styles: [Style; 3],
+  encoding: Encoding,
+  lead: Index,
+  ending: Index,
+) {
+  before = ["", "=", "^", "\0", "file://", "-L"][lead]
+  rest = ["", "v1.2", "tmp2", "/x", "@", "é"][ending]
+  location = spell("/opt/app", styles[0])
+  start = "{before}{location}{spell("@", styles[1])}"
+  targets = targets_of(["/opt/app"], ["/opt/app@tmp"])
+  found = first_match(encode("\n{start}{rest}\n", encoding), targets)
+  expect found?.certainty == :doubtful
+  expect found?.offset == encode("\n{before}", encoding).size
+  expect found?.size == encode(location, encoding).size
+  expect first_match(encode("\n{start}{spell("tmp", styles[2])}/x", encoding), targets) is none
+}
+
+type Index = Size where it < 6
