@@ -41,6 +41,7 @@
 19. Everything outside the paths given to `--harmless` is graded as it is without the option.
 20. A relative link that's listed for the new location's real path is listed however I spell the way
     there.
+21. A neighbor such as `/opt/app@tmp` that exists on this machine isn't blamed.
 
 ## Other rules
 - `--to` and each alias are absolute, have no `..`, and aren't `/`. They needn't exist. Case
@@ -53,6 +54,8 @@
   both `/opt/app` and `/opt/app/v1` are aliases.
 - `/opt/app old` may be a neighbor, or the folder and then a word. If such a neighbor exists on this
   machine, it isn't reported. Otherwise it's a doubtful finding.
+- `/opt/app@tmp` goes the same way, but a location between two `@`s isn't doubtful. A real neighbor
+  that adds no letter or digit, such as `/opt/app@`, doesn't hide that one.
 - Of unclear places that overlap, the earliest is listed, and of those the longest. One that
   overlaps only a place that wasn't listed is listed itself.
 - A real neighbor leaves a place unlisted whatever comes before its path, and even if the rest of

@@ -51,8 +51,9 @@ link is on the way. The new location is printed and measured as you gave it, and
   bytes as stored, and a finding's size includes any wraps between its first byte and its last.
 - **Room** is the bytes of the old location itself. The rest of the string has to stay, and zeros
   after it are never counted. A patched file may also need a length or a checksum mended.
-- **Doubtful** marks a place that may be some other path, such as `/opt/app old` or
-  `$ROOT/opt/app`. Look before you change it.
+- **Doubtful** marks a place that may be some other path, such as `/opt/app old`,
+  `/opt/app@v1` or `$ROOT/opt/app`. Look before you change it. The bytes can't tell a location that
+  ends at `@` from a neighbor, so `/opt/app@tmp` is listed unless it exists on this machine.
 - **Unclear** lists each place in a binary file that has an old location's exact bytes and isn't a
   finding, such as `net/url/opt/appscavenge`. Programs and databases pack their strings together, so
   it may be this folder or another path, and you have to check. It has no grade or room, isn't
@@ -137,8 +138,9 @@ Any of these can hide work, even when the verdict is `free`:
   after a color code or a full-width bracket.
 - **Other wrapped lines.** Only a manifest's are joined, and not those that end in a backslash in a
   script or a .properties file.
-- **Doubtful ends.** If a neighbor such as `/opt/app old` exists, those words are taken for it, even
-  where they mean the folder and then a word. So is a packed string that spells a real neighbor.
+- **Doubtful ends.** If a neighbor such as `/opt/app old` or `/opt/app@v1` exists, those bytes are
+  taken for it, even where they mean the folder and then a word or a version. So is a packed string
+  that spells a real neighbor.
 - **Logs.** Any text with a log's name is harmless, even a script named `rotate_access_log` if it
   has no `#!`. So is any text under a `--harmless` path, even a settings file that's still in use.
 - **Links.** A target isn't resolved through other links or searched as text. So `a/../java` isn't

@@ -61,11 +61,11 @@ pub fn neighbors_of(known: Location) -> List<Location> {
 pub fn could_be_blamed(neighbor: Location, known: Location) -> Bool {
   ending = neighbor.bytes[known.bytes.size..]
 
-  // Each neighbor that it knows of slows the search, and app-2 isn't blamed, even after an @.
-  if boundary.judge_end(ending, '@') is :other_path { return false }
+  // Each neighbor that it knows of slows the search, and app-2 isn't blamed.
+  if boundary.judge_end(ending, none) is :other_path { return false }
 
-  // A stray "app\r" or "app:", left by a broken script, mustn't hide the real findings.
-  ending.any(byte => byte.is_letter() or byte.is_digit() or byte >= 0x80)
+  // A stray name mustn't hide the real findings. But an @ mostly goes on with a name.
+  ending.starts_with("@") or not boundary.is_stray(neighbor.bytes, known.bytes)
 }
 
 // An alias may be from another machine and the new location needn't exist, so it's no surprise if

@@ -43,7 +43,7 @@ pub fn judge_end(after: [u8], delimiter: u8?) -> Certainty {
   next = after.first() else return :sure
   match next {
     '.' => if is_full_stop(after) { :doubtful } else { :other_path }
-    '@' => if delimiter == '@' { :sure } else { :other_path }
+    '@' => if delimiter == '@' { :sure } else { :doubtful }
     ' ' => if may_be_second_word(after[1..]) { :doubtful } else { :sure }
     '$' | '%' | '*' | '#' | '(' | '[' | '{' => :doubtful
     0x80..=0xff => match after.decode_char(0) {
@@ -52,6 +52,12 @@ pub fn judge_end(after: [u8], delimiter: u8?) -> Certainty {
     }
     else => if is_name_byte(next) { :other_path } else { :sure }
   }
+}
+
+// Whether a neighbor adds only punctuation to a path, like an "app\r" that a broken script left.
+pub fn is_stray(neighbor: [u8], path: [u8]) -> Bool {
+  ending = neighbor.strip_prefix(path) else return false
+  ending.all(byte => byte < 0x80 and not byte.is_letter() and not byte.is_digit())
 }
 
 // These always end the folder's name.

@@ -20,12 +20,13 @@ test "a path ends at a slash, a delimiter or the end of the text" {
 }
 
 test "a longer name is a neighbor" {
-  after = each("2", "le/bin", "-old", "_v2", ".bak", "..old", "./bin", "~", "+", "@tmp", "é", "中")
+  after = each("2", "le/bin", "-old", "_v2", ".bak", "..old", "./bin", "~", "+", "é", "中")
   expect judge_end(after, none) == :other_path
 }
 
 test "an end that could be read both ways is doubtful" {
-  after = each(" old/bin", " (2)", " - Copy", ".", ". Then", "...\n", "$SUFFIX", "%s", "*", "’")
+  after =
+    each(" old/bin", " (2)", " - Copy", ".", ". Then", "...\n", "$SUFFIX", "%s", "*", "’", "@tmp")
   expect judge_end(after, none) == :doubtful
 }
 

@@ -153,7 +153,8 @@ fn Targets.match_from(self, start: Cursor, word: Word?) -> Match? {
 }
 
 // Returns none if a real neighbor is written here. One that's inside the location, as /opt/app/v10
-// is when /opt/app/v1 is an alias too, is only the neighbor of that alias.
+// is when /opt/app/v1 is an alias too, is only the neighbor of that alias. A stray name only
+// settles a doubt, so a real "/opt/app@" doesn't hide s@/opt/app@/x@.
 fn Targets.own_match(self, start: Cursor, word: Word?, path: Location) -> Match? {
   claim result is none or result == match_of(start, word, path)
   claim never panics
@@ -163,6 +164,7 @@ fn Targets.own_match(self, start: Cursor, word: Word?, path: Location) -> Match?
   is_neighbor = @neighbors.any(
     neighbor => neighbor.bytes.get(path.bytes.size) != '/'
       and size_of(start, word, neighbor) > found.size
+      and (found.certainty.is_doubtful or not boundary.is_stray(neighbor.bytes, path.bytes))
   )
   if is_neighbor { none } else { found }
 }

@@ -16,11 +16,11 @@ test "a real neighbor is recognized when its name is escaped" {
 
 test "a name that goes on, or that isn't on this machine, is no real neighbor" {
   expect not is_neighbor(
-    each("", "/", "3/lib", ".ol", "2nd", "2.bak", "2-x", "2é", "2%41", `2\\.x`, `2\ old`, "2@x")
+    each("", "/", "3/lib", ".ol", "2nd", "2.bak", "2-x", "2é", "2%41", `2\\.x`, `2\ old`)
   )
 }
 
-test "an @ ends a neighbor's path if one began it" { expect is_neighbor("2@x", '@') }
+test "an @ may end a neighbor's path" { expect is_neighbor("2@x", each(none, some('@'))) }
 
 test "what's inside a location isn't its neighbor, though it's another alias's" {
   expect not is_neighbor("/v12")
