@@ -366,8 +366,8 @@ fn judge(path: [u8], start: Cursor, word: Word?, end: Int, spelling: Spelling) -
   boundary.combine(at_start, judge_end(start, end, before.last(), spelling.slash_units))
 }
 
-// Whether a path with plain slashes may end here. `delimiter` is the byte before it.
-pub fn ends_path(end: Cursor, delimiter: u8?) -> Bool {
+// Whether a path with plain slashes may end here.
+pub fn ends_path(end: Cursor) -> Bool {
   require 0 <= end.at <= end.bytes.size
   claim if result { is_boundary(end) }
   claim never panics
@@ -375,7 +375,7 @@ pub fn ends_path(end: Cursor, delimiter: u8?) -> Bool {
 
   // This is only for speed. Among numbered neighbors, app123 is asked about as app1 and app12 too.
   if end.peek() is some(0x30..=0x39 | 0x41..=0x5a | 0x61..=0x7a) { return false }
-  judge_end(end, end.at, delimiter, 1) is not :other_path
+  judge_end(end, end.at, none, 1) is not :other_path
 }
 
 fn judge_end(start: Cursor, end: Int, delimiter: u8?, slash_units: SlashUnits) -> Certainty {

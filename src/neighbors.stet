@@ -20,9 +20,8 @@ pub fn Neighbors.new(paths: [Location]) -> Neighbors {
   }
 }
 
-// Whether `after` goes on from a location to the end of one of its neighbors' names. `delimiter` is
-// the byte before the location.
-pub fn Neighbors.has_one(self, delimiter: u8?, path: [u8], after: [u8]) -> Bool {
+// Whether `after` goes on from a location to the end of one of its neighbors' names.
+pub fn Neighbors.has_one(self, path: [u8], after: [u8]) -> Bool {
   claim if result {
     any size in 1..after.size + 1 { @is_written(path, after, size) }
   }
@@ -31,10 +30,10 @@ pub fn Neighbors.has_one(self, delimiter: u8?, path: [u8], after: [u8]) -> Bool 
   claim terminates
 
   // A name may look like an escape, so it's tried as it's written too.
-  [false, true].any(is_escaped => @reads_one(delimiter, path, after, is_escaped))
+  [false, true].any(is_escaped => @reads_one(path, after, is_escaped))
 }
 
-fn Neighbors.reads_one(self, delimiter: u8?, path: [u8], after: [u8], is_escaped: Bool) -> Bool {
+fn Neighbors.reads_one(self, path: [u8], after: [u8], is_escaped: Bool) -> Bool {
   claim if result {
     any size in 1..after.size + 1 { @is_written(path, after, size) }
   }
@@ -55,7 +54,7 @@ fn Neighbors.reads_one(self, delimiter: u8?, path: [u8], after: [u8], is_escaped
     symbol = next else break
     if symbol is :byte('/' | 0) { break }
     symbol.add_to(edit name)
-    if @paths.has(name) and matching.ends_path(cursor, delimiter) { return true }
+    if @paths.has(name) and matching.ends_path(cursor) { return true }
   }
 
   false

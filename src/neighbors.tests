@@ -2,8 +2,8 @@ const real: List<Text> = [
   "/opt/app2", "/opt/app.old", "/opt/app old", "/opt/app%41", "/opt/app/v12",
 ]
 
-fn is_neighbor(after: Str, delimiter: u8? = none) -> Bool {
-  Neighbors(real.map(path => Location(path))).has_one(delimiter, "/opt/app", after)
+fn is_neighbor(after: Str) -> Bool {
+  Neighbors(real.map(path => Location(path))).has_one("/opt/app", after)
 }
 
 test "a real neighbor is recognized if its path ends at a boundary" {
@@ -20,7 +20,7 @@ test "a name that goes on, or that isn't on this machine, is no real neighbor" {
   )
 }
 
-test "an @ may end a neighbor's path" { expect is_neighbor("2@x", each(none, some('@'))) }
+test "an @ may end a neighbor's path" { expect is_neighbor("2@x") }
 
 test "what's inside a location isn't its neighbor, though it's another alias's" {
   expect not is_neighbor("/v12")

@@ -5,11 +5,7 @@ part of places
 spec fn is_at(path: Location, neighbors: Neighbors, file: [u8], at: Int) -> Bool {
   end = at + path.bytes.size
   appears_at(file, path.bytes, at)
-    and not neighbors.has_one(
-      file.get(at - 1),
-      path.bytes,
-      file[end..min(end + neighbors.reach, file.size)],
-    )
+    and not neighbors.has_one(path.bytes, file[end..min(end + neighbors.reach, file.size)])
 }
 
 // What a scan finds before `end` in a file that it holds whole, if it tries every byte.

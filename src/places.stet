@@ -21,7 +21,7 @@ pub type Scan {
   pub readonly file: ProofOnly<List<u8>> = proof_only([]),  // all the pieces so far
 }
   claim @window_offset <= @file.size and @window == @file[@window_offset..]
-  claim @next <= @window.size and (@window_offset == 0 or @next >= 1)
+  claim @next <= @window.size
   claim every path in @locations { path.bytes.size + @neighbors.reach <= @reach }
 
 pub fn Scan.new(locations: [Location], neighbors: Neighbors) -> Scan {
@@ -45,11 +45,9 @@ pub fn Scan.add(edit self, piece: [u8]) {
   @file = proof_only(@file + piece)
   @scan_to(@window.size - @reach)
 
-  // The byte before a place may be its delimiter.
-  dropped = max(@next - 1, 0)
-  @window.remove_range(0, dropped)
-  @window_offset += dropped
-  @next -= dropped
+  @window.remove_range(0, @next)
+  @window_offset += @next
+  @next = 0
 }
 
 // Returns the places in the order of their offsets. They may overlap.
@@ -138,7 +136,7 @@ fn is_place_of(path: Location, bytes: [u8], at: Size, neighbors: Neighbors) -> B
   claim result == is_at(path, neighbors, bytes, at)
 
   after = bytes[at..].strip_prefix(path.bytes) else return false
-  not neighbors.has_one(bytes.get(at - 1), path.bytes, after.first_items(neighbors.reach))
+  not neighbors.has_one(path.bytes, after.first_items(neighbors.reach))
 }
 
 // Returns the places that share no byte with a match. Of those that overlap, it keeps the earliest,
