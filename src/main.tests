@@ -1075,3 +1075,31 @@ test "whatever follows its @, a real neighbor isn't blamed, and sed's s@…@…@
     expect survey_files(files) == (1, ["text b 2+8"])
   })
 }
+
+test "a location after an option that follows a slash is doubtful" with scenarios {
+  with_app(() => {
+    expect survey_files([("build.sh", `sed 's/@LDFLAGS@/-L\/opt\/app\/lib/'` + "\n")])
+      == (1, ["text build.sh 19+10 doubtful"])
+  })
+}
+
+test "a location after an option is found in a patch, and after a byte-order mark" with scenarios {
+  with_app(() => {
+    expect survey_files([
+      ("fix.patch", "--L/opt/app/old\n+-L/opt/app/lib\n"),
+      ("flags.rsp", "\u{feff}-I/opt/app/include\n"),
+    ]) == (1, ["text fix.patch 3+8", "text fix.patch 19+8", "text flags.rsp 5+8"])
+  })
+}
+
+test "what only looks like an option, or a compressed file, isn't listed" with scenarios {
+  with_app(() => {
+    expect survey_files([
+      ("tails.txt", "old-L/opt/app /mnt/x-L/opt/app /mnt/opt/app@v1\n"),
+      ("neighbors.txt", "/opt/app2@v1 +-L/opt/app-old/lib\n"),
+      ("sum.txt", "x^2 + 1\n"),
+      ("example.com.br", "www IN A 192.0.2.1\n"),
+    ]) == (0, [])
+    expect run_command("/data/app --to /srv/ledger").stdout.contains("Searched 4 files")
+  })
+}
