@@ -98,6 +98,14 @@ pub fn judge_start(before: [u8]) -> Certainty {
   }
 
   claim if is_relative_name(before) { result is :doubtful_if_binary }
+
+  // An option such as -L hides no location.
+  claim every from in 0..before.size {
+    if is_option_from(before, from) and may_lead_to_option(before[..from]) {
+      result is :sure | :doubtful
+    }
+  }
+
   claim never panics
   claim terminates
 
@@ -135,6 +143,20 @@ pub spec fn ends_in_folder(before: [u8], from: Int) -> Bool {
     and (every i in from + 1..before.size { is_name_ascii(before[i]) })
     and is_alphanumeric(before[before.size - 1])
     and not before.ends_with("file://localhost")
+}
+
+// Whether the text from `from` on is a hyphen and then letters.
+spec fn is_option_from(before: [u8], from: Int) -> Bool {
+  0 <= from < before.size - 1
+    and before[from] == '-'
+    and every i in from + 1..before.size { before[i] is 'a'..='z' | 'A'..='Z' }
+}
+
+spec fn may_lead_to_option(lead: [u8]) -> Bool {
+  is_clear_start(lead)
+    or lead.ends_with("/")
+    or lead.ends_with("\u{feff}")
+    or (lead[lead.size - 1] is '+' | '-' and is_clear_start(lead[..lead.size - 1]))
 }
 
 pub spec fn is_relative_name(before: [u8]) -> Bool {

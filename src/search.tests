@@ -255,3 +255,55 @@ test "an unaligned word begins at the same character in either byte order" {
     expect search(bytes, 7).map(found => found.certainty) == [certainty]
   }
 }
+
+// What may come before an option. In text, a location after it is a finding if there's a certainty.
+table OptionLead | written: Str | certainty: boundary.Certainty? {
+  nothing        | ""           | :sure
+  mark           | "\u{feff}"   | :sure
+  added          | "+"          | :sure
+  removed        | "-"          | :sure
+  added_mark     | "+\u{feff}"  | :sure
+  mark_and_added | "\u{feff}+"  | :sure
+  joined_file    | "x\u{feff}"  | :sure
+  sed_slash      | "s/x/"       | :doubtful
+  folder         | "/mnt/"      | :doubtful
+  name           | "old"        | none
+  name_and_sign  | "old+"       | none
+  two_signs      | "+-"         | none
+  in_folder      | "/mnt/x"     | none
+  sign_in_folder | "/mnt/-"     | none
+}
+
+type Letter = u8 where it is 'a'..='z' | 'A'..='Z'
+
+test "what comes before an option decides, in every encoding and spelling" (
+  letters: (Letter, Letter?, Letter?),
+  styles: (Style, Style, Style),
+  delimiter: Index,
+  encoding: Encoding,
+  piece_size: PieceSize,
+) {
+  name = [some(letters.0), letters.1, letters.2].filter_map(byte => "{Char(try byte)}").join("")
+  location = spell("/opt/app", styles.2)
+  for lead in OptionLead.all {
+    parts = lead.written.split_text("\u{feff}").map(part => spell(part, styles.0))
+    start = pick(["", "a\n", "cc ", "x=", "'", "\0"], delimiter) + parts.join("\u{feff}")
+    found = search_after(start + spell("-{name}", styles.1), "{location}\n", encoding, piece_size)
+      .filter(one => one.certainty.counts_in_text)
+    expect (lead, found.map(one => (Int(one.offset), Int(one.size), one.certainty)))
+      == (
+        lead,
+        if lead.certainty is some(known) {
+          [(0, encode(location, encoding).size, known)]
+        } else {
+          []
+        },
+      )
+  }
+}
+
+test "an option has a hyphen, at least one letter, and nothing else" {
+  lead = each("/mnt/", "+", "\u{feff}") + each("-", "-1", "-L2", "-é", "-L-L", "+L", "L")
+  expect not search_after(lead, "/opt/app", each(Encoding.all), 7)
+    .any(found => found.certainty.counts_in_text)
+}
