@@ -71,6 +71,9 @@
   of file, encoding and spelling. A name is one or more ASCII letters, digits and underscores, of
   any length, and an index is a name, `@` or `*`. No other form counts, such as `${a[$i]`.
 - Elsewhere `-` and `+` are part of a name, so `old-/opt/app` is no finding in text.
+- An option is a hyphen and one or more ASCII letters. A location right after one is a finding if
+  the option begins a word, or follows a byte-order mark or a single `+` or `-` that begins a word.
+  A word begins after a byte-order mark, but not after a slash, so `/mnt/--L/opt/app` is a tail.
 - In a location and after it, two backslashes before a dot, hyphen, plus or space mean what one
   does, unless the location's name has a backslash there. Before a location they're a backslash,
   so the tail in `"/mnt/my\\-old/opt/app"` is blamed.

@@ -37,7 +37,8 @@ It looks for the folder's real path, the path that you reached it by, and each `
 be in bytes, UTF-16 or UTF-32 of either byte order, with any mix of backslash escapes (`\/`, `\x2f`,
 `\057`, `\u002f`, and a quoted pattern's `\\.`), percent-encoding (with a form's `+` for a space)
 and XML entities. A shell variable's default or alternative value counts, as in
-`${APP_HOME-/opt/ledger}`, `${dirs[0]:-/opt/ledger}` and `${LDFLAGS:--L/opt/ledger/lib}`.
+`${APP_HOME-/opt/ledger}`, `${dirs[0]:-/opt/ledger}` and `${LDFLAGS:--L/opt/ledger/lib}`. So does an
+option's value, as in `-L/opt/ledger` or a patch's `+-L/opt/ledger`, but `old-L/opt/ledger` is a tail.
 
 Java wraps the lines of a jar's manifest. So in 8-bit text named `MANIFEST.MF`, in any case and any
 folder, a line break (CR LF, LF or CR) and the one space after it are read as nothing. Findings are
@@ -53,7 +54,9 @@ link is on the way. The new location is printed and measured as you gave it, and
   after it are never counted. A patched file may also need a length or a checksum mended.
 - **Doubtful** marks a place that may be some other path, such as `/opt/app old`,
   `/opt/app@v1` or `$ROOT/opt/app`. Look before you change it. The bytes can't tell a location that
-  ends at `@` from a neighbor, so `/opt/app@tmp` is listed unless it exists on this machine.
+  ends at `@` from a neighbor, so `/opt/app@tmp` is listed unless it exists on this machine. Nor
+  can they tell an option after sed's slash, as in `s/x/-L\/opt\/app/`, from a folder's name, so
+  even `/mnt/-L/opt/app` is listed.
 - **Unclear** lists each place in a binary file that has an old location's exact bytes and isn't a
   finding, such as `net/url/opt/appscavenge`. Programs and databases pack their strings together, so
   it may be this folder or another path, and you have to check. It has no grade or room, isn't

@@ -99,10 +99,10 @@ pub fn judge_start(before: [u8]) -> Certainty {
 
   claim if is_relative_name(before) { result is :doubtful_if_binary }
 
-  // An option such as -L hides no location.
+  // An option such as -L hides no location. After a slash, it's doubtful.
   claim every from in 0..before.size {
     if is_option_from(before, from) and may_lead_to_option(before[..from]) {
-      result is :sure | :doubtful
+      result is :doubtful or (result is :sure and not before[..from].ends_with("/"))
     }
   }
 
@@ -136,12 +136,14 @@ pub spec fn is_clear_start(before: [u8]) -> Bool {
   before.is_empty() or before[before.size - 1] is ' ' | '=' | ':' | '"' | '\'' | '\t' | '\n' | 0
 }
 
-// Whether the text from `from` on is a slash and then a name, other than a file URL's own host.
+// Whether the text from `from` on is a slash and then a name, other than an option or a file URL's
+// own host.
 pub spec fn ends_in_folder(before: [u8], from: Int) -> Bool {
   0 <= from < before.size - 1
     and before[from] == '/'
     and (every i in from + 1..before.size { is_name_ascii(before[i]) })
     and is_alphanumeric(before[before.size - 1])
+    and not is_option_from(before, from + 1)
     and not before.ends_with("file://localhost")
 }
 
@@ -184,21 +186,38 @@ fn judge_word(lead: [u8], word: [u8]) -> Certainty {
   // A letter after a backslash may be an escape that isn't read here, such as a pattern's \b or \Q.
   if lead.last() == '\\' and word is [letter] and letter.is_letter() { return :doubtful }
 
+  if before_option(word) is some(start) {
+    // After a slash, it may be sed's replacement or a folder's name.
+    is_after_slash = lead.ends_with("/")
+    if start.is_empty() and is_after_slash { return :doubtful }
+
+    // A patch's sign may come first, and a byte-order mark is no part of a word.
+    unsigned = start.strip_suffix("+") else start.strip_suffix("-") else start
+    if unsigned.ends_with(byte_order_mark) or (unsigned.is_empty() and not is_after_slash) {
+      return :sure
+    }
+  }
+
   name = word.utf8()
     else return if lead.ends_with("/") { :doubtful_if_binary } else { :sure_if_binary }
   if name.is_empty() or (name == "localhost" and lead.ends_with("file://")) { return :sure }
   if name == ".." { return :doubtful }
   if lead.ends_with("/") { return :other_path }
-  if is_option(name) or (name.char_list().last() is some(last) and is_punctuation(last)) {
+
+  // A patch has +/opt/app and -/opt/app.
+  if name is "+" | "-" or (name.char_list().last() is some(last) and is_punctuation(last)) {
     :sure
   } else {
     :doubtful_if_binary
   }
 }
 
-// As in -L/opt/app, and a patch's +/opt/app or -/opt/app.
-fn is_option(word: [u8]) -> Bool {
-  word == "+".bytes or (word.strip_prefix("-") is some(rest) and rest.all(byte => byte.is_letter()))
+const byte_order_mark = "\u{feff}"
+
+// If the word ends in an option, as in -L/opt/app, returns what comes before that.
+fn before_option(word: [u8]) -> [u8]? {
+  at = try word.find_last_where(byte => not byte.is_letter())
+  if word[at] == '-' and at + 1 < word.size { word[..at] } else { none }
 }
 
 fn is_name_byte(byte: u8) -> Bool {

@@ -61,11 +61,13 @@ test "a path starts after a delimiter, an option or a URL's scheme" {
 }
 
 test "the tail of a longer path isn't the location" {
-  expect judge_start(each("/mnt/backup", "x=/mnt/-L", `/mnt\`, "http://example.com")) == :other_path
+  expect judge_start(each("/mnt/backup", "x=/mnt/x-L", `/mnt\`, "http://example.com"))
+    == :other_path
   expect judge_start(each("cd backup", " .", " ~")) == :doubtful_if_binary
 }
 
 test "a start that could be read both ways is doubtful" {
-  before = each("$DESTDIR", "$\{ROOT}", "$(ROOT)", "%s", "../..", "sed s/", "/mnt/", "http:/")
+  before =
+    each("$DESTDIR", "$\{ROOT}", "$(ROOT)", "%s", "../..", "sed s/", "/mnt/", "http:/", "x=/mnt/-L")
   expect judge_start(before) == :doubtful
 }

@@ -172,13 +172,13 @@ fn is_parameter(text: Str) -> Bool {
   text is "@" | "*" or is_name(text.trim_prefix("!"))
 }
 
-// Unless a word begins after the first hyphen, --L is no option.
+// Unless a word begins after the first hyphen, ---L is no option.
 test "of all short texts after a `$\{`, just the shell's parameters begin a word" {
   var texts: List<Text> = [""]
   for _ in 0..5 {
     texts = texts.flat_map(text => "a0!@*[]".bytes.map(byte => "{text}{Char(byte)}"))
     for text in texts {
-      found = search_after("$\{{text}--L", "/opt/app}", :narrow, 7)
+      found = search_after("$\{{text}---L", "/opt/app}", :narrow, 7)
       expect (text, found.any(one => one.certainty is :sure)) == (text, is_parameter(text))
     }
   }
@@ -220,7 +220,7 @@ test "without all of a shell variable's opening, - and + are part of a name" {
 }
 
 test "an opening needs a name" {
-  expect search_after(`${--L`, "/opt/app}", each(Encoding.all), 7).map(found => found.certainty)
+  expect search_after(`${---L`, "/opt/app}", each(Encoding.all), 7).map(found => found.certainty)
     == [:doubtful_if_binary]
 }
 
