@@ -1,4 +1,5 @@
 // These tests run the real main on a simulated machine.
+import codec
 import file_details
 import json
 import server/scenarios { CommandResult, run_command, start_command, write_file }
@@ -1101,5 +1102,35 @@ test "what only looks like an option, or a compressed file, isn't listed" with s
       ("example.com.br", "www IN A 192.0.2.1\n"),
     ]) == (0, [])
     expect run_command("/data/app --to /srv/ledger").stdout.contains("Searched 4 files")
+  })
+}
+
+test "zlib at levels 2 to 5, a split zip, Brotli and lzma aren't passed off as searched"
+    with scenarios {
+  zlib = "785e0228233f3715205b7d00017020000000000044607f1005507e41094000010420180e0400000000022030"
+    + "3f082c7d00017020000000000044607f1005506241014000010420180e04000000000220303f082c7d000170"
+    + "20000000000044607f1005504a624922174000291b7029282800060070650769"
+  split = "504b0708504b0304140000000800000021284b165148490000001100000009000000736974652e636f6e6602"
+    + "28233f3715205b7d00017020000000000044607f1005507e41094000010420180e04000000000220303f082c"
+    + "7d00017020000000000044607f100550624101174000291b71010600504b0102140014000000080000002128"
+    + "4b1651484900000011000000090000000000000000000000000004000000736974652e636f6e66504b050600"
+    + "0000000100010037000000740000000000"
+
+  // This is from `xz --format=lzma --lzma1=dict=64k`.
+  lzma =
+    "5d00000100ffffffffffffffff00341bc9f2e8989a928700c4169ef150f8b4645e24c452b7cc94971ffffffade0000"
+  (name, hex) = each(
+    ("object", zlib),
+    ("a.zip", split),
+    ("site.js.br", "50001068656c6c6f0a03"),
+    ("site.conf.lzma", lzma),
+  )
+  with_app(() => {
+    write_file("/data/app/{name}", codec.from_hex(hex) else panic("it's hex"))
+    result = run_command("/data/app --alias /opt/app --to /srv/ledger")
+    expect result.exit_code == 4
+    expect result.stdout.contains(
+      "NOT SEARCHED (1)\n  {name}: it's compressed, so unpack it and survey that\n"
+    )
   })
 }
