@@ -35,9 +35,14 @@ pub spec fn is_plainly_listed(
   move: Move,
 ) -> Bool {
   // A compressed file isn't passed off as searched, unless it's a log. Nor is a script with a
-  // payload, whatever its name.
+  // payload, whatever its name. Brotli and lzma go by their names.
   is_hidden = (searched.contents is :packed(_) and not logs.has_log_name(name.own()))
     or contents.has_payload(searched.bytes)
+    or (searched.contents is :binary
+      and [".br", ".lzma"].any(
+        extension => name.own().strip_suffix(extension) is some(stem)
+          and not logs.has_log_name(stem)
+      ))
   is_listed(before, after, name, searched, move)
     and has_unclear(before.unclear, after.unclear, name, searched.unclear)
     and (not is_hidden or after.has_new_gap(before, name))

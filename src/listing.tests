@@ -122,3 +122,23 @@ test "a binary or wide file with a manifest's name is read as any other is" {
   expect named.unclear.map(file => file.places) == other.unclear.map(file => file.places)
   expect named.gaps.map(gap => gap.reason) == other.gaps.map(gap => gap.reason)
 }
+
+test "a binary file with Brotli's or lzma's name is a gap unless it's a log, and text never is" {
+  extension = each(".br", ".lzma")
+  (path, is_gap) = each(
+    ("a.js{extension}", true),
+    ("logs/a{extension}", true),
+    ("a.log{extension}", false),
+    ("logs/a.out.1{extension}", false),
+    ("a{extension}x", false),
+    ("a{extension}/b", false),
+  )
+  expect survey_of(path, "\0/opt/app\0").gaps.size == if is_gap { 1 } else { 0 }
+  expect findings_of(path, "\0/opt/app\0").map(finding => finding.grade) == [:blocked]
+  expect survey_of(path, encode("dir=/opt/app\n", each(Encoding.all))).gaps.is_empty()
+}
+
+// log.br is a real domain.
+test "text isn't a log for having a compressed log's name in Brotli" {
+  expect findings_of("example.log.br", "/opt/app\n").map(finding => finding.grade) == [:text]
+}

@@ -262,3 +262,9 @@ test "a signature marks what's inside its zip at any depth, and nothing else" {
   expect survey.entries.map(entry => (shown(entry.name), entry.name.is_signed))
     == [("z!/b!/c!/a", true), ("z!/b", false), ("z!/a", false)]
 }
+
+test "a zip's first part is a gap without the option too, however it's marked or cut" {
+  bytes = concat([each("", "PK\u{7}\u{8}", "PK00"), zip_of([deflated("a", setting)])])
+  expect lines_of(survey_of("z", bytes[..each(40, bytes.size)], opens_zips: false))
+    == ["z: it's compressed, so unpack it and survey that"]
+}
