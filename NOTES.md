@@ -93,7 +93,11 @@
 - A file is binary if it has a NUL or an unusual control character anywhere, or is a PDF or a static
   library. Wide text has to begin with a byte-order mark or two Latin characters, and is binary if
   a location in it has another width. Text is searched only in its own byte order.
-- A compressed file is known by its first bytes. git's objects, a .deb and a .jmod count.
+- A compressed file is known by its first bytes. git's objects, a split zip's first part, a .deb and
+  a .jmod count. One that begins with `x^` counts if it's binary, or is a sound zlib stream of up to
+  64 KiB, both packed and unpacked.
+- A binary file counts as compressed too if its name ends in `.br` or `.lzma`, in lower case. It's a
+  compressed log if it has a log's name without that ending. Text named `x.log.br` isn't a log.
 - A file that begins with `#!` and has a zero byte anywhere has a payload, and is listed as not
   searched even if it has a log's name, unless it's opened as a zip. What shows in its bytes is
   listed as in any binary file.
@@ -123,7 +127,7 @@ With `--open-zips`:
 - A zip isn't opened if its list of members can't be read, two members share bytes, or it has data
   that the list doesn't account for, even after its comment. A member with no header counts too.
 - Such a zip is listed as not searched even if its first bytes don't look compressed, as when its
-  first signature is damaged, or it begins with an empty zip or a split zip's mark (rule 13).
+  first signature is damaged, or it begins with an empty zip (rule 13).
 - Where a member's header and the list disagree on its name, method, size or checksum, the list is
   believed. Members are taken in the order of their data.
 - A member is not searched if it's encrypted, is neither stored nor deflated, unpacks to the wrong

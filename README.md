@@ -134,6 +134,11 @@ Any of these can hide work, even when the verdict is `free`:
   searched, unless it's a script with a payload. So does a zip behind a program, as in a
   self-extracting .exe, without `--open-zips` or if its list of members can't be read, as when other
   bytes follow it. A compressed log isn't unpacked or listed.
+- **Compressed files with no signature.** Brotli, and lzma with unusual settings, are known only by
+  a name that ends in `.br` or `.lzma`, and only if the file is binary. So one is missed under
+  another name, as is a short Brotli file that looks like text, and any other binary file with such
+  a name is listed as not searched. A split zip is known only by its first part, and zlib only with
+  its usual 32 KiB window and no preset dictionary.
 - **Byte order.** Unaligned wide text in a binary file may be read in the wrong byte order, which
   can miss a location such as `/opt/app/中`.
 - **Other spellings.** `/opt/./app`, `/opt///app`, `&eacute;`, `\x{2f}`, most double escapes (as in

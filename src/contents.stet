@@ -1,5 +1,6 @@
 // Works out from a file's bytes whether it's text, whose length may change, or binary.
 import ./encoding { Encoding }
+import ./zlib
 
 pub type Contents =
   | text(Encoding)
@@ -73,7 +74,8 @@ pub fn Sniffer.finish(take self) -> Contents {
   claim if not is_binary(@file) { result.encoding() == encoding_of(@file) }
 
   has_binary = check_whole_units(edit @unchecked, guess_encoding(@head)) or @has_binary_unit
-  if packed_signatures.any(signature => @head.starts_with(signature)) {
+  if packed_signatures.any(signature => @head.starts_with(signature))
+      or (has_binary and @head.starts_with(zlib.text_like_header)) {
     return :packed(:whole_file)
   }
 
@@ -96,7 +98,8 @@ pub spec fn is_binary(file: [u8]) -> Bool {
 }
 
 pub spec fn is_packed(file: [u8]) -> Bool {
-  any signature in packed_signatures { file.starts_with(signature) }
+  (any signature in packed_signatures { file.starts_with(signature) })
+    or (file.starts_with("x^") and has_control(file, encoding_of(file)))
 }
 
 pub spec fn has_payload(file: [u8]) -> Bool { file.starts_with("#!") and file.has(0) }
@@ -193,9 +196,12 @@ const packed_signatures: List<List<u8>> = [
   [0x02, 0x21, 0x4c, 0x18],       // lz4's old format
   [0x50, 0x2a, 0x4d, 0x18],       // pzstd
   [0x1f, 0x1e],                   // pack
-  [0x78, 0x01],                   // zlib, at its fastest
+  [0x78, 0x01],                   // zlib, at its fastest. Levels 2 to 5 begin like text.
   [0x78, 0x9c],                   // zlib, by default
   [0x78, 0xda],                   // zlib, at its best
+  // A split zip's first part, which may be marked as the only one.
+  ['P', 'K', 7, 8, 'P', 'K', 3, 4],
+  ['P', 'K', '0', '0', 'P', 'K', 3, 4],
   // lzma has no signature, so these are its settings at each level.
   [0x5d, 0, 0, 0x04, 0],
   [0x5d, 0, 0, 0x10, 0],

@@ -70,6 +70,7 @@ test "each compressor's own first bytes are recognized" {
     "502a4d1804000000",                            // pzstd
     "1f1e0000",                                    // pack
     "7801cbc8",                                    // zlib at level 1, as in git's objects
+    "785ecbc8e1020002",                            // zlib at levels 2 to 5
     "789ccbc8",                                    // zlib
     "78dacbc8",                                    // zlib at level 9
     "5041434b00000002",                            // git's packs

@@ -10,6 +10,7 @@ import ./names { Name }
 import ./places { Place, Scan }
 import ./search { Search }
 import ./source { Source, changed }
+import ./zlib
 
 pub fn add_plain(edit so_far: Survey, name: Name, edit source: Source, move: Move) {
   claim if succeeds {
@@ -24,7 +25,9 @@ pub fn add_plain(edit so_far: Survey, name: Name, edit source: Source, move: Mov
 
   searched = search_file(name, edit source, move)
   add_searched(edit so_far, name, edit source, searched, move)
-  if gap_reason(searched.contents, name) is some(reason) { so_far.gaps.push(Gap { name, reason }) }
+  is_disguised = searched.contents is :text(:narrow) and zlib.is_short_stream(edit source)
+  judged: Contents = if is_disguised { :packed(:whole_file) } else { searched.contents }
+  if gap_reason(judged, name) is some(reason) { so_far.gaps.push(Gap { name, reason }) }
 }
 
 pub spec fn is_plainly_listed(
@@ -52,11 +55,18 @@ pub spec fn is_plainly_listed(
 pub fn gap_reason(contents: Contents, name: Name) -> Str? {
   if contents is :packed(:payload) {
     "it's a script with a payload, so unpack that and survey it"
-  } else if contents is :packed(:whole_file) and not logs.has_log_name(name.own()) {
+  } else if (contents is :packed(:whole_file) and not logs.has_log_name(name.own()))
+      or (contents is :binary and is_packed_by_name(name.own())) {
     "it's compressed, so unpack it and survey that"
   } else {
     none
   }
+}
+
+// Brotli and lzma have no signature. A compressed log is left out.
+fn is_packed_by_name(path: [u8]) -> Bool {
+  stem = path.strip_suffix(".br") else path.strip_suffix(".lzma") else return false
+  not logs.has_log_name(stem)
 }
 
 pub fn add_searched(

@@ -1,3 +1,4 @@
+import codec
 import ./encoding { Encoding }
 import ./location { Location }
 import ./matching { Targets }
@@ -141,4 +142,17 @@ test "a binary file with Brotli's or lzma's name is a gap unless it's a log, and
 // log.br is a real domain.
 test "text isn't a log for having a compressed log's name in Brotli" {
   expect findings_of("example.log.br", "/opt/app\n").map(finding => finding.grade) == [:text]
+}
+
+test "a zlib stream that looks like text is a gap, but text that only begins like one isn't" {
+  hex =
+    "785e4d8b510a80300c43ff7b999ea087c974d2415d0bebfdd12a883f21c94bd4cf2eec918c08de9120ad2a904ae6"
+      + "1b4c7de51b276e50426d4cf9e06f565b3a60abcb63eb26361a5db3a625e1"
+  stream = codec.from_hex(hex) else panic("it's hex")
+  expect survey_of("a", stream).gaps.size == 1
+  expect survey_of("a.log", stream).gaps.is_empty()
+
+  text = concat([stream[..each(2..stream.size)], "\n/opt/app\n"])
+  expect survey_of("a", text).gaps.is_empty()
+  expect findings_of("a", text).map(finding => finding.grade) == [:text]
 }

@@ -131,13 +131,14 @@ test "what isn't opened is answered as it is without the option" {
     ("a.log", concat(["MZ\0\0", jar])),
     ("z", concat(["MZ\0\0", jar, "\0"])),
     ("z", concat([[0x1f, 0x8b], jar])),
+    ("z", concat(["PK\u{7}\u{8}", jar])),
   )
   expect survey_of(name, bytes) == Survey { ..survey_of(name, bytes, false), opens_zips: true }
 }
 
 test "a zip whose first bytes don't look compressed is still a gap if it can't be opened" {
   jar = zip_of([deflated("a", setting)])
-  bytes = each(concat(["X", jar[1..]]), zip_of([]) + jar, concat(["PK\u{7}\u{8}", jar]))
+  bytes = each(concat(["X", jar[1..]]), zip_of([]) + jar)
   expect lines_of(survey_of("z", bytes)) == ["z: it's a zip that can't be opened"]
 }
 
