@@ -108,6 +108,28 @@ def check_huge_growing_file():
     assert [line["path_hex"] for line in lines_of_type("not_searched")] == ["e9"]
 
 
+def check_renamed_folder():
+    """A folder is renamed while the file before it is being read."""
+    os.makedirs("busy/conf")
+    with open("busy/conf/site.conf", "w") as file:
+        file.write(f"home={OLD}\n")
+    with open("busy/big", "wb") as file:
+        file.truncate(3 << 30)
+
+    survey = start_survey("busy")
+    while bytes_read_by(survey) < 1 << 20:
+        time.sleep(0.001)
+    os.rename("busy/conf", "busy/conf.new")
+    assert survey.wait() == 4
+    assert [line["path"] for line in lines_of_type("not_searched")] == ["conf"]
+
+
+def bytes_read_by(process):
+    assert process.poll() is None
+    with open(f"/proc/{process.pid}/io") as counts:
+        return int(counts.readline().removeprefix("rchar:"))
+
+
 def check_many_neighbors():
     """Ten thousand logs and binary files are searched about as fast with as many neighbors."""
     def cpu_seconds(unclear):
@@ -134,4 +156,5 @@ check_offsets()
 check_unclear_offsets()
 check_many_neighbors()
 check_long_variable()
+check_renamed_folder()
 check_huge_growing_file()
