@@ -2,6 +2,7 @@
 import codec
 import file_details
 import json
+import sim
 import server/scenarios { CommandResult, run_command, start_command, write_file }
 import ./real_zips
 import ./samples { encode }
@@ -1132,5 +1133,39 @@ test "zlib at levels 2 to 5, a split zip, Brotli and lzma aren't passed off as s
     expect result.stdout.contains(
       "NOT SEARCHED (1)\n  {name}: it's compressed, so unpack it and survey that\n"
     )
+  })
+}
+
+type LeftBehind = nothing | empty_folder | file | link
+
+fn rename_meanwhile(from: Str, left_behind: LeftBehind) {
+  (path, renamed) = (system.any_path(from), system.any_path("{from}.new"))
+  io.rename(path, renamed)
+  match left_behind {
+    :nothing => {}
+    :empty_folder => io.make_folders(path)
+    :file => io.save(path, "")
+    :link => file_details.make_symlink("elsewhere", path)
+  }
+}
+
+test "whenever a folder is renamed, what it holds is found or it's listed as not searched"
+    with scenarios {
+  (folder, left_behind) = (each("conf", "conf/site"), each(LeftBehind.all))
+  operation = each(1..=90)
+  with_app(() => {
+    for name in ["a", "conf/a", "z"] { write_file("/data/app/{name}", "") }
+    write_file("/data/app/conf/site/home", "/opt/app\n")
+    ((_, listed), renamed) = sim.pause_at_file_operation(
+      operation,
+      1m,
+      () => survey_files([]),
+      _ => rename_meanwhile("/data/app/{folder}", left_behind),
+    )
+
+    if operation == 90 { expect renamed is none }  // So no operation was left out.
+    gaps = listed.filter(line => line.starts_with("not_searched"))
+    expect gaps == ["not_searched {folder}"]
+      or (gaps == [] and listed.any(line => line.ends_with("/home 0+8")))
   })
 }
