@@ -114,6 +114,9 @@
 - A relative link that isn't listed is judged again, just as if `--to` were the new location's real
   path. That follows the links in the longest leading part that can be reached, and takes the rest
   as written. If a part can't be looked up, but not because it's missing, there's a warning.
+- A folder that's gone when the survey comes to it is listed as not searched. So is one whose name
+  something else has taken, and that is searched too. One that's renamed while the survey is inside
+  it is searched under its old name, or else is listed as not searched.
 - Pipes, sockets and devices are passed over. A file with several hard links is listed by each name.
 - The work list shows five offsets for each log, and `--json` has them all.
 

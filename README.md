@@ -62,9 +62,10 @@ link is on the way. The new location is printed and measured as you gave it, and
   it may be this folder or another path, and you have to check. It has no grade or room, isn't
   counted as a change, sets no limit and never blocks. The path of a neighbor that exists on this
   machine, such as `/opt/app2/lib`, isn't listed.
-- **Not searched** lists what couldn't be read, changed while it was read, is compressed (as a .jar
-  is), is a script with a payload (as a self-extracting installer is), or is another mounted file
-  system. Stop the application first, and survey those separately, or add `--open-zips`.
+- **Not searched** lists what couldn't be read, was gone by its turn, changed while it was read, is
+  compressed (as a .jar is), is a script with a payload (as a self-extracting installer is), or is
+  another mounted file system. Stop the application first, and survey those separately, or add
+  `--open-zips`.
 
 | Exit code | Verdict |
 |-|-|
@@ -154,6 +155,8 @@ Any of these can hide work, even when the verdict is `free`:
 - **Links.** A target isn't resolved through other links or searched as text. So `a/../java` isn't
   listed if `a` is a link to `.`, and nor is `file:///opt/app`. A link on the way to the new
   location isn't followed if it dangles, or hasn't been made yet.
+- **Changes during the survey.** A file that's replaced can go unnoticed, and so can anything that's
+  made in a folder, or moved into it, once the survey has listed that folder.
 - **A finished move.** A survey after the move doesn't notice a relative link that the move broke.
 - **Paths that aren't there to see:** encrypted, assembled at run time, or kept outside the folder,
   as in a crontab.
@@ -224,7 +227,7 @@ Proved:
 
 Only tested:
 - That the survey comes to every file and reads all of it, and that an error or a change is listed
-  as not searched. A file that's replaced or a folder that's renamed meanwhile can go unnoticed.
+  as not searched. That includes a folder that's renamed meanwhile.
 - That a location is found if it's wide, escaped or between other characters, and which of two
   aliases wins.
 - What each escape means, and the size, kind of escape and longest slash of a match that has any.

@@ -3,6 +3,7 @@ import codec
 import file_details
 import json
 import sim
+import tasks
 import server/scenarios { CommandResult, run_command, start_command, write_file }
 import ./real_zips
 import ./samples { encode }
@@ -1167,5 +1168,34 @@ test "whenever a folder is renamed, what it holds is found or it's listed as not
     gaps = listed.filter(line => line.starts_with("not_searched"))
     expect gaps == ["not_searched {folder}"]
       or (gaps == [] and listed.any(line => line.ends_with("/home 0+8")))
+  })
+}
+
+test "folders that have gone are listed in their turn, just as files are" with scenarios {
+  is_folder = each(false, true)
+  names = ["c/d", "c/f", "c.d", "e"]
+  with_app(() => {
+    for name in ["a.jar", "c/e.jar", "d.jar"] { write_file("/data/app/{name}", "PK\u{3}\u{4}") }
+    for name in names {
+      write_file("/data/app/{name}{if is_folder { "/x" } else { "" }}", "")
+    }
+
+    write_file("/data/app/c/big", "")
+    scenarios.main_host().edit_disk((edit disk) => { _ = disk.stall("/data/app/c/big") })
+    survey = start_command("/data/app --to /srv")
+    _ = tasks.sleep(1s)
+    for name in names { io.remove_tree(system.any_path("/data/app/{name}")) }
+    scenarios.main_host().edit_disk((edit disk) => { _ = disk.stall(none) })
+    expect survey.wait_for_exit(1m) == 4
+    (gone, compressed) = ("no such file or folder", "it's compressed, so unpack it and survey that")
+    expect survey.stdout().lines().filter(line => line.starts_with("  ")) == [
+      "  a.jar: {compressed}",
+      "  c/d: {gone}",
+      "  c/e.jar: {compressed}",
+      "  c/f: {gone}",
+      "  c.d: {gone}",
+      "  d.jar: {compressed}",
+      "  e: {gone}",
+    ]
   })
 }

@@ -10,18 +10,25 @@ import ./matching { Match }
 import ./move { Move }
 import ./names { Name }
 import ./source { Source }
+import ./subfolders { Lost, Subfolders }
 import ./zips
 
 pub fn survey(folder: io.Folder, move: Move, opens_zips: Bool = false) -> Survey {
   device = file_details.metadata_of(folder).device
-  var so_far = Survey { opens_zips }
+  var so_far = Survey { opens_zips }, subfolders = Subfolders(folder)
   file_trees.walk_in(folder, entry => {
-    visit(edit so_far, entry, device, move) catch e {
+    add_lost(edit so_far, subfolders.check_off(entry))
+    {
+      action = visit(edit so_far, entry, device, move)
+      if action is :enter { subfolders.enter(entry) }
+      action
+    } catch e {
       add_gap(edit so_far, entry, "{e.reason}")
       :skip
     }
   })
 
+  add_lost(edit so_far, subfolders.finish())
   so_far
 }
 
@@ -64,6 +71,12 @@ fn name_of(entry: WalkEntry) -> Name { Name { path: entry.relative_path } }
 
 fn add_gap(edit so_far: Survey, entry: WalkEntry, reason: Str) {
   so_far.gaps.push(Gap { name: name_of(entry), reason })
+}
+
+fn add_lost(edit so_far: Survey, folders: [Lost]) {
+  for lost in folders {
+    so_far.gaps.push(Gap { name: Name { path: lost.path }, reason: "{lost.reason}" })
+  }
 }
 
 fn add_link(edit so_far: Survey, entry: WalkEntry, move: Move) {

@@ -128,8 +128,10 @@ test "whichever call fails, each finding is either made or covered by a gap" {
   for name in ["a", "b/inner"] { Fs.write_file("app/{name}", "/opt/app") }
   file_details.make_symlink("/opt/app", "app/c")
   Fs.write_file("app/manifest.mf", "/opt/a\n pp")
-  Fs.failing_calls = [each(0..60)]
+  call = each(0..=80)
+  Fs.failing_calls = [call]
   result = survey_app() catch io.Error(_) { return }
+  if call == 80 { expect Fs.failing_calls != [] }  // So no call was left out.
   for name in ["a", "b/inner", "c", "manifest.mf"] {
     expect result.entries.any(entry => entry.name.path == name.bytes)
       or result.gaps.any(gap => name.bytes.starts_with(gap.name.path))

@@ -108,18 +108,19 @@ def check_huge_growing_file():
     assert [line["path_hex"] for line in lines_of_type("not_searched")] == ["e9"]
 
 
-def check_renamed_folder():
-    """A folder is renamed while the file before it is being read."""
-    os.makedirs("busy/conf")
-    with open("busy/conf/site.conf", "w") as file:
+def check_renamed_folder(top, big):
+    """A folder is renamed while a large file is being read, before the walk comes to site.conf."""
+    for path in ["conf/site.conf", big]:
+        os.makedirs(os.path.dirname(f"{top}/{path}"), exist_ok=True)
+    with open(f"{top}/conf/site.conf", "w") as file:
         file.write(f"home={OLD}\n")
-    with open("busy/big", "wb") as file:
+    with open(f"{top}/{big}", "wb") as file:
         file.truncate(3 << 30)
 
-    survey = start_survey("busy")
+    survey = start_survey(top)
     while bytes_read_by(survey) < 1 << 20:
         time.sleep(0.001)
-    os.rename("busy/conf", "busy/conf.new")
+    os.rename(f"{top}/conf", f"{top}/conf.new")
     assert survey.wait() == 4
     assert [line["path"] for line in lines_of_type("not_searched")] == ["conf"]
 
@@ -156,5 +157,7 @@ check_offsets()
 check_unclear_offsets()
 check_many_neighbors()
 check_long_variable()
-check_renamed_folder()
+check_renamed_folder("busy", "big")
+# So far down, the walk has closed conf, and can't come back to it.
+check_renamed_folder("deep", "conf" + "/a" * 200 + "/big")
 check_huge_growing_file()
