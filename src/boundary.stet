@@ -128,6 +128,14 @@ pub fn judge_start(before: [u8]) -> Certainty {
     0
   }
 
+  prove every from in 0..before.size {
+    if is_option_from(before, from) {
+      text == before
+        and word_start <= from
+        and is_option_from(text[word_start..], from - word_start)
+    }
+  }
+
   judge_word(text[..word_start], text[word_start..])
 }
 
@@ -216,6 +224,14 @@ const byte_order_mark = "\u{feff}"
 
 // If the word ends in an option, as in -L/opt/app, returns what comes before that.
 fn before_option(word: [u8]) -> [u8]? {
+  claim every from in 0..word.size {
+    if is_option_from(word, from) { result == word[..from] }
+  }
+
+  claim if result is some(start) {
+    start == word[..start.size] and is_option_from(word, start.size)
+  }
+
   at = try word.find_last_where(byte => not byte.is_letter())
   if word[at] == '-' and at + 1 < word.size { word[..at] } else { none }
 }
