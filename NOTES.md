@@ -1,12 +1,17 @@
 # Notes
 
 ## Open questions
-- **Should `--harmless` excuse a binary file?** Here it doesn't, because of rule 5, just as a log's
-  name doesn't. So a `.bash_history` that a crash left with a NUL in it can still block a move.
+- **Should a dangling link on the way to the new location be followed?** Here it isn't, since it
+  can't be reached. So if `/srv/big` leads to a `/mnt/disk` that's still to be made, rule 20 doesn't
+  hold for `--to /srv/big/app` until it is.
+- **Should a folder whose names change during the survey be listed as not searched?** Here it isn't,
+  since a new log would be enough. But what's moved from a folder that hasn't been listed yet into
+  one that has is then missed, in spite of rule 6.
 
 ## Rules that must always hold
 1. A similarly named neighbor is never a finding, not even a doubtful one: a match ends at a path
-   boundary.
+   boundary. One that the bytes can't tell from the folder, such as `/opt/app old`, has to exist on
+   this machine.
 2. Every finding gives an exact byte offset, and none is lost or repeated, however the reads fall.
    No two findings share a byte.
 3. Room in a binary field is never assumed beyond the existing string.
@@ -148,6 +153,7 @@ With `--open-zips`:
   Each member inside it is marked, at any depth, but its own bytes aren't.
 
 With `--harmless`:
+- A binary file isn't excused (rule 5), so a `.bash_history` with a NUL in it can block a move.
 - A member is covered if its zip's path on disk is, at any depth. Its own name has no say, and a
   path can't name a member.
 - A path that can't be looked up, as when a folder above it can't be entered, is refused. One that's

@@ -38,7 +38,7 @@ be in bytes, UTF-16 or UTF-32 of either byte order, with any mix of backslash es
 `\057`, `\u002f`, and a quoted pattern's `\\.`), percent-encoding (with a form's `+` for a space)
 and XML entities. A shell variable's default or alternative value counts, as in
 `${APP_HOME-/opt/ledger}`, `${dirs[0]:-/opt/ledger}` and `${LDFLAGS:--L/opt/ledger/lib}`. So does an
-option's value, as in `-L/opt/ledger` or a patch's `+-L/opt/ledger`, but `old-L/opt/ledger` is a tail.
+option's value, as in `-L/opt/ledger` or a patch's `+-L/opt/ledger`, but not `old-L/opt/ledger`.
 
 Java wraps the lines of a jar's manifest. So in 8-bit text named `MANIFEST.MF`, in any case and any
 folder, a line break (CR LF, LF or CR) and the one space after it are read as nothing. Findings are
@@ -184,6 +184,12 @@ Proved:
   in text, and at most a doubtful one in a binary file. That's proved where the name before the
   location is ASCII, begins and ends with a letter or digit, and follows a slash or begins a word.
   So `x=backup/opt/app` isn't covered, and `file://localhost/opt/app` isn't a tail.
+- **Options and `@`.** An option doesn't make a location a tail if it follows a slash or a
+  byte-order mark, or begins a word, even after one `+` or `-`. That's proved for a word that
+  follows a space, tab, newline, zero, quote, `=` or `:`, or begins the file. After a slash it's
+  doubtful. An `@` after a location doesn't make it a longer name, and nor does any ASCII but a
+  letter, a digit or one of `._-+~`. Both are proved of the rule that judges the unescaped text on
+  either side. That such a place then reaches the list is only tested.
 - **Plain locations are found.** A location in 8-bit characters with no escapes is a finding, or is
   inside an earlier match, if it has both of these:
   - before it, a space, tab, newline, zero, quote, `=`, `:` or the file's start
@@ -213,8 +219,9 @@ Proved:
   as unclear or not searched. Only a binary field blocks a move or sets the limit.
 - **Files aren't passed over.** Each file, link and folder that the survey is handed is looked at,
   is listed as not searched, or gives an error. None undoes what was listed before it. A file with a
-  known compressor's signature is listed as not searched, unless it has a log's name, and so is
-  every `#!` file with a zero byte. A zip that's opened is the exception to both.
+  known compressor's signature is listed as not searched, unless it has a log's name. So is a
+  binary file whose name ends in `.br` or `.lzma`, unless the rest is a log's name, and every `#!`
+  file with a zero byte. A zip that's opened is the exception to all three.
 - **Zips.** With `--open-zips`, a file that's recognized as a zip is opened or is listed as not
   searched. It's always recognized if its list of members can be read, unless it has a log's name.
   Any other file is searched as usual, opened or listed as not searched. A member is searched only
@@ -232,8 +239,8 @@ Only tested:
   aliases wins.
 - What each escape means, and the size, kind of escape and longest slash of a match that has any.
 - Where the word before a match begins, in a shell variable's value too.
-- That a real neighbor such as `/opt/app old` isn't blamed, that a real neighbor's path is never
-  unclear, and which neighbor an escaped name stands for.
+- That a real neighbor such as `/opt/app old` or `/opt/app@tmp` isn't blamed, that a real neighbor's
+  path is never unclear, and which neighbor an escaped name stands for.
 - That only a window of a manifest is held in memory, and that it has all that a match needs.
 - That `--open-zips` leaves a file that isn't a zip graded as it was.
 - That a damaged zip is recognized, and that every member of an opened zip is found, unpacked
@@ -242,9 +249,9 @@ Only tested:
 - The search of a zip's own bytes, the limits on depth and size, and which members are signed.
 - That `--harmless` leaves links, the counts and what's listed as not searched exactly as they were,
   that a member goes by its zip's path, and which paths are refused or have the same plain form.
-- Links, the names of logs and manifests, the compressors' signatures, reading the command line's
-  paths, finding aliases and neighbors on the machine, excerpts, the printed report and the exit
-  code.
+- Links, the names of logs and manifests, the compressors' signatures, zlib that looks like text,
+  reading the command line's paths, finding aliases, neighbors and the new location's real path on
+  the machine, excerpts, the printed report and the exit code.
 
 It searched 4.1 GB of cached files (59,000 of them) in about 9 seconds and 15 MB. Memory grows with
 the number of findings and unclear places, at 100 to 200 bytes each, and not with the size of a

@@ -1,4 +1,5 @@
 # Reviews
+Fixed since: bugs 1 and 3 of the first review, and 1 to 4 of the second, within README.md's limits.
 
 ## 2027-01-08, at fa40be3
 Unless a case says otherwise, it's one file in a folder that's surveyed with

@@ -1,7 +1,7 @@
 stet 55 sha384:26ddffcae810c9e652173bd82c143449b901fbec22662ef3d37be99e9c436ea6b13803723d2f2c6d0cbd96cded67af8a
 
-// Besides the surveyed folder, it lists the folder above each old location and looks up the new one,
-// which may be anywhere.
+// Besides the surveyed folder, it lists the folder above each old location and looks up the new
+// one, which may be anywhere.
 limits src/main.stet
   may read anything
   only src/addresses may use system.any_path
