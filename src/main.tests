@@ -1199,3 +1199,86 @@ test "folders that have gone are listed in their turn, just as files are" with s
     ]
   })
 }
+
+test "wide text is measured in bytes" with scenarios {
+  with_app(() => {
+    write_file("/data/app/site.ini", encode("dir=/opt/app\r\n", :utf16le))
+    result = survey_with("--json")
+    expect result.exit_code == 1
+    expect result.stdout.lines() is [finding, _]
+      and finding.contains(`"site.ini","offset":8,"size":16,"grade":"text","encoding":"utf16le"`)
+  })
+}
+
+test "a second location in one binary string is a doubtful field, and isn't unclear"
+    with scenarios {
+  with_app(() => {
+    write_file("/data/app/mod.pyc", "\0/opt/app/includezF/opt/app/lib\0")
+    result = run_command("/data/app --alias /opt/app --to /srv/new")
+    expect result.exit_code == 1
+    expect result.stdout.lines()[5..] == [
+      "HARD: binary fields to patch without changing their size (2)",
+      "  mod.pyc",
+      "    byte 1, room 8, needs 8: /opt/app/includezF/opt/app/lib",
+      "    byte 19, room 8, needs 8, doubtful: /opt/app/includezF/opt/app/lib",
+      "",
+      "Longest new location: 8 bytes, set by mod.pyc at byte 1.",
+      "Verdict: it can move after 2 changes.",
+    ]
+  })
+}
+
+test "a percent-encoded field needs room for the new location's escapes" with scenarios {
+  with_app(() => {
+    write_file("/data/app/tool", "\0%2Fopt%2Fapp\0\0\0\0")
+    result = run_command("/data/app --alias /opt/app --to /a/b/cd")
+    expect result.exit_code == 3
+    expect result.stdout.lines()[5..10] == [
+      "BLOCKED: binary fields too small for the new location (1)",
+      "  tool",
+      "    byte 1, percent-encoded, room 12, needs 13: %2Fopt%2Fapp",
+      "",
+      "Longest new location: 6 bytes, set by tool at byte 1.",
+    ]
+  })
+}
+
+test "a PDF that's all text has binary fields" with scenarios {
+  with_app(() => {
+    expect survey_files([("manual.pdf", "%PDF-1.1\n(/opt/app)\n")])
+      == (3, ["blocked manual.pdf 10+8"])
+  })
+}
+
+test "a log's mention is harmless, and a compressed log isn't listed" with scenarios {
+  with_app(() => {
+    expect survey_files([
+      ("logs/server.out", old_output),
+      ("app.log.1.bz2", "BZh91AY&SY\0"),
+      ("app.log.br", "P\0\u{10}hello\n\u{3}"),
+    ]) == (0, ["log logs/server.out 4+8"])
+  })
+}
+
+test "text with the name of a log in Brotli is text to edit" with scenarios {
+  with_app(() => {
+    expect survey_files([("example.log.br", "home=/opt/app\n")]) == (1, ["text example.log.br 5+8"])
+  })
+}
+
+test "an alias that equals the new location isn't looked for" with scenarios {
+  with_app(() => {
+    write_file("/data/app/site.conf", "home=/srv/ledger/data\n")
+    result = survey_with("--alias /srv/ledger")
+    expect result.exit_code == 0
+    expect result.stdout.lines()[4..] == ["", no_limit, "Verdict: it can move as it is."]
+  })
+}
+
+test "a relative new location is refused, with the path that was given" with scenarios {
+  with_app(() => {
+    write_file("/data/app/site.conf", "home=/opt/app\n")
+    expect run_command("/data/app --alias /opt/app --to srv/ledger")
+      == CommandResult { exit_code: 2, stderr: "can-move: --to must start with /: srv/ledger\n" }
+  })
+}
