@@ -1,24 +1,31 @@
 // Works out from a file's bytes whether it's text, whose length may change, or binary.
+import ./compression
 import ./encoding { Encoding }
-import ./zlib
 
-pub type Contents =
-  | text(Encoding)
-  | script
-  | binary
-  | packed(Packing)  // Compressed, so a search of its bytes doesn't see what it holds.
-
-// A payload is what follows a script, as a .jar does its launcher.
-pub type Packing = whole_file | payload
+pub type Contents = text(Encoding) | script | binary
 
 // Returns none unless it's text.
 pub fn Contents.encoding(self) -> Encoding? {
   match self {
     :text(encoding) => encoding
     :script => :narrow
-    :binary | :packed(_) => none
+    :binary => none
   }
 }
+
+// What a file's bytes show of whether it's compressed.
+pub type Clues {
+  pub readonly head: List<u8> = [],
+  pub readonly has_control: Bool = false,
+  pub readonly has_zero: Bool = false,
+  pub readonly file: ProofOnly<List<u8>> = proof_only([]),
+}
+  claim @head == head_of(@file)
+  claim @has_control == has_control(@file, encoding_of(@file))
+  claim @has_zero == @file.has(0)
+
+// For bytes that aren't a whole file, such as a zip's own.
+pub fn Clues.of_no_bytes() -> Clues { Clues {} }
 
 // Is given a whole file in pieces, since a script may have a binary payload far from its start.
 pub type Sniffer {
@@ -41,7 +48,7 @@ pub type Sniffer {
     @unchecked == @file
   }
 
-// Enough for each signature below.
+// Enough for each compressor's signature.
 const head_size = 16
 
 pub fn Sniffer.new() -> Sniffer {
@@ -65,26 +72,29 @@ pub fn Sniffer.add(edit self, piece: [u8]) {
 
 pub fn Sniffer.is_wide(self) -> Bool { guess_encoding(@head) is not :narrow }
 
-pub fn Sniffer.finish(take self) -> Contents {
+pub fn Sniffer.finish(take self) -> (Contents, Clues) {
   // The judgment is that of the whole file, wherever a binary byte and the cuts fall.
-  claim (result is :binary | :packed(_)) == is_binary(@file)
-  claim (result is :packed(:whole_file)) == is_packed(@file)
-  claim (result is :packed(:payload)) == has_payload(@file)
-  claim if not is_binary(@file) { (result is :script) == @file.starts_with("#!") }
-  claim if not is_binary(@file) { result.encoding() == encoding_of(@file) }
+  claim (result.0 is :binary) == is_binary(@file)
+  claim if not is_binary(@file) { (result.0 is :script) == @file.starts_with("#!") }
+  claim if not is_binary(@file) { result.0.encoding() == encoding_of(@file) }
+  claim result.1.file == @file
 
-  has_binary = check_whole_units(edit @unchecked, guess_encoding(@head)) or @has_binary_unit
-  if packed_signatures.any(signature => @head.starts_with(signature))
-      or (has_binary and @head.starts_with(zlib.text_like_header)) {
-    return :packed(:whole_file)
-  }
-
-  if @has_zero and @head.starts_with("#!") { return :packed(:payload) }
+  encoding = guess_encoding(@head)
+  has_binary = check_whole_units(edit @unchecked, encoding) or @has_binary_unit
 
   // A PDF or a static library may be all text, but it records the offsets of its parts.
   has_offsets = @head.starts_with("%PDF-") or @head.starts_with("!<arch>")
-  if has_binary or has_offsets or not @unchecked.is_empty() { return :binary }
-  if @head.starts_with("#!") { :script } else { :text(guess_encoding(@head)) }
+  is_text =
+    not (has_binary or has_offsets or compression.has_signature(@head)) and @unchecked.is_empty()
+  judged: Contents = if not is_text {
+    :binary
+  } else if @head.starts_with("#!") {
+    :script
+  } else {
+    :text(encoding)
+  }
+
+  (judged, Clues { head: @head, has_control: has_binary, has_zero: @has_zero, file: @file })
 }
 
 // What makes a whole file binary, with no thought of pieces.
@@ -94,21 +104,14 @@ pub spec fn is_binary(file: [u8]) -> Bool {
     or file.size % encoding.unit_size != 0
     or file.starts_with("%PDF-")
     or file.starts_with("!<arch>")
-    or is_packed(file)
+    or compression.is_packed(file)
 }
-
-pub spec fn is_packed(file: [u8]) -> Bool {
-  (any signature in packed_signatures { file.starts_with(signature) })
-    or (file.starts_with("x^") and has_control(file, encoding_of(file)))
-}
-
-pub spec fn has_payload(file: [u8]) -> Bool { file.starts_with("#!") and file.has(0) }
 
 pub spec fn encoding_of(file: [u8]) -> Encoding { guess_encoding(head_of(file)) }
 
 spec fn head_of(file: [u8]) -> [u8] { file[..min(file.size, head_size)] }
 
-spec fn has_control(file: [u8], encoding: Encoding) -> Bool {
+pub spec fn has_control(file: [u8], encoding: Encoding) -> Bool {
   any at in 0..file.size { is_control_at(file, at, encoding) }
 }
 
@@ -175,40 +178,3 @@ fn has_binary_unit(bytes: [u8], encoding: Encoding) -> Bool {
 
   false
 }
-
-const packed_signatures: List<List<u8>> = [
-  ['P', 'K', 3, 4],               // zip, jar and war
-  [0x1f, 0x8b],                   // gzip
-  [0x1f, 0x9d],                   // compress
-  ['B', 'Z', 'h'],                // bzip2
-  [0xfd, '7', 'z', 'X', 'Z', 0],  // xz
-  [0x28, 0xb5, 0x2f, 0xfd],       // zstd
-  [0x04, 0x22, 0x4d, 0x18],       // lz4
-  ['7', 'z', 0xbc, 0xaf],         // 7-Zip
-  ['R', 'a', 'r', '!', 0x1a],     // RAR
-  [0xed, 0xab, 0xee, 0xdb],       // RPM
-  copy "!<arch>\ndebian-".bytes,  // deb
-  ['J', 'M', 1, 0, 'P', 'K'],     // jmod
-  ['M', 'S', 'C', 'F', 0],        // cabinet
-  ['P', 'A', 'C', 'K', 0, 0, 0],  // git's packs
-  ['L', 'Z', 'I', 'P', 1],        // lzip
-  [0x89, 'L', 'Z', 'O'],          // lzop
-  [0x02, 0x21, 0x4c, 0x18],       // lz4's old format
-  [0x50, 0x2a, 0x4d, 0x18],       // pzstd
-  [0x1f, 0x1e],                   // pack
-  [0x78, 0x01],                   // zlib, at its fastest. Levels 2 to 5 begin like text.
-  [0x78, 0x9c],                   // zlib, by default
-  [0x78, 0xda],                   // zlib, at its best
-  // A split zip's first part, which may be marked as the only one.
-  ['P', 'K', 7, 8, 'P', 'K', 3, 4],
-  ['P', 'K', '0', '0', 'P', 'K', 3, 4],
-  // lzma has no signature, so these are its settings at each level.
-  [0x5d, 0, 0, 0x04, 0],
-  [0x5d, 0, 0, 0x10, 0],
-  [0x5d, 0, 0, 0x20, 0],
-  [0x5d, 0, 0, 0x40, 0],
-  [0x5d, 0, 0, 0x80, 0],
-  [0x5d, 0, 0, 0x00, 1],
-  [0x5d, 0, 0, 0x00, 2],
-  [0x5d, 0, 0, 0x00, 4],
-]

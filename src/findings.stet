@@ -19,7 +19,7 @@ pub table Grade | is_field: Bool | is_work: Bool {
 // A file is old output if it has a log's name, or is under a path that was given as harmless.
 pub fn grade(contents: Contents, is_old_output: Bool, found: Match, new: Location) -> Grade {
   // Whatever a binary file is named, nothing in it is called editable or harmless.
-  claim (result is :binary | :blocked) == (contents is :binary | :packed(_))
+  claim (result is :binary | :blocked) == (contents is :binary)
 
   // Only text that's old output is called harmless, and never a script.
   claim (result is :log) == (contents is :text(_) and is_old_output)
@@ -29,7 +29,7 @@ pub fn grade(contents: Contents, is_old_output: Bool, found: Match, new: Locatio
   claim if result is :blocked { room.written_size(new.bytes, found.spelling) > found.size }
 
   match contents {
-    :binary | :packed(_) => if room.fits(found, new) { :binary } else { :blocked }
+    :binary => if room.fits(found, new) { :binary } else { :blocked }
     :script => :text
     :text(_) => if is_old_output { :log } else { :text }
   }
@@ -78,7 +78,7 @@ pub fn grade_all(
 }
 
 pub spec fn counts_in(contents: Contents, found: Match) -> Bool {
-  contents is :binary | :packed(_)
+  contents is :binary
     or (found.certainty is :sure | :doubtful and contents.encoding() == found.spelling.encoding)
 }
 

@@ -1,5 +1,6 @@
 // Searches one file's bytes, and lists what they hold. A zip's member goes the same way.
-import ./contents { Contents, Sniffer }
+import ./compression
+import ./contents { Clues, Contents, Sniffer }
 import ./excerpts
 import ./findings { Entry, Gap, Survey, Unclear, UnclearFile }
 import ./logs
@@ -10,7 +11,6 @@ import ./names { Name }
 import ./places { Place, Scan }
 import ./search { Search }
 import ./source { Source, changed }
-import ./zlib
 
 pub fn add_plain(edit so_far: Survey, name: Name, edit source: Source, move: Move) {
   claim if succeeds {
@@ -25,9 +25,8 @@ pub fn add_plain(edit so_far: Survey, name: Name, edit source: Source, move: Mov
 
   searched = search_file(name, edit source, move)
   add_searched(edit so_far, name, edit source, searched, move)
-  is_disguised = searched.contents is :text(:narrow) and zlib.is_short_stream(edit source)
-  judged: Contents = if is_disguised { :packed(:whole_file) } else { searched.contents }
-  if gap_reason(judged, name) is some(reason) { so_far.gaps.push(Gap { name, reason }) }
+  hidden = compression.concealment(name.own(), searched.contents, searched.clues, edit source)
+  if hidden is some(cause) { so_far.gaps.push(Gap { name, reason: cause.reason }) }
 }
 
 pub spec fn is_plainly_listed(
@@ -37,36 +36,10 @@ pub spec fn is_plainly_listed(
   searched: Searched,
   move: Move,
 ) -> Bool {
-  // A compressed file isn't passed off as searched, unless it's a log. Nor is a script with a
-  // payload, whatever its name. Brotli and lzma go by their names.
-  is_hidden = (searched.contents is :packed(_) and not logs.has_log_name(name.own()))
-    or contents.has_payload(searched.bytes)
-    or (searched.contents is :binary
-      and [".br", ".lzma"].any(
-        extension => name.own().strip_suffix(extension) is some(stem)
-          and not logs.has_log_name(stem)
-      ))
+  is_hidden = compression.is_hidden(name.own(), searched.contents, searched.bytes)
   is_listed(before, after, name, searched, move)
     and has_unclear(before.unclear, after.unclear, name, searched.unclear)
     and (not is_hidden or after.has_new_gap(before, name))
-}
-
-// Returns none unless something that matters is hidden from a search of the bytes.
-pub fn gap_reason(contents: Contents, name: Name) -> Str? {
-  if contents is :packed(:payload) {
-    "it's a script with a payload, so unpack that and survey it"
-  } else if (contents is :packed(:whole_file) and not logs.has_log_name(name.own()))
-      or (contents is :binary and is_packed_by_name(name.own())) {
-    "it's compressed, so unpack it and survey that"
-  } else {
-    none
-  }
-}
-
-// Brotli and lzma have no signature. A compressed log is left out.
-fn is_packed_by_name(path: [u8]) -> Bool {
-  stem = path.strip_suffix(".br") else path.strip_suffix(".lzma") else return false
-  not logs.has_log_name(stem)
 }
 
 pub fn add_searched(
@@ -115,7 +88,7 @@ spec fn is_listed(
     and entry.name == name
     and entry.findings.map(finding => finding.found) == counted
     and every finding in entry.findings {
-      (finding.grade is :binary | :blocked) == (searched.contents is :binary | :packed(_))
+      (finding.grade is :binary | :blocked) == (searched.contents is :binary)
         and finding.grade
           == findings.grade(searched.contents, is_old_output, finding.found, move.new)
     }
@@ -151,6 +124,7 @@ spec fn has_unclear(
 // `bytes` are all that the reads gave, as they're stored.
 pub data Searched {
   contents: Contents,
+  clues: Clues,
   matches: List<Match>,
   unclear: List<Place>,
   bytes: ProofOnly<List<u8>>,
@@ -185,14 +159,10 @@ pub fn search_file(name: Name, edit source: Source, move: Move) -> Searched {
   claim if succeeds {
     width = contents.encoding_of(result.bytes).unit_size
     is_mixed = any found in result.matches { found.spelling.encoding.unit_size != width }
-    (result.contents is :binary | :packed(_)) == (contents.is_binary(result.bytes) or is_mixed)
+    (result.contents is :binary) == (contents.is_binary(result.bytes) or is_mixed)
   }
 
-  claim if succeeds {
-    (result.contents is :packed(:whole_file)) == contents.is_packed(result.bytes)
-      and (result.contents is :packed(:payload)) == contents.has_payload(result.bytes)
-  }
-
+  claim if succeeds { result.clues.file == result.bytes }
   claim if succeeds and result.contents.encoding() is some(own) {
     own == contents.encoding_of(result.bytes)
   }
@@ -204,9 +174,7 @@ pub fn search_file(name: Name, edit source: Source, move: Move) -> Searched {
 
   // Text has no unclear places, and a binary file has just those that the rule gives.
   claim if succeeds and result.contents is :text(_) | :script { result.unclear.is_empty() }
-  claim if succeeds
-      and result.contents is :binary | :packed(_)
-      and result.bytes.size <= Size.max_items() {
+  claim if succeeds and result.contents is :binary and result.bytes.size <= Size.max_items() {
     places.are_unclear(
       result.unclear, move.targets.locations, move.neighbors, result.bytes, result.matches,
     )
@@ -218,7 +186,7 @@ pub fn search_file(name: Name, edit source: Source, move: Move) -> Searched {
     var pass = Pass(move, may_be_manifest, is_known_binary)
     pass.read(edit source)
     Pass { sniffer, searcher, scan, is_searching, is_scanning, bytes, .. } = take pass
-    (sniffed, matches) = (sniffer.finish(), searcher.finish())
+    ((sniffed, clues), matches) = (sniffer.finish(), searcher.finish())
     if may_be_manifest and sniffed.encoding() is some(:narrow) {
       return search_manifest(edit source, move)
     }
@@ -228,12 +196,12 @@ pub fn search_file(name: Name, edit source: Source, move: Move) -> Searched {
       and matches.any(found => found.spelling.encoding.unit_size != own.unit_size)
     judged: Contents = if has_other_width { :binary } else { sniffed }
     if is_searching and judged is :text(_) | :script {
-      return Searched { contents: judged, matches, unclear: [], bytes }
+      return Searched { contents: judged, clues, matches, unclear: [], bytes }
     }
 
     if is_scanning {
       unclear = places.unclear_among(scan.finish(), matches)
-      return Searched { contents: judged, matches, unclear, bytes }
+      return Searched { contents: judged, clues, matches, unclear, bytes }
     }
 
     is_known_binary = true
@@ -251,6 +219,7 @@ fn search_manifest(edit source: Source, move: Move) -> Searched {
       and not contents.is_binary(result.bytes)
       and contents.encoding_of(result.bytes) is :narrow
       and (result.contents is :script) == result.bytes.starts_with("#!")
+      and result.clues.file == result.bytes
       and result.unclear.is_empty()
       and every found in result.matches { findings.counts_in(result.contents, found) }
   }
@@ -264,7 +233,7 @@ fn search_manifest(edit source: Source, move: Move) -> Searched {
   })
 
   bytes = sniffer.file
-  (sniffed, found) = (sniffer.finish(), searcher.finish())
+  ((sniffed, clues), found) = (sniffer.finish(), searcher.finish())
   if sniffed.encoding() is not some(:narrow) { fail changed() }
   proof if bytes.size <= Size.max_items() {
     manifests.placed_matches_are_in_order(found.matches, move.targets, bytes)
@@ -272,6 +241,7 @@ fn search_manifest(edit source: Source, move: Move) -> Searched {
 
   Searched {
     contents: sniffed,
+    clues,
     matches: found.matches,
     unclear: [],
     bytes,

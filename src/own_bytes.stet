@@ -1,4 +1,5 @@
 // Searches a zip's own bytes, which are the stretches around the data that was unpacked.
+import ./contents { Clues }
 import ./listing { Searched }
 import ./matching { Match }
 import ./move { Move }
@@ -31,7 +32,13 @@ pub fn OwnBytes.leave_out(edit self, start: Size, end: Size) {
 pub fn OwnBytes.finish(take self) -> Searched {
   size = @store.size()
   @search_to(size, size)
-  Searched { contents: :binary, matches: @matches, unclear: @unclear, bytes: proof_only([]) }
+  Searched {
+    contents: :binary,
+    clues: Clues.of_no_bytes(),
+    matches: @matches,
+    unclear: @unclear,
+    bytes: proof_only([]),
+  }
 }
 
 fn OwnBytes.search_to(edit self, end: Size, context_end: Size) {

@@ -2,20 +2,13 @@
 must only panic explicitly
 
 import io
+import ./compression
 import ./directory { Directory, Entry, Unreadable }
 import ./source { Source, Store, piece_size }
 import ./unpacker { Data }
 
 // A zip is unopenable if it's damaged, or is behind something that may not come first.
 pub type Shape = zip(Directory) | unopenable | other
-
-// A zip begins with a member, with its end if it's empty, or with a mark if it was split.
-const beginnings: List<Text> = [
-  "PK\u{3}\u{4}",
-  "PK\u{5}\u{6}",
-  "PK\u{7}\u{8}PK\u{3}\u{4}",
-  "PK00PK\u{3}\u{4}",
-]
 
 pub fn shape_of(edit source: Source) -> Shape {
   // A file whose list of members can be read is never passed off as something else.
@@ -31,7 +24,9 @@ pub fn shape_of(edit source: Source) -> Shape {
     }
   }
 
-  if beginnings.any(beginning => head.starts_with(beginning)) { :unopenable } else { :other }
+  // An empty zip begins with its end.
+  is_zip = compression.has_zip_signature(head) or head.starts_with("PK\u{5}\u{6}")
+  if is_zip { :unopenable } else { :other }
 }
 
 // Whether the bytes before `end` may come before a zip's first member.

@@ -1,4 +1,5 @@
 // Opens a zip, and lists each member as a plain file would be.
+import ./compression
 import ./directory { Directory, Unreadable }
 import ./findings { Gap, Survey }
 import ./listing { is_plainly_listed, search_file }
@@ -80,8 +81,8 @@ fn add_unopened(
 
   searched = search_file(name, edit source, move)
   listing.add_searched(edit so_far, name, edit source, searched, move)
-  reason =
-    limit else listing.gap_reason(searched.contents, name) else "it's a zip that can't be opened"
+  hidden = compression.concealment(name.own(), searched.contents, searched.clues, edit source)
+  reason = limit else hidden?.reason else "it's a zip that can't be opened"
   so_far.gaps.push(Gap { name, reason })
 }
 
