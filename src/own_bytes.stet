@@ -1,6 +1,6 @@
 // Searches a zip's own bytes, which are the stretches around the data that was unpacked.
 import ./contents { Clues }
-import ./listing { Searched }
+import ./file_search { Searched }
 import ./matching { Match }
 import ./move { Move }
 import ./places { Place, Scan }

@@ -39,7 +39,7 @@ test "wide text is read as it is in the whole zip, wherever the data ends" {
   after = concat([[0; 8], encode("/opt/app", each(Encoding.all)), [0; 8]])
   move = sample_move()
   var whole = Source.plain(:memory(data + after))
-  searched = listing.search_file(Name { path: "z".bytes }, edit whole, move)
+  searched = file_search.search_file(Name { path: "z".bytes }, edit whole, move)
   expected = searched.matches.map(found => found.offset)
   expect expected.size == 1 and around([], data, after) == (expected, [])
 }

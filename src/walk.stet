@@ -3,9 +3,10 @@
 import file_details
 import file_trees { WalkAction, WalkEntry }
 import io
+import ./file_search { search_file }
 import ./findings { Entry, Finding, Gap, Survey }
 import ./links
-import ./listing { is_plainly_listed, search_file }
+import ./listing { is_plainly_listed }
 import ./matching { Match }
 import ./move { Move }
 import ./names { Name }

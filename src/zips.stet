@@ -1,8 +1,9 @@
 // Opens a zip, and lists each member as a plain file would be.
 import ./compression
 import ./directory { Directory, Unreadable }
+import ./file_search { search_file }
 import ./findings { Gap, Survey }
-import ./listing { is_plainly_listed, search_file }
+import ./listing { is_plainly_listed }
 import ./logs
 import ./move { Move }
 import ./names { Name }
