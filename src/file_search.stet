@@ -26,10 +26,9 @@ spec fn is_manifest(name: Name, file: [u8]) -> Bool {
     and contents.encoding_of(file) is :narrow
 }
 
-// Text has no unclear places, and shouldn't spend time or memory on them. So a file is scanned for
-// them if its first piece is binary, and is read again if it only turns out to be later. Likewise
-// the stored bytes of a file with a manifest's name are only searched once it shows that it's
-// binary or wide. A manifest is read a second time, to join its lines.
+// Most files are read once. These are read twice:
+// - a manifest, first to see that it's 8-bit text, and then to join its lines
+// - a binary file whose first piece doesn't show that, since it wasn't scanned for unclear places
 pub fn search_file(name: Name, edit source: Source, move: Move) -> Searched {
   // However the reads fall, the answers are those for the whole file.
   claim if succeeds and result.bytes.size <= Size.max_items() {
@@ -70,31 +69,51 @@ pub fn search_file(name: Name, edit source: Source, move: Move) -> Searched {
   }
 
   may_be_manifest = has_manifest_name(name.own())
-  var is_known_binary = false
-  loop {
-    var pass = Pass(move, may_be_manifest, is_known_binary)
-    pass.read(edit source)
-    Pass { sniffer, searcher, scan, is_searching, is_scanning, bytes, .. } = take pass
-    ((sniffed, clues), matches) = (sniffer.finish(), searcher.finish())
-    if may_be_manifest and sniffed.encoding() is some(:narrow) {
-      return search_manifest(edit source, move)
-    }
-
-    // A record that begins with two small numbers looks like wide text, but its strings don't.
-    has_other_width = sniffed.encoding() is some(own)
-      and matches.any(found => found.spelling.encoding.unit_size != own.unit_size)
-    judged: Contents = if has_other_width { :binary } else { sniffed }
-    if is_searching and judged is :text(_) | :script {
-      return Searched { contents: judged, clues, matches, unclear: [], bytes }
-    }
-
-    if is_scanning {
-      unclear = places.unclear_among(scan.finish(), matches)
-      return Searched { contents: judged, clues, matches, unclear, bytes }
-    }
-
-    is_known_binary = true
+  least: Effort = if may_be_manifest { :sniff } else { :search }
+  var outcome = read_through(edit source, move, may_be_manifest, least)
+  if outcome is :fell_short {
+    outcome = read_through(edit source, move, may_be_manifest, :scan)
   }
+
+  match take outcome {
+    :searched(searched) => searched
+    :manifest => search_manifest(edit source, move)
+    :fell_short => never
+  }
+}
+
+// What's done with each piece of a file. Each includes the ones before it.
+type Effort =
+  | sniff   // Tell text from binary, which is all that a manifest's stored bytes need.
+  | search  // Find the matches, which is all that other text needs.
+  | scan    // Find the unclear places, which only a binary file has.
+
+fn Effort.includes(self, other: Effort) -> Bool { Int(self) >= Int(other) }
+
+// A reading falls short if the file turns out to need more effort than it was given.
+type Outcome = searched(Searched) | manifest | fell_short
+
+fn read_through(edit source: Source, move: Move, may_be_manifest: Bool, least: Effort) -> Outcome {
+  var pass = Pass(move, least)
+  source.read_all(piece => pass.add(piece))
+  Pass { sniffer, searcher, scan, effort, bytes, .. } = take pass
+  (sniffed, clues) = sniffer.finish()
+  if may_be_manifest and sniffed.encoding() is some(:narrow) { return :manifest }
+
+  matches = searcher.finish()
+  judged = judge_by_widths(sniffed, matches)
+  needed: Effort = if judged is :binary { :scan } else { :search }
+  if not effort.includes(needed) { return :fell_short }
+
+  unclear = if judged is :binary { places.unclear_among(scan.finish(), matches) } else { [] }
+  :searched(Searched { contents: judged, clues, matches, unclear, bytes })
+}
+
+// A record that begins with two small numbers looks like wide text, but its strings don't.
+fn judge_by_widths(sniffed: Contents, matches: [Match]) -> Contents {
+  own = sniffed.encoding() else return sniffed
+  has_other_width = matches.any(found => found.spelling.encoding.unit_size != own.unit_size)
+  if has_other_width { :binary } else { sniffed }
 }
 
 fn search_manifest(edit source: Source, move: Move) -> Searched {
@@ -138,58 +157,52 @@ fn search_manifest(edit source: Source, move: Move) -> Searched {
   }
 }
 
-// One reading of a file, from its start.
+// One reading of a file, from its start. So that no time or memory goes on work that isn't needed,
+// the effort drops to what the pieces so far call for, though not below `least`. It can't rise
+// again, since it has missed a piece by then.
 type Pass {
   move: read Move,
-  may_be_manifest: Bool,
-  is_known_binary: Bool,
+  least: Effort,
+  effort: Effort = :scan,
   sniffer: Sniffer,
   searcher: Search,
   scan: Scan,
-  is_searching: Bool = true,
-  is_scanning: Bool = true,
   bytes: ProofOnly<List<u8>> = proof_only([]),
 }
-  claim @sniffer.file == @bytes and (@is_searching or not @is_scanning)
-  claim not @is_searching or @searcher.file == @bytes
+  claim @sniffer.file == @bytes and @effort.includes(@least)
+  claim @effort is :sniff or @searcher.file == @bytes
   claim every whole: List<u8> {
-    if @is_searching and @bytes.is_prefix_of(whole) {
+    if @effort is not :sniff and @bytes.is_prefix_of(whole) {
       @searcher.outcome(whole) == search.matches_in(@move.targets, whole)
     }
   }
 
   claim @scan.locations == @move.targets.locations and identical(@scan.neighbors, @move.neighbors)
-  claim not @is_scanning or @scan.file == @bytes
+  claim @effort is not :scan or @scan.file == @bytes
   claim every whole: List<u8> {
-    if @is_scanning and @bytes.is_prefix_of(whole) { @scan.is_right_so_far(whole) }
+    if @effort is :scan and @bytes.is_prefix_of(whole) { @scan.is_right_so_far(whole) }
   }
 
-fn Pass.new(move: Move, may_be_manifest: Bool, is_known_binary: Bool) -> Pass {
+fn Pass.new(move: Move, least: Effort) -> Pass {
   scan = Scan(move.targets.locations, move.neighbors)
-  Pass {
-    move,
-    may_be_manifest,
-    is_known_binary,
-    sniffer: Sniffer(),
-    searcher: Search(move.targets),
-    scan,
-  }
-}
-
-fn Pass.read(edit self, edit source: Source) {
-  from constants
-
-  if source is :plain(:file(file)) { return file.read_with(piece => @add(piece)) }
-  source.read_between(0, source.size(), piece => @add(piece))
+  Pass { move, least, sniffer: Sniffer(), searcher: Search(move.targets), scan }
 }
 
 fn Pass.add(edit self, piece: [u8]) {
   @bytes = proof_only(@bytes + piece)
   @sniffer.add(piece)
-  @is_scanning = @is_scanning and (@is_known_binary or @sniffer.has_binary_unit)
-  @is_searching = @is_searching and (not @may_be_manifest or @is_scanning or @sniffer.is_wide())
-  if @is_searching { @searcher.add(piece) }
-  if @is_scanning { @scan.add(piece) }
+  called_for: Effort = if @sniffer.has_binary_unit {
+    :scan
+  } else if @sniffer.is_wide() {
+    :search
+  } else {
+    :sniff
+  }
+
+  wanted = if called_for.includes(@least) { called_for } else { @least }
+  if @effort.includes(wanted) { @effort = wanted }
+  if @effort.includes(:search) { @searcher.add(piece) }
+  if @effort.includes(:scan) { @scan.add(piece) }
 }
 
 pub fn read_excerpt(edit source: Source, found: Match) -> List<u8> {

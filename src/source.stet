@@ -47,6 +47,13 @@ pub fn Source.read(edit self, at: Size, size: Size) -> List<u8> {
   }
 }
 
+// Gives every piece in order. A file on disk is streamed, which spares a new list for each piece,
+// and reads to the real end of one that misstates its size, as those in /proc and /sys do.
+pub fn Source.read_all<E>(edit self, add: fn([u8]) fails E | io.Error) {
+  if self is :plain(:file(file)) { return file.read_with(add) }
+  @read_between(0, @size(), add)
+}
+
 pub fn Source.read_between<E>(edit self, start: Size, end: Size, add: fn([u8]) fails E | io.Error) {
   for at in start..end by piece_size { add(@read(at, min(end - at, piece_size))) }
 }
