@@ -1,7 +1,18 @@
 // Cuts out the text around a match, so that a person can recognize it.
 import ./encoding { Cursor, Encoding }
 import ./matching { Match }
+import ./source { Source }
 import ./symbols
+
+pub data Excerpted { found: Match, excerpt: List<u8> }
+
+pub spec fn matches_of(all: [Excerpted]) -> [Match] { all.map(one => one.found) }
+
+pub fn read(edit source: Source, found: Match) -> List<u8> {
+  (start, end) = span(found)
+  known_end = max(source.size(), found.offset + found.size)
+  excerpt(source.read(start, min(end, known_end) - start), found)
+}
 
 const units_before = 24
 const units_after = 40

@@ -1,6 +1,6 @@
 // Reads one file's bytes, and finds what they hold. A zip's member goes the same way.
 import ./contents { Clues, Contents, Sniffer }
-import ./excerpts
+import ./excerpts { Excerpted }
 import ./findings
 import ./manifests { ManifestSearch, has_manifest_name }
 import ./matching { Match }
@@ -14,10 +14,25 @@ import ./source { Source, changed }
 pub data Searched {
   contents: Contents,
   clues: Clues,
-  matches: List<Match>,
+  matches: Matches,
   unclear: List<Place>,
   bytes: ProofOnly<List<u8>>,
-  excerpts: List<List<u8>>? = none,  // of a manifest's matches, which all count
+}
+
+// An excerpt is usually read later, and only if it's wanted. But a manifest's show its joined text,
+// which the file doesn't hold, so they come with the matches.
+pub type Matches = bare(List<Match>) | excerpted(List<Excerpted>)
+
+pub spec fn Matches.all(self) -> [Match] {
+  match self {
+    :bare(matches) => matches
+    :excerpted(matches) => excerpts.matches_of(matches)
+  }
+}
+
+// A match is only given an excerpt if it counts as a finding.
+pub spec fn Searched.is_sifted(self) -> Bool {
+  @matches is :bare(_) or every found in @matches.all() { findings.counts_in(@contents, found) }
 }
 
 spec fn is_manifest(name: Name, file: [u8]) -> Bool {
@@ -33,24 +48,24 @@ pub fn search_file(name: Name, edit source: Source, move: Move) -> Searched {
   // However the reads fall, the answers are those for the whole file.
   claim if succeeds and result.bytes.size <= Size.max_items() {
     if is_manifest(name, result.bytes) {
-      manifests.are_matches_of(result.matches, move.targets, result.bytes)
+      manifests.are_matches_of(result.matches.all(), move.targets, result.bytes)
     } else {
-      result.matches == search.matches_in(move.targets, result.bytes)
+      result.matches.all() == search.matches_in(move.targets, result.bytes)
     }
   }
 
   claim if succeeds
       and (result.bytes.size <= Size.max_items() or not is_manifest(name, result.bytes)) {
-    search.are_in_order(result.matches, result.bytes.size)
+    search.are_in_order(result.matches.all(), result.bytes.size)
   }
 
   claim if succeeds {
     width = contents.encoding_of(result.bytes).unit_size
-    is_mixed = any found in result.matches { found.spelling.encoding.unit_size != width }
+    is_mixed = any found in result.matches.all() { found.spelling.encoding.unit_size != width }
     (result.contents is :binary) == (contents.is_binary(result.bytes) or is_mixed)
   }
 
-  claim if succeeds { result.clues.file == result.bytes }
+  claim if succeeds { result.clues.file == result.bytes and result.is_sifted() }
   claim if succeeds and result.contents.encoding() is some(own) {
     own == contents.encoding_of(result.bytes)
   }
@@ -64,7 +79,11 @@ pub fn search_file(name: Name, edit source: Source, move: Move) -> Searched {
   claim if succeeds and result.contents is :text(_) | :script { result.unclear.is_empty() }
   claim if succeeds and result.contents is :binary and result.bytes.size <= Size.max_items() {
     places.are_unclear(
-      result.unclear, move.targets.locations, move.neighbors, result.bytes, result.matches,
+      result.unclear,
+      move.targets.locations,
+      move.neighbors,
+      result.bytes,
+      result.matches.all(),
     )
   }
 
@@ -106,7 +125,7 @@ fn read_through(edit source: Source, move: Move, may_be_manifest: Bool, least: E
   if not effort.includes(needed) { return :fell_short }
 
   unclear = if judged is :binary { places.unclear_among(scan.finish(), matches) } else { [] }
-  :searched(Searched { contents: judged, clues, matches, unclear, bytes })
+  :searched(Searched { contents: judged, clues, matches: :bare(matches), unclear, bytes })
 }
 
 // A record that begins with two small numbers looks like wide text, but its strings don't.
@@ -118,8 +137,8 @@ fn judge_by_widths(sniffed: Contents, matches: [Match]) -> Contents {
 
 fn search_manifest(edit source: Source, move: Move) -> Searched {
   claim if succeeds and result.bytes.size <= Size.max_items() {
-    manifests.are_matches_of(result.matches, move.targets, result.bytes)
-      and search.are_in_order(result.matches, result.bytes.size)
+    manifests.are_matches_of(result.matches.all(), move.targets, result.bytes)
+      and search.are_in_order(result.matches.all(), result.bytes.size)
   }
 
   claim if succeeds {
@@ -129,7 +148,7 @@ fn search_manifest(edit source: Source, move: Move) -> Searched {
       and (result.contents is :script) == result.bytes.starts_with("#!")
       and result.clues.file == result.bytes
       and result.unclear.is_empty()
-      and every found in result.matches { findings.counts_in(result.contents, found) }
+      and every found in result.matches.all() { findings.counts_in(result.contents, found) }
   }
 
   var sniffer = Sniffer(), searcher = ManifestSearch(move.targets)
@@ -144,17 +163,10 @@ fn search_manifest(edit source: Source, move: Move) -> Searched {
   ((sniffed, clues), found) = (sniffer.finish(), searcher.finish())
   if sniffed.encoding() is not some(:narrow) { fail changed() }
   proof if bytes.size <= Size.max_items() {
-    manifests.placed_matches_are_in_order(found.matches, move.targets, bytes)
+    manifests.placed_matches_are_in_order(excerpts.matches_of(found.matches), move.targets, bytes)
   }
 
-  Searched {
-    contents: sniffed,
-    clues,
-    matches: found.matches,
-    unclear: [],
-    bytes,
-    excerpts: found.excerpts,
-  }
+  Searched { contents: sniffed, clues, matches: :excerpted(found.matches), unclear: [], bytes }
 }
 
 // One reading of a file, from its start. So that no time or memory goes on work that isn't needed,
@@ -203,10 +215,4 @@ fn Pass.add(edit self, piece: [u8]) {
   if @effort.includes(wanted) { @effort = wanted }
   if @effort.includes(:search) { @searcher.add(piece) }
   if @effort.includes(:scan) { @scan.add(piece) }
-}
-
-pub fn read_excerpt(edit source: Source, found: Match) -> List<u8> {
-  (start, end) = excerpts.span(found)
-  known_end = max(source.size(), found.offset + found.size)
-  excerpts.excerpt(source.read(start, min(end, known_end) - start), found)
 }

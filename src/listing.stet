@@ -1,7 +1,8 @@
 // Adds what was found in one file or member to the survey.
 import ./compression
-import ./file_search { Searched, read_excerpt, search_file }
-import ./findings { Entry, Gap, Survey, Unclear, UnclearFile }
+import ./excerpts
+import ./file_search { Searched, search_file }
+import ./findings { Entry, Finding, Gap, Survey, Unclear, UnclearFile }
 import ./logs
 import ./matching { Match }
 import ./move { Move }
@@ -46,6 +47,8 @@ pub fn add_searched(
   searched: Searched,
   move: Move,
 ) {
+  proved require searched.is_sifted()
+
   // Each match that counts reaches the work list, and nothing else does. It's under this file's
   // name, and is graded for the proposed location. Each unclear place is listed too.
   claim if succeeds { is_listed(old so_far, so_far, name, searched, move) }
@@ -56,14 +59,19 @@ pub fn add_searched(
   claim so_far.keeps(old so_far) and so_far.gaps == old so_far.gaps
 
   is_old_output = logs.has_log_name(name.own()) or move.harmless.covers(name.path)
-  var listed = findings.grade_all(searched.contents, is_old_output, searched.matches, move.new)
-  for at, edit finding in listed {
-    if not finding.grade.is_work { continue }
-    finding.excerpt = if searched.excerpts is some(cut) {
-      cut[at]
-    } else {
-      read_excerpt(edit source, finding.found)
+  listed = match searched.matches {
+    :bare(matches) => {
+      var graded = findings.grade_all(searched.contents, is_old_output, matches, move.new)
+      for edit finding in graded {
+        if finding.grade.is_work { finding.excerpt = excerpts.read(edit source, finding.found) }
+      }
+
+      graded
     }
+    :excerpted(matches) => matches.map(one => {
+      grade = findings.grade(searched.contents, is_old_output, one.found, move.new)
+      Finding { grade, found: one.found, excerpt: if grade.is_work { one.excerpt } else { [] } }
+    })
   }
 
   if not listed.is_empty() { so_far.entries.push(Entry { name, findings: listed }) }
@@ -77,7 +85,7 @@ spec fn is_listed(
   searched: Searched,
   move: Move,
 ) -> Bool {
-  counted = searched.matches.filter(found => findings.counts_in(searched.contents, found))
+  counted = searched.matches.all().filter(found => findings.counts_in(searched.contents, found))
   if counted.is_empty() { return after.entries == before.entries }
   is_old_output = logs.has_log_name(name.own()) or move.harmless.covers(name.path)
   after.entries.last() is some(entry)
@@ -98,7 +106,7 @@ fn add_unclear(edit listed: List<UnclearFile>, name: Name, edit source: Source, 
   if unclear.is_empty() { return }
   var shown = List<Unclear>()
   for place in unclear {
-    excerpt = read_excerpt(edit source, Match { offset: place.offset, size: place.size })
+    excerpt = excerpts.read(edit source, Match { offset: place.offset, size: place.size })
     shown.push(Unclear { place, excerpt })
   }
 

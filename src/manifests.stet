@@ -1,6 +1,6 @@
 // Searches a jar's manifest, whose lines Java wraps at 72 bytes. The joined text is searched, and
 // each match is placed in the stored bytes.
-import ./excerpts
+import ./excerpts { Excerpted, matches_of }
 import ./findings
 import ./matching { Match, Targets }
 import ./search { Search }
@@ -50,8 +50,7 @@ pub proof fn placed_matches_are_in_order(matches: [Match], targets: Targets, fil
 // Each match has an excerpt. That's cut as the text goes by, since any number of wraps may lie
 // between a match and the text around it.
 pub data Found {
-  matches: List<Match> = [],
-  excerpts: List<List<u8>> = [],
+  matches: List<Excerpted> = [],
   unwrapped: ProofOnly<List<Match>> = proof_only([]),  // all that the search gave
 }
 
@@ -70,7 +69,7 @@ pub type ManifestSearch {
       @found.unwrapped + @searcher.outcome(text) == search.matches_in(@targets, text)
     }
   }
-  claim are_placed(@found.matches, @found.unwrapped, @joiner.all_offsets)
+  claim are_placed(matches_of(@found.matches), @found.unwrapped, @joiner.all_offsets)
 
 pub fn ManifestSearch.new(targets: Targets) -> ManifestSearch {
   claim result.joiner.file.is_empty()
@@ -93,10 +92,10 @@ pub fn ManifestSearch.add(edit self, piece: [u8]) {
 
 pub fn ManifestSearch.finish(take self) -> Found {
   claim if @joiner.file.size <= Size.max_items() {
-    are_matches_of(result.matches, @targets, @joiner.file)
+    are_matches_of(matches_of(result.matches), @targets, @joiner.file)
   }
 
-  claim every found in result.matches { findings.counts_in(:text(:narrow), found) }
+  claim every found in matches_of(result.matches) { findings.counts_in(:text(:narrow), found) }
   claim terminates
 
   searched = @joiner.text.size
@@ -109,9 +108,9 @@ pub fn ManifestSearch.finish(take self) -> Found {
 // `matches` are in the joined text. Those that text isn't blamed for are dropped at once, so that
 // they take no memory.
 fn Found.add(edit self, matches: [Match], joiner: Joiner) {
-  proved require are_placed(@matches, @unwrapped, joiner.all_offsets)
+  proved require are_placed(matches_of(@matches), @unwrapped, joiner.all_offsets)
   claim @unwrapped == old @unwrapped + matches
-  claim are_placed(@matches, @unwrapped, joiner.all_offsets)
+  claim are_placed(matches_of(@matches), @unwrapped, joiner.all_offsets)
   claim terminates
 
   for found in matches {
@@ -119,10 +118,10 @@ fn Found.add(edit self, matches: [Match], joiner: Joiner) {
     if not found.certainty.counts_in_text or found.spelling.encoding is not :narrow { continue }
     offsets = joiner.offsets[found.offset - joiner.start..]
     (first, last) = (offsets[0], offsets[found.size - 1])
-    @matches.push(Match { ..found, offset: first, size: last + 1 - first })
+    placed = Match { ..found, offset: first, size: last + 1 - first }
 
     (start, end) = excerpts.span(found)
     around = joiner.text[start - joiner.start..].first_items(end - start)
-    @excerpts.push(excerpts.excerpt(around, found))
+    @matches.push(Excerpted { found: placed, excerpt: excerpts.excerpt(around, found) })
   }
 }

@@ -4,10 +4,7 @@ fn found_in(pieces: [[u8]]) -> List<(Size, Size, Text)> {
   targets = Targets { locations: [Location("/opt/app")] }
   var searcher = ManifestSearch(targets)
   for piece in pieces { searcher.add(piece) }
-  found = searcher.finish()
-  List.filled_by(found.matches.size, at => {
-    (found.matches[at].offset, found.matches[at].size, found.excerpts[at].utf8_lossy())
-  })
+  searcher.finish().matches.map(one => (one.found.offset, one.found.size, one.excerpt.utf8_lossy()))
 }
 
 test "the reads may be cut anywhere, even inside a wrap" {

@@ -35,7 +35,7 @@ pub fn OwnBytes.finish(take self) -> Searched {
   Searched {
     contents: :binary,
     clues: Clues.of_no_bytes(),
-    matches: @matches,
+    matches: :bare(@matches),
     unclear: @unclear,
     bytes: proof_only([]),
   }

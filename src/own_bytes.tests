@@ -9,13 +9,18 @@ fn sample_move() -> Move {
   Move { home: locations[0], new: Location("/srv"), targets: Targets { locations } }
 }
 
+fn offsets_in(searched: Searched) -> List<Size> {
+  :bare(matches) = searched.matches else panic("it isn't a manifest")
+  matches.map(found => found.offset)
+}
+
 // Returns the offsets of the findings and of the unclear places.
 fn around(before: [u8], data: [u8], after: [u8]) -> (List<Size>, List<Size>) {
   (bytes, move) = (concat([before, data, after]), sample_move())
   var own = OwnBytes(:memory(bytes), move)
   own.leave_out(before.size, before.size + data.size)
   searched = own.finish()
-  (searched.matches.map(found => found.offset), searched.unclear.map(place => place.offset))
+  (offsets_in(searched), searched.unclear.map(place => place.offset))
 }
 
 test "only what's around the data is listed, at its offset in the zip" {
@@ -40,6 +45,6 @@ test "wide text is read as it is in the whole zip, wherever the data ends" {
   move = sample_move()
   var whole = Source.plain(:memory(data + after))
   searched = file_search.search_file(Name { path: "z".bytes }, edit whole, move)
-  expected = searched.matches.map(found => found.offset)
+  expected = offsets_in(searched)
   expect expected.size == 1 and around([], data, after) == (expected, [])
 }
