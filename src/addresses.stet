@@ -2,8 +2,8 @@
 // the new location really is.
 import io
 import system
-import ./boundary
 import ./location { Location }
+import ./neighbors { Neighbor }
 
 // Returns the absolute path by which the user reached the folder, with its links left unresolved.
 // Returns none if that can't be told, as when the shell's PWD is stale.
@@ -36,36 +36,24 @@ pub fn real_path_of(new: Location) -> List<u8> {
 }
 
 // Returns the paths beside a location whose names begin with its name, such as /opt/app2.
-pub fn neighbors_of(known: Location) -> List<Location> {
+pub fn neighbors_of(known: Location) -> List<Neighbor> {
   slash = known.bytes.find_last('/') else panic("a location is absolute")
   names = io.list_names(path_of(known.bytes[..slash + 1])) catch e {
     warn(e)
     return []
   }
 
-  var neighbors = List<Location>()
+  var found = List<Neighbor>()
   for name in names {
     bytes = system.raw_name_bytes(name)
     ending = bytes.strip_prefix(known.bytes[slash + 1..]) else continue
 
     if ending.is_empty() { continue }
-    neighbors.push(Location(concat([known.bytes, ending])) catch _ {
-      panic("a longer name is a name")
-    })
+    path = Location(concat([known.bytes, ending])) catch _ { panic("a longer name is a name") }
+    found.push(Neighbor { path, beside: known })
   }
 
-  neighbors
-}
-
-// Whether a neighbor, such as "/opt/app old", would be a finding if the search didn't know of it.
-pub fn could_be_blamed(neighbor: Location, known: Location) -> Bool {
-  ending = neighbor.bytes[known.bytes.size..]
-
-  // Each neighbor that it knows of slows the search, and app-2 isn't blamed.
-  if boundary.judge_end(ending, none) is :other_path { return false }
-
-  // A stray name mustn't hide the real findings. But an @ mostly goes on with a name.
-  ending.starts_with("@") or not boundary.is_stray(neighbor.bytes, known.bytes)
+  found
 }
 
 // An alias may be from another machine and the new location needn't exist, so it's no surprise if

@@ -1,5 +1,6 @@
 import file_details
 import system { FakeDisk }
+import ./lookalikes
 import ./matching { Targets }
 
 with Fs, Disk, FileInfo, FileControl = FakeDisk.new()
@@ -30,8 +31,9 @@ test "the search is told of a real neighbor exactly if it would otherwise be bla
     Targets { locations: [app] }.match_at("{lead}{neighbor}", 1) is not none
   })
 
-  expect neighbors_of(app) == [Location(neighbor)]
-  expect could_be_blamed(Location(neighbor), app) == is_blamed
+  nearby = neighbors_of(app)
+  expect nearby == [Neighbor { path: Location(neighbor), beside: app }]
+  expect lookalikes.among(nearby) == if is_blamed { [Location(neighbor)] } else { [] }
 }
 
 test "a location isn't its own neighbor, and nor is another name beside it" {

@@ -54,12 +54,6 @@ pub fn judge_end(after: [u8], delimiter: u8?) -> Certainty {
   }
 }
 
-// Whether a neighbor adds only punctuation to a path, like an "app\r" that a broken script left.
-pub fn is_stray(neighbor: [u8], path: [u8]) -> Bool {
-  ending = neighbor.strip_prefix(path) else return false
-  ending.all(byte => byte < 0x80 and not byte.is_letter() and not byte.is_digit())
-}
-
 // These always end the folder's name.
 pub spec fn is_clear_end(after: [u8]) -> Bool {
   after.is_empty() or after[0] is '/' | 0 | '\n' | '\r' | '"' | '\'' | ':'

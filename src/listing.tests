@@ -10,7 +10,7 @@ fn sample_move() -> Move {
   home = Location("/opt/app")
   targets = Targets {
     locations: [home, Location("/opt/my é")],
-    neighbors: [Location("/opt/app old")],
+    lookalikes: [Location("/opt/app old")],
   }
 
   Move { home, new: Location("/srv/ledger"), targets }

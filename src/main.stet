@@ -7,6 +7,7 @@ import ./findings { Verdict }
 import ./harmless { Harmless }
 import ./json_report
 import ./location { Location }
+import ./lookalikes
 import ./matching { Targets }
 import ./move { Destination, Move }
 import ./neighbors { Neighbors }
@@ -96,19 +97,13 @@ fn plan_move(folder: io.Folder, options: Options) -> Move {
 
   paths = Set.of(options.harmless.map(path => read_harmless(folder, path)))
 
-  var all = List<Location>(), blamable = List<Location>()
-  for known in locations {
-    beside = addresses.neighbors_of(known)
-    blamable.extend(beside.filter(neighbor => addresses.could_be_blamed(neighbor, known)))
-    all.extend(beside)
-  }
-
+  nearby = locations.flat_map(known => addresses.neighbors_of(known))
   Move {
     home,
     new,
     real_new,
-    targets: Targets { locations, neighbors: blamable },
-    neighbors: Neighbors(all),
+    targets: Targets { locations, lookalikes: lookalikes.among(nearby) },
+    neighbors: Neighbors(nearby.map(neighbor => neighbor.path)),
     harmless: Harmless { paths },
   }
 }

@@ -87,7 +87,7 @@ pub spec fn Targets.is_plainly_at(self, bytes: [u8], at: Size, path: Location) -
     and boundary.is_clear_start(bytes[..at])
     and boundary.is_clear_end(bytes[at + path.bytes.size..])
     and (every byte in path.bytes { byte is not 0 | '\\' | '%' | '&' })
-    and (every neighbor in @neighbors { read_path(start, neighbor.bytes) is none })
+    and (every neighbor in @lookalikes { read_path(start, neighbor.bytes) is none })
     // Otherwise, after a zero, the same bytes could be another location in wide text.
     and (every known in @locations { known.bytes[1] < 0x80 })
 }

@@ -2,13 +2,14 @@
 import ./boundary { Certainty }
 import ./encoding { Cursor, Encoding, View, may_be_wide, wide_start }
 import ./location { Location }
+import ./lookalikes
 import ./symbols { Escape, Symbol, read_doubled, read_escape, read_literal }
 import ./variables { Word }
 
 part match_rules, proofs/matching, proofs/plain_locations
 
-// `neighbors` are real paths, such as "/opt/app old", whose names begin like a location's.
-pub data Targets { locations: List<Location>, neighbors: List<Location> = [] }
+// `lookalikes` are the real neighbors, such as "/opt/app old", that would otherwise be matched.
+pub data Targets { locations: List<Location>, lookalikes: List<Location> = [] }
 
 pub type SlashUnits = Int where 1 <= it <= symbols.max_units_per_byte
 
@@ -43,7 +44,7 @@ pub const reach_before = 4 * (units_before + 1)
 pub fn Targets.reach_after(self) -> Size {
   claim @are_within(result)
 
-  longest = (@locations + @neighbors).map(path => path.bytes.size).max() else 0
+  longest = (@locations + @lookalikes).map(path => path.bytes.size).max() else 0
   4 * (2 * longest * symbols.max_units_per_byte + units_after)
 }
 
@@ -152,21 +153,20 @@ fn Targets.match_from(self, start: Cursor, word: Word?) -> Match? {
   best
 }
 
-// Returns none if a real neighbor is written here. One that's inside the location, as /opt/app/v10
-// is when /opt/app/v1 is an alias too, is only the neighbor of that alias. A stray name only
-// settles a doubt, so a real "/opt/app@" doesn't hide s@/opt/app@/x@.
+// Returns none if a lookalike is written here. One that's inside the location, as "/opt/app/v1 old"
+// is when /opt/app/v1 is an alias too, is only the neighbor of that alias.
 fn Targets.own_match(self, start: Cursor, word: Word?, path: Location) -> Match? {
   claim result is none or result == match_of(start, word, path)
   claim never panics
   claim terminates
 
   found = try match_of(start, word, path)
-  is_neighbor = @neighbors.any(
-    neighbor => neighbor.bytes.get(path.bytes.size) != '/'
-      and size_of(start, word, neighbor) > found.size
-      and (found.certainty.is_doubtful or not boundary.is_stray(neighbor.bytes, path.bytes))
+  is_hidden = @lookalikes.any(
+    lookalike => lookalike.bytes.get(path.bytes.size) != '/'
+      and size_of(start, word, lookalike) > found.size
+      and lookalikes.hides(lookalike, path, found.certainty)
   )
-  if is_neighbor { none } else { found }
+  if is_hidden { none } else { found }
 }
 
 fn size_of(start: Cursor, word: Word?, path: Location) -> Size {

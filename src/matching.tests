@@ -1,9 +1,9 @@
 import ./samples { Style, encode, spell }
 
-fn targets_of(locations: [Str], neighbors: [Str] = []) -> Targets {
+fn targets_of(locations: [Str], similar: [Str] = []) -> Targets {
   Targets {
     locations: locations.map(path => Location(path)),
-    neighbors: neighbors.map(path => Location(path)),
+    lookalikes: similar.map(path => Location(path)),
   }
 }
 

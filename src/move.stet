@@ -12,6 +12,6 @@ pub data Move {
   new: Location,                  // as it was given
   real_new: Destination? = none,  // if a link on the way to it leads somewhere else
   targets: Targets,
-  neighbors: Neighbors = Neighbors([]),  // all of them, and not just those that could be blamed
+  neighbors: Neighbors = Neighbors([]),  // which keep a place from being unclear
   harmless: Harmless = Harmless {},
 }

@@ -5,6 +5,9 @@ import ./location { Location }
 import ./matching
 import ./symbols { read_doubled, read_literal, read_symbol }
 
+// A path on this machine, in an old location's own folder, whose name begins with the location's.
+pub data Neighbor { path: Location, beside: Location }
+
 pub type Neighbors {
   paths: Set<List<u8>>,
   longest: Size,

@@ -8,7 +8,7 @@ type PieceSize = Int where 1 <= it <= 5000
 fn search(bytes: [u8], piece_size: Int) -> List<Match> {
   targets = Targets {
     locations: [Location("/opt/app"), Location("/u01/é"), Location("/u01/中"), Location("/srv")],
-    neighbors: [Location("/opt/app old")],
+    lookalikes: [Location("/opt/app old")],
   }
 
   var state = Search(targets)

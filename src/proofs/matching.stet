@@ -8,7 +8,7 @@ spec fn reach_of(path: [u8]) -> Int { 80 * path.size + 160 }
 pub spec fn Targets.are_within(self, reach: Int) -> Bool {
   reach >= reach_of([])
     and (every path in @locations { reach_of(path.bytes) <= reach })
-    and (every path in @neighbors { reach_of(path.bytes) <= reach })
+    and (every path in @lookalikes { reach_of(path.bytes) <= reach })
 }
 
 spec fn is_anchor(bytes: [u8], at: Int) -> Bool {
@@ -226,7 +226,7 @@ proof fn own_matches_are_local(
   )
 
   path_matches_are_local(window, whole, word, in_file, path)
-  prove every neighbor in targets.neighbors {
+  prove every neighbor in targets.lookalikes {
     size_of(window, word, neighbor) == size_of(whole, in_file, neighbor)
   } by {
     path_matches_are_local(window, whole, word, in_file, neighbor)
