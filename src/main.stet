@@ -68,9 +68,8 @@ fn bad_harmless(problem: Str, path: Str) -> BadArgument {
   BadArgument { message: "--harmless {problem}: {path}" }
 }
 
-fn plan_move(folder: io.Folder, options: Options) -> Move {
-  new = read_location("--to", options.to)
-  home = read_location("the folder", io.real_path(options.folder.path()))
+// Returns each path that the folder is or was known by, with its real one first.
+fn known_locations(home: Location, options: Options) -> List<Location> {
   var locations: List<Location> = [home]
   working_folder = Env.get("PWD").map(value => "{value}")
   if addresses.as_typed(options.folder.path(), options.folder.text(), working_folder)
@@ -79,16 +78,21 @@ fn plan_move(folder: io.Folder, options: Options) -> Move {
   }
 
   for alias in options.aliases { locations.push_unique(read_location("--alias", alias)) }
+  locations
+}
 
+// Returns none unless a link on the way to the new location leads somewhere else.
+fn real_destination(new: Location, known: [Location]) -> Destination? {
   real = addresses.real_path_of(new)
-  real_new: Destination? = if real == new.bytes {
-    none
-  } else {
-    Destination { path: real, old_locations: locations.filter(known => known.bytes != real) }
-  }
+  if real == new.bytes { none } else { Destination(real, known) }
+}
 
-  // What already names the new location needs no change.
-  locations.retain(known => known != new)
+fn plan_move(folder: io.Folder, options: Options) -> Move {
+  new = read_location("--to", options.to)
+  home = read_location("the folder", io.real_path(options.folder.path()))
+  known = known_locations(home, options)
+  real_new = real_destination(new, known)
+  locations = Destination(new.bytes, known).old_locations
   if locations.is_empty() {
     fail BadArgument {
       message: "the folder is already there, so name its old location with --alias",
@@ -96,8 +100,7 @@ fn plan_move(folder: io.Folder, options: Options) -> Move {
   }
 
   paths = Set.of(options.harmless.map(path => read_harmless(folder, path)))
-
-  nearby = locations.flat_map(known => addresses.neighbors_of(known))
+  nearby = locations.flat_map(location => addresses.neighbors_of(location))
   Move {
     home,
     new,

@@ -7,6 +7,12 @@ import ./neighbors { Neighbors }
 // Where the folder would be, as a flat path, and the old locations that would then need a change.
 pub data Destination { path: List<u8>, old_locations: List<Location> }
 
+// What already names the destination needs no change. So `known` has to be every known location,
+// and not another destination's old ones: /srv/big/app is old for the /mnt/app that it leads to.
+pub fn Destination.new(take path: List<u8>, known: [Location]) -> Destination {
+  Destination { old_locations: known.filter(location => location.bytes != path), path }
+}
+
 pub data Move {
   home: Location,                 // where the folder really is now
   new: Location,                  // as it was given
