@@ -3,8 +3,8 @@ import ./encoding { Encoding }
 import ./location { Location }
 import ./matching { Targets }
 import ./samples { encode }
+import ./zip_listing { Allowance }
 import ./zip_samples { deflated, zip_of }
-import ./zips { Allowance }
 
 fn sample_move() -> Move {
   home = Location("/opt/app")
@@ -18,7 +18,7 @@ fn sample_move() -> Move {
 
 fn survey_of(path: Str, bytes: [u8]) -> Survey {
   var survey = Survey {}, whole = Source.plain(:memory(bytes)), allowance = Allowance {}
-  zips.add(edit survey, Name { path: path.bytes }, edit whole, edit allowance, sample_move())
+  zip_listing.add(edit survey, Name { path: path.bytes }, edit whole, edit allowance, sample_move())
   survey
 }
 

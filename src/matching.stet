@@ -363,7 +363,7 @@ fn judge(path: [u8], start: Cursor, word: Word?, end: Int, spelling: Spelling) -
     at_start = :doubtful_if_binary
   }
 
-  boundary.combine(at_start, judge_end(start, end, before.last(), spelling.slash_units))
+  boundary.combine(at_start, judge_written_end(start, end, before.last(), spelling.slash_units))
 }
 
 // Whether a path with plain slashes may end here.
@@ -375,10 +375,16 @@ pub fn ends_path(end: Cursor) -> Bool {
 
   // This is only for speed. Among numbered neighbors, app123 is asked about as app1 and app12 too.
   if end.peek() is some(0x30..=0x39 | 0x41..=0x5a | 0x61..=0x7a) { return false }
-  judge_end(end, end.at, none, 1) is not :other_path
+  judge_written_end(end, end.at, none, 1) is not :other_path
 }
 
-fn judge_end(start: Cursor, end: Int, delimiter: u8?, slash_units: SlashUnits) -> Certainty {
+// Judges the end as it's written, in its encoding and with its escapes.
+fn judge_written_end(
+  start: Cursor,
+  end: Int,
+  delimiter: u8?,
+  slash_units: SlashUnits,
+) -> Certainty {
   require 0 <= end <= start.bytes.size
 
   rest = text_after(start, end)

@@ -7,39 +7,40 @@ pub spec fn matches_in(targets: Targets, file: [u8]) -> [Match] {
     matching.ends_at_boundary(file, found) and targets.is_exact(file, found)
   }
 
-  matches_from(targets, file, Place { next: 0, taken: 0, opening: none, word: none })
+  matches_from(targets, file, Progress { next: 0, taken: 0, opening: none, word: none })
 }
 
-spec data Place { next: Int, taken: Int, opening: Opening?, word: Word? }
+// How far the search has come, and what it remembers there.
+spec data Progress { next: Int, taken: Int, opening: Opening?, word: Word? }
 
-spec fn matches_from(targets: Targets, file: [u8], place: Place) -> [Match] {
-  decreases (file.size - place.next, if place.opening is none { 0 } else { 1 })
+spec fn matches_from(targets: Targets, file: [u8], progress: Progress) -> [Match] {
+  decreases (file.size - progress.next, if progress.opening is none { 0 } else { 1 })
   claim every found in result {
     matching.ends_at_boundary(file, found) and targets.is_exact(file, found)
   }
 
-  if not 0 <= place.taken <= place.next < file.size { return [] }
-  if place.opening is some(opening) {
-    return matches_from(targets, file, place.after_step(opening, file))
+  if not 0 <= progress.taken <= progress.next < file.size { return [] }
+  if progress.opening is some(opening) {
+    return matches_from(targets, file, progress.after_step(opening, file))
   }
 
-  if targets.plain_match_at(file, place.next, place.word, place.taken) is some(found) {
+  if targets.plain_match_at(file, progress.next, progress.word, progress.taken) is some(found) {
     end = found.offset + found.size
-    [found] + matches_from(targets, file, Place { ..place, next: end, taken: end })
-  } else if variables.plain_opening_at(file, place.next) is some((opening, next)) {
-    matches_from(targets, file, Place { ..place, next, opening })
+    [found] + matches_from(targets, file, Progress { ..progress, next: end, taken: end })
+  } else if variables.plain_opening_at(file, progress.next) is some((opening, next)) {
+    matches_from(targets, file, Progress { ..progress, next, opening })
   } else {
-    matches_from(targets, file, Place { ..place, next: place.next + 1 })
+    matches_from(targets, file, Progress { ..progress, next: progress.next + 1 })
   }
 }
 
-spec fn Place.after_step(self, opening: Opening, file: [u8]) -> Place {
+spec fn Progress.after_step(self, opening: Opening, file: [u8]) -> Progress {
   require 0 <= @next < file.size
 
   match opening.stepped(file, @next) {
-    (after, :in_name(next)) => Place { ..self, next, opening: after }
-    (_, :begins(word)) => Place { ..self, opening: none, word }
-    (_, :no_word) => Place { ..self, opening: none }
+    (after, :in_name(next)) => Progress { ..self, next, opening: after }
+    (_, :begins(word)) => Progress { ..self, opening: none, word }
+    (_, :no_word) => Progress { ..self, opening: none }
   }
 }
 
@@ -58,7 +59,7 @@ pub proof fn a_plain_location_is_found(targets: Targets, file: [u8], at: Size, p
   require targets.is_plainly_at(file, at, path)
   claim any found in matches_in(targets, file) { accounts_for(found, at, path) }
 
-  it_is_reached(targets, file, Place { next: 0, taken: 0, opening: none, word: none }, at, path)
+  it_is_reached(targets, file, Progress { next: 0, taken: 0, opening: none, word: none }, at, path)
 }
 
 spec fn accounts_for(found: Match, at: Int, path: Location) -> Bool {

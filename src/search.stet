@@ -140,7 +140,7 @@ inline fn Search.skip_to_anchor(edit self, end: Int) {
   prove every whole: List<u8> {
     if @file.is_prefix_of(whole) { @outcome(whole) == before.outcome(whole) }
   } by {
-    only_anchors_matter(@targets, whole, before.place(), @window_offset + @next)
+    only_anchors_matter(@targets, whole, before.progress(), @window_offset + @next)
   }
 }
 
@@ -171,15 +171,15 @@ inline fn Search.read_anchor(edit self, anchor: Size) {
   prove every whole: List<u8> {
     if before.sees(whole, anchor + 1) { @outcome(whole) == before.outcome(whole) }
   } by {
-    place = before.place()
+    progress = before.progress()
     matching.matches_are_local(
       @targets,
       before.view(whole),
       @reach_after,
       before.word,
-      place.word,
+      progress.word,
       before.taken,
-      place.taken,
+      progress.taken,
     )
     variables.openings_are_local(before.view(whole))
   }

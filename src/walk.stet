@@ -12,7 +12,7 @@ import ./move { Move }
 import ./names { Name }
 import ./source { Source }
 import ./subfolders { Lost, Subfolders }
-import ./zips
+import ./zip_listing
 
 pub fn survey(folder: io.Folder, move: Move, opens_zips: Bool = false) -> Survey {
   device = file_details.metadata_of(folder).device
@@ -105,7 +105,7 @@ fn add_file(edit so_far: Survey, entry: WalkEntry, move: Move) {
     }
   }
 
-  claim if succeeds and old so_far.opens_zips { zips.add returned _ }
+  claim if succeeds and old so_far.opens_zips { zip_listing.add returned _ }
   claim so_far.keeps(old so_far)
 
   file = file_trees.open_entry(entry) else fail file_trees.error_at(entry, :missing)
@@ -114,8 +114,8 @@ fn add_file(edit so_far: Survey, entry: WalkEntry, move: Move) {
   file.fail_if_changed(() => {
     var source = Source.plain(:file(file))
     if so_far.opens_zips {
-      var allowance = zips.Allowance {}
-      zips.add(edit so_far, name_of(entry), edit source, edit allowance, move)
+      var allowance = zip_listing.Allowance {}
+      zip_listing.add(edit so_far, name_of(entry), edit source, edit allowance, move)
     } else {
       listing.add_plain(edit so_far, name_of(entry), edit source, move)
     }

@@ -9,9 +9,9 @@ fn judge(bytes: [u8]) -> Str {
   }
 }
 
-fn list_of(bytes: [u8]) -> Directory {
+fn list_of(bytes: [u8]) -> MemberList {
   var whole = Source.plain(:memory(bytes))
-  directory.find(edit whole)
+  member_list.find(edit whole)
 }
 
 test "each member's data is found in every form" {

@@ -1,7 +1,7 @@
 import ./zip_samples { Form, Item, deflated, each_form, stored, zip_of }
 
-fn entries_in(bytes: [u8]) -> List<(Text, Entry)> {
-  var whole = Source.plain(:memory(bytes)), entries = List<(Text, Entry)>()
+fn entries_in(bytes: [u8]) -> List<(Text, ZipEntry)> {
+  var whole = Source.plain(:memory(bytes)), entries = List<(Text, ZipEntry)>()
   list = find(edit whole)
   each_entry(edit whole, list, (entry, name) => entries.push((name.utf8_lossy(), entry)))
   entries

@@ -9,7 +9,7 @@ import ./unpacker { Packing }
 pub data Unreadable {}
 
 // Every offset here counts from the file's start.
-pub data Directory {
+pub data MemberList {
   start: Size,
   end: Size,
   shift: Size,  // what the zip's own offsets leave out, such as a script that was put before it
@@ -19,7 +19,7 @@ pub data Directory {
 } where shift <= start
 
 // What the list says of one member. A name may be long, so it's left in the zip.
-pub data Entry {
+pub data ZipEntry {
   header: Size,
   name_start: Size,
   name_size: Size,
@@ -30,13 +30,13 @@ pub data Entry {
   checksum: u32,
 }
 
-pub fn find(edit source: Source) -> Directory {
+pub fn find(edit source: Source) -> MemberList {
   end = read_end(edit source)
   if end.list_size > u64(end.at) { fail Unreadable {} }
   start = end.at - Int(end.list_size)
   if end.list_offset > u64(start) { fail Unreadable {} }
 
-  bounds = Directory {
+  bounds = MemberList {
     start,
     end: end.at,
     shift: start - Int(end.list_offset),
@@ -127,8 +127,8 @@ fn read_end64(edit source: Source, at: Size, next: Size) -> End? {
 // Gives each entry and its name, in the list's own order.
 pub fn each_entry<E>(
   edit source: Source,
-  list: Directory,
-  visit: fn(Entry, [u8]) fails E | Unreadable | io.Error,
+  list: MemberList,
+  visit: fn(ZipEntry, [u8]) fails E | Unreadable | io.Error,
 ) {
   var unread = List<u8>()
   for at in list.start..list.end by piece_size {
@@ -154,7 +154,7 @@ fn first_record(bytes: [u8]) -> [u8]? {
   bytes.slice(0, entry_size + Int(try bytes.le16(28)) + try bytes.le16(30) + try bytes.le16(32))
 }
 
-fn read_entry(record: [u8], at: Size, list: Directory) -> Entry {
+fn read_entry(record: [u8], at: Size, list: MemberList) -> ZipEntry {
   require record.size >= entry_size
   require record.size >= entry_size + Int(record.load_le16(28)) + record.load_le16(30)
   require at + record.size <= list.end
@@ -168,7 +168,7 @@ fn read_entry(record: [u8], at: Size, list: Directory) -> Entry {
   if packed_size > u64(list.start) or offset > u64(list.start - list.shift) { fail Unreadable {} }
 
   flags = record.load_le16(8)
-  Entry {
+  ZipEntry {
     header: list.shift + Int(offset),
     name_start: at + entry_size,
     name_size,

@@ -1,16 +1,16 @@
 // Opens a zip, and lists each member as a plain file would be.
 import ./compression
-import ./directory { Directory, Unreadable }
 import ./file_search { search_file }
 import ./findings { Gap, Survey }
 import ./listing { is_plainly_listed }
 import ./logs
+import ./member_list { MemberList, Unreadable }
 import ./move { Move }
 import ./names { Name }
 import ./own_bytes { OwnBytes }
 import ./source { Source, Store, changed }
 import ./unpacker { Data, Problem, Unpacker }
-import ./zip
+import ./zip_layout
 
 const max_depth_of_zips = 4
 
@@ -29,7 +29,7 @@ pub fn add(
   claim if succeeds {
     add_opened returned _
       or so_far.has_new_gap(old so_far, name)
-      or ((logs.has_log_name(name.own()) or zip.shape_of returned :other)
+      or ((logs.has_log_name(name.own()) or zip_layout.shape_of returned :other)
         and any search_file(named, _, given) returned searched {
           named == name
             and given == move
@@ -39,7 +39,12 @@ pub fn add(
 
   claim so_far.keeps(old so_far)
 
-  shape: zip.Shape = if logs.has_log_name(name.own()) { :other } else { zip.shape_of(edit source) }
+  shape: zip_layout.Shape = if logs.has_log_name(name.own()) {
+    :other
+  } else {
+    zip_layout.shape_of(edit source)
+  }
+
   match shape {
     :other => listing.add_plain(edit so_far, name, edit source, move)
     :unopenable => add_unopened(edit so_far, name, edit source, move)
@@ -50,7 +55,7 @@ pub fn add(
 
       held: List<u8> = if source is :plain(_) { [] } else { source.read(0, source.size()) }
       store: Store = if source is :plain(outer) { outer } else { :memory(held) }
-      if zip.is_sound(store, list) {
+      if zip_layout.is_sound(store, list) {
         add_opened(edit so_far, name, store, list, edit allowance, move)
       } else {
         add_unopened(edit so_far, name, edit source, move)
@@ -91,14 +96,14 @@ fn add_opened(
   edit so_far: Survey,
   name: Name,
   store: Store,
-  list: Directory,
+  list: MemberList,
   edit allowance: Allowance,
   move: Move,
 ) {
   claim so_far.keeps(old so_far)
 
   var own = OwnBytes(store, move)
-  zip.each_member(store, list, (entry, data) => {
+  zip_layout.each_member(store, list, (entry, data) => {
     inner = name.member(store.read(entry.name_start, entry.name_size), list.is_signed)
     if add_member(edit so_far, inner, store, data, edit allowance, move) {
       own.leave_out(data.start, data.end())

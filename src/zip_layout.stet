@@ -3,18 +3,18 @@ must only panic explicitly
 
 import io
 import ./compression
-import ./directory { Directory, Entry, Unreadable }
+import ./member_list { MemberList, Unreadable, ZipEntry }
 import ./source { Source, Store, piece_size }
 import ./unpacker { Data }
 
 // A zip is unopenable if it's damaged, or is behind something that may not come first.
-pub type Shape = zip(Directory) | unopenable | other
+pub type Shape = zip(MemberList) | unopenable | other
 
 pub fn shape_of(edit source: Source) -> Shape {
   // A file whose list of members can be read is never passed off as something else.
-  claim if succeeds and directory.find returned _ { result is not :other }
+  claim if succeeds and member_list.find returned _ { result is not :other }
 
-  list: Directory? = directory.find(edit source) catch Unreadable(_) { none }
+  list: MemberList? = member_list.find(edit source) catch Unreadable(_) { none }
   head = source.read(0, min(source.size(), 8))
   if list is some(found) {
     return if may_come_first(edit source, head, found.first_header) {
@@ -41,7 +41,7 @@ fn may_come_first(edit source: Source, head: [u8], end: Size) -> Bool {
 }
 
 // Whether the members fill the bytes before the list, and share none.
-pub fn is_sound(store: Store, list: Directory) -> Bool {
+pub fn is_sound(store: Store, list: MemberList) -> Bool {
   each_member(store, list, (_, _) => {}) catch Unreadable(_) { return false }
   true
 }
@@ -52,8 +52,8 @@ const header_size = 30
 // out or shares one.
 pub fn each_member<E>(
   store: Store,
-  list: Directory,
-  visit: fn(Entry, Data) fails E | Unreadable | io.Error,
+  list: MemberList,
+  visit: fn(ZipEntry, Data) fails E | Unreadable | io.Error,
 ) {
   var end = list.first_header, last_size: Size? = none
   each_in_order(store, list, entry => {
@@ -65,7 +65,7 @@ pub fn each_member<E>(
       fail Unreadable {}
     }
 
-    Entry { packing, packed_size, size, checksum, flags, .. } = entry
+    ZipEntry { packing, packed_size, size, checksum, flags, .. } = entry
     visit(entry, Data { packing, start, packed_size, size, checksum })
     end = start + packed_size
     has_sizes_after = ((flags | header.load_le16(6)) & 8) != 0
@@ -96,19 +96,19 @@ fn check_between(store: Store, start: Size, end: Size, packed_size: Size?) {
 // So that memory doesn't grow with a list that's out of order, it's read again for each batch.
 fn each_in_order<E>(
   store: Store,
-  list: Directory,
-  visit: fn(Entry) fails E | Unreadable | io.Error,
+  list: MemberList,
+  visit: fn(ZipEntry) fails E | Unreadable | io.Error,
   batch_size: Size = 1 << 15,
 ) {
   var whole = Source.plain(store)
   if list.is_in_order {
-    return directory.each_entry(edit whole, list, (entry, _) => visit(entry))
+    return member_list.each_entry(edit whole, list, (entry, _) => visit(entry))
   }
 
-  var done: Entry? = none
+  var done: ZipEntry? = none
   loop {
-    var batch = List<Entry>(), too_late: Entry? = none
-    directory.each_entry(edit whole, list, (entry, _) => {
+    var batch = List<ZipEntry>(), too_late: ZipEntry? = none
+    member_list.each_entry(edit whole, list, (entry, _) => {
       if done is some(last) and rank(entry) <= rank(last) { return }
       if too_late is some(first) and rank(entry) >= rank(first) { return }
       batch.push(entry)
@@ -127,4 +127,4 @@ fn each_in_order<E>(
 }
 
 // Two entries may name one header, and both have to be seen.
-fn rank(entry: Entry) -> (Size, Size) { (entry.header, entry.name_start) }
+fn rank(entry: ZipEntry) -> (Size, Size) { (entry.header, entry.name_start) }
