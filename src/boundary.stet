@@ -47,7 +47,8 @@ pub fn judge_end(after: [u8], delimiter: u8?) -> Certainty {
     ' ' => if may_be_second_word(after[1..]) { :doubtful } else { :sure }
     '$' | '%' | '*' | '#' | '(' | '[' | '{' => :doubtful
     0x80..=0xff => match after.decode_char(0) {
-      some((char, _)) => if is_punctuation(char) { :doubtful } else { :other_path }
+      some((char, _)) if is_punctuation(char) or after.starts_with(byte_order_mark) => :doubtful
+      some(_) => :other_path
       none => :doubtful_if_binary
     }
     else => if is_name_byte(next) { :other_path } else { :sure }
@@ -188,30 +189,54 @@ fn judge_word(lead: [u8], word: [u8]) -> Certainty {
   // A letter after a backslash may be an escape that isn't read here, such as a pattern's \b or \Q.
   if lead.last() == '\\' and word is [letter] and letter.is_letter() { return :doubtful }
 
-  if before_option(word) is some(start) {
-    // After a slash, it may be sed's replacement or a folder's name.
-    is_after_slash = lead.ends_with("/")
-    if start.is_empty() and is_after_slash { return :doubtful }
+  if word == "localhost".bytes and lead.ends_with("file://") { return :sure }
 
-    // A patch's sign may come first, and a byte-order mark is no part of a word.
-    unsigned = start.strip_suffix("+") else start.strip_suffix("-") else start
-    if unsigned.ends_with(byte_order_mark) or (unsigned.is_empty() and not is_after_slash) {
-      return :sure
-    }
-  }
+  // A word is a stem, a byte-order mark, a patch's sign and an option, any of which may be missing.
+  signed = before_option(word) else word
+  marked = signed.strip_suffix("+") else signed.strip_suffix("-") else signed
+  stem = marked.strip_suffix(byte_order_mark) else marked
+  judge_parts(
+    lead.ends_with("/"),
+    kind_of(stem),
+    stem.size < marked.size,
+    marked.size < signed.size,
+    signed.size < word.size,
+  )
+}
 
-  name = word.utf8()
-    else return if lead.ends_with("/") { :doubtful_if_binary } else { :sure_if_binary }
-  if name.is_empty() or (name == "localhost" and lead.ends_with("file://")) { return :sure }
-  if name == ".." { return :doubtful }
-  if lead.ends_with("/") { return :other_path }
+table judge_parts(
+  is_after_slash: Bool,
+  stem: Stem,
+  has_mark: Bool,
+  has_sign: Bool,
+  has_option: Bool,
+) -> Certainty {
+  // An option after a mark begins a word, whatever comes before that.
+  _     | _           | true  | _     | true  => :sure
 
-  // A patch has +/opt/app and -/opt/app.
-  if name is "+" | "-" or (name.char_list().last() is some(last) and is_punctuation(last)) {
-    :sure
-  } else {
-    :doubtful_if_binary
-  }
+  true  | :not_utf8   | _     | _     | _     => :doubtful_if_binary
+  false | :not_utf8   | _     | _     | _     => :sure_if_binary
+  _     | :parent     | false | false | false => :doubtful
+
+  // After a slash, an option may be sed's replacement or a folder's name. The rest are tails.
+  true  | :empty      | false | false | true  => :doubtful
+  true  | _           | _     | _     | _     => :other_path
+
+  // A path starts in -L/opt/app, a patch's +/opt/app and ‘/opt/app’, but not in backup/opt/app.
+  false | :empty      | false | _     | _     => :sure
+  false | _           | true  | false | false => :sure
+  false | :punctuated | false | false | false => :sure
+  false | _           | _     | _     | _     => :doubtful_if_binary
+}
+
+type Stem = empty | parent | punctuated | name | not_utf8
+
+fn kind_of(stem: [u8]) -> Stem {
+  if stem.is_empty() { return :empty }
+  if stem == "..".bytes { return :parent }
+  if stem.is_ascii() { return :name }
+  text = stem.utf8() else return :not_utf8
+  if text.char_list().last() is some(last) and is_punctuation(last) { :punctuated } else { :name }
 }
 
 const byte_order_mark = "\u{feff}"
@@ -234,8 +259,8 @@ fn is_name_byte(byte: u8) -> Bool {
   byte.is_letter() or byte.is_digit() or byte is '.' | '_' | '-' | '+' | '~' | 0x80..=0xff
 }
 
-// Unicode's usual spaces, quotation marks and stops, and the byte-order mark.
+// Unicode's usual spaces, quotation marks and stops.
 fn is_punctuation(char: Char) -> Bool {
-  Int(char) is 0xa0 | 0xab | 0xbb | 0x2018..=0x202f | 0x3000..=0x3002 | 0x300c..=0x300f | 0xfeff
-    | 0xff0c | 0xff1a
+  Int(char) is 0xa0 | 0xab | 0xbb | 0x2018..=0x202f | 0x3000..=0x3002 | 0x300c..=0x300f | 0xff0c
+    | 0xff1a
 }

@@ -60,6 +60,13 @@ test "a path starts after a delimiter, an option or a URL's scheme" {
   expect judge_start(before) == :sure
 }
 
+test "a byte-order mark is punctuation, except that an option after one always begins a word" {
+  expect judge_start(concat([each(concat(["/x"]), [0xe9]), "\u{feff}", each("-L", "+-L")])) == :sure
+  expect judge_start("/x\u{feff}") == :other_path
+  expect judge_start(each("\u{feff}+", "‘-L")) == :doubtful_if_binary
+  expect judge_end("\u{feff}", none) == :doubtful
+}
+
 test "the tail of a longer path isn't the location" {
   expect judge_start(each("/mnt/backup", "x=/mnt/x-L", `/mnt\`, "http://example.com"))
     == :other_path
