@@ -1,6 +1,7 @@
 // Writes the survey as JSON Lines: an object for each finding, unclear place and gap, then a
 // summary.
 import codec
+import format { Flat }
 import json { Json }
 import ./findings { Entry, Finding, Survey, Unclear }
 import ./move { Move }
@@ -15,11 +16,16 @@ type Line =
 
 Line is Json { tag = :member("type") }
 
-data FindingLine {
+// These begin each line but the summary.
+data NameFields {
   path: Text,
-  path_hex: Text?,
+  path_hex: Text?,  // JSON can't hold a name that isn't UTF-8, so such a name is in hex as well.
   inside: List<Text>?,
   signed: Bool?,
+}
+
+data FindingLine {
+  name: Flat<NameFields>,
   offset: Int,
   size: Int,
   grade: Text,
@@ -30,17 +36,9 @@ data FindingLine {
   excerpt: Text?,
 }
 
-data UnclearLine {
-  path: Text,
-  path_hex: Text?,
-  inside: List<Text>?,
-  signed: Bool?,
-  offset: Int,
-  size: Int,
-  excerpt: Text,
-}
+data UnclearLine { name: Flat<NameFields>, offset: Int, size: Int, excerpt: Text }
 
-data GapLine { path: Text, path_hex: Text?, inside: List<Text>?, signed: Bool?, reason: Text }
+data GapLine { name: Flat<NameFields>, reason: Text }
 
 data SummaryLine {
   verdict: Text,
@@ -65,15 +63,7 @@ pub fn write<E>(survey: Survey, move: Move, add: fn([u8]) fails E) {
   }
 
   for gap in survey.gaps {
-    line = GapLine {
-      path: gap.name.joined().utf8_lossy(),
-      path_hex: exact_name(gap.name),
-      inside: inside(gap.name),
-      signed: signed(gap.name),
-      reason: gap.reason,
-    }
-
-    add(encode(:not_searched(line)))
+    add(encode(:not_searched(GapLine { name: name_fields(gap.name), reason: gap.reason })))
   }
 
   add(encode(:summary(summary_line(survey, move))))
@@ -81,27 +71,20 @@ pub fn write<E>(survey: Survey, move: Move, add: fn([u8]) fails E) {
 
 fn encode(line: Line) -> Text { json.encode(line) + "\n" }
 
-// JSON can't hold a name that isn't UTF-8, so such a name is given in hex as well.
-fn exact_name(name: Name) -> Text? {
+fn name_fields(name: Name) -> Flat<NameFields> {
   path = name.joined()
-  if path.utf8() is none { codec.hex(path) } else { none }
-}
-
-fn inside(name: Name) -> List<Text>? {
-  if name.is_member() { name.parts().map(part => part.utf8_lossy()) } else { none }
-}
-
-fn signed(name: Name) -> Bool? {
-  if name.is_member() { name.is_signed } else { none }
+  Flat(NameFields {
+    path: path.utf8_lossy(),
+    path_hex: if path.utf8() is none { codec.hex(path) } else { none },
+    inside: if name.is_member() { name.parts().map(part => part.utf8_lossy()) } else { none },
+    signed: if name.is_member() { name.is_signed } else { none },
+  })
 }
 
 fn finding_line(entry: Entry, finding: Finding, move: Move) -> FindingLine {
   found = finding.found
   FindingLine {
-    path: entry.name.joined().utf8_lossy(),
-    path_hex: exact_name(entry.name),
-    inside: inside(entry.name),
-    signed: signed(entry.name),
+    name: name_fields(entry.name),
     offset: found.offset,
     size: found.size,
     grade: finding.grade.name,
@@ -115,10 +98,7 @@ fn finding_line(entry: Entry, finding: Finding, move: Move) -> FindingLine {
 
 fn unclear_line(name: Name, unclear: Unclear) -> UnclearLine {
   UnclearLine {
-    path: name.joined().utf8_lossy(),
-    path_hex: exact_name(name),
-    inside: inside(name),
-    signed: signed(name),
+    name: name_fields(name),
     offset: unclear.place.offset,
     size: unclear.place.size,
     excerpt: unclear.excerpt.utf8_lossy(),

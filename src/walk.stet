@@ -47,9 +47,7 @@ fn visit(edit so_far: Survey, entry: WalkEntry, device: Int, move: Move) -> Walk
   }
 
   // Nothing that's been listed is lost, even if this entry fails.
-  claim (old so_far.entries).is_prefix_of(so_far.entries)
-  claim (old so_far.unclear).is_prefix_of(so_far.unclear)
-  claim (old so_far.gaps).is_prefix_of(so_far.gaps)
+  claim so_far.keeps(old so_far)
 
   match entry.event {
     :found(:file) => add_file(edit so_far, entry, move)
