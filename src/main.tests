@@ -1,12 +1,15 @@
 // These tests run the real main on a simulated machine.
 import codec
 import file_details
-import json
 import sim
 import tasks
 import server/scenarios { CommandResult, run_command, start_command, write_file }
 import ./real_zips
 import ./samples { encode }
+import ./surveys {
+  deny_access, finding_lines, in_short, make_links, no_limit, old_output, paths_found, spans_of,
+  survey, work_list,
+}
 import ./zip_samples { Form, Item, deflated, stored, zip_of }
 
 fn with_app(scene: fn()) {
@@ -57,13 +60,7 @@ test "links and wide text have their places in the work list" with scenarios {
   with_app(() => {
     write_file("/opt/app/a.ini", encode("dir=/opt/app\n", :utf16be))
     write_file("/opt/app/a.log", "/opt/app\n")
-    scenarios.main_host().edit_disk((edit disk) => {
-      with Fs, Disk, FileInfo, FileControl = edit disk {
-        file_details.make_symlink("/opt/app/bin", "/opt/app/current")
-        file_details.make_symlink("../java", "/opt/app/java")
-      }
-    })
-
+    make_links([("/opt/app/current", "/opt/app/bin"), ("/opt/app/java", "../java")])
     expect run_command("/opt/app --to /srv/new").stdout.lines()[3..] == [
       "",
       "EASY: text to edit (1)",
@@ -178,10 +175,7 @@ test "neighbors that can't be listed bring a warning, and the survey goes on" wi
   with_app(() => {
     write_file("/u01/app old/file", "")
     write_file("/opt/app/conf", "/u01/app old\n")
-    scenarios.main_host().edit_disk((edit disk) => {
-      with Fs, Disk, FileInfo, FileControl = edit disk { file_details.chmod("/u01", 0) }
-    })
-
+    deny_access("/u01")
     result = run_command("/opt/app -a /u01/app --to /srv")
     expect result.exit_code == 1
     expect result.stderr.starts_with(`can-move: warning: couldn't look at "/u01`)
@@ -196,14 +190,6 @@ test "a stray name that ends in a delimiter hides nothing" with scenarios {
   })
 }
 
-// Surveys a folder that has just this file. Returns the exit code, and the findings' JSON lines.
-fn survey_file(name: Str, contents: Str, alias: Str = "/opt/app") -> (Int, List<Text>) {
-  write_file("/data/app/{name}", contents)
-  result = run_command("/data/app --alias '{alias}' --to /srv/ledger --json")
-  lines = result.stdout.lines().filter(line => line.starts_with(`{"type":"finding"`))
-  (result.exit_code, lines.map(line => "{line}"))
-}
-
 test "a shell variable's default or alternative value is text to edit" with scenarios {
   (lead, line, rest, offset) = each(
     ("#!/bin/sh\n", `APP_HOME=${APP_HOME-/opt/app}`, `exec "$APP_HOME/bin/server"` + "\n", 30),
@@ -213,7 +199,7 @@ test "a shell variable's default or alternative value is text to edit" with scen
     ("", `${!name-/opt/app}`, "", 8),
   )
   with_app(() => {
-    (exit_code, found) = survey_file("start.sh", "{lead}{line}\n{rest}")
+    (exit_code, found) = finding_lines(survey([("start.sh", "{lead}{line}\n{rest}")], "--json"))
     expect exit_code == 1
     expect found == [
       `{"type":"finding","path":"start.sh","offset":`
@@ -244,7 +230,9 @@ test "a shell variable's default is harmless in a log, and a field in a binary f
         + `"excerpt":"exec ${APP_HOME-/opt/app}/bin/server"}`,
     ),
   )
-  with_app(() => { expect survey_file(name, contents) == (exit_code, [finding]) })
+  with_app(() => {
+    expect finding_lines(survey([(name, contents)], "--json")) == (exit_code, [finding])
+  })
 }
 
 test "a neighbor or a tail isn't blamed in a shell variable, nor after another - or +"
@@ -260,13 +248,15 @@ test "a neighbor or a tail isn't blamed in a shell variable, nor after another -
     "cp x old-/opt/app/x",
     "cp x /mnt/c++/opt/app/x",
   )
-  with_app(() => { expect survey_file("env.sh", "{line}\n") == (0, []) })
+  with_app(() => {
+    expect finding_lines(survey([("env.sh", "{line}\n")], "--json")) == (0, [])
+  })
 }
 
 test "a .jar behind a launch script isn't passed off as searched" with scenarios {
   with_app(() => {
     jar = "#!/bin/sh\nexec java -jar \"$0\"\nPK\u{3}\u{4}\u{14}\0"
-    expect survey_file("service.jar", jar) == (4, [])
+    expect finding_lines(survey([("service.jar", jar)], "--json")) == (4, [])
     expect run_command("/data/app --to /srv/ledger").stdout.contains(
       "NOT SEARCHED (1)\n  service.jar: it's a script with a payload, so unpack that and survey it\n"
     )
@@ -277,7 +267,7 @@ test "a location in a pattern inside a quoted string is text to edit" with scena
   (alias, line, size) =
     each(("/opt/app-1.2", `"^/opt/app-1\\.2/"`, 14), ("/opt/my app", `["/opt/my\\ app/run"]`, 13))
   with_app(() => {
-    (exit_code, found) = survey_file("rules.json", "{line}\n", alias)
+    (exit_code, found) = finding_lines(survey([("rules.json", "{line}\n")], "--json", alias))
     expect exit_code == 1
     expect found is [one] and one.contains("\"offset\":2,\"size\":{size},\"grade\":\"text\"")
   })
@@ -285,13 +275,14 @@ test "a location in a pattern inside a quoted string is text to edit" with scena
 
 test "a neighbor in a pattern inside a quoted string isn't blamed" with scenarios {
   rules = `["^/opt/app\\.old/", "^/opt/app\\-old/"]` + "\n"
-  with_app(() => { expect survey_file("rules.json", rules) == (0, []) })
+  with_app(() => {
+    expect finding_lines(survey([("rules.json", rules)], "--json")) == (0, [])
+  })
 }
 
 test "a location that's packed between other strings is unclear" with scenarios {
   with_app(() => {
-    write_file("/data/app/server", "\0net/url/opt/appscavenge\0")
-    result = run_command("/data/app --alias /opt/app --to /srv/ledger")
+    result = survey([("server", "\0net/url/opt/appscavenge\0")])
     expect result.exit_code == 4
     expect result.stdout.lines()[4..] == [
       "",
@@ -320,8 +311,7 @@ test "an unclear place is no change and sets no limit" with scenarios {
 
 test "a blocked move still has its unclear places listed" with scenarios {
   with_app(() => {
-    write_file("/data/app/server", "\0/opt/app/lib\0/etc/hosts/opt/app/etc\0")
-    result = run_command("/data/app --alias /opt/app --to /srv/ledger")
+    result = survey([("server", "\0/opt/app/lib\0/etc/hosts/opt/app/etc\0")])
     expect result.exit_code == 3
     expect result.stdout.lines()[5..] == [
       "BLOCKED: binary fields too small for the new location (1)",
@@ -367,7 +357,9 @@ test "unclear places come by file, just before what wasn't searched" with scenar
 
 test "text has no unclear places" with scenarios {
   notes = "home/opt/appadmin /etc/hosts/opt/app/etc\n"
-  with_app(() => { expect survey_file("notes.txt", notes) == (0, []) })
+  with_app(() => {
+    expect finding_lines(survey([("notes.txt", notes)], "--json")) == (0, [])
+  })
 }
 
 test "only a real neighbor's whole path leaves a place unlisted" with scenarios {
@@ -377,7 +369,7 @@ test "only a real neighbor's whole path leaves a place unlisted" with scenarios 
     write_file("/opt/app/file", "\0/opt/{path}\0")
     result = run_command("/opt/app --to /srv --json")
     expect result.exit_code == if is_unclear { 4 } else { 0 }
-    expect spans_of("unclear", result.stdout) == if is_unclear { [(1, 8)] } else { [] }
+    expect spans_of(:unclear, result) == if is_unclear { [(1, 8)] } else { [] }
   })
 }
 
@@ -386,21 +378,8 @@ test "a neighbor that's an alias too is unclear like any other" with scenarios {
     write_file("/opt/app2/file", "")
     write_file("/opt/app/file", "\0/mnt/opt/app2\0")
     result = run_command("/opt/app -a /opt/app2 --to /srv --json")
-    expect spans_of("unclear", result.stdout) == [(5, 9)]
+    expect spans_of(:unclear, result) == [(5, 9)]
   })
-}
-
-// Returns the offset and the size in each line of this type.
-fn spans_of(kind: Str, report: Str) -> List<(Int, Int)> {
-  var spans = List<(Int, Int)>()
-  for line in report.lines() {
-    fields = json.parse(line)
-    if fields.at("type").text() == kind {
-      spans.push((fields.at("offset").int(), fields.at("size").int()))
-    }
-  }
-
-  spans
 }
 
 // These overlap in every way. Each real neighbor is paired with the alias that it's beside.
@@ -423,7 +402,8 @@ table Fragment | written: Str {
   zero         | "\0"
 }
 
-// The ticket's rule, as a plain byte search. Of the fragments, only two go on with a name.
+// A slow model of the unclear places: an old location's bytes, where no finding, earlier place or
+// real neighbor accounts for them. Of the fragments, only two go on with a name.
 fn unclear_by_byte_search(file: Str, found: [(Int, Int)]) -> List<(Int, Int)> {
   var listed = List<(Int, Int)>()
   for at in 0..file.size {
@@ -453,8 +433,8 @@ test "all that a byte search finds in a binary file is a finding, unclear or a r
     for (_, path) in real_neighbors { write_file("{path}/file", "") }
     write_file("/data/app/file", file)
     result = run_command("/data/app --to /s --json -a {overlapping_aliases.join(" -a ")}")
-    unclear = spans_of("unclear", result.stdout)
-    found = spans_of("finding", result.stdout)
+    unclear = spans_of(:unclear, result)
+    found = spans_of(:finding, result)
     expect unclear == if is_binary { unclear_by_byte_search(file, found) } else { [] }
     expect result.exit_code == if not unclear.is_empty() { 4 } else { min(found.size, 1) }
   })
@@ -563,19 +543,11 @@ test "--json says what a member is inside, and whether that's signed" with scena
   })
 }
 
-// Returns the exit code, and the lines between the "Searched" line and the verdict.
-fn survey_zip(name: Str, bytes: [u8], options: Str = "--open-zips") -> (Int, List<Text>) {
-  write_file("/data/app/{name}", bytes)
-  result = run_command("/data/app --alias /opt/app --to /srv/ledger {options}")
-  lines = result.stdout.lines()[4..].filter(line => line != "" and not line.starts_with("Verdict"))
-  (result.exit_code, lines.map(line => "{line}"))
-}
-
-const no_limit = "Longest new location: no binary field was found to limit it."
-
 test "a jar's settings are text to edit, and are listed once" with scenarios {
   with_app(() => {
-    expect survey_zip("core.jar", each(real_zips.deflated_jar(), real_zips.stored_jar()))
+    expect work_list(
+      survey([("core.jar", each(real_zips.deflated_jar(), real_zips.stored_jar()))], "--open-zips")
+    )
       == (
         1,
         [
@@ -586,16 +558,14 @@ test "a jar's settings are text to edit, and are listed once" with scenarios {
           no_limit,
         ],
       )
-    expect spans_of(
-      "finding",
-      run_command("/data/app -a /opt/app --to /s --open-zips --json").stdout,
-    ) == [(5, 8)]
+    expect spans_of(:finding, run_command("/data/app -a /opt/app --to /s --open-zips --json"))
+      == [(5, 8)]
   })
 }
 
 test "a jar isn't opened without the option" with scenarios {
   with_app(() => {
-    expect survey_zip("core.jar", real_zips.deflated_jar(), options: "")
+    expect work_list(survey([("core.jar", real_zips.deflated_jar())]))
       == (
         4,
         ["NOT SEARCHED (1)", "  core.jar: it's compressed, so unpack it and survey that", no_limit],
@@ -605,7 +575,7 @@ test "a jar isn't opened without the option" with scenarios {
 
 test "a field in a jar in a war blocks the move" with scenarios {
   with_app(() => {
-    expect survey_zip("shop.war", real_zips.war())
+    expect work_list(survey([("shop.war", real_zips.war())], "--open-zips"))
       == (
         3,
         [
@@ -623,7 +593,7 @@ test "a field in a jar in a war blocks the move" with scenarios {
 
 test "a jar behind a launch script can be free to move" with scenarios {
   with_app(() => {
-    expect survey_zip("service.jar", real_zips.launched_jar())
+    expect work_list(survey([("service.jar", real_zips.launched_jar())], "--open-zips"))
       == (
         0,
         [
@@ -639,7 +609,7 @@ test "a jar behind a launch script can be free to move" with scenarios {
 
 test "a wrong checksum leaves just its own member unsearched" with scenarios {
   with_app(() => {
-    expect survey_zip("core.jar", real_zips.jar_with_wrong_checksum())
+    expect work_list(survey([("core.jar", real_zips.jar_with_wrong_checksum())], "--open-zips"))
       == (
         4,
         [
@@ -657,7 +627,7 @@ test "a wrong checksum leaves just its own member unsearched" with scenarios {
 
 test "a location in a jar's comment is a binary field" with scenarios {
   with_app(() => {
-    expect survey_zip("core.jar", real_zips.jar_with_comment())
+    expect work_list(survey([("core.jar", real_zips.jar_with_comment())], "--open-zips"))
       == (
         3,
         [
@@ -673,7 +643,7 @@ test "a location in a jar's comment is a binary field" with scenarios {
 
 test "the fifth zip down isn't searched" with scenarios {
   with_app(() => {
-    expect survey_zip("1.zip", real_zips.five_deep())
+    expect work_list(survey([("1.zip", real_zips.five_deep())], "--open-zips"))
       == (
         4,
         [
@@ -688,14 +658,15 @@ test "the fifth zip down isn't searched" with scenarios {
 
 test "the option is answered even if there's no zip" with scenarios {
   with_app(() => {
-    expect survey_zip("a", "PK") == (0, ["Opened 0 zips with 0 members.", no_limit])
+    expect work_list(survey([("a", "PK")], "--open-zips"))
+      == (0, ["Opened 0 zips with 0 members.", no_limit])
   })
 }
 
 test "a zip behind a program is not searched with the option, and passes without it"
     with scenarios {
   with_app(() => {
-    expect survey_zip("tool", real_zips.zip_behind_program())
+    expect work_list(survey([("tool", real_zips.zip_behind_program())], "--open-zips"))
       == (
         4,
         [
@@ -705,7 +676,7 @@ test "a zip behind a program is not searched with the option, and passes without
           no_limit,
         ],
       )
-    expect survey_zip("tool", real_zips.zip_behind_program(), options: "") == (0, [no_limit])
+    expect work_list(survey([("tool", real_zips.zip_behind_program())])) == (0, [no_limit])
   })
 }
 
@@ -715,7 +686,12 @@ const wrapped_class_path = "Manifest-Version: 1.0\r\n"
 
 test "a location that wraps in a jar's manifest is text to edit" with scenarios {
   with_app(() => {
-    expect survey_zip("app.jar", zip_of([stored("META-INF/MANIFEST.MF", wrapped_class_path)]))
+    expect work_list(
+      survey(
+        [("app.jar", zip_of([stored("META-INF/MANIFEST.MF", wrapped_class_path)]))],
+        "--open-zips",
+      )
+    )
       == (
         1,
         [
@@ -726,17 +702,15 @@ test "a location that wraps in a jar's manifest is text to edit" with scenarios 
           no_limit,
         ],
       )
-    expect spans_of(
-      "finding",
-      run_command("/data/app -a /opt/app --to /s --open-zips --json").stdout,
-    ) == [(92, 11)]
+    expect spans_of(:finding, run_command("/data/app -a /opt/app --to /s --open-zips --json"))
+      == [(92, 11)]
   })
 }
 
 test "a neighbor or a tail isn't blamed where a manifest wraps" with scenarios {
   manifest = "Class-Path: /opt/app\r\n 2/lib/a.jar /mnt\r\n /opt/app/lib/b.jar\r\n"
   with_app(() => {
-    expect survey_file("META-INF/MANIFEST.MF", manifest) == (0, [])
+    expect finding_lines(survey([("META-INF/MANIFEST.MF", manifest)], "--json")) == (0, [])
   })
 }
 
@@ -766,28 +740,22 @@ test "a finding in a manifest has its stored bytes, and is judged on the joined 
     ),
   )
   with_app(() => {
-    expect survey_file(name, manifest, alias)
+    expect finding_lines(survey([(name, manifest)], "--json", alias))
       == (1, [`{"type":"finding","path":"` + "{name}\",{finding}"])
   })
 }
 
 test "the lines of a file with another name aren't joined" with scenarios {
   with_app(() => {
-    expect survey_zip("notes.txt", wrapped_class_path)
+    expect work_list(survey([("notes.txt", wrapped_class_path)], "--open-zips"))
       == (0, ["Opened 0 zips with 0 members.", no_limit])
   })
-}
-
-const old_output = "ran /opt/app/bin/close\n"
-
-fn survey_with(options: Str) -> CommandResult {
-  run_command("/data/app --alias /opt/app --to /srv/ledger {options}")
 }
 
 test "a mention at any depth under a harmless folder is no change" with scenarios {
   with_app(() => {
     write_file("/data/app/var/reports/2026/03.txt", old_output)
-    expect survey_with("--harmless var/reports") == CommandResult {
+    expect survey(options: "--harmless var/reports") == CommandResult {
       exit_code: 0,
       stdout: """
         Old location: /data/app
@@ -814,7 +782,7 @@ test "a harmless path is printed once in its plain form, and matches whole names
       write_file("/data/app/{folder}/a.txt", old_output)
     }
 
-    result = survey_with("--harmless ./var//reports/ --harmless var/reports")
+    result = survey(options: "--harmless ./var//reports/ --harmless var/reports")
     expect result.exit_code == 1
     expect result.stdout.lines()[3..] == [
       "Taken as harmless: var/reports",
@@ -842,7 +810,7 @@ test "harmless paths may be files and may overlap, and are listed in the order g
     write_file("/data/app/.bash_history", "cd /opt/app\n")
     write_file("/data/app/logs/audit.csv", "1,/opt/app/a\n2,x,/opt/app/b\n")
     options = "--harmless logs/audit.csv --harmless .bash_history --harmless logs"
-    result = survey_with("{options} --json")
+    result = survey(options: "{options} --json")
     as_log = `"size":8,"grade":"log","encoding":"narrow","doubtful":false}`
     expect result.exit_code == 0
     expect result.stdout.lines() == [
@@ -853,7 +821,7 @@ test "harmless paths may be files and may overlap, and are listed in the order g
         + `"new_location":"/srv/ledger","harmless":["logs/audit.csv",".bash_history","logs"],`
         + `"files":2,"links":0,"bytes":40}`,
     ]
-    expect survey_with(options).stdout.lines()[3..6] == [
+    expect survey(options: options).stdout.lines()[3..6] == [
       "Taken as harmless: logs/audit.csv",
       "Taken as harmless: .bash_history",
       "Taken as harmless: logs",
@@ -865,7 +833,7 @@ test "a script under a harmless path is still text to edit" with scenarios {
   with_app(() => {
     write_file("/data/app/var/rerun", "#!/bin/sh\nexec /opt/app/bin/close\n")
     write_file("/data/app/var/a.txt", old_output)
-    result = survey_with("--harmless var")
+    result = survey(options: "--harmless var")
     expect result.exit_code == 1
     expect result.stdout.lines()[6..] == [
       "EASY: text to edit (1)",
@@ -886,7 +854,7 @@ test "a zip under a harmless path is harmless only once it's opened" with scenar
   with_app(() => {
     zip = zip_of([deflated("03.txt", old_output)])
     searched = "Searched 1 file ({zip.size} bytes) and 0 links."
-    expect survey_zip("var/2025.zip", zip, "--harmless var --open-zips")
+    expect work_list(survey([("var/2025.zip", zip)], "--harmless var --open-zips"))
       == (
         0,
         [
@@ -898,7 +866,7 @@ test "a zip under a harmless path is harmless only once it's opened" with scenar
           no_limit,
         ],
       )
-    expect survey_zip("var/2025.zip", zip, "--harmless var")
+    expect work_list(survey([("var/2025.zip", zip)], "--harmless var"))
       == (
         4,
         [
@@ -918,13 +886,8 @@ test "a harmless path that the walk wouldn't come to is refused" with scenarios 
     }
 
     write_file("/data/app/a.zip", zip_of([deflated("a", old_output)]))
-    scenarios.main_host().edit_disk((edit disk) => {
-      with Fs, Disk, FileInfo, FileControl = edit disk {
-        file_details.make_symlink("reports", "/data/app/var/latest")
-        file_details.make_symlink("gone", "/data/app/dangling")
-        file_details.chmod("/data/app/locked", 0)
-      }
-    })
+    make_links([("/data/app/var/latest", "reports"), ("/data/app/dangling", "gone")])
+    deny_access("/data/app/locked")
 
     refusals: List<(Text, List<Text>)> = [
       ("must not be empty", [""]),
@@ -940,20 +903,8 @@ test "a harmless path that the walk wouldn't come to is refused" with scenarios 
     ]
     for (problem, paths) in refusals {
       for path in paths {
-        expect survey_with("--open-zips --harmless etc --harmless '{path}'")
+        expect survey(options: "--open-zips --harmless etc --harmless '{path}'")
           == CommandResult { exit_code: 2, stderr: "can-move: --harmless {problem}: {path}\n" }
-      }
-    }
-  })
-}
-
-// Each pair is where a link is, and its target.
-fn make_links(links: [(Text, Text)], folders: [Text] = []) {
-  scenarios.main_host().edit_disk((edit disk) => {
-    with Fs, Disk, FileInfo, FileControl = edit disk {
-      for folder in folders { Fs.folders[folder] = true }
-      for (at, target) in links {
-        file_details.make_symlink(system.any_path(target), system.any_path(at))
       }
     }
   })
@@ -978,12 +929,6 @@ test "a relative link is judged from where the new location really is" with scen
     ]
     expect run_command("/srv/old/app --to /srv/new/app").exit_code == 0
   })
-}
-
-fn listed_paths(kind: Str, arguments: Str) -> Set<Text> {
-  lines = run_command("{arguments} --json").stdout.lines().map(line => json.parse(line))
-  of_kind = lines.filter(fields => fields.at("type").text() == kind)
-  Set.of(of_kind.map(fields => "{fields.at("path").text()}"))
 }
 
 // Returns relative targets that climb by up to three folders, and then go down by up to three.
@@ -1014,56 +959,45 @@ test "however the way is spelled, a link is listed just if it is as written or f
   ]
 
   (links, folder, real) = ways[each(0..ways.size)]
-  survey = "/srv/old/app --alias {each("/u01", "/srv/big/app")} --to"
+  arguments = "/srv/old/app --json --alias {each("/u01", "/srv/big/app")} --to"
   with_app(() => {
     var inside: List<(Text, Text)> = [("/srv/old/app/absolute", "/srv/big/app/lib")]
     for at, target in relative_targets() { inside.push(("/srv/old/app/{at}", target)) }
     make_links(inside, ["/srv/old/app", "/mnt", folder])
-    as_written = listed_paths("finding", "{survey} /srv/big/app")
+    as_written = paths_found(run_command("{arguments} /srv/big/app"))
 
     make_links(links)
-    var for_real_path = listed_paths("finding", "{survey} {real}")
+    var for_real_path = paths_found(run_command("{arguments} {real}"))
     for_real_path.retain(path => path != "absolute")
-    expect listed_paths("finding", "{survey} /srv/big/app") == as_written.union(for_real_path)
+    expect paths_found(run_command("{arguments} /srv/big/app")) == as_written.union(for_real_path)
   })
-}
-
-// Surveys a folder that has just these files. Returns the exit code, and what's listed in short.
-fn survey_files(files: [(Str, Str)]) -> (Int, List<Text>) {
-  for (name, contents) in files { write_file("/data/app/{name}", contents) }
-  result = run_command("/data/app --alias /opt/app --to /srv/ledger --json")
-  listed = result.stdout.lines().filter_map(line => in_short(json.parse(line)))
-  (result.exit_code, listed)
-}
-
-fn in_short(fields: json.Doc) -> Text? {
-  kind = fields.at("type").text()
-  if kind == "summary" { return none }
-  path = fields.at("path").text()
-  if kind != "finding" { return "{kind} {path}" }
-  doubt = if fields.at("doubtful").bool() { " doubtful" } else { "" }
-  "{fields.at("grade").text()} {path} {fields.at("offset").int()}+{fields.at("size").int()}{doubt}"
 }
 
 test "a location that ends at an @ is doubtful text to edit" with scenarios {
   with_app(() => {
-    expect survey_files([
-      ("setup.sh", "sed -i 's@^HOME=.*@HOME=/opt/app@' conf\n"),
-      ("requirements.txt", "-e git+file:///opt/app@v1.2#egg=app\n"),
-    ]) == (1, ["text requirements.txt 14+8 doubtful", "text setup.sh 24+8 doubtful"])
+    expect in_short(
+      survey(
+        [
+          ("setup.sh", "sed -i 's@^HOME=.*@HOME=/opt/app@' conf\n"),
+          ("requirements.txt", "-e git+file:///opt/app@v1.2#egg=app\n"),
+        ],
+        "--json",
+      )
+    ) == (1, ["text requirements.txt 14+8 doubtful", "text setup.sh 24+8 doubtful"])
   })
 }
 
 test "a location that ends at an @ is a doubtful field, and isn't unclear" with scenarios {
   with_app(() => {
-    expect survey_files([("tool", "\0/opt/app@v1\0")]) == (3, ["blocked tool 1+8 doubtful"])
+    expect in_short(survey([("tool", "\0/opt/app@v1\0")], "--json"))
+      == (3, ["blocked tool 1+8 doubtful"])
   })
 }
 
 test "a real neighbor with an @ isn't blamed, and hides nothing else" with scenarios {
   with_app(() => {
     write_file("/opt/app@tmp/a", "")
-    expect survey_files([("f", "x=/opt/app@tmp/a\ny=/opt/app@v1\n")])
+    expect in_short(survey([("f", "x=/opt/app@tmp/a\ny=/opt/app@v1\n")], "--json"))
       == (1, ["text f 19+8 doubtful"])
   })
 }
@@ -1072,37 +1006,47 @@ test "whatever follows its @, a real neighbor isn't blamed, and sed's s@…@…@
     with scenarios {
   neighbor = "/opt/app@{each("", "tmp", "2", "é", "_", "@", "/x", " (2)")}"
   with_app(() => {
-    files: List<(Str, Str)> = [("a", "x={neighbor}/a\n"), ("b", "s@/opt/app@/y@\n")]
-    expect survey_files(files) == (1, ["text a 2+8 doubtful", "text b 2+8"])
+    files: List<(Str, [u8])> = [("a", "x={neighbor}/a\n"), ("b", "s@/opt/app@/y@\n")]
+    expect in_short(survey(files, "--json")) == (1, ["text a 2+8 doubtful", "text b 2+8"])
     write_file("{neighbor}/a", "")
-    expect survey_files(files) == (1, ["text b 2+8"])
+    expect in_short(survey(files, "--json")) == (1, ["text b 2+8"])
   })
 }
 
 test "a location after an option that follows a slash is doubtful" with scenarios {
   with_app(() => {
-    expect survey_files([("build.sh", `sed 's/@LDFLAGS@/-L\/opt\/app\/lib/'` + "\n")])
+    expect in_short(survey([("build.sh", `sed 's/@LDFLAGS@/-L\/opt\/app\/lib/'` + "\n")], "--json"))
       == (1, ["text build.sh 19+10 doubtful"])
   })
 }
 
 test "a location after an option is found in a patch, and after a byte-order mark" with scenarios {
   with_app(() => {
-    expect survey_files([
-      ("fix.patch", "--L/opt/app/old\n+-L/opt/app/lib\n"),
-      ("flags.rsp", "\u{feff}-I/opt/app/include\n"),
-    ]) == (1, ["text fix.patch 3+8", "text fix.patch 19+8", "text flags.rsp 5+8"])
+    expect in_short(
+      survey(
+        [
+          ("fix.patch", "--L/opt/app/old\n+-L/opt/app/lib\n"),
+          ("flags.rsp", "\u{feff}-I/opt/app/include\n"),
+        ],
+        "--json",
+      )
+    ) == (1, ["text fix.patch 3+8", "text fix.patch 19+8", "text flags.rsp 5+8"])
   })
 }
 
 test "what only looks like an option, or a compressed file, isn't listed" with scenarios {
   with_app(() => {
-    expect survey_files([
-      ("tails.txt", "old-L/opt/app /mnt/x-L/opt/app /mnt/opt/app@v1\n"),
-      ("neighbors.txt", "/opt/app2@v1 +-L/opt/app-old/lib\n"),
-      ("sum.txt", "x^2 + 1\n"),
-      ("example.com.br", "www IN A 192.0.2.1\n"),
-    ]) == (0, [])
+    expect in_short(
+      survey(
+        [
+          ("tails.txt", "old-L/opt/app /mnt/x-L/opt/app /mnt/opt/app@v1\n"),
+          ("neighbors.txt", "/opt/app2@v1 +-L/opt/app-old/lib\n"),
+          ("sum.txt", "x^2 + 1\n"),
+          ("example.com.br", "www IN A 192.0.2.1\n"),
+        ],
+        "--json",
+      )
+    ) == (0, [])
     expect run_command("/data/app --to /srv/ledger").stdout.contains("Searched 4 files")
   })
 }
@@ -1128,8 +1072,7 @@ test "zlib at levels 2 to 5, a split zip, Brotli and lzma aren't passed off as s
     ("site.conf.lzma", lzma),
   )
   with_app(() => {
-    write_file("/data/app/{name}", codec.from_hex(hex) else panic("it's hex"))
-    result = run_command("/data/app --alias /opt/app --to /srv/ledger")
+    result = survey([("{name}", codec.from_hex(hex) else panic("it's hex"))])
     expect result.exit_code == 4
     expect result.stdout.contains(
       "NOT SEARCHED (1)\n  {name}: it's compressed, so unpack it and survey that\n"
@@ -1160,7 +1103,7 @@ test "whenever a folder is renamed, what it holds is found or it's listed as not
     ((_, listed), renamed) = sim.pause_at_file_operation(
       operation,
       1m,
-      () => survey_files([]),
+      () => in_short(survey([], "--json")),
       _ => rename_meanwhile("/data/app/{folder}", left_behind),
     )
 
@@ -1182,13 +1125,13 @@ test "folders that have gone are listed in their turn, just as files are" with s
 
     write_file("/data/app/c/big", "")
     scenarios.main_host().edit_disk((edit disk) => { _ = disk.stall("/data/app/c/big") })
-    survey = start_command("/data/app --to /srv")
+    process = start_command("/data/app --to /srv")
     _ = tasks.sleep(1s)
     for name in names { io.remove_tree(system.any_path("/data/app/{name}")) }
     scenarios.main_host().edit_disk((edit disk) => { _ = disk.stall(none) })
-    expect survey.wait_for_exit(1m) == 4
+    expect process.wait_for_exit(1m) == 4
     (gone, compressed) = ("no such file or folder", "it's compressed, so unpack it and survey that")
-    expect survey.stdout().lines().filter(line => line.starts_with("  ")) == [
+    expect process.stdout().lines().filter(line => line.starts_with("  ")) == [
       "  a.jar: {compressed}",
       "  c/d: {gone}",
       "  c/e.jar: {compressed}",
@@ -1202,8 +1145,7 @@ test "folders that have gone are listed in their turn, just as files are" with s
 
 test "wide text is measured in bytes" with scenarios {
   with_app(() => {
-    write_file("/data/app/site.ini", encode("dir=/opt/app\r\n", :utf16le))
-    result = survey_with("--json")
+    result = survey([("site.ini", encode("dir=/opt/app\r\n", :utf16le))], "--json")
     expect result.exit_code == 1
     expect result.stdout.lines() is [finding, _]
       and finding.contains(`"site.ini","offset":8,"size":16,"grade":"text","encoding":"utf16le"`)
@@ -1245,31 +1187,36 @@ test "a percent-encoded field needs room for the new location's escapes" with sc
 
 test "a PDF that's all text has binary fields" with scenarios {
   with_app(() => {
-    expect survey_files([("manual.pdf", "%PDF-1.1\n(/opt/app)\n")])
+    expect in_short(survey([("manual.pdf", "%PDF-1.1\n(/opt/app)\n")], "--json"))
       == (3, ["blocked manual.pdf 10+8"])
   })
 }
 
 test "a log's mention is harmless, and a compressed log isn't listed" with scenarios {
   with_app(() => {
-    expect survey_files([
-      ("logs/server.out", old_output),
-      ("app.log.1.bz2", "BZh91AY&SY\0"),
-      ("app.log.br", "P\0\u{10}hello\n\u{3}"),
-    ]) == (0, ["log logs/server.out 4+8"])
+    expect in_short(
+      survey(
+        [
+          ("logs/server.out", old_output),
+          ("app.log.1.bz2", "BZh91AY&SY\0"),
+          ("app.log.br", "P\0\u{10}hello\n\u{3}"),
+        ],
+        "--json",
+      )
+    ) == (0, ["log logs/server.out 4+8"])
   })
 }
 
 test "text with the name of a log in Brotli is text to edit" with scenarios {
   with_app(() => {
-    expect survey_files([("example.log.br", "home=/opt/app\n")]) == (1, ["text example.log.br 5+8"])
+    expect in_short(survey([("example.log.br", "home=/opt/app\n")], "--json"))
+      == (1, ["text example.log.br 5+8"])
   })
 }
 
 test "an alias that equals the new location isn't looked for" with scenarios {
   with_app(() => {
-    write_file("/data/app/site.conf", "home=/srv/ledger/data\n")
-    result = survey_with("--alias /srv/ledger")
+    result = survey([("site.conf", "home=/srv/ledger/data\n")], "--alias /srv/ledger")
     expect result.exit_code == 0
     expect result.stdout.lines()[4..] == ["", no_limit, "Verdict: it can move as it is."]
   })
