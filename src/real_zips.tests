@@ -1,4 +1,4 @@
-// Zips that another program wrote, from the tickets on --open-zips.
+// Zips that another program wrote.
 import codec
 
 fn decode(lines: Str) -> List<u8> {
