@@ -2,18 +2,11 @@ import file_details
 import io
 import system { FakeDisk }
 import ./findings { Survey }
-import ./location { Location }
-import ./matching { Targets }
-import ./move { Move }
+import ./sample_moves { harmless_of, sample_move, survey_app }
 import ./samples { encode }
-import ./walk
 import ./zip_samples { Item, deflated, stored, zip_of }
 
 with Fs, Disk, FileInfo, FileControl = FakeDisk.new()
-
-fn harmless_of(paths: [Text]) -> Harmless {
-  Harmless { paths: Set.of(paths.map(path => copy path.bytes)) }
-}
 
 test "a path has one form, however it was typed" {
   expect plain_form(each("var/a", "var/a/", "./var//a//", "var/./a/.")) == "var/a".bytes
@@ -34,18 +27,6 @@ test "a path covers itself and what's under it, by whole names from the top" {
   }
 }
 
-fn survey_app(paths: [Text], opens_zips: Bool = true) -> Survey {
-  home = Location("/opt/app")
-  move = Move {
-    home,
-    new: Location("/srv/ledger"),
-    targets: Targets { locations: [home] },
-    harmless: harmless_of(paths),
-  }
-
-  walk.survey(io.Folder.open_to_read("app"), move, opens_zips)
-}
-
 fn grades_of(survey: Survey) -> List<Text> {
   survey.entries.flat_map(
     entry => entry.findings.map(finding => "{finding.grade} {entry.name.joined().utf8_lossy()}")
@@ -62,7 +43,7 @@ test "text is harmless there, but a binary file, a script and a link aren't" {
   Fs.write_file("app/var/wide.txt", encode(mention, :utf16le))
   file_details.make_symlink("/opt/app/bin", "app/var/x")
   file_details.make_symlink("../../java", "app/var/y")
-  expect grades_of(survey_app(["var"])) == [
+  expect grades_of(survey_app(sample_move(harmless_paths: ["var"]), opens_zips: true)) == [
     "log var/MANIFEST.MF",
     "blocked var/a.db",
     "log var/a.txt",
@@ -77,7 +58,8 @@ test "a member is covered by where its zip is, and not by its own name" {
   inner = zip_of([deflated("b", mention), deflated("c", "#!{mention}")])
   outer = zip_of([deflated("var/a", mention), stored("inner", inner)])
   for path in ["lib/z", "var/z"] { Fs.write_file("app/{path}", outer) }
-  expect grades_of(survey_app([each("var", "var/z")])) == [
+  move = sample_move(harmless_paths: [each("var", "var/z")])
+  expect grades_of(survey_app(move, opens_zips: true)) == [
     "text lib/z!/var/a",
     "text lib/z!/inner!/b",
     "text lib/z!/inner!/c",
@@ -89,8 +71,8 @@ test "a member is covered by where its zip is, and not by its own name" {
 
 test "a compressed file there is still not searched, though a compressed log isn't listed" {
   for name in ["a.bz2", "a.log.bz2"] { Fs.write_file("app/var/{name}", "BZh") }
-  expect survey_app(["var"], each(false, true)).gaps.map(gap => gap.name.path.utf8_lossy())
-    == ["var/a.bz2"]
+  survey = survey_app(sample_move(harmless_paths: ["var"]), each(false, true))
+  expect survey.gaps.map(gap => gap.name.path.utf8_lossy()) == ["var/a.bz2"]
 }
 
 // Names that are easy to take for each other.
@@ -140,7 +122,7 @@ test "the option only turns text under its paths into a log's mentions" (
     (outer, some(inner), some(kind)) => "{outer.written}/{inner.written}/x.{kind.name}"
   })
 
-  var expected = survey_app([], opens_zips)
+  var expected = survey_app(sample_move(), opens_zips)
   for edit entry in expected.entries {
     is_under = paths.any(path => (entry.name.path + ['/']).starts_with("{path}/"))
     if not is_under or entry.name.own().ends_with("script") { continue }
@@ -151,5 +133,5 @@ test "the option only turns text under its paths into a log's mentions" (
     }
   }
 
-  expect survey_app(paths, opens_zips) == expected
+  expect survey_app(sample_move(harmless_paths: paths), opens_zips) == expected
 }

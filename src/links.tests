@@ -1,13 +1,8 @@
-import ./location { Location }
-import ./matching { Targets }
+import ./sample_moves { sample_move }
 
 // The link is in /opt/app/bin.
 fn judge(target: Str, new: Str) -> Breakage? {
-  targets = Targets {
-    locations: [Location("/opt/app"), Location("/u01"), Location("/opt/app/current")],
-  }
-
-  breakage(target, "bin", Move { home: Location("/opt/app"), new: Location(new), targets })
+  breakage(target, "bin", sample_move(new, aliases: ["/u01", "/opt/app/current"]))
 }
 
 test "an absolute target is found, however it's written" {

@@ -1,25 +1,11 @@
 import codec
 import ./encoding { Encoding }
-import ./location { Location }
-import ./matching { Targets }
+import ./sample_moves { sample_move, survey_bytes }
 import ./samples { encode }
-import ./zip_listing { Allowance }
 import ./zip_samples { deflated, zip_of }
 
-fn sample_move() -> Move {
-  home = Location("/opt/app")
-  targets = Targets {
-    locations: [home, Location("/opt/my é")],
-    lookalikes: [Location("/opt/app old")],
-  }
-
-  Move { home, new: Location("/srv/ledger"), targets }
-}
-
 fn survey_of(path: Str, bytes: [u8]) -> Survey {
-  var survey = Survey {}, whole = Source.plain(:memory(bytes)), allowance = Allowance {}
-  zip_listing.add(edit survey, Name { path: path.bytes }, edit whole, edit allowance, sample_move())
-  survey
+  survey_bytes(path, bytes, sample_move(aliases: ["/opt/my é"], lookalikes: ["/opt/app old"]))
 }
 
 fn findings_of(path: Str, bytes: [u8]) -> List<findings.Finding> {

@@ -1,13 +1,9 @@
 import ./encoding { Encoding }
-import ./location { Location }
-import ./matching { Targets }
 import ./names { Name }
+import ./sample_moves { sample_move }
 import ./samples { encode }
 
-fn sample_move() -> Move {
-  locations: List<Location> = [Location("/opt/app"), Location("/opt/app/v1")]
-  Move { home: locations[0], new: Location("/srv"), targets: Targets { locations } }
-}
+const aliases: List<Text> = ["/opt/app/v1"]
 
 fn offsets_in(searched: Searched) -> List<Size> {
   :bare(matches) = searched.matches else panic("it isn't a manifest")
@@ -16,7 +12,7 @@ fn offsets_in(searched: Searched) -> List<Size> {
 
 // Returns the offsets of the findings and of the unclear places.
 fn around(before: [u8], data: [u8], after: [u8]) -> (List<Size>, List<Size>) {
-  (bytes, move) = (concat([before, data, after]), sample_move())
+  (bytes, move) = (concat([before, data, after]), sample_move("/srv", aliases))
   var own = OwnBytes(:memory(bytes), move)
   own.leave_out(before.size, before.size + data.size)
   searched = own.finish()
@@ -42,7 +38,7 @@ test "a location that runs into the data isn't listed, and hides no other" {
 test "wide text is read as it is in the whole zip, wherever the data ends" {
   data = List.filled(each(1..=4), u8(1))
   after = concat([[0; 8], encode("/opt/app", each(Encoding.all)), [0; 8]])
-  move = sample_move()
+  move = sample_move("/srv", aliases)
   var whole = Source.plain(:memory(data + after))
   searched = file_search.search_file(Name { path: "z".bytes }, edit whole, move)
   expected = offsets_in(searched)

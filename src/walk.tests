@@ -1,25 +1,23 @@
 import codec
 import system { FakeDisk }
 import ./encoding { Encoding }
-import ./location { Location }
-import ./matching { Targets }
+import ./sample_moves { sample_move, survey_app }
 import ./samples { encode }
 
 with Fs, Disk, FileInfo, FileControl = FakeDisk.new()
 
-fn survey_app() -> Survey {
-  home = Location("/opt/app")
-  move = Move { home, new: Location("/srv/app"), targets: Targets { locations: [home] } }
-  survey(io.Folder.open_to_read("app"), move)
-}
+// It's as long as the old location, so each plain field fits.
+const new = "/srv/app"
 
 fn work_list() -> List<Text> {
-  survey_app().entries.flat_map(entry => entry.findings.map(finding => {
+  survey_app(sample_move(new)).entries.flat_map(entry => entry.findings.map(finding => {
     "{finding.grade} {entry.name.path.utf8_lossy()} {finding.found.offset} {finding.excerpt.utf8_lossy()}"
   }))
 }
 
-fn gap_paths() -> List<Text> { survey_app().gaps.map(gap => gap.name.path.utf8_lossy()) }
+fn gap_paths() -> List<Text> {
+  survey_app(sample_move(new)).gaps.map(gap => gap.name.path.utf8_lossy())
+}
 
 test "files and links are searched and graded" {
   Fs.write_file("app/bin/server", "\0\0/opt/app/lib\0\0\0\0")
@@ -63,7 +61,8 @@ test "a file with strings of two widths is binary throughout, whatever its name"
 
   lead = encode(each("\u{feff}a =", "dir=") + "/opt/app/ab\n", outer)
   Fs.write_file(each("app/a", "app/a.log"), concat([lead, encode("dir=/opt/app/ab\n", inner)]))
-  expect survey_app().entries.flat_map(entry => entry.findings.map(finding => finding.grade))
+  expect survey_app(sample_move(new)).entries
+      .flat_map(entry => entry.findings.map(finding => finding.grade))
     == [:binary, :binary]
 }
 
@@ -107,7 +106,7 @@ test "a script with a payload is a gap whatever its name, and what shows in it i
 }
 
 fn unclear_list() -> List<Text> {
-  survey_app().unclear.flat_map(file => file.places.map(unclear => {
+  survey_app(sample_move(new)).unclear.flat_map(file => file.places.map(unclear => {
     "{file.name.path.utf8_lossy()} {unclear.place.offset} {unclear.excerpt.utf8_lossy()}"
   }))
 }
@@ -130,7 +129,7 @@ test "whichever call fails, each finding is either made or covered by a gap" {
   Fs.write_file("app/manifest.mf", "/opt/a\n pp")
   call = each(0..=80)
   Fs.failing_calls = [call]
-  result = survey_app() catch io.Error(_) { return }
+  result = survey_app(sample_move(new)) catch io.Error(_) { return }
   if call == 80 { expect Fs.failing_calls != [] }  // So no call was left out.
   for name in ["a", "b/inner", "c", "manifest.mf"] {
     expect result.entries.any(entry => entry.name.path == name.bytes)

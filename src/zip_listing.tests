@@ -1,23 +1,16 @@
 import io
 import system { FakeDisk }
 import ./encoding { Encoding }
-import ./location { Location }
-import ./matching { Targets }
+import ./sample_moves { sample_move, survey_app, survey_bytes }
 import ./samples { encode }
-import ./walk
 import ./zip_samples { Form, Item, deflated, each_form, launcher, stored, zip_of }
 
 with Fs, Disk, FileInfo, FileControl = FakeDisk.new()
 
-fn sample_move() -> Move {
-  home = Location("/opt/app")
-  Move { home, new: Location("/srv/ledger"), targets: Targets { locations: [home] } }
-}
-
 fn survey_of(name: Str, bytes: [u8], opens_zips: Bool = true) -> Survey {
   io.remove_tree("app")
   Fs.write_file("app/{name}", bytes)
-  walk.survey(io.Folder.open_to_read("app"), sample_move(), opens_zips)
+  survey_app(sample_move(), opens_zips)
 }
 
 fn shown(name: Name) -> Text { name.joined().utf8_lossy() }
@@ -176,9 +169,7 @@ test "whichever byte is damaged, a member's field is found or something is a gap
 test "whichever call fails, a member is either searched or covered by a gap" {
   Fs.write_file("app/z", zip_of([deflated("a", setting), stored("b", setting)]))
   Fs.failing_calls = [each(0..60)]
-  survey = walk.survey(io.Folder.open_to_read("app"), sample_move(), true) catch io.Error(_) {
-    return
-  }
+  survey = survey_app(sample_move(), true) catch io.Error(_) { return }
 
   expect survey.count(:text) == 2 or not survey.gaps.is_empty()
 }
@@ -210,10 +201,7 @@ test "a zip inside four others is searched only by its bytes" {
 }
 
 fn lines_within(take allowance: Allowance, items: [Item]) -> List<Text> {
-  bytes = zip_of(items)
-  var survey = Survey {}, whole = Source.plain(:memory(bytes))
-  add(edit survey, Name { path: "z".bytes }, edit whole, edit allowance, sample_move())
-  lines_of(survey)
+  lines_of(survey_bytes("z", zip_of(items), sample_move(), allowance))
 }
 
 test "only a zip inside another can be too large" {
