@@ -1,13 +1,13 @@
 #!/usr/bin/env python3
 """Checks that the built program lists real compressors' output, whatever their settings."""
-import json
 import lzma
 import os
 import random
-import subprocess
 import zipfile
 import zlib
 from pathlib import Path
+
+from program import survey
 
 SETTINGS = b"home=/opt/app/data\n"
 
@@ -18,10 +18,7 @@ LUCKY = SETTINGS + (
 
 
 def not_searched(folder, *options):
-    command = [os.environ["PROGRAM"], folder, "-a", "/opt/app", "--to", "/srv", "--json", *options]
-    done = subprocess.run(command, stdout=subprocess.PIPE, timeout=120)
-    assert done.returncode == 4, done.returncode
-    lines = map(json.loads, done.stdout.splitlines())
+    lines, _ = survey(folder, *options, exit_codes=[4])
     return {line["path"] for line in lines if line["type"] == "not_searched"}
 
 

@@ -1,14 +1,12 @@
 #!/usr/bin/env python3
 """Runs --harmless through the built program, with real links, odd names and many paths."""
-import json
 import os
-import subprocess
+
+from program import run, survey
 
 
-def survey(folder, paths, *options):
-    command = [os.environ["PROGRAM"], folder, "--alias", "/opt/app", "--to", "/srv", *options]
-    given = [b"--harmless=" + os.fsencode(path) for path in paths]
-    return subprocess.run(command + given, capture_output=True, timeout=60)
+def harmless(paths):
+    return [b"--harmless=" + os.fsencode(path) for path in paths]
 
 
 def write_mention(path):
@@ -23,9 +21,9 @@ def check_links():
     os.symlink("var", "links/latest")
     os.symlink("links", "shortcut")
     os.mkfifo("links/pipe")
-    assert survey("shortcut", ["var", "pipe"]).returncode == 0
+    assert run("shortcut", *harmless(["var", "pipe"]), timeout=60).returncode == 0
     for path in ["latest", "latest/", "latest/a"]:
-        result = survey("links", [path])
+        result = run("links", *harmless([path]), timeout=60)
         assert (result.returncode, result.stdout) == (2, b""), result
         message = f"can-move: --harmless must not be a link, or pass through one: {path}\n"
         assert result.stderr.decode() == message, result
@@ -35,7 +33,7 @@ def check_odd_names():
     """A name is matched by its bytes, and can't add a line to the report."""
     for name in [b"-old\n\xe9", b"-old\n\xe8"]:
         write_mention(b"odd/" + name + b"/a")
-    lines = survey("odd", [b"-old\n\xe9"]).stdout.decode().splitlines()
+    lines = run("odd", *harmless([b"-old\n\xe9"]), timeout=60).stdout.decode().splitlines()
     assert lines[3] == r"Taken as harmless: -old\x0a\xe9", lines
     assert lines[-5:-3] == [r"  -old\x0a\xe9/a", "    byte 4"], lines
     assert lines[-1] == "Verdict: it can move after 1 change.", lines
@@ -45,7 +43,7 @@ def check_many_paths():
     """Every other one of 40,000 files is given, and the survey is about as fast."""
     def cpu_seconds(given):
         before = os.times().children_user
-        *found, summary = map(json.loads, survey("many", given, "--json").stdout.splitlines())
+        found, summary = survey("many", *harmless(given), exit_codes=[1], timeout=60)
         assert len(found) == len(paths)
         assert {line["path"] for line in found if line["grade"] == "log"} == set(given)
         assert summary.get("harmless", []) == given

@@ -1,9 +1,9 @@
 #!/usr/bin/env python3
 """Checks the built program's offsets across its real read buffers, and beyond 4 GiB."""
-import json
 import os
-import subprocess
 import time
+
+from program import lines_of_type, start
 
 OLD = "/opt/légacy"
 ENCODINGS = {
@@ -13,17 +13,6 @@ ENCODINGS = {
     "utf32le": "utf-32-le",
     "utf32be": "utf-32-be",
 }
-
-
-def start_survey(folder):
-    command = [os.environ["PROGRAM"], folder, "--alias", OLD, "--to", "/srv", "--json"]
-    with open("out", "w") as out:
-        return subprocess.Popen(command, stdout=out)
-
-
-def lines_of_type(wanted):
-    with open("out", "rb") as out:
-        return [line for line in map(json.loads, out) if line["type"] == wanted]
 
 
 def check_offsets():
@@ -47,7 +36,7 @@ def check_offsets():
                     elif name == "narrow":
                         unclear.append(boundary - cut)
 
-    assert start_survey("cuts").wait() == 4
+    assert start("cuts", alias=OLD).wait() == 4
     assert [line["offset"] for line in lines_of_type("unclear")] == unclear
     found = [(line["encoding"], line["offset"], line["size"]) for line in lines_of_type("finding")]
     assert found == sorted(planted), set(found) ^ set(planted)
@@ -69,7 +58,7 @@ def check_unclear_offsets():
                 if ending == b"2nd":
                     planted.append((boundary - cut, len(home)))
 
-    assert start_survey("packed/app").wait() == 4
+    assert start("packed/app", alias=OLD).wait() == 4
     found = [(line["offset"], line["size"]) for line in lines_of_type("unclear")]
     assert found == planted, set(found) ^ set(planted)
 
@@ -84,7 +73,7 @@ def check_long_variable():
             file.write(opening + (OLD + "}\n").encode(codec))
         planted.append((name, len(opening), "text", False))
 
-    assert start_survey("variables").wait() == 1
+    assert start("variables", alias=OLD).wait() == 1
     found = [
         (line["encoding"], line["offset"], line["grade"], line["doubtful"])
         for line in lines_of_type("finding")
@@ -98,7 +87,7 @@ def check_huge_growing_file():
     with open(b"huge/\xe9", "wb", buffering=0) as file:
         file.seek(offset)
         file.write(OLD.encode())
-        survey = start_survey("huge")
+        survey = start("huge", alias=OLD)
         while survey.poll() is None:
             file.write(b"\0")
             time.sleep(0.01)
@@ -117,7 +106,7 @@ def check_renamed_folder(top, big):
     with open(f"{top}/{big}", "wb") as file:
         file.truncate(3 << 30)
 
-    survey = start_survey(top)
+    survey = start(top, alias=OLD)
     while bytes_read_by(survey) < 1 << 20:
         time.sleep(0.001)
     os.rename(f"{top}/conf", f"{top}/conf.new")
@@ -135,7 +124,7 @@ def check_many_neighbors():
     """Ten thousand logs and binary files are searched about as fast with as many neighbors."""
     def cpu_seconds(unclear):
         before = os.times().children_user
-        assert start_survey("jobs/app").wait() == 4
+        assert start("jobs/app", alias=OLD).wait() == 4
         assert len(lines_of_type("unclear")) == unclear
         return os.times().children_user - before
 

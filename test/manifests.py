@@ -1,22 +1,19 @@
 #!/usr/bin/env python3
 """Checks the built program on large manifests, on disk and in a jar."""
-import json
 import os
 import random
 import re
-import subprocess
 import zipfile
 from pathlib import Path
+
+from program import survey
 
 OLD = "/opt/légacy"
 rng = random.Random(1)
 
 
 def findings(folder, *options):
-    command = [os.environ["PROGRAM"], folder, "-a", OLD, "--to", "/srv", "--json", *options]
-    done = subprocess.run(command, stdout=subprocess.PIPE, timeout=120)
-    assert done.returncode == 1, done.returncode
-    *lines, _ = map(json.loads, done.stdout.splitlines())
+    lines, _ = survey(folder, *options, alias=OLD, exit_codes=[1])
     return [(line["offset"], line["size"], line["doubtful"], line["excerpt"]) for line in lines]
 
 

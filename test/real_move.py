@@ -1,11 +1,12 @@
 #!/usr/bin/env python3
 """Builds a small application, moves it by following the work list alone, and then runs it."""
-import json
 import os
 import shutil
 import subprocess
 import sys
 from pathlib import Path
+
+from program import survey
 
 if not shutil.which("cc"):
     Path(os.environ["SKIP_FILE"]).write_text("there's no C compiler")
@@ -27,12 +28,6 @@ subprocess.run(
 )
 (old / "app").symlink_to(old / "app-1.0")
 (old / "start").write_text(f'#!/bin/sh\nexec "{old}/app"\n')
-
-
-def survey(*arguments):
-    command = [os.environ["PROGRAM"], *arguments, "--to", new, "--json"]
-    lines = subprocess.run(command, stdout=subprocess.PIPE).stdout.splitlines()
-    return [json.loads(line) for line in lines]
 
 
 def apply(finding):
@@ -57,7 +52,7 @@ def apply(finding):
     path.write_bytes(data)
 
 
-*findings, summary = survey(old)
+findings, summary = survey(old, alias=None, to=new, exit_codes=[1])
 assert summary["longest_new_location"] == len(str(old)), summary
 old.rename(new)
 for finding in reversed(findings):
@@ -65,4 +60,5 @@ for finding in reversed(findings):
 
 printed = subprocess.check_output(["sh", new / "start"], text=True)
 assert printed == f"{new}/etc {new}/wide {old}2", printed
-assert survey(new, "--alias", old)[-1]["verdict"] == "free"
+_, summary = survey(new, alias=old, to=new, exit_codes=[0])
+assert summary["verdict"] == "free", summary

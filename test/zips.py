@@ -1,31 +1,24 @@
 #!/usr/bin/env python3
 """Checks the built program on zips that Python writes, on damaged ones, and at the real limits."""
 import io
-import json
 import os
 import random
 import struct
-import subprocess
 import zipfile
 import zlib
 from pathlib import Path
 
+from program import survey
+
 MIB = 1 << 20
+ANY_VERDICT = [0, 1, 3, 4]
 rng = random.Random(1)
-
-
-def survey(folder, *options):
-    command = [os.environ["PROGRAM"], folder, "-a", "/opt/app", "--to", "/srv", "--json", *options]
-    done = subprocess.run(command, stdout=subprocess.PIPE, timeout=120)
-    assert done.returncode in (0, 1, 3, 4), done.returncode
-    *lines, summary = map(json.loads, done.stdout.splitlines())
-    return lines, summary
 
 
 def survey_zip(name, data):
     os.mkdir(name)
     Path(name, "z").write_bytes(data)
-    lines, summary = survey(name, "--open-zips")
+    lines, summary = survey(name, "--open-zips", exit_codes=ANY_VERDICT)
     return [(line["path"], line.get("offset", line.get("reason"))) for line in lines], summary
 
 
@@ -61,7 +54,7 @@ def check_members_against_plain_files():
     os.mkdir("plain")
     for name, data in files.items():
         Path("plain", name).write_bytes(data)
-    expected, _ = survey("plain")
+    expected, _ = survey("plain", exit_codes=ANY_VERDICT)
     assert {line["type"] for line in expected} == {"finding", "unclear"}
 
     os.mkdir("zipped")
@@ -70,7 +63,7 @@ def check_members_against_plain_files():
         jar = zip_of(files, level, out, zip64)
         for data in [jar, zip_of({"inner": b"#!/bin/sh\n" + jar})]:
             Path("zipped/z").write_bytes(data)
-            lines, _ = survey("zipped", "--open-zips")
+            lines, _ = survey("zipped", "--open-zips", exit_codes=ANY_VERDICT)
             for line in lines:
                 line["path"] = line.pop("inside")[-1]
                 del line["signed"]
@@ -91,7 +84,7 @@ def check_damage():
             data[at : at + size] = rng.choice(damage)
         Path("damaged", str(number)).write_bytes(data)
 
-    lines, _ = survey("damaged", "--open-zips")
+    lines, _ = survey("damaged", "--open-zips", exit_codes=ANY_VERDICT)
     searched = {str(number): 0 for number in range(10_000)}
     for line in lines:
         if line["type"] == "not_searched":
