@@ -30,7 +30,7 @@ pub fn concealment(
   if clues.head.starts_with("#!") and clues.has_zero { return :payload }
 
   // A name is weaker evidence than the bytes, so it's asked last, and never of text.
-  is_gap = if has_signature(clues.head) or is_text_like_zlib(contents, clues, edit source) {
+  is_gap = if clues.has_signature or is_text_like_zlib(contents, clues, edit source) {
     not logs.has_log_name(path)
   } else {
     contents is :binary and is_packed_by_name(path)
@@ -127,8 +127,12 @@ spec fn is_named_as_packed(path: [u8]) -> Bool {
 }
 
 pub spec fn is_packed(file: [u8]) -> Bool {
-  (any signature in signatures { file.starts_with(signature) })
+  begins_with_signature(file)
     or (file.starts_with("x^") and contents.has_control(file, contents.encoding_of(file)))
+}
+
+pub spec fn begins_with_signature(file: [u8]) -> Bool {
+  any signature in signatures { file.starts_with(signature) }
 }
 
 spec fn has_payload(file: [u8]) -> Bool { file.starts_with("#!") and file.has(0) }

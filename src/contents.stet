@@ -16,11 +16,13 @@ pub fn Contents.encoding(self) -> Encoding? {
 // What a file's bytes show of whether it's compressed.
 pub type Clues {
   pub readonly head: List<u8> = [],
+  pub readonly has_signature: Bool = false,
   pub readonly has_control: Bool = false,
   pub readonly has_zero: Bool = false,
   pub readonly file: ProofOnly<List<u8>> = proof_only([]),
 }
   claim @head == head_of(@file)
+  claim @has_signature == compression.begins_with_signature(@file)
   claim @has_control == has_control(@file, encoding_of(@file))
   claim @has_zero == @file.has(0)
 
@@ -81,11 +83,11 @@ pub fn Sniffer.finish(take self) -> (Contents, Clues) {
 
   encoding = guess_encoding(@head)
   has_binary = check_whole_units(edit @unchecked, encoding) or @has_binary_unit
+  has_signature = compression.has_signature(@head)
 
   // A PDF or a static library may be all text, but it records the offsets of its parts.
   has_offsets = @head.starts_with("%PDF-") or @head.starts_with("!<arch>")
-  is_text =
-    not (has_binary or has_offsets or compression.has_signature(@head)) and @unchecked.is_empty()
+  is_text = not (has_binary or has_offsets or has_signature) and @unchecked.is_empty()
   judged: Contents = if not is_text {
     :binary
   } else if @head.starts_with("#!") {
@@ -94,7 +96,10 @@ pub fn Sniffer.finish(take self) -> (Contents, Clues) {
     :text(encoding)
   }
 
-  (judged, Clues { head: @head, has_control: has_binary, has_zero: @has_zero, file: @file })
+  (
+    judged,
+    Clues { head: @head, has_signature, has_control: has_binary, has_zero: @has_zero, file: @file },
+  )
 }
 
 // What makes a whole file binary, with no thought of pieces.

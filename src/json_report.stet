@@ -3,7 +3,7 @@
 import codec
 import format { Flat }
 import json { Json }
-import ./findings { Entry, Finding, Survey, Unclear }
+import ./findings { Finding, Survey, Unclear }
 import ./move { Move }
 import ./names { Name }
 import ./room
@@ -55,11 +55,13 @@ data SummaryLine {
 
 pub fn write<E>(survey: Survey, move: Move, add: fn([u8]) fails E) {
   for entry in survey.entries {
-    for finding in entry.findings { add(encode(:finding(finding_line(entry, finding, move)))) }
+    name = name_fields(entry.name)
+    for finding in entry.findings { add(encode(:finding(finding_line(name, finding, move)))) }
   }
 
   for file in survey.unclear {
-    for unclear in file.places { add(encode(:unclear(unclear_line(file.name, unclear)))) }
+    name = name_fields(file.name)
+    for unclear in file.places { add(encode(:unclear(unclear_line(name, unclear)))) }
   }
 
   for gap in survey.gaps {
@@ -81,10 +83,10 @@ fn name_fields(name: Name) -> Flat<NameFields> {
   })
 }
 
-fn finding_line(entry: Entry, finding: Finding, move: Move) -> FindingLine {
+fn finding_line(name: Flat<NameFields>, finding: Finding, move: Move) -> FindingLine {
   found = finding.found
   FindingLine {
-    name: name_fields(entry.name),
+    name,
     offset: found.offset,
     size: found.size,
     grade: finding.grade.name,
@@ -96,9 +98,9 @@ fn finding_line(entry: Entry, finding: Finding, move: Move) -> FindingLine {
   }
 }
 
-fn unclear_line(name: Name, unclear: Unclear) -> UnclearLine {
+fn unclear_line(name: Flat<NameFields>, unclear: Unclear) -> UnclearLine {
   UnclearLine {
-    name: name_fields(name),
+    name,
     offset: unclear.place.offset,
     size: unclear.place.size,
     excerpt: unclear.excerpt.utf8_lossy(),

@@ -20,7 +20,15 @@ pub fn Name.own(self) -> [u8] {
 
 pub fn Name.parts(self) -> List<List<u8>> { [@path] + @members.map(inner => inner.value) }
 
-pub fn Name.joined(self) -> List<u8> { @parts().join("!/".bytes) }
+pub fn Name.joined(self) -> List<u8> {
+  var whole = copy @path
+  for inner in @members {
+    whole.extend("!/")
+    whole.extend(inner.value)
+  }
+
+  whole
+}
 
 test "a member is named after each zip that it's in" {
   name = Name { path: "a/shop.war".bytes }.member("lib/core.jar".bytes).member("site.xml".bytes)
