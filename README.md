@@ -1,25 +1,43 @@
 # Can This Folder Move
 
-`can-move` finds where an old application has memorized its own location, in link targets, text and
-binary files. It prints a work list, and the longest new location that every binary field could
-hold. It runs on Linux, and only reads.
+An old application often has its own location written into its links, scripts and binary files, and
+it breaks when its folder moves. `can-move` finds those places before you move it. It prints a work
+list with the hardest changes first, and the longest new location that every binary file has room
+for. It runs on Linux, and it only reads.
 
-    stet build -o tmp/can-move
-    tmp/can-move /data/ledger --alias /opt/ledger --to /srv/apps/ledger
+## Running a survey
+Build the program in this project's folder, and make a small application to try it on.
+
+```sh
+stet build -o tmp/can-move
+mkdir -p /tmp/ledger/bin /tmp/ledger/etc /tmp/ledger/logs
+printf '\0/opt/ledger/lib\0' > /tmp/ledger/bin/ledgerd
+echo 'spool=/opt/ledger/spool' > /tmp/ledger/etc/site.conf
+echo 'backup=/opt/ledger2' >> /tmp/ledger/etc/site.conf
+echo 'started /opt/ledger/bin/ledgerd' > /tmp/ledger/logs/run.log
+ln -sfn /opt/ledger/bin /tmp/ledger/current
+```
+
+Give it the folder, the new location after `--to`, and an `--alias` for each other path that the
+folder is or was known by. Stop a real application first, so that its files hold still.
+
+```sh
+tmp/can-move /tmp/ledger --alias /opt/ledger --to /srv/apps/ledger
+```
 
 ```
-Old location: /data/ledger
+Old location: /tmp/ledger
 Old location: /opt/ledger
 New location: /srv/apps/ledger (16 bytes)
-Searched 3 files (1,650 bytes) and 1 link.
+Searched 3 files (93 bytes) and 1 link.
 
 BLOCKED: binary fields too small for the new location (1)
   bin/ledgerd
-    byte 1576, room 11, needs 16: /opt/ledger/lib
+    byte 1, room 11, needs 16: /opt/ledger/lib
 
 EASY: text to edit (1)
-  etc/site.json
-    byte 11, backslash-escaped: {"spool": "\/opt\/ledger\/spool"}
+  etc/site.conf
+    byte 6: spool=/opt/ledger/spool
 
 EASY: links to point at the new location (1)
   current
@@ -29,16 +47,76 @@ HARMLESS: mentions in logs (1)
   logs/run.log
     byte 8
 
-Longest new location: 11 bytes, set by bin/ledgerd at byte 1576.
+Longest new location: 11 bytes, set by bin/ledgerd at byte 1.
 Verdict: it can't move there. The new location is too long for 1 binary field.
 ```
 
+The binary file has 11 bytes for its location, so this move is blocked. With `--to /srv/ledger`,
+which fits, the folder can move after 3 changes. `/opt/ledger2` is another folder with a similar
+name, which this page calls a *neighbor*, so it isn't listed.
+
+The exit code gives the verdict.
+
+| Exit code | Meaning |
+|-|-|
+| 0 | The verdict is `free`, since nothing to change was found. |
+| 1 | The verdict is `needs_work`, so the folder can move after the listed changes. |
+| 2 | The survey couldn't run, or its output couldn't be written. |
+| 3 | The verdict is `blocked`, since the new location is too long for a binary field. |
+| 4 | The verdict is `incomplete`. Nothing blocks it, but something is unclear or wasn't searched. |
+| 141 | The reader of the output went away, as `head` does. |
+
+## How far to trust it
+Some of the program is proved, which means that the compiler has checked it for every input. It's
+proved that a location that's written plainly, as in `home="/opt/app/bin"`, is found at its exact
+offset in the bytes that were read. A neighbor such as `/opt/app2` is never blamed in them, and a
+binary field is only called patchable if the new location fits. It's also proved that the verdict is
+never `free` or `needs_work` while something is listed as unclear or not searched, and that the
+program writes no file.
+
+The rest is only tested. That includes coming to every file, finding wide and escaped spellings,
+judging links, unpacking zips and printing the report. "What's proved, and what's tested" below has
+the exact terms.
+
+Even a `free` verdict doesn't show that there's no work, since some locations can't be seen in a
+file's bytes. Read "Limits" below, and try the application after you move it.
+
+## Reading the list
+Each place that holds an old location is a *finding*. In a binary file it's a *field*, whose size
+can't change.
+
+- **Offsets** count bytes from 0, in the file or in the link's target. In a jar's manifest they
+  count the bytes as stored, and a finding's size includes any line wraps inside it.
+- **Room** is the bytes of the old location itself. The rest of the string has to stay, and zeros
+  after it are never counted. A patched file may also need a length or a checksum mended.
+- **Doubtful** marks a finding that may be some other path, such as `/opt/app old`, `/opt/app@v1` or
+  `$ROOT/opt/app`. Look before you change it. The bytes can't tell the first two from a neighbor, so
+  they're listed unless that neighbor exists on this machine. Nor can they tell an option after
+  sed's slash, as in `s/x/-L\/opt\/app/`, from a folder's name, so even `/mnt/-L/opt/app` is listed.
+- **Unclear** lists each place in a binary file that has an old location's exact bytes and isn't a
+  finding, such as `net/url/opt/appscavenge`. Programs and databases pack their strings together, so
+  it may be this folder or another path, and you have to check. It has no grade or room, isn't
+  counted as a change, sets no limit and never blocks. The path of a neighbor that exists on this
+  machine, such as `/opt/app2/lib`, isn't listed.
+- **Not searched** lists what couldn't be read, was gone by its turn, changed while it was read, is
+  compressed (as a .jar is), is a script with a payload (as a self-extracting installer is), or is
+  another mounted file system. Survey those separately, or add `--open-zips`.
+
+`--json` prints an object on each line: every `finding` (with its `path`, `offset`, `size`, `grade`
+and `encoding`), every `unclear` place (with its `path`, `offset`, `size` and `excerpt`), everything
+`not_searched`, and a `summary`. test/real_move.py uses that to move a small C program.
+
+## What it looks for
 It looks for the folder's real path, the path that you reached it by, and each `--alias`. They may
 be in bytes, UTF-16 or UTF-32 of either byte order, with any mix of backslash escapes (`\/`, `\x2f`,
-`\057`, `\u002f`, and a quoted pattern's `\\.`), percent-encoding (with a form's `+` for a space)
-and XML entities. A shell variable's default or alternative value counts, as in
-`${APP_HOME-/opt/ledger}`, `${dirs[0]:-/opt/ledger}` and `${LDFLAGS:--L/opt/ledger/lib}`. So does an
-option's value, as in `-L/opt/ledger` or a patch's `+-L/opt/ledger`, but not `old-L/opt/ledger`.
+`\057`, `\u002f`, and a quoted pattern's `\\.`), percent-encoding (with a form's `+` for a space in
+the location itself) and XML's own entities. An escape such as `\xE9` is read as one byte, and not
+as the character `é`.
+
+A shell variable's default or alternative value counts, as in `${APP_HOME-/opt/ledger}`,
+`${dirs[0]:-/opt/ledger}` and `${LDFLAGS:--L/opt/ledger/lib}`. So does an option's value, as in
+`-L/opt/ledger` or a patch's `+-L/opt/ledger`. The end of a longer path, which this page calls a
+*tail*, doesn't count, as in `/mnt/opt/ledger` or `old-L/opt/ledger`.
 
 Java wraps the lines of a jar's manifest. So in 8-bit text named `MANIFEST.MF`, in any case and any
 folder, a line break (CR LF, LF or CR) and the one space after it are read as nothing. Findings are
@@ -47,44 +125,15 @@ judged on that joined text, and excerpts show it. That holds on disk and in a zi
 A relative link is judged from the new location as you gave it, and from where that really is if a
 link is on the way. The new location is printed and measured as you gave it, and needn't exist.
 
-## Reading the list
-- **Offsets** count bytes from 0, in the file or in the link's target. In a manifest they count the
-  bytes as stored, and a finding's size includes any wraps between its first byte and its last.
-- **Room** is the bytes of the old location itself. The rest of the string has to stay, and zeros
-  after it are never counted. A patched file may also need a length or a checksum mended.
-- **Doubtful** marks a place that may be some other path, such as `/opt/app old`,
-  `/opt/app@v1` or `$ROOT/opt/app`. Look before you change it. The bytes can't tell a location that
-  ends at `@` from a neighbor, so `/opt/app@tmp` is listed unless it exists on this machine. Nor
-  can they tell an option after sed's slash, as in `s/x/-L\/opt\/app/`, from a folder's name, so
-  even `/mnt/-L/opt/app` is listed.
-- **Unclear** lists each place in a binary file that has an old location's exact bytes and isn't a
-  finding, such as `net/url/opt/appscavenge`. Programs and databases pack their strings together, so
-  it may be this folder or another path, and you have to check. It has no grade or room, isn't
-  counted as a change, sets no limit and never blocks. The path of a neighbor that exists on this
-  machine, such as `/opt/app2/lib`, isn't listed.
-- **Not searched** lists what couldn't be read, was gone by its turn, changed while it was read, is
-  compressed (as a .jar is), is a script with a payload (as a self-extracting installer is), or is
-  another mounted file system. Stop the application first, and survey those separately, or add
-  `--open-zips`.
-
-| Exit code | Verdict |
-|-|-|
-| 0 | `free`: nothing to change |
-| 1 | `needs_work`: it can move after the listed changes |
-| 2 | The survey couldn't run, or its output couldn't be written |
-| 3 | `blocked`: the new location is too long for a binary field |
-| 4 | `incomplete`: nothing found blocks the move, but something is unclear or wasn't searched |
-| 141 | The reader of its output went away, as `head` does |
-
-`--json` prints an object on each line: every `finding` (with its `path`, `offset`, `size`, `grade`
-and `encoding`), every `unclear` place (with its `path`, `offset`, `size` and `excerpt`), everything
-`not_searched`, and a `summary`. test/real_move.py uses that to move a small C program.
-
 ## Marking old output
 A mention is harmless in text with a log's name. `--harmless PATH` makes it so in the file PATH too,
 or at any depth under the folder PATH, and can be repeated.
 
-    tmp/can-move /data/ledger --to /srv/apps/ledger --harmless var/reports --harmless .bash_history
+```sh
+mkdir -p /tmp/ledger/var/reports
+echo 'ran /opt/ledger/bin/close' > /tmp/ledger/var/reports/march.txt
+tmp/can-move /tmp/ledger --alias /opt/ledger --to /srv/ledger --harmless var/reports
+```
 
 Those mentions are listed with the logs, have the grade `log` and aren't counted as changes. With
 `--open-zips`, that covers the members of the zips there. Links, scripts that begin with `#!` and
@@ -102,16 +151,8 @@ given. In `--json`, the summary lists them as `harmless`.
 ## Looking inside zips
 `--open-zips` opens each .jar, .war, .jmod or other zip, even behind a launch script, and the zips
 inside those. Nothing is written to disk. A member is searched and graded as a file of that name and
-those bytes would be, and its offsets count from 0 once it's unpacked.
-
-```
-Searched 1 file (764 bytes) and 0 links.
-Opened 2 zips with 7 members.
-
-EASY: text to edit (1)
-  shop.war!/lib/core.jar!/site.properties (signed, so sign it again)
-    byte 5: home=/opt/app
-```
+those bytes would be, and its offsets count from 0 once it's unpacked. It's listed under a joined
+name, such as `shop.war!/lib/core.jar!/site.properties`, and the report counts the zips and members.
 
 - **Signed** marks a member at any depth inside a zip that has a `META-INF/*.SF`. An edit breaks
   that signature.
@@ -127,47 +168,100 @@ EASY: text to edit (1)
 In `--json`, a member's `path` is the joined name. Its lines also have `inside`, the list of names
 from the file on disk to the member, and `signed`. The summary also has `zips` and `members`.
 
-## What it can miss
-Any of these can hide work, even when the verdict is `free`:
-- **Packed strings that are wide or escaped.** Only a location's exact 8-bit bytes can be unclear.
-  A wide or escaped one is still missed if other strings touch it, with no zero between.
-- **Compressed parts.** A PDF, a tar or any other file that only has compressed parts counts as
-  searched, unless it's a script with a payload. So does a zip behind a program, as in a
-  self-extracting .exe, without `--open-zips` or if its list of members can't be read, as when other
-  bytes follow it. A compressed log isn't unpacked or listed.
-- **Compressed files with no signature.** Brotli, and lzma with unusual settings, are known only by
-  a name that ends in `.br` or `.lzma`, and only if the file is binary. So one is missed under
-  another name, as is a short Brotli file that looks like text, and any other binary file with such
-  a name is listed as not searched. A split zip is known only by its first part, and zlib only with
-  its usual 32 KiB window and no preset dictionary.
-- **Byte order.** Unaligned wide text in a binary file may be read in the wrong byte order, which
-  can miss a location such as `/opt/app/中`.
-- **Other spellings.** `/opt/./app`, `/opt///app`, `&eacute;`, `\x{2f}`, most double escapes (as in
-  `%252Fopt%252Fmy%2520app`) and other character sets aren't read. In text, nor is a location right
-  after a color code or a full-width bracket.
-- **Other wrapped lines.** Only a manifest's are joined, and not those that end in a backslash in a
-  script or a .properties file.
-- **Doubtful ends.** If a neighbor such as `/opt/app old` or `/opt/app@v1` exists, those bytes are
+## Limits
+
+### What's missed
+Any of these can hide work, even when the verdict is `free`.
+- **Some paths aren't there to see.** A compiler may store a C function's
+  `char home[] = "/srv/ledger"` in pieces, inside its instructions. A relative path in a file isn't
+  checked, so an rpath of `$ORIGIN/../../lib` can break unnoticed. A path may also be encrypted,
+  assembled at run time, split between a database's pages, or kept outside the folder, as in a
+  crontab.
+- **Text that touches a location can make it look like a tail or a neighbor.** That hides
+  `+/opt/app` after a byte-order mark, systemd's `-+/opt/app`, sed's `s~/opt/app/bin~`, a pattern's
+  `\s+/opt/app`, a shell test's `"X/opt/app"`, a form's `-jar+%2Fopt%2Fapp` and `/opt/app%20start`.
+  It hides one after a host's name, as in `ssh://git@localhost/opt/app`, and after a color code, a
+  manual's `\fB` or a full-width bracket. It also hides one in a pickle, bencode, MessagePack or
+  CBOR file that has no control byte, since that's taken for text.
+- **Other spellings aren't read.** YAML's and Python's `caf\xE9` is missed for `café`, since `\xE9`
+  is read as a byte. The survey also misses `/opt/./app`, `/opt///app`, `/opt/{app,web}`,
+  `&eacute;`, `\x{2f}`, an apostrophe as a shell or SQL quotes it, most double escapes (as in
+  `%252Fopt%252Fmy%2520app`) and other character sets. Only a manifest's lines are joined, and not
+  those that end in a backslash in a script or a .properties file.
+- **Wide or escaped strings in a binary file can be missed.** Only a location's exact 8-bit bytes
+  can be unclear, so a wide or escaped one is missed if other strings touch it, or if just one zero
+  byte ends it, as in .NET. Unaligned wide text may be read in the wrong byte order, which can miss
+  `/opt/app/中`.
+- **A file that only has compressed parts counts as searched,** unless it's a script with a zero
+  byte. That covers a PDF, a .jar in a tar and a script with a base64 payload. It covers a zip
+  behind a program too, as in a self-extracting .exe, without `--open-zips` or if its list of
+  members can't be read, as when other bytes follow it.
+- **Some compressed files aren't recognized.** Brotli, and lzma with unusual settings, are known
+  only by a name that ends in `.br` or `.lzma`, and only if the file is binary. So one is missed
+  under another name, as is a short Brotli file that looks like text. A split zip is known only by
+  its first part, and zlib only with its usual 32 KiB window and no preset dictionary.
+- **Logs go by their names.** Any text with a log's name is harmless, even the settings in
+  `logrotate.d/app.log`, or a script named `rotate_access_log` that has no `#!`. A compressed file
+  with such a name isn't unpacked or listed, even `org.acme.log-1.2.zip`. Any text under a
+  `--harmless` path is harmless too, even live settings or a link that's stored in a zip.
+- **A real neighbor can hide a finding.** If `/opt/app old` or `/opt/app@v1` exists, those bytes are
   taken for it, even where they mean the folder and then a word or a version. So is a packed string
   that spells a real neighbor.
-- **Logs.** Any text with a log's name is harmless, even a script named `rotate_access_log` if it
-  has no `#!`. So is any text under a `--harmless` path, even a settings file that's still in use.
-- **Links.** A target isn't resolved through other links or searched as text. So `a/../java` isn't
-  listed if `a` is a link to `.`, and nor is `file:///opt/app`. A link on the way to the new
-  location isn't followed if it dangles, or hasn't been made yet.
-- **Changes during the survey.** A file that's replaced can go unnoticed, and so can anything that's
-  made in a folder, or moved into it, once the survey has listed that folder.
-- **A finished move.** A survey after the move doesn't notice a relative link that the move broke.
-- **Paths that aren't there to see:** encrypted, assembled at run time, or kept outside the folder,
-  as in a crontab.
+- **Links aren't resolved through other links, or searched as text.** So `a/../java` isn't listed if
+  `a` is a link to `.`, and nor is `file:///opt/app`. If `/opt/ledger` leads to the folder by way of
+  `/opt/current`, that's only looked for as an `--alias`. A link on the way to the new location
+  isn't followed if it dangles, or hasn't been made yet. A survey after the move doesn't notice a
+  relative link that the move broke.
+- **A change during the survey can go unnoticed.** That happens if a file is replaced, or is written
+  and has its time put back, or if something is made in a folder, or moved into it, once the survey
+  has listed that folder.
+
+### What's wrongly blamed
+In a binary file, any of these can block the move.
+- **An XML closing tag looks like a location with one name,** as `</data>` does for `/data`.
+- **A real neighbor is blamed if its name only adds punctuation,** as `app$` or `app!` does, unless
+  that begins with `@`.
+- **A neighbor is blamed if its name goes on with an escape that isn't read,** as in
+  `/opt/app&eacute;` or `/opt/app\u{e9}`, even if it's real.
+- **A tail is blamed after two backslashes,** as in `"/mnt/my\\-old/opt/app"`.
+- **Unaligned wide text in a binary file may be read in the wrong byte order.** Then its offset is
+  off by up to 3 bytes, and a neighbor such as `/opt/appЖ` can be blamed.
+
+### What misleads
+- **A link that goes through the folder and out again needs a whole new target.** One to
+  `/srv/app/../java` is listed as a link to point at the new location, but it dangles if you change
+  only `/srv/app`.
+- **Some text to edit has a length that you must mend too.** PHP's `s:12:"/srv/app/lib"` has one,
+  and so do Redis's append-only file, a Protobuf message with no control byte, and a thin static
+  library with no index.
+- **Some files block the move though they have no fixed field,** because they count as binary. Among
+  them are a log or a `--harmless` file with a zero byte in it, a stored `x.log.zip`, a script with
+  a Ctrl-A, and a jar's launch script.
+- **Any binary file whose name ends in `.br` or `.lzma` is taken to be compressed.**
+
+### What's slow
+- **A sparse file is read in full, holes and all.** One of 500 GiB takes minutes, with no output
+  meanwhile.
+- **Many neighbors like `app@2026-01-01` or `app (7)` slow each mention.** With 365 of them, a log
+  with 2 million mentions takes minutes instead of seconds.
+
+Otherwise, it searched 4.1 GB of cached files (59,000 of them) in about 9 seconds and 15 MB. Memory
+grows with the number of findings and unclear places, at 100 to 200 bytes each, and not with the
+size of a file. But text that isn't a manifest also takes about 30 bytes for each tail such as
+`x/opt/app`, until its end. A binary file is read twice if it begins like text, and so is a
+manifest. A 4 GiB manifest in a jar took 19 seconds and 3 MB.
+
+With `--open-zips`, it searched 470 MB of zips (258,000 members, 1.3 GB unpacked) in about 12
+seconds and 11 MB. A zip inside another is held in memory while it's open, so three deep may take
+1.5 GiB. A member of over 1 MiB isn't held, and is unpacked again for each reading. Findings have no
+limit, so a small zip can hold enough of them to use up the memory.
 
 ## What's proved, and what's tested
 The proofs are about the bytes that were read from a file or unpacked from a member, up to 256 TiB.
-They don't show that `free` means there's no work: see "What it can miss", and REVIEWS.md. Below, a
-*match* is a place where the search reads an old location. In a binary file each match is a finding.
-In text, those that look like part of another path or are in another encoding are dropped.
+Below, a *match* is a place where the search reads an old location. In a binary file each match is a
+finding. In text, those that look like part of another path or are in another encoding are dropped.
 
-Proved:
+### What's proved
 - **The reads don't matter.** However a file is cut into reads, it gets the matches and offsets of a
   plain search of the whole file (src/plain_search.stet). Both read paths and escapes with the same
   code, so this doesn't check that code.
@@ -178,8 +272,9 @@ Proved:
   ASCII locations.
 - **Neighbors.** Names such as `/opt/app2`, `/opt/app-old` and `/opt/app.bak` are never blamed. No
   match is followed by an ASCII letter or digit, one of `_-+~`, a dot and then a letter or digit, or
-  a letter of most other alphabets, even an escaped one. That goes by the reported encoding, which
-  for unaligned wide text in a binary file may be the wrong byte order.
+  a letter of most other alphabets. That includes an escaped one only if the program reads that
+  escape, so `/opt/app&eacute;` is blamed. It also goes by the reported encoding, which for
+  unaligned wide text in a binary file may be the wrong byte order.
 - **Tails.** The end of a longer path, as in `/mnt/opt/app` or `backup/opt/app`, is never a finding
   in text, and at most a doubtful one in a binary file. That's proved where the name before the
   location is ASCII, begins and ends with a letter or digit, and follows a slash or begins a word.
@@ -232,34 +327,30 @@ Proved:
   in a zip's records can make their parsing overflow or index out of range.
 - **It only reads.** The program makes no file call that writes.
 
-Only tested:
-- That the survey comes to every file and reads all of it, and that an error or a change is listed
-  as not searched. That includes a folder that's renamed meanwhile.
-- That a location is found if it's wide, escaped or between other characters, and which of two
+### What's only tested
+- The survey comes to every file and reads all of it, and it lists an error or a change as not
+  searched. That includes a folder that's renamed meanwhile.
+- A location is found if it's wide, escaped or between other characters, and the right one of two
   aliases wins.
-- What each escape means, and the size, kind of escape and longest slash of a match that has any.
-- Where the word before a match begins, in a shell variable's value too.
-- That a real neighbor such as `/opt/app old` or `/opt/app@tmp` isn't blamed, that a real neighbor's
-  path is never unclear, and which neighbor an escaped name stands for.
-- That only a window of a manifest is held in memory, and that it has all that a match needs.
-- That `--open-zips` leaves a file that isn't a zip graded as it was.
-- That a damaged zip is recognized, and that every member of an opened zip is found, unpacked
-  rightly and searched as a plain file would be, or else is listed as not searched.
-- That no zip crashes or hangs the survey as a whole, or makes it read outside a zip in memory.
-- The search of a zip's own bytes, the limits on depth and size, and which members are signed.
-- That `--harmless` leaves links, the counts and what's listed as not searched exactly as they were,
-  that a member goes by its zip's path, and which paths are refused or have the same plain form.
-- Links, the names of logs and manifests, the compressors' signatures, zlib that looks like text,
-  reading the command line's paths, finding aliases, neighbors and the new location's real path on
-  the machine, excerpts, the printed report and the exit code.
+- Each escape has the right meaning, and a match that has any gets the right size, kind of escape
+  and longest slash.
+- The word before a match begins in the right place, in a shell variable's value too.
+- A real neighbor such as `/opt/app old` or `/opt/app@tmp` isn't blamed, and a real neighbor's path
+  is never unclear, even if its name is escaped.
+- Only a window of a manifest is held in memory, and it has all that a match needs.
+- `--open-zips` doesn't change the grades of a file that isn't a zip.
+- A damaged zip is recognized. Every member of an opened zip is found, unpacked rightly and searched
+  as a plain file would be, or else is listed as not searched.
+- No zip crashes or hangs the survey as a whole, or makes it read outside a zip in memory.
+- A zip's own bytes are searched, the limits on depth and size hold, and the right members are
+  marked as signed.
+- `--harmless` doesn't change links, the counts or what's listed as not searched. A member goes by
+  its zip's path, and each path is refused or put in its plain form as described above.
+- Links are judged rightly. Logs, manifests, the compressors' signatures and zlib that looks like
+  text are recognized.
+- The command line's paths are read rightly, and the aliases, the neighbors and the new location's
+  real path are found on the machine.
+- The excerpts, the printed report and the exit code are right.
 
-It searched 4.1 GB of cached files (59,000 of them) in about 9 seconds and 15 MB. Memory grows with
-the number of findings and unclear places, at 100 to 200 bytes each, and not with the size of a
-file. But text that isn't a manifest also takes about 30 bytes for each tail such as `x/opt/app`,
-until its end. A binary file is read twice if it begins like text, and so is a manifest. A 4 GiB
-manifest in a jar took 19 seconds and 3 MB.
-
-With `--open-zips`, it searched 470 MB of zips (258,000 members, 1.3 GB unpacked) in about 12
-seconds and 11 MB. A zip inside another is held in memory while it's open, so three deep may take
-1.5 GiB. A member of over 1 MiB isn't held, and is unpacked again for each reading. Findings have no
-limit, so a small zip can hold enough of them to use up the memory.
+`stet prove --thorough` checks the proofs, and `stet test --thorough --scripts` runs the tests.
+NOTES.md has the finer rules.
